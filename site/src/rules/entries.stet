@@ -1,0 +1,30 @@
+// The lines of the two lists. A line is known by what it says, so it keeps its match when the list
+// is pasted again with other lines added. `repeat` tells identical lines apart: it's 0 for the
+// first of them, 1 for the second, and so on.
+import json { Json }
+import time { Date }
+import ./money { Amount, Currency, Money }
+
+pub data Charge is Json {
+  date: Date,
+  merchant: Text,
+  amount: Amount,
+  cardholder: Text = "",
+  quote: Quote? = none,
+  repeat: Int = 0,
+}
+
+// The foreign amount that a statement says a charge was converted from.
+pub data Quote is Json { amount: Amount, currency: Currency }
+
+// `currency` is none for a receipt that's in the card's own currency.
+pub data Receipt is Json {
+  date: Date,
+  merchant: Text,
+  amount: Amount,
+  currency: Currency? = none,
+  cardholder: Text = "",
+  repeat: Int = 0,
+}
+
+pub fn total(charges: [Charge]) -> Money { charges.sum(charge => charge.amount) }

@@ -1,0 +1,25 @@
+// Short ways to write the lines that tests use, which are all from December 2026.
+import time { Date }
+import ./entries { Charge, Quote, Receipt }
+import ./money { Amount }
+
+pub fn december(day: Int) -> Date { Date.of(2026, 12, day) else panic("December has 31 days") }
+
+pub fn charge(
+  day: Int,
+  merchant: Str,
+  amount: Amount,
+  who: Str = "",
+  euros: Amount? = none,
+) -> Charge {
+  quote = euros.map(quoted => Quote { amount: quoted, currency: "EUR" })
+  Charge { date: december(day), merchant, amount, cardholder: who, quote }
+}
+
+pub fn receipt(day: Int, merchant: Str, amount: Amount, who: Str = "") -> Receipt {
+  Receipt { date: december(day), merchant, amount, cardholder: who }
+}
+
+pub fn euro_receipt(day: Int, merchant: Str, amount: Amount) -> Receipt {
+  Receipt { date: december(day), merchant, amount, currency: "EUR" }
+}
