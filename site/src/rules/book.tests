@@ -1,0 +1,42 @@
+import json
+import ./examples { charge, receipt }
+
+const fares = [charge(2, "LYFT", 18.00), charge(3, "LYFT", 18.00)]
+const rides = [receipt(1, "Lyft", 18.00), receipt(2, "Lyft", 18.00)]
+
+fn one_ride_matched() -> Book {
+  var book = Book()
+  book.relist(fares, rides)
+  book.add(Match(rides[0], [fares[0]]))
+  book
+}
+
+test "a receipt or a charge can't be matched again until its match is undone" {
+  var book = one_ride_matched()
+  expect book.add(Match(rides[0], [fares[1]])) fails Refusal.already_matched
+  expect book.add(Match(rides[1], [fares[0]])) fails Refusal.already_matched
+  expect book.open_charges() == [fares[1]] and book.open_receipts() == [rides[1]]
+
+  book.remove(rides[0])
+  book.add(Match(rides[1], [fares[0]]))
+  expect book.open_receipts() == [rides[0]]
+}
+
+test "a match lasts as long as its lines do" {
+  var book = one_ride_matched()
+  book.relist(fares.reversed(), rides[..1])
+  expect book.matches.size == 1
+
+  book.relist(fares[1..], rides)
+  expect book.matches.is_empty()
+  expect book.add(Match(rides[0], [fares[0]])) fails Refusal.not_listed
+}
+
+test "a saved book that uses a charge twice isn't loaded" {
+  free = json.encode(Match(rides[1], [fares[1]]))
+  taken = json.encode(Match(rides[1], [fares[0]]))
+  saved = json.encode(one_ride_matched())
+  start = `"matches":[`
+  expect json.try_decode<Book>(saved.replace(start, "{start}{free},"))?.matches.size == 2
+  expect json.try_decode<Book>(saved.replace(start, "{start}{taken},")) is none
+}
