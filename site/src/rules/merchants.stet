@@ -1,0 +1,97 @@
+// Recognizes a receipt's merchant in the garbled name that a statement prints.
+import text_search
+
+// A name as the words that could identify a merchant, in lower case and without accents.
+pub type Name { words: List<Text> }
+
+pub type Likeness = unlike | similar | same
+
+// Payment processors, legal forms and the like, which say nothing about who was paid.
+const noise = word_set("""
+  sq tst pp paypal sp zettle sumup pos purchase www com net inc llc ltd co corp gmbh the and of
+  le la les de du
+  """)
+
+// So many merchants have these in their names that sharing one proves nothing.
+const generic = word_set("""
+  air airlines airways bakery bar cab cafe city coffee company foods grill group hotel inn kitchen
+  lines market office parking pizza restaurant services shop store taxi
+  """)
+
+// A larger charge from one of these is another purchase, and not a tip.
+const never_tipped = word_set("""
+  adobe air airlines airways amazon apple buy costco depot dropbox fedex figma github google
+  hardware ikea microsoft office parking pharmacy slack software staples supplies supply target
+  uline ups usps walmart zoom
+  """)
+
+fn word_set(text: Str) -> Set<Text> { Set.of(text.words().list().map(word => Text(word))) }
+
+const separators = ascii_set_where(c => c is not 'a'..='z' | '0'..='9')
+
+pub fn Name.new(text: Str) -> Name {
+  folded = text_search.fold(text).replace("'", "").replace("’", "").replace("&", "")
+  all = folded.split_in(separators).filter(word => not word.is_empty()).map(word => Text(word))
+  telling = all.filter(word => not noise.has(word) and not is_reference(word))
+  Name { words: if telling.is_empty() { all } else { telling } }
+}
+
+// A store's number or an order's code. The single digit of "1password" is part of a name.
+fn is_reference(word: Str) -> Bool {
+  digits = word.bytes.count(c => c.is_digit())
+  digits > 1 or digits == word.size
+}
+
+// The start of a statement's name, which stays the same while the branch and the town change.
+pub fn Name.stem(self) -> Text { @words.first_items(2).join(" ") }
+
+pub fn Name.takes_tips(self) -> Bool { not @words.any(word => never_tipped.has(word)) }
+
+pub fn likeness(printed: Name, merchant: Name) -> Likeness {
+  if printed.words.is_empty() or merchant.words.is_empty() { return :unlike }
+  if is_run_together(printed, merchant) { return :same }
+
+  distinctive = merchant.words.filter(word => word.size > 1 and not generic.has(word))
+  sought = if distinctive.is_empty() { merchant.words } else { distinctive }
+  found = sought.count(word => printed.words.any(shown => stands_for(shown, word)))
+  if found == sought.size { return :same }
+  if found * 2 >= sought.size and not distinctive.is_empty() { :similar } else { :unlike }
+}
+
+// Whether the whole name is there with its spaces changed, or as initials, as in "WHOLEFDS",
+// "WAL-MART" and "AWS".
+fn is_run_together(printed: Name, merchant: Name) -> Bool {
+  whole = merchant.words.join("")
+  initials = merchant.words.map(word => Text(word.first_chars(1))).join("")
+  printed.words.first_items(2).join("") == whole
+    or printed.words.any(
+      shown => shown == whole or (shown.size >= 3 and shown == initials) or is_most_of(shown, whole)
+    )
+}
+
+fn is_most_of(shown: Str, whole: Str) -> Bool {
+  is_long_enough = shown.size >= 6 and shown.size * 4 >= whole.size * 3
+  is_long_enough and not generic.has(shown) and is_shortened(shown, whole)
+}
+
+// Whether a statement's word is this word, perhaps cut off, joined to another or without vowels.
+fn stands_for(shown: Str, word: Str) -> Bool {
+  if shown == word { return true }
+  if shown.size < 3 or generic.has(shown) { return false }
+
+  is_cut_off = shown.size >= 4 and word.starts_with(shown)
+  is_joined =
+    (word.size >= 4 and shown.starts_with(word)) or (word.size >= 5 and shown.contains(word))
+  has_vowels = shown.bytes[1..].any(c => c is 'a' | 'e' | 'i' | 'o' | 'u')
+  is_cut_off or is_joined or (not has_vowels and is_shortened(shown, word))
+}
+
+// Whether `short` is `long` with some letters left out, though not the first.
+fn is_shortened(short: Str, long: Str) -> Bool {
+  var kept = 0
+  for c in long.bytes {
+    if short.get(kept) == c { kept += 1 }
+  }
+
+  kept == short.size and short.get(0) == long.get(0)
+}
