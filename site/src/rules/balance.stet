@@ -1,6 +1,6 @@
 // A match, and the rule that every match balances to the cent.
 import json { Json }
-import ./entries { Charge, Receipt, total }
+import ./entries { Charge, Pairing, Receipt, total }
 import ./money { Amount, Money, Rate, convert }
 
 // One receipt and the charges that paid for it. `value` is what the receipt is worth in the card's
@@ -56,6 +56,8 @@ pub fn Match.new(receipt: Receipt, charges: [Charge], tip: Amount = 0, rate: Rat
 }
 
 pub fn Match.charged(self) -> Money { total(@charges) }
+
+pub fn Match.pairing(self) -> Pairing { Pairing { receipt: @receipt, charges: @charges } }
 
 fn has_no_repeats(charges: [Charge]) -> Bool {
   every later in 0..charges.size {

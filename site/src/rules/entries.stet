@@ -28,3 +28,10 @@ pub data Receipt is Json {
 }
 
 pub fn total(charges: [Charge]) -> Money { charges.sum(charge => charge.amount) }
+
+// A receipt and some charges that are put forward together, whether or not they balance.
+pub data Pairing is Json { receipt: Receipt, charges: List<Charge> }
+
+// A text that differs for any two lines of a list, and sorts them by date.
+pub fn Charge.key(self) -> Text { json.encode(self) }
+pub fn Receipt.key(self) -> Text { json.encode(self) }

@@ -1,0 +1,149 @@
+// Finds every way that the open receipts could fit the open charges. It doesn't choose among them.
+import text_search
+import ./amounts { in_receipt_currency, is_exact, usual_match }
+import ./entries { Charge, Pairing, Receipt }
+import ./fit { Fit, Naming, delay, usual_delay_days }
+import ./merchants { Name, likeness }
+import ./money { Rate }
+import ./nicknames { Nickname, stems_for }
+import ./parts { find_parts, max_parts }
+import ./rates { Rates }
+
+// How long after its receipt a charge may post. It can come first, as when an invoice is sent
+// later, and the last parcel of an order can take weeks.
+const earliest_delay = -2
+const latest_inexact_delay = 7
+const latest_exact_delay = 14
+const latest_part_delay = 21
+
+// Among more charges than this, some set would add up to a receipt by chance.
+const max_part_choices = 14
+
+// Each line, with what's worked out once for all of its comparisons.
+type Posted { charge: Charge, name: Name, stem: Text }
+type Sought { receipt: Receipt, rate: Rate, name: Name, stems: List<Text>, holders: List<Text> }
+
+pub data Knowledge {
+  rates: Rates = Rates {},
+  nicknames: List<Nickname> = [],
+  cardholders: List<Text> = [],
+  declined: List<Pairing> = [],
+}
+
+pub fn find_fits(charges: [Charge], receipts: [Receipt], known: Knowledge) -> List<Fit> {
+  posted = charges.map(charge => Posted(charge))
+  sought = receipts.filter_map(receipt => Sought.of(receipt, known))
+  var fits = sought.flat_map(one => posted.filter_map(line => one.whole_fit(line)))
+  fits.retain(fit => not known.declined.has(fit.made.pairing()))
+
+  // Parts are only looked for among the lines that have no exact partner.
+  exact = fits.filter(fit => is_exact(fit.made) and fit.naming != :unlike).map(fit => fit.made)
+  paired_charges = Set.of(exact.flat_map(made => made.charges))
+  paired_receipts = Set.of(exact.map(made => made.receipt))
+  loose = posted.filter(line => not paired_charges.has(line.charge))
+  for one in sought {
+    if paired_receipts.has(one.receipt) { continue }
+    fits.append(one.split_fits(loose).filter(fit => not known.declined.has(fit.made.pairing())))
+  }
+
+  fits
+}
+
+fn Posted.new(charge: Charge) -> Posted {
+  name = Name(charge.merchant)
+  Posted { charge, stem: name.stem(), name }
+}
+
+// Returns none for a receipt in a currency that has no rate yet.
+fn Sought.of(receipt: Receipt, known: Knowledge) -> Sought? {
+  name = Name(receipt.merchant)
+  Sought {
+    receipt,
+    rate: try known.rates.for_receipt(receipt),
+    stems: stems_for(name, known.nicknames),
+    holders: known.cardholders.filter(holder => could_be_one_person(holder, receipt.cardholder)),
+    name,
+  }
+}
+
+// "Dana" and "D. Whitfield" could both be "Dana Whitfield".
+fn could_be_one_person(a: Str, b: Str) -> Bool { is_short_for(a, b) or is_short_for(b, a) }
+
+fn is_short_for(short: Str, full: Str) -> Bool {
+  (starts, words) = (name_words(short), name_words(full))
+  not starts.is_empty() and starts.all(start => words.any(word => word.starts_with(start)))
+}
+
+fn name_words(name: Str) -> List<Text> {
+  text_search.fold(name).replace(".", " ").replace(",", " ").words().list().map(word => Text(word))
+}
+
+// A receipt that names one cardholder isn't offered for another's charge.
+fn Sought.could_cover(self, charge: Charge, latest_delay: Int) -> Bool {
+  is_their_card =
+    @holders.is_empty() or charge.cardholder.is_empty() or @holders.has(charge.cardholder)
+  is_their_card and earliest_delay <= delay(@receipt, charge) <= latest_delay
+}
+
+fn Sought.naming(self, line: Posted) -> Naming {
+  match likeness(line.name, @name) {
+    :same => :same
+    _ if @stems.has(line.stem) => :nickname
+    :similar => :similar
+    :unlike => :unlike
+  }
+}
+
+fn Sought.whole_fit(self, line: Posted) -> Fit? {
+  if not @could_cover(line.charge, latest_exact_delay) { return none }
+
+  fit = try @fit([line])
+  days = delay(@receipt, line.charge)
+  is_likely = if fit.naming == :unlike {
+    // With no name to go by, it takes a prompt charge for an amount that's no round number.
+    is_exact(fit.made) and 0 <= days <= usual_delay_days and @receipt.amount.units % 50 != 0
+  } else {
+    is_exact(fit.made) or days <= latest_inexact_delay
+  }
+
+  if is_likely { fit } else { none }
+}
+
+fn Sought.split_fits(self, lines: [Posted]) -> List<Fit> {
+  var choices = lines.filter(line => @could_be_part(line))
+
+  // The key has the whole line, so that the choice doesn't depend on the list's order.
+  choices.sort_by(line => (delay(@receipt, line.charge).abs(), line.charge.key()))
+  choices.truncate(max_part_choices)
+  choices.sort_by(line => line.charge.key())
+
+  amounts = choices.filter_map(line => in_receipt_currency(@receipt, line.charge))
+  if amounts.size == choices.size {
+    find_parts(amounts, @receipt.amount).filter_map(set => @fit(set.map(at => choices[at])))
+  } else if 2 <= choices.size <= max_parts and @fit(choices) is some(fit) {
+    // Converted parts only add up roughly, so all that the merchant charged has to be used.
+    [fit]
+  } else {
+    []
+  }
+}
+
+fn Sought.could_be_part(self, line: Posted) -> Bool {
+  is_too_large =
+    in_receipt_currency(@receipt, line.charge) is some(paid) and paid >= @receipt.amount
+  line.charge.amount > 0
+    and not is_too_large
+    and @could_cover(line.charge, latest_part_delay)
+    and @naming(line) != :unlike
+}
+
+fn Sought.fit(self, lines: [Posted]) -> Fit? {
+  made = try usual_match(@receipt, lines.map(line => line.charge), @rate)
+  if made.tip > 0 and not @name.takes_tips() { return none }
+
+  Fit {
+    naming: try lines.map(line => @naming(line)).min_by(naming => naming.grade),
+    is_same_person: made.charges.all(charge => @holders.has(charge.cardholder)),
+    made,
+  }
+}

@@ -1,0 +1,80 @@
+import ./examples { charge, euro_receipt, receipt }
+
+fn fits(charges: [Charge], bill: Receipt) -> List<Fit> {
+  find_fits(charges, [bill], Knowledge { cardholders: ["Dana Whitfield", "Sam Whitfield"] })
+}
+
+test "an exact charge may post from two days before its receipt to two weeks after" {
+  day = each(1..=31)
+  found = fits([charge(day, "NOPA", 40.00)], receipt(10, "Nopa", 40.00))
+  expect found.is_empty() == not (8 <= day <= 24)
+}
+
+test "a tipped charge has a week to post" {
+  day = each(1..=31)
+  found = fits([charge(day, "NOPA", 48.00)], receipt(10, "Nopa", 40.00))
+  expect found.is_empty() == not (8 <= day <= 17)
+}
+
+test "nobody tips a stationer" {
+  expect fits([charge(2, "STAPLES", 48.00)], receipt(1, "Staples", 40.00)).is_empty()
+}
+
+test "an unlike name needs a prompt charge for the same, uneven amount" {
+  expect fits([charge(5, "JKL", 40.17)], receipt(1, "Nopa", 40.17)).size == 1
+  expect fits([charge(6, "JKL", 40.17)], receipt(1, "Nopa", 40.17)).is_empty()
+  expect fits([charge(2, "JKL", 40.00)], receipt(1, "Nopa", 40.00)).is_empty()
+  expect fits([charge(2, "JKL", 48.17)], receipt(1, "Nopa", 40.17)).is_empty()
+}
+
+test "a nickname is as good as the name" {
+  known = Knowledge { nicknames: [Nickname { stem: "jkl", taught_by: receipt(1, "Nopa", 9.00) }] }
+  found = find_fits(
+    [charge(2, "JKL 77", 48.00), charge(2, "NOPA", 48.00)],
+    [receipt(1, "Nopa", 40.00)],
+    known,
+  )
+  expect found.map(fit => fit.naming) == [:nickname, :same]
+  expect found[0].score() == found[1].score()
+}
+
+test "a receipt stays with the cardholder that it names" {
+  fares = [
+    charge(2, "LYFT", 18.00, who: "Dana Whitfield"),
+    charge(2, "LYFT", 18.00, who: "Sam Whitfield"),
+  ]
+  who = each("dana", "D. Whitfield", "Whitfield, Dana")
+  expect fits(fares, receipt(1, "Lyft", 18.00, who: who)).flat_map(fit => fit.made.charges)
+    == [fares[0]]
+  expect fits(fares, receipt(1, "Lyft", 18.00, who: "The intern")).size == 2
+}
+
+test "an order's parts are picked out from the merchant's other charges" {
+  charges = [
+    charge(2, "AMZN Mktp", 24.99),
+    charge(3, "AMZN Mktp", 7.77),
+    charge(3, "STAPLES", 61.20),
+    charge(4, "AMZN Mktp", 61.20),
+    charge(22, "Amazon.com", 13.81),
+    charge(23, "Amazon.com", 13.81),
+  ]
+  found = fits(charges, receipt(1, "Amazon", 100.00))
+  expect found.map(fit => fit.made.charges) == [[charges[0], charges[3], charges[4]]]
+}
+
+test "a foreign bill can be charged in parts, with or without quoted amounts" {
+  bill = euro_receipt(1, "Lutetia", 400.00)
+  quoted = [
+    charge(1, "LUTETIA", 116.00, euros: 100.00),
+    charge(4, "LUTETIA", 349.00, euros: 300.00),
+  ]
+  bare = [charge(1, "LUTETIA", 116.00), charge(4, "LUTETIA", 349.00)]
+  expect fits(quoted, bill).map(fit => fit.made.exchange) == [5.00]
+  expect fits(bare, bill).map(fit => fit.made.exchange) == [5.00]
+}
+
+test "what was declined isn't found again" {
+  declined = Pairing { receipt: receipt(1, "Nopa", 40.00), charges: [charge(2, "NOPA", 40.00)] }
+  expect find_fits(declined.charges, [declined.receipt], Knowledge { declined: [declined] })
+    .is_empty()
+}
