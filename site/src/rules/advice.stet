@@ -1,0 +1,82 @@
+// What the page proposes, and the rule that it leaves an even choice to the user.
+import ./contest { are_rivals, is_ahead, is_behind, standings }
+import ./fit { Fit }
+
+pub data Advice { proposals: List<Fit>, questions: List<Question> }
+
+// Rivals that fit equally well.
+pub data Question { asks_for: Side, options: List<Fit> }
+pub type Side = receipt | charge
+
+pub fn advise(fits: [Fit]) -> Advice {
+  // No receipt is proposed for a charge that another receipt fits as well.
+  claim every proposal in result.proposals {
+    every other in fits {
+      every charge in proposal.made.charges {
+        if other.made.charges.has(charge) and other.made.receipt != proposal.made.receipt {
+          other.score() < proposal.score()
+        }
+      }
+    }
+  }
+
+  // The proposals are just the fits that beat all their rivals.
+  claim every proposal in result.proposals {
+    any at in 0..fits.size { fits[at] == proposal and is_ahead(fits, at) }
+  }
+
+  claim every at in 0..fits.size {
+    if is_ahead(fits, at) { result.proposals.has(fits[at]) }
+  }
+
+  // Each fit that's tied for the lead is put to the user.
+  claim every at in 0..fits.size {
+    is_ahead(fits, at) or is_behind(fits, at) or is_offered(fits[at], result.questions)
+  }
+
+  ranked = standings(fits)
+  var proposals = List<Fit>(), tied = List<Fit>()
+  for at, fit in fits {
+    if ranked[at] == :ahead { proposals.push(fit) }
+    if ranked[at] == :tied { tied.push(fit) }
+  }
+
+  prove every at in 0..fits.size {
+    if ranked[at] == :tied { tied.has(fits[at]) }
+  }
+
+  Advice { proposals, questions: ask_about(tied, fits) }
+}
+
+spec fn is_offered(fit: Fit, questions: [Question]) -> Bool {
+  any question in questions { question.options.has(fit) }
+}
+
+fn ask_about(tied: [Fit], fits: [Fit]) -> List<Question> {
+  claim every fit in tied { is_offered(fit, result) }
+
+  var questions = List<Question>(), offered = Set<Fit>()
+  for fit in tied {
+    if offered.has(fit) { continue }
+    question = question_for(fit, fits)
+    for option in question.options { offered.add(option) }
+    questions.push(question)
+  }
+
+  questions
+}
+
+// Asks which receipt a charge is for if that's in doubt, and otherwise which charge a receipt is
+// for.
+fn question_for(fit: Fit, fits: [Fit]) -> Question {
+  claim result.options.has(fit)
+
+  equals =
+    fits.filter(other => are_rivals(fit, other) and other != fit and other.score() == fit.score())
+  other_receipts = equals.filter(other => other.made.receipt != fit.made.receipt)
+  if other_receipts.is_empty() {
+    Question { asks_for: :charge, options: [fit] + equals }
+  } else {
+    Question { asks_for: :receipt, options: [fit] + other_receipts }
+  }
+}
