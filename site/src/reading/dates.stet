@@ -1,0 +1,88 @@
+// Reads a date as people and banks write it, such as "2026-12-03", "12/3" or "3rd Dec".
+import time { Date }
+
+// What the text of one date says. If `is_swappable`, its month and day are bare numbers that
+// may be the other way round, which only the rest of its list can tell.
+pub data WrittenDate { year: Int?, month: Int, day: Int, is_swappable: Bool = false }
+
+pub type Order = month_first | day_first
+
+const months = [
+  "january", "february", "march", "april", "may", "june",
+  "july", "august", "september", "october", "november", "december",
+]
+
+const separators = ascii_set("-/., ")
+
+pub fn read_date(text: Str) -> WrittenDate? {
+  lower = without_time(text.trim()).lower_ascii()
+  written = try match lower.split_in(separators).filter(part => not part.is_empty()) {
+    [year, month, day] if year.size == 4 and number(year) is some(full_year) => some(WrittenDate {
+      year: full_year,
+      month: try (month_named(month) else number(month)),
+      day: try number(day),
+    })
+    [first, second, year] => month_and_day(first, second, try read_year(year), lower.has('.'))
+
+    // Two numbers need a slash or a dash, since "12.03" is an amount.
+    [first, second]
+      if has_month_name(first, second) or lower.replace("-", "/") == "{first}/{second}" =>
+        month_and_day(first, second, none, false)
+    else => none
+  }
+
+  (low, high) = (min(written.month, written.day), max(written.month, written.day))
+  if 1 <= low <= 12 and high <= 31 { written } else { none }
+}
+
+fn month_and_day(first: Str, second: Str, year: Int?, has_dots: Bool) -> WrittenDate? {
+  if month_named(first) is some(month) {
+    return WrittenDate { year, month, day: try ordinal(second) }
+  }
+
+  if month_named(second) is some(month) {
+    return WrittenDate { year, month, day: try ordinal(first) }
+  }
+
+  if has_dots {
+    return WrittenDate { year, month: try number(second), day: try number(first) }
+  }
+
+  WrittenDate { year, month: try number(first), day: try number(second), is_swappable: true }
+}
+
+// A date with no year gets the one that puts it closest to `near`.
+pub fn WrittenDate.resolve(self, order: Order, near: Date) -> Date? {
+  (month, day) = if @is_swappable and order == :day_first { (@day, @month) } else { (@month, @day) }
+  if @year is some(year) { return Date.of(year, month, day) }
+
+  choices = [near.year - 1, near.year, near.year + 1].filter_map(year => Date.of(year, month, day))
+  choices.min_by(date => time.days_between(near, date).abs())
+}
+
+fn without_time(text: Str) -> Str {
+  (before, some(_)) = text.cut(':') else return text
+  start = before.bytes.find_last_where(c => c is ' ' | 'T') else return text
+  before.first_bytes(start)
+}
+
+fn has_month_name(first: Str, second: Str) -> Bool {
+  month_named(first) is not none or month_named(second) is not none
+}
+
+fn month_named(word: Str) -> Int? {
+  (try months.find_where(month => word.size >= 3 and month.starts_with(word))) + 1
+}
+
+fn read_year(text: Str) -> Int? {
+  year = try number(text)
+  if text.size == 2 { 2000 + year } else if 1970 <= year < 2200 { year } else { none }
+}
+
+fn ordinal(text: Str) -> Int? {
+  number(text.trim_suffix("st").trim_suffix("nd").trim_suffix("rd").trim_suffix("th"))
+}
+
+fn number(text: Str) -> Int? {
+  if text.bytes.all(c => c.is_digit()) { text.to_int() } else { none }
+}
