@@ -1,0 +1,59 @@
+fn read(text: Str) -> Sheet { read_headed(text, "USD") else panic("it has headings") }
+
+fn summary(text: Str) -> List<Text> {
+  read(text).rows.map(
+    row => "{row.date.day}|{row.merchant}|{row.price.amount}|{row.price.currency else ""}|{row.cardholder}"
+  )
+}
+
+test "a bank's export is read by its headings" {
+  text = """
+    Business card ending 0042
+
+    Post Date,Trans. Date,Description,Debit,Credit,Card Member
+    12/05/2026,12/03/2026,"APPLE, INC.
+    CUPERTINO","1,299.00",,DANA
+    12/06/2026,12/04/2026,STAPLES,,12.50,SAM
+    """
+  expect summary(text) == ["3|APPLE, INC. CUPERTINO|1299.00||DANA", "4|STAPLES|-12.50||SAM"]
+  expect read(text).rows.map(row => row.line) == [4, 6]
+}
+
+test "Name is the merchant unless another column is" {
+  expect summary("Date\tName\tTotal\nDec 3\tNopa\t40") == ["3|Nopa|40.00||"]
+  expect summary("Date\tName\tVendor\tTotal\nDec 3\tSam\tNopa\t40") == ["3|Nopa|40.00||Sam"]
+}
+
+test "the currency can be in a column or a heading" {
+  expect summary("Date;Vendor;Total;Currency\n3.12.2026;Flore;42,50;eur") == ["3|Flore|42.50|EUR|"]
+  expect summary("Date,Vendor,Amount (EUR)\nDec 3,Flore,42.50") == ["3|Flore|42.50|EUR|"]
+}
+
+test "beside a foreign amount, the currency is that amount's" {
+  row = read("Date,Merchant,Amount,Foreign amount,Currency\nDec 3,FLORE,49.10,42.50,EUR").rows[0]
+  expect row.price == Price { amount: 49.10 }
+    and row.original == Price { amount: 42.50, currency: "EUR" }
+}
+
+test "each line that can't be read is reported" {
+  sheet = read("""
+    Date,Merchant,Amount,Cardholder
+    soon,Nopa,40.00
+    Dec 3,,40.00
+    Dec 3,Nopa,forty
+    Dec 3,Apple,1,299.00,Sam
+    Dec 3,Apple,1,299.00
+    Date,Merchant,Amount,Cardholder
+    ,,,
+    Dec 3,Nopa,40.00,Sam,,
+    Dec 3,"Nopa,40.00
+    Dec 4,Nopa,40.00
+    """)
+  expect sheet.rows.map(row => row.line) == [9]
+  expect sheet.problems.map(problem => (problem.line, problem.fault)) == [
+    (2, :no_date), (3, :no_merchant), (4, :no_amount), (5, :extra_cells), (6, :extra_cells),
+    (10, :bad_quote),
+  ]
+}
+
+expect read_headed("Dec 3,Nopa,40.00", "USD") is none

@@ -1,0 +1,31 @@
+// What the readers make of a pasted list, before it's known to be charges or receipts.
+import ./dates { WrittenDate }
+import ./prices { Price }
+
+// `original` is the foreign amount, from a statement that has a column for it.
+pub data Row {
+  line: Int,
+  date: WrittenDate,
+  merchant: Text,
+  price: Price,
+  cardholder: Text = "",
+  original: Price? = none,
+}
+
+pub table Fault  | wording: Str {
+  no_date        | "has no date that can be read"
+  no_amount      | "has no amount that can be read"
+  no_merchant    | "has no merchant"
+  two_amounts    | "has more than one amount, so the list needs column headings"
+  extra_cells    | "has more cells than there are headings, perhaps from a comma that needs quotes"
+  bad_quote      | "has a stray quotation mark, so nothing from here on was read"
+  wrong_currency | "isn't in the card's currency"
+}
+
+// A line that was left out. Lines count from 1.
+pub data Problem { line: Int, fault: Fault }
+
+pub data Sheet { rows: List<Row> = [], problems: List<Problem> = [] }
+
+// Puts text on one line, with single spaces.
+pub fn tidy(text: Str) -> Text { text.words().list().map(word => Text(word)).join(" ") }
