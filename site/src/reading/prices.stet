@@ -24,7 +24,7 @@ pub fn read_price(written: Str, card: Str) -> Price? {
 
   var currency: Currency? = none
   for mark in marks {
-    if mark is "CR" | "DR" { continue }
+    if mark is "CR" | "DR" and not before.contains(mark) { continue }
     named = try currency_of(mark, card)
 
     // A code outranks a symbol, as in "$12.00 CAD".

@@ -1,0 +1,48 @@
+fn summary(text: Str) -> Text {
+  row = read_line(text, 1, "USD")
+  "{row.date.day}|{row.merchant}|{row.price.amount}|{row.price.currency else ""}|{row.cardholder}"
+}
+
+test "cells can be separated in any of the usual ways" {
+  separator = each("\t", ",", ", ", ";", " | ", " ", " - ")
+  expect summary("2026-12-03~Cafe de Flore~42.50~EUR~Sam".replace("~", separator))
+    == "3|Cafe de Flore|42.50|EUR|Sam"
+}
+
+test "typed and copied lines are read" {
+  expect summary("Dec 3, 2026, Apple, $1,299.00, Dana W") == "3|Apple|1299.00|USD|Dana W"
+  expect summary("12/03 12/05 PEETS 552 114.20") == "3|PEETS 552|114.20||"
+  expect summary("Nopa 3rd Dec 40 Sam") == "3|Nopa|40.00||Sam"
+  expect summary("Dec 3 24 Hour Fitness 39.99") == "3|24 Hour Fitness|39.99||"
+  expect summary("03.12.2026 42,50 € Flore") == "3|Flore|42.50|EUR|"
+  expect summary("12/03 STAPLES 12.50 CR") == "3|STAPLES|-12.50||"
+  expect summary("12/03 SODA TAPIA SAN JOSE CR 12.50") == "3|SODA TAPIA SAN JOSE CR|12.50||"
+}
+
+test "a foreign amount stays in the description" {
+  expect summary("12/03 FLORE 42.50 EUR 49.10") == "3|FLORE 42.50 EUR|49.10||"
+  expect summary("12/03 ICHIRAN 980 JPY 6.52") == "3|ICHIRAN 980 JPY|6.52||"
+  expect quoted_price(each("FLORE 42.50 EUR", "FLORE PARIS 06 EUR 42.50", "FLORE €42,50"), "USD")
+    == Price { amount: 42.50, currency: "EUR" }
+  expect quoted_price("WHOLEFDS SOM 10151", "USD") is none
+}
+
+test "a doubtful line is refused, and not guessed at" {
+  expect summary("Total for December") fails :no_date
+  expect summary("Dec 3 Nopa") fails :no_amount
+  expect summary("Dec 3 40.00") fails :no_merchant
+  expect summary("12/03 NOPA 48.00 1,204.77") fails :two_amounts
+  expect summary("2026-12-03,Apple,1,299.00") fails :two_amounts
+}
+
+const pieces: List<Text> = [
+  "Dec", "3", "12/03", "EUR", "4.50", "é", " ", " ", ",", "\t", "\n", "\"",
+]
+
+type Piece = Int where 0 <= it < 12
+
+test "every line is either read or reported" (picks: List<Piece>) {
+  text = picks.map(pick => pieces[pick]).join("")
+  sheet = read_loose(text, "USD")
+  expect sheet.rows.size + sheet.problems.size == text.lines().count(line => not line.is_blank())
+}
