@@ -1,4 +1,5 @@
 // Reads a date as people and banks write it, such as "2026-12-03", "12/3" or "3rd Dec".
+import json { Json }
 import time { Date }
 
 // What the text of one date says. If `is_swappable`, its month and day are bare numbers that
@@ -6,6 +7,7 @@ import time { Date }
 pub data WrittenDate { year: Int?, month: Int, day: Int, is_swappable: Bool = false }
 
 pub type Order = month_first | day_first
+pub Order is Json
 
 const months = [
   "january", "february", "march", "april", "may", "june",

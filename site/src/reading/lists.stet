@@ -1,0 +1,166 @@
+// Turns the two pasted texts into charges and receipts.
+import json { Json }
+import time { Date }
+import unicode
+import ../rules/entries { Charge, Quote, Receipt }
+import ../rules/money { Currency }
+import ./dates { Order }
+import ./headed { read_headed }
+import ./loose { quoted_price, read_loose }
+import ./rows { Problem, Row, Sheet }
+
+pub data Pasted is Json {
+  charges: Source = Source {},
+  receipts: Source = Source {},
+  card: Currency = "USD",
+}
+
+// `order` is none if the page is to work out how the dates are written.
+pub data Source is Json { text: Text = "", order: Order? = none }
+
+pub data Lists {
+  charges: List<Charge>,
+  receipts: List<Receipt>,
+  charge_notes: Notes,
+  receipt_notes: Notes,
+}
+
+// How a list was read. `order` is none if no date depended on it.
+pub data Notes { problems: List<Problem>, order: Order?, is_negated: Bool = false }
+
+pub fn read_lists(pasted: Pasted, today: Date) -> Lists {
+  var statement = read_sheet(pasted.charges.text, pasted.card)
+  refuse_other_currencies(edit statement, pasted.card)
+  pile = read_sheet(pasted.receipts.text, pasted.card)
+
+  near = likely_period(statement.rows + pile.rows, today)
+  (charge_order, receipt_order) = likely_orders(pasted, statement, pile, near)
+  (charge_rows, charge_notes) = with_dates(statement, charge_order, near)
+  (receipt_rows, receipt_notes) = with_dates(pile, receipt_order, near)
+
+  // Some banks write purchases as negative, and a statement is mostly purchases.
+  is_negated = statement.rows.count(row => row.price.amount < 0) * 2 > statement.rows.size
+  Lists {
+    charges: to_charges(charge_rows, pasted.card, is_negated),
+    receipts: to_receipts(receipt_rows, pasted.card),
+    charge_notes: Notes { ..charge_notes, is_negated },
+    receipt_notes,
+  }
+}
+
+fn read_sheet(text: Str, card: Str) -> Sheet { read_headed(text, card) else read_loose(text, card) }
+
+fn refuse_other_currencies(edit sheet: Sheet, card: Str) {
+  refused = sheet.rows.filter(row => (row.price.currency else card) != card).map(row => row.line)
+  sheet.rows.retain(row => not refused.has(row.line))
+  sheet.problems.append(refused.map(line => Problem { line, fault: :wrong_currency }))
+}
+
+// Dates with no year are taken to be near those that have one, or else in the past eleven months.
+fn likely_period(rows: [Row], today: Date) -> Date {
+  for row in rows {
+    if row.date.year is none { continue }
+    return row.date.resolve(:month_first, today)
+      else row.date.resolve(:day_first, today)
+      else continue
+  }
+
+  today.plus_months(-5) else today
+}
+
+// The lists cover about a month, so the right reading is the one that packs their dates closest.
+fn likely_orders(pasted: Pasted, statement: Sheet, pile: Sheet, near: Date) -> (Order, Order) {
+  guesses: List<(Order, Order)> = [
+    (:month_first, :month_first), (:day_first, :day_first), (:month_first, :day_first),
+    (:day_first, :month_first),
+  ]
+  allowed = guesses.map(
+    ((first, second)) => (pasted.charges.order else first, pasted.receipts.order else second)
+  )
+  best = allowed.min_by(((first, second)) => {
+    days = day_numbers(statement, first, near) + day_numbers(pile, second, near)
+    (-days.size, (days.max() else 0) - (days.min() else 0))
+  })
+
+  best else panic("there are four guesses")
+}
+
+fn day_numbers(sheet: Sheet, order: Order, near: Date) -> List<Int> {
+  sheet.rows.filter_map(row => some(Int((try row.date.resolve(order, near)).day_number())))
+}
+
+fn with_dates(sheet: Sheet, order: Order, near: Date) -> (List<(Date, Row)>, Notes) {
+  var dated = List<(Date, Row)>(), problems = sheet.problems
+  for row in sheet.rows {
+    match row.date.resolve(order, near) {
+      some(date) => dated.push((date, row))
+      none => problems.push(Problem { line: row.line, fault: :no_date })
+    }
+  }
+
+  dated.sort_by(pair => pair.0)
+  problems.sort_by(problem => problem.line)
+  has_order = sheet.rows.any(row => row.date.is_swappable)
+  (dated, Notes { problems, order: if has_order { order } else { none } })
+}
+
+fn to_charges(rows: [(Date, Row)], card: Str, is_negated: Bool) -> List<Charge> {
+  var seen = Map<Charge, Int>()
+  rows.map(((date, row)) => {
+    amount = if is_negated { -row.price.amount } else { row.price.amount }
+    charge = Charge {
+      date,
+      merchant: row.merchant,
+      amount,
+      cardholder: capitalized(row.cardholder),
+      quote: quote_of(row, card, amount < 0),
+    }
+
+    Charge { ..charge, repeat: count_repeat(edit seen, charge) }
+  })
+}
+
+fn quote_of(row: Row, card: Str, is_credit: Bool) -> Quote? {
+  price = try (row.original else quoted_price(row.merchant, card))
+  currency = try price.currency
+  size = max(price.amount, -price.amount)
+  if currency == card {
+    none
+  } else {
+    Quote { amount: if is_credit { -size } else { size }, currency }
+  }
+}
+
+fn to_receipts(rows: [(Date, Row)], card: Str) -> List<Receipt> {
+  var seen = Map<Receipt, Int>()
+  rows.map(((date, row)) => {
+    currency = if row.price.currency == card { none } else { row.price.currency }
+    receipt = Receipt {
+      date,
+      merchant: row.merchant,
+      amount: row.price.amount,
+      currency,
+      cardholder: capitalized(row.cardholder),
+    }
+
+    Receipt { ..receipt, repeat: count_repeat(edit seen, receipt) }
+  })
+}
+
+// Returns how many times the line was seen before now.
+fn count_repeat<Line: Key + Copy + Owned>(edit seen: Map<Line, Int>, line: Line) -> Int {
+  earlier = seen.get(line) else 0
+  seen[line] = earlier + 1
+  earlier
+}
+
+// "DANA WHITFIELD" and "dana whitfield" are one cardholder.
+fn capitalized(name: Str) -> Text {
+  var written = "", is_in_word = false
+  for c in name.chars {
+    written.push_char(if is_in_word { unicode.lower_char(c) } else { unicode.upper_char(c) })
+    is_in_word = c is not ' ' | '-' | '\'' | '’' | '.'
+  }
+
+  written
+}

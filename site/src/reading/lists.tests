@@ -1,0 +1,51 @@
+fn read(charges: Str, receipts: Str = "", order: Order? = none) -> Lists {
+  today = Date.of(2027, 1, 8) else panic("that's a date")
+  read_lists(
+    Pasted { charges: Source { text: charges, order }, receipts: Source { text: receipts } },
+    today,
+  )
+}
+
+fn Lists.dates(self) -> List<Text> {
+  @charges.map(charge => "{charge.date}") + @receipts.map(receipt => "{receipt.date}")
+}
+
+test "the order of day and month is worked out from both lists" {
+  expect read("25/11/26 A 1.00", receipts: "03/11/26 A 1.00").dates()
+    == ["2026-11-25", "2026-11-03"]
+  expect read("03/11/26 A 1.00\n09/11/26 A 1.00").dates() == ["2026-11-03", "2026-11-09"]
+  expect read("11/25/26 A 1.00", receipts: "24/11/26 A 1.00").dates()
+    == ["2026-11-25", "2026-11-24"]
+  expect read("03/11/26 A 1.00").dates() == ["2026-03-11"]
+}
+
+test "an order that the user chose is kept, even where it can't be right" {
+  lists = read("03/11/26 A 1.00\n11/25/26 A 1.00", order: :day_first)
+  expect lists.dates() == ["2026-11-03"]
+  expect lists.charge_notes.problems == [Problem { line: 2, fault: :no_date }]
+}
+
+test "a missing year comes from the other list, or else from today" {
+  expect read("Jan 2 A 1.00", receipts: "2023-12-30 A 1.00").dates() == ["2024-01-02", "2023-12-30"]
+  expect read("Jan 2 A 1.00\nMar 30 A 1.00").dates() == ["2026-03-30", "2027-01-02"]
+}
+
+test "a statement that writes purchases as negative is turned round" {
+  lists = read("Dec 1 FLORE EUR 4.00 -5.00\nDec 2 B -6.00\nDec 3 PAYMENT 90.00")
+  expect lists.charges.map(charge => charge.amount) == [5.00, 6.00, -90.00]
+  expect lists.charges[0].quote == Quote { amount: 4.00, currency: "EUR" }
+  expect not read("Dec 1 A 5.00\nDec 3 PAYMENT -90.00").charge_notes.is_negated
+}
+
+test "identical lines are separate charges, and keep their identity as the list grows" {
+  twice = read("Dec 2 BART 2.90 SAM\nDec 2 BART 2.90 sam").charges
+  expect twice.map(charge => (charge.cardholder, charge.repeat)) == [("Sam", 0), ("Sam", 1)]
+  expect read("Dec 2 BART 2.90 Sam\nDec 9 A 1.00\nDec 2 BART 2.90 Sam").charges[..2] == twice
+}
+
+test "only a receipt can be in another currency" {
+  text = "Dec 1 A $5.00\nDec 2 B €6.00"
+  lists = read(text, receipts: text)
+  expect lists.receipts.map(receipt => receipt.currency else "card") == ["card", "EUR"]
+  expect lists.charge_notes.problems == [Problem { line: 2, fault: :wrong_currency }]
+}
