@@ -2,6 +2,8 @@
 import time { Date }
 import ./entries { Charge, Quote, Receipt }
 import ./money { Amount }
+import ./month { Month }
+import ../sample/sample { sample_lists }
 
 pub fn december(day: Int) -> Date { Date.of(2026, 12, day) else panic("December has 31 days") }
 
@@ -22,4 +24,10 @@ pub fn receipt(day: Int, merchant: Str, amount: Amount, who: Str = "") -> Receip
 
 pub fn euro_receipt(day: Int, merchant: Str, amount: Amount) -> Receipt {
   Receipt { date: december(day), merchant, amount, currency: "EUR" }
+}
+
+pub fn sample_month() -> Month {
+  var month = Month {}
+  month.paste(sample_lists, december(31))
+  month
 }

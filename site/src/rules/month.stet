@@ -1,0 +1,54 @@
+// Everything that the page saves, and each change that the user can make to it.
+import json { Json }
+import time { Date }
+import ../reading/lists { Pasted, read_lists }
+import ./advice { Advice, advise }
+import ./balance { Match }
+import ./book { Book }
+import ./entries { Pairing, Receipt }
+import ./nicknames { Nickname, lessons }
+import ./rates { Rates }
+import ./search { Knowledge, find_fits }
+
+pub data Month is Json {
+  pasted: Pasted = Pasted {},
+  book: Book = Book(),
+  rates: Rates = Rates {},
+  nicknames: List<Nickname> = [],
+  declined: List<Pairing> = [],
+}
+
+pub fn Month.paste(edit self, pasted: Pasted, today: Date) {
+  // Matches and rates are in the card's currency, so they mean nothing in another.
+  if pasted.card != @rates.card { (@book, @rates) = (Book(), Rates { card: pasted.card }) }
+
+  lists = read_lists(pasted, today)
+  @book.relist(lists.charges, lists.receipts)
+  @pasted = pasted
+}
+
+pub fn Month.accept(edit self, made: Match) {
+  @book.add(made)
+  @nicknames.append(lessons(made, @nicknames))
+}
+
+// A match that was a mistake shouldn't leave its nicknames behind.
+pub fn Month.unmatch(edit self, receipt: Receipt) {
+  @book.remove(receipt)
+  @nicknames.retain(nickname => nickname.taught_by != receipt)
+}
+
+pub fn Month.cardholders(self) -> List<Text> {
+  @book.charges.group_by(charge => charge.cardholder).keys().sorted()
+}
+
+pub fn Month.advice(self) -> Advice {
+  known = Knowledge {
+    rates: @rates,
+    nicknames: @nicknames,
+    cardholders: @cardholders(),
+    declined: @declined,
+  }
+
+  advise(find_fits(@book.open_charges(), @book.open_receipts(), known))
+}

@@ -1,0 +1,40 @@
+import ./examples { charge, december, receipt, sample_month }
+
+fn Month.proposed(self) -> List<Text> { @advice().proposals.map(fit => fit.made.receipt.merchant) }
+
+fn breakfast() -> Match {
+  charged = charge(4, "SQ *JKL HOSPITALITY 0098", 54.00, who: "Dana Whitfield")
+  Match(receipt(3, "Tartine", 46.00, who: "Dana"), [charged], tip: 8.00)
+}
+
+test "the sample month gets the advice that a person would give" {
+  month = sample_month()
+  expect month.proposed().sorted() == [
+    "Amazon", "Blue Bottle Coffee", "Café de Flore", "Google Workspace", "Heathrow Express",
+    "Hôtel Lutetia", "Nopa", "Sketch", "Staples", "United Airlines", "Vistaprint",
+    "Whole Foods Market",
+  ]
+  expect month.advice().questions.map(question => question.asks_for) == [:receipt, :charge]
+}
+
+test "a match teaches a nickname until it's undone" {
+  var month = sample_month()
+  month.accept(breakfast())
+  expect month.proposed().has("Tartine")
+  month.unmatch(breakfast().receipt)
+  expect month == sample_month()
+}
+
+test "pasting again keeps the matches, unless the card's currency changes" {
+  var month = sample_month()
+  month.accept(breakfast())
+  var pasted = copy month.pasted
+  pasted.receipts.text.add("Dec 27,Shell,58.03,Marcus")
+  month.paste(pasted, december(31))
+  expect month.book.matches.size == 1 and month.proposed().has("Shell")
+
+  month.paste(Pasted { ..pasted, card: "CAD" }, december(31))
+  expect month.book.matches.is_empty()
+}
+
+expect json.try_decode<Month>(json.encode(sample_month())) == sample_month()
