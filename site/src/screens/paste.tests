@@ -1,0 +1,39 @@
+import test_tabs { css, open_tab, role }
+
+with test_tabs
+
+test "each list says what was read from it" {
+  tab = open_tab("/")
+  expect tab.is_disabled("Find matches")
+  tab.type("Card charges", "12/05/26 NOPA 48.00\n\nTotal 60.50\n12/02/26 PEETS 12.50")
+  tab.type("Receipts", "Dec 3 Nopa 40.00")
+  expect tab.texts(css(".found"))
+    == ["2 charges for $60.50, Dec 2, 2026 to Dec 5, 2026", "1 receipt, Dec 3, 2026 to Dec 3, 2026"]
+  expect tab.texts(css(".problems li")) == ["Line 3 has no date that can be read: Total 60.50"]
+  expect tab.is_enabled("Find matches")
+}
+
+test "the order of dates and the card's currency can be corrected" {
+  tab = open_tab("/")
+  tab.type("Card charges", "03/11/26 PRET 8.00")
+  tab.type("Dates in card charges", "Day/month")
+  tab.type("The card is billed in", "GBP")
+  expect tab.texts(css(".found")) == ["1 charge for £8.00, Nov 3, 2026 to Nov 3, 2026"]
+}
+
+test "a list that's half typed is still there after a reload" {
+  tab = open_tab("/")
+  tab.type("Receipts", "Dec 3 Nop")
+  tab.reload()
+  expect tab.value("Receipts") == "Dec 3 Nop"
+}
+
+test "a dropped file fills its list, unless it isn't text" {
+  tab = open_tab("/")
+  tab.add_file("card.csv", "text/csv", "Dec 5,NOPA,48.00".bytes)
+  tab.add_file("card.xlsx", "application/zip", [0x50, 0x4b, 0xff])
+  tab.drop_files(role(:group, "Card charges list"), ["card.csv"])
+  tab.drop_files(role(:group, "Card charges list"), ["card.xlsx"])
+  expect tab.value("Card charges") == "Dec 5,NOPA,48.00"
+  expect tab.has_text(css(".toast"), "isn't plain text")
+}
