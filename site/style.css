@@ -17,11 +17,11 @@
 }
 
 @media screen {
-  body { background: var(--desk); }
+  html, body { background: var(--desk); }
 }
 
 h1 { font-size: 1.9rem; letter-spacing: -0.01em; }
-h2 { font-size: 1.25rem; }
+h2 { font: 700 1.3rem var(--font-heading); }
 
 .panel {
   padding: 1rem;

@@ -1,7 +1,7 @@
 // How figures are written on the page.
 import locale
 import time { Date }
-import ./rules/money { Money }
+import ./rules/money { Money, Rate }
 
 // Yen are shown whole, unless that would hide a part of one that a sum depends on.
 pub fn money(amount: Money, currency: Str) -> Text {
@@ -9,3 +9,9 @@ pub fn money(amount: Money, currency: Str) -> Text {
 }
 
 pub fn day(date: Date) -> Text { locale.date(date, :month_and_day) }
+
+pub fn signed(amount: Money, currency: Str) -> Text {
+  "{if amount < 0 { "−" } else { "+" }}{money(amount.abs(), currency)}"
+}
+
+pub fn rate_text(rate: Rate) -> Text { "{rate}".without_trailing_zeros() }

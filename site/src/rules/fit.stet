@@ -30,6 +30,9 @@ pub fn Fit.score(self) -> Int {
     + points(@is_same_person)
 }
 
+// Only a fit whose merchant was recognized may be accepted without a look at it.
+pub fn Fit.is_confident(self) -> Bool { @naming is :same | :nickname }
+
 fn points(is_so: Bool) -> Int {
   if is_so { 1 } else { 0 }
 }

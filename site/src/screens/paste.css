@@ -2,7 +2,7 @@
 .box { --gap: 0.6rem; min-width: 0; align-content: start; }
 .inline { display: flex; align-items: center; gap: 0.6rem; }
 select { width: auto; }
-.found { white-space: normal; }
+.found { min-height: 2rem; white-space: normal; }
 
 textarea {
   field-sizing: fixed;
@@ -10,6 +10,7 @@ textarea {
   max-height: none;
   font: 0.82rem/1.6 var(--font-statement);
   white-space: pre;
+  text-overflow: clip;
 }
 
 .problems {

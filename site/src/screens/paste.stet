@@ -10,6 +10,7 @@ import ../reading/lists { Notes, Pasted, Source, read_lists }
 import ../rules/entries { total }
 import ../rules/rates { known_currencies }
 import ../sample/sample { sample_lists }
+import ../steps
 import ../wording { money }
 
 const max_problems_shown = 5
@@ -32,6 +33,11 @@ pub view PasteScreen() {
   live lists = read_lists(desk.draft, desk.today)
   live is_blank = desk.draft.charges.text.is_blank() and desk.draft.receipts.text.is_blank()
   live charged = money(total(@lists.charges), desk.draft.card)
+
+  fn find_matches() {
+    desk.use_draft()
+    steps.go_to(steps.next_with_work())
+  }
 
   <header>
     <hgroup>
@@ -72,7 +78,7 @@ pub view PasteScreen() {
         for code in known_currencies { <option value={code}>{code}</option> }
       </select>
     </label>
-    <button class="primary end" disabled={@lists.charges.is_empty()} on.click={desk.use_draft()}>
+    <button class="primary end" disabled={@lists.charges.is_empty()} on.click={find_matches()}>
       "Find matches"
       <Icon name={icons.arrow_right}/>
     </button>

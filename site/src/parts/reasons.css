@@ -1,0 +1,1 @@
+.reasons { --gap: 0.3rem; }

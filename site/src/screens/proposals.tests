@@ -1,0 +1,56 @@
+import test_tabs { css }
+import ../helpers { go_to, open_sample, open_with }
+
+with test_tabs
+
+test "a tip and an exchange difference each have their own line" {
+  tab = open_with("Dec 9 CAFE DE FLORE EUR 52.00 60.71", "Dec 8 Café de Flore €47.50")
+
+  // €47.50 at 1.15 is $54.625, and the €4.50 tip is $5.175. Halves round to the even cent.
+  expect tab.texts(css(".sum dt")) == ["€47.50 at 1.15", "Tip", "Exchange difference", "Charged"]
+  expect tab.texts(css(".sum dd")) == ["$54.62", "+$5.18", "+$0.91", "$60.71"]
+  expect tab.texts(css(".reasons .badge"))
+    == ["9% tip", "Converted from EUR", "Same merchant", "Posted 1 day later"]
+}
+
+test "an order shows each of its parts" {
+  tab = open_with("Dec 3 AMZN 64.99\nDec 4 AMZN 5.00\nDec 9 AMZN 37.08", "Dec 2 Amazon 102.07")
+  expect tab.texts(css(".charge strong")) == ["$64.99", "$37.08"]
+  expect tab.texts(css(".sum dd")) == ["$102.07", "$102.07"]
+  expect tab.texts(css(".reasons .badge"))
+    == ["Billed in 2 parts", "Same merchant", "Last part posted 7 days later"]
+}
+
+test "accepting in bulk leaves the doubtful ones, and lasts through a reload" {
+  tab = open_sample()
+  tab.click("Accept these 11")
+  tab.reload()
+  expect tab.texts(css(".receipt .merchant")) == ["Sketch"]
+  expect tab.is_visible("Same amount, different name")
+}
+
+test "a proposal that's turned down makes way for the next best" {
+  tab = open_with("Dec 5 NOPA 48.00", "Dec 3 Nopa 48.00\nDec 4 Nopa 40.00")
+  expect tab.texts(css(".receipt strong")) == ["$48.00"]
+  tab.click("Not a match: Nopa")
+  expect tab.texts(css(".receipt strong")) == ["$40.00"]
+}
+
+test "a double click doesn't accept the row that moves up" {
+  tab = open_with(
+    "Dec 5 NOPA 48.00\nDec 6 ZUNI 30.00\nDec 7 LYFT 9.00",
+    "Dec 3 Nopa 48.00\nDec 4 Zuni 30.00\nDec 7 Lyft 9.00",
+  )
+  clicked = tab.bounding_box("Accept Nopa")
+  tab.double_click("Accept Nopa")
+  expect tab.bounding_box("Accept Zuni").overlaps(clicked)
+  expect tab.texts(css(".receipt .merchant")) == ["Zuni", "Lyft"]
+}
+
+test "edits to a list don't count until matches are found again" {
+  tab = open_with("Dec 5 NOPA 48.00", "Dec 3 Nopa 48.00")
+  go_to(tab, "Lists")
+  tab.type("Receipts", "")
+  go_to(tab, "Proposals")
+  expect tab.count(css(".proposal")) == 1 and tab.has_text(css(".alert"), "don't count yet")
+}
