@@ -13,11 +13,11 @@ pub type Currency = Text
 pub type Ratio = Decimal(6)
 pub type Rate = Ratio where 0 < it <= 100_000, "Enter a rate above zero."
 
-// Converts an amount, to the nearest cent.
+// Converts an amount, to the nearest cent. A half goes up, as it does in a spreadsheet.
 pub fn convert(amount: Amount, rate: Rate) -> Money {
   claim -500_000 <= result.units * 1_000_000 - amount.units * rate.units <= 500_000
 
-  Money(amount).mul(Ratio(rate), :half_even) else panic("amounts and rates are limited")
+  Money(amount).mul(Ratio(rate), :half_up) else panic("amounts and rates are limited")
 }
 
 expect convert(412.00, 1.15) == 473.80

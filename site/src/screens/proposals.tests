@@ -6,9 +6,9 @@ with test_tabs
 test "a tip and an exchange difference each have their own line" {
   tab = open_with("Dec 9 CAFE DE FLORE EUR 52.00 60.71", "Dec 8 Café de Flore €47.50")
 
-  // €47.50 at 1.15 is $54.625, and the €4.50 tip is $5.175. Halves round to the even cent.
+  // €47.50 at 1.15 is $54.625, and the €4.50 tip is $5.175.
   expect tab.texts(css(".sum dt")) == ["€47.50 at 1.15", "Tip", "Exchange difference", "Charged"]
-  expect tab.texts(css(".sum dd")) == ["$54.62", "+$5.18", "+$0.91", "$60.71"]
+  expect tab.texts(css(".sum dd")) == ["$54.63", "+$5.18", "+$0.90", "$60.71"]
   expect tab.texts(css(".reasons .badge"))
     == ["9% tip", "Converted from EUR", "Same merchant", "Posted 1 day later"]
 }
