@@ -3,6 +3,7 @@ import icons { Icon }
 import widgets/tabs
 import widgets/toasts
 import ./desk
+import ./screens/close_calls { CloseCallsScreen }
 import ./screens/paste { PasteScreen }
 import ./screens/proposals { ProposalsScreen }
 import ./steps { Step }
@@ -20,6 +21,7 @@ view Page() {
         match steps.current {
           :lists => <PasteScreen/>
           :proposals => <ProposalsScreen/>
+          :close_calls => <CloseCallsScreen/>
         }
       </main>
     </tabs.Panel>

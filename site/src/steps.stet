@@ -2,9 +2,10 @@
 import icons { Icon }
 import ./desk
 
-pub table Step | label: Str  | invitation: Str {
-  lists        | "Lists"     | "Paste the lists"
-  proposals    | "Proposals" | "Review the proposals"
+pub table Step | label: Str    | invitation: Str {
+  lists        | "Lists"       | "Paste the lists"
+  proposals    | "Proposals"   | "Review the proposals"
+  close_calls  | "Close calls" | "Decide the close calls"
 }
 
 pub var current = next_with_work()
@@ -24,6 +25,7 @@ pub fn waiting_in(step: Step) -> Int {
   match step {
     :lists => 0
     :proposals => desk.advice.proposals.size
+    :close_calls => desk.advice.questions.size
   }
 }
 

@@ -1,4 +1,5 @@
 // What the page proposes, and the rule that it leaves an even choice to the user.
+import json
 import ./contest { are_rivals, is_ahead, is_behind, standings }
 import ./fit { Fit }
 
@@ -7,6 +8,9 @@ pub data Advice { proposals: List<Fit>, questions: List<Question> }
 // Rivals that fit equally well.
 pub data Question { asks_for: Side, options: List<Fit> }
 pub type Side = receipt | charge
+
+// No two questions begin with the same option.
+pub fn Question.key(self) -> Text { json.encode(@options[0].made.pairing()) }
 
 pub fn advise(fits: [Fit]) -> Advice {
   // No receipt is proposed for a charge that another receipt fits as well.
