@@ -17,6 +17,7 @@
   font: 700 1.45rem var(--font-heading);
 }
 
+.tools { display: flex; margin-inline-start: auto; }
 .steps { border: 0; box-shadow: none; }
 .steps :global([role="tab"]) { min-height: 3.5rem; }
 main { max-width: none; padding-inline: max(1rem, 50% - 35rem); }

@@ -1,15 +1,34 @@
 // Paperclip pairs a month of card charges with their receipts.
 import icons { Icon }
+import widgets/shortcuts
 import widgets/tabs
 import widgets/toasts
+import widgets/tooltips
 import ./desk
 import ./screens/close_calls { CloseCallsScreen }
 import ./screens/paste { PasteScreen }
 import ./screens/proposals { ProposalsScreen }
 import ./steps { Step }
 
+type Command = undo | redo
+
+const commands = [
+  shortcuts.Command { id: Command.undo, label: "Undo", keys: "mod+z" },
+  shortcuts.Command { id: Command.redo, label: "Redo", keys: "mod+shift+z" },
+]
+
 view Page() {
-  <div id="top">
+  var listener = shortcuts.Listener()
+
+  fn press(key: KeyEvent) {
+    command = @listener.press(key, commands) else return
+    match command {
+      :undo => desk.undo()
+      :redo => desk.redo()
+    }
+  }
+
+  <div id="top" on.keydown={press(event)}>
     <TopBar/>
     <tabs.Panel id="steps">
       <main class="flow">
@@ -26,6 +45,7 @@ view Page() {
       </main>
     </tabs.Panel>
     <toasts.ToastList/>
+    <tooltips.Tooltips/>
   </div>
 }
 
@@ -46,5 +66,25 @@ view TopBar() {
         if waiting > 0 { <span class="badge">"{waiting}"</span> }
       }
     </tabs.Tabs>
+    <div class="tools">
+      <button
+        class="ghost icon"
+        aria-label="Undo"
+        data-tip="Undo"
+        disabled={not desk.can_undo}
+        on.click={desk.undo()}
+      >
+        <Icon name={icons.undo_2}/>
+      </button>
+      <button
+        class="ghost icon"
+        aria-label="Redo"
+        data-tip="Redo"
+        disabled={not desk.can_redo}
+        on.click={desk.redo()}
+      >
+        <Icon name={icons.redo_2}/>
+      </button>
+    </div>
   </header>
 }

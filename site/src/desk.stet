@@ -3,16 +3,22 @@ import json { Json }
 import locale
 import storage
 import time
+import extra/undo { History }
 import widgets/toasts
 import ./reading/lists { Pasted }
 import ./rules/balance { Match }
 import ./rules/month { Month }
 
+const max_undo_steps = 200
+
 // Edits to the lists that aren't in use yet. They're kept apart from the month, so that a line
 // that's half retyped doesn't lose its match.
 data Draft is Json { lists: Pasted? = none }
 
-live saved = storage.slot("month", Month {})
+var history = History<Month>.new(max_steps: max_undo_steps)
+
+// Undo would erase what another tab has done, so its changes clear the history.
+live saved = storage.slot("month", Month {}, on.outside_change: @history.clear())
 live saved_draft = storage.slot("draft", Draft {})
 
 pub var today = locale.local_date(Clock.now()) else time.date(Clock.now())
@@ -22,21 +28,49 @@ pub live card = @month.rates.card
 pub live advice = @month.advice()
 pub live draft = @saved_draft.value.lists else @month.pasted
 pub live has_unused_draft = @draft != @month.pasted
+pub live can_undo = @history.can_undo()
+pub live can_redo = @history.can_redo()
+
+// Makes a change as one step of Undo. If it fails, none of it is kept.
+fn change<E>(make_change: pure fn(edit Month) fails E) fails E {
+  before = @saved.change(it => {
+    newest = copy it
+    make_change(edit it)
+    newest
+  })
+
+  if @month != before { @history.record(before) }
+}
+
+pub fn undo() {
+  var shown = copy @month
+  if @history.undo(edit shown) { @saved.set(shown) }
+}
+
+pub fn redo() {
+  var shown = copy @month
+  if @history.redo(edit shown) { @saved.set(shown) }
+}
 
 pub fn edit_draft(lists: Pasted) { @saved_draft.set(Draft { lists }) }
 
 pub fn use_draft() {
-  (lists, day) = (copy @draft, @today)
-  @saved.change(it => it.paste(lists, day))
+  (lists, day, matched) = (copy @draft, @today, @month.book.matches.size)
+  change(it => it.paste(lists, day))
   @saved_draft.set(Draft {})
+
+  undone = matched - @month.book.matches.size
+  if undone > 0 {
+    toasts.show("Your edits undid {undone.with_noun("match", "matches")}.", kind: :warning)
+  }
 }
 
 pub fn accept(matches: [Match]) {
-  @saved.change(it => for made in matches { it.accept(made) }) catch _ {
+  change(it => for made in matches { it.accept(made) }) catch _ {
     toasts.show("Another tab has just changed those lines, so nothing was matched.", kind: :error)
   }
 }
 
 pub fn decline(matches: [Match]) {
-  @saved.change(it => it.declined.append(matches.map(made => made.pairing())))
+  change(it => it.declined.append(matches.map(made => made.pairing())))
 }
