@@ -28,7 +28,6 @@ pub view CloseCallsScreen() {
   }
 }
 
-// The second click of a double click is ignored, since it would answer the next question.
 view CloseCall(question: Question) {
   first = question.options[0].made
   is_about_receipts = question.asks_for == :receipt
@@ -44,10 +43,7 @@ view CloseCall(question: Question) {
       } else {
         <ReceiptSlip receipt={first.receipt}/>
       }
-      <button
-        class="ghost"
-        on.click={if event.click_count < 2 { desk.decline(question.options.map(fit => fit.made)) }}
-      >
+      <button class="ghost" on.click={desk.decline(question.options.map(fit => fit.made))}>
         "None of these"
       </button>
     </div>
@@ -58,9 +54,7 @@ view CloseCall(question: Question) {
           if not shares_charges { <ChargeSlips charges={fit.made.charges}/> }
           <Sum made={fit.made}/>
           <Reasons fit={fit}/>
-          <button on.click={if event.click_count < 2 { desk.accept([fit.made]) }}>
-            "Choose this one"
-          </button>
+          <button on.click={desk.accept([fit.made])}>"Choose this one"</button>
         </div>
       }
     </div>

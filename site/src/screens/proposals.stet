@@ -42,7 +42,6 @@ view ProposalList(fits: [Fit]) {
   </ul>
 }
 
-// The second click of a double click is ignored, since it lands on the row that has moved up.
 view Proposal(fit: Fit) {
   merchant = fit.made.receipt.merchant
 
@@ -55,17 +54,14 @@ view Proposal(fit: Fit) {
     </div>
     <Sum made={fit.made}/>
     <div class="verdict">
-      <button
-        aria-label="Accept {merchant}"
-        on.click={if event.click_count < 2 { desk.accept([fit.made]) }}
-      >
+      <button aria-label="Accept {merchant}" on.click={desk.accept([fit.made])}>
         <Icon name={icons.check}/>
         "Accept"
       </button>
       <button
         class="ghost small"
         aria-label="Not a match: {merchant}"
-        on.click={if event.click_count < 2 { desk.decline([fit.made]) }}
+        on.click={desk.decline([fit.made])}
       >
         "Not a match"
       </button>
