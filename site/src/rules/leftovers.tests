@@ -1,0 +1,33 @@
+import ./examples { charge, receipt, sample_month }
+
+const chair = receipt(1, "Herman Miller", 695.00)
+const deposit = charge(2, "MLKN", 420.00)
+const rest = charge(9, "MLKN", 275.00)
+
+fn begun() -> Pick { Pick {}.after_drag(chair, deposit, Rates {}) }
+
+test "a line that's proposed or asked about isn't left over" {
+  month = sample_month()
+  left = Leftovers.of(month.book, month.advice())
+  expect left.receipts.map(one => one.amount) == [46.00, 32.00, 112.50, 695.00]
+  expect left.charges.map(one => one.amount)
+    == [54.00, 18.99, 28.86, 32.00, 132.00, -24.99, 420.00, 275.00, 58.03]
+}
+
+test "dragging gathers an order's parts, each once" {
+  expect begun().plain_match(Rates {}) is none
+  expect begun().after_drag(chair, deposit, Rates {}) == begun()
+  expect begun().after_drag(chair, rest, Rates {}).plain_match(Rates {})?.charges == [deposit, rest]
+}
+
+test "a drag starts afresh for other lines, or for the whole amount" {
+  (whole, lamp) = (charge(3, "DWR", 695.00), receipt(8, "Flos", 250.00))
+  expect begun().after_drag(chair, whole, Rates {}).charges == [whole]
+  expect begun().after_drag(lamp, rest, Rates {}) == Pick { receipt: lamp, charges: [rest] }
+}
+
+test "only a close charge for the rest of the amount is hinted at" {
+  expect begun().is_completed_by(:charge(rest), Rates {})
+  expect not begun().is_completed_by(:charge(charge(16, "MLKN", 275.00)), Rates {})
+  expect not begun().is_completed_by(:charge(charge(9, "MLKN", 280.00)), Rates {})
+}
