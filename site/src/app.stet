@@ -6,6 +6,7 @@ import widgets/toasts
 import widgets/tooltips
 import ./desk
 import ./screens/close_calls { CloseCallsScreen }
+import ./screens/leftovers { LeftoversScreen }
 import ./screens/paste { PasteScreen }
 import ./screens/proposals { ProposalsScreen }
 import ./steps { Step }
@@ -41,6 +42,7 @@ view Page() {
           :lists => <PasteScreen/>
           :proposals => <ProposalsScreen/>
           :close_calls => <CloseCallsScreen/>
+          :leftovers => <LeftoversScreen/>
         }
       </main>
     </tabs.Panel>

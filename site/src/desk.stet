@@ -7,7 +7,9 @@ import extra/undo { History }
 import widgets/toasts
 import ./reading/lists { Pasted }
 import ./rules/balance { Match }
+import ./rules/leftovers { Leftovers }
 import ./rules/month { Month }
+import ./wording { match_news }
 
 const max_undo_steps = 200
 
@@ -26,6 +28,7 @@ pub var today = locale.local_date(Clock.now()) else time.date(Clock.now())
 pub live month = @saved.value
 pub live card = @month.rates.card
 pub live advice = @month.advice()
+pub live leftovers = Leftovers.of(@month.book, @advice)
 pub live draft = @saved_draft.value.lists else @month.pasted
 pub live has_unused_draft = @draft != @month.pasted
 pub live can_undo = @history.can_undo()
@@ -66,9 +69,14 @@ pub fn use_draft() {
 }
 
 pub fn accept(matches: [Match]) {
+  known = copy @month.nicknames
   change(it => for made in matches { it.accept(made) }) catch _ {
     toasts.show("Another tab has just changed those lines, so nothing was matched.", kind: :error)
+    return
   }
+
+  learned = @month.nicknames.filter(nickname => not known.has(nickname))
+  toasts.show(match_news(matches, learned, @card), kind: :success)
 }
 
 pub fn decline(matches: [Match]) {

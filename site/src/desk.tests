@@ -51,7 +51,7 @@ fn open_stale_tab() -> BrowserTab {
 test "two tabs can't match the same lines at the same moment" {
   tab = open_stale_tab()
   tab.click("Accept Nopa")
-  expect tab.has_text(css(".toast"), "Another tab") and proposed(tab) == ["Zuni"]
+  expect tab.has_text(css(".toast[data-kind=error]"), "Another tab") and proposed(tab) == ["Zuni"]
 }
 
 test "Undo leaves alone what another tab did at the same moment" {

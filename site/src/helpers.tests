@@ -17,3 +17,6 @@ pub fn open_sample() -> BrowserTab {
 }
 
 pub fn go_to(tab: BrowserTab, step: Str) { tab.click(css(".step-name", text: step)) }
+
+// The card on the leftovers screen that's for this amount.
+pub fn card_for(amount: Str) -> Text { css(".line strong", text: amount) }

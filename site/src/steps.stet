@@ -6,6 +6,7 @@ pub table Step | label: Str    | invitation: Str {
   lists        | "Lists"       | "Paste the lists"
   proposals    | "Proposals"   | "Review the proposals"
   close_calls  | "Close calls" | "Decide the close calls"
+  leftovers    | "Leftovers"   | "Match the leftovers"
 }
 
 pub var current = next_with_work()
@@ -26,6 +27,7 @@ pub fn waiting_in(step: Step) -> Int {
     :lists => 0
     :proposals => desk.advice.proposals.size
     :close_calls => desk.advice.questions.size
+    :leftovers => if desk.leftovers.charges.is_empty() { 0 } else { desk.leftovers.receipts.size }
   }
 }
 
@@ -40,4 +42,26 @@ pub view AllDone(children: view()) {
       <button class="primary" on.click={go_to(@next)}>{@next.invitation}</button>
     }
   </div>
+}
+
+// Points back to the proposals and close calls, whose lines are neither matched nor left over.
+pub view WaitingNotice() {
+  live proposals = waiting_in(:proposals)
+  live close_calls = waiting_in(:close_calls)
+
+  if @proposals + @close_calls > 0 {
+    <p class="row waiting">
+      <span class="muted">"Still waiting for you:"</span>
+      if @proposals > 0 {
+        <button class="small" on.click={go_to(:proposals)}>
+          {@proposals.with_noun("proposal", "proposals")}
+        </button>
+      }
+      if @close_calls > 0 {
+        <button class="small" on.click={go_to(:close_calls)}>
+          {@close_calls.with_noun("close call", "close calls")}
+        </button>
+      }
+    </p>
+  }
 }

@@ -1,17 +1,43 @@
-// How figures are written on the page.
+// How figures and news are written on the page.
 import locale
 import time { Date }
+import ./rules/balance { Match }
 import ./rules/money { Money, Rate }
+import ./rules/nicknames { Nickname }
 
 // Yen are shown whole, unless that would hide a part of one that a sum depends on.
-pub fn money(amount: Money, currency: Str) -> Text {
+pub fn money_text(amount: Money, currency: Str) -> Text {
   locale.money(amount, currency, decimals: if amount.units % 100 == 0 { none } else { 2 })
 }
 
 pub fn day(date: Date) -> Text { locale.date(date, :month_and_day) }
 
 pub fn signed(amount: Money, currency: Str) -> Text {
-  "{if amount < 0 { "−" } else { "+" }}{money(amount.abs(), currency)}"
+  "{if amount < 0 { "−" } else { "+" }}{money_text(amount.abs(), currency)}"
 }
 
 pub fn rate_text(rate: Rate) -> Text { "{rate}".without_trailing_zeros() }
+
+// Says what has just been matched, and what was learned from it.
+pub fn match_news(matches: [Match], learned: [Nickname], card: Str) -> Text {
+  subject = match matches {
+    [made] => describe_match(made, card)
+    else => "{matches.size} receipts"
+  }
+
+  lessons = learned.map(
+    nickname => " Learned that “{nickname.printed()}” is {nickname.taught_by.merchant}."
+  )
+  "Matched {subject}.{lessons.join("")}"
+}
+
+fn describe_match(made: Match, card: Str) -> Text {
+  var extras = List<Text>()
+  if made.tip != 0 { extras.push("a tip of {money_text(made.tip, card)}") }
+  if made.exchange != 0 {
+    extras.push("an exchange difference of {signed(made.exchange, card)}")
+  }
+
+  if extras.is_empty() { return made.receipt.merchant }
+  "{made.receipt.merchant}, with {extras.join(" and ")}"
+}

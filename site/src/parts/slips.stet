@@ -2,12 +2,12 @@
 import ../desk
 import ../rules/balance { Match }
 import ../rules/entries { Charge, Receipt }
-import ../wording { day, money, rate_text, signed }
+import ../wording { day, money_text, rate_text, signed }
 
 pub view ChargeSlip(charge: Charge) {
   <span class="slip charge">
     <span class="merchant printed">{charge.merchant}</span>
-    <strong class="figure">{money(charge.amount, desk.card)}</strong>
+    <strong class="figure">{money_text(charge.amount, desk.card)}</strong>
     <small>"Charged {day(charge.date)}"</small>
     <small class="who">{charge.cardholder}</small>
   </span>
@@ -16,7 +16,7 @@ pub view ChargeSlip(charge: Charge) {
 pub view ReceiptSlip(receipt: Receipt) {
   <span class="slip receipt">
     <span class="merchant">{receipt.merchant}</span>
-    <strong class="figure">{money(receipt.amount, receipt.currency else desk.card)}</strong>
+    <strong class="figure">{money_text(receipt.amount, receipt.currency else desk.card)}</strong>
     <small>"Receipt of {day(receipt.date)}"</small>
     <small class="who">{receipt.cardholder}</small>
   </span>
@@ -33,12 +33,12 @@ pub view Sum(made: Match) {
     <div>
       <dt>
         if made.receipt.currency is some(code) {
-          "{money(made.receipt.amount, code)} at {rate_text(made.rate)}"
+          "{money_text(made.receipt.amount, code)} at {rate_text(made.rate)}"
         } else {
           "Receipt"
         }
       </dt>
-      <dd>{money(made.value, desk.card)}</dd>
+      <dd>{money_text(made.value, desk.card)}</dd>
     </div>
     if made.tip != 0 {
       <div class="tip"><dt>"Tip"</dt><dd>{signed(made.tip, desk.card)}</dd></div>
@@ -48,6 +48,6 @@ pub view Sum(made: Match) {
         <dt>"Exchange difference"</dt><dd>{signed(made.exchange, desk.card)}</dd>
       </div>
     }
-    <div class="charged"><dt>"Charged"</dt><dd>{money(made.charged(), desk.card)}</dd></div>
+    <div class="charged"><dt>"Charged"</dt><dd>{money_text(made.charged(), desk.card)}</dd></div>
   </dl>
 }

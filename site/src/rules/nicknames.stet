@@ -7,6 +7,8 @@ import ./merchants { Name, likeness }
 // Statement lines that begin with `stem` can be from the merchant of the receipt that taught this.
 pub data Nickname is Json { stem: Text, taught_by: Receipt }
 
+pub fn Nickname.printed(self) -> Text { @stem.upper_ascii() }
+
 // The stems that a merchant is known to go by.
 pub fn stems_for(merchant: Name, known: [Nickname]) -> List<Text> {
   known

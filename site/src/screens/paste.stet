@@ -11,7 +11,7 @@ import ../rules/entries { total }
 import ../rules/rates { known_currencies }
 import ../sample/sample { sample_lists }
 import ../steps
-import ../wording { money }
+import ../wording { money_text }
 
 const max_problems_shown = 5
 
@@ -32,7 +32,7 @@ const receipts_example = """
 pub view PasteScreen() {
   live lists = read_lists(desk.draft, desk.today)
   live is_blank = desk.draft.charges.text.is_blank() and desk.draft.receipts.text.is_blank()
-  live charged = money(total(@lists.charges), desk.draft.card)
+  live charged = money_text(total(@lists.charges), desk.draft.card)
 
   fn find_matches() {
     desk.use_draft()
