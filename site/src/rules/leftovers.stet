@@ -11,6 +11,13 @@ const hint_days = 14
 
 pub type Line = charge(Charge) | receipt(Receipt)
 
+pub fn Line.key(self) -> Text {
+  match self {
+    :charge(charge) => "charge {charge.key()}"
+    :receipt(receipt) => "receipt {receipt.key()}"
+  }
+}
+
 pub data Leftovers { charges: List<Charge>, receipts: List<Receipt> }
 
 pub fn Leftovers.of(book: Book, advice: Advice) -> Leftovers {

@@ -44,3 +44,17 @@ h2 { padding-inline: 0.5rem; }
   font-size: 0.72rem;
   white-space: nowrap;
 }
+
+.line.held { opacity: 0.35; }
+.line.target { outline: 3px solid var(--primary-text); outline-offset: 1px; }
+
+/* The slip hangs below the pointer, so that the card under it can still be read. */
+.carried {
+  position: fixed;
+  z-index: 10;
+  width: min(18rem, 60vw);
+  translate: -50% 1rem;
+  rotate: -3deg;
+  filter: drop-shadow(0 6px 8px #0005);
+  pointer-events: none;
+}

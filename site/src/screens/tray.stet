@@ -27,7 +27,12 @@ pub view Tray(pick: Pick, on.done) {
     on.done()
   }
 
-  <form class="tray panel" aria-label="Picked lines" on.submit={make_match()}>
+  <form
+    class="tray panel"
+    aria-label="Picked lines"
+    on.submit={make_match()}
+    on.keydown.escape={on.done()}
+  >
     <div class="summary" role="status">
       <strong>{describe(pick, desk.card)}</strong>
       match @verdict {
