@@ -27,19 +27,24 @@ const never_tipped = word_set("""
 
 fn word_set(text: Str) -> Set<Text> { Set.of(text.words().list().map(word => Text(word))) }
 
+const numerals = ascii_set("0123456789")
 const separators = ascii_set_where(c => c is not 'a'..='z' | '0'..='9')
 
 pub fn Name.new(text: Str) -> Name {
   folded = text_search.fold(text).replace("'", "").replace("’", "").replace("&", "")
   all = folded.split_in(separators).filter(word => not word.is_empty()).map(word => Text(word))
-  telling = all.filter(word => not noise.has(word) and not is_reference(word))
+  telling = all.filter_map(word => without_reference(word)).filter(word => not noise.has(word))
   Name { words: if telling.is_empty() { all } else { telling } }
 }
 
-// A store's number or an order's code. The single digit of "1password" is part of a name.
-fn is_reference(word: Str) -> Bool {
+// Drops a store's number or an order's code, but keeps a name that it's joined to. The single digit
+// of "1password" is part of the name.
+fn without_reference(word: Str) -> Text? {
   digits = word.bytes.count(c => c.is_digit())
-  digits > 1 or digits == word.size
+  if digits <= 1 and digits < word.size { return word }
+
+  letters = word.cut_in(numerals).0
+  if letters.size >= 4 { letters } else { none }
 }
 
 // The start of a statement's name, which stays the same while the branch and the town change.

@@ -8,6 +8,7 @@ test "garbled names are recognized" {
   expect compare("TRADER JOES #552", "Trader Joe’s") == :same
   expect compare("PAYPAL *MOOPRINT", "Moo Print") == :same
   expect compare("WAL-MART #2280", "Walmart") == :same
+  expect compare("CHEVRON0091234 RENO", "Chevron") == :same
   expect compare("AWS EMEA", "Amazon Web Services") == :same
   expect compare("SOUTHWES 5262241", "Southwest Airlines") == :same
   expect compare("ATT*BILL PAYMENT", "AT&T") == :same
@@ -31,4 +32,5 @@ test "a name that has any word is the same as itself" (text: Text) {
 }
 
 expect Name("SQ *JKL HOSPITALITY 0412 OAKLAND").stem() == Name("JKL Hospitality #77 Reno").stem()
+expect Name("IMPARK00270154U").stem() == "impark"
 expect Name("Nopa").takes_tips() and not Name("Staples").takes_tips()
