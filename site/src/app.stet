@@ -7,6 +7,7 @@ import widgets/tooltips
 import ./desk
 import ./screens/close_calls { CloseCallsScreen }
 import ./screens/leftovers { LeftoversScreen }
+import ./screens/missing { MissingScreen }
 import ./screens/paste { PasteScreen }
 import ./screens/proposals { ProposalsScreen }
 import ./steps { Step }
@@ -43,6 +44,7 @@ view Page() {
           :proposals => <ProposalsScreen/>
           :close_calls => <CloseCallsScreen/>
           :leftovers => <LeftoversScreen/>
+          :missing => <MissingScreen/>
         }
       </main>
     </tabs.Panel>

@@ -7,6 +7,7 @@ import extra/undo { History }
 import widgets/toasts
 import ./reading/lists { Pasted }
 import ./rules/balance { Match }
+import ./rules/entries { Charge }
 import ./rules/leftovers { Leftovers }
 import ./rules/month { Month }
 import ./wording { match_news }
@@ -29,6 +30,8 @@ pub live month = @saved.value
 pub live card = @month.rates.card
 pub live advice = @month.advice()
 pub live leftovers = Leftovers.of(@month.book, @advice)
+pub live owing = @month.owing()
+pub live excused = @month.excused()
 pub live draft = @saved_draft.value.lists else @month.pasted
 pub live has_unused_draft = @draft != @month.pasted
 pub live can_undo = @history.can_undo()
@@ -81,4 +84,8 @@ pub fn accept(matches: [Match]) {
 
 pub fn decline(matches: [Match]) {
   change(it => it.declined.append(matches.map(made => made.pairing())))
+}
+
+pub fn set_waived(charge: Charge, is_waived: Bool) {
+  change(it => it.set_waived(charge, is_waived))
 }

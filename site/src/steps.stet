@@ -7,6 +7,7 @@ pub table Step | label: Str    | invitation: Str {
   proposals    | "Proposals"   | "Review the proposals"
   close_calls  | "Close calls" | "Decide the close calls"
   leftovers    | "Leftovers"   | "Match the leftovers"
+  missing      | "Missing"     | "See what's missing"
 }
 
 pub var current = next_with_work()
@@ -28,6 +29,7 @@ pub fn waiting_in(step: Step) -> Int {
     :proposals => desk.advice.proposals.size
     :close_calls => desk.advice.questions.size
     :leftovers => if desk.leftovers.charges.is_empty() { 0 } else { desk.leftovers.receipts.size }
+    :missing => desk.owing.sum(owing => owing.charges.size)
   }
 }
 

@@ -3,6 +3,7 @@ import locale
 import time { Date }
 import ./rules/balance { Match }
 import ./rules/money { Money, Rate }
+import ./rules/month { Owing }
 import ./rules/nicknames { Nickname }
 
 // Yen are shown whole, unless that would hide a part of one that a sum depends on.
@@ -40,4 +41,23 @@ fn describe_match(made: Match, card: Str) -> Text {
 
   if extras.is_empty() { return made.receipt.merchant }
   "{made.receipt.merchant}, with {extras.join(" and ")}"
+}
+
+pub fn person(cardholder: Str) -> Text {
+  if cardholder.is_empty() { "Company card" } else { cardholder }
+}
+
+// A message that asks a cardholder for their missing receipts.
+pub fn reminder(owing: Owing, card: Str) -> Text {
+  greeting = if owing.cardholder.is_empty() { "Hello," } else { "Hello {owing.cardholder}," }
+  wanted = if owing.charges.size == 1 {
+    "receipt for this charge"
+  } else {
+    "receipts for these charges"
+  }
+
+  lines = owing.charges.map(
+    charge => "- {day(charge.date)}: {charge.merchant}, {money_text(charge.amount, card)}"
+  )
+  "{greeting}\n\nCould you send me the {wanted}?\n\n{lines.join("\n")}\n\nThank you!"
 }

@@ -5,10 +5,11 @@ import ../reading/lists { Pasted, read_lists }
 import ./advice { Advice, advise }
 import ./balance { Match }
 import ./book { Book }
-import ./entries { Pairing, Receipt }
+import ./entries { Charge, Pairing, Receipt }
 import ./nicknames { Nickname, lessons }
 import ./rates { Rates }
 import ./search { Knowledge, find_fits }
+import ./tally { missing_for, needs_receipt }
 
 pub data Month is Json {
   pasted: Pasted = Pasted {},
@@ -16,6 +17,7 @@ pub data Month is Json {
   rates: Rates = Rates {},
   nicknames: List<Nickname> = [],
   declined: List<Pairing> = [],
+  waived: List<Charge> = [],
 }
 
 pub fn Month.paste(edit self, pasted: Pasted, today: Date) {
@@ -38,6 +40,11 @@ pub fn Month.unmatch(edit self, receipt: Receipt) {
   @nicknames.retain(nickname => nickname.taught_by != receipt)
 }
 
+pub fn Month.set_waived(edit self, charge: Charge, is_waived: Bool) {
+  @waived.retain(other => other != charge)
+  if is_waived { @waived.push(charge) }
+}
+
 pub fn Month.cardholders(self) -> List<Text> {
   @book.charges.group_by(charge => charge.cardholder).keys().sorted()
 }
@@ -51,4 +58,17 @@ pub fn Month.advice(self) -> Advice {
   }
 
   advise(find_fits(@book.open_charges(), @book.open_receipts(), known))
+}
+
+// A cardholder, and the charges that they owe a receipt for.
+pub data Owing { cardholder: Text, charges: List<Charge> }
+
+pub fn Month.owing(self) -> List<Owing> {
+  @cardholders()
+    .map(cardholder => Owing { cardholder, charges: missing_for(cardholder, @book, @waived) })
+}
+
+// The charges that have no match, and don't need one.
+pub fn Month.excused(self) -> List<Charge> {
+  @book.open_charges().filter(charge => not needs_receipt(charge, @waived))
 }

@@ -1,0 +1,108 @@
+// The screen with each cardholder's list of missing receipts.
+import avatar { Avatar }
+import icons { Icon }
+import widgets/toasts
+import ../desk
+import ../rules/entries { Charge, total }
+import ../rules/month { Owing }
+import ../steps { WaitingNotice }
+import ../wording { day, money_text, person, reminder }
+
+pub view MissingScreen() {
+  <header>
+    <hgroup>
+      <h1>"Missing receipts"</h1>
+      <p>"Every purchase that has no match yet, by cardholder."</p>
+    </hgroup>
+  </header>
+  <WaitingNotice/>
+  if desk.owing.is_empty() {
+    <p class="empty panel">"Paste the card's charges to see who owes what."</p>
+  }
+  <div class="people">
+    for owing in desk.owing key owing.cardholder { <Cardholder owing={owing}/> }
+    if not desk.excused.is_empty() { <Excused charges={desk.excused}/> }
+  </div>
+}
+
+view Cardholder(owing: Owing) {
+  live name = person(owing.cardholder)
+
+  action copy_reminder() {
+    skip if running
+
+    if await Clipboard.write(reminder(owing, desk.card)) {
+      toasts.show("Copied a reminder to paste into a message.", kind: :success)
+    } else {
+      toasts.show("This browser wouldn't copy it.", kind: :error)
+    }
+  }
+
+  <article class="panel">
+    <div class="heading">
+      <Avatar name={@name}/>
+      <div class="grow">
+        <h2>{@name}</h2>
+        if owing.charges.is_empty() {
+          <p class="owed success">"Nothing missing"</p>
+        } else {
+          <p class="owed muted">
+            "{owing.charges.size} missing, for {money_text(total(owing.charges), desk.card)}"
+          </p>
+        }
+      </div>
+      if not owing.charges.is_empty() {
+        <button aria-label="Copy reminder for {@name}" on.click={copy_reminder()}>
+          <Icon name={icons.mail}/>"Copy reminder"
+        </button>
+      }
+    </div>
+    <ul>
+      for charge in owing.charges key charge.key() {
+        <ChargeItem charge={charge}>
+          <button
+            class="ghost small"
+            aria-label="Waive {charge.merchant}"
+            data-tip="It needs no receipt"
+            on.click={desk.set_waived(charge, true)}
+          >
+            "Waive"
+          </button>
+        </ChargeItem>
+      }
+    </ul>
+  </article>
+}
+
+view Excused(charges: [Charge]) {
+  <aside class="panel">
+    <h2>"No receipt needed"</h2>
+    <ul>
+      for charge in charges key charge.key() {
+        <ChargeItem charge={charge}>
+          if charge.amount > 0 {
+            <button
+              class="ghost small"
+              aria-label="Restore {charge.merchant}"
+              data-tip="It does need a receipt"
+              on.click={desk.set_waived(charge, false)}
+            >
+              "Restore"
+            </button>
+          } else {
+            <span class="badge">"Credit"</span>
+          }
+        </ChargeItem>
+      }
+    </ul>
+  </aside>
+}
+
+view ChargeItem(charge: Charge, children: view()) {
+  <li>
+    <span class="muted figure">{day(charge.date)}</span>
+    <span class="printed">{charge.merchant}</span>
+    <strong class="figure">{money_text(charge.amount, desk.card)}</strong>
+    <span class="action">children()</span>
+  </li>
+}

@@ -1,0 +1,67 @@
+import test_tabs { BrowserTab, css, open_tab }
+import ../helpers { go_to, open_with }
+
+with test_tabs
+
+const statement = """
+  Dec 5 NOPA 48.00 Sam
+  Dec 6 SHELL 58.03 DANA
+  Dec 2 ANNUAL FEE 95.00 Dana
+  Dec 9 STAPLES -24.99 Dana
+  """
+
+fn open_missing() -> BrowserTab {
+  tab = open_with(statement, "Dec 3 Nopa 40.00")
+  tab.click("Accept Nopa")
+  go_to(tab, "Missing")
+  tab
+}
+
+test "each cardholder has their own list, without matched charges or refunds" {
+  tab = open_missing()
+  expect tab.texts(css("article h2")) == ["Dana", "Sam"]
+  expect tab.texts(css(".owed")) == ["2 missing, for $153.03", "Nothing missing"]
+  expect tab.texts(css("article li strong")) == ["$95.00", "$58.03"]
+  expect tab.texts(css("aside li strong")) == ["-$24.99"]
+}
+
+test "a charge is missing while its proposal waits, and the screen points to that" {
+  tab = open_missing()
+  tab.click("Undo")
+  expect tab.texts(css(".owed"))[1] == "1 missing, for $48.00" and tab.is_visible("1 proposal")
+}
+
+test "a fee can be waived and restored" {
+  tab = open_missing()
+  tab.click("Waive ANNUAL FEE")
+  expect tab.texts(css(".owed"))[0] == "1 missing, for $58.03"
+  tab.click("Restore ANNUAL FEE")
+  expect tab.texts(css(".owed"))[0] == "2 missing, for $153.03"
+}
+
+test "a reminder lists what one person owes" {
+  tab = open_missing()
+  tab.click("Copy reminder for Dana")
+  expect tab.copied() == """
+    Hello Dana,
+
+    Could you send me the receipts for these charges?
+
+    - Dec 2: ANNUAL FEE, $95.00
+    - Dec 6: SHELL, $58.03
+
+    Thank you!
+    """
+}
+
+test "charges with no cardholder are still listed" {
+  tab = open_with("Dec 5 NOPA 48.00", "")
+  go_to(tab, "Missing")
+  expect tab.texts(css("article h2")) == ["Company card"]
+}
+
+test "with no charges, it says what to do" {
+  tab = open_tab("/")
+  go_to(tab, "Missing")
+  expect tab.is_visible("Paste the card's charges to see who owes what.")
+}
