@@ -24,6 +24,7 @@ h1 { font-size: 1.9rem; letter-spacing: -0.01em; }
 h2 { font: 700 1.3rem var(--font-heading); }
 
 .panel {
+  --background: var(--panel);
   padding: 1rem;
   border: 1px solid var(--border);
   border-radius: 12px;
@@ -34,3 +35,7 @@ h2 { font: 700 1.3rem var(--font-heading); }
 .printed { font-family: var(--font-statement); font-size: 0.92em; }
 .tip { color: var(--tip); }
 .exchange { color: var(--exchange); }
+
+/* Toasts keep clear of the rows' buttons, which are on the right, and of the tray. */
+.toasts { --toasts-inset: auto auto 1rem 1rem; }
+:root:has(.tray) .toasts { --toasts-inset: 4.5rem auto auto 1rem; }

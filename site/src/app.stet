@@ -10,6 +10,7 @@ import ./screens/leftovers { LeftoversScreen }
 import ./screens/missing { MissingScreen }
 import ./screens/paste { PasteScreen }
 import ./screens/proposals { ProposalsScreen }
+import ./screens/report { ReportScreen }
 import ./steps { Step }
 
 type Command = undo | redo
@@ -45,6 +46,7 @@ view Page() {
           :close_calls => <CloseCallsScreen/>
           :leftovers => <LeftoversScreen/>
           :missing => <MissingScreen/>
+          :report => <ReportScreen/>
         }
       </main>
     </tabs.Panel>

@@ -7,7 +7,7 @@ import extra/undo { History }
 import widgets/toasts
 import ./reading/lists { Pasted }
 import ./rules/balance { Match }
-import ./rules/entries { Charge }
+import ./rules/entries { Charge, Receipt }
 import ./rules/leftovers { Leftovers }
 import ./rules/month { Month }
 import ./wording { match_news }
@@ -88,4 +88,9 @@ pub fn decline(matches: [Match]) {
 
 pub fn set_waived(charge: Charge, is_waived: Bool) {
   change(it => it.set_waived(charge, is_waived))
+}
+
+pub fn unmatch(receipt: Receipt) {
+  change(it => it.unmatch(receipt))
+  toasts.show("Unmatched {receipt.merchant}.")
 }

@@ -20,3 +20,20 @@ pub fn go_to(tab: BrowserTab, step: Str) { tab.click(css(".step-name", text: ste
 
 // The card on the leftovers screen that's for this amount.
 pub fn card_for(amount: Str) -> Text { css(".line strong", text: amount) }
+
+// Opens the report of a small month with a tip, a conversion, parts, a refund and a missing
+// receipt.
+pub fn open_report() -> BrowserTab {
+  charges = """
+    2026-12-05 NOPA 48.00 Sam
+    2026-12-09 LUTETIA 113.50 Sam
+    2026-12-03 AMZN 20.00 Dana
+    2026-12-06 AMZN 10.01 Dana
+    2026-12-07 =SHELL 58.03 Dana
+    2026-12-08 STAPLES -5.00 Dana
+    """
+  tab = open_with(charges, "Dec 3 Nopa 40.00\nDec 8 Lutetia €100\nDec 2 Amazon 30.01")
+  tab.click("Accept these 3")
+  go_to(tab, "Report")
+  tab
+}

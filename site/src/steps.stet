@@ -8,6 +8,7 @@ pub table Step | label: Str    | invitation: Str {
   close_calls  | "Close calls" | "Decide the close calls"
   leftovers    | "Leftovers"   | "Match the leftovers"
   missing      | "Missing"     | "See what's missing"
+  report       | "Report"      | "See the report"
 }
 
 pub var current = next_with_work()
@@ -19,13 +20,13 @@ pub fn go_to(step: Step) {
 
 pub fn next_with_work() -> Step {
   if desk.month.book.charges.is_empty() { return :lists }
-  Step.all.first_where(step => waiting_in(step) > 0) else :proposals
+  Step.all.first_where(step => waiting_in(step) > 0) else :report
 }
 
 // How many things a step has for the user to deal with.
 pub fn waiting_in(step: Step) -> Int {
   match step {
-    :lists => 0
+    :lists | :report => 0
     :proposals => desk.advice.proposals.size
     :close_calls => desk.advice.questions.size
     :leftovers => if desk.leftovers.charges.is_empty() { 0 } else { desk.leftovers.receipts.size }

@@ -61,3 +61,13 @@ pub fn reminder(owing: Owing, card: Str) -> Text {
   )
   "{greeting}\n\nCould you send me the {wanted}?\n\n{lines.join("\n")}\n\nThank you!"
 }
+
+// A bill may have been split between two people's cards.
+pub fn payers(made: Match) -> Text {
+  made.charges.group_by(charge => person(charge.cardholder)).keys().sorted().join(" & ")
+}
+
+// How a foreign receipt was valued, as in "€47.50 at 1.15".
+pub fn conversion(made: Match) -> Text? {
+  "{money_text(made.receipt.amount, try made.receipt.currency)} at {rate_text(made.rate)}"
+}

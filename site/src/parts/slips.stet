@@ -2,7 +2,7 @@
 import ../desk
 import ../rules/balance { Match }
 import ../rules/entries { Charge, Receipt }
-import ../wording { day, money_text, rate_text, signed }
+import ../wording { conversion, day, money_text, signed }
 
 pub view ChargeSlip(charge: Charge) {
   <span class="slip charge">
@@ -31,13 +31,7 @@ pub view ChargeSlips(charges: [Charge]) {
 pub view Sum(made: Match) {
   <dl class="sum figure">
     <div>
-      <dt>
-        if made.receipt.currency is some(code) {
-          "{money_text(made.receipt.amount, code)} at {rate_text(made.rate)}"
-        } else {
-          "Receipt"
-        }
-      </dt>
+      <dt>{conversion(made) else "Receipt"}</dt>
       <dd>{money_text(made.value, desk.card)}</dd>
     </div>
     if made.tip != 0 {

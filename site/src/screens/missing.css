@@ -6,6 +6,7 @@
 
 .panel { break-inside: avoid; }
 .heading { display: flex; flex-wrap: wrap; align-items: center; gap: 0.75rem; }
+.owed { margin: 0; }
 .grow { flex: 1 1 9rem; }
 ul { margin: 0.75rem 0 0; padding: 0; list-style: none; }
 ul:empty { display: none; }

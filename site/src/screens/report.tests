@@ -1,0 +1,37 @@
+import test_tabs { BrowserTab, css, open_tab }
+import ../helpers { go_to, open_report }
+
+with test_tabs
+
+fn figures(tab: BrowserTab, selector: Str) -> Text {
+  tab.texts(css(selector)).filter(text => not text.is_empty()).join(" ")
+}
+
+test "each match and each cardholder balances, with tips and exchange differences apart" {
+  set_time_limit(2m)
+  tab = open_report()
+  expect figures(tab, "td .merchant") == "Amazon Nopa Lutetia"
+  expect figures(tab, "td .line")
+    == "AMZN Dec 3, $20.00 AMZN Dec 6, $10.01 NOPA Dec 5 €100.00 at 1.15 LUTETIA Dec 9"
+  expect figures(tab, ".amount") == "$30.01 $30.01 $40.00 +$8.00 $48.00 $115.00 −$1.50 $113.50"
+  expect figures(tab, ".subtotal") == "$30.01 $30.01 $155.00 +$8.00 −$1.50 $161.50"
+  expect figures(tab, ".equation")
+    == "$185.01 of receipts, $8.00 of tips and -$1.50 of exchange differences make $191.51."
+}
+
+test "the whole statement is accounted for, before and after unmatching" {
+  set_time_limit(2m)
+  tab = open_report()
+  expect figures(tab, ".stats dd")
+    == "$244.54 6 charges $191.51 4 charges $58.03 1 charge -$5.00 1 charge"
+  tab.click("Unmatch Amazon")
+  expect figures(tab, ".stats dd")
+    == "$244.54 6 charges $161.50 2 charges $88.04 3 charges -$5.00 1 charge"
+  expect figures(tab, "td .merchant") == "Nopa Lutetia" and tab.is_visible("1 proposal")
+}
+
+test "an empty report says how to fill it" {
+  tab = open_tab("/")
+  go_to(tab, "Report")
+  expect tab.is_visible("Matches appear here once you accept them.")
+}
