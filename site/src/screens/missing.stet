@@ -3,8 +3,10 @@ import avatar { Avatar }
 import icons { Icon }
 import widgets/toasts
 import ../desk
+import ../parts/takeaway { Takeaway }
 import ../rules/entries { Charge, total }
 import ../rules/month { Owing }
+import ../rules/sheets { missing_sheet }
 import ../steps { WaitingNotice }
 import ../wording { day, money_text, person, reminder }
 
@@ -14,6 +16,7 @@ pub view MissingScreen() {
       <h1>"Missing receipts"</h1>
       <p>"Every purchase that has no match yet, by cardholder."</p>
     </hgroup>
+    <Takeaway name="missing-receipts" sheet={missing_sheet(desk.month)}/>
   </header>
   <WaitingNotice/>
   if desk.owing.is_empty() {
@@ -52,7 +55,7 @@ view Cardholder(owing: Owing) {
         }
       </div>
       if not owing.charges.is_empty() {
-        <button aria-label="Copy reminder for {@name}" on.click={copy_reminder()}>
+        <button class="no-print" aria-label="Copy reminder for {@name}" on.click={copy_reminder()}>
           <Icon name={icons.mail}/>"Copy reminder"
         </button>
       }
@@ -103,6 +106,6 @@ view ChargeItem(charge: Charge, children: view()) {
     <span class="muted figure">{day(charge.date)}</span>
     <span class="printed">{charge.merchant}</span>
     <strong class="figure">{money_text(charge.amount, desk.card)}</strong>
-    <span class="action">children()</span>
+    <span class="action no-print">children()</span>
   </li>
 }

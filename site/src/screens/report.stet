@@ -4,9 +4,11 @@ import icons { Icon }
 import time { Date }
 import extra/data_table
 import ../desk
+import ../parts/takeaway { Takeaway }
 import ../rules/balance { Match }
 import ../rules/entries { Charge, total }
 import ../rules/money { Money }
+import ../rules/sheets { matches_sheet }
 import ../rules/tally { Totals, add_up }
 import ../steps { WaitingNotice }
 import ../wording { conversion, day, money_text, payers, signed }
@@ -67,6 +69,7 @@ pub view ReportScreen() {
         " make {figure(@totals, "charged")}."
       </p>
     </hgroup>
+    <Takeaway name="matched" sheet={matches_sheet(desk.month)}/>
   </header>
   <WaitingNotice/>
   <dl class="stats panel">
@@ -90,7 +93,7 @@ view MatchTable(matches: [Match]) {
   live rows = List.filled_by(matches.size, at => Entry.of(matches[at], at))
   live table = data_table.table(@rows, entry => "{entry.position}", columns, is_paged: false)
 
-  <data_table.Toolbar table={@table}/>
+  <div class="no-print"><data_table.Toolbar table={@table}/></div>
   <data_table.GroupedTable
     table={@table}
     label="Matches"
@@ -125,7 +128,7 @@ view Cell(made: Match, field: Str) {
       }
     </div>
     "actions" => <button
-      class="ghost icon small"
+      class="ghost icon small no-print"
       aria-label="Unmatch {made.receipt.merchant}"
       data-tip="Unmatch"
       on.click={desk.unmatch(made.receipt)}

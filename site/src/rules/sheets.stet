@@ -1,0 +1,47 @@
+// The report and the missing receipts as CSV, for a spreadsheet.
+import csv
+import ./balance { Match }
+import ./month { Month }
+
+// There's a row for each charge. A receipt's figures are on the row of its first charge alone, so
+// that each column can be added up.
+pub fn matches_sheet(month: Month) -> Text {
+  card = month.rates.card
+  var sheet = csv.Writer.for_people(',')
+  sheet.write_row([
+    "Match", "Cardholder", "Charge date", "Description", "Charged ({card})", "Receipt date", "Merchant",
+    "Receipt amount", "Currency", "Rate", "Value ({card})", "Tip ({card})", "Exchange difference ({card})",
+  ])
+
+  for index, made in month.book.matches.sorted_by(one => (one.charges[0].cardholder[..], one.receipt.date)) {
+    for part, charge in made.charges {
+      names: List<Text> = [
+        "{index + 1}", charge.cardholder, "{charge.date}", charge.merchant, "{charge.amount}", "{made.receipt.date}", made.receipt.merchant,
+      ]
+      sheet.write_row(names + figures(made, card).map(cell => if part == 0 { cell } else { Text() }))
+    }
+  }
+
+  sheet.take_text()
+}
+
+fn figures(made: Match, card: Str) -> List<Text> {
+  [
+    "{made.receipt.amount}",
+    made.receipt.currency else card,
+    "{made.rate}".without_trailing_zeros(),
+    "{made.value}",
+    "{made.tip}",
+    "{made.exchange}",
+  ]
+}
+
+pub fn missing_sheet(month: Month) -> Text {
+  var sheet = csv.Writer.for_people(',')
+  sheet.write_row(["Cardholder", "Date", "Description", "Amount ({month.rates.card})"])
+  for charge in month.owing().flat_map(owing => owing.charges) {
+    sheet.write_row([charge.cardholder, "{charge.date}", charge.merchant, "{charge.amount}"])
+  }
+
+  sheet.take_text()
+}
