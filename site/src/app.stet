@@ -7,6 +7,7 @@ import widgets/tooltips
 import ./desk
 import ./screens/close_calls { CloseCallsScreen }
 import ./screens/leftovers { LeftoversScreen }
+import ./screens/memory { Memory }
 import ./screens/missing { MissingScreen }
 import ./screens/paste { PasteScreen }
 import ./screens/proposals { ProposalsScreen }
@@ -56,6 +57,8 @@ view Page() {
 }
 
 view TopBar() {
+  var shows_memory = false
+
   <header class="bar">
     <span class="name"><Icon name={icons.paperclip}/>"Paperclip"</span>
     <tabs.Tabs
@@ -73,6 +76,10 @@ view TopBar() {
       }
     </tabs.Tabs>
     <div class="tools">
+      <button class="ghost" aria-label="Nicknames & rates" on.click={@shows_memory = true}>
+        <Icon name={icons.book_open}/>
+        <span class="wide-only">"Nicknames & rates"</span>
+      </button>
       <button
         class="ghost icon"
         aria-label="Undo"
@@ -93,4 +100,5 @@ view TopBar() {
       </button>
     </div>
   </header>
+  if @shows_memory { <Memory on.close={@shows_memory = false}/> }
 }

@@ -9,7 +9,9 @@ import ./reading/lists { Pasted }
 import ./rules/balance { Match }
 import ./rules/entries { Charge, Receipt }
 import ./rules/leftovers { Leftovers }
+import ./rules/money { Rate }
 import ./rules/month { Month }
+import ./rules/nicknames { Nickname }
 import ./wording { match_news }
 
 const max_undo_steps = 200
@@ -94,3 +96,11 @@ pub fn unmatch(receipt: Receipt) {
   change(it => it.unmatch(receipt))
   toasts.show("Unmatched {receipt.merchant}.")
 }
+
+pub fn forget(nickname: Nickname) {
+  change(it => it.nicknames.retain(other => other != nickname))
+}
+
+pub fn set_rate(currency: Str, rate: Rate) { change(it => it.rates.entered[currency] = rate) }
+
+pub fn reconsider() { change(it => it.declined.clear()) }

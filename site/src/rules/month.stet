@@ -49,6 +49,10 @@ pub fn Month.cardholders(self) -> List<Text> {
   @book.charges.group_by(charge => charge.cardholder).keys().sorted()
 }
 
+pub fn Month.foreign_currencies(self) -> List<Text> {
+  @book.receipts.group_by(receipt => receipt.currency).keys().filter_map(code => code).sorted()
+}
+
 pub fn Month.advice(self) -> Advice {
   known = Knowledge {
     rates: @rates,

@@ -9,16 +9,37 @@ pub fn matches_sheet(month: Month) -> Text {
   card = month.rates.card
   var sheet = csv.Writer.for_people(',')
   sheet.write_row([
-    "Match", "Cardholder", "Charge date", "Description", "Charged ({card})", "Receipt date", "Merchant",
-    "Receipt amount", "Currency", "Rate", "Value ({card})", "Tip ({card})", "Exchange difference ({card})",
+    "Match",
+    "Cardholder",
+    "Charge date",
+    "Description",
+    "Charged ({card})",
+    "Receipt date",
+    "Merchant",
+    "Receipt amount",
+    "Currency",
+    "Rate",
+    "Value ({card})",
+    "Tip ({card})",
+    "Exchange difference ({card})",
   ])
 
-  for index, made in month.book.matches.sorted_by(one => (one.charges[0].cardholder[..], one.receipt.date)) {
+  for index, made in month.book.matches.sorted_by(
+    one => (one.charges[0].cardholder[..], one.receipt.date)
+  ) {
     for part, charge in made.charges {
       names: List<Text> = [
-        "{index + 1}", charge.cardholder, "{charge.date}", charge.merchant, "{charge.amount}", "{made.receipt.date}", made.receipt.merchant,
+        "{index + 1}",
+        charge.cardholder,
+        "{charge.date}",
+        charge.merchant,
+        "{charge.amount}",
+        "{made.receipt.date}",
+        made.receipt.merchant,
       ]
-      sheet.write_row(names + figures(made, card).map(cell => if part == 0 { cell } else { Text() }))
+      sheet.write_row(
+        names + figures(made, card).map(cell => if part == 0 { cell } else { Text() })
+      )
     }
   }
 

@@ -1,0 +1,47 @@
+import test_tabs { css }
+import ../helpers { open_with }
+
+with test_tabs
+
+test "a nickname can be forgotten" {
+  tab = open_with(
+    "Dec 4 JKL 54.17\nDec 18 JKL 132.00",
+    "Dec 3 Tartine 54.17\nDec 17 Tartine 112.50",
+  )
+  tab.click("Accept Tartine")
+  expect tab.count(css(".proposal")) == 1
+  tab.click("Nicknames & rates")
+  expect tab.texts(css(".nickname")) == ["JKL is Tartine"]
+  tab.click("Forget JKL")
+  tab.click("Done")
+  expect tab.count(css(".proposal")) == 0
+}
+
+test "a new rate changes the exchange difference, and a bad one is refused" {
+  tab = open_with("Dec 9 LUTETIA 113.50", "Dec 8 Lutetia €100")
+  tab.click("Nicknames & rates")
+  tab.type("USD per EUR", "1.1")
+  tab.press("enter")
+  tab.type("USD per EUR", "0")
+  tab.press("enter")
+  expect tab.value("USD per EUR") == "1.1" and tab.has_text(css("p.danger"), "above zero")
+  tab.click("Done")
+  expect tab.texts(css(".sum dd")) == ["$110.00", "+$3.50", "$113.50"]
+}
+
+test "a rate is kept if Done is pressed straight after typing it" {
+  tab = open_with("Dec 9 LUTETIA 113.50", "Dec 8 Lutetia €100")
+  tab.click("Nicknames & rates")
+  tab.type("USD per EUR", "1,12")
+  tab.click("Done")
+  expect tab.texts(css(".sum dd")) == ["$112.00", "+$1.50", "$113.50"]
+}
+
+test "what was turned down can be offered again" {
+  tab = open_with("Dec 5 NOPA 48.00", "Dec 3 Nopa 40.00")
+  tab.click("Not a match: Nopa")
+  tab.click("Nicknames & rates")
+  tab.click("Offer it all again")
+  tab.click("Done")
+  expect tab.count(css(".proposal")) == 1
+}
