@@ -1,5 +1,6 @@
 // Paperclip pairs a month of card charges with their receipts.
 import icons { Icon }
+import widgets/dialog
 import widgets/shortcuts
 import widgets/tabs
 import widgets/toasts
@@ -51,6 +52,7 @@ view Page() {
         }
       </main>
     </tabs.Panel>
+    <dialog.ConfirmDialog/>
     <toasts.ToastList/>
     <tooltips.Tooltips/>
   </div>

@@ -73,6 +73,17 @@ pub fn use_draft() {
   }
 }
 
+pub fn start_next_month() {
+  day = @today
+  change(it => it = it.next(day))
+  @saved_draft.set(Draft {})
+}
+
+pub fn discard_month() {
+  change(it => it = it.discarded())
+  @saved_draft.set(Draft {})
+}
+
 pub fn accept(matches: [Match]) {
   known = copy @month.nicknames
   change(it => for made in matches { it.accept(made) }) catch _ {

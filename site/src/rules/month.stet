@@ -1,7 +1,7 @@
 // Everything that the page saves, and each change that the user can make to it.
 import json { Json }
 import time { Date }
-import ../reading/lists { Pasted, read_lists }
+import ../reading/lists { Pasted, Source, read_lists }
 import ./advice { Advice, advise }
 import ./balance { Match }
 import ./book { Book }
@@ -9,6 +9,7 @@ import ./entries { Charge, Pairing, Receipt }
 import ./nicknames { Nickname, lessons }
 import ./rates { Rates }
 import ./search { Knowledge, find_fits }
+import ./sheets { receipts_sheet }
 import ./tally { missing_for, needs_receipt }
 
 pub data Month is Json {
@@ -27,6 +28,22 @@ pub fn Month.paste(edit self, pasted: Pasted, today: Date) {
   lists = read_lists(pasted, today)
   @book.relist(lists.charges, lists.receipts)
   @pasted = pasted
+}
+
+// The month after this one. A receipt with no match is carried over, since its charge may only
+// post on the next statement.
+pub fn Month.next(self, today: Date) -> Month {
+  unmatched = @book.open_receipts()
+  text = if unmatched.is_empty() { Text() } else { receipts_sheet(unmatched) }
+  var next = Month { rates: @rates, nicknames: @nicknames }
+  next.paste(Pasted { receipts: Source { text }, card: @rates.card }, today)
+  next
+}
+
+// An empty month, without the nicknames that this one taught.
+pub fn Month.discarded(self) -> Month {
+  nicknames = @nicknames.filter(nickname => not @book.receipts.has(nickname.taught_by))
+  Month { pasted: Pasted { card: @rates.card }, rates: @rates, nicknames }
 }
 
 pub fn Month.accept(edit self, made: Match) {

@@ -1,6 +1,7 @@
-// The report and the missing receipts as CSV, for a spreadsheet.
+// A month's lists as CSV.
 import csv
 import ./balance { Match }
+import ./entries { Receipt }
 import ./month { Month }
 
 // There's a row for each charge. A receipt's figures are on the row of its first charge alone, so
@@ -62,6 +63,18 @@ pub fn missing_sheet(month: Month) -> Text {
   sheet.write_row(["Cardholder", "Date", "Description", "Amount ({month.rates.card})"])
   for charge in month.owing().flat_map(owing => owing.charges) {
     sheet.write_row([charge.cardholder, "{charge.date}", charge.merchant, "{charge.amount}"])
+  }
+
+  sheet.take_text()
+}
+
+// This one is for the page itself to read back.
+pub fn receipts_sheet(receipts: [Receipt]) -> Text {
+  var sheet = csv.Writer.for_programs(',', line_ending: :lf)
+  sheet.write_row(["Date", "Merchant", "Amount", "Cardholder"])
+  for receipt in receipts {
+    price = "{receipt.amount} {receipt.currency else ""}"
+    sheet.write_row(["{receipt.date}", receipt.merchant, price.trim(), receipt.cardholder])
   }
 
   sheet.take_text()

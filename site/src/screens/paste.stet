@@ -3,6 +3,7 @@ import icons { Icon }
 import locale
 import time { Date }
 import uploads
+import widgets/dialog
 import widgets/toasts
 import ../desk
 import ../reading/dates { Order }
@@ -47,6 +48,13 @@ pub view PasteScreen() {
     if @is_blank {
       <button on.click={desk.edit_draft(sample_lists)}>"Try a sample month"</button>
     }
+    if desk.month.pasted == sample_lists {
+      <button on.click={desk.discard_month()}>"Clear the sample"</button>
+    } else if not desk.month.book.charges.is_empty() {
+      <button on.click={await start_next_month()}>
+        <Icon name={icons.calendar_plus}/>"Start a new month"
+      </button>
+    }
   </header>
   <div class="columns">
     <ListBox
@@ -83,6 +91,18 @@ pub view PasteScreen() {
       <Icon name={icons.arrow_right}/>
     </button>
   </div>
+}
+
+fn start_next_month() {
+  detail = "This month's charges and matches will be cleared, so download the report first. Nicknames, rates and unmatched receipts are kept."
+  if await dialog.confirm(
+    "Start a new month?",
+    detail: detail,
+    accept: "Clear this month",
+    is_destructive: true,
+  ) {
+    desk.start_next_month()
+  }
 }
 
 view ListBox(

@@ -1,4 +1,5 @@
 import test_tabs { css, open_tab, role }
+import ../helpers { go_to, open_sample, open_with }
 
 with test_tabs
 
@@ -36,4 +37,30 @@ test "a dropped file fills its list, unless it isn't text" {
   tab.drop_files(role(:group, "Card charges list"), ["card.xlsx"])
   expect tab.value("Card charges") == "Dec 5,NOPA,48.00"
   expect tab.has_text(css(".toast"), "isn't plain text")
+}
+
+test "a new month asks first, and keeps nicknames and unmatched receipts" {
+  tab = open_with("2026-11-04 JKL 54.17", "Nov 3 Tartine 54.17\nNov 30 Tartine €40 Dana")
+  tab.click("Accept Tartine")
+  go_to(tab, "Lists")
+  tab.click("Start a new month")
+  tab.click("Cancel")
+  expect tab.value("Card charges") == "2026-11-04 JKL 54.17"
+
+  tab.click("Start a new month")
+  tab.click("Clear this month")
+  expect tab.value("Card charges") == ""
+  tab.type("Card charges", "2026-12-02 JKL 46.50")
+  tab.click("Find matches")
+  expect tab.texts(css(".receipt strong")) == ["€40.00"] and tab.is_visible("A nickname you taught")
+}
+
+test "clearing the sample leaves nothing of it" {
+  tab = open_sample()
+  tab.click("Accept Sketch")
+  go_to(tab, "Lists")
+  tab.click("Clear the sample")
+  expect tab.value("Card charges") == "" and tab.value("Receipts") == ""
+  tab.click("Nicknames & rates")
+  expect tab.count(css(".nickname")) == 0
 }
