@@ -75,12 +75,13 @@ pub fn use_draft() {
 
 pub fn start_next_month() {
   day = @today
-  change(it => it = it.next(day))
+  change(it => it.start_next(day))
   @saved_draft.set(Draft {})
 }
 
 pub fn discard_month() {
-  change(it => it = it.discarded())
+  day = @today
+  change(it => it.discard(day))
   @saved_draft.set(Draft {})
 }
 

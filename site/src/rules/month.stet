@@ -30,20 +30,22 @@ pub fn Month.paste(edit self, pasted: Pasted, today: Date) {
   @pasted = pasted
 }
 
-// The month after this one. A receipt with no match is carried over, since its charge may only
-// post on the next statement.
-pub fn Month.next(self, today: Date) -> Month {
+// A receipt with no match is carried over, since its charge may only post on the next statement.
+pub fn Month.start_next(edit self, today: Date) {
   unmatched = @book.open_receipts()
-  text = if unmatched.is_empty() { Text() } else { receipts_sheet(unmatched) }
-  var next = Month { rates: @rates, nicknames: @nicknames }
-  next.paste(Pasted { receipts: Source { text }, card: @rates.card }, today)
-  next
+  @start_over(if unmatched.is_empty() { Text() } else { receipts_sheet(unmatched) }, today)
 }
 
-// An empty month, without the nicknames that this one taught.
-pub fn Month.discarded(self) -> Month {
-  nicknames = @nicknames.filter(nickname => not @book.receipts.has(nickname.taught_by))
-  Month { pasted: Pasted { card: @rates.card }, rates: @rates, nicknames }
+// Clears the month, along with the nicknames that it taught.
+pub fn Month.discard(edit self, today: Date) {
+  for receipt in copy @book.receipts { @unmatch(receipt) }
+  @start_over("", today)
+}
+
+fn Month.start_over(edit self, receipts: Str, today: Date) {
+  @paste(Pasted { receipts: Source { text: receipts }, card: @rates.card }, today)
+  @declined.clear()
+  @waived.clear()
 }
 
 pub fn Month.accept(edit self, made: Match) {
