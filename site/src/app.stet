@@ -37,11 +37,7 @@ view Page() {
     <TopBar/>
     <tabs.Panel id="steps">
       <main class="flow">
-        if desk.has_unused_draft and steps.current != :lists {
-          <p class="alert warning">
-            "Your edits to the lists don't count yet. Press “Find matches” under Lists to use them."
-          </p>
-        }
+        <Warnings/>
         match steps.current {
           :lists => <PasteScreen/>
           :proposals => <ProposalsScreen/>
@@ -78,6 +74,7 @@ view TopBar() {
       }
     </tabs.Tabs>
     <div class="tools">
+      <Progress/>
       <button class="ghost" aria-label="Nicknames & rates" on.click={@shows_memory = true}>
         <Icon name={icons.book_open}/>
         <span class="wide-only">"Nicknames & rates"</span>
@@ -103,4 +100,33 @@ view TopBar() {
     </div>
   </header>
   if @shows_memory { <Memory on.close={@shows_memory = false}/> }
+}
+
+view Progress() {
+  count = desk.month.book.charges.size
+  settled = count - steps.waiting_in(:missing)
+
+  if count > 0 {
+    <label class="progress">
+      "{settled} of {count} settled" <progress value={settled} max={count}></progress>
+    </label>
+  }
+}
+
+// Anything that makes the figures on the screen less than the whole story.
+view Warnings() {
+  if desk.is_unreadable {
+    <p class="alert warning">"The saved month couldn't be read, so this one starts empty."</p>
+  }
+  if steps.current == :lists { return }
+  if desk.has_unused_draft {
+    <p class="alert warning">
+      "Your edits to the lists don't count yet. Press “Find matches” under Lists to use them."
+    </p>
+  }
+  if desk.unread_lines > 0 {
+    <p class="alert warning">
+      "{desk.unread_lines.with_noun("pasted line", "pasted lines")} couldn't be read. Lists shows what was left out."
+    </p>
+  }
 }

@@ -5,7 +5,7 @@ import storage
 import time
 import extra/undo { History }
 import widgets/toasts
-import ./reading/lists { Pasted }
+import ./reading/lists { Pasted, read_lists }
 import ./rules/balance { Match }
 import ./rules/entries { Charge, Receipt }
 import ./rules/leftovers { Leftovers }
@@ -34,6 +34,9 @@ pub live advice = @month.advice()
 pub live leftovers = Leftovers.of(@month.book, @advice)
 pub live owing = @month.owing()
 pub live excused = @month.excused()
+live pasted = @month.pasted
+pub live unread_lines = read_lists(@pasted, @today).problem_count()
+pub live is_unreadable = @saved.is_unreadable
 pub live draft = @saved_draft.value.lists else @month.pasted
 pub live has_unused_draft = @draft != @month.pasted
 pub live can_undo = @history.can_undo()

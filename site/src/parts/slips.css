@@ -34,3 +34,9 @@
 .sum div { display: flex; justify-content: space-between; gap: 1rem; }
 .sum dt, .sum dd { margin: 0; color: inherit; font: inherit; }
 .sum .charged { margin-top: 2px; border-top: 1px solid var(--muted-foreground); font-weight: 600; }
+
+/* On a phone the two lists of leftovers stay side by side, so each slip is narrow. */
+@container (max-width: 16rem) {
+  .slip { grid-template-columns: minmax(0, 1fr); padding-inline: 0.55rem; }
+  .slip strong, .who { text-align: start; }
+}

@@ -48,6 +48,10 @@ pub fn read_lists(pasted: Pasted, today: Date) -> Lists {
   }
 }
 
+pub fn Lists.problem_count(self) -> Int {
+  @charge_notes.problems.size + @receipt_notes.problems.size
+}
+
 fn read_sheet(text: Str, card: Str) -> Sheet { read_headed(text, card) else read_loose(text, card) }
 
 fn refuse_other_currencies(edit sheet: Sheet, card: Str) {

@@ -11,7 +11,7 @@ h2 { padding-inline: 0.5rem; }
 /* Each side scrolls by itself, so that any charge can be brought level with any receipt. */
 .lines {
   container-type: inline-size;
-  max-height: max(20rem, 100dvh - 19rem);
+  max-height: max(20rem, 100dvh - 21rem);
   padding: 0.6rem 0.5rem;
   overflow-y: auto;
 }

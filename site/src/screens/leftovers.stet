@@ -5,7 +5,7 @@ import extra/sortable/dragging
 import ../desk
 import ../parts/slips { ChargeSlip, ReceiptSlip }
 import ../rules/leftovers { Line, Pick }
-import ../steps { WaitingNotice }
+import ../steps { Step, WaitingNotice }
 import ./picking
 import ./tray { Tray }
 
@@ -108,6 +108,11 @@ pub view LeftoversScreen() {
   </div>
   if picking.pick != Pick {} {
     <Tray key={picking.pick.receipt?.key() else ""} pick={picking.pick} on.done={picking.clear()}/>
+  } else {
+    <p class="row">
+      <span class="muted end">"Nothing else goes together?"</span>
+      <button on.click={steps.go_to(:missing)}>{Step.missing.invitation}</button>
+    </p>
   }
 }
 

@@ -13,6 +13,7 @@ import ../rules/rates { known_currencies }
 import ../sample/sample { sample_lists }
 import ../steps
 import ../wording { money_text }
+import ./welcome { Welcome }
 
 const max_problems_shown = 5
 
@@ -35,27 +36,25 @@ pub view PasteScreen() {
   live is_blank = desk.draft.charges.text.is_blank() and desk.draft.receipts.text.is_blank()
   live charged = money_text(total(@lists.charges), desk.draft.card)
 
+  fn try_sample() {
+    desk.edit_draft(sample_lists)
+    Window.focus("find")
+  }
+
   fn find_matches() {
     desk.use_draft()
     steps.go_to(steps.next_with_work())
   }
 
-  <header>
-    <hgroup>
-      <h1>"Paste the month's two lists"</h1>
-      <p>"Add to them whenever another receipt turns up. Nothing leaves this browser."</p>
-    </hgroup>
-    if @is_blank {
-      <button on.click={desk.edit_draft(sample_lists)}>"Try a sample month"</button>
-    }
-    if desk.month.pasted == sample_lists {
-      <button on.click={desk.discard_month()}>"Clear the sample"</button>
-    } else if not desk.month.book.charges.is_empty() {
-      <button on.click={await start_next_month()}>
-        <Icon name={icons.calendar_plus}/>"Start a new month"
-      </button>
-    }
-  </header>
+  if desk.month.book.charges.is_empty() {
+    <Welcome>
+      if @is_blank {
+        <button class="primary" on.click={try_sample()}>"Try a sample month"</button>
+      }
+    </Welcome>
+  } else {
+    <Heading/>
+  }
   <div class="columns">
     <ListBox
       title="Card charges"
@@ -86,11 +85,32 @@ pub view PasteScreen() {
         for code in known_currencies { <option value={code}>{code}</option> }
       </select>
     </label>
-    <button class="primary end" disabled={@lists.charges.is_empty()} on.click={find_matches()}>
+    <button
+      id="find"
+      class="primary end"
+      disabled={@lists.charges.is_empty()}
+      on.click={find_matches()}
+    >
       "Find matches"
       <Icon name={icons.arrow_right}/>
     </button>
   </div>
+}
+
+view Heading() {
+  <header>
+    <hgroup>
+      <h1>"The month's two lists"</h1>
+      <p>"Add to them whenever another receipt turns up. A match stays as long as its lines do."</p>
+    </hgroup>
+    if desk.month.pasted == sample_lists {
+      <button on.click={desk.discard_month()}>"Clear the sample"</button>
+    } else {
+      <button on.click={await start_next_month()}>
+        <Icon name={icons.calendar_plus}/>"Start a new month"
+      </button>
+    }
+  </header>
 }
 
 fn start_next_month() {
