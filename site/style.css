@@ -8,7 +8,7 @@
 
   /* Charges are cool and square, like a bank's printout. Receipts are warm paper. */
   --desk: light-dark(#f5f2ea, #161512);
-  --panel: light-dark(#fff, #211f1b);
+  --background: light-dark(#fff, #211f1b);
   --statement: light-dark(#eaf0f6, #222d38);
   --statement-edge: light-dark(#52739a, #7fa3cc);
   --paper: light-dark(#fcf2d4, #3b3422);
@@ -24,11 +24,10 @@ h1 { font-size: 1.9rem; letter-spacing: -0.01em; }
 h2 { font: 700 1.3rem var(--font-heading); }
 
 .panel {
-  --background: var(--panel);
   padding: 1rem;
   border: 1px solid var(--border);
   border-radius: 12px;
-  background: var(--panel);
+  background: var(--background);
 }
 
 .figure { font-variant-numeric: tabular-nums; white-space: nowrap; }

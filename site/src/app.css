@@ -5,7 +5,7 @@
   gap: 0 min(1.75rem, 2vw);
   padding: 0 max(1rem, 50% - 35rem);
   border-bottom: 1px solid var(--border);
-  background: var(--panel);
+  background: var(--background);
 }
 
 .name {

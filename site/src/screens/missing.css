@@ -6,7 +6,7 @@
 
 .panel { break-inside: avoid; }
 .heading { display: flex; flex-wrap: wrap; align-items: center; gap: 0.75rem; }
-.owed { margin: 0; }
+h2, .owed { margin: 0; }
 .grow { flex: 1 1 9rem; }
 ul { margin: 0.75rem 0 0; padding: 0; list-style: none; }
 ul:empty { display: none; }
@@ -18,6 +18,7 @@ li {
   gap: 0.5rem;
   min-height: 2.5rem;
   margin: 0;
+  padding-block: 0.25rem;
   border-top: 1px solid var(--border);
   overflow-wrap: anywhere;
 }

@@ -2,8 +2,18 @@
 .stats > div { padding-top: 0; border-top: 0; }
 .stack { --gap: 0.75rem; }
 
+.stack :global(tbody [aria-expanded] svg) { opacity: 1; visibility: visible; }
+
+/* On a phone each cell is a labeled line, and a blank tip needs none. */
+@media (max-width: 36rem) {
+  .stack :global(td:has(.amount:empty, .subtotal:empty)) { display: none; }
+}
+
 /* The columns' widths are for a screen, and would run off the paper. */
 @media print {
+  .panel.stack, .panel.stats { padding: 0; border: 0; }
+  .stats { grid-template-columns: repeat(4, 1fr); }
   .stack :global(table) { width: 100% !important; min-width: 0 !important; table-layout: auto; }
+  .stack :global(td) { font-size: 0.75rem; }
   .stack :global(:is(col, th)) { width: auto !important; min-width: 0 !important; }
 }

@@ -1,6 +1,7 @@
 // The screen with the matched report.
 import fields
 import icons { Icon }
+import locale
 import time { Date }
 import extra/data_table
 import ../desk
@@ -59,6 +60,7 @@ pub view ReportScreen() {
   <header>
     <hgroup>
       <h1>"Matched report"</h1>
+      <Period/>
       <p class="equation">
         "{figure(@totals, "value")} of receipts, "
         <span class="tip">"{money_text(@totals.tip, desk.card)} of tips"</span>
@@ -79,6 +81,13 @@ pub view ReportScreen() {
     <Stat label="No receipt needed" charges={desk.excused}/>
   </dl>
   <div class="panel stack"><MatchTable matches={@matches}/></div>
+}
+
+view Period() {
+  first = desk.month.book.charges.first() else return
+  last = desk.month.book.charges.last() else return
+
+  <p>"Charges from {locale.date(first.date)} to {locale.date(last.date)}"</p>
 }
 
 view Stat(label: Str, charges: [Charge]) {
@@ -113,7 +122,7 @@ view MatchTable(matches: [Match]) {
 view Cell(made: Match, field: Str) {
   match field {
     "cardholder" => "{payers(made)}"
-    "date" => "{day(made.receipt.date)}"
+    "date" => <span class="figure">{day(made.receipt.date)}</span>
     "merchant" => <div>
       <strong class="merchant">{made.receipt.merchant}</strong>
       if conversion(made) is some(text) { <small class="line muted">{text}</small> }

@@ -24,6 +24,7 @@ test "the whole statement is accounted for, before and after unmatching" {
   tab = open_report()
   expect figures(tab, ".stats dd")
     == "$244.54 6 charges $191.51 4 charges $58.03 1 charge -$5.00 1 charge"
+  expect tab.is_visible("Charges from Dec 3, 2026 to Dec 9, 2026")
   tab.click("Unmatch Amazon")
   expect figures(tab, ".stats dd")
     == "$244.54 6 charges $161.50 2 charges $88.04 3 charges -$5.00 1 charge"
