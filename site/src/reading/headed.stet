@@ -1,8 +1,9 @@
 // Reads a list that has column headings, such as a bank's export or cells from a spreadsheet.
 import csv
 import ./dates { read_date }
+import ./loose { read_line, read_loose }
 import ./prices { Price, currency_of, read_price }
-import ./rows { Fault, Problem, Row, Sheet, tidy }
+import ./rows { Fault, Problem, Row, Sheet, cells_of, leniency, tidy }
 
 // Each role goes to the column with the earliest of its headings, unless a role above has it.
 table Role          | headings: Str {
@@ -16,34 +17,39 @@ table Role          | headings: Str {
   currency          | "currency,ccy"
 }
 
-// An export may have the account's name and the like above its headings.
-const max_title_lines = 10
-
 const separators: List<csv.Separator> = ['\t', ';', ',', '|']
-const leniency = csv.Leniency { quotes: :allow_stray, trim_around_quotes: true }
 
-type Columns { names: List<Text>, positions: Map<Role, Int>, card: Text }
+type Columns { names: List<Text>, positions: Map<Role, Int>, separator: csv.Separator, card: Text }
 
-// Returns none if the text has no headings.
-pub fn read_headed(text: Str, card: Str) -> Sheet? {
-  lines = text.lines().map(line => Text(line))
-  for skipped, line in lines.first_items(max_title_lines + 1) {
-    for separator in separators {
-      columns = Columns.find(cells_of(line, separator), card) else continue
-      return columns.read_all(lines[skipped + 1..].join("\n"), separator, skipped + 1)
-    }
+// A text may be several exports that were pasted one under another, so each line of headings
+// begins a section. Whatever comes before the first has no headings.
+pub fn read_sheet(text: Str, card: Str) -> Sheet {
+  lines = text.replace("\r\n", "\n").replace("\r", "\n").lines().map(line => Text(line))
+  var sections = List<(Int, Columns)>()
+  for at, line in lines {
+    if Columns.of(line, card) is some(columns) { sections.push((at, columns)) }
   }
 
-  none
+  var sheet = read_loose(lines[..(sections.first()?.0 else lines.size)], card)
+  for index, (at, columns) in sections {
+    end = sections.get(index + 1)?.0 else lines.size
+    columns.read_section(lines[at + 1..end], at + 1, edit sheet)
+  }
+
+  sheet
 }
 
-// Returns no cells if the line's quotation marks don't pair up.
-pub fn cells_of(line: Str, separator: csv.Separator) -> List<Text> {
-  rows = csv.rows(csv.repair(line, separator, leniency), separator) catch _ { return [] }
-  rows.flatten().map(cell => tidy(cell))
+// Returns none unless the line is a row of headings.
+fn Columns.of(line: Str, card: Str) -> Columns? {
+  // Most lines are ruled out without being split in four ways.
+  lower = line.lower_ascii()
+  if not Role.date.headings.split(',').any(heading => lower.contains(heading)) { return none }
+  separators
+    .filter_map(separator => Columns.find(cells_of(line, separator), separator, card))
+    .first()
 }
 
-fn Columns.find(names: [Text], card: Str) -> Columns? {
+fn Columns.find(names: [Text], separator: csv.Separator, card: Str) -> Columns? {
   plain = names.map(name => tidy(name.cut('(').0.lower_ascii().replace(".", "").replace("_", " ")))
   var positions = Map<Role, Int>()
   for role in Role.all {
@@ -54,25 +60,28 @@ fn Columns.find(names: [Text], card: Str) -> Columns? {
   }
 
   is_complete = positions.has(:date) and positions.has(:merchant) and positions.has(:amount)
-  if is_complete { Columns { names, positions, card } } else { none }
+  if is_complete { Columns { names, positions, separator, card } } else { none }
 }
 
-fn Columns.read_all(self, body: Str, separator: csv.Separator, lines_above: Int) -> Sheet {
-  repaired = csv.repair(body, separator, leniency)
-  var reader = csv.reader(repaired, separator), sheet = Sheet {}
+fn Columns.read_section(self, lines: [Text], lines_above: Int, edit sheet: Sheet) {
+  repaired = csv.repair(lines.join("\n"), @separator, leniency)
+  var reader = csv.reader(repaired, @separator)
   loop {
     has_row = reader.next() catch error {
       sheet.problems.push(Problem { line: lines_above + error.line, fault: :bad_quote })
       false
     }
 
-    if not has_row { return sheet }
+    if not has_row { return }
 
     (line, cells) = (lines_above + reader.line, reader.row.map(cell => tidy(cell)))
+    if cells.all(cell => cell.is_empty()) { continue }
 
-    // The headings come again where one export was pasted under another.
-    if cells == @names or cells.all(cell => cell.is_empty()) { continue }
-    sheet.rows.push(@read_row(cells, line)) catch fault {
+    // A late receipt is often just typed under the table.
+    is_typed = cells.size < 3
+    sheet.rows.push(
+      if is_typed { read_line(lines[reader.line - 1], line, @card) } else { @read_row(cells, line) }
+    ) catch fault {
       sheet.problems.push(Problem { line, fault })
     }
   }

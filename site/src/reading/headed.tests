@@ -1,4 +1,4 @@
-fn read(text: Str) -> Sheet { read_headed(text, "USD") else panic("it has headings") }
+fn read(text: Str) -> Sheet { read_sheet(text, "USD") }
 
 fn summary(text: Str) -> List<Text> {
   read(text).rows.map(
@@ -56,4 +56,22 @@ test "each line that can't be read is reported" {
   ]
 }
 
-expect read_headed("Dec 3,Nopa,40.00", "USD") is none
+test "typed lines and different exports can be mixed" {
+  text = """
+    Dec 1 Zuni 10.00
+    Date,Merchant,Amount,Who
+    Dec 2,Nopa,20.00,Sam
+    Dec 3 Shell 1,030.00
+    Vendor;Total;Currency;Date
+    Flore;40,00;EUR;Dec 4
+    """
+  expect summary(text)
+    == ["1|Zuni|10.00||", "2|Nopa|20.00||Sam", "3|Shell|1030.00||", "4|Flore|40.00|EUR|"]
+}
+
+test "nothing under the headings makes it panic" (lines: List<Text>) {
+  _ = read("Date,Merchant,Amount\n{lines.join(each("\n", "\r", ","))}")
+}
+
+expect summary("Date,Merchant,Amount\rDec 1,Zuni,1\r\nDec 2 Nopa 2")
+  == ["1|Zuni|1.00||", "2|Nopa|2.00||"]

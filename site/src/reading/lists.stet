@@ -5,8 +5,8 @@ import unicode
 import ../rules/entries { Charge, Quote, Receipt }
 import ../rules/money { Currency }
 import ./dates { Order }
-import ./headed { read_headed }
-import ./loose { quoted_price, read_loose }
+import ./headed { read_sheet }
+import ./loose { quoted_price }
 import ./rows { Problem, Row, Sheet }
 
 pub data Pasted is Json {
@@ -51,8 +51,6 @@ pub fn read_lists(pasted: Pasted, today: Date) -> Lists {
 pub fn Lists.problem_count(self) -> Int {
   @charge_notes.problems.size + @receipt_notes.problems.size
 }
-
-fn read_sheet(text: Str, card: Str) -> Sheet { read_headed(text, card) else read_loose(text, card) }
 
 fn refuse_other_currencies(edit sheet: Sheet, card: Str) {
   refused = sheet.rows.filter(row => (row.price.currency else card) != card).map(row => row.line)

@@ -2,13 +2,12 @@
 // date, a merchant and an amount, and may end with the cardholder.
 import ../rules/rates { known_currencies }
 import ./dates { WrittenDate, read_date }
-import ./headed { cells_of }
 import ./prices { Price, read_price }
-import ./rows { Fault, Problem, Row, Sheet }
+import ./rows { Fault, Problem, Row, Sheet, cells_of }
 
-pub fn read_loose(text: Str, card: Str) -> Sheet {
+pub fn read_loose(lines: [Text], card: Str) -> Sheet {
   var sheet = Sheet {}
-  for index, written in text.lines() {
+  for index, written in lines {
     if written.is_blank() { continue }
     line = index + 1
     sheet.rows.push(read_line(written, line, card)) catch fault {
@@ -19,7 +18,7 @@ pub fn read_loose(text: Str, card: Str) -> Sheet {
   sheet
 }
 
-fn read_line(text: Str, line: Int, card: Str) -> Row {
+pub fn read_line(text: Str, line: Int, card: Str) -> Row {
   if text.has('\t') { return read_cells(cells_of(text, '\t'), line, card) }
   if text.count(";") >= 2 { return read_cells(cells_of(text, ';'), line, card) }
   if text.count("|") >= 2 { return read_cells(cells_of(text, '|'), line, card) }

@@ -43,6 +43,6 @@ type Piece = Int where 0 <= it < 12
 
 test "every line is either read or reported" (picks: List<Piece>) {
   text = picks.map(pick => pieces[pick]).join("")
-  sheet = read_loose(text, "USD")
+  sheet = read_loose(text.lines().map(line => Text(line)), "USD")
   expect sheet.rows.size + sheet.problems.size == text.lines().count(line => not line.is_blank())
 }

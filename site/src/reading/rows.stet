@@ -1,4 +1,5 @@
 // What the readers make of a pasted list, before it's known to be charges or receipts.
+import csv
 import ./dates { WrittenDate }
 import ./prices { Price }
 
@@ -18,7 +19,7 @@ pub table Fault  | wording: Str {
   no_merchant    | "has no merchant"
   two_amounts    | "has more than one amount, so the list needs column headings"
   extra_cells    | "has more cells than there are headings, perhaps from a comma that needs quotes"
-  bad_quote      | "has a stray quotation mark, so nothing from here on was read"
+  bad_quote      | "has a stray quotation mark, so the rest of its table wasn't read"
   wrong_currency | "isn't in the card's currency"
 }
 
@@ -29,3 +30,11 @@ pub data Sheet { rows: List<Row> = [], problems: List<Problem> = [] }
 
 // Puts text on one line, with single spaces.
 pub fn tidy(text: Str) -> Text { text.words().list().map(word => Text(word)).join(" ") }
+
+pub const leniency = csv.Leniency { quotes: :allow_stray, trim_around_quotes: true }
+
+// Returns no cells if the line's quotation marks don't pair up.
+pub fn cells_of(line: Str, separator: csv.Separator) -> List<Text> {
+  rows = csv.rows(csv.repair(line, separator, leniency), separator) catch _ { return [] }
+  rows.flatten().map(cell => tidy(cell))
+}
