@@ -1,24 +1,3 @@
 .columns { --column-width: 22rem; --gap: 1rem; align-items: stretch; }
-.box { --gap: 0.6rem; min-width: 0; align-content: start; }
 .inline { display: flex; align-items: center; gap: 0.6rem; }
 select { width: auto; }
-.found { min-height: 2rem; white-space: normal; }
-
-textarea {
-  field-sizing: fixed;
-  height: 15rem;
-  max-height: none;
-  font: 0.82rem/1.6 var(--font-statement);
-  white-space: pre;
-  text-overflow: clip;
-}
-
-.problems {
-  padding: 0.6rem 0.8rem;
-  border-inline-start: 3px solid var(--tip);
-  border-radius: 4px;
-  background: var(--paper);
-  overflow-wrap: anywhere;
-}
-
-.problems ul { margin: 0.25rem 0 0; padding-inline-start: 1.1rem; }

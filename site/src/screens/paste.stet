@@ -1,21 +1,15 @@
 // The screen where the two lists are pasted.
 import icons { Icon }
-import locale
-import time { Date }
-import uploads
 import widgets/dialog
-import widgets/toasts
 import ../desk
-import ../reading/dates { Order }
 import ../reading/lists { Notes, Pasted, Source, read_lists }
 import ../rules/entries { total }
 import ../rules/rates { known_currencies }
 import ../sample/sample { sample_lists }
 import ../steps
 import ../wording { money_text }
+import ./list_box { ListBox }
 import ./welcome { Welcome }
-
-const max_problems_shown = 5
 
 const charges_example = """
   Paste from your bank's export, a spreadsheet or a PDF:
@@ -122,98 +116,5 @@ fn start_next_month() {
     is_destructive: true,
   ) {
     desk.start_next_month()
-  }
-}
-
-view ListBox(
-  title: Str,
-  example: Str,
-  source: Source,
-  notes: Notes,
-  found: Str,
-  dates: [Date],
-  on.change: Source,
-) {
-  action open(file: File) {
-    queue if running
-
-    match await Files.read_text(file) {
-      some(text) => await on.change(Source { text })
-      none => toasts.show(
-        "That file isn't plain text. Save it as CSV in UTF-8, or paste its cells.",
-        kind: :error,
-      )
-    }
-  }
-
-  <uploads.DropZone
-    class="panel stack box"
-    role="group"
-    aria-label="{title} list"
-    on.files={if value.first() is some(file) { open(file) }}
-  >
-    <div class="row">
-      <h2>{title}</h2>
-      <uploads.FileButton
-        class="ghost small end"
-        accept=".csv,.tsv,.txt"
-        multiple={false}
-        aria-label="Open a file of {title.lower_ascii()}"
-        on.files={for file in value { open(file) }}
-      >
-        <Icon name={icons.folder_open}/>
-        "Open a file"
-      </uploads.FileButton>
-    </div>
-    <textarea
-      aria-label={title}
-      placeholder={example}
-      spellcheck="false"
-      value={source.text}
-      on.input={on.change(Source { ..source, text: value })}
-    ></textarea>
-    if dates.min() is some(first) and dates.max() is some(last) {
-      <div class="row">
-        <p class="status success found">"{found}, {locale.date(first)} to {locale.date(last)}"</p>
-        if notes.order is some(order) {
-          <select
-            class="end"
-            aria-label="Dates in {title.lower_ascii()}"
-            value={order}
-            on.change={on.change(Source { ..source, order: value })}
-          >
-            <option value={Order.month_first.name}>"Month/day"</option>
-            <option value={Order.day_first.name}>"Day/month"</option>
-          </select>
-        }
-      </div>
-    }
-    <ReadingNotes notes={notes} text={source.text}/>
-  </uploads.DropZone>
-}
-
-view ReadingNotes(notes: Notes, text: Str) {
-  if notes.is_negated {
-    <p class="muted">
-      "Most amounts are negative, so those were read as purchases, and the rest as credits."
-    </p>
-  }
-  if not notes.problems.is_empty() {
-    <div class="problems" role="status">
-      <strong>"{notes.problems.size.with_noun("line", "lines")} will be left out"</strong>
-      <ul>
-        for problem in notes.problems.first_items(max_problems_shown) key problem.line {
-          <li>
-            "Line {problem.line} {problem.fault.wording}: "
-            <span class="printed">
-              {(text.lines().get(problem.line - 1) else "").first_chars(60)}
-            </span>
-          </li>
-        }
-        if notes.problems.size > max_problems_shown {
-          <li>"And {notes.problems.size - max_problems_shown} more"</li>
-        }
-      </ul>
-    </div>
   }
 }

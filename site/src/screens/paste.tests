@@ -64,3 +64,14 @@ test "clearing the sample leaves nothing of it" {
   tab.click("Nicknames & rates")
   expect tab.count(css(".nickname")) == 0
 }
+
+test "a file doesn't wipe out a list without asking" {
+  set_time_limit(2m)
+  (answer, expected) = each(("Cancel", "old"), ("Add to them", "old\nnew"), ("Replace them", "new"))
+  tab = open_tab("/")
+  tab.type("Receipts", "old")
+  tab.add_file("more.csv", "text/csv", "new".bytes)
+  tab.drop_files(role(:group, "Receipts list"), ["more.csv"])
+  tab.click(answer)
+  expect tab.value("Receipts") == expected
+}

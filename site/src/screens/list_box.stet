@@ -1,0 +1,134 @@
+// The box that one list is pasted into, with what was read from it.
+import icons { Icon }
+import locale
+import time { Date }
+import uploads
+import widgets/dialog
+import widgets/toasts
+import ../reading/dates { Order }
+import ../reading/lists { Notes, Source }
+
+const max_problems_shown = 5
+
+pub view ListBox(
+  title: Str,
+  example: Str,
+  source: Source,
+  notes: Notes,
+  found: Str,
+  dates: [Date],
+  on.change: Source,
+) {
+  // A file's text, while the user is asked what to do with the lines that are already there.
+  var opened: Text? = none
+
+  fn settle(lines: Source) {
+    @opened = none
+    on.change(lines)
+  }
+
+  action open(file: File) {
+    queue if running
+
+    match await Files.read_text(file) {
+      some(text) if source.text.is_blank() => await on.change(Source { text })
+      some(text) => @opened = text
+      none => toasts.show(
+        "That file isn't plain text. Save it as CSV in UTF-8, or paste its cells.",
+        kind: :error,
+      )
+    }
+  }
+
+  <uploads.DropZone
+    class="panel stack box"
+    role="group"
+    aria-label="{title} list"
+    on.files={if value.first() is some(file) { open(file) }}
+  >
+    <div class="row">
+      <h2>{title}</h2>
+      <uploads.FileButton
+        class="ghost small end"
+        accept=".csv,.tsv,.txt"
+        multiple={false}
+        aria-label="Open a file of {title.lower_ascii()}"
+        on.files={for file in value { open(file) }}
+      >
+        <Icon name={icons.folder_open}/>
+        "Open a file"
+      </uploads.FileButton>
+    </div>
+    <textarea
+      aria-label={title}
+      placeholder={example}
+      spellcheck="false"
+      value={source.text}
+      on.input={on.change(Source { ..source, text: value })}
+    ></textarea>
+    if dates.min() is some(first) and dates.max() is some(last) {
+      <div class="row">
+        <p class="status success found">"{found}, {locale.date(first)} to {locale.date(last)}"</p>
+        if notes.order is some(order) {
+          <select
+            class="end"
+            aria-label="Dates in {title.lower_ascii()}"
+            value={order}
+            on.change={on.change(Source { ..source, order: value })}
+          >
+            <option value={Order.month_first.name}>"Month/day"</option>
+            <option value={Order.day_first.name}>"Day/month"</option>
+          </select>
+        }
+      </div>
+    }
+    <ReadingNotes notes={notes} text={source.text}/>
+  </uploads.DropZone>
+  if @opened is some(text) {
+    <AddOrReplace
+      on.add={settle(Source { ..source, text: "{source.text.trim_end()}\n{text}" })}
+      on.replace={settle(Source { text })}
+      on.close={@opened = none}
+    />
+  }
+}
+
+view AddOrReplace(on.add, on.replace, on.close) {
+  <dialog.Dialog aria-label="Add or replace" on.close={on.close()}>
+    <div class="stack">
+      <h2>"This list already has lines"</h2>
+      <p>"Should the file go under them, or take their place?"</p>
+      <div class="row">
+        <button class="ghost end" on.click={on.close()}>"Cancel"</button>
+        <button on.click={on.replace()}>"Replace them"</button>
+        <button class="primary" on.click={on.add()}>"Add to them"</button>
+      </div>
+    </div>
+  </dialog.Dialog>
+}
+
+view ReadingNotes(notes: Notes, text: Str) {
+  if notes.is_negated {
+    <p class="muted">
+      "Most amounts are negative, so those were read as purchases, and the rest as credits."
+    </p>
+  }
+  if not notes.problems.is_empty() {
+    <div class="problems" role="status">
+      <strong>"{notes.problems.size.with_noun("line", "lines")} will be left out"</strong>
+      <ul>
+        for problem in notes.problems.first_items(max_problems_shown) key problem.line {
+          <li>
+            "Line {problem.line} {problem.fault.wording}: "
+            <span class="printed">
+              {(text.lines().get(problem.line - 1) else "").first_chars(60)}
+            </span>
+          </li>
+        }
+        if notes.problems.size > max_problems_shown {
+          <li>"And {notes.problems.size - max_problems_shown} more"</li>
+        }
+      </ul>
+    </div>
+  }
+}
