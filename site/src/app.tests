@@ -63,3 +63,31 @@ test "random use doesn't break the page" {
   set_time_limit(3m)
   open_sample().run_random_steps(80)
 }
+
+test "a month of 600 charges is matched" {
+  set_time_limit(3m)
+  merchants = ["Amazon", "Staples", "United Airlines", "Google Cloud", "Target", "Nopa"]
+  var charges = "", receipts = ""
+  for n in 0..600 {
+    amount = "{10 + n}.{(n * 37 % 100).zero_pad(2)}"
+    merchant = merchants[n % 6]
+    charges.add(
+      "Dec {2 + n % 28} {merchant.upper_ascii()} {amount} {["Al", "Bo", "Cy", "Di", "Ed"][n % 5]}\n"
+    )
+    if n % 7 != 0 { receipts.add("Dec {1 + n % 28} {merchant} {amount}\n") }
+  }
+
+  tab = open_with(charges, receipts)
+  tab.click("Accept these 514")
+  expect tab.is_visible("514 of 600 settled")
+}
+
+test "a month of identical fares is all left to the user" {
+  set_time_limit(3m)
+  fares = List.filled_by(120, n => "Dec {1 + n % 30} BART 2.90").join("\n")
+  tab = open_with(fares, fares)
+  expect tab.count(css("article")) == 10
+    and tab.is_visible("110 more will follow as you answer these.")
+  tab.click(css("article:first-child .option:first-child button"))
+  expect tab.is_visible("1 of 120 settled")
+}

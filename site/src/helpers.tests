@@ -3,8 +3,8 @@ import test_tabs { BrowserTab, css, open_tab }
 
 pub fn open_with(charges: Str, receipts: Str) -> BrowserTab {
   tab = open_tab("/")
-  tab.type("Card charges", charges)
-  tab.type("Receipts", receipts)
+  tab.paste("Card charges", charges)
+  tab.paste("Receipts", receipts)
   tab.click("Find matches")
   tab
 }

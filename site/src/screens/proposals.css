@@ -8,6 +8,8 @@ ul.panel { padding: 0; list-style: none; overflow: clip; outline: none; }
   margin: 0;
   padding: 1rem;
   box-shadow: 0 1px var(--border);
+  content-visibility: auto;
+  contain-intrinsic-height: auto 6rem;
 }
 
 .pair {
