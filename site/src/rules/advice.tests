@@ -16,6 +16,12 @@ test "a receipt doesn't win by being a day nearer, or by giving a rounder tip" {
   expect advice.questions[0].options.map(fit => fit.made.receipt) == bills
 }
 
+test "a receipt doesn't win by being spelled more like the charge" {
+  bills = [receipt(9, "Nopa", 48.17), receipt(9, "Nopa Fish", 48.17)]
+  advice = advice_on([charge(10, "NOPA", 48.17)], bills)
+  expect advice.proposals.is_empty() and advice.questions.size == 1
+}
+
 test "two charges that fit one receipt are a question too" {
   advice =
     advice_on([charge(2, "ZOOM", 15.99), charge(3, "ZOOM", 15.99)], [receipt(1, "Zoom", 15.99)])
@@ -29,7 +35,6 @@ test "better evidence settles it" {
     (receipt(1, "Nopa", 48.17), receipt(9, "Nopa", 40.00)),
     (receipt(9, "Nopa", 48.17), receipt(1, "Nopa", 48.17)),
     (receipt(9, "Nopa", 40.00), receipt(9, "Zuni", 48.17)),
-    (receipt(9, "Nopa", 48.17), receipt(9, "Nopa Fish", 48.17)),
   )
   advice = advice_on([charge(10, "NOPA", 48.17)], [worse, better])
   expect advice.proposals.map(fit => fit.made.receipt) == [better] and advice.questions.is_empty()

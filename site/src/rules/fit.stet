@@ -1,5 +1,5 @@
 // How well a receipt fits some charges. The grades are coarse on purpose. A receipt that's a day
-// nearer, or whose tip would be rounder, is no better a fit, and so it doesn't win over another.
+// nearer, is spelled more like the charge, or gives a rounder tip doesn't win over another.
 import time
 import ./amounts { is_exact }
 import ./balance { Match }
@@ -7,12 +7,8 @@ import ./entries { Charge, Receipt }
 
 pub const usual_delay_days = 4
 
-pub table Naming | grade: Int {
-  unlike         | 0
-  similar        | 1
-  nickname       | 2
-  same           | 2
-}
+// How the names compare, from the least alike to the most.
+pub type Naming = unlike | similar | nickname | same
 
 // A match that might be right, and the evidence for it.
 pub data Fit { made: Match, naming: Naming, is_same_person: Bool = false }
@@ -23,11 +19,7 @@ pub fn Fit.score(self) -> Int {
   amount_grade = if not is_exact(@made) { 0 } else if @made.charges.size > 1 { 1 } else { 2 }
   is_prompt = @made.charges.all(charge => 0 <= delay(@made.receipt, charge) <= usual_delay_days)
 
-  points(is_named) * 10_000
-    + amount_grade * 1000
-    + @naming.grade * 100
-    + points(is_prompt) * 10
-    + points(@is_same_person)
+  points(is_named) * 1000 + amount_grade * 100 + points(is_prompt) * 10 + points(@is_same_person)
 }
 
 // Only a fit whose merchant was recognized may be accepted without a look at it.

@@ -9,20 +9,21 @@ pub type Likeness = unlike | similar | same
 // Payment processors, legal forms and the like, which say nothing about who was paid.
 const noise = word_set("""
   sq tst pp paypal sp zettle sumup pos purchase www com net inc llc ltd co corp gmbh the and of
-  le la les de du
+  le la les de du at for from to with
   """)
 
-// So many merchants have these in their names that sharing one proves nothing.
+// These are in so many names, or in notes on a receipt, that sharing one proves nothing.
 const generic = word_set("""
   air airlines airways bakery bar cab cafe city coffee company foods grill group hotel inn kitchen
   lines market office parking pizza restaurant services shop store taxi
+  airport breakfast client dinner lunch ride team trip
   """)
 
 // A larger charge from one of these is another purchase, and not a tip.
 const never_tipped = word_set("""
   adobe air airlines airways amazon apple buy costco depot dropbox fedex figma github google
-  hardware ikea microsoft office parking pharmacy slack software staples supplies supply target
-  uline ups usps walmart zoom
+  hardware ikea microsoft parking pharmacy slack software staples supplies supply target
+  uline ups usps walmart zoom chevron exxon fuel gas oil
   """)
 
 fn word_set(text: Str) -> Set<Text> { Set.of(text.words().list().map(word => Text(word))) }
@@ -60,7 +61,10 @@ pub fn likeness(printed: Name, merchant: Name) -> Likeness {
   sought = if distinctive.is_empty() { merchant.words } else { distinctive }
   found = sought.count(word => printed.words.any(shown => stands_for(shown, word)))
   if found == sought.size { return :same }
-  if found * 2 >= sought.size and not distinctive.is_empty() { :similar } else { :unlike }
+
+  has_half = found * 2 >= sought.size and not distinctive.is_empty()
+  has_first_word = distinctive.any(word => stands_for(printed.words[0], word))
+  if has_half or has_first_word { :similar } else { :unlike }
 }
 
 // Whether the whole name is there with its spaces changed, or as initials, as in "WHOLEFDS",

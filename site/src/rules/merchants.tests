@@ -18,6 +18,12 @@ test "garbled names are recognized" {
 
 test "half of a name makes it similar" { expect compare("UBER *TRIP", "Uber Eats") == :similar }
 
+test "a note on the receipt doesn't hide its merchant" {
+  expect compare("TST* NOPA", "Team lunch at Nopa") == :same
+  expect compare("LYFT *RIDE", "Lyft from SFO to Moscone") == :similar
+  expect compare("LYFT *RIDE", "Uber ride") == :unlike
+}
+
 test "a shared trade, processor or number isn't a likeness" {
   expect compare("PEETS COFFEE", "Philz Coffee") == :unlike
   expect compare("SQ *TARTINE", "SQ Souvla") == :unlike

@@ -139,10 +139,11 @@ fn Sought.could_be_part(self, line: Posted) -> Bool {
 
 fn Sought.fit(self, lines: [Posted]) -> Fit? {
   made = try usual_match(@receipt, lines.map(line => line.charge), @rate)
-  if made.tip > 0 and not @name.takes_tips() { return none }
+  takes_tips = @name.takes_tips() and lines.all(line => line.name.takes_tips())
+  if made.tip > 0 and not takes_tips { return none }
 
   Fit {
-    naming: try lines.map(line => @naming(line)).min_by(naming => naming.grade),
+    naming: try lines.map(line => @naming(line)).min_by(naming => Int(naming)),
     is_same_person: made.charges.all(charge => @holders.has(charge.cardholder)),
     made,
   }

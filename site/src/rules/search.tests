@@ -16,7 +16,8 @@ test "a tipped charge has a week to post" {
   expect found.is_empty() == not (8 <= day <= 17)
 }
 
-test "nobody tips a stationer" {
+test "nobody tips a stationer or an airline" {
+  expect fits([charge(2, "DELTA AIR 006", 480.00)], receipt(1, "Delta", 400.00)).is_empty()
   expect fits([charge(2, "STAPLES", 48.00)], receipt(1, "Staples", 40.00)).is_empty()
 }
 
