@@ -65,10 +65,12 @@ pub fn redo() {
 
 pub fn edit_draft(lists: Pasted) { @saved_draft.set(Draft { lists }) }
 
+pub fn drop_draft() { @saved_draft.set(Draft {}) }
+
 pub fn use_draft() {
   (lists, day, matched) = (copy @draft, @today, @month.book.matches.size)
   change(it => it.paste(lists, day))
-  @saved_draft.set(Draft {})
+  drop_draft()
 
   undone = matched - @month.book.matches.size
   if undone > 0 {
@@ -79,13 +81,13 @@ pub fn use_draft() {
 pub fn start_next_month() {
   day = @today
   change(it => it.start_next(day))
-  @saved_draft.set(Draft {})
+  drop_draft()
 }
 
 pub fn discard_month() {
   day = @today
   change(it => it.discard(day))
-  @saved_draft.set(Draft {})
+  drop_draft()
 }
 
 pub fn accept(matches: [Match]) {

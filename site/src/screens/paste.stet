@@ -97,7 +97,9 @@ view Heading() {
       <h1>"The month's two lists"</h1>
       <p>"Add to them whenever another receipt turns up. A match stays as long as its lines do."</p>
     </hgroup>
-    if desk.month.pasted == sample_lists {
+    if desk.has_unused_draft {
+      <button on.click={await discard_edits()}>"Discard my edits"</button>
+    } else if desk.month.pasted == sample_lists {
       <button on.click={desk.discard_month()}>"Clear the sample"</button>
     } else {
       <button on.click={await start_next_month()}>
@@ -105,6 +107,16 @@ view Heading() {
       </button>
     }
   </header>
+}
+
+fn discard_edits() {
+  if await dialog.confirm(
+    "Put the lists back as they were?",
+    accept: "Discard",
+    is_destructive: true,
+  ) {
+    desk.drop_draft()
+  }
 }
 
 fn start_next_month() {

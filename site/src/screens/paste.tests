@@ -75,3 +75,13 @@ test "a file doesn't wipe out a list without asking" {
   tab.click(answer)
   expect tab.value("Receipts") == expected
 }
+
+test "edits have to be used or discarded before a new month" {
+  tab = open_with("Dec 5 NOPA 48.00", "")
+  go_to(tab, "Lists")
+  tab.type("Card charges", "")
+  expect not tab.is_visible("Start a new month")
+  tab.click("Discard my edits")
+  tab.click("Discard")
+  expect tab.value("Card charges") == "Dec 5 NOPA 48.00" and tab.is_visible("Start a new month")
+}
