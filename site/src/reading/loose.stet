@@ -5,6 +5,9 @@ import ./dates { WrittenDate, read_date }
 import ./prices { Price, read_price }
 import ./rows { Fault, Problem, Row, Sheet, cells_of }
 
+// These have no built-in rate. Some are words too, so they only count in capitals.
+const other_codes = "ARS CLP COP EGP IDR ILS ISK KES MAD MYR NGN PHP QAR SAR TRY TWD UAH VND"
+
 pub fn read_loose(lines: [Text], card: Str) -> Sheet {
   var sheet = Sheet {}
   for index, written in lines {
@@ -126,6 +129,10 @@ fn price_in(words: [Text], start: Int, end: Int, card: Str) -> Found? {
   price = try read_price(text, card)
 
   // Any three letters could be a code, and "Sam" isn't one.
-  if price.currency is some(code) and not known_currencies.has(code) { return none }
+  if price.currency is some(code) and not is_currency(code, text) { return none }
   Found { price, start, end, is_sure: price.currency is not none or text.has('.') or text.has(',') }
+}
+
+fn is_currency(code: Str, written: Str) -> Bool {
+  known_currencies.has(code) or (other_codes.contains(code) and written.contains(code))
 }

@@ -15,6 +15,8 @@ test "typed and copied lines are read" {
   expect summary("Nopa 3rd Dec 40 Sam") == "3|Nopa|40.00||Sam"
   expect summary("Dec 3 24 Hour Fitness 39.99") == "3|24 Hour Fitness|39.99||"
   expect summary("03.12.2026 42,50 € Flore") == "3|Flore|42.50|EUR|"
+  expect summary("Dec 3 Talisman 5000 KES") == "3|Talisman|5000.00|KES|"
+  expect summary("Dec 3 Nice Try 5.00") == "3|Nice Try|5.00||"
   expect summary("12/03 STAPLES 12.50 CR") == "3|STAPLES|-12.50||"
   expect summary("12/03 SODA TAPIA SAN JOSE CR 12.50") == "3|SODA TAPIA SAN JOSE CR|12.50||"
 }

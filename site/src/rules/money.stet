@@ -11,7 +11,7 @@ pub type Currency = Text
 
 // What one unit of a currency is worth in the card's currency.
 pub type Ratio = Decimal(6)
-pub type Rate = Ratio where 0 < it <= 100_000, "Enter a rate above zero."
+pub type Rate = Ratio where 0 < it <= 10_000, "Enter a rate above 0, and up to 10,000."
 
 // Converts an amount, to the nearest cent. A half goes up, as it does in a spreadsheet.
 pub fn convert(amount: Amount, rate: Rate) -> Money {

@@ -82,7 +82,9 @@ view RateField(code: Str) {
     />
   </label>
   if @is_refused {
-    <p class="danger" role="alert">"Enter a rate above zero, with up to six decimals."</p>
+    <p class="danger" role="alert">
+      "Enter a rate above zero and up to 10,000, with six decimals at most."
+    </p>
   }
 }
 

@@ -45,3 +45,16 @@ test "what was turned down can be offered again" {
   tab.click("Done")
   expect tab.count(css(".proposal")) == 1
 }
+
+test "the largest amount at the largest rate doesn't overflow" {
+  tab = open_with(
+    "Dec 9 LUTETIA 1.00\nDec 9 NOPA 5.00",
+    "Dec 8 Lutetia €10,000,000,000\nDec 8 Nopa 5.00",
+  )
+  tab.click("Nicknames & rates")
+  tab.type("USD per EUR", "10000")
+  tab.press("enter")
+  expect tab.value("USD per EUR") == "10000"
+  tab.click("Done")
+  expect tab.count(css(".proposal")) == 1
+}
