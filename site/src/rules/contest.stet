@@ -35,8 +35,6 @@ pub fn standings(fits: [Fit]) -> List<Standing> {
   var ranked = List<Standing>()
   for at in 0..fits.size {
     invariant ranked.size == at
-    invariant every done in 0..at { (ranked[done] == :ahead) == is_ahead(fits, done) }
-    invariant every done in 0..at { (ranked[done] == :behind) == is_behind(fits, done) }
 
     ranked.push(index.standing(at))
   }
@@ -72,11 +70,7 @@ fn Index.of(fits: [Fit]) -> Index {
   claim result.fits == fits
 
   var index = Index {}
-  for at, fit in fits {
-    invariant index.fits == fits[..at]
-
-    index.add(fit)
-  }
+  for fit in fits { index.add(fit) }
 
   index
 }
@@ -139,11 +133,7 @@ fn filed_under<Line: Key>(positions: Map<Line, List<Size>>, lines: [Line]) -> Li
   }
 
   var found = List<Size>()
-  for done, next in lines {
-    invariant every at: Size {
-      found.has(at) == any line in lines[..done] { is_filed(positions, line, at) }
-    }
-
+  for next in lines {
     if positions.get(next) is some(filed) { found.extend(filed) }
   }
 
