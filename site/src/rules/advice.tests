@@ -40,6 +40,13 @@ test "better evidence settles it" {
   expect advice.proposals.map(fit => fit.made.receipt) == [better] and advice.questions.is_empty()
 }
 
+test "a receipt that names the cardholder beats one that names nobody" {
+  bills = [receipt(9, "Lyft", 18.00), receipt(9, "Lyft", 18.00, who: "Sam")]
+  fits =
+    find_fits([charge(10, "LYFT", 18.00, who: "Sam")], bills, Knowledge { cardholders: ["Sam"] })
+  expect advise(fits).proposals.map(fit => fit.made.receipt) == [bills[1]]
+}
+
 // Lines are drawn from so few values that most of them are rivals.
 type Pick = Int where 0 <= it <= 3
 type Drawn { day: Pick, is_nopa: Bool, amount: Pick }

@@ -11,6 +11,7 @@ test "two receipts that fit a charge equally well are both offered, and neither 
   expect tab.texts(css(".subject strong")) == ["$48.00"]
   expect tab.texts(css(".option .sum dd"))
     == ["$40.00", "+$8.00", "$48.00", "$41.00", "+$7.00", "$48.00"]
+  expect tab.texts(css(".receipt small:not(.who)")) == ["Receipt of Dec 3", "Receipt of Dec 4"]
   go_to(tab, "Proposals")
   expect tab.is_visible("There are no proposals to review.")
 }

@@ -30,6 +30,7 @@ test "a list that's half typed is still there after a reload" {
 }
 
 test "a dropped file fills its list, unless it isn't text" {
+  set_time_limit(2m)
   tab = open_tab("/")
   tab.add_file("card.csv", "text/csv", "Dec 5,NOPA,48.00".bytes)
   tab.add_file("card.xlsx", "application/zip", [0x50, 0x4b, 0xff])

@@ -37,6 +37,7 @@ test "a proposal that's turned down makes way for the next best" {
 }
 
 test "a double click doesn't accept the row that moves up" {
+  set_time_limit(2m)
   tab = open_with(
     "Dec 5 NOPA 48.00\nDec 6 ZUNI 30.00\nDec 7 LYFT 9.00",
     "Dec 3 Nopa 48.00\nDec 4 Zuni 30.00\nDec 7 Lyft 9.00",

@@ -1,5 +1,5 @@
 import test_tabs { BrowserTab, css, open_tab }
-import ../helpers { go_to, open_report }
+import ../helpers { go_to, open_report, open_with }
 
 with test_tabs
 
@@ -29,6 +29,15 @@ test "the whole statement is accounted for, before and after unmatching" {
   expect figures(tab, ".stats dd")
     == "$244.54 6 charges $161.50 2 charges $88.04 3 charges -$5.00 1 charge"
   expect figures(tab, "td .merchant") == "Nopa Lutetia" and tab.is_visible("1 proposal")
+}
+
+test "a bill that was split between two cards is reported under both names" {
+  set_time_limit(2m)
+  tab = open_with("Dec 5 NOPA 30.00 Sam\nDec 5 NOPA 20.00 Dana", "Dec 3 Nopa 50.00")
+  expect tab.texts(css(".charge .who")) == ["Dana", "Sam"]
+  tab.click("Accept Nopa")
+  go_to(tab, "Report")
+  expect tab.has_text(css("table"), "Dana & Sam")
 }
 
 test "an empty report says how to fill it" {
