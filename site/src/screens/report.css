@@ -9,11 +9,14 @@
   .stack :global(td:has(.amount:empty, .subtotal:empty)) { display: none; }
 }
 
-/* The columns' widths are for a screen, and would run off the paper. */
+/* The columns' widths are for a wide window, and would run off a narrower one or the paper. */
+@media print, (max-width: 74rem) {
+  .stack :global(table) { width: 100% !important; min-width: 0 !important; table-layout: auto; }
+  .stack :global(:is(col, th)) { width: auto !important; min-width: 0 !important; }
+}
+
 @media print {
   .panel.stack, .panel.stats { padding: 0; border: 0; }
   .stats { grid-template-columns: repeat(4, 1fr); }
-  .stack :global(table) { width: 100% !important; min-width: 0 !important; table-layout: auto; }
   .stack :global(td) { font-size: 0.75rem; }
-  .stack :global(:is(col, th)) { width: auto !important; min-width: 0 !important; }
 }

@@ -40,6 +40,16 @@ test "a bill that was split between two cards is reported under both names" {
   expect tab.has_text(css("table"), "Dana & Sam")
 }
 
+test "no figure is out of sight in a narrow window" {
+  set_time_limit(2m)
+  tab = open_report()
+  for width in [1000, 800, 390] {
+    tab.resize(width, 900)
+    boxes = tab.bounding_boxes(css(".amount"))
+    expect not boxes.is_empty() and boxes.all(box => box.x + box.width <= F64(width))
+  }
+}
+
 test "an empty report says how to fill it" {
   tab = open_tab("/")
   go_to(tab, "Report")
