@@ -15,6 +15,10 @@
   .stack :global(:is(col, th)) { width: auto !important; min-width: 0 !important; }
 }
 
+@media (40rem < width < 56rem) {
+  .stack :global(:is(td, th)) { min-width: 0; font-size: 0.8rem; }
+}
+
 @media print {
   .panel.stack, .panel.stats { padding: 0; border: 0; }
   .stats { grid-template-columns: repeat(4, 1fr); }
