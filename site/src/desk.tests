@@ -60,3 +60,23 @@ test "Undo leaves alone what another tab did at the same moment" {
   tab.click("Undo")
   expect proposed(tab) == ["Zuni"]
 }
+
+// The first version of the page saved this. It has a tip on an airfare, a receipt that was read
+// without its tax, and charges that were read without their cardholders.
+const earlier_month: Str = embed "earlier_month.json"
+
+fn open_earlier_month() -> BrowserTab {
+  tab = open_tab("/")
+  tab.store(:local, "month", earlier_month)
+  tab.reload()
+  tab
+}
+
+test "a month that an earlier version saved opens with its matches" {
+  set_time_limit(2m)
+  tab = open_earlier_month()
+  expect tab.is_visible("2 of 3 settled")
+  go_to(tab, "Report")
+  expect tab.texts(css("td .merchant")).sorted() == ["Lowes", "United"]
+  expect tab.has_text(css(".equation"), "$80.85 of tips")
+}
