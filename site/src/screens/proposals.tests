@@ -1,5 +1,5 @@
 import test_tabs { css }
-import ../helpers { go_to, open_sample, open_with }
+import ../helpers { card_for, go_to, open_sample, open_with }
 
 with test_tabs
 
@@ -54,4 +54,28 @@ test "edits to a list don't count until matches are found again" {
   tab.type("Receipts", "")
   go_to(tab, "Proposals")
   expect tab.count(css(".proposal")) == 1 and tab.has_text(css(".alert"), "don't count yet")
+}
+
+const larger_charges = """
+  12/03/2026 UNITED 0162447719035 489.20 Priya
+  12/04/2026 SAFEWAY #1507 61.13 Dana
+  12/05/2026 TST* NOPA 48.00 Dana
+  """
+
+const smaller_receipts = """
+  Dec 2 United 412.60 Priya
+  Dec 1 Safeway 52.40 Dana
+  Dec 3 Nopa 40.00 Dana
+  """
+
+test "a dearer air ticket isn't proposed as a cheaper one with a tip" {
+  set_time_limit(2m)
+  tab = open_with(larger_charges, smaller_receipts)
+  expect tab.texts(css(".receipt .merchant")) == ["Safeway", "Nopa"]
+  go_to(tab, "Leftovers")
+  expect tab.texts(css(".line .merchant")) == ["UNITED 0162447719035", "United"]
+
+  // The user still has the last word.
+  tab.drag(card_for("$412.60"), card_for("$489.20"))
+  expect tab.is_visible("Matched United, with a tip of $76.60.")
 }
