@@ -31,6 +31,9 @@ pub data Knowledge {
 }
 
 pub fn find_fits(charges: [Charge], receipts: [Receipt], known: Knowledge) -> List<Fit> {
+  // The page never suggests that a ticket was tipped, whoever sold it.
+  claim every fit in result { not tips_a_ticket(fit) }
+
   posted = charges.map(charge => Posted(charge))
   sought = receipts.filter_map(receipt => Sought.of(receipt, known))
   var fits = sought.flat_map(one => posted.filter_map(line => one.whole_fit(line)))
@@ -47,6 +50,19 @@ pub fn find_fits(charges: [Charge], receipts: [Receipt], known: Knowledge) -> Li
   }
 
   fits
+}
+
+spec fn tips_a_ticket(fit: Fit) -> Bool {
+  fit.made.tip != 0 and any charge in fit.made.charges { shows_ticket_number(charge.merchant) }
+}
+
+// A ticket number is a run of exactly 13 digits.
+spec fn shows_ticket_number(text: [u8]) -> Bool {
+  any start in 0..=text.size - 13 {
+    (start == 0 or not text[start - 1].is_digit())
+      and (start + 13 == text.size or not text[start + 13].is_digit())
+      and every at in start..start + 13 { text[at].is_digit() }
+  }
 }
 
 fn Posted.new(charge: Charge) -> Posted {
