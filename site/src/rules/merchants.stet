@@ -1,5 +1,6 @@
 // Recognizes a receipt's merchant in the garbled name that a statement prints.
 import text_search
+import unicode
 
 // A name as the words that could identify a merchant, in lower case and without accents.
 pub type Name { words: List<Text> }
@@ -52,6 +53,11 @@ fn without_reference(word: Str) -> Text? {
 pub fn Name.stem(self) -> Text { @words.first_items(2).join(" ") }
 
 pub fn Name.takes_tips(self) -> Bool { not @words.any(word => never_tipped.has(word)) }
+
+// An airline's name may be any word, but its charge gives the ticket's number.
+pub fn has_ticket_number(description: Str) -> Bool {
+  unicode.split_where(description, c => not c.is_digit()).any(run => run.size == 13)
+}
 
 pub fn likeness(printed: Name, merchant: Name) -> Likeness {
   if printed.words.is_empty() or merchant.words.is_empty() { return :unlike }

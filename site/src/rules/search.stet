@@ -3,7 +3,7 @@ import text_search
 import ./amounts { in_receipt_currency, is_exact, usual_match }
 import ./entries { Charge, Pairing, Receipt }
 import ./fit { Fit, Naming, delay, usual_delay_days }
-import ./merchants { Name, likeness }
+import ./merchants { Name, has_ticket_number, likeness }
 import ./money { Rate }
 import ./nicknames { Nickname, stems_for }
 import ./parts { find_parts, max_parts }
@@ -45,6 +45,7 @@ pub fn find_fits(charges: [Charge], receipts: [Receipt], known: Knowledge) -> Li
   paired_receipts = Set.of(exact.map(made => made.receipt))
   loose = posted.filter(line => not paired_charges.has(line.charge))
   for one in sought {
+    invariant every fit in fits { not tips_a_ticket(fit) }
     if paired_receipts.has(one.receipt) { continue }
     fits.append(one.split_fits(loose).filter(fit => not known.declined.has(fit.made.pairing())))
   }
@@ -53,16 +54,7 @@ pub fn find_fits(charges: [Charge], receipts: [Receipt], known: Knowledge) -> Li
 }
 
 spec fn tips_a_ticket(fit: Fit) -> Bool {
-  fit.made.tip != 0 and any charge in fit.made.charges { shows_ticket_number(charge.merchant) }
-}
-
-// A ticket number is a run of exactly 13 digits.
-spec fn shows_ticket_number(text: [u8]) -> Bool {
-  any start in 0..=text.size - 13 {
-    (start == 0 or not text[start - 1].is_digit())
-      and (start + 13 == text.size or not text[start + 13].is_digit())
-      and every at in start..start + 13 { text[at].is_digit() }
-  }
+  fit.made.tip != 0 and any charge in fit.made.charges { has_ticket_number(charge.merchant) }
 }
 
 fn Posted.new(charge: Charge) -> Posted {
@@ -126,6 +118,8 @@ fn Sought.whole_fit(self, line: Posted) -> Fit? {
 }
 
 fn Sought.split_fits(self, lines: [Posted]) -> List<Fit> {
+  claim every fit in result { not tips_a_ticket(fit) }
+
   var choices = lines.filter(line => @could_be_part(line))
 
   // The key has the whole line, so that the choice doesn't depend on the list's order.
@@ -154,9 +148,12 @@ fn Sought.could_be_part(self, line: Posted) -> Bool {
 }
 
 fn Sought.fit(self, lines: [Posted]) -> Fit? {
+  claim if result is some(fit) { not tips_a_ticket(fit) }
+
   made = try usual_match(@receipt, lines.map(line => line.charge), @rate)
   takes_tips = @name.takes_tips() and lines.all(line => line.name.takes_tips())
   if made.tip > 0 and not takes_tips { return none }
+  if made.tip > 0 and made.charges.any(charge => has_ticket_number(charge.merchant)) { return none }
 
   Fit {
     naming: try lines.map(line => @naming(line)).min_by(naming => Int(naming)),

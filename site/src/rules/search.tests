@@ -21,6 +21,16 @@ test "nobody tips a stationer or an airline" {
   expect fits([charge(2, "STAPLES", 48.00)], receipt(1, "Staples", 40.00)).is_empty()
 }
 
+test "a run of exactly 13 digits rules out a tip, and nothing else" {
+  digits = each(12, 13, 14, 26)
+  number = "0162447719035".repeat(2).first_bytes(digits)
+  printed = each("UNITED ~", "~ UNITED", "UNITED~TX", "UNITED 800 №~é").replace("~", number)
+  expect fits([charge(2, printed, 489.20)], receipt(1, "United", 412.60)).is_empty()
+    == (digits == 13)
+  expect fits([charge(2, printed, 489.20)], receipt(1, "United", 489.20)).size == 1
+  expect fits([charge(2, printed, 117.00)], euro_receipt(1, "United", 100.00)).size == 1
+}
+
 test "an unlike name needs a prompt charge for the same, uneven amount" {
   expect fits([charge(5, "JKL", 40.17)], receipt(1, "Nopa", 40.17)).size == 1
   expect fits([charge(6, "JKL", 40.17)], receipt(1, "Nopa", 40.17)).is_empty()
