@@ -79,3 +79,42 @@ test "a dearer air ticket isn't proposed as a cheaper one with a tip" {
   tab.drag(card_for("$412.60"), card_for("$489.20"))
   expect tab.is_visible("Matched United, with a tip of $76.60.")
 }
+
+test "tips are under their own heading, and no button accepts several" {
+  tab = open_with(larger_charges, smaller_receipts)
+  expect tab.texts(css("main header button")).is_empty()
+  expect tab.texts(css("main h2, .receipt .merchant, .sum .tip dd"))
+    == ["Check the tip", "Safeway", "+$8.73", "Nopa", "+$8.00"]
+  expect tab.has_text(css("h2 + p"), "might be another purchase")
+}
+
+test "a tip is only in the report once its own match is accepted" {
+  set_time_limit(2m)
+  tab = open_with(
+    "{larger_charges}\n12/06/2026 DELTA 0062341188213 420.00 Priya\n12/07/2026 STAPLES 20.10 Dana",
+    "{smaller_receipts}\nDec 5 Delta 420.00 Priya\nDec 6 Staples 20.10 Dana",
+  )
+  tab.click("Accept these 2")
+  go_to(tab, "Report")
+  expect tab.texts(css("td .merchant")) == ["Staples", "Delta"]
+  expect tab.texts(css(".equation"))
+    == ["$440.10 of receipts, $0.00 of tips and $0.00 of exchange differences make $440.10."]
+
+  go_to(tab, "Proposals")
+  tab.click("Accept Nopa")
+  go_to(tab, "Report")
+  expect tab.texts(css(".equation"))
+    == ["$480.10 of receipts, $8.00 of tips and $0.00 of exchange differences make $488.10."]
+  go_to(tab, "Missing")
+  expect tab.texts(css("article h2, .owed"))
+    == ["Dana", "1 missing, for $61.13", "Priya", "1 missing, for $489.20"]
+}
+
+test "each proposal is under one heading, whether its tip is foreign or its name is in doubt" {
+  tab = open_with(
+    "Dec 2 UBER *TRIP 23.00\nDec 3 FLORE EUR 52.00 60.71\nDec 4 LUTETIA 117.00",
+    "Dec 1 Uber Eats 20.00\nDec 2 Flore €47.50\nDec 3 Lutetia €100",
+  )
+  expect tab.texts(css("main h2, .receipt .merchant"))
+    == ["Lutetia", "Check the tip", "Flore", "Worth a second look", "Uber Eats"]
+}
