@@ -6,6 +6,7 @@ import widgets/tabs
 import widgets/toasts
 import widgets/tooltips
 import ./desk
+import ./rules/book { Book }
 import ./screens/close_calls { CloseCallsScreen }
 import ./screens/leftovers { LeftoversScreen }
 import ./screens/memory { Memory }
@@ -14,6 +15,9 @@ import ./screens/paste { PasteScreen }
 import ./screens/proposals { ProposalsScreen }
 import ./screens/report { ReportScreen }
 import ./steps { Step }
+
+// No screen can make a match behind the back of `desk.accept`, and its rule about tips.
+claim never uses Book.add except [desk.accept]
 
 type Command = undo | redo
 

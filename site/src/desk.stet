@@ -91,6 +91,9 @@ pub fn discard_month() {
 }
 
 pub fn accept(matches: [Match]) {
+  // A tip is only ever accepted on its own.
+  proved require matches.size == 1 or every made in matches { made.tip == 0 }
+
   known = copy @month.nicknames
   change(it => for made in matches { it.accept(made) }) catch _ {
     toasts.show("Another tab has just changed those lines, so nothing was matched.", kind: :error)

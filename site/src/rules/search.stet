@@ -46,6 +46,7 @@ pub fn find_fits(charges: [Charge], receipts: [Receipt], known: Knowledge) -> Li
   loose = posted.filter(line => not paired_charges.has(line.charge))
   for one in sought {
     invariant every fit in fits { not tips_a_ticket(fit) }
+
     if paired_receipts.has(one.receipt) { continue }
     fits.append(one.split_fits(loose).filter(fit => not known.declined.has(fit.made.pairing())))
   }
