@@ -26,6 +26,7 @@ Undo takes back any decision, until the page is reloaded or another tab makes a 
 | No receipt or charge belongs to two matches. | No two accepted matches share a line, and a match of free, listed lines is never refused (`book.stet`). | Telling identical lines of a list apart. |
 | Every match balances to the cent. | Its charges add up to the receipt's value, the tip and the exchange difference, and no charge counts twice. The value is the receipt at the match's rate, to the nearest cent. Only a foreign receipt has an exchange difference. A tip is at most the value, and an exchange difference at most a fifth of it (`balance.stet`, `money.stet`). | Choosing the rate, and how much of a foreign charge is the tip. |
 | When two receipts fit a charge equally well, you choose. | Of the fits that were found, one is proposed just if it scores higher than every other that wants its receipt or one of its charges. Each that's tied for the lead is in a question (`advice.stet`, `contest.stet`). | Finding the fits, and scoring them. |
+| A tip only enters the report if you accept its match on its own. | There's one way to make a match, and no screen gives it several at once if any has a tip (`app.stet`, `desk.stet`). | That a press uses it just once, for the match that's shown. |
 | No tip is suggested for a ticket. | No fit that's found has a tip on a charge with a ticket number (`search.stet`). | Recognizing the number. |
 | A cardholder's missing list is complete. | Each of their purchases is matched, waived or on their list. The list has no matched charge, and nobody else's (`tally.stet`). | Making a list for every cardholder. |
 
@@ -36,6 +37,7 @@ Reading the lists, comparing names, saving, the downloads and all that's drawn a
 - **Equally well** means alike in four ways: whether the name is recognized; whether the amount is exact, exact in parts, or needs a tip or a rough conversion; whether the charge posted within four days; and whether the receipt names the cardholder. Being a day nearer within those four doesn't win. Two charges that fit one receipt are a question too.
 - **What's proposed.** A tip may be up to 30%, or 2.00 on a small bill. A conversion may be 10% off, unless the statement quotes the foreign amount. A charge may post from two days before its receipt to 7 days after, or 14 if it's exact, or 21 if it's a part. An order may have up to six parts, which are sought among the merchant's 14 nearest charges that have no exact receipt. You can go further by hand.
 - **A ticket gets no tip.** No proposal or close call has a tip if the charge's description has a ticket number, which is a run of exactly 13 digits. Nor does it if either name has one of a few words, such as "airlines" or "Staples". A name can't settle who takes tips, so a grocer, or an airfare with no such number, may still be proposed with one. By hand you can tip anyone.
+- **A tip is never accepted in bulk.** A proposal with a tip is under **Check the tip**, or under **Worth a second look** if its names are in doubt too, and is accepted on its own. A tip abroad that the statement doesn't show counts as an exchange difference, which can be accepted in bulk.
 - **There's no "other difference".** If a gift card paid for part of a receipt, change that receipt's line to what the card paid.
 - **A match has one receipt.** If one charge covers several, enter them as one line.
 - **The built-in exchange rates are rough,** since the page fetches nothing. Enter your own under **Nicknames & rates** before accepting, since a match keeps its rate. A tip abroad is only recognized if the statement quotes the foreign amount. Otherwise you can enter it when matching by hand.

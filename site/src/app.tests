@@ -7,8 +7,10 @@ test "the sample month can be worked through to its report" {
   set_time_limit(3m)
   tab = open_sample()
   expect tab.texts(css(".steps .badge")) == ["12", "2", "4", "25"]
-  tab.click("Accept these 11")
-  tab.click("Accept Sketch")
+  tab.click("Accept these 8")
+  for merchant in ["Blue Bottle Coffee", "Nopa", "Café de Flore", "Sketch"] {
+    tab.press_in("Accept {merchant}", "enter")
+  }
 
   tab.click("Decide the close calls")
   tab.press_in(css("article:first-child .option:first-child button"), "enter")

@@ -4,7 +4,7 @@ import ./helpers { go_to, open_with }
 with test_tabs
 
 fn open_two_dinners() -> BrowserTab {
-  open_with("Dec 5 NOPA 48.00\nDec 6 ZUNI 30.00", "Dec 3 Nopa 40.00\nDec 4 Zuni 30.00")
+  open_with("Dec 5 NOPA 48.00\nDec 6 ZUNI 30.00", "Dec 3 Nopa 48.00\nDec 4 Zuni 30.00")
 }
 
 fn proposed(tab: BrowserTab) -> List<Text> { tab.texts(css(".proposal .receipt .merchant")) }

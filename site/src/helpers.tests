@@ -33,7 +33,8 @@ pub fn open_report() -> BrowserTab {
     2026-12-08 STAPLES -5.00 Dana
     """
   tab = open_with(charges, "Dec 3 Nopa 40.00\nDec 8 Lutetia €100\nDec 2 Amazon 30.01")
-  tab.click("Accept these 3")
+  tab.click("Accept these 2")
+  tab.click("Accept Nopa")
   go_to(tab, "Report")
   tab
 }

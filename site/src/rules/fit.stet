@@ -22,7 +22,7 @@ pub fn Fit.score(self) -> Int {
   points(is_named) * 1000 + amount_grade * 100 + points(is_prompt) * 10 + points(@is_same_person)
 }
 
-// Only a fit whose merchant was recognized may be accepted without a look at it.
+// Whether the merchant was recognized.
 pub fn Fit.is_confident(self) -> Bool { @naming is :same | :nickname }
 
 fn points(is_so: Bool) -> Int {

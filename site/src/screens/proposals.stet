@@ -8,7 +8,8 @@ import ../steps { AllDone }
 
 pub view ProposalsScreen() {
   live proposals = desk.advice.proposals.sorted_by(fit => fit.made.receipt.date)
-  live confident = @proposals.filter(fit => fit.is_confident())
+  live plain = @proposals.filter(fit => fit.is_confident() and fit.made.tip == 0)
+  live tipped = @proposals.filter(fit => fit.is_confident() and fit.made.tip != 0)
   live doubtful = @proposals.filter(fit => not fit.is_confident())
 
   <header>
@@ -16,15 +17,24 @@ pub view ProposalsScreen() {
       <h1>"Proposed matches"</h1>
       <p>"Each one balances to the cent. None counts until you accept it."</p>
     </hgroup>
-    if @confident.size > 1 {
-      <button class="primary" on.click={desk.accept(@confident.map(fit => fit.made))}>
+    if @plain.size > 1 {
+      <button class="primary" on.click={desk.accept(@plain.map(fit => fit.made))}>
         <Icon name={icons.check_check}/>
-        "Accept these {@confident.size}"
+        "Accept these {@plain.size}"
       </button>
     }
   </header>
   if @proposals.is_empty() { <AllDone>"There are no proposals to review."</AllDone> }
-  if not @confident.is_empty() { <ProposalList fits={@confident}/> }
+  if not @plain.is_empty() { <ProposalList fits={@plain}/> }
+  if not @tipped.is_empty() {
+    <hgroup>
+      <h2>"Check the tip"</h2>
+      <p class="muted">
+        "The charge is more than the receipt. That could be a tip, or the charge might be another purchase."
+      </p>
+    </hgroup>
+    <ProposalList fits={@tipped}/>
+  }
   if not @doubtful.is_empty() {
     <hgroup>
       <h2>"Worth a second look"</h2>

@@ -21,11 +21,13 @@ test "an order shows each of its parts" {
     == ["Billed in 2 parts", "Same merchant", "Last part posted 7 days later"]
 }
 
-test "accepting in bulk leaves the doubtful ones, and lasts through a reload" {
+test "accepting in bulk leaves the tips and the doubtful ones, and lasts through a reload" {
+  set_time_limit(2m)
   tab = open_sample()
-  tab.click("Accept these 11")
+  tab.click("Accept these 8")
   tab.reload()
-  expect tab.texts(css(".receipt .merchant")) == ["Sketch"]
+  expect tab.texts(css(".receipt .merchant"))
+    == ["Blue Bottle Coffee", "Nopa", "Café de Flore", "Sketch"]
   expect tab.is_visible("Same amount, different name")
 }
 
