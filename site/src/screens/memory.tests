@@ -46,6 +46,20 @@ test "what was turned down can be offered again" {
   expect tab.count(css(".proposal")) == 1
 }
 
+test "refusing a rate doesn't move the button that's being pressed" {
+  set_time_limit(2m)
+  refusal = "Enter a rate above zero and up to 10,000, with six decimals at most."
+  tab = open_with("Dec 9 LUTETIA 113.50", "Dec 8 Lutetia €100")
+  tab.click("Not a match: Lutetia")
+  tab.click("Nicknames & rates")
+  expect not tab.is_visible(css("[role=alert]", text: refusal))
+  before = tab.bounding_box("Offer it all again")
+  tab.type("USD per EUR", "")
+  tab.press("enter")
+  expect tab.is_visible(css("[role=alert]", text: refusal))
+  expect tab.bounding_box("Offer it all again").y == before.y
+}
+
 test "the largest amount at the largest rate doesn't overflow" {
   tab = open_with(
     "Dec 9 LUTETIA 1.00\nDec 9 NOPA 5.00",
