@@ -81,11 +81,12 @@ view RateField(code: Str) {
       on.change={enter(value)}
     />
   </label>
-  if @is_refused {
-    <p class="danger" role="alert">
-      "Enter a rate above zero and up to 10,000, with six decimals at most."
-    </p>
-  }
+
+  // It keeps its room while it's hidden, so that what's below doesn't move in the middle of a
+  // click.
+  <p class={if @is_refused { "danger" } else { "unseen" }} role="alert">
+    "Enter a rate above zero and up to 10,000, with six decimals at most."
+  </p>
 }
 
 fn read_rate(typed: Str) -> Rate? { Rate.of(try Ratio.read(typed.trim().replace(",", "."))) }
