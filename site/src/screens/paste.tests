@@ -86,3 +86,18 @@ test "edits have to be used or discarded before a new month" {
   tab.click("Discard")
   expect tab.value("Card charges") == "Dec 5 NOPA 48.00" and tab.is_visible("Start a new month")
 }
+
+const taxed_receipts = """
+  Date,Vendor,Amount,Tax,Total
+  12/02/2026,Lowe's,50.00,4.25,54.25
+  12/04/2026,Staples,10.00,0.85,
+  """
+
+test "sales tax isn't a tip" {
+  tab = open_with("12/03/2026 LOWES #01907 54.25", taxed_receipts)
+  expect tab.texts(css(".sum dt, .sum dd")) == ["Receipt", "$54.25", "Charged", "$54.25"]
+  go_to(tab, "Lists")
+  expect tab.texts(css(".found"))[1] == "1 receipt, Dec 2, 2026 to Dec 2, 2026"
+  expect tab.texts(css(".problems li"))
+    == ["Line 3 has no amount that can be read: 12/04/2026,Staples,10.00,0.85,"]
+}
