@@ -1,3 +1,5 @@
+import ../rules/money { Amount }
+
 fn read(charges: Str, receipts: Str = "", order: Order? = none) -> Lists {
   today = Date.of(2027, 1, 8) else panic("that's a date")
   read_lists(
@@ -48,4 +50,35 @@ test "only a receipt can be in another currency" {
   lists = read(text, receipts: text)
   expect lists.receipts.map(receipt => receipt.currency else "card") == ["card", "EUR"]
   expect lists.charge_notes.problems == [Problem { line: 2, fault: :wrong_currency }]
+}
+
+// A table with one row. Each column is a heading and its cell, and `places` shuffles them.
+fn table_of(columns: [(Text, Text)], places: [u8]) -> Text {
+  separator = each(",", "\t", ";")
+  order = List.filled_by(columns.size, at => at).sorted_by(at => places.get(at) else 0)
+  headings = order.map(at => columns[at].0).join(separator)
+  "{headings}\n{order.map(at => columns[at].1).join(separator)}"
+}
+
+test "a receipt is for its Total or is pointed out, and a charge is for its Amount" (
+  amount: Amount,
+  total: Amount?,
+  places: [u8; 5],
+) {
+  text = table_of(
+    [
+      ("Date", "Dec 3"),
+      ("Vendor", "Lowes"),
+      ("Amount", "{amount}"),
+      (each("Tax", "Cost", "Subtotal"), "4.25"),
+      (each("Total", "TOTAL (USD)"), total.map(known => "{known}") else each("", "n/a")),
+    ],
+    places,
+  )
+  lists = read(text, receipts: text)
+
+  // A statement whose one amount is negative is turned round.
+  expect lists.charges.map(charge => charge.amount) == [max(amount, -amount)]
+  expect lists.receipts.first()?.amount == total
+  expect lists.receipt_notes.problems.has(Problem { line: 2, fault: :no_amount }) == (total is none)
 }
