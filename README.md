@@ -44,6 +44,10 @@ Reading the lists, comparing names, saving, the downloads and all that's drawn a
 - **Refunds and payments need no receipt.** If most of a statement's amounts are negative, those are read as its purchases.
 - **Editing a matched line undoes its match.** Adding other lines doesn't.
 
+## How the lists are read
+
+- **A receipt is for its Total,** where the receipts have both an Amount and a Total column. If that cell can't be read, the line is pointed out. The Total is in the Amount's currency, unless its heading names another. Only those two headings count, so "Grand Total" doesn't, and a Tax column is never added on. A statement with both is read by its Amount.
+
 ## The code
 
 In site/src, `rules/` has the matching and its claims, and `reading/` turns pasted text into lines. Neither has vars or views. `desk.stet` has the saved state, and `screens/` and `parts/` draw it.

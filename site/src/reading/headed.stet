@@ -3,7 +3,7 @@ import csv
 import ./dates { read_date }
 import ./loose { read_line, read_loose }
 import ./prices { Price, currency_of, read_price }
-import ./rows { Fault, Problem, Row, Sheet, cells_of, leniency, tidy }
+import ./rows { Fault, ListKind, Problem, Row, Sheet, cells_of, leniency, tidy }
 
 // Each role goes to the column with the earliest of its headings, unless a role above has it.
 table Role          | headings: Str {
@@ -19,15 +19,22 @@ table Role          | headings: Str {
 
 const separators: List<csv.Separator> = ['\t', ';', ',', '|']
 
-type Columns { names: List<Text>, positions: Map<Role, Int>, separator: csv.Separator, card: Text }
+// `currency` is that of the whole amount column, if the headings give it.
+type Columns {
+  names: List<Text>,
+  positions: Map<Role, Int>,
+  separator: csv.Separator,
+  card: Text,
+  currency: Text? = none,
+}
 
 // A text may be several exports that were pasted one under another, so each line of headings
 // begins a section. Whatever comes before the first has no headings.
-pub fn read_sheet(text: Str, card: Str) -> Sheet {
+pub fn read_sheet(text: Str, kind: ListKind, card: Str) -> Sheet {
   lines = text.replace("\r\n", "\n").replace("\r", "\n").lines().map(line => Text(line))
   var sections = List<(Int, Columns)>()
   for at, line in lines {
-    if Columns.of(line, card) is some(columns) { sections.push((at, columns)) }
+    if Columns.of(line, kind, card) is some(columns) { sections.push((at, columns)) }
   }
 
   var sheet = read_loose(lines[..(sections.first()?.0 else lines.size)], card)
@@ -40,16 +47,16 @@ pub fn read_sheet(text: Str, card: Str) -> Sheet {
 }
 
 // Returns none unless the line is a row of headings.
-fn Columns.of(line: Str, card: Str) -> Columns? {
+fn Columns.of(line: Str, kind: ListKind, card: Str) -> Columns? {
   // Most lines are ruled out without being split in four ways.
   lower = line.lower_ascii()
   if not Role.date.headings.split(',').any(heading => lower.contains(heading)) { return none }
   separators
-    .filter_map(separator => Columns.find(cells_of(line, separator), separator, card))
+    .filter_map(separator => Columns.find(cells_of(line, separator), separator, kind, card))
     .first()
 }
 
-fn Columns.find(names: [Text], separator: csv.Separator, card: Str) -> Columns? {
+fn Columns.find(names: [Text], separator: csv.Separator, kind: ListKind, card: Str) -> Columns? {
   plain = names.map(name => tidy(name.cut('(').0.lower_ascii().replace(".", "").replace("_", " ")))
   var positions = Map<Role, Int>()
   for role in Role.all {
@@ -60,7 +67,26 @@ fn Columns.find(names: [Text], separator: csv.Separator, card: Str) -> Columns? 
   }
 
   is_complete = positions.has(:date) and positions.has(:merchant) and positions.has(:amount)
-  if is_complete { Columns { names, positions, separator, card } } else { none }
+  if not is_complete { return none }
+
+  var columns = Columns { names, positions, separator, card }
+  columns.currency = columns.heading_currency()
+  if kind == :receipts and plain.has("amount") and plain.find("total") is some(at) {
+    columns.use_total(at)
+  }
+
+  columns
+}
+
+// A receipt's Amount leaves out the tax if there's a Total too, so the Total alone counts. It's in
+// the Amount's currency, unless its own heading names one.
+fn Columns.use_total(edit self, at: Int) {
+  @positions[:amount] = at
+  _ = @positions.swap_remove(:credit)
+  if @heading_currency() is some(code) {
+    @currency = code
+    _ = @positions.swap_remove(:currency)
+  }
 }
 
 fn Columns.read_section(self, lines: [Text], lines_above: Int, edit sheet: Sheet) {
@@ -126,7 +152,7 @@ fn Columns.price(self, cells: [Text]) -> Price? {
   written = if is_credit { "-{credit}" } else { debit }
   mark = if @currency_is_of_original() { "" } else { @cell(cells, :currency) }
   price = try read_price("{written} {mark}", @card)
-  Price { ..price, currency: price.currency else @heading_currency() }
+  Price { ..price, currency: price.currency else @currency }
 }
 
 fn Columns.original(self, cells: [Text]) -> Price? {

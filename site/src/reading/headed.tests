@@ -1,7 +1,7 @@
-fn read(text: Str) -> Sheet { read_sheet(text, "USD") }
+fn read(text: Str, kind: ListKind = :statement) -> Sheet { read_sheet(text, kind, "USD") }
 
-fn summary(text: Str) -> List<Text> {
-  read(text).rows.map(
+fn summary(text: Str, kind: ListKind = :statement) -> List<Text> {
+  read(text, kind: kind).rows.map(
     row => "{row.date.day}|{row.merchant}|{row.price.amount}|{row.price.currency else ""}|{row.cardholder}"
   )
 }
@@ -27,6 +27,21 @@ test "Name is the merchant unless another column is" {
 test "the currency can be in a column or a heading" {
   expect summary("Date;Vendor;Total;Currency\n3.12.2026;Flore;42,50;eur") == ["3|Flore|42.50|EUR|"]
   expect summary("Date,Vendor,Amount (EUR)\nDec 3,Flore,42.50") == ["3|Flore|42.50|EUR|"]
+}
+
+test "a receipt's Total is in its Amount's currency, unless its heading names another" {
+  (text, currency) = each(
+    ("Date,Vendor,Amount (EUR),Tax,Total\nDec 3,Flore,40,8,48", "EUR"),
+    ("Date,Vendor,Amount,Currency,Total\nDec 3,Flore,40,EUR,48", "EUR"),
+    ("Date,Vendor,Amount (EUR),Total (USD)\nDec 3,Flore,40,48", "USD"),
+    ("Date,Vendor,Amount,Currency,Total (USD)\nDec 3,Flore,40,EUR,48", "USD"),
+  )
+  expect summary(text, kind: :receipts) == ["3|Flore|48.00|{currency}|"]
+}
+
+test "no other column stands in for a receipt's Total" {
+  sheet = read("Date,Vendor,Amount,Credit,Total\nDec 3,Lowes,50.00,5.00,", kind: :receipts)
+  expect sheet.rows.is_empty() and sheet.problems == [Problem { line: 2, fault: :no_amount }]
 }
 
 test "beside a foreign amount, the currency is that amount's" {

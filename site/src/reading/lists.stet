@@ -29,9 +29,9 @@ pub data Lists {
 pub data Notes { problems: List<Problem>, order: Order?, is_negated: Bool = false }
 
 pub fn read_lists(pasted: Pasted, today: Date) -> Lists {
-  var statement = read_sheet(pasted.charges.text, pasted.card)
+  var statement = read_sheet(pasted.charges.text, :statement, pasted.card)
   refuse_other_currencies(edit statement, pasted.card)
-  pile = read_sheet(pasted.receipts.text, pasted.card)
+  pile = read_sheet(pasted.receipts.text, :receipts, pasted.card)
 
   near = likely_period(statement.rows + pile.rows, today)
   (charge_order, receipt_order) = likely_orders(pasted, statement, pile, near)

@@ -1,7 +1,9 @@
-// What the readers make of a pasted list, before it's known to be charges or receipts.
+// What the readers make of a pasted list, before it's turned into charges or receipts.
 import csv
 import ./dates { WrittenDate }
 import ./prices { Price }
+
+pub type ListKind = statement | receipts
 
 // `original` is the foreign amount, from a statement that has a column for it.
 pub data Row {
