@@ -1,5 +1,5 @@
 import test_tabs { BrowserTab, css, open_tab }
-import ../helpers { go_to, open_with }
+import ../helpers { go_to, members_statement, open_with }
 
 with test_tabs
 
@@ -64,4 +64,19 @@ test "with no charges, it says what to do" {
   tab = open_tab("/")
   go_to(tab, "Missing")
   expect tab.is_visible("Paste the card's charges to see who owes what.")
+}
+
+test "a Member Name column gives each cardholder their own list" {
+  tab = open_with(members_statement, "")
+  expect tab.texts(css("article h2, .owed"))
+    == ["Dana Whitfield", "1 missing, for $48.00", "Sam Lee", "1 missing, for $20.10"]
+}
+
+test "a statement with no cardholder column has one list, and the page says why" {
+  tab = open_with(members_statement.replace("Member Name", "Spender"), "")
+  expect tab.texts(css("article h2, .owed")) == ["Company card", "2 missing, for $68.10"]
+  go_to(tab, "Lists")
+  expect tab.texts(css(".box .warning")) == [
+    "No cardholder column was found, so these charges go on “Company card”. Heading one “Cardholder” mends that.",
+  ]
 }
