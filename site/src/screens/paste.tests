@@ -101,3 +101,31 @@ test "sales tax isn't a tip" {
   expect tab.texts(css(".problems li"))
     == ["Line 3 has no amount that can be read: 12/04/2026,Staples,10.00,0.85,"]
 }
+
+test "whatever heads the cardholders, the page says what it took, or that it found none" {
+  (heading, is_known) = each(
+    ("Cardholder", true),
+    ("Member Name", true),
+    ("CARD MEMBER NAME", true),
+    ("Card Holder Name", true),
+    ("employee_name", true),
+    ("User", true),
+    ("Spender", false),
+  )
+  other = each("Card No.", "Notes")
+  text = "{other},Posted,Payee,Cost,{heading}\n0042,Dec 3,Nopa,48.00,Dana"
+  tab = open_with(text, text)
+  (ending, holder) = if is_known {
+    ("cardholder from {heading}", "Dana")
+  } else if other == "Card No." {
+    ("cardholder from {other}", "0042")
+  } else {
+    (Text("no cardholder"), "")
+  }
+
+  expect tab.texts(css(".who")).join("") == holder.repeat(2)
+  go_to(tab, "Lists")
+  said = "Date from Posted, merchant from Payee, amount from Cost, and {ending}."
+  expect tab.texts(css(".taken")) == [said, said]
+  expect tab.count(css(".box .warning")) == if holder.is_empty() { 1 } else { 0 }
+}
