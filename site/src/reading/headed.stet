@@ -3,7 +3,7 @@ import csv
 import ./dates { read_date }
 import ./loose { read_line, read_loose }
 import ./prices { Price, currency_of, read_price }
-import ./rows { Fault, ListKind, Problem, Row, Sheet, cells_of, leniency, tidy }
+import ./rows { Fault, Headings, ListKind, Problem, Row, Sheet, cells_of, leniency, tidy }
 
 // Each role goes to the column with the earliest of its headings, unless a role above has it.
 table Role          | headings: Str {
@@ -11,7 +11,7 @@ table Role          | headings: Str {
   merchant          | "merchant,merchant name,vendor,payee,supplier,store,description,transaction description,details,name,memo"
   amount            | "billed amount,amount,total,transaction amount,debit,money out,charge,cost,price"
   credit            | "credit,money in"
-  cardholder        | "cardholder,card holder,cardholder name,card member,employee,person,paid by,submitted by,who,name,card,card no,card number"
+  cardholder        | "cardholder,card holder,cardholder name,card member,employee,person,paid by,submitted by,who,name,member name,card member name,card holder name,employee name,user,card,card no,card number"
   original          | "foreign amount,original amount,local amount"
   original_currency | "foreign currency,original currency,local currency"
   currency          | "currency,ccy"
@@ -40,6 +40,7 @@ pub fn read_sheet(text: Str, kind: ListKind, card: Str) -> Sheet {
   var sheet = read_loose(lines[..(sections.first()?.0 else lines.size)], card)
   for index, (at, columns) in sections {
     end = sections.get(index + 1)?.0 else lines.size
+    sheet.headings.push(columns.taken(at + 1))
     columns.read_section(lines[at + 1..end], at + 1, edit sheet)
   }
 
@@ -86,6 +87,16 @@ fn Columns.use_total(edit self, at: Int) {
   if @heading_currency() is some(code) {
     @currency = code
     _ = @positions.swap_remove(:currency)
+  }
+}
+
+fn Columns.taken(self, line: Int) -> Headings {
+  Headings {
+    line,
+    date: @cell(@names, :date),
+    merchant: @cell(@names, :merchant),
+    amount: @cell(@names, :amount),
+    cardholder: @positions.get(:cardholder).map(at => @names[at]),
   }
 }
 

@@ -7,7 +7,7 @@ import ../rules/money { Currency }
 import ./dates { Order }
 import ./headed { read_sheet }
 import ./loose { quoted_price }
-import ./rows { Problem, Row, Sheet }
+import ./rows { Headings, Problem, Row, Sheet }
 
 pub data Pasted is Json {
   charges: Source = Source {},
@@ -26,7 +26,7 @@ pub data Lists {
 }
 
 // How a list was read. `order` is none if no date depended on it.
-pub data Notes { problems: List<Problem>, order: Order?, is_negated: Bool = false }
+pub data Notes { problems: List<Problem>, headings: List<Headings>, order: Order?, is_negated: Bool = false }
 
 pub fn read_lists(pasted: Pasted, today: Date) -> Lists {
   var statement = read_sheet(pasted.charges.text, :statement, pasted.card)
@@ -103,7 +103,7 @@ fn with_dates(sheet: Sheet, order: Order, near: Date) -> (List<(Date, Row)>, Not
   dated.sort_by(pair => pair.0)
   problems.sort_by(problem => problem.line)
   has_order = sheet.rows.any(row => row.date.is_swappable)
-  (dated, Notes { problems, order: if has_order { order } else { none } })
+  (dated, Notes { problems, headings: sheet.headings, order: if has_order { order } else { none } })
 }
 
 fn to_charges(rows: [(Date, Row)], card: Str, is_negated: Bool) -> List<Charge> {

@@ -28,7 +28,10 @@ pub table Fault  | wording: Str {
 // A line that was left out. Lines count from 1.
 pub data Problem { line: Int, fault: Fault }
 
-pub data Sheet { rows: List<Row> = [], problems: List<Problem> = [] }
+// The columns that were taken from a line of headings, as they're written there.
+pub data Headings { line: Int, date: Text, merchant: Text, amount: Text, cardholder: Text? }
+
+pub data Sheet { rows: List<Row> = [], problems: List<Problem> = [], headings: List<Headings> = [] }
 
 // Puts text on one line, with single spaces.
 pub fn tidy(text: Str) -> Text { text.words().list().map(word => Text(word)).join(" ") }

@@ -1,6 +1,7 @@
 .box { --gap: 0.6rem; min-width: 0; align-content: start; }
 select { width: auto; }
 .found { min-height: 2rem; white-space: normal; }
+.taken { overflow-wrap: anywhere; }
 
 textarea {
   field-sizing: fixed;

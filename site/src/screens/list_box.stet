@@ -7,11 +7,13 @@ import widgets/dialog
 import widgets/toasts
 import ../reading/dates { Order }
 import ../reading/lists { Notes, Source }
+import ../reading/rows { Headings, ListKind }
 
 const max_problems_shown = 5
 
 pub view ListBox(
   title: Str,
+  kind: ListKind,
   example: Str,
   source: Source,
   notes: Notes,
@@ -82,6 +84,7 @@ pub view ListBox(
         }
       </div>
     }
+    <ColumnsTaken tables={notes.headings} kind={kind}/>
     <ReadingNotes notes={notes} text={source.text}/>
   </uploads.DropZone>
   if @opened is some(text) {
@@ -105,6 +108,27 @@ view AddOrReplace(on.add, on.replace, on.close) {
       </div>
     </div>
   </dialog.Dialog>
+}
+
+view ColumnsTaken(tables: [Headings], kind: ListKind) {
+  for taken in tables key taken.line {
+    <p class="taken muted">
+      if tables.size > 1 { "Under line {taken.line}: " }
+      "Date from " <b>{taken.date}</b>
+      ", merchant from " <b>{taken.merchant}</b>
+      ", amount from " <b>{taken.amount}</b>
+      if taken.cardholder is some(heading) {
+        ", and cardholder from " <b>{heading}</b> "."
+      } else {
+        ", and no cardholder."
+      }
+    </p>
+    if kind == :statement and taken.cardholder is none {
+      <p class="alert warning">
+        "No cardholder column was found, so these charges go on “Company card”. Heading one “Cardholder” mends that."
+      </p>
+    }
+  }
 }
 
 view ReadingNotes(notes: Notes, text: Str) {

@@ -52,6 +52,7 @@ pub view PasteScreen() {
   <div class="columns">
     <ListBox
       title="Card charges"
+      kind={:statement}
       example={charges_example}
       source={desk.draft.charges}
       notes={@lists.charge_notes}
@@ -61,6 +62,7 @@ pub view PasteScreen() {
     />
     <ListBox
       title="Receipts"
+      kind={:receipts}
       example={receipts_example}
       source={desk.draft.receipts}
       notes={@lists.receipt_notes}

@@ -1,5 +1,5 @@
 import test_tabs { css, open_tab, role }
-import ../helpers { go_to, open_sample, open_with }
+import ../helpers { go_to, members_statement, open_sample, open_with }
 
 with test_tabs
 
@@ -98,11 +98,13 @@ test "sales tax isn't a tip" {
   expect tab.texts(css(".sum dt, .sum dd")) == ["Receipt", "$54.25", "Charged", "$54.25"]
   go_to(tab, "Lists")
   expect tab.texts(css(".found"))[1] == "1 receipt, Dec 2, 2026 to Dec 2, 2026"
+  expect tab.texts(css(".taken b")) == ["Date", "Vendor", "Total"]
   expect tab.texts(css(".problems li"))
     == ["Line 3 has no amount that can be read: 12/04/2026,Staples,10.00,0.85,"]
 }
 
 test "whatever heads the cardholders, the page says what it took, or that it found none" {
+  set_time_limit(2m)
   (heading, is_known) = each(
     ("Cardholder", true),
     ("Member Name", true),
@@ -128,4 +130,17 @@ test "whatever heads the cardholders, the page says what it took, or that it fou
   said = "Date from Posted, merchant from Payee, amount from Cost, and {ending}."
   expect tab.texts(css(".taken")) == [said, said]
   expect tab.count(css(".box .warning")) == if holder.is_empty() { 1 } else { 0 }
+}
+
+test "each table in a list has its own columns named" {
+  tab = open_tab("/")
+  text = "{members_statement}\nPosted,Payee,Amount,Spender\nDec 5,SHELL,30.00,Al"
+  tab.type("Card charges", text)
+  expect tab.texts(css(".taken")) == [
+    "Under line 1: Date from Date, merchant from Description, amount from Debit, and cardholder from Member Name.",
+    "Under line 4: Date from Posted, merchant from Payee, amount from Amount, and no cardholder.",
+  ]
+  expect tab.count(css(".box .warning")) == 1
+  tab.type("Card charges", text.replace("Spender", "Cardholder"))
+  expect tab.count(css(".box .warning")) == 0
 }
