@@ -80,3 +80,21 @@ test "a statement with no cardholder column has one list, and the page says why"
     "No cardholder column was found, so these charges go on “Company card”. Heading one “Cardholder” mends that.",
   ]
 }
+
+test "a payment that's copied from a statement needs no receipt" {
+  payment = each("PAYMENT THANK YOU - $500.00", "PAYMENT - THANK YOU - $500.00")
+  tab = open_with("Dec 3 Dec 4 NOPA $48.00\nDec 5 Dec 6 STAPLES $20.10\nDec 8 Dec 8 {payment}", "")
+  expect tab.texts(css(".owed")) == ["2 missing, for $68.10"]
+  expect tab.texts(css("aside h2, aside .printed, aside strong, aside .badge"))
+    == ["No receipt needed", "PAYMENT THANK YOU", "-$500.00", "Credit"]
+}
+
+test "dashes that only separate a line's parts don't excuse a purchase" {
+  tab = open_with(
+    "Dec 3 - NOPA - 48.00\nDec 4 STAPLES 20.10\nDec 5 SHELL 30.00",
+    "Dec 3 Nopa - $48.00",
+  )
+  expect tab.texts(css(".receipt .merchant, .sum dd")) == ["Nopa", "$48.00", "$48.00"]
+  go_to(tab, "Missing")
+  expect tab.texts(css(".owed")) == ["3 missing, for $98.10"]
+}
