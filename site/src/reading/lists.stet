@@ -26,7 +26,12 @@ pub data Lists {
 }
 
 // How a list was read. `order` is none if no date depended on it.
-pub data Notes { problems: List<Problem>, headings: List<Headings>, order: Order?, is_negated: Bool = false }
+pub data Notes {
+  problems: List<Problem>,
+  headings: List<Headings>,
+  order: Order?,
+  is_negated: Bool = false,
+}
 
 pub fn read_lists(pasted: Pasted, today: Date) -> Lists {
   var statement = read_sheet(pasted.charges.text, :statement, pasted.card)

@@ -82,3 +82,23 @@ test "a receipt is for its Total or is pointed out, and a charge is for its Amou
   expect lists.receipts.first()?.amount == total
   expect lists.receipt_notes.problems.has(Problem { line: 2, fault: :no_amount }) == (total is none)
 }
+
+test "in a statement, a lone dash before the amount is a minus unless one follows the date" {
+  (gap, dash) = (each(" ", ", ", "\t", ";"), each("-", "–", "—"))
+  (is_after_date, is_before_amount) = (each(false, true), each(false, true))
+  parts = [
+    each("Dec 8", "12/08/2026~12/09/2026"),
+    if is_after_date { dash } else { "" },
+    each("REFUND", "SHOP - NO 7 - REFUND"),
+    if is_before_amount { dash } else { "" },
+    each("500.00", "$~500", "500.00~USD"),
+    each("", "Dana"),
+  ]
+  line = parts.filter(part => not part.is_empty()).join("~").replace("~", gap)
+
+  // The purchase keeps the statement from being mostly negative.
+  above = each("Dec 1 A 1.00", "Date|Merchant|Amount\nDec 1|A|1.00")
+  charges = read("{above}\n{line}").charges
+  expected: Amount = if is_before_amount and not is_after_date { -500.00 } else { 500.00 }
+  expect charges.map(charge => charge.amount) == [1.00, expected]
+}
