@@ -24,6 +24,7 @@ type Columns {
   names: List<Text>,
   positions: Map<Role, Int>,
   separator: csv.Separator,
+  kind: ListKind,
   card: Text,
   currency: Text? = none,
 }
@@ -37,7 +38,7 @@ pub fn read_sheet(text: Str, kind: ListKind, card: Str) -> Sheet {
     if Columns.of(line, kind, card) is some(columns) { sections.push((at, columns)) }
   }
 
-  var sheet = read_loose(lines[..(sections.first()?.0 else lines.size)], card)
+  var sheet = read_loose(lines[..(sections.first()?.0 else lines.size)], kind, card)
   for index, (at, columns) in sections {
     end = sections.get(index + 1)?.0 else lines.size
     sheet.headings.push(columns.taken(at + 1))
@@ -70,7 +71,7 @@ fn Columns.find(names: [Text], separator: csv.Separator, kind: ListKind, card: S
   is_complete = positions.has(:date) and positions.has(:merchant) and positions.has(:amount)
   if not is_complete { return none }
 
-  var columns = Columns { names, positions, separator, card }
+  var columns = Columns { names, positions, separator, kind, card }
   columns.currency = columns.heading_currency()
   if kind == :receipts and plain.has("amount") and plain.find("total") is some(at) {
     columns.use_total(at)
@@ -117,7 +118,11 @@ fn Columns.read_section(self, lines: [Text], lines_above: Int, edit sheet: Sheet
     // A late receipt is often just typed under the table.
     is_typed = cells.size < 3
     sheet.rows.push(
-      if is_typed { read_line(lines[reader.line - 1], line, @card) } else { @read_row(cells, line) }
+      if is_typed {
+        read_line(lines[reader.line - 1], line, @kind, @card)
+      } else {
+        @read_row(cells, line)
+      }
     ) catch fault {
       sheet.problems.push(Problem { line, fault })
     }

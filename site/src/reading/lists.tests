@@ -102,3 +102,8 @@ test "in a statement, a lone dash before the amount is a minus unless one follow
   expected: Amount = if is_before_amount and not is_after_date { -500.00 } else { 500.00 }
   expect charges.map(charge => charge.amount) == [1.00, expected]
 }
+
+test "dashes count toward a statement's being mostly negative" {
+  lists = read("Dec 3 NOPA - $48.00\nDec 4 SHELL - $30.00\nDec 8 PAYMENT $500.00")
+  expect lists.charges.map(charge => charge.amount) == [48.00, 30.00, -500.00]
+}

@@ -3,17 +3,17 @@
 import ../rules/rates { known_currencies }
 import ./dates { WrittenDate, read_date }
 import ./prices { Price, read_price }
-import ./rows { Fault, Problem, Row, Sheet, cells_of }
+import ./rows { Fault, ListKind, Problem, Row, Sheet, cells_of }
 
 // These have no built-in rate. Some are words too, so they only count in capitals.
 const other_codes = "ARS CLP COP EGP IDR ILS ISK KES MAD MYR NGN PHP QAR SAR TRY TWD UAH VND"
 
-pub fn read_loose(lines: [Text], card: Str) -> Sheet {
+pub fn read_loose(lines: [Text], kind: ListKind, card: Str) -> Sheet {
   var sheet = Sheet {}
   for index, written in lines {
     if written.is_blank() { continue }
     line = index + 1
-    sheet.rows.push(read_line(written, line, card)) catch fault {
+    sheet.rows.push(read_line(written, line, kind, card)) catch fault {
       sheet.problems.push(Problem { line, fault })
     }
   }
@@ -21,32 +21,44 @@ pub fn read_loose(lines: [Text], card: Str) -> Sheet {
   sheet
 }
 
-pub fn read_line(text: Str, line: Int, card: Str) -> Row {
-  if text.has('\t') { return read_cells(cells_of(text, '\t'), line, card) }
-  if text.count(";") >= 2 { return read_cells(cells_of(text, ';'), line, card) }
-  if text.count("|") >= 2 { return read_cells(cells_of(text, '|'), line, card) }
+pub fn read_line(text: Str, line: Int, kind: ListKind, card: Str) -> Row {
+  if text.has('\t') { return read_cells(cells_of(text, '\t'), line, kind, card) }
+  if text.count(";") >= 2 { return read_cells(cells_of(text, ';'), line, kind, card) }
+  if text.count("|") >= 2 { return read_cells(cells_of(text, '|'), line, kind, card) }
 
   // Commas come last, since they're also found inside dates and amounts.
-  read_words(words_of(text), line, card) catch fault {
+  read_words(words_of(text), line, kind, card) catch fault {
     if text.count(",") < 2 { fail fault }
-    read_cells(cells_of(text, ','), line, card)
+    read_cells(cells_of(text, ','), line, kind, card)
   }
 }
 
-fn read_cells(cells: [Text], line: Int, card: Str) -> Row {
+fn read_cells(cells: [Text], line: Int, kind: ListKind, card: Str) -> Row {
   date = cells.filter_map(cell => read_date(cell)).first() else fail Fault.no_date
-  rest = cells.filter(cell => not cell.is_empty() and read_date(cell) is none)
+  var rest = cells.filter(cell => not cell.is_empty() and read_date(cell) is none)
+  if kind == :statement and has_dash_after_date(cells) { rest.retain(cell => not is_dash(cell)) }
+
   found = find_prices(rest, card)
   last = found.last() else fail Fault.no_amount
   if found.size > 1 { fail Fault.two_amounts }
 
   names = rest[..last.start] + rest[last.end..]
   merchant = names.first() else fail Fault.no_merchant
-  Row { line, date, merchant, price: last.price, cardholder: names.get(1) else "" }
+  has_minus = kind == :statement and is_dash(rest.get(last.start - 1) else "")
+  price = if has_minus { last.price.as_credit() } else { last.price }
+  Row { line, date, merchant, price, cardholder: names.get(1) else "" }
 }
 
-fn read_words(take words: List<Text>, line: Int, card: Str) -> Row {
-  date = take_date(edit words) else fail Fault.no_date
+fn has_dash_after_date(cells: [Text]) -> Bool {
+  pieces = pieces_of(cells)
+  any at in 1..pieces.size {
+    pieces[at].follows_dash and read_date(pieces[at - 1].text) is not none
+  }
+}
+
+fn read_words(take pieces: List<Piece>, line: Int, kind: ListKind, card: Str) -> Row {
+  (date, has_separators) = take_date(edit pieces) else fail Fault.no_date
+  words = texts(pieces)
   found = find_prices(words, card)
   chosen = found.last_where(one => one.is_sure) else found.last() else fail Fault.no_amount
 
@@ -58,28 +70,54 @@ fn read_words(take words: List<Text>, line: Int, card: Str) -> Row {
   (before, after) = (words[..chosen.start].join(" "), words[chosen.end..].join(" "))
   (merchant, cardholder) = if before.is_empty() { (after, before) } else { (before, after) }
   if merchant.is_empty() { fail Fault.no_merchant }
-  Row { line, date, merchant, price: chosen.price, cardholder }
+
+  has_dash = pieces[chosen.start..=chosen.number].any(piece => piece.follows_dash)
+  has_minus = kind == :statement and has_dash and not has_separators
+  price = if has_minus { chosen.price.as_credit() } else { chosen.price }
+  Row { line, date, merchant, price, cardholder }
 }
 
 // The foreign amount in a description such as "HOTEL LUTETIA EUR 412.00".
 pub fn quoted_price(description: Str, card: Str) -> Price? {
-  found = find_prices(words_of(description), card)
+  found = find_prices(texts(words_of(description)), card)
   (try found.last_where(one => is_foreign(one.price, card))).price
 }
 
 fn is_foreign(price: Price, card: Str) -> Bool { price.currency is some(code) and code != card }
 
-fn words_of(text: Str) -> List<Text> {
-  words = text.words().list().map(word => Text(word.trim_suffix(",")))
-  words.filter(word => word is not "" | "-" | "–" | "—")
+// A word or a cell, and whether a lone dash came just before it. Before a statement's amount that's
+// a minus sign, unless one after the date shows that the line uses dashes as separators.
+type Piece { text: Text, follows_dash: Bool }
+
+fn words_of(text: Str) -> List<Piece> {
+  pieces_of(text.words().list().map(word => Text(word.trim_suffix(","))))
 }
 
+fn pieces_of(written: [Text]) -> List<Piece> {
+  var pieces = List<Piece>(), follows_dash = false
+  for text in written {
+    if text.is_empty() { continue }
+    if not is_dash(text) { pieces.push(Piece { text, follows_dash }) }
+    follows_dash = is_dash(text)
+  }
+
+  pieces
+}
+
+fn texts(pieces: [Piece]) -> List<Text> { pieces.map(piece => piece.text) }
+
+fn is_dash(text: Str) -> Bool { text is "-" | "–" | "—" }
+
 // Removes the first date from the words, along with a posting date that comes straight after it.
-fn take_date(edit words: List<Text>) -> WrittenDate? {
+// Also says whether a dash followed either.
+fn take_date(edit pieces: List<Piece>) -> (WrittenDate, Bool)? {
+  words = texts(pieces)
   for start in 0..words.size {
     (date, end) = date_at(words, start) else continue
-    words.remove_range(start, date_at(words, end)?.1 else end)
-    return date
+    posted_end = date_at(words, end)?.1 else end
+    has_dash = [end, posted_end].any(at => pieces.get(at) is some(next) and next.follows_dash)
+    pieces.remove_range(start, posted_end)
+    return (date, has_dash)
   }
 
   none
@@ -99,8 +137,9 @@ fn date_at(words: [Text], start: Int) -> (WrittenDate, Int)? {
   none
 }
 
-// A price and the words that it takes up. One that isn't sure could be a store's number.
-type Found { price: Price, start: Int, end: Int, is_sure: Bool }
+// A price, the words that it takes up, and which of them is its number. One that isn't sure could
+// be a store's number.
+type Found { price: Price, start: Int, number: Int, end: Int, is_sure: Bool }
 
 fn find_prices(words: [Text], card: Str) -> List<Found> {
   var found = List<Found>()
@@ -123,15 +162,24 @@ fn find_prices(words: [Text], card: Str) -> List<Found> {
 
 fn price_in(words: [Text], start: Int, end: Int, card: Str) -> Found? {
   run = try words.slice(start, end)
-  if run.count(word => word.bytes.any(c => c.is_digit())) != 1 { return none }
+  if run.count(has_digit) != 1 { return none }
+  number = start + (try run.find_where(has_digit))
 
   text = run.join(" ")
   price = try read_price(text, card)
 
   // Any three letters could be a code, and "Sam" isn't one.
   if price.currency is some(code) and not is_currency(code, text) { return none }
-  Found { price, start, end, is_sure: price.currency is not none or text.has('.') or text.has(',') }
+  Found {
+    price,
+    start,
+    number,
+    end,
+    is_sure: price.currency is not none or text.has('.') or text.has(','),
+  }
 }
+
+fn has_digit(word: Text) -> Bool { word.bytes.any(c => c.is_digit()) }
 
 fn is_currency(code: Str, written: Str) -> Bool {
   known_currencies.has(code) or (other_codes.contains(code) and written.contains(code))

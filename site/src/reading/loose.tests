@@ -1,5 +1,5 @@
-fn summary(text: Str) -> Text {
-  row = read_line(text, 1, "USD")
+fn summary(text: Str, kind: ListKind = :statement) -> Text {
+  row = read_line(text, 1, kind, "USD")
   "{row.date.day}|{row.merchant}|{row.price.amount}|{row.price.currency else ""}|{row.cardholder}"
 }
 
@@ -29,6 +29,21 @@ test "a foreign amount stays in the description" {
   expect quoted_price("WHOLEFDS SOM 10151", "USD") is none
 }
 
+test "a dash is a minus wherever it comes before the number, and never cancels another" {
+  expect summary(each("Dec 8 PAYMENT $ - 500", "Dec 8 PAYMENT - $500 CR", "Dec 8 PAYMENT - -$500"))
+    == "8|PAYMENT|-500.00|USD|"
+}
+
+test "a dash straight after either date is a separator, even if the amount comes next" {
+  expect summary(each("Dec 3 - Dec 4 NOPA - 48.00", "Dec 3 - 48.00 NOPA", "NOPA - Dec 3 48.00"))
+    == "3|NOPA|48.00||"
+}
+
+test "in a receipt, only a hyphen in a cell of its own is a minus" {
+  expect summary("Dec 3 Nopa {each("-", "–", "—")} 48.00", kind: :receipts) == "3|Nopa|48.00||"
+  expect summary("Dec 3\tNopa\t-\t48.00", kind: :receipts) == "3|Nopa|-48.00||"
+}
+
 test "a doubtful line is refused, and not guessed at" {
   expect summary("Total for December") fails :no_date
   expect summary("Dec 3 Nopa") fails :no_amount
@@ -38,13 +53,14 @@ test "a doubtful line is refused, and not guessed at" {
 }
 
 const pieces: List<Text> = [
-  "Dec", "3", "12/03", "EUR", "4.50", "é", " ", " ", ",", "\t", "\n", "\"",
+  "Dec", "3", "12/03", "EUR", "4.50", "é", " ", " ", ",", "\t", "\n", "\"", "-",
 ]
 
-type Piece = Int where 0 <= it < 12
+type Pick = Int where 0 <= it < 13
 
-test "every line is either read or reported" (picks: List<Piece>) {
+test "every line is either read or reported" (picks: List<Pick>) {
   text = picks.map(pick => pieces[pick]).join("")
-  sheet = read_loose(text.lines().map(line => Text(line)), "USD")
+  sheet =
+    read_loose(text.lines().map(line => Text(line)), each(ListKind.statement, :receipts), "USD")
   expect sheet.rows.size + sheet.problems.size == text.lines().count(line => not line.is_blank())
 }

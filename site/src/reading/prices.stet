@@ -4,6 +4,9 @@ import ../rules/money { Amount, Currency, Money }
 // `currency` is none if the text doesn't say.
 pub data Price { amount: Amount, currency: Currency? = none }
 
+// It stays a credit if it was one already.
+pub fn Price.as_credit(self) -> Price { Price { ..self, amount: min(@amount, -@amount) } }
+
 const signs = ascii_set("-+() ")
 const group_marks = ascii_set(".,' ")
 const letters = ascii_set_where(c => c is 'A'..='Z')
