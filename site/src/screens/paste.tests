@@ -116,7 +116,7 @@ test "whatever heads the cardholders, the page says what it took, or that it fou
   )
   other = each("Card No.", "Notes")
   text = "{other},Posted,Payee,Cost,{heading}\n0042,Dec 3,Nopa,48.00,Dana"
-  tab = open_with(text, text)
+  tab = open_with(text, text.replace("48.00", "9.00"))
   (ending, holder) = if is_known {
     ("cardholder from {heading}", "Dana")
   } else if other == "Card No." {
