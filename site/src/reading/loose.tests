@@ -44,6 +44,11 @@ test "in a receipt, only a hyphen in a cell of its own is a minus" {
   expect summary("Dec 3\tNopa\t-\t48.00", kind: :receipts) == "3|Nopa|-48.00||"
 }
 
+test "a date and a store's number in a quoted description aren't the line's own" {
+  expect summary(`"12/05/2026","-20.10","*","","PURCHASE ON 12/04 STAPLES 00114 OAKLAND CA"`)
+    == "5|PURCHASE ON 12/04 STAPLES 00114 OAKLAND CA|-20.10||"
+}
+
 test "a doubtful line is refused, and not guessed at" {
   expect summary("Total for December") fails :no_date
   expect summary("Dec 3 Nopa") fails :no_amount

@@ -98,3 +98,17 @@ test "dashes that only separate a line's parts don't excuse a purchase" {
   go_to(tab, "Missing")
   expect tab.texts(css(".owed")) == ["3 missing, for $98.10"]
 }
+
+test "a cell that only has a star doesn't turn shops into cardholders" {
+  export = """
+    "12/03/2026","-48.00","*","","TST* NOPA SAN FRANCISCO CA"
+    "12/05/2026","-20.10","*","","STAPLES 00114"
+    """
+  tab = open_with(export, "Dec 3 Nopa 40.00")
+  expect tab.texts(css(".charge .merchant, .sum .tip dd"))
+    == ["TST* NOPA SAN FRANCISCO CA", "+$8.00"]
+  tab.click("Accept Nopa")
+  go_to(tab, "Missing")
+  expect tab.texts(css("article h2, article .printed, article li strong"))
+    == ["Company card", "STAPLES 00114", "$20.10"]
+}
