@@ -44,6 +44,28 @@ test "in a receipt, only a hyphen in a cell of its own is a minus" {
   expect summary("Dec 3\tNopa\t-\t48.00", kind: :receipts) == "3|Nopa|-48.00||"
 }
 
+test "a cell with no letter or digit changes nothing, wherever it stands" {
+  (merchant, holder) = each(("SQ * AT & T", ""), ("すし大", "Дана"), ("Nopa", "٤٢"))
+  var cells: List<Text> = ["12/03/2026", merchant, "42.50", each("EUR", "€"), holder]
+  cells.insert(each(0..=5), each("*", "#", "•", "* *", "…", "✓", "--", "\u{a0}"))
+  line = cells.join(each("\t", ";", " | ", ",", ", "))
+  expect summary(line, kind: each(ListKind.statement, :receipts))
+    == "3|{merchant}|42.50|EUR|{holder}"
+}
+
+test "a sign or a symbol in its own cell is still part of the amount" {
+  (amount, expected) = each(
+    ("€~5.00", "5.00|EUR"),
+    ("+~5.00~€", "5.00|EUR"),
+    ("-~5.00~€", "-5.00|EUR"),
+    ("−~5.00", "-5.00|"),
+    ("5.00~-", "-5.00|"),
+    ("(~5.00~)", "-5.00|"),
+  )
+  line = each("Dec 3~Flore~{amount}", "Flore~{amount}~Dec 3").replace("~", "\t")
+  expect summary(line, kind: each(ListKind.statement, :receipts)) == "3|Flore|{expected}|"
+}
+
 test "a date and a store's number in a quoted description aren't the line's own" {
   expect summary(`"12/05/2026","-20.10","*","","PURCHASE ON 12/04 STAPLES 00114 OAKLAND CA"`)
     == "5|PURCHASE ON 12/04 STAPLES 00114 OAKLAND CA|-20.10||"
@@ -58,14 +80,25 @@ test "a doubtful line is refused, and not guessed at" {
 }
 
 const pieces: List<Text> = [
-  "Dec", "3", "12/03", "EUR", "4.50", "é", " ", " ", ",", "\t", "\n", "\"", "-",
+  "Dec", "3", "12/03", "EUR", "4.50", "é", " ", " ", ",", "\t", "\n", "\"", "-", "*", "$",
 ]
 
-type Pick = Int where 0 <= it < 13
+type Pick = Int where 0 <= it < 15
 
 test "every line is either read or reported" (picks: List<Pick>) {
   text = picks.map(pick => pieces[pick]).join("")
   sheet =
     read_loose(text.lines().map(line => Text(line)), each(ListKind.statement, :receipts), "USD")
   expect sheet.rows.size + sheet.problems.size == text.lines().count(line => not line.is_blank())
+}
+
+test "no merchant or cardholder is made of marks alone" (before: List<Pick>, after: List<Pick>) {
+  gap = each(" ", ", ", ",", "\t")
+  (first, last) = (before.map(pick => pieces[pick]), after.map(pick => pieces[pick]))
+  text = "12/03/2026{gap}{first.join(gap)}{gap}9.99{gap}{last.join(gap)}".replace("\n", "")
+  row = read_line(text, 1, each(ListKind.statement, :receipts), "USD") catch _ { return }
+  expect not row.merchant.is_empty()
+  for name in [row.merchant, row.cardholder] {
+    expect name.is_empty() or name.contains("é") or name.bytes.any(c => c is 'A'..='Z' | '0'..='9')
+  }
 }
