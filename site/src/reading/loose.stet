@@ -1,5 +1,6 @@
 // Reads a list with no headings, such as lines that were typed or copied from a PDF. A line has a
 // date, a merchant and an amount, and may end with the cardholder.
+import unicode
 import ../rules/rates { known_currencies }
 import ./dates { WrittenDate, read_date }
 import ./prices { Price, read_price }
@@ -25,9 +26,11 @@ pub fn read_line(text: Str, line: Int, kind: ListKind, card: Str) -> Row {
   if text.has('\t') { return read_cells(cells_of(text, '\t'), line, kind, card) }
   if text.count(";") >= 2 { return read_cells(cells_of(text, ';'), line, kind, card) }
   if text.count("|") >= 2 { return read_cells(cells_of(text, '|'), line, kind, card) }
+  if text.contains(`","`) { return read_cells(cells_of(text, ','), line, kind, card) }
 
-  // Commas come last, since they're also found inside dates and amounts.
-  read_words(words_of(text), line, kind, card) catch fault {
+  // Bare commas come last, since they're also found inside dates and amounts.
+  unmarked = without_marks(text.split(',').list().map(cell => Text(cell)), card).join(",")
+  read_words(words_of(unmarked), line, kind, card) catch fault {
     if text.count(",") < 2 { fail fault }
     read_cells(cells_of(text, ','), line, kind, card)
   }
@@ -35,18 +38,40 @@ pub fn read_line(text: Str, line: Int, kind: ListKind, card: Str) -> Row {
 
 fn read_cells(cells: [Text], line: Int, kind: ListKind, card: Str) -> Row {
   date = cells.filter_map(cell => read_date(cell)).first() else fail Fault.no_date
-  var rest = cells.filter(cell => not cell.is_empty() and read_date(cell) is none)
+  var rest =
+    without_marks(cells.filter(cell => not cell.is_empty() and read_date(cell) is none), card)
   if kind == :statement and has_dash_after_date(cells) { rest.retain(cell => not is_dash(cell)) }
 
   found = find_prices(rest, card)
   last = found.last() else fail Fault.no_amount
   if found.size > 1 { fail Fault.two_amounts }
 
-  names = rest[..last.start] + rest[last.end..]
+  names = (rest[..last.start] + rest[last.end..]).filter(cell => has_letter_or_digit(cell))
   merchant = names.first() else fail Fault.no_merchant
   has_minus = kind == :statement and is_dash(rest.get(last.start - 1) else "")
   price = if has_minus { last.price.as_credit() } else { last.price }
   Row { line, date, merchant, price, cardholder: names.get(1) else "" }
+}
+
+// Leaves out each cell, such as "*", that could be neither a name nor part of an amount. One that's
+// beside a dash stays for now, so that the dash doesn't move up to the amount and become its sign.
+fn without_marks(cells: [Text], card: Str) -> List<Text> {
+  var kept = List<Text>()
+  for at, cell in cells {
+    is_mark = not has_letter_or_digit(cell) and not is_sign_or_symbol(cell.trim(), card)
+    is_by_dash = [at - 1, at + 1].any(other => is_dash((cells.get(other) else "").trim()))
+    if is_by_dash or not is_mark { kept.push(cell) }
+  }
+
+  kept
+}
+
+fn is_sign_or_symbol(text: Str, card: Str) -> Bool {
+  is_dash(text) or text is "+" | "−" | "(" | ")" or read_price("{text} 1", card)?.currency is not none
+}
+
+fn has_letter_or_digit(text: Str) -> Bool {
+  text.chars.any(c => unicode.is_letter(c) or unicode.is_digit(c))
 }
 
 fn has_dash_after_date(cells: [Text]) -> Bool {
@@ -67,7 +92,7 @@ fn read_words(take pieces: List<Piece>, line: Int, kind: ListKind, card: Str) ->
     fail Fault.two_amounts
   }
 
-  (before, after) = (words[..chosen.start].join(" "), words[chosen.end..].join(" "))
+  (before, after) = (name_in(words[..chosen.start]), name_in(words[chosen.end..]))
   (merchant, cardholder) = if before.is_empty() { (after, before) } else { (before, after) }
   if merchant.is_empty() { fail Fault.no_merchant }
 
@@ -75,6 +100,10 @@ fn read_words(take pieces: List<Piece>, line: Int, kind: ListKind, card: Str) ->
   has_minus = kind == :statement and has_dash and not has_separators
   price = if has_minus { chosen.price.as_credit() } else { chosen.price }
   Row { line, date, merchant, price, cardholder }
+}
+
+fn name_in(words: [Text]) -> Text {
+  if words.any(word => has_letter_or_digit(word)) { words.join(" ") } else { "" }
 }
 
 // The foreign amount in a description such as "HOTEL LUTETIA EUR 412.00".
@@ -154,7 +183,11 @@ fn find_prices(words: [Text], card: Str) -> List<Found> {
       or (words.get(at + 1) else "") is "JPY" | "KRW"
       or price_in(words, at + 1, at + 3, card) is none
     with_next = if is_next_free { price_in(words, at, at + 2, card) } else { none }
-    found.push(with_previous else with_next else alone)
+
+    // As in "− 5.00 €", the sign may be on one side and the currency on the other.
+    is_signed = with_previous is some(signed) and signed.price.currency is none
+    with_both = if is_signed and is_next_free { price_in(words, at - 1, at + 2, card) } else { none }
+    found.push(with_both else with_previous else with_next else alone)
   }
 
   found

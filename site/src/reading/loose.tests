@@ -61,6 +61,8 @@ test "a sign or a symbol in its own cell is still part of the amount" {
     ("−~5.00", "-5.00|"),
     ("5.00~-", "-5.00|"),
     ("(~5.00~)", "-5.00|"),
+    ("5.00~*~-", "5.00|"),
+    ("-~*~5.00", "5.00|"),
   )
   line = each("Dec 3~Flore~{amount}", "Flore~{amount}~Dec 3").replace("~", "\t")
   expect summary(line, kind: each(ListKind.statement, :receipts)) == "3|Flore|{expected}|"
