@@ -71,6 +71,13 @@ test "each line that can't be read is reported" {
   ]
 }
 
+test "a stray quotation mark doesn't swallow the lines below it" {
+  last = each(`"Zuni"`, `Subway 12"`, "Zuni")
+  sheet = read("Date,Merchant,Amount\nDec 3,\"Nopa,40.00\nDec 4,Shell,5.00\nDec 5,{last},10.00")
+  expect sheet.rows.map(row => (row.line, row.price.amount)) == [(3, 5.00), (4, 10.00)]
+  expect sheet.problems == [Problem { line: 2, fault: :bad_quote }]
+}
+
 test "typed lines and different exports can be mixed" {
   text = """
     Dec 1 Zuni 10.00

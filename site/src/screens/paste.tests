@@ -144,3 +144,14 @@ test "each table in a list has its own columns named" {
   tab.type("Card charges", text.replace("Spender", "Cardholder"))
   expect tab.count(css(".box .warning")) == 0
 }
+
+test "every line that's left out can be seen, however many there are" {
+  tab = open_tab("/")
+  tab.type("Receipts", List.filled_by(7, n => "Dec 3 Nopa{"!".repeat(n)}").join("\n"))
+  expect tab.count(css(".problems li")) == 5
+  tab.click("Show 2 more")
+  expect tab.texts(css(".problems li")) == List.filled_by(
+    7,
+    n => "Line {n + 1} has no amount that can be read: Dec 3 Nopa{"!".repeat(n)}",
+  )
+}
