@@ -107,3 +107,37 @@ test "dashes count toward a statement's being mostly negative" {
   lists = read("Dec 3 NOPA - $48.00\nDec 4 SHELL - $30.00\nDec 8 PAYMENT $500.00")
   expect lists.charges.map(charge => charge.amount) == [48.00, 30.00, -500.00]
 }
+
+table Pasting       | text: Str                        | is_owed: Bool {
+  headings          | "Date,Vendor,Amount,Total"       | false
+  other_headings    | "Vendor;Date;Cost"               | false
+  blank             | " "                              | false
+  row               | "Dec 3,Nopa,40.00,44.00"         | true
+  other_row         | "Nopa;Dec 3;40.00"               | true
+  quoted            | `"Dec 3","Nopa","40.00","44.00"` | true
+  opening_quote     | `Dec 3,"Nopa,40.00,44.00`        | true
+  quote_before_date | `"Dec 3,Nopa,40.00,44.00`        | true
+  closing_quote     | `Dec 3,Subway 12",40.00,44.00`   | true
+  typed             | "Dec 3 Nopa - 40.00"             | true
+  typed_quote       | `Dec 3 40.00 Subway 12"`         | true
+  no_total          | "Dec 3,Nopa,40.00,"              | true
+  no_such_day       | "Feb 30,Nopa,40.00,44.00"        | true
+  foreign           | "Dec 3,Flore,€40,€44"            | true
+  marks             | "*,-,*"                          | true
+}
+
+test "every line that isn't blank or a heading is read or pointed out, once" (
+  drawn: List<Pasting>,
+) {
+  text = drawn.map(line => line.text).join(each("\n", "\r\n", "\r"))
+  owed = List.filled_by(drawn.size, at => at + 1).filter(line => drawn[line - 1].is_owed)
+  lists = read(text, receipts: text)
+  for (count, notes) in [
+    (lists.charges.size, lists.charge_notes),
+    (lists.receipts.size, lists.receipt_notes),
+  ] {
+    named = notes.problems.map(problem => problem.line)
+    expect count + named.size == owed.size
+    expect named == owed.filter(line => named.has(line))
+  }
+}
