@@ -3,7 +3,7 @@ import csv
 import ./dates { read_date }
 import ./loose { read_line, read_loose }
 import ./prices { Price, currency_of, read_price }
-import ./rows { Fault, Headings, ListKind, Problem, Row, Sheet, cells_of, leniency, tidy }
+import ./rows { Fault, Headings, ListKind, Problem, Row, Sheet, cells_of, tidy }
 
 // Each role goes to the column with the earliest of its headings, unless a role above has it.
 table Role          | headings: Str {
@@ -18,6 +18,9 @@ table Role          | headings: Str {
 }
 
 const separators: List<csv.Separator> = ['\t', ';', ',', '|']
+
+// A table's row has at least a date, a merchant and an amount.
+const min_cells = 3
 
 // `currency` is that of the whole amount column, if the headings give it.
 type Columns {
@@ -102,31 +105,58 @@ fn Columns.taken(self, line: Int) -> Headings {
 }
 
 fn Columns.read_section(self, lines: [Text], lines_above: Int, edit sheet: Sheet) {
-  repaired = csv.repair(lines.join("\n"), @separator, leniency)
-  var reader = csv.reader(repaired, @separator)
-  loop {
-    has_row = reader.next() catch error {
-      sheet.problems.push(Problem { line: lines_above + error.line, fault: :bad_quote })
-      false
+  var next = 0
+  while next < lines.size {
+    (start, line) = (next, lines_above + next + 1)
+    (cells, size) = @first_row(lines[start..]) else {
+      sheet.problems.push(Problem { line, fault: :bad_quote })
+      next += 1
+      continue
     }
 
-    if not has_row { return }
-
-    (line, cells) = (lines_above + reader.line, reader.row.map(cell => tidy(cell)))
+    next += size
     if cells.all(cell => cell.is_empty()) { continue }
 
     // A late receipt is often just typed under the table.
-    is_typed = cells.size < 3
+    is_typed = cells.size < min_cells
     sheet.rows.push(
-      if is_typed {
-        read_line(lines[reader.line - 1], line, @kind, @card)
-      } else {
-        @read_row(cells, line)
-      }
+      if is_typed { read_line(lines[start], line, @kind, @card) } else { @read_row(cells, line) }
     ) catch fault {
-      sheet.problems.push(Problem { line, fault })
+      for below, text in lines[start..next] {
+        if not text.is_blank() { sheet.problems.push(Problem { line: line + below, fault }) }
+      }
     }
   }
+}
+
+// The first row's cells, and how many lines it takes, since a quoted cell may have line breaks.
+// Returns none if its quotation mark is a stray: one that's never closed, or only in another row.
+fn Columns.first_row(self, lines: [Text]) -> (List<Text>, Int)? {
+  cells = cells_of(lines[0], @separator)
+  if not cells.is_empty() or lines[0].is_blank() { return (cells, 1) }
+
+  var rows = if read_date(@cell(@unquoted_cells(lines[0]), :date)) is none { 0 } else { 1 }
+  for at in 1..lines.size {
+    if @is_row_by_itself(lines[at]) { rows += 1 }
+    if rows > 1 { return none }
+    if not lines[at].has('"') { continue }
+
+    joined = cells_of(lines[..=at].join("\n"), @separator)
+    if not joined.is_empty() {
+      return if joined.size < min_cells { none } else { (joined, at + 1) }
+    }
+  }
+
+  none
+}
+
+fn Columns.is_row_by_itself(self, text: Str) -> Bool {
+  _ = @read_row(@unquoted_cells(text), 1) catch _ { return false }
+  true
+}
+
+fn Columns.unquoted_cells(self, text: Str) -> List<Text> {
+  cells_of(text.replace("\"", ""), @separator)
 }
 
 fn Columns.read_row(self, cells: [Text], line: Int) -> Row {

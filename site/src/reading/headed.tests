@@ -64,7 +64,7 @@ test "each line that can't be read is reported" {
     Dec 3,"Nopa,40.00
     Dec 4,Nopa,40.00
     """)
-  expect sheet.rows.map(row => row.line) == [9]
+  expect sheet.rows.map(row => row.line) == [9, 11]
   expect sheet.problems.map(problem => (problem.line, problem.fault)) == [
     (2, :no_date), (3, :no_merchant), (4, :no_amount), (5, :extra_cells), (6, :extra_cells),
     (10, :bad_quote),
@@ -76,6 +76,18 @@ test "a stray quotation mark doesn't swallow the lines below it" {
   sheet = read("Date,Merchant,Amount\nDec 3,\"Nopa,40.00\nDec 4,Shell,5.00\nDec 5,{last},10.00")
   expect sheet.rows.map(row => (row.line, row.price.amount)) == [(3, 5.00), (4, 10.00)]
   expect sheet.problems == [Problem { line: 2, fault: :bad_quote }]
+}
+
+test "a row may run over several lines, which are all pointed out if it can't be read" {
+  text = "Vendor,Date,Total\n\"Apple\n\n\"\"Park\"\"\nCupertino\",Dec 3,5.00"
+  expect summary(text) == [`3|Apple "Park" Cupertino|5.00||`]
+  expect read(text.replace("5.00", "five")).problems.map(problem => problem.line) == [2, 4, 5]
+}
+
+test "a date inside a cell that has line breaks doesn't begin a new row" {
+  text =
+    "Date,Description,Amount,Details,Town,State\nDec 3,HILTON,500.00,\"Arrival\n12/01/26\",Reno,NV"
+  expect summary(text) == ["3|HILTON|500.00||"] and read(text).problems.is_empty()
 }
 
 test "typed lines and different exports can be mixed" {

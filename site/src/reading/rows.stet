@@ -21,7 +21,7 @@ pub table Fault  | wording: Str {
   no_merchant    | "has no merchant"
   two_amounts    | "has more than one amount, so the list needs column headings"
   extra_cells    | "has more cells than there are headings, perhaps from a comma that needs quotes"
-  bad_quote      | "has a stray quotation mark, so the rest of its table wasn't read"
+  bad_quote      | "has a stray quotation mark"
   wrong_currency | "isn't in the card's currency"
 }
 
@@ -36,7 +36,7 @@ pub data Sheet { rows: List<Row> = [], problems: List<Problem> = [], headings: L
 // Puts text on one line, with single spaces.
 pub fn tidy(text: Str) -> Text { text.words().list().map(word => Text(word)).join(" ") }
 
-pub const leniency = csv.Leniency { quotes: :allow_stray, trim_around_quotes: true }
+const leniency = csv.Leniency { quotes: :allow_stray, trim_around_quotes: true }
 
 // Returns no cells if the line's quotation marks don't pair up.
 pub fn cells_of(line: Str, separator: csv.Separator) -> List<Text> {
