@@ -46,6 +46,7 @@ Reading the lists, comparing names, saving, the downloads and all that's drawn a
 
 ## How the lists are read
 
+- **Every line that isn't blank or a heading is read or pointed out.** Under headings, a row of empty cells counts as blank, and a quoted cell may run over several lines, which are read as one row. If two of those lines look like rows of their own, the quotation mark is pointed out as a stray.
 - **A receipt is for its Total,** where the receipts have both an Amount and a Total column. If that cell can't be read, the line is pointed out. The Total is in the Amount's currency, unless its heading names another. Only those two headings count, so "Grand Total" doesn't, and a Tax column is never added on. A statement with both is read by its Amount.
 - **The cardholder's column** is the first of these that a list has: Cardholder, Card Holder, Cardholder Name, Card Member, Employee, Person, Paid By, Submitted By, Who, Name (unless that's the merchant), Member Name, Card Member Name, Card Holder Name, Employee Name, User, and then a card's number. No other heading is guessed at.
 - **The page says which columns it took** for the date, merchant, amount and cardholder, under each list that has headings. It warns if a statement's headings have no cardholder, and heading a column "Cardholder" mends that. A line only counts as headings if it names a date, a merchant and an amount.

@@ -3,7 +3,7 @@ import csv
 import ./dates { read_date }
 import ./loose { read_line, read_loose }
 import ./prices { Price, currency_of, read_price }
-import ./rows { Fault, Headings, ListKind, Problem, Row, Sheet, cells_of, tidy }
+import ./rows { Fault, Headings, ListKind, Problem, Row, Sheet, cells_of, lines_of, tidy }
 
 // Each role goes to the column with the earliest of its headings, unless a role above has it.
 table Role          | headings: Str {
@@ -35,7 +35,7 @@ type Columns {
 // A text may be several exports that were pasted one under another, so each line of headings
 // begins a section. Whatever comes before the first has no headings.
 pub fn read_sheet(text: Str, kind: ListKind, card: Str) -> Sheet {
-  lines = text.replace("\r\n", "\n").replace("\r", "\n").lines().map(line => Text(line))
+  lines = lines_of(text)
   var sections = List<(Int, Columns)>()
   for at, line in lines {
     if Columns.of(line, kind, card) is some(columns) { sections.push((at, columns)) }

@@ -33,6 +33,10 @@ pub data Headings { line: Int, date: Text, merchant: Text, amount: Text, cardhol
 
 pub data Sheet { rows: List<Row> = [], problems: List<Problem> = [], headings: List<Headings> = [] }
 
+pub fn lines_of(text: Str) -> List<Text> {
+  text.replace("\r\n", "\n").replace("\r", "\n").lines().map(line => Text(line))
+}
+
 // Puts text on one line, with single spaces.
 pub fn tidy(text: Str) -> Text { text.words().list().map(word => Text(word)).join(" ") }
 

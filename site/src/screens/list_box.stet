@@ -7,9 +7,9 @@ import widgets/dialog
 import widgets/toasts
 import ../reading/dates { Order }
 import ../reading/lists { Notes, Source }
-import ../reading/rows { Headings, ListKind }
+import ../reading/rows { Headings, ListKind, lines_of }
 
-const max_problems_shown = 5
+const problems_shown_at_first = 5
 
 pub view ListBox(
   title: Str,
@@ -132,6 +132,10 @@ view ColumnsTaken(tables: [Headings], kind: ListKind) {
 }
 
 view ReadingNotes(notes: Notes, text: Str) {
+  var shows_all = false
+  live lines = lines_of(text)
+  live shown = if @shows_all { notes.problems.size } else { problems_shown_at_first }
+
   if notes.is_negated {
     <p class="muted">
       "Most amounts are negative, so those were read as purchases, and the rest as credits."
@@ -141,18 +145,18 @@ view ReadingNotes(notes: Notes, text: Str) {
     <div class="problems" role="status">
       <strong>"{notes.problems.size.with_noun("line", "lines")} will be left out"</strong>
       <ul>
-        for problem in notes.problems.first_items(max_problems_shown) key problem.line {
+        for problem in notes.problems.first_items(@shown) key problem.line {
           <li>
             "Line {problem.line} {problem.fault.wording}: "
             <span class="printed">
-              {(text.lines().get(problem.line - 1) else "").first_chars(60)}
+              {(@lines.get(problem.line - 1) else "").first_chars(60)}
             </span>
           </li>
         }
-        if notes.problems.size > max_problems_shown {
-          <li>"And {notes.problems.size - max_problems_shown} more"</li>
-        }
       </ul>
+      if notes.problems.size > @shown {
+        <button class="ghost small" on.click={@shows_all = true}>"Show {notes.problems.size - @shown} more"</button>
+      }
     </div>
   }
 }
