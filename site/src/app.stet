@@ -122,6 +122,11 @@ view Warnings() {
   if desk.is_unreadable {
     <p class="alert warning">"The saved month couldn't be read, so this one starts empty."</p>
   }
+  if desk.is_read_differently {
+    <p class="alert warning">
+      "Some lines are now read differently than when this month was saved. “Find matches” under Lists reads them again, and undoes the match of any that changes."
+    </p>
+  }
   if steps.current == :lists { return }
   if desk.has_unused_draft {
     <p class="alert warning">

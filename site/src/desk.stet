@@ -35,7 +35,13 @@ pub live leftovers = Leftovers.of(@month.book, @advice)
 pub live owing = @month.owing()
 pub live excused = @month.excused()
 live pasted = @month.pasted
-pub live unread_lines = read_lists(@pasted, @today).problem_count()
+live reread = read_lists(@pasted, @today)
+pub live unread_lines = @reread.problem_count()
+
+// A saved month keeps its lines as they were read then, since its matches depend on them.
+pub live is_read_differently =
+  @reread.charges != @month.book.charges or @reread.receipts != @month.book.receipts
+
 pub live is_unreadable = @saved.is_unreadable
 pub live draft = @saved_draft.value.lists else @month.pasted
 pub live has_unused_draft = @draft != @month.pasted

@@ -80,3 +80,13 @@ test "a month that an earlier version saved opens with its matches" {
   expect tab.texts(css("td .merchant")).sorted() == ["Lowes", "United"]
   expect tab.has_text(css(".equation"), "$80.85 of tips")
 }
+
+test "a saved month that would now be read differently says so, until it's read again" {
+  tab = open_earlier_month()
+  go_to(tab, "Lists")
+  expect tab.has_text(css(".alert"), "now read differently")
+  tab.click("Find matches")
+  expect tab.count(css(".alert")) == 0 and tab.texts(css(".sum dd")) == ["$54.25", "$54.25"]
+  tab.click("Undo")
+  expect tab.is_visible("2 of 3 settled")
+}
