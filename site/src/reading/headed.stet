@@ -139,12 +139,11 @@ fn Columns.first_row(self, lines: [Text]) -> (List<Text>, Int)? {
   for at in 1..lines.size {
     if @is_row_by_itself(lines[at]) { rows += 1 }
     if rows > 1 { return none }
-    if not lines[at].has('"') { continue }
 
+    // It takes an odd number of quotation marks to close a cell and not open another.
+    if lines[at].count("\"") % 2 == 0 { continue }
     joined = cells_of(lines[..=at].join("\n"), @separator)
-    if not joined.is_empty() {
-      return if joined.size < min_cells { none } else { (joined, at + 1) }
-    }
+    return if joined.size < min_cells { none } else { (joined, at + 1) }
   }
 
   none

@@ -78,6 +78,11 @@ test "a stray quotation mark doesn't swallow the lines below it" {
   expect sheet.problems == [Problem { line: 2, fault: :bad_quote }]
 }
 
+test "thousands of stray quotation marks are all pointed out" {
+  lines = "soon,\"Nopa,48.00\n".repeat(3000)
+  expect read("Date,Merchant,Amount\n{lines}").problems.size == 3000
+}
+
 test "a row may run over several lines, which are all pointed out if it can't be read" {
   text = "Vendor,Date,Total\n\"Apple\n\n\"\"Park\"\"\nCupertino\",Dec 3,5.00"
   expect summary(text) == [`3|Apple "Park" Cupertino|5.00||`]
@@ -85,8 +90,7 @@ test "a row may run over several lines, which are all pointed out if it can't be
 }
 
 test "a date inside a cell that has line breaks doesn't begin a new row" {
-  text =
-    "Date,Description,Amount,Details,Town,State\nDec 3,HILTON,500.00,\"Arrival\n12/01/26\",Reno,NV"
+  text = "Date,Description,Amount,Details,Town,State\nDec 3,HILTON,500.00,\"Arrival\n12/01/26\",\"Reno\nWest\",NV"
   expect summary(text) == ["3|HILTON|500.00||"] and read(text).problems.is_empty()
 }
 
