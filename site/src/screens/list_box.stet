@@ -155,7 +155,7 @@ view ReadingNotes(notes: Notes, text: Str) {
         }
       </ul>
       if notes.problems.size > @shown {
-        <button class="ghost small" on.click={@shows_all = true}>"Show {notes.problems.size - @shown} more"</button>
+        <button class="small" on.click={@shows_all = true}>"Show {notes.problems.size - @shown} more"</button>
       }
     </div>
   }
