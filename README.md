@@ -11,7 +11,7 @@ Paperclip pairs a month of company card charges with their receipts. It sees thr
 Press **Try a sample month**, or go through the tabs with your own.
 
 1. **Lists.** Paste the statement and the receipts: a bank's CSV, cells from a spreadsheet, or lines such as `Dec 10 Hôtel Lutetia €824.00 Priya`. Lines that can't be read are pointed out.
-2. **Proposals.** Accept or turn down each match that the page proposes.
+2. **Proposals.** Accept or turn down each match that the page proposes. Those with a tip are accepted one at a time.
 3. **Close calls.** Choose where several fit equally well.
 4. **Leftovers.** Drag a receipt and its charges together, or click them. That teaches the merchant's nickname, for this month and later ones.
 5. **Missing.** Copy a reminder for each cardholder, and waive what needs no receipt.
@@ -26,7 +26,7 @@ Undo takes back any decision, until the page is reloaded or another tab makes a 
 | No receipt or charge belongs to two matches. | No two accepted matches share a line, and a match of free, listed lines is never refused (`book.stet`). | Telling identical lines of a list apart. |
 | Every match balances to the cent. | Its charges add up to the receipt's value, the tip and the exchange difference, and no charge counts twice. The value is the receipt at the match's rate, to the nearest cent. Only a foreign receipt has an exchange difference. A tip is at most the value, and an exchange difference at most a fifth of it (`balance.stet`, `money.stet`). | Choosing the rate, and how much of a foreign charge is the tip. |
 | When two receipts fit a charge equally well, you choose. | Of the fits that were found, one is proposed just if it scores higher than every other that wants its receipt or one of its charges. Each that's tied for the lead is in a question (`advice.stet`, `contest.stet`). | Finding the fits, and scoring them. |
-| A tip only enters the report if you accept its match on its own. | There's one way to make a match, and no screen gives it several at once if any has a tip (`app.stet`, `desk.stet`). | That a press uses it just once, for the match that's shown. |
+| A tip only enters the report if you accept its match on its own. | There's one way to make a match, and no screen gives it several at once if any has a tip (`app.stet`, `desk.stet`). | That a press uses it just once, for the match that's shown. What Undo and Redo bring back. |
 | No tip is suggested for a ticket. | No fit that's found has a tip on a charge with a ticket number (`search.stet`). | Recognizing the number. |
 | A cardholder's missing list is complete. | Each of their purchases is matched, waived or on their list. The list has no matched charge, and nobody else's (`tally.stet`). | Making a list for every cardholder. |
 
@@ -47,7 +47,7 @@ Reading the lists, comparing names, saving, the downloads and all that's drawn a
 ## How the lists are read
 
 - **Every line that isn't blank or a heading is read or pointed out.** Under headings, a row of empty cells counts as blank, and a quoted cell may run over several lines, which are read as one row. If two of those lines look like rows of their own, the quotation mark is pointed out as a stray.
-- **A receipt is for its Total,** where the receipts have both an Amount and a Total column. If that cell can't be read, the line is pointed out. The Total is in the Amount's currency, unless its heading names another. Only those two headings count, so "Grand Total" doesn't, and a Tax column is never added on. A statement with both is read by its Amount.
+- **A receipt is for its Total,** where the receipts have both an Amount and a Total column. If that cell can't be read, the line is pointed out. The Total is in the Amount's currency, unless its heading names another. Only those two headings count, so "Grand Total" doesn't, and a Tax column is never added on. In a statement, Amount comes before Total.
 - **The cardholder's column** is the first of these that a list has: Cardholder, Card Holder, Cardholder Name, Card Member, Employee, Person, Paid By, Submitted By, Who, Name (unless that's the merchant), Member Name, Card Member Name, Card Holder Name, Employee Name, User, and then a card's number. No other heading is guessed at.
 - **The page says which columns it took** for the date, merchant, amount and cardholder, under each list that has headings. It warns if a statement's headings have no cardholder, and heading a column "Cardholder" mends that. A line only counts as headings if it names a date, a merchant and an amount.
 - **In a statement, a lone dash just before the amount is a minus sign,** as in `Dec 8 PAYMENT - $500.00`. If a lone dash comes straight after the date or the posting date, the line's dashes are separators, even where that's its only one. The rule for a mostly negative statement applies after that. So a purchase that's typed as `Dec 3 NOPA - 48.00` is a credit, and a credit between separators needs its own sign, as in `Dec 8 - REFUND - -5.00`. In a line of cells, a lone dash is one that has its own cell. In receipts, a dash between words is never a minus sign.
