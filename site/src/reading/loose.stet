@@ -67,7 +67,9 @@ fn without_marks(cells: [Text], card: Str) -> List<Text> {
 }
 
 fn is_sign_or_symbol(text: Str, card: Str) -> Bool {
-  is_dash(text) or text is "+" | "−" | "(" | ")" or read_price("{text} 1", card)?.currency is not none
+  is_dash(text)
+    or text is "+" | "−" | "(" | ")"
+    or read_price("{text} 1", card)?.currency is not none
 }
 
 fn has_letter_or_digit(text: Str) -> Bool {
@@ -186,7 +188,12 @@ fn find_prices(words: [Text], card: Str) -> List<Found> {
 
     // As in "− 5.00 €", the sign may be on one side and the currency on the other.
     is_signed = with_previous is some(signed) and signed.price.currency is none
-    with_both = if is_signed and is_next_free { price_in(words, at - 1, at + 2, card) } else { none }
+    with_both = if is_signed and is_next_free {
+      price_in(words, at - 1, at + 2, card)
+    } else {
+      none
+    }
+
     found.push(with_both else with_previous else with_next else alone)
   }
 

@@ -148,14 +148,14 @@ view ReadingNotes(notes: Notes, text: Str) {
         for problem in notes.problems.first_items(@shown) key problem.line {
           <li>
             "Line {problem.line} {problem.fault.wording}: "
-            <span class="printed">
-              {(@lines.get(problem.line - 1) else "").first_chars(60)}
-            </span>
+            <span class="printed">{(@lines.get(problem.line - 1) else "").first_chars(60)}</span>
           </li>
         }
       </ul>
       if notes.problems.size > @shown {
-        <button class="small" on.click={@shows_all = true}>"Show {notes.problems.size - @shown} more"</button>
+        <button class="small" on.click={@shows_all = true}>
+          "Show {notes.problems.size - @shown} more"
+        </button>
       }
     </div>
   }
