@@ -4,6 +4,7 @@ import time { Date }
 import unicode
 import ../rules/entries { Charge, Quote, Receipt }
 import ../rules/money { Currency }
+import ../rules/repeats { are_told_apart, number_charges, number_receipts }
 import ./dates { Order }
 import ./headed { read_sheet }
 import ./loose { quoted_price }
@@ -34,6 +35,8 @@ pub data Notes {
 }
 
 pub fn read_lists(pasted: Pasted, today: Date) -> Lists {
+  claim are_told_apart(result.charges) and are_told_apart(result.receipts)
+
   var statement = read_sheet(pasted.charges.text, :statement, pasted.card)
   refuse_other_currencies(edit statement, pasted.card)
   pile = read_sheet(pasted.receipts.text, :receipts, pasted.card)
@@ -112,19 +115,18 @@ fn with_dates(sheet: Sheet, order: Order, near: Date) -> (List<(Date, Row)>, Not
 }
 
 fn to_charges(rows: [(Date, Row)], card: Str, is_negated: Bool) -> List<Charge> {
-  var seen = Map<Charge, Int>()
-  rows.map(((date, row)) => {
+  charges = rows.map(((date, row)) => {
     amount = if is_negated { -row.price.amount } else { row.price.amount }
-    charge = Charge {
+    Charge {
       date,
       merchant: row.merchant,
       amount,
       cardholder: capitalized(row.cardholder),
       quote: quote_of(row, card, amount < 0),
     }
-
-    Charge { ..charge, repeat: count_repeat(edit seen, charge) }
   })
+
+  number_charges(charges)
 }
 
 fn quote_of(row: Row, card: Str, is_credit: Bool) -> Quote? {
@@ -139,26 +141,18 @@ fn quote_of(row: Row, card: Str, is_credit: Bool) -> Quote? {
 }
 
 fn to_receipts(rows: [(Date, Row)], card: Str) -> List<Receipt> {
-  var seen = Map<Receipt, Int>()
-  rows.map(((date, row)) => {
+  receipts = rows.map(((date, row)) => {
     currency = if row.price.currency == card { none } else { row.price.currency }
-    receipt = Receipt {
+    Receipt {
       date,
       merchant: row.merchant,
       amount: row.price.amount,
       currency,
       cardholder: capitalized(row.cardholder),
     }
-
-    Receipt { ..receipt, repeat: count_repeat(edit seen, receipt) }
   })
-}
 
-// Returns how many times the line was seen before now.
-fn count_repeat<Line: Key + Copy + Owned>(edit seen: Map<Line, Int>, line: Line) -> Int {
-  earlier = seen.get(line) else 0
-  seen[line] = earlier + 1
-  earlier
+  number_receipts(receipts)
 }
 
 // "DANA WHITFIELD" and "dana whitfield" are one cardholder.

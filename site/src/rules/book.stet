@@ -2,12 +2,16 @@
 import json { Json }
 import ./balance { Match }
 import ./entries { Charge, Receipt }
+import ./repeats { are_told_apart }
 
 pub type Book {
   pub readonly charges: List<Charge> = [],
   pub readonly receipts: List<Receipt> = [],
   pub readonly matches: List<Match> = [],
 }
+  // No two lines of a list are equal, so a match or a waiver is for just one of them.
+  // allow(slow-guard): Loading tests this, and a month has some hundreds of lines at most.
+  claim are_told_apart(@charges) and are_told_apart(@receipts)
   // No receipt or charge belongs to two matches.
   // allow(slow-guard): Loading tests this, and a month has some hundreds of matches at most.
   claim every later in 0..@matches.size {
@@ -50,12 +54,14 @@ pub fn Book.add(edit self, made: Match) {
 // Undoes this receipt's match, if it has one.
 pub fn Book.remove(edit self, receipt: Receipt) {
   claim @matches == (old @matches).filter(made => made.receipt != receipt)
+  claim @charges == old @charges and @receipts == old @receipts
 
   @matches.retain(made => made.receipt != receipt)
 }
 
 // Replaces both lists, and keeps each match whose lines are all still there.
 pub fn Book.relist(edit self, charges: [Charge], receipts: [Receipt]) {
+  proved require are_told_apart(charges) and are_told_apart(receipts)
   claim @charges == charges and @receipts == receipts
   claim @matches == (old @matches).filter(made => is_listed(made, charges, receipts))
 

@@ -40,3 +40,12 @@ test "a saved book that uses a charge twice isn't loaded" {
   expect json.try_decode<Book>(saved.replace(start, "{start}{free},"))?.matches.size == 2
   expect json.try_decode<Book>(saved.replace(start, "{start}{taken},")) is none
 }
+
+test "a saved book that has the same line twice isn't loaded" {
+  (start, line) =
+    each((`{"charges":[`, json.encode(fares[1])), (`"receipts":[`, json.encode(rides[1])))
+  twin = line.replace(`"repeat":0`, `"repeat":1`)
+  saved = json.encode(one_ride_matched())
+  expect json.try_decode<Book>(saved.replace(start, "{start}{twin},")) is not none
+  expect json.try_decode<Book>(saved.replace(start, "{start}{line},")) is none
+}

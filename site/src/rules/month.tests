@@ -38,3 +38,15 @@ test "pasting again keeps the matches, unless the card's currency changes" {
 }
 
 expect json.try_decode<Month>(json.encode(sample_month())) == sample_month()
+
+test "identical receipts are matched one at a time, and the rest are all carried over" {
+  var month = Month {}
+  fare = "Dec 5 BART 2.90\n"
+  month.paste(
+    Pasted { charges: Source { text: fare }, receipts: Source { text: fare.repeat(3) } },
+    december(31),
+  )
+  month.accept(Match(month.book.receipts[each(0..3)], month.book.charges))
+  month.start_next(december(31))
+  expect month.book.receipts.map(one => (one.amount, one.repeat)) == [(2.90, 0), (2.90, 1)]
+}

@@ -112,3 +112,14 @@ test "a cell that only has a star doesn't turn shops into cardholders" {
   expect tab.texts(css("article h2, article .printed, article li strong"))
     == ["Company card", "STAPLES 00114", "$20.10"]
 }
+
+test "a receipt or a waiver settles just one of several identical charges" {
+  tab = open_with("Dec 5 BART 2.90 Sam\n".repeat(4), "Dec 5 Bart 2.90")
+  tab.click(css(".option:last-child button"))
+  go_to(tab, "Missing")
+  expect tab.texts(css(".owed")) == ["3 missing, for $8.70"]
+  tab.click(css("article li:first-child button"))
+  tab.reload()
+  expect tab.texts(css(".owed, article li strong")) == ["2 missing, for $5.80", "$2.90", "$2.90"]
+  expect tab.texts(css("aside li strong")) == ["$2.90"]
+}
