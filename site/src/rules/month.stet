@@ -8,6 +8,7 @@ import ./book { Book }
 import ./entries { Charge, Pairing, Receipt }
 import ./nicknames { Nickname, lessons }
 import ./rates { Rates }
+import ./repeats { are_told_apart }
 import ./search { Knowledge, find_fits }
 import ./sheets { receipts_sheet }
 import ./tally { missing_for, needs_receipt }
@@ -65,6 +66,10 @@ pub fn Month.set_waived(edit self, charge: Charge, is_waived: Bool) {
 }
 
 pub fn Month.cardholders(self) -> List<Text> {
+  claim every charge in @book.charges { result.has(charge.cardholder) }
+  claim every name in result { @book.charges.any(charge => charge.cardholder == name) }
+  claim result.all_distinct(name => name)
+
   @book.charges.group_by(charge => charge.cardholder).keys().sorted()
 }
 
@@ -87,11 +92,51 @@ pub fn Month.advice(self) -> Advice {
 pub data Owing { cardholder: Text, charges: List<Charge> }
 
 pub fn Month.owing(self) -> List<Owing> {
+  // Each cardholder on the statement has one list, even if it's empty, and nobody else has any.
+  claim every charge in @book.charges { result.any(list => list.cardholder == charge.cardholder) }
+  claim every list in result {
+    @book.charges.any(charge => charge.cardholder == list.cardholder)
+  }
+
+  claim result.all_distinct(list => list.cardholder)
+
+  // A list has just that person's purchases that are neither matched nor waived, each once.
+  claim every list in result {
+    every charge: Charge {
+      list.charges.has(charge)
+        == (charge.cardholder == list.cardholder
+          and @is_open(charge)
+          and charge.amount > 0
+          and not @waived.has(charge))
+    }
+  }
+
+  claim every list in result { are_told_apart(list.charges) }
+
   @cardholders()
     .map(cardholder => Owing { cardholder, charges: missing_for(cardholder, @book, @waived) })
 }
 
 // The charges that have no match, and don't need one.
 pub fn Month.excused(self) -> List<Charge> {
+  claim every charge: Charge {
+    result.has(charge) == (@is_open(charge) and (charge.amount <= 0 or @waived.has(charge)))
+  }
+
+  claim are_told_apart(result)
+
   @book.open_charges().filter(charge => not needs_receipt(charge, @waived))
+}
+
+spec fn Month.is_open(self, charge: Charge) -> Bool {
+  @book.charges.has(charge) and not @book.matches.any(made => made.charges.has(charge))
+}
+
+// Each charge of the statement is in exactly one place: a match, a missing list or "No receipt
+// needed". Those places have nothing else.
+pub proof fn each_charge_has_one_place(month: Month, charge: Charge) {
+  claim month.book.matches.count(made => made.charges.has(charge))
+      + month.owing().count(list => list.charges.has(charge))
+      + Int(month.excused().has(charge))
+    == Int(month.book.charges.has(charge))
 }

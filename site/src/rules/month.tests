@@ -1,4 +1,7 @@
+import ./entries { total }
 import ./examples { charge, december, receipt, sample_month }
+import ./sheets { matches_sheet, missing_sheet }
+import ./tally { add_up }
 
 fn Month.proposed(self) -> List<Text> { @advice().proposals.map(fit => fit.made.receipt.merchant) }
 
@@ -49,4 +52,68 @@ test "identical receipts are matched one at a time, and the rest are all carried
   month.accept(Match(month.book.receipts[each(0..3)], month.book.charges))
   month.start_next(december(31))
   expect month.book.receipts.map(one => (one.amount, one.repeat)) == [(2.90, 0), (2.90, 1)]
+}
+
+// There are so few lines that they're often identical, or fit each other.
+table Typed  | text: Str {
+  fare       | "Dec 5 BART 2.90 Sam"
+  other_fare | "Dec 5 BART 2.90 DANA"
+  bare_fare  | "Dec 5 BART 2.90"
+  two_fares  | "Dec 5 BART 5.80"
+  refund     | "Dec 6 BART -2.90 Sam"
+  free       | "Dec 6 TRIAL 0.00 Lee"
+}
+
+type Move =
+  | add_charge(Typed)
+  | add_receipt(Typed)
+  | add_both(Typed)
+  | drop_charge
+  | accept(u8)
+  | unmatch(u8)
+  | waive(u8, Bool)
+  | reload
+
+type Moves = List<Move> where it.size <= 14
+
+fn one_of<T: Copy + Owned>(items: [T], at: u8) -> T? {
+  if items.is_empty() { none } else { items[at % items.size] }
+}
+
+fn Month.make(edit self, move: Move) {
+  var pasted = copy @pasted
+  if move is :add_charge(line) | :add_both(line) { pasted.charges.text.add("{line.text}\n") }
+  if move is :add_receipt(line) | :add_both(line) { pasted.receipts.text.add("{line.text}\n") }
+  if move is :drop_charge {
+    pasted.charges.text = @pasted.charges.text.cut('\n').1 else ""
+  }
+
+  match move {
+    :accept(at) => {
+      advice = @advice()
+      offered = advice.proposals + advice.questions.flat_map(question => question.options)
+      if one_of(offered, at) is some(fit) { @accept(fit.made) }
+    }
+    :unmatch(at) => if one_of(@book.matches, at) is some(made) { @unmatch(made.receipt) }
+    :waive(at, is_waived) => if one_of(@book.charges, at) is some(one) {
+      @set_waived(one, is_waived)
+    }
+    :reload => self = json.decode<Month>(json.encode(self))
+    else => @paste(pasted, december(31))
+  }
+}
+
+test "whatever the user does, the totals and the downloads account for each pasted charge" (
+  moves: Moves,
+) {
+  var month = Month {}
+  for move in moves {
+    month.make(move)
+    missing = month.owing().flat_map(list => list.charges)
+    expect add_up(month.book.matches).charged + total(missing) + total(month.excused())
+      == total(month.book.charges)
+
+    rows = [matches_sheet(month), missing_sheet(month)].sum(sheet => sheet.lines().size - 1)
+    expect rows + month.excused().size == month.pasted.charges.text.lines().size
+  }
 }

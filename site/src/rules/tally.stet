@@ -3,6 +3,7 @@ import ./balance { Match }
 import ./book { Book }
 import ./entries { Charge }
 import ./money { Money }
+import ./repeats { are_told_apart }
 
 pub data Totals { value: Money = 0, tip: Money = 0, exchange: Money = 0, charged: Money = 0 }
 
@@ -38,6 +39,9 @@ pub fn missing_for(cardholder: Str, book: Book, waived: [Charge]) -> List<Charge
   claim every charge in result {
     charge.cardholder == cardholder and not book.matches.any(made => made.charges.has(charge))
   }
+
+  // Nor is anyone chased twice for one charge.
+  claim are_told_apart(result)
 
   book.open_charges()
     .filter(charge => charge.cardholder == cardholder and needs_receipt(charge, waived))
