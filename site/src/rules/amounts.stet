@@ -2,6 +2,7 @@
 import ./balance { Match }
 import ./entries { Charge, Receipt, total }
 import ./money { Amount, Money, Rate, convert }
+import ./terms { agree_exactly, are_stated, is_stated, stated_cents }
 
 pub const usual_tip_percent = 30
 pub const usual_exchange_percent = 10
@@ -20,12 +21,20 @@ pub fn evident_tip(receipt: Receipt, charges: [Charge], rate: Rate) -> Amount {
 
 // What a charge was for in the receipt's currency, if the statement says.
 pub fn in_receipt_currency(receipt: Receipt, charge: Charge) -> Amount? {
+  claim (result is not none) == is_stated(receipt, charge)
+  claim if result is some(paid) { paid.units == stated_cents(receipt, charge) }
+
   currency = receipt.currency else return charge.amount
   quote = try charge.quote
   if quote.currency == currency { quote.amount } else { none }
 }
 
 fn paid_in_receipt_currency(receipt: Receipt, charges: [Charge]) -> Money? {
+  claim (result is not none) == are_stated(receipt, charges)
+  claim if result is some(sum) {
+    sum.units == charges.sum(charge => stated_cents(receipt, charge))
+  }
+
   var paid: Money = 0
   for charge in charges { paid += try in_receipt_currency(receipt, charge) }
   paid
@@ -33,6 +42,8 @@ fn paid_in_receipt_currency(receipt: Receipt, charges: [Charge]) -> Money? {
 
 // Whether the figures agree to the cent, with nothing left to a guess.
 pub fn is_exact(made: Match) -> Bool {
+  claim result == agree_exactly(made.receipt, made.charges)
+
   paid_in_receipt_currency(made.receipt, made.charges) == made.receipt.amount
 }
 

@@ -4,6 +4,7 @@ import time
 import ./amounts { is_exact }
 import ./balance { Match }
 import ./entries { Charge, Receipt }
+import ./terms { Evidence, agreement, post_within }
 
 pub const usual_delay_days = 4
 
@@ -22,7 +23,22 @@ pub fn Fit.score(self) -> Int {
   points(is_named) * 1000 + amount_grade * 100 + points(is_prompt) * 10 + points(@is_same_person)
 }
 
-// Whether the merchant was recognized.
+pub spec fn Fit.evidence(self) -> Evidence {
+  Evidence {
+    is_named: @naming is :similar | :nickname | :same,
+    agreement: agreement(@made.receipt, @made.charges),
+    is_prompt: post_within(@made.receipt, @made.charges, 0, 4),
+    names_cardholder: @is_same_person,
+  }
+}
+
+pub proof fn scores_follow_the_evidence(a: Fit, b: Fit) {
+  // Two fits score the same just when they're alike in all four ways.
+  claim (a.score() == b.score()) == (a.evidence() == b.evidence())
+  claim (a.score() > b.score()) == a.evidence().outweighs(b.evidence())
+}
+
+// Whether the whole name was recognized, and not just a part of it.
 pub fn Fit.is_confident(self) -> Bool { @naming is :same | :nickname }
 
 fn points(is_so: Bool) -> Int {

@@ -1,0 +1,58 @@
+// README.md's terms for amounts and days, for claims to use. They share no helper or constant with
+// the code that they judge, so that one slip can't change both.
+import time
+import ./entries { Charge, Receipt }
+
+// Whether the statement says what each charge was for in the receipt's currency.
+pub spec fn are_stated(receipt: Receipt, charges: [Charge]) -> Bool {
+  every charge in charges { is_stated(receipt, charge) }
+}
+
+pub spec fn is_stated(receipt: Receipt, charge: Charge) -> Bool {
+  receipt.currency is none or charge.quote?.currency == receipt.currency
+}
+
+pub spec fn stated_cents(receipt: Receipt, charge: Charge) -> Int {
+  if receipt.currency is not none and charge.quote is some(quote) {
+    quote.amount.units
+  } else {
+    charge.amount.units
+  }
+}
+
+// How much more than the receipt was paid. It only means something if the charges `are_stated`.
+pub spec fn extra_cents(receipt: Receipt, charges: [Charge]) -> Int {
+  charges.sum(charge => stated_cents(receipt, charge)) - receipt.amount.units
+}
+
+pub spec fn agree_exactly(receipt: Receipt, charges: [Charge]) -> Bool {
+  are_stated(receipt, charges) and extra_cents(receipt, charges) == 0
+}
+
+// Whether each charge posted from `first` to `last` days after the receipt.
+pub spec fn post_within(receipt: Receipt, charges: [Charge], first: Int, last: Int) -> Bool {
+  every charge in charges {
+    first <= time.days_between(receipt.date, charge.date) <= last
+  }
+}
+
+pub type Agreement = tipped_or_rough | exact_in_parts | exact
+
+// The four ways in which two fits can be alike, from the weightiest to the lightest.
+pub data Evidence { is_named: Bool, agreement: Agreement, is_prompt: Bool, names_cardholder: Bool }
+
+pub spec fn agreement(receipt: Receipt, charges: [Charge]) -> Agreement {
+  if not agree_exactly(receipt, charges) { return :tipped_or_rough }
+  if charges.size == 1 { :exact } else { :exact_in_parts }
+}
+
+// The first of the four ways in which they differ decides.
+pub spec fn Evidence.outweighs(self, other: Evidence) -> Bool {
+  if @is_named != other.is_named { return @is_named }
+  if @agreement != other.agreement {
+    return @agreement == :exact or other.agreement == :tipped_or_rough
+  }
+
+  if @is_prompt != other.is_prompt { return @is_prompt }
+  @names_cardholder and not other.names_cardholder
+}
