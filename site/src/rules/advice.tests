@@ -1,6 +1,6 @@
 import ./book { Book }
 import ./entries { Charge, Receipt }
-import ./examples { charge, receipt }
+import ./examples { charge, euro_receipt, receipt }
 import ./money { Amount }
 import ./search { Knowledge, find_fits }
 
@@ -45,6 +45,35 @@ test "a receipt that names the cardholder beats one that names nobody" {
   fits =
     find_fits([charge(10, "LYFT", 18.00, who: "Sam")], bills, Knowledge { cardholders: ["Sam"] })
   expect advise(fits).proposals.map(fit => fit.made.receipt) == [bills[1]]
+}
+
+// The receipts that the user is offered for just these charges.
+fn Advice.offered_for(self, charges: [Charge]) -> List<Receipt> {
+  options = @questions.flat_map(question => question.options)
+  options.filter(fit => fit.made.charges == charges).map(fit => fit.made.receipt)
+}
+
+test "two foreign receipts tie for the same parts, though a later charge is in reach of just one" {
+  parts = [charge(3, "LUTETIA", 116.00), charge(4, "LUTETIA", 349.00)]
+  bills = [euro_receipt(1, "Lutetia", 400.00), euro_receipt(3, "Lutetia", 405.00)]
+  advice = advice_on(parts + [charge(24, "LUTETIA", 200.00)], bills)
+  expect advice.proposals.is_empty() and advice.offered_for(parts) == bills
+}
+
+test "two receipts tie for the same parts, though those aren't among the 14 nearest to one" {
+  parts = [charge(13, "AMZN", 60.00), charge(14, "AMZN", 40.00)]
+  others = List.filled_by(14, repeat => Charge { ..charge(10, "AMZN", 0.99), repeat })
+  bills = [receipt(10, "Amazon", 100.00), receipt(13, "Amazon", 100.00)]
+  advice = advice_on(others + parts, bills)
+  expect advice.proposals.is_empty() and advice.offered_for(parts) == bills
+}
+
+test "two receipts tie for the same parts, though one may be for a whole charge too" {
+  parts = [charge(10, "AMZN", 60.00), charge(11, "AMZN", 40.00)]
+  bills = [7, 8, 10].map(day => receipt(day, "Amazon", 100.00))
+  advice = advice_on([charge(6, "AMZN", 100.00)] + parts, bills)
+  expect advice.proposals.is_empty()
+    and advice.offered_for(parts).sorted_by(one => one.date) == bills
 }
 
 // Lines are drawn from so few values that most of them are rivals.

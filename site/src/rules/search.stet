@@ -36,22 +36,28 @@ pub fn find_fits(charges: [Charge], receipts: [Receipt], known: Knowledge) -> Li
 
   posted = charges.map(charge => Posted(charge))
   sought = receipts.filter_map(receipt => Sought.of(receipt, known))
-  var fits = sought.flat_map(one => posted.filter_map(line => one.whole_fit(line)))
-  fits.retain(fit => not known.declined.has(fit.made.pairing()))
+  wholes = sought
+    .flat_map(one => posted.filter_map(line => one.whole_fit(line)))
+    .filter(fit => not known.declined.has(fit.made.pairing()))
 
-  // Parts are only looked for among the lines that have no exact partner.
-  exact = fits.filter(fit => is_exact(fit.made) and fit.naming != :unlike).map(fit => fit.made)
+  // Whichever receipt led to some parts, every receipt is tried on them, since it may fit as well.
+  orders = find_orders(posted, sought, wholes)
+  splits = sought
+    .flat_map(one => orders.filter_map(parts => one.split_fit(parts)))
+    .filter(fit => not known.declined.has(fit.made.pairing()))
+
+  wholes + splits
+}
+
+// Each set of charges that may be one order's parts, once. They're only looked for among the lines
+// that have no exact partner.
+fn find_orders(posted: [Posted], sought: [Sought], wholes: [Fit]) -> List<List<Posted>> {
+  exact = wholes.filter(fit => is_exact(fit.made) and fit.naming != :unlike).map(fit => fit.made)
   paired_charges = Set.of(exact.flat_map(made => made.charges))
   paired_receipts = Set.of(exact.map(made => made.receipt))
   loose = posted.filter(line => not paired_charges.has(line.charge))
-  for one in sought {
-    invariant every fit in fits { not tips_a_ticket(fit) }
-
-    if paired_receipts.has(one.receipt) { continue }
-    fits.append(one.split_fits(loose).filter(fit => not known.declined.has(fit.made.pairing())))
-  }
-
-  fits
+  unpaired = sought.filter(one => not paired_receipts.has(one.receipt))
+  Set.of(unpaired.flat_map(one => one.orders_among(loose))).keys()
 }
 
 spec fn tips_a_ticket(fit: Fit) -> Bool {
@@ -118,9 +124,7 @@ fn Sought.whole_fit(self, line: Posted) -> Fit? {
   if is_likely { fit } else { none }
 }
 
-fn Sought.split_fits(self, lines: [Posted]) -> List<Fit> {
-  claim every fit in result { not tips_a_ticket(fit) }
-
+fn Sought.orders_among(self, lines: [Posted]) -> List<List<Posted>> {
   var choices = lines.filter(line => @could_be_part(line))
 
   // The key has the whole line, so that the choice doesn't depend on the list's order.
@@ -130,13 +134,22 @@ fn Sought.split_fits(self, lines: [Posted]) -> List<Fit> {
 
   amounts = choices.filter_map(line => in_receipt_currency(@receipt, line.charge))
   if amounts.size == choices.size {
-    find_parts(amounts, @receipt.amount).filter_map(set => @fit(set.map(at => choices[at])))
-  } else if 2 <= choices.size <= max_parts and @fit(choices) is some(fit) {
+    find_parts(amounts, @receipt.amount).map(set => set.map(at => choices[at]))
+  } else if @split_fit(choices) is not none {
     // Converted parts only add up roughly, so all that the merchant charged has to be used.
-    [fit]
+    [choices]
   } else {
     []
   }
+}
+
+fn Sought.split_fit(self, parts: [Posted]) -> Fit? {
+  if not (2 <= parts.size <= max_parts and parts.all(line => @could_be_part(line))) { return none }
+
+  // A tip on several parts may well be a wrong part, so only a conversion can be inexact.
+  fit = try @fit(parts)
+  is_rough = fit.made.charges.any(charge => in_receipt_currency(@receipt, charge) is none)
+  if is_rough or is_exact(fit.made) { fit } else { none }
 }
 
 fn Sought.could_be_part(self, line: Posted) -> Bool {
