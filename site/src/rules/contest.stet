@@ -112,30 +112,33 @@ fn Index.standing(self, at: Size) -> Standing {
   claim (result == :ahead) == is_ahead(@fits, at)
   claim (result == :behind) == is_behind(@fits, at)
 
-  rivals = @rivals_of(@fits[at])
-  if rivals.any(other => @scores[other] > @scores[at]) { return :behind }
-  if rivals.any(other => other != at and @scores[other] == @scores[at]) { :tied } else { :ahead }
+  if @has_rival(at, @scores[at] + 1) { return :behind }
+  if @has_rival(at, @scores[at]) { :tied } else { :ahead }
 }
 
-// The result includes the fit's own position, and may have a rival more than once.
-fn Index.rivals_of(self, fit: Fit) -> List<Size> {
-  claim every other in result { other < @fits.size and are_rivals(fit, @fits[other]) }
-  claim every other in 0..@fits.size {
-    if are_rivals(fit, @fits[other]) { result.has(other) }
+// Whether another fit wants one of this one's lines, and scores at least `least`.
+fn Index.has_rival(self, at: Size, least: Int) -> Bool {
+  require at < @fits.size
+  claim result == any other in 0..@fits.size {
+    other != at and are_rivals(@fits[at], @fits[other]) and @scores[other] >= least
   }
 
-  filed_under(@by_receipt, [fit.made.receipt]) + filed_under(@by_charge, fit.made.charges)
+  made = @fits[at].made
+  @is_wanted(@by_receipt, made.receipt, at, least)
+    or made.charges.any(charge => @is_wanted(@by_charge, charge, at, least))
 }
 
-fn filed_under<Line: Key>(positions: Map<Line, List<Size>>, lines: [Line]) -> List<Size> {
-  claim every at: Size {
-    result.has(at) == any line in lines { is_filed(positions, line, at) }
+fn Index.is_wanted<Line: Key>(
+  self,
+  positions: Map<Line, List<Size>>,
+  line: Line,
+  at: Size,
+  least: Int,
+) -> Bool {
+  claim result == any other in 0..@scores.size {
+    other != at and is_filed(positions, line, other) and @scores[other] >= least
   }
 
-  var found = List<Size>()
-  for next in lines {
-    if positions.get(next) is some(filed) { found.extend(filed) }
-  }
-
-  found
+  filed = positions.get(line) else return false
+  filed.any(other => other != at and @scores[other] >= least)
 }
