@@ -38,6 +38,11 @@ pub fn advise(fits: [Fit]) -> Advice {
     is_ahead(fits, at) or is_behind(fits, at) or is_offered(fits[at], result.questions)
   }
 
+  // The user is offered nothing else.
+  claim every question in result.questions {
+    every option in question.options { fits.has(option) }
+  }
+
   ranked = standings(fits)
   var proposals = List<Fit>(), tied = List<Fit>()
   for at, fit in fits {
@@ -58,6 +63,9 @@ spec fn is_offered(fit: Fit, questions: [Question]) -> Bool {
 
 fn ask_about(tied: [Fit], fits: [Fit]) -> List<Question> {
   claim every fit in tied { is_offered(fit, result) }
+  claim every question in result {
+    every option in question.options { tied.has(option) or fits.has(option) }
+  }
 
   var questions = List<Question>(), offered = Set<Fit>()
   for fit in tied {
@@ -74,6 +82,7 @@ fn ask_about(tied: [Fit], fits: [Fit]) -> List<Question> {
 // for.
 fn question_for(fit: Fit, fits: [Fit]) -> Question {
   claim result.options.has(fit)
+  claim every option in result.options { option == fit or fits.has(option) }
 
   equals =
     fits.filter(other => are_rivals(fit, other) and other != fit and other.score() == fit.score())

@@ -2,7 +2,10 @@
 import ./balance { Match }
 import ./entries { Charge, Receipt, total }
 import ./money { Amount, Money, Rate, convert }
-import ./terms { agree_exactly, are_stated, is_stated, stated_cents }
+import ./terms {
+  agree_exactly, are_stated, extra_cents, is_stated, keeps_conversion_limit, keeps_tip_limit,
+  stated_cents,
+}
 
 pub const usual_tip_percent = 30
 pub const usual_exchange_percent = 10
@@ -51,6 +54,7 @@ pub fn is_exact(made: Match) -> Bool {
 // difference. Anything beyond that is for a person to judge.
 pub fn usual_match(receipt: Receipt, charges: [Charge], rate: Rate) -> Match? {
   claim if result is some(made) { made.receipt == receipt and made.charges == charges }
+  claim if result is some(made) { keeps_tip_limit(made) and keeps_conversion_limit(made) }
 
   if paid_in_receipt_currency(receipt, charges) is some(paid) {
     if not is_usual_tip(paid - receipt.amount, receipt.amount) { return none }

@@ -33,6 +33,8 @@ pub fn Match.new(receipt: Receipt, charges: [Charge], tip: Amount = 0, rate: Rat
     result.receipt == receipt and result.charges == charges and result.tip == tip
   }
 
+  claim if succeeds and receipt.currency is not none { result.rate == rate }
+
   // In the card's currency, charges that add up to the receipt and a tip are never refused.
   spec adds_up = total(charges) == receipt.amount + tip and 0 <= tip <= receipt.amount
   spec is_whole = charges.size > 0 and has_no_repeats(charges)

@@ -6,12 +6,14 @@ import ./advice { Advice, advise }
 import ./balance { Match }
 import ./book { Book }
 import ./entries { Charge, Pairing, Receipt }
+import ./fit { Fit }
 import ./nicknames { Nickname, lessons }
 import ./rates { Rates }
 import ./repeats { are_told_apart }
-import ./search { Knowledge, find_fits }
+import ./search { Knowledge, find_fits, tips_a_ticket }
 import ./sheets { receipts_sheet }
 import ./tally { missing_for, needs_receipt }
+import ./terms { keeps_limits }
 
 pub data Month is Json {
   pasted: Pasted = Pasted {},
@@ -78,6 +80,12 @@ pub fn Month.foreign_currencies(self) -> List<Text> {
 }
 
 pub fn Month.advice(self) -> Advice {
+  // Each proposal, and each option of a close call, is within the limits and tips no ticket.
+  claim every fit in result.proposals { may_be_offered(fit) }
+  claim every question in result.questions {
+    every fit in question.options { may_be_offered(fit) }
+  }
+
   known = Knowledge {
     rates: @rates,
     nicknames: @nicknames,
@@ -87,6 +95,8 @@ pub fn Month.advice(self) -> Advice {
 
   advise(find_fits(@book.open_charges(), @book.open_receipts(), known))
 }
+
+spec fn may_be_offered(fit: Fit) -> Bool { keeps_limits(fit.made) and not tips_a_ticket(fit) }
 
 // A cardholder, and the charges that they owe a receipt for.
 pub data Owing { cardholder: Text, charges: List<Charge> }

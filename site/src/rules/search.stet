@@ -8,6 +8,7 @@ import ./money { Rate }
 import ./nicknames { Nickname, stems_for }
 import ./parts { find_parts, max_parts }
 import ./rates { Rates }
+import ./terms { keeps_limits }
 
 // How long after its receipt a charge may post. It can come first, as when an invoice is sent
 // later, and the last parcel of an order can take weeks.
@@ -33,20 +34,33 @@ pub data Knowledge {
 pub fn find_fits(charges: [Charge], receipts: [Receipt], known: Knowledge) -> List<Fit> {
   // The page never suggests that a ticket was tipped, whoever sold it.
   claim every fit in result { not tips_a_ticket(fit) }
+  claim every fit in result { keeps_limits(fit.made) }
 
   posted = charges.map(charge => Posted(charge))
   sought = receipts.filter_map(receipt => Sought.of(receipt, known))
-  wholes = sought
-    .flat_map(one => posted.filter_map(line => one.whole_fit(line)))
-    .filter(fit => not known.declined.has(fit.made.pairing()))
+  wholes = whole_fits(posted, sought)
+  kept = without_declined(wholes, known.declined)
+  splits = split_fits(find_orders(posted, sought, kept), sought)
+  kept + without_declined(splits, known.declined)
+}
 
-  // Whichever receipt led to some parts, every receipt is tried on them, since it may fit as well.
-  orders = find_orders(posted, sought, wholes)
-  splits = sought
-    .flat_map(one => orders.filter_map(parts => one.split_fit(parts)))
-    .filter(fit => not known.declined.has(fit.made.pairing()))
+fn without_declined(fits: [Fit], declined: [Pairing]) -> List<Fit> {
+  claim every fit in result { fits.has(fit) }
 
-  wholes + splits
+  fits.filter(fit => not declined.has(fit.made.pairing()))
+}
+
+fn whole_fits(posted: [Posted], sought: [Sought]) -> List<Fit> {
+  claim every fit in result { keeps_limits(fit.made) and not tips_a_ticket(fit) }
+
+  sought.flat_map(one => posted.filter_map(line => one.whole_fit(line)))
+}
+
+// Whichever receipt led to some parts, every receipt is tried on them, since it may fit as well.
+fn split_fits(orders: [List<Posted>], sought: [Sought]) -> List<Fit> {
+  claim every fit in result { keeps_limits(fit.made) and not tips_a_ticket(fit) }
+
+  sought.flat_map(one => orders.filter_map(parts => one.split_fit(parts)))
 }
 
 // Each set of charges that may be one order's parts, once. They're only looked for among the lines
@@ -60,7 +74,7 @@ fn find_orders(posted: [Posted], sought: [Sought], wholes: [Fit]) -> List<List<P
   Set.of(unpaired.flat_map(one => one.orders_among(loose))).keys()
 }
 
-spec fn tips_a_ticket(fit: Fit) -> Bool {
+pub spec fn tips_a_ticket(fit: Fit) -> Bool {
   fit.made.tip != 0 and any charge in fit.made.charges { has_ticket_number(charge.merchant) }
 }
 
@@ -110,6 +124,8 @@ fn Sought.naming(self, line: Posted) -> Naming {
 }
 
 fn Sought.whole_fit(self, line: Posted) -> Fit? {
+  claim if result is some(found) { keeps_limits(found.made) and not tips_a_ticket(found) }
+
   if not @could_cover(line.charge, latest_exact_delay) { return none }
 
   fit = try @fit([line])
@@ -144,6 +160,8 @@ fn Sought.orders_among(self, lines: [Posted]) -> List<List<Posted>> {
 }
 
 fn Sought.split_fit(self, parts: [Posted]) -> Fit? {
+  claim if result is some(found) { keeps_limits(found.made) and not tips_a_ticket(found) }
+
   if not (2 <= parts.size <= max_parts and parts.all(line => @could_be_part(line))) { return none }
 
   // A tip on several parts may well be a wrong part, so only a conversion can be inexact.

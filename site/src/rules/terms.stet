@@ -1,6 +1,7 @@
 // README.md's terms for amounts and days, for claims to use. They share no helper or constant with
 // the code that they judge, so that one slip can't change both.
 import time
+import ./balance { Match }
 import ./entries { Charge, Receipt }
 
 // Whether the statement says what each charge was for in the receipt's currency.
@@ -34,6 +35,48 @@ pub spec fn post_within(receipt: Receipt, charges: [Charge], first: Int, last: I
   every charge in charges {
     first <= time.days_between(receipt.date, charge.date) <= last
   }
+}
+
+// The limits of "What's proposed".
+pub spec fn keeps_limits(made: Match) -> Bool {
+  keeps_tip_limit(made)
+    and keeps_conversion_limit(made)
+    and keeps_day_limits(made.receipt, made.charges)
+    and keeps_part_limits(made)
+}
+
+// Up to 30%, or 2.00 on a small bill, though never more than the bill. Both are in cents.
+pub spec fn is_everyday_tip(tip: Int, bill: Int) -> Bool {
+  tip == 0 or (tip > 0 and (tip * 10 <= bill * 3 or tip <= min(200, bill)))
+}
+
+// A tip is judged in the receipt's currency. The one that's shown is at most that, converted.
+pub spec fn keeps_tip_limit(made: Match) -> Bool {
+  bill = made.receipt.amount.units
+  if made.receipt.currency is none { return is_everyday_tip(made.tip.units, bill) }
+  if not are_stated(made.receipt, made.charges) { return made.tip == 0 }
+
+  extra = extra_cents(made.receipt, made.charges)
+  is_everyday_tip(extra, bill) and made.tip.units * 1_000_000 <= extra * made.rate.units + 500_000
+}
+
+pub spec fn keeps_conversion_limit(made: Match) -> Bool {
+  are_stated(made.receipt, made.charges) or is_within(10, made.exchange.units, made.value.units)
+}
+
+pub spec fn is_within(percent: Int, gap: Int, value: Int) -> Bool {
+  max(gap, -gap) * 100 <= max(value, -value) * percent
+}
+
+pub spec fn keeps_day_limits(receipt: Receipt, charges: [Charge]) -> Bool {
+  last = if charges.size > 1 { 21 } else if agree_exactly(receipt, charges) { 14 } else { 7 }
+  post_within(receipt, charges, -2, last)
+}
+
+// An order has up to six parts, with no tip and no refund among them.
+pub spec fn keeps_part_limits(made: Match) -> Bool {
+  made.charges.size == 1
+    or (made.charges.size <= 6 and made.tip == 0 and made.charges.all(part => part.amount > 0))
 }
 
 pub type Agreement = tipped_or_rough | exact_in_parts | exact
