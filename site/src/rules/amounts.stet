@@ -2,9 +2,10 @@
 import ./balance { Match }
 import ./entries { Charge, Receipt, total }
 import ./money { Amount, Money, Rate, convert }
+import ./repeats { are_told_apart }
 import ./terms {
-  agree_exactly, are_stated, extra_cents, is_stated, keeps_conversion_limit, keeps_tip_limit,
-  stated_cents,
+  agree_exactly, amounts_fit, tip_cents, are_stated, extra_cents, is_stated, keeps_conversion_limit,
+  keeps_tip_limit, stated_cents,
 }
 
 pub const usual_tip_percent = 30
@@ -16,6 +17,11 @@ const small_tip: Money = 2.00
 // The tip that the figures show. Abroad, that's only known if the statement quotes the foreign
 // amount, since otherwise a tip looks just like a poor exchange rate.
 pub fn evident_tip(receipt: Receipt, charges: [Charge], rate: Rate) -> Amount {
+  claim if not are_stated(receipt, charges)
+      or 0 <= extra_cents(receipt, charges) <= max(0, receipt.amount.units) {
+    result.units == tip_cents(receipt, charges, rate)
+  }
+
   paid = paid_in_receipt_currency(receipt, charges) else return 0
   extra = Amount.of(paid - receipt.amount) else return 0
   if extra <= 0 or extra > receipt.amount { return 0 }
@@ -55,6 +61,9 @@ pub fn is_exact(made: Match) -> Bool {
 pub fn usual_match(receipt: Receipt, charges: [Charge], rate: Rate) -> Match? {
   claim if result is some(made) { made.receipt == receipt and made.charges == charges }
   claim if result is some(made) { keeps_tip_limit(made) and keeps_conversion_limit(made) }
+  claim if result is some(made) { made.tip.units == tip_cents(receipt, charges, rate) }
+  claim (result is not none)
+    == (charges.size > 0 and are_told_apart(charges) and amounts_fit(receipt, charges, rate))
 
   if paid_in_receipt_currency(receipt, charges) is some(paid) {
     if not is_usual_tip(paid - receipt.amount, receipt.amount) { return none }

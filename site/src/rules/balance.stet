@@ -40,6 +40,12 @@ pub fn Match.new(receipt: Receipt, charges: [Charge], tip: Amount = 0, rate: Rat
   spec is_whole = charges.size > 0 and has_no_repeats(charges)
   claim if receipt.currency is none and adds_up and is_whole { never fails }
 
+  // Nor are foreign ones, if the tip and the exchange difference are within a match's limits.
+  spec worth = convert(receipt.amount, rate)
+  spec left = total(charges) - worth - tip
+  spec is_near = (tip == 0 or 0 < tip <= worth) and max(left, -left) * 5 <= max(worth, -worth)
+  claim if receipt.currency is not none and is_near and is_whole { never fails }
+
   if charges.is_empty() { fail Imbalance.no_charges }
   if not has_no_repeats(charges) { fail Imbalance.repeated_charge }
 

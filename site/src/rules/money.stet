@@ -16,6 +16,9 @@ pub type Rate = Ratio where 0 < it <= 10_000, "Enter a rate above 0, and up to 1
 // Converts an amount, to the nearest cent. A half goes up, as it does in a spreadsheet.
 pub fn convert(amount: Amount, rate: Rate) -> Money {
   claim -500_000 <= result.units * 1_000_000 - amount.units * rate.units <= 500_000
+  claim if amount >= 0 {
+    result.units == (amount.units * rate.units + 500_000) / 1_000_000
+  }
 
   Money(amount).mul(Ratio(rate), :half_up) else panic("amounts and rates are limited")
 }

@@ -1,8 +1,9 @@
-// README.md's terms for amounts and days, for claims to use. They share no helper or constant with
-// the code that they judge, so that one slip can't change both.
+// README.md's terms for amounts and days, for claims to use. So that one slip can't change both,
+// they share nothing with the code that they judge but `convert`, which has its own claims.
 import time
 import ./balance { Match }
 import ./entries { Charge, Receipt }
+import ./money { Rate, convert }
 
 // Whether the statement says what each charge was for in the receipt's currency.
 pub spec fn are_stated(receipt: Receipt, charges: [Charge]) -> Bool {
@@ -77,6 +78,27 @@ pub spec fn keeps_day_limits(receipt: Receipt, charges: [Charge]) -> Bool {
 pub spec fn keeps_part_limits(made: Match) -> Bool {
   made.charges.size == 1
     or (made.charges.size <= 6 and made.tip == 0 and made.charges.all(part => part.amount > 0))
+}
+
+// Whether an everyday tip or exchange difference explains all that's between these amounts.
+pub spec fn amounts_fit(receipt: Receipt, charges: [Charge], rate: Rate) -> Bool {
+  value = convert(receipt.amount, rate).units
+  gap = charges.sum(charge => charge.amount.units) - value
+  if not are_stated(receipt, charges) { return is_within(10, gap, value) }
+
+  is_everyday_tip(extra_cents(receipt, charges), receipt.amount.units)
+    and (receipt.currency is none or is_within(20, gap - tip_cents(receipt, charges, rate), value))
+}
+
+// The tip that amounts which fit show, in the card's currency.
+pub spec fn tip_cents(receipt: Receipt, charges: [Charge], rate: Rate) -> Int {
+  if not are_stated(receipt, charges) { return 0 }
+  extra = extra_cents(receipt, charges)
+  if receipt.currency is none { return extra }
+
+  // No tip is larger than a line can be.
+  converted = (extra * rate.units + 500_000) / 1_000_000
+  if converted <= 1_000_000_000_000 { converted } else { 0 }
 }
 
 pub type Agreement = tipped_or_rough | exact_in_parts | exact
