@@ -10,10 +10,9 @@ import ./fit { Fit }
 import ./nicknames { Nickname, lessons }
 import ./rates { Rates }
 import ./repeats { are_told_apart }
-import ./search { Knowledge, find_fits, tips_a_ticket }
+import ./search { Knowledge, find_fits, may_be_offered }
 import ./sheets { receipts_sheet }
 import ./tally { missing_for, needs_receipt }
-import ./terms { keeps_limits }
 
 pub data Month is Json {
   pasted: Pasted = Pasted {},
@@ -95,8 +94,6 @@ pub fn Month.advice(self) -> Advice {
 
   advise(find_fits(@book.open_charges(), @book.open_receipts(), known))
 }
-
-spec fn may_be_offered(fit: Fit) -> Bool { keeps_limits(fit.made) and not tips_a_ticket(fit) }
 
 // A cardholder, and the charges that they owe a receipt for.
 pub data Owing { cardholder: Text, charges: List<Charge> }

@@ -8,7 +8,13 @@ import ./money { Rate }
 import ./nicknames { Nickname, stems_for }
 import ./parts { find_parts, max_parts }
 import ./rates { Rates }
-import ./terms { keeps_limits }
+import ./repeats { are_told_apart }
+import ./terms {
+  Evidence, agree_exactly, agreement, amounts_fit, are_stated, is_stated, keeps_day_limits,
+  keeps_limits, post_within, stated_cents, tip_cents,
+}
+
+part fitting
 
 // How long after its receipt a charge may post. It can come first, as when an invoice is sent
 // later, and the last parcel of an order can take weeks.
@@ -22,6 +28,8 @@ const max_part_choices = 14
 
 // Each line, with what's worked out once for all of its comparisons.
 type Posted { charge: Charge, name: Name, stem: Text }
+  claim @name == Name(@charge.merchant) and @stem == @name.stem()
+
 type Sought { receipt: Receipt, rate: Rate, name: Name, stems: List<Text>, holders: List<Text> }
 
 pub data Knowledge {
@@ -32,35 +40,98 @@ pub data Knowledge {
 }
 
 pub fn find_fits(charges: [Charge], receipts: [Receipt], known: Knowledge) -> List<Fit> {
-  // The page never suggests that a ticket was tipped, whoever sold it.
-  claim every fit in result { not tips_a_ticket(fit) }
-  claim every fit in result { keeps_limits(fit.made) }
+  // Each fit is within the limits, and doesn't suggest that a ticket was tipped, whoever sold it.
+  claim every fit in result { may_be_offered(fit) }
+  claim every fit in result { is_true_to_its_lines(fit, known) }
+
+  // Every receipt that fits a single charge is found.
+  claim every receipt in receipts {
+    every charge in charges {
+      if is_a_fit(receipt, [charge], known) { is_among(result, receipt, [charge]) }
+    }
+  }
+
+  // So is every receipt that fits the charges, or the parts, that were found for another.
+  claim every fit in result {
+    every receipt in receipts {
+      if is_a_fit(receipt, fit.made.charges, known) { is_among(result, receipt, fit.made.charges) }
+    }
+  }
 
   posted = charges.map(charge => Posted(charge))
   sought = receipts.filter_map(receipt => Sought.of(receipt, known))
-  wholes = whole_fits(posted, sought)
-  kept = without_declined(wholes, known.declined)
-  splits = split_fits(find_orders(posted, sought, kept), sought)
-  kept + without_declined(splits, known.declined)
+  singles: List<List<Posted>> = posted.map(line => [line])
+  wholes = try_all(sought, singles, known.declined)
+
+  // Whichever receipt led to some parts, every receipt is tried on them, since it may fit as well.
+  splits = try_all(sought, find_orders(posted, sought, wholes), known.declined)
+
+  prove every at, charge in charges { charges_of(singles[at]) == [charge] }
+  prove every at in 0..charges.size {
+    are_all_tried(wholes, sought, charges_of(singles[at]), known.declined)
+  }
+
+  prove every charge in charges {
+    are_all_tried(wholes + splits, sought, [charge], known.declined)
+  }
+
+  prove every fit in wholes + splits {
+    are_all_tried(wholes + splits, sought, fit.made.charges, known.declined)
+  }
+
+  prove every receipt in receipts {
+    if Sought.of(receipt, known) is some(one) { sought.has(one) }
+  }
+
+  prove every one in sought {
+    receipts.has(one.receipt) and identical(Sought.of(one.receipt, known), some(one))
+  }
+
+  prove every fit in wholes + splits {
+    any one in sought { one.vouches_for(fit) }
+  }
+
+  prove every fit in wholes + splits { is_true_to_its_lines(fit, known) } by {
+    vouched_is_true(fit, sought, known)
+  }
+
+  wholes + splits
 }
 
-fn without_declined(fits: [Fit], declined: [Pairing]) -> List<Fit> {
-  claim every fit in result { fits.has(fit) }
+// Tries every receipt on every group of charges.
+fn try_all(sought: [Sought], groups: [List<Posted>], declined: [Pairing]) -> List<Fit> {
+  claim every lines in groups { are_all_tried(result, sought, charges_of(lines), declined) }
+  claim every fit in result { comes_from(groups, fit, declined) and may_be_offered(fit) }
+  claim every fit in result {
+    any one in sought { one.vouches_for(fit) }
+  }
 
-  fits.filter(fit => not declined.has(fit.made.pairing()))
+  var fits = List<Fit>()
+  for done, one in sought {
+    invariant every lines in groups {
+      are_all_tried(fits, sought[..done], charges_of(lines), declined)
+    }
+
+    fits.append(one.try_on(groups, declined))
+  }
+
+  fits
 }
 
-fn whole_fits(posted: [Posted], sought: [Sought]) -> List<Fit> {
-  claim every fit in result { keeps_limits(fit.made) and not tips_a_ticket(fit) }
+fn Sought.try_on(self, groups: [List<Posted>], declined: [Pairing]) -> List<Fit> {
+  claim every lines in groups { @is_tried(result, charges_of(lines), declined) }
+  claim every fit in result { comes_from(groups, fit, declined) and may_be_offered(fit) }
+  claim every fit in result { @vouches_for(fit) }
 
-  sought.flat_map(one => posted.filter_map(line => one.whole_fit(line)))
-}
+  var fits = List<Fit>()
+  for done, lines in groups {
+    invariant every tried in groups[..done] { @is_tried(fits, charges_of(tried), declined) }
 
-// Whichever receipt led to some parts, every receipt is tried on them, since it may fit as well.
-fn split_fits(orders: [List<Posted>], sought: [Sought]) -> List<Fit> {
-  claim every fit in result { keeps_limits(fit.made) and not tips_a_ticket(fit) }
+    found = if lines is [line] { @whole_fit(line) } else { @split_fit(lines) }
+    if found is some(fit) and not declined.has(fit.made.pairing()) { fits.push(fit) }
+  }
 
-  sought.flat_map(one => orders.filter_map(parts => one.split_fit(parts)))
+  fits
 }
 
 // Each set of charges that may be one order's parts, once. They're only looked for among the lines
@@ -74,10 +145,6 @@ fn find_orders(posted: [Posted], sought: [Sought], wholes: [Fit]) -> List<List<P
   Set.of(unpaired.flat_map(one => one.orders_among(loose))).keys()
 }
 
-pub spec fn tips_a_ticket(fit: Fit) -> Bool {
-  fit.made.tip != 0 and any charge in fit.made.charges { has_ticket_number(charge.merchant) }
-}
-
 fn Posted.new(charge: Charge) -> Posted {
   name = Name(charge.merchant)
   Posted { charge, stem: name.stem(), name }
@@ -85,6 +152,9 @@ fn Posted.new(charge: Charge) -> Posted {
 
 // Returns none for a receipt in a currency that has no rate yet.
 fn Sought.of(receipt: Receipt, known: Knowledge) -> Sought? {
+  claim result?.rate == known.rates.for_receipt(receipt)
+  claim if result is some(one) { one.receipt == receipt }
+
   name = Name(receipt.merchant)
   Sought {
     receipt,
@@ -115,6 +185,8 @@ fn Sought.could_cover(self, charge: Charge, latest_delay: Int) -> Bool {
 }
 
 fn Sought.naming(self, line: Posted) -> Naming {
+  claim (result != :unlike) == @recognizes(line.charge)
+
   match likeness(line.name, @name) {
     :same => :same
     _ if @stems.has(line.stem) => :nickname
@@ -124,7 +196,9 @@ fn Sought.naming(self, line: Posted) -> Naming {
 }
 
 fn Sought.whole_fit(self, line: Posted) -> Fit? {
-  claim if result is some(found) { keeps_limits(found.made) and not tips_a_ticket(found) }
+  claim (result is not none) == @is_paid_by([line.charge])
+  claim if result is some(found) { @vouches_for(found) and found.made.charges == [line.charge] }
+  claim if result is some(found) { may_be_offered(found) }
 
   if not @could_cover(line.charge, latest_exact_delay) { return none }
 
@@ -160,7 +234,12 @@ fn Sought.orders_among(self, lines: [Posted]) -> List<List<Posted>> {
 }
 
 fn Sought.split_fit(self, parts: [Posted]) -> Fit? {
-  claim if result is some(found) { keeps_limits(found.made) and not tips_a_ticket(found) }
+  claim (result is not none) == (parts.size > 1 and @is_paid_by(charges_of(parts)))
+  claim if result is some(found) {
+    @vouches_for(found) and found.made.charges == charges_of(parts)
+  }
+
+  claim if result is some(found) { may_be_offered(found) }
 
   if not (2 <= parts.size <= max_parts and parts.all(line => @could_be_part(line))) { return none }
 
@@ -180,6 +259,12 @@ fn Sought.could_be_part(self, line: Posted) -> Bool {
 }
 
 fn Sought.fit(self, lines: [Posted]) -> Fit? {
+  claim (result is not none) == @balances(charges_of(lines))
+  claim if result is some(fit) {
+    fit.made.receipt == @receipt and fit.made.charges == charges_of(lines)
+  }
+
+  claim if result is some(fit) { fit.evidence() == @evidence(fit.made.charges) }
   claim if result is some(fit) { not tips_a_ticket(fit) }
 
   made = try usual_match(@receipt, lines.map(line => line.charge), @rate)
