@@ -1,6 +1,6 @@
 // What the page proposes, and the rule that it leaves an even choice to the user.
 import json
-import ./contest { are_rivals, is_ahead, is_behind, standings }
+import ./contest { are_rivals, have_scores, is_ahead, is_behind, standings }
 import ./fit { Fit }
 
 pub data Advice { proposals: List<Fit>, questions: List<Question> }
@@ -42,6 +42,8 @@ pub fn advise(fits: [Fit]) -> Advice {
   claim every question in result.questions {
     every option in question.options { fits.has(option) }
   }
+
+  claim have_scores(fits)
 
   ranked = standings(fits)
   var proposals = List<Fit>(), tied = List<Fit>()

@@ -24,10 +24,15 @@ pub spec fn is_behind(fits: [Fit], at: Int) -> Bool {
   }
 }
 
+// A proof has to be told that no score overflows.
+pub spec fn have_scores(fits: [Fit]) -> Bool {
+  every fit in fits { fit.score() returns _ }
+}
+
 // A month of identical bus fares has thousands of fits, so rivals are found through an index and
 // not by comparing every pair.
 pub fn standings(fits: [Fit]) -> List<Standing> {
-  claim result.size == fits.size
+  claim result.size == fits.size and have_scores(fits)
   claim every at in 0..fits.size { (result[at] == :ahead) == is_ahead(fits, at) }
   claim every at in 0..fits.size { (result[at] == :behind) == is_behind(fits, at) }
 
@@ -67,7 +72,7 @@ spec fn is_filed<Line: Key>(positions: Map<Line, List<Size>>, line: Line, at: Si
 }
 
 fn Index.of(fits: [Fit]) -> Index {
-  claim result.fits == fits
+  claim result.fits == fits and have_scores(fits)
 
   var index = Index {}
   for fit in fits { index.add(fit) }
@@ -76,7 +81,7 @@ fn Index.of(fits: [Fit]) -> Index {
 }
 
 fn Index.add(edit self, fit: Fit) {
-  claim @fits == old @fits + [fit]
+  claim @fits == old @fits + [fit] and fit.score() returns _
 
   at = @fits.size
   file_under(edit @by_receipt, [fit.made.receipt], at)

@@ -10,6 +10,8 @@ pub spec fn is_a_fit(receipt: Receipt, charges: [Charge], known: Knowledge) -> B
 
 // The evidence for a receipt and some charges. It's none if the receipt's currency has no rate.
 pub spec fn evidence_for(receipt: Receipt, charges: [Charge], known: Knowledge) -> Evidence? {
+  opaque
+
   one = try Sought.of(receipt, known)
   one.evidence(charges)
 }
@@ -32,6 +34,12 @@ pub spec fn may_be_offered(fit: Fit) -> Bool {
 
 spec fn tips_a_ticket(fit: Fit) -> Bool {
   fit.made.tip != 0 and any charge in fit.made.charges { has_ticket_number(charge.merchant) }
+}
+
+spec fn has_exact_receipt(charge: Charge, fits: [Fit]) -> Bool {
+  any fit in fits {
+    fit.made.charges.has(charge) and fit.evidence().is_named and fit.evidence().agreement == :exact
+  }
 }
 
 spec fn is_declined(receipt: Receipt, charges: [Charge], declined: [Pairing]) -> Bool {
@@ -131,4 +139,29 @@ proof fn vouched_is_true(fit: Fit, sought: [Sought], known: Knowledge) {
   require any one in sought { one.vouches_for(fit) }
   require not is_declined(fit.made.receipt, fit.made.charges, known.declined)
   claim is_true_to_its_lines(fit, known)
+}
+
+pub proof fn twins_fit_alike(receipt: Receipt, twin: Receipt, charges: [Charge], known: Knowledge) {
+  require twin == Receipt { ..receipt, repeat: twin.repeat }
+  require every pairing in known.declined { pairing.receipt != twin }
+  claim if is_a_fit(receipt, charges, known) {
+    is_a_fit(twin, charges, known)
+      and evidence_for(twin, charges, known) == evidence_for(receipt, charges, known)
+  }
+
+  if Sought.of(receipt, known) is some(one) {
+    prove known.rates.for_receipt(twin) == known.rates.for_receipt(receipt)
+    prove Sought.of(twin, known) is not none
+    if Sought.of(twin, known) is some(other) {
+      prove other.rate == one.rate
+      prove identical(other.name, one.name)
+      prove other.stems == one.stems
+      prove other.holders == one.holders
+      prove extra_cents(twin, charges) == extra_cents(receipt, charges)
+      prove are_stated(twin, charges) == are_stated(receipt, charges)
+      prove other.evidence(charges) == one.evidence(charges)
+      prove other.balances(charges) == one.balances(charges)
+      prove if one.is_paid_by(charges) { other.is_paid_by(charges) }
+    }
+  }
 }

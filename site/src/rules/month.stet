@@ -5,6 +5,7 @@ import ../reading/lists { Pasted, Source, read_lists }
 import ./advice { Advice, advise }
 import ./balance { Match }
 import ./book { Book }
+import ./contest { is_ahead }
 import ./entries { Charge, Pairing, Receipt }
 import ./fit { Fit }
 import ./nicknames { Nickname, lessons }
@@ -13,6 +14,7 @@ import ./repeats { are_told_apart }
 import ./search { Knowledge, find_fits, may_be_offered }
 import ./sheets { receipts_sheet }
 import ./tally { missing_for, needs_receipt }
+import ./ties { is_unrivaled, leader_is_unrivaled }
 
 pub data Month is Json {
   pasted: Pasted = Pasted {},
@@ -85,14 +87,31 @@ pub fn Month.advice(self) -> Advice {
     every fit in question.options { may_be_offered(fit) }
   }
 
-  known = Knowledge {
+  // No receipt is proposed if another fits its charges as well, or if another charge fits it as
+  // well.
+  claim every fit in result.proposals {
+    is_unrivaled(fit, @book.open_charges(), @book.open_receipts(), @knowledge())
+  }
+
+  (charges, receipts, known) = (@book.open_charges(), @book.open_receipts(), @knowledge())
+  fits = find_fits(charges, receipts, known)
+  advice = advise(fits)
+  prove every at in 0..fits.size {
+    if is_ahead(fits, at) { is_unrivaled(fits[at], charges, receipts, known) }
+  } by {
+    leader_is_unrivaled(fits, at, charges, receipts, known)
+  }
+
+  advice
+}
+
+fn Month.knowledge(self) -> Knowledge {
+  Knowledge {
     rates: @rates,
     nicknames: @nicknames,
     cardholders: @cardholders(),
     declined: @declined,
   }
-
-  advise(find_fits(@book.open_charges(), @book.open_receipts(), known))
 }
 
 // A cardholder, and the charges that they owe a receipt for.

@@ -10,8 +10,8 @@ import ./parts { find_parts, max_parts }
 import ./rates { Rates }
 import ./repeats { are_told_apart }
 import ./terms {
-  Evidence, agree_exactly, agreement, amounts_fit, are_stated, is_stated, keeps_day_limits,
-  keeps_limits, post_within, stated_cents, tip_cents,
+  Evidence, agree_exactly, agreement, amounts_fit, are_stated, extra_cents, is_stated,
+  keeps_day_limits, keeps_limits, post_within, stated_cents, tip_cents,
 }
 
 part fitting
@@ -44,6 +44,12 @@ pub fn find_fits(charges: [Charge], receipts: [Receipt], known: Knowledge) -> Li
   claim every fit in result { may_be_offered(fit) }
   claim every fit in result { is_true_to_its_lines(fit, known) }
 
+  // It uses only the lines that it's given.
+  claim every fit in result { receipts.has(fit.made.receipt) }
+  claim every fit in result {
+    every charge in fit.made.charges { charges.has(charge) }
+  }
+
   // Every receipt that fits a single charge is found.
   claim every receipt in receipts {
     every charge in charges {
@@ -64,7 +70,12 @@ pub fn find_fits(charges: [Charge], receipts: [Receipt], known: Knowledge) -> Li
   wholes = try_all(sought, singles, known.declined)
 
   // Whichever receipt led to some parts, every receipt is tried on them, since it may fit as well.
-  splits = try_all(sought, find_orders(posted, sought, wholes), known.declined)
+  orders = find_orders(posted, sought, wholes)
+  splits = try_all(sought, orders, known.declined)
+
+  prove every lines in singles + orders {
+    every charge in charges_of(lines) { charges.has(charge) }
+  }
 
   prove every at, charge in charges { charges_of(singles[at]) == [charge] }
   prove every at in 0..charges.size {
@@ -137,12 +148,38 @@ fn Sought.try_on(self, groups: [List<Posted>], declined: [Pairing]) -> List<Fit>
 // Each set of charges that may be one order's parts, once. They're only looked for among the lines
 // that have no exact partner.
 fn find_orders(posted: [Posted], sought: [Sought], wholes: [Fit]) -> List<List<Posted>> {
+  claim every parts in result {
+    every line in parts {
+      posted.has(line) and not has_exact_receipt(line.charge, wholes)
+    }
+  }
+
   exact = wholes.filter(fit => is_exact(fit.made) and fit.naming != :unlike).map(fit => fit.made)
   paired_charges = Set.of(exact.flat_map(made => made.charges))
   paired_receipts = Set.of(exact.map(made => made.receipt))
   loose = posted.filter(line => not paired_charges.has(line.charge))
-  unpaired = sought.filter(one => not paired_receipts.has(one.receipt))
-  Set.of(unpaired.flat_map(one => one.orders_among(loose))).keys()
+  prove every fit in wholes {
+    if fit.evidence().is_named and fit.evidence().agreement == :exact { exact.has(fit.made) }
+  }
+
+  prove every made in exact {
+    every charge in made.charges { paired_charges.has(charge) }
+  }
+
+  prove every line in loose {
+    posted.has(line) and not has_exact_receipt(line.charge, wholes)
+  }
+
+  var orders = Set<List<Posted>>()
+  for one in sought {
+    invariant every parts in orders {
+      every line in parts { loose.has(line) }
+    }
+
+    if not paired_receipts.has(one.receipt) { orders.extend(one.orders_among(loose)) }
+  }
+
+  orders.keys()
 }
 
 fn Posted.new(charge: Charge) -> Posted {
@@ -215,13 +252,11 @@ fn Sought.whole_fit(self, line: Posted) -> Fit? {
 }
 
 fn Sought.orders_among(self, lines: [Posted]) -> List<List<Posted>> {
-  var choices = lines.filter(line => @could_be_part(line))
+  claim every parts in result {
+    every line in parts { @nearest(lines).has(line) }
+  }
 
-  // The key has the whole line, so that the choice doesn't depend on the list's order.
-  choices.sort_by(line => (delay(@receipt, line.charge).abs(), line.charge.key()))
-  choices.truncate(max_part_choices)
-  choices.sort_by(line => line.charge.key())
-
+  choices = @nearest(lines).sorted_by(line => line.charge.key())
   amounts = choices.filter_map(line => in_receipt_currency(@receipt, line.charge))
   if amounts.size == choices.size {
     find_parts(amounts, @receipt.amount).map(set => set.map(at => choices[at]))
@@ -232,6 +267,24 @@ fn Sought.orders_among(self, lines: [Posted]) -> List<List<Posted>> {
     []
   }
 }
+
+// The 14 charges that are nearest to the receipt's date, of those that could be its parts.
+fn Sought.nearest(self, lines: [Posted]) -> List<Posted> {
+  claim result.size <= 14 and every line in result { lines.has(line) }
+  claim every line in lines {
+    if @could_be_part(line) and not result.has(line) {
+      result.size == 14 and every chosen in result { @distance(chosen) <= @distance(line) }
+    }
+  }
+
+  // The key has the whole line, so that the choice doesn't depend on the list's order.
+  var choices = lines.filter(line => @could_be_part(line))
+  choices.sort_by(line => (@distance(line), line.charge.key()))
+  choices.truncate(max_part_choices)
+  choices
+}
+
+fn Sought.distance(self, line: Posted) -> Int { delay(@receipt, line.charge).abs() }
 
 fn Sought.split_fit(self, parts: [Posted]) -> Fit? {
   claim (result is not none) == (parts.size > 1 and @is_paid_by(charges_of(parts)))

@@ -1,0 +1,122 @@
+// The rule about ties, in terms of the lines themselves, and not of fits and their scores.
+import ./contest { are_rivals, have_scores, is_ahead }
+import ./entries { Charge, Receipt }
+import ./fit { Fit, scores_follow_the_evidence }
+import ./search {
+  Knowledge, evidence_for, is_a_fit, is_among, is_true_to_its_lines, twins_fit_alike,
+}
+
+// Whether a fit has better evidence than each other receipt that fits its charges or any one of
+// them, and than each other charge that fits its receipt.
+pub spec fn is_unrivaled(
+  fit: Fit,
+  charges: [Charge],
+  receipts: [Receipt],
+  known: Knowledge,
+) -> Bool {
+  opaque
+
+  made = fit.made
+  is_true_to_its_lines(fit, known)
+    and (every other in receipts {
+      other == made.receipt
+        or (beats(fit, other, made.charges, known)
+          and every part in made.charges { beats(fit, other, [part], known) })
+    })
+    and every other in charges {
+      made.charges == [other] or beats(fit, made.receipt, [other], known)
+    }
+}
+
+spec fn beats(fit: Fit, receipt: Receipt, charges: [Charge], known: Knowledge) -> Bool {
+  opaque
+
+  not is_a_fit(receipt, charges, known)
+    or (evidence_for(receipt, charges, known) is some(rival) and fit.evidence().outweighs(rival))
+}
+
+// Whatever counts as fitting, the page never picks between two receipts that say the same thing,
+// unless the user has turned one down.
+pub proof fn a_twin_is_always_a_rival(
+  fit: Fit,
+  twin: Receipt,
+  charges: [Charge],
+  receipts: [Receipt],
+  known: Knowledge,
+) {
+  require receipts.has(twin) and twin != fit.made.receipt
+  require twin == Receipt { ..fit.made.receipt, repeat: twin.repeat }
+  require every pairing in known.declined { pairing.receipt != twin }
+  claim not is_unrivaled(fit, charges, receipts, known)
+
+  twins_fit_alike(fit.made.receipt, twin, fit.made.charges, known)
+  prove if is_true_to_its_lines(fit, known) { not beats(fit, twin, fit.made.charges, known) }
+}
+
+pub proof fn leader_is_unrivaled(
+  fits: [Fit],
+  at: Int,
+  charges: [Charge],
+  receipts: [Receipt],
+  known: Knowledge,
+) {
+  require 0 <= at < fits.size and is_ahead(fits, at) and have_scores(fits)
+  require every fit in fits { is_true_to_its_lines(fit, known) }
+  require receipts.has(fits[at].made.receipt)
+    and every charge in fits[at].made.charges { charges.has(charge) }
+  require every receipt in receipts {
+    every charge in charges {
+      if is_a_fit(receipt, [charge], known) { is_among(fits, receipt, [charge]) }
+    }
+  }
+
+  require every receipt in receipts {
+    if is_a_fit(receipt, fits[at].made.charges, known) {
+      is_among(fits, receipt, fits[at].made.charges)
+    }
+  }
+
+  claim is_unrivaled(fits[at], charges, receipts, known)
+
+  made = fits[at].made
+  prove every other in receipts {
+    if other != made.receipt { beats(fits[at], other, made.charges, known) }
+  } by {
+    leader_beats(fits, at, other, made.charges, known)
+  }
+
+  prove every other in receipts {
+    every part in made.charges {
+      if other != made.receipt { beats(fits[at], other, [part], known) }
+    }
+  } by {
+    leader_beats(fits, at, other, [part], known)
+  }
+
+  prove every other in charges {
+    if made.charges != [other] { beats(fits[at], made.receipt, [other], known) }
+  } by {
+    leader_beats(fits, at, made.receipt, [other], known)
+  }
+}
+
+proof fn leader_beats(fits: [Fit], at: Int, receipt: Receipt, charges: [Charge], known: Knowledge) {
+  require 0 <= at < fits.size and is_ahead(fits, at) and have_scores(fits)
+  require every fit in fits { is_true_to_its_lines(fit, known) }
+  require if is_a_fit(receipt, charges, known) { is_among(fits, receipt, charges) }
+  require receipt != fits[at].made.receipt or charges != fits[at].made.charges
+  require receipt == fits[at].made.receipt
+    or (charges.size > 0 and fits[at].made.charges.has(charges[0]))
+  claim beats(fits[at], receipt, charges, known)
+
+  if fits.find_where(fit => fit.made.receipt == receipt and fit.made.charges == charges)
+      is some(rival) {
+    prove are_rivals(fits[at], fits[rival])
+    scores_follow_the_evidence(fits[at], fits[rival])
+    prove fits[rival].score() < fits[at].score()
+    prove fits[at].evidence().outweighs(fits[rival].evidence())
+    prove identical(fits[rival].made.receipt, receipt)
+      and identical(fits[rival].made.charges[..], charges)
+    prove evidence_for(receipt, charges, known) == fits[rival].evidence()
+  }
+}
