@@ -38,6 +38,8 @@ pub fn advise(fits: [Fit]) -> Advice {
     is_ahead(fits, at) or is_behind(fits, at) or is_offered(fits[at], result.questions)
   }
 
+  claim every question in result.questions { is_fair(question, fits) }
+
   // The user is offered nothing else.
   claim every question in result.questions {
     every option in question.options { fits.has(option) }
@@ -59,12 +61,27 @@ pub fn advise(fits: [Fit]) -> Advice {
   Advice { proposals, questions: ask_about(tied, fits) }
 }
 
-spec fn is_offered(fit: Fit, questions: [Question]) -> Bool {
+// Its options score the same, and no other receipt that ties with the first is left out.
+spec fn is_fair(question: Question, fits: [Fit]) -> Bool {
+  opaque
+
+  first = question.options.first() else return false
+  (every option in question.options { option.score() == first.score() }) and every other in fits {
+    if other.made.receipt != first.made.receipt
+        and are_rivals(first, other)
+        and other.score() == first.score() {
+      question.options.has(other)
+    }
+  }
+}
+
+pub spec fn is_offered(fit: Fit, questions: [Question]) -> Bool {
   any question in questions { question.options.has(fit) }
 }
 
 fn ask_about(tied: [Fit], fits: [Fit]) -> List<Question> {
   claim every fit in tied { is_offered(fit, result) }
+  claim every question in result { is_fair(question, fits) }
   claim every question in result {
     every option in question.options { tied.has(option) or fits.has(option) }
   }
@@ -84,6 +101,7 @@ fn ask_about(tied: [Fit], fits: [Fit]) -> List<Question> {
 // for.
 fn question_for(fit: Fit, fits: [Fit]) -> Question {
   claim result.options.has(fit)
+  claim is_fair(result, fits)
   claim every option in result.options { option == fit or fits.has(option) }
 
   equals =

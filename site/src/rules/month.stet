@@ -11,10 +11,10 @@ import ./fit { Fit }
 import ./nicknames { Nickname, lessons }
 import ./rates { Rates }
 import ./repeats { are_told_apart }
-import ./search { Knowledge, find_fits, may_be_offered }
+import ./search { Knowledge, find_fits, is_a_fit, may_be_offered }
 import ./sheets { receipts_sheet }
 import ./tally { missing_for, needs_receipt }
-import ./ties { is_unrivaled, leader_is_unrivaled }
+import ./ties { found_is_considered, is_considered, is_unrivaled, leader_is_unrivaled }
 
 pub data Month is Json {
   pasted: Pasted = Pasted {},
@@ -93,6 +93,22 @@ pub fn Month.advice(self) -> Advice {
     is_unrivaled(fit, @book.open_charges(), @book.open_receipts(), @knowledge())
   }
 
+  // A receipt that fits a charge is only passed over for a better fit.
+  claim every receipt in @book.open_receipts() {
+    every charge in @book.open_charges() {
+      if is_a_fit(receipt, [charge], @knowledge()) {
+        is_considered(
+          receipt,
+          charge,
+          result,
+          @book.open_charges(),
+          @book.open_receipts(),
+          @knowledge(),
+        )
+      }
+    }
+  }
+
   (charges, receipts, known) = (@book.open_charges(), @book.open_receipts(), @knowledge())
   fits = find_fits(charges, receipts, known)
   advice = advise(fits)
@@ -100,6 +116,16 @@ pub fn Month.advice(self) -> Advice {
     if is_ahead(fits, at) { is_unrivaled(fits[at], charges, receipts, known) }
   } by {
     leader_is_unrivaled(fits, at, charges, receipts, known)
+  }
+
+  prove every receipt in receipts {
+    every charge in charges {
+      if is_a_fit(receipt, [charge], known) {
+        is_considered(receipt, charge, advice, charges, receipts, known)
+      }
+    }
+  } by {
+    found_is_considered(fits, receipt, charge, advice, charges, receipts, known)
   }
 
   advice

@@ -1,5 +1,6 @@
 // The rule about ties, in terms of the lines themselves, and not of fits and their scores.
-import ./contest { are_rivals, have_scores, is_ahead }
+import ./advice { Advice, is_offered }
+import ./contest { are_rivals, have_scores, is_ahead, is_behind }
 import ./entries { Charge, Receipt }
 import ./fit { Fit, scores_follow_the_evidence }
 import ./search {
@@ -33,6 +34,41 @@ spec fn beats(fit: Fit, receipt: Receipt, charges: [Charge], known: Knowledge) -
 
   not is_a_fit(receipt, charges, known)
     or (evidence_for(receipt, charges, known) is some(rival) and fit.evidence().outweighs(rival))
+}
+
+// Whether a receipt and a charge are proposed, are in a close call, or lose to a better fit of the
+// open lines.
+pub spec fn is_considered(
+  receipt: Receipt,
+  charge: Charge,
+  advice: Advice,
+  charges: [Charge],
+  receipts: [Receipt],
+  known: Knowledge,
+) -> Bool {
+  opaque
+
+  any fit: Fit {
+    fit.made.receipt == receipt
+      and fit.made.charges == [charge]
+      and is_true_to_its_lines(fit, known)
+      and (advice.proposals.has(fit)
+        or is_offered(fit, advice.questions)
+        or is_outdone(fit, charges, receipts, known))
+  }
+}
+
+spec fn is_outdone(fit: Fit, charges: [Charge], receipts: [Receipt], known: Knowledge) -> Bool {
+  any rival: Fit {
+    is_made_of(rival, charges, receipts)
+      and is_true_to_its_lines(rival, known)
+      and are_rivals(fit, rival)
+      and rival.evidence().outweighs(fit.evidence())
+  }
+}
+
+pub spec fn is_made_of(fit: Fit, charges: [Charge], receipts: [Receipt]) -> Bool {
+  receipts.has(fit.made.receipt) and every charge in fit.made.charges { charges.has(charge) }
 }
 
 // Whatever counts as fitting, the page never picks between two receipts that say the same thing,
@@ -118,5 +154,39 @@ proof fn leader_beats(fits: [Fit], at: Int, receipt: Receipt, charges: [Charge],
     prove identical(fits[rival].made.receipt, receipt)
       and identical(fits[rival].made.charges[..], charges)
     prove evidence_for(receipt, charges, known) == fits[rival].evidence()
+  }
+}
+
+pub proof fn found_is_considered(
+  fits: [Fit],
+  receipt: Receipt,
+  charge: Charge,
+  advice: Advice,
+  charges: [Charge],
+  receipts: [Receipt],
+  known: Knowledge,
+) {
+  require is_among(fits, receipt, [charge]) and have_scores(fits)
+  require every fit in fits {
+    is_true_to_its_lines(fit, known) and is_made_of(fit, charges, receipts)
+  }
+
+  require every at in 0..fits.size {
+    advice.proposals.has(fits[at]) or is_offered(fits[at], advice.questions) or is_behind(fits, at)
+  }
+
+  claim is_considered(receipt, charge, advice, charges, receipts, known)
+
+  if fits.find_where(fit => fit.made.receipt == receipt and fit.made.charges == [charge])
+      is some(at) {
+    prove every rival in fits {
+      if are_rivals(fits[at], rival) and rival.score() > fits[at].score() {
+        is_outdone(fits[at], charges, receipts, known)
+      }
+    } by {
+      scores_follow_the_evidence(rival, fits[at])
+    }
+
+    prove if is_behind(fits, at) { is_outdone(fits[at], charges, receipts, known) }
   }
 }
