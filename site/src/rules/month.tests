@@ -42,13 +42,33 @@ test "pasting again keeps the matches, unless the card's currency changes" {
 
 expect json.try_decode<Month>(json.encode(sample_month())) == sample_month()
 
-test "identical receipts are matched one at a time, and the rest are all carried over" {
+fn month_of(charges: Str, receipts: Str) -> Month {
   var month = Month {}
-  fare = "Dec 5 BART 2.90\n"
   month.paste(
-    Pasted { charges: Source { text: fare }, receipts: Source { text: fare.repeat(3) } },
+    Pasted { charges: Source { text: charges }, receipts: Source { text: receipts } },
     december(31),
   )
+  month
+}
+
+test "a receipt stays with its cardholder, even once all their charges are matched" {
+  var month =
+    month_of("Dec 2 LYFT 18.00 Dana\nDec 2 LYFT 18.00 Sam", "Dec 1 Lyft 18.00 Sam\n".repeat(2))
+  options = month.advice().questions.flat_map(question => question.options)
+  expect options.map(fit => fit.made.charges[0].cardholder) == ["Sam", "Sam"]
+  month.accept(options[0].made)
+  expect month.advice() == Advice { proposals: [], questions: [] }
+}
+
+test "a conversion is judged by the rate that was entered" {
+  var month = month_of("Dec 2 FLORE 133.00", "Dec 1 Flore €100")
+  expect month.proposed().is_empty()
+  month.rates.entered["EUR"] = 1.3
+  expect month.advice().proposals.map(fit => (fit.made.rate, fit.made.exchange)) == [(1.3, 3.00)]
+}
+
+test "identical receipts are matched one at a time, and the rest are all carried over" {
+  var month = month_of("Dec 5 BART 2.90", "Dec 5 Bart 2.90\n".repeat(3))
   month.accept(Match(month.book.receipts[each(0..3)], month.book.charges))
   month.start_next(december(31))
   expect month.book.receipts.map(one => (one.amount, one.repeat)) == [(2.90, 0), (2.90, 1)]

@@ -1,4 +1,6 @@
+import ./entries { total }
 import ./examples { charge, euro_receipt, receipt }
+import ./money { Money }
 
 fn fits(charges: [Charge], bill: Receipt) -> List<Fit> {
   find_fits(charges, [bill], Knowledge { cardholders: ["Dana Whitfield", "Sam Whitfield"] })
@@ -88,4 +90,68 @@ test "what was declined isn't found again" {
   declined = Pairing { receipt: receipt(1, "Nopa", 40.00), charges: [charge(2, "NOPA", 40.00)] }
   expect find_fits(declined.charges, [declined.receipt], Knowledge { declined: [declined] })
     .is_empty()
+}
+
+test "an order has up to six parts" {
+  count = each(6, 7)
+  parts = List.filled_by(count, at => charge(2 + at, "AMZN", 11.50))
+  bill = each(receipt(1, "Amazon", total(parts)), euro_receipt(1, "Amazon", Money(10) * count))
+  expect fits(parts, bill).size == if count == 6 { 1 } else { 0 }
+}
+
+test "parts are sought among the 14 nearest charges that have no exact receipt" {
+  (nearer, is_one_paired, is_found) = each((12, false, true), (13, false, false), (13, true, true))
+  others = List.filled_by(nearer, at => charge(2, "AMZN", Money.units(101 + at)))
+  parts = [charge(3, "AMZN", 60.00), charge(4, "AMZN", 40.00)]
+  var bills: List<Receipt> = [receipt(1, "Amazon", 100.00)]
+  if is_one_paired { bills.push(receipt(1, "Amazon", 1.01)) }
+
+  expect find_fits(parts + others, bills, Knowledge {}).any(fit => fit.made.charges == parts)
+    == is_found
+}
+
+test "a second receipt isn't fitted to an order's parts by adding a tip" {
+  parts = [charge(2, "NOPA", 30.00), charge(3, "NOPA", 20.00)]
+  bills = [receipt(1, "Nopa", 50.00), receipt(1, "Nopa", 45.00)]
+  expect find_fits(parts, bills, Knowledge {}).map(fit => fit.made.receipt) == [bills[0]]
+}
+
+// These days are at and just past the limits from each other, and the amounts often add up.
+const drawn_days = [1, 3, 4, 5, 24, 25]
+
+type Draw = Int where 0 <= it <= 5
+type Drawn { day: Draw, tens: Draw }
+
+test "the parts that are found are those that trying every set finds, each once" (
+  posted: [Drawn; 7],
+  kept: [Drawn; 3],
+) {
+  // Each receipt is for more than any charge, so none has an exact partner.
+  charges = List.filled_by(7, at => Charge {
+    ..charge(drawn_days[posted[at].day], "AMZN", Money(10) * (posted[at].tens - 1)),
+    repeat: at,
+  })
+
+  bills = List.filled_by(3, at => Receipt {
+    ..receipt(drawn_days[kept[at].day], "Amazon", Money(10) * (5 + kept[at].tens % 3)),
+    repeat: at,
+  })
+
+  var expected = List<(Int, Int)>()
+  for bill in bills {
+    for mask in 0..128 {
+      parts = charges.filter(part => (mask >> part.repeat) & 1 == 1)
+      are_near =
+        parts.all(part => part.amount > 0 and -2 <= Int(part.date.day) - bill.date.day <= 21)
+      if are_near and parts.size <= 6 and total(parts) == bill.amount {
+        expected.push((bill.repeat, mask))
+      }
+    }
+  }
+
+  found = find_fits(charges, bills, Knowledge {}).map(fit => fit.made)
+  expect found
+      .map(made => (made.receipt.repeat, made.charges.sum(part => 1 << part.repeat)))
+      .sorted()
+    == expected
 }

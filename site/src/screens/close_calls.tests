@@ -32,3 +32,12 @@ test "a receipt that fits two charges is a question, and both can be refused" {
   go_to(tab, "Proposals")
   expect tab.is_visible("There are no proposals to review.")
 }
+
+test "two receipts that fit the same parts are both offered" {
+  tab = open_with(
+    "Dec 3 LUTETIA 116.00\nDec 4 LUTETIA 349.00\nDec 24 LUTETIA 200.00",
+    "Dec 1 Lutetia €400\nDec 3 Lutetia €405",
+  )
+  expect tab.texts(css(".subject strong")) == ["$116.00", "$349.00"]
+  expect tab.texts(css(".option .receipt strong")) == ["€400.00", "€405.00"]
+}

@@ -70,3 +70,12 @@ test "a match teaches a nickname, which finds the next one" {
   expect tab.is_visible("A nickname you taught")
     and tab.texts(css(".receipt strong")) == ["$112.50"]
 }
+
+test "two identical charges can be picked as an order's parts" {
+  tab = open_with("Dec 5 MLKN 50.00\n".repeat(3), "Dec 3 Herman Miller 100.00\n".repeat(2))
+  tab.click(css(".receipts .line:last-child"))
+  tab.click(css(".charges .line:first-child"))
+  tab.click(css(".charges .line:last-child"))
+  tab.click("Match")
+  expect tab.texts(css(".line strong")) == ["$50.00", "$100.00"]
+}
