@@ -191,4 +191,7 @@ pub proof fn each_charge_has_one_place(month: Month, charge: Charge) {
       + month.owing().count(list => list.charges.has(charge))
       + Int(month.excused().has(charge))
     == Int(month.book.charges.has(charge))
+
+  prove month.book.matches.count(made => made.charges.has(charge)) <= 1
+  prove month.owing().count(list => list.charges.has(charge)) <= 1
 }

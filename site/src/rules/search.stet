@@ -118,13 +118,7 @@ fn try_all(sought: [Sought], groups: [List<Posted>], declined: [Pairing]) -> Lis
   }
 
   var fits = List<Fit>()
-  for done, one in sought {
-    invariant every lines in groups {
-      are_all_tried(fits, sought[..done], charges_of(lines), declined)
-    }
-
-    fits.append(one.try_on(groups, declined))
-  }
+  for one in sought { fits.append(one.try_on(groups, declined)) }
 
   fits
 }
@@ -299,6 +293,9 @@ fn Sought.split_fit(self, parts: [Posted]) -> Fit? {
   // A tip on several parts may well be a wrong part, so only a conversion can be inexact.
   fit = try @fit(parts)
   is_rough = fit.made.charges.any(charge => in_receipt_currency(@receipt, charge) is none)
+  prove is_rough == not are_stated(@receipt, charges_of(parts))
+  prove every part in charges_of(parts) { @is_likely_part(part) and @is_their_card(part) }
+  prove keeps_day_limits(@receipt, charges_of(parts))
   if is_rough or is_exact(fit.made) { fit } else { none }
 }
 

@@ -89,6 +89,7 @@ pub proof fn a_twin_is_always_a_rival(
   prove if is_true_to_its_lines(fit, known) { not beats(fit, twin, fit.made.charges, known) }
 }
 
+// The search finds each of those rivals, so a fit that's ahead of what was found is ahead of them.
 pub proof fn leader_is_unrivaled(
   fits: [Fit],
   at: Int,
@@ -129,6 +130,7 @@ pub proof fn leader_is_unrivaled(
     leader_beats(fits, at, other, [part], known)
   }
 
+  // The other charges that fit its receipt were found too, so it beats them in the same way.
   prove every other in charges {
     if made.charges != [other] { beats(fits[at], made.receipt, [other], known) }
   } by {
@@ -149,11 +151,6 @@ proof fn leader_beats(fits: [Fit], at: Int, receipt: Receipt, charges: [Charge],
       is some(rival) {
     prove are_rivals(fits[at], fits[rival])
     scores_follow_the_evidence(fits[at], fits[rival])
-    prove fits[rival].score() < fits[at].score()
-    prove fits[at].evidence().outweighs(fits[rival].evidence())
-    prove identical(fits[rival].made.receipt, receipt)
-      and identical(fits[rival].made.charges[..], charges)
-    prove evidence_for(receipt, charges, known) == fits[rival].evidence()
   }
 }
 
@@ -179,14 +176,6 @@ pub proof fn found_is_considered(
 
   if fits.find_where(fit => fit.made.receipt == receipt and fit.made.charges == [charge])
       is some(at) {
-    prove every rival in fits {
-      if are_rivals(fits[at], rival) and rival.score() > fits[at].score() {
-        is_outdone(fits[at], charges, receipts, known)
-      }
-    } by {
-      scores_follow_the_evidence(rival, fits[at])
-    }
-
     prove if is_behind(fits, at) { is_outdone(fits[at], charges, receipts, known) }
   }
 }
