@@ -155,3 +155,14 @@ test "the parts that are found are those that trying every set finds, each once"
       .sorted()
     == expected
 }
+
+test "a receipt that has an exact charge isn't a reason to look for parts" {
+  charges = [charge(2, "AMZN", 100.00), charge(2, "AMZN", 60.00), charge(2, "AMZN", 40.00)]
+  expect fits(charges, receipt(1, "Amazon", 100.00)).map(fit => fit.made.charges) == [[charges[0]]]
+}
+
+test "the statement's order doesn't decide which of a day's charges are the nearest 14" {
+  charges = List.filled_by(15, at => charge(2, "AMZN", Money.units(1 << at)))
+  bill = receipt(1, "Amazon", Money.units(3 << each(0..14)))
+  expect fits(charges, bill) == fits(charges.reversed(), bill)
+}
