@@ -23,26 +23,33 @@ Undo takes back any decision, until the page is reloaded or another tab makes a 
 
 | Rule | Proved | Only tested |
 |-|-|-|
-| No receipt or charge belongs to two matches. | No two accepted matches share a line, and a match of free, listed lines is never refused (`book.stet`). | Telling identical lines of a list apart. |
+| No receipt or charge belongs to two matches. | No two accepted matches share a line, and a match of free, listed lines is never refused (`book.stet`). | Two tabs that act at once. |
+| Identical lines are separate lines. | No two lines of a month's list are equal. Each is numbered by the identical ones above it, and the numbering drops no line and changes nothing else (`repeats.stet`, `book.stet`). | That each pasted line gets as far as the numbering. Telling their cards apart on the screen. |
 | Every match balances to the cent. | Its charges add up to the receipt's value, the tip and the exchange difference, and no charge counts twice. The value is the receipt at the match's rate, to the nearest cent. Only a foreign receipt has an exchange difference. A tip is at most the value, and an exchange difference at most a fifth of it (`balance.stet`, `money.stet`). | Choosing the rate, and how much of a foreign charge is the tip. |
-| When two receipts fit a charge equally well, you choose. | Of the fits that were found, one is proposed just if it scores higher than every other that wants its receipt or one of its charges. Each that's tied for the lead is in a question (`advice.stet`, `contest.stet`). | Finding the fits, and scoring them. |
+| When two receipts fit a charge equally well, you choose. | Among the unmatched lines, a proposal has better evidence than every other receipt that fits its charges, or any one of them alone, and than every other single charge that fits its receipt. So one of two identical receipts is never proposed, unless you've turned down a match for the other. A receipt that fits a single charge is proposed, is in a close call, or loses to a better fit (`month.stet`, `ties.stet`). Of the fits that are found, one is proposed just if it scores higher than every other that wants its receipt or one of its charges. Each that's tied for the lead is in a close call, and a close call has every other receipt that ties with its first option (`advice.stet`, `contest.stet`). | Which sets of charges are tried as an order's parts. Comparing merchants' and people's names. That the search gets the month's rates, nicknames, cardholders and refusals. |
+| "Equally well" means the four ways below. | Two fits score the same just when they're alike in all four, and otherwise the first that differs decides. Each fit that's found has the evidence of its own lines (`fit.stet`, `search.stet`). | Comparing names, as above. |
+| What's offered keeps the limits below. | Every proposal, and every option of a close call, keeps the limits on tips, conversions, days and the number of parts (`month.stet`, `terms.stet`). Parts are sought among at most 14 charges for each receipt, none of which has an exact receipt (`search.stet`). | That those 14 are the nearest by date. Which rate a conversion is judged by. |
 | A tip only enters the report if you accept its match on its own. | There's one way to make a match, and no screen gives it several at once if any has a tip (`app.stet`, `desk.stet`). | That a press uses it just once, for the match that's shown. What Undo and Redo bring back. |
 | No tip is suggested for a ticket. | No fit that's found has a tip on a charge with a ticket number (`search.stet`). | Recognizing the number. |
-| A cardholder's missing list is complete. | Each of their purchases is matched, waived or on their list. The list has no matched charge, and nobody else's (`tally.stet`). | Making a list for every cardholder. |
+| Every cardholder gets a complete missing list. | Each cardholder on the statement has exactly one list. It has just their purchases that are neither matched nor waived, each once (`month.stet`, `tally.stet`). | Reading who a charge belongs to. |
+| Each charge is in exactly one place. | Each charge that was read is in one match, on one missing list or under "No receipt needed", and those have nothing else. The last has just the unmatched charges that are waived, or are for zero or less (`month.stet`). | That the report's totals and the downloads agree with those places. |
 
-Reading the lists, comparing names, saving, the downloads and all that's drawn are only tested.
+`terms.stet` and `fitting.stet` say what "fits" means in those claims, with their own copies of the limits. Besides keeping the limits, a fit needs a name that's recognized, or else a prompt, exact charge for an uneven amount. A receipt doesn't fit the charge of a cardholder other than the one that it names, or what you've turned down for it, or anything at all while its currency has no rate.
+
+**Checked at run time:** a saved month is only loaded if its lines are all different, and its matches balance, share no line and use only listed lines. **Only tested:** reading the lists, comparing names, saving, the downloads and all that's drawn. The proofs are about calls that return, and don't rule out a panic.
 
 ## Decisions that the brief left open
 
-- **Equally well** means alike in four ways: whether the name is recognized; whether the amount is exact, exact in parts, or needs a tip or a rough conversion; whether the charge posted within four days; and whether the receipt names the cardholder. Being a day nearer within those four doesn't win. Two charges that fit one receipt are a question too.
-- **What's proposed.** A tip may be up to 30%, or 2.00 on a small bill. A conversion may be 10% off, unless the statement quotes the foreign amount. A charge may post from two days before its receipt to 7 days after, or 14 if it's exact, or 21 if it's a part. An order may have up to six parts, which are sought among the merchant's 14 nearest charges that have no exact receipt. You can go further by hand.
+- **Equally well** means alike in four ways, weightiest first: whether the name is recognized, even in part; whether the amount is exact, exact in parts, or needs a tip or a rough conversion; whether the charge posted within four days after the receipt; and whether the receipt names the cardholder. Being a day nearer within those four doesn't win. Two charges that fit one receipt are a question too.
+- **What's proposed.** A tip may be up to 30%, or 2.00 on a small bill, in the receipt's currency, and never more than the bill. A conversion may be 10% off, unless the statement quotes the foreign amount. A charge may post from two days before its receipt to 7 days after, or 14 if it's exact, or 21 if it's a part. An order may have up to six parts, with no tip, which are sought among the merchant's 14 nearest charges that have no exact receipt. You can go further by hand.
+- **Parts that are found for one receipt are tried on every other,** even one that has an exact charge, so a second receipt for the same parts is never missed. A set of parts that no receipt led to isn't a rival, as when it needs the 15th nearest charge. Converted parts are only found if they're all of the merchant's charges within reach of some receipt.
 - **A ticket gets no tip.** No proposal or close call has a tip if the charge's description has a ticket number, which is a run of exactly 13 digits. Nor does it if either name has one of a few words, such as "airlines" or "Staples". A name can't settle who takes tips, so a grocer, or an airfare with no such number, may still be proposed with one. By hand you can tip anyone.
 - **A tip is never accepted in bulk.** A proposal with a tip is under **Check the tip**, or under **Worth a second look** if its names are in doubt too, and is accepted on its own. A tip abroad that the statement doesn't show counts as an exchange difference, which can be accepted in bulk.
 - **There's no "other difference".** If a gift card paid for part of a receipt, change that receipt's line to what the card paid.
 - **A match has one receipt.** If one charge covers several, enter them as one line.
 - **The built-in exchange rates are rough,** since the page fetches nothing. Enter your own under **Nicknames & rates** before accepting, since a match keeps its rate. A tip abroad is only recognized if the statement quotes the foreign amount. Otherwise you can enter it when matching by hand.
 - **Refunds and payments need no receipt.** If most of a statement's amounts are negative, those are read as its purchases.
-- **Editing a matched line undoes its match.** Adding other lines doesn't.
+- **Editing a matched line undoes its match.** Adding other lines doesn't, unless they change how it's read: the order of day and month, a missing year, or whether the statement is mostly negative. The page says how many matches were undone.
 
 ## How the lists are read
 
