@@ -137,3 +137,10 @@ test "whatever the user does, the totals and the downloads account for each past
     expect rows + month.excused().size == month.pasted.charges.text.lines().size
   }
 }
+
+test "an invoice for six of many equal charges is a question of a size that can be answered" {
+  daily = List.filled_by(28, n => "Dec {n + 1} FACEBK ADS 25.00").join("\n")
+  advice = month_of(daily, "Dec 1 Facebook 150.00").advice()
+  expect advice.proposals.is_empty() and advice.questions.size == 1
+  expect advice.questions[0].options.size <= 40
+}
