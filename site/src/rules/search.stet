@@ -250,6 +250,9 @@ fn Sought.orders_among(self, lines: [Posted]) -> List<List<Posted>> {
     every line in parts { @nearest(lines).has(line) }
   }
 
+  // Each set is tried on every receipt, and may be drawn, so no receipt leads to many.
+  claim result.size <= 40
+
   choices = @nearest(lines).sorted_by(line => line.charge.key())
   amounts = choices.filter_map(line => in_receipt_currency(@receipt, line.charge))
   if amounts.size == choices.size {
