@@ -2,6 +2,7 @@
 import ./money { Amount, Money }
 
 pub const max_parts = 6
+const max_sets = 40
 
 // Every set of two to `max_parts` of the amounts that adds up to `whole`, each as a list of
 // positions. Refunds aren't parts. The work doubles with each amount, so pass only a few.
@@ -27,6 +28,22 @@ fn extend(
     extend(amounts, next + 1, left - amounts[next], edit chosen, edit found)
     chosen.pop()
   }
+}
+
+// Equal amounts add up in thousands of ways. Of so many sets, which come best first, this keeps
+// enough to show each tie: the best two, and the best that has each of the first `count` positions.
+pub fn shortlist(sets: [List<Size>], count: Size) -> List<List<Size>> {
+  claim result.size <= max(40, 2 + count)
+  claim every set in result { sets.has(set) }
+
+  if sets.size <= max_sets { return sets }
+
+  var kept: List<List<Size>> = sets[..2]
+  for at in 0..count {
+    if sets.first_where(set => set.has(at)) is some(best) and not kept.has(best) { kept.push(best) }
+  }
+
+  kept
 }
 
 expect find_parts([10.00, 30.00, 5.00, 20.00, 15.00], 30.00) == [[0, 2, 4], [0, 3]]

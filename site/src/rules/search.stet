@@ -6,7 +6,7 @@ import ./fit { Fit, Naming, delay, usual_delay_days }
 import ./merchants { Name, has_ticket_number, likeness }
 import ./money { Rate }
 import ./nicknames { Nickname, stems_for }
-import ./parts { find_parts, max_parts }
+import ./parts { find_parts, max_parts, shortlist }
 import ./rates { Rates }
 import ./repeats { are_told_apart }
 import ./terms {
@@ -256,13 +256,23 @@ fn Sought.orders_among(self, lines: [Posted]) -> List<List<Posted>> {
   choices = @nearest(lines).sorted_by(line => line.charge.key())
   amounts = choices.filter_map(line => in_receipt_currency(@receipt, line.charge))
   if amounts.size == choices.size {
-    find_parts(amounts, @receipt.amount).map(set => set.map(at => choices[at]))
+    sets = @best_first(find_parts(amounts, @receipt.amount), choices)
+    shortlist(sets, choices.size).map(set => set.map(at => choices[at]))
   } else if @split_fit(choices) is not none {
     // Converted parts only add up roughly, so all that the merchant charged has to be used.
     [choices]
   } else {
     []
   }
+}
+
+// Sets of exact parts can only differ in being prompt and in naming the cardholder, so they're
+// ranked without the cost of making each a fit.
+fn Sought.best_first(self, take sets: List<List<Size>>, choices: [Posted]) -> List<List<Size>> {
+  is_late = choices.map(line => not (0 <= delay(@receipt, line.charge) <= usual_delay_days))
+  is_unnamed = choices.map(line => not @holders.has(line.charge.cardholder))
+  sets.sort_by(set => (set.any(at => is_late[at]), set.any(at => is_unnamed[at])))
+  sets
 }
 
 // The 14 charges that are nearest to the receipt's date, of those that could be its parts.

@@ -1,3 +1,4 @@
+import ./advice { advise }
 import ./entries { total }
 import ./examples { charge, euro_receipt, receipt }
 import ./money { Money }
@@ -165,4 +166,36 @@ test "the statement's order doesn't decide which of a day's charges are the near
   charges = List.filled_by(15, at => charge(2, "AMZN", Money.units(1 << at)))
   bill = receipt(1, "Amazon", Money.units(3 << each(0..14)))
   expect fits(charges, bill) == fits(charges.reversed(), bill)
+}
+
+type Fare { day: Draw, is_sams: Bool }
+
+test "leaving out some of many sets of parts changes no proposal" (
+  posted: [Fare; 9],
+  other_day: Draw,
+) {
+  charges = List.filled_by(9, at => Charge {
+    ..charge(
+      2 + 2 * posted[at].day,
+      "LYFT",
+      12.00,
+      who: if posted[at].is_sams { "Sam" } else { "" },
+    ),
+    repeat: at,
+  })
+
+  // Any three charges add up to the first receipt, and one with a tip is the second.
+  bills = [receipt(each(1, 4), "Lyft", 36.00, who: "Sam"), receipt(9 + other_day, "Lyft", 10.00)]
+  known = Knowledge { cardholders: ["Sam"] }
+  var groups = List<List<Posted>>()
+  for mask in 1..512 {
+    parts = charges.filter(part => (mask >> part.repeat) & 1 == 1)
+    if parts.size <= 3 {
+      groups.push(parts.sorted_by(part => part.key()).map(part => Posted(part)))
+    }
+  }
+
+  all_fits = try_all(bills.filter_map(bill => Sought.of(bill, known)), groups, [])
+  expect Set.of(advise(find_fits(charges, bills, known)).proposals)
+    == Set.of(advise(all_fits).proposals)
 }
