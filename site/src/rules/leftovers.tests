@@ -1,4 +1,4 @@
-import ./examples { charge, receipt, sample_month }
+import ./examples { charge, euro_receipt, receipt, sample_month }
 
 const chair = receipt(1, "Herman Miller", 695.00)
 const deposit = charge(2, "MLKN", 420.00)
@@ -30,4 +30,12 @@ test "only a close charge for the rest of the amount is hinted at" {
   expect begun().is_completed_by(:charge(rest), Rates {})
   expect not begun().is_completed_by(:charge(charge(16, "MLKN", 275.00)), Rates {})
   expect not begun().is_completed_by(:charge(charge(9, "MLKN", 280.00)), Rates {})
+}
+
+test "a charge that was dragged by mistake isn't matched along with the right one" {
+  bill = euro_receipt(3, "Flore", 100.00)
+  pick = Pick {}
+    .after_drag(bill, charge(5, "PEETS", 6.00), Rates {})
+    .after_drag(bill, charge(5, "JKL", 113.50), Rates {})
+  expect pick.plain_match(Rates {}) is none
 }

@@ -144,3 +144,21 @@ test "an invoice for six of many equal charges is a question of a size that can 
   expect advice.proposals.is_empty() and advice.questions.size == 1
   expect advice.questions[0].options.size <= 40
 }
+
+test "another purchase isn't proposed as part of a foreign bill's exchange difference" {
+  month = month_of(
+    "Dec 2 LUTETIA 116.00\nDec 3 LUTETIA 349.00\nDec 4 LUTETIA 30.00",
+    "Dec 1 Lutetia €400",
+  )
+  expect month.proposed().is_empty()
+  expect month.advice().questions[0].options.map(fit => fit.made.exchange).sorted() == [5.00, 35.00]
+}
+
+test "quoted parts are found beside a charge that has no quote" {
+  other = each("30.00", "90.00")
+  month = month_of(
+    "Dec 2 LUTETIA EUR 100.00 116.00\nDec 3 LUTETIA EUR 300.00 349.00\nDec 4 LUTETIA {other}",
+    "Dec 1 Lutetia €400",
+  )
+  expect month.advice().proposals.map(fit => fit.made.charged()) == [465.00]
+}
