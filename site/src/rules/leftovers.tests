@@ -1,3 +1,7 @@
+import ./money { Money }
+import ./search { Knowledge, find_fits }
+import ./advice { advise }
+import ./entries { total }
 import ./examples { charge, euro_receipt, receipt, sample_month }
 
 const chair = receipt(1, "Herman Miller", 695.00)
@@ -38,4 +42,28 @@ test "a charge that was dragged by mistake isn't matched along with the right on
     .after_drag(bill, charge(5, "PEETS", 6.00), Rates {})
     .after_drag(bill, charge(5, "JKL", 113.50), Rates {})
   expect pick.plain_match(Rates {}) is none
+}
+
+// The bill is worth 115.00, and many sets of these come within a tenth of that.
+const drawn_dollars = [3, 6, 30, 50, 58, 108]
+
+type Draw = Int where 0 <= it <= 5
+type Draws = List<Draw> where it.size <= 5
+
+test "converted parts are a plain match, or proposed together, just when each is needed" (
+  drawn: Draws,
+) {
+  bill = euro_receipt(1, "Flore", 100.00)
+  day = each(2, 12)
+  parts = List.filled_by(drawn.size, at => Charge {
+    ..charge(day, "FLORE", Money(1) * drawn_dollars[drawn[at]]),
+    repeat: at,
+  })
+
+  sum = total(parts)
+  is_right = 103.50 <= sum <= 126.50 and parts.all(part => sum - part.amount < 103.50)
+  plain = Pick { receipt: bill, charges: parts }.plain_match(Rates {})
+  proposals = advise(find_fits(parts, [bill], Knowledge {})).proposals
+  expect (plain is not none) == is_right
+  expect proposals.any(fit => fit.made.charges.size == parts.size) == is_right
 }
