@@ -75,11 +75,17 @@ pub fn Pick.after_drag(self, receipt: Receipt, charge: Charge, rates: Rates) -> 
   if is_continued and not is_whole { @plus(:receipt(receipt)).plus(:charge(charge)) } else { alone }
 }
 
-// The match, if its figures need no second look. A tip on several parts may well be a wrong part.
+// The match, if its figures need no second look. A tip on several parts may well be a wrong part,
+// and so may one that a rough conversion could do without.
 pub fn Pick.plain_match(self, rates: Rates) -> Match? {
   receipt = try @receipt
   made = try usual_match(receipt, @charges, try rates.for_receipt(receipt))
-  if made.charges.size > 1 and made.tip > 0 { none } else { made }
+  if made.charges.size == 1 or is_exact(made) { return made }
+
+  has_spare_part = @charges.any(
+    spare => usual_match(receipt, @charges.filter(part => part != spare), made.rate) is not none
+  )
+  if made.tip > 0 or has_spare_part { none } else { made }
 }
 
 // Whether adding this line would give a plain match between dates that are close.

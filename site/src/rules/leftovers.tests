@@ -65,5 +65,8 @@ test "converted parts are a plain match, or proposed together, just when each is
   plain = Pick { receipt: bill, charges: parts }.plain_match(Rates {})
   proposals = advise(find_fits(parts, [bill], Knowledge {})).proposals
   expect (plain is not none) == is_right
-  expect proposals.any(fit => fit.made.charges.size == parts.size) == is_right
+
+  // A lone charge that isn't exact has only a week to post.
+  is_in_time = parts.size > 1 or day == 2
+  expect proposals.any(fit => fit.made.charges.size == parts.size) == (is_right and is_in_time)
 }

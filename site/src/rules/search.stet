@@ -4,7 +4,7 @@ import ./amounts { in_receipt_currency, is_exact, usual_match }
 import ./entries { Charge, Pairing, Receipt }
 import ./fit { Fit, Naming, delay, usual_delay_days }
 import ./merchants { Name, has_ticket_number, likeness }
-import ./money { Rate }
+import ./money { Amount, Rate }
 import ./nicknames { Nickname, stems_for }
 import ./parts { find_parts, max_parts, shortlist }
 import ./rates { Rates }
@@ -254,16 +254,36 @@ fn Sought.orders_among(self, lines: [Posted]) -> List<List<Posted>> {
   claim result.size <= 40
 
   choices = @nearest(lines).sorted_by(line => line.charge.key())
-  amounts = choices.filter_map(line => in_receipt_currency(@receipt, line.charge))
-  if amounts.size == choices.size {
-    sets = @best_first(find_parts(amounts, @receipt.amount), choices)
-    shortlist(sets, choices.size).map(set => set.map(at => choices[at]))
-  } else if @split_fit(choices) is not none {
-    // Converted parts only add up roughly, so all that the merchant charged has to be used.
-    [choices]
-  } else {
-    []
+  exact = @exact_orders(choices.filter(line => @paid(line) is not none))
+  if exact.is_empty() { @rough_orders(choices) } else { exact }
+}
+
+fn Sought.paid(self, line: Posted) -> Amount? { in_receipt_currency(@receipt, line.charge) }
+
+fn Sought.exact_orders(self, choices: [Posted]) -> List<List<Posted>> {
+  claim every parts in result { parts.all(line => choices.has(line)) }
+  claim result.size <= max(40, 2 + choices.size)
+
+  sets = find_parts(choices.filter_map(line => @paid(line)), @receipt.amount)
+  shortlist(@best_first(sets, choices), choices.size).map(set => set.map(at => choices[at]))
+}
+
+// Converted parts only add up roughly, so they're only offered if all that the merchant charged
+// does. A small one may be another purchase, so they're also tried without each in turn.
+fn Sought.rough_orders(self, choices: [Posted]) -> List<List<Posted>> {
+  claim every parts in result { parts.all(line => choices.has(line)) }
+  claim result.size <= 1 + choices.size
+
+  if @split_fit(choices) is none { return [] }
+  if choices.size > 2 {
+    return [choices] + choices.map(spare => choices.filter(line => line != spare))
   }
+
+  // One of a pair has been tried by itself already, but it's no rival if it posted too late.
+  has_late_whole = choices.any(
+    line => usual_match(@receipt, [line.charge], @rate) is not none and @whole_fit(line) is none
+  )
+  if has_late_whole { [] } else { [choices] }
 }
 
 // Sets of exact parts can only differ in being prompt and in naming the cardholder, so they're
@@ -313,8 +333,7 @@ fn Sought.split_fit(self, parts: [Posted]) -> Fit? {
 }
 
 fn Sought.could_be_part(self, line: Posted) -> Bool {
-  is_too_large =
-    in_receipt_currency(@receipt, line.charge) is some(paid) and paid >= @receipt.amount
+  is_too_large = @paid(line) is some(paid) and paid >= @receipt.amount
   line.charge.amount > 0
     and not is_too_large
     and @could_cover(line.charge, latest_part_delay)
