@@ -162,3 +162,11 @@ test "quoted parts are found beside a charge that has no quote" {
   )
   expect month.advice().proposals.map(fit => fit.made.charged()) == [465.00]
 }
+
+test "the alphabet doesn't choose between a merchant's 14th and 15th nearest charges" {
+  nearer = "Dec 2 AMZN 1.01\n".repeat(12) + "Dec 2 AMZN 60.00"
+  month = month_of("{nearer}\nDec 3 AMZN 40.00 Al\nDec 3 AMZN 40.00 Bo", "Dec 1 Amazon 100.00")
+  expect month.proposed().is_empty()
+  expect month.advice().questions[0].options.map(fit => fit.made.charges[1].cardholder)
+    == ["Al", "Bo"]
+}
