@@ -199,3 +199,30 @@ test "leaving out some of many sets of parts changes no proposal" (
   expect Set.of(advise(find_fits(charges, bills, known)).proposals)
     == Set.of(advise(all_fits).proposals)
 }
+
+type Crowd = Int where 9 <= it <= 13
+
+test "no part is proposed if an equal charge would do as well in its place" (
+  crowd: Crowd,
+  equals: [Fare; 3],
+) {
+  others = List.filled_by(crowd, repeat => Charge { ..charge(4, "AMZN", 1.01), repeat })
+  first = charge(4, "AMZN", 60.00, who: "Sam")
+  seconds = List.filled_by(3, at => Charge {
+    ..charge(
+      2 + 2 * equals[at].day,
+      "AMZN",
+      40.00,
+      who: if equals[at].is_sams { "Sam" } else { "" },
+    ),
+    repeat: at,
+  })
+
+  bill = receipt(4, "Amazon", 100.00, who: "Sam")
+  grades = seconds.map(part => (4 <= part.date.day <= 8, part.cardholder == "Sam"))
+  found = find_fits(others + [first] + seconds, [bill], Knowledge { cardholders: ["Sam"] })
+  for fit in advise(found).proposals {
+    chosen = seconds.find_where(part => fit.made.charges.has(part)) else panic("it takes one")
+    expect grades.count(grade => grade >= grades[chosen]) == 1
+  }
+}
