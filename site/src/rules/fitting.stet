@@ -132,6 +132,12 @@ spec fn Sought.is_tried(self, fits: [Fit], charges: [Charge], declined: [Pairing
     or is_among(fits, @receipt, charges)
 }
 
+spec fn has_all_but_one(pool: [Posted], parts: [Posted]) -> Bool {
+  every a in parts {
+    every b in parts { a == b or pool.has(a) or pool.has(b) }
+  }
+}
+
 spec fn charges_of(lines: [Posted]) -> [Charge] { lines.map(line => line.charge) }
 
 proof fn vouched_is_true(fit: Fit, sought: [Sought], known: Knowledge) {

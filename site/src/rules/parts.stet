@@ -2,7 +2,7 @@
 import ./money { Amount, Money }
 
 pub const max_parts = 6
-const max_sets = 40
+const max_sets = 36
 
 // Every set of two to `max_parts` of the amounts that adds up to `whole`, each as a list of
 // positions. Refunds aren't parts. The work doubles with each amount, so pass only a few.
@@ -33,7 +33,7 @@ fn extend(
 // Equal amounts add up in thousands of ways. Of so many sets, which come best first, this keeps
 // enough to show each tie: the best two, and the best that has each of the first `count` positions.
 pub fn shortlist(sets: [List<Size>], count: Size) -> List<List<Size>> {
-  claim result.size <= max(40, 2 + count)
+  claim result.size <= max(36, 2 + count)
   claim every set in result { sets.has(set) }
 
   if sets.size <= max_sets { return sets }

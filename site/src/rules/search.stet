@@ -247,22 +247,52 @@ fn Sought.whole_fit(self, line: Posted) -> Fit? {
 
 fn Sought.orders_among(self, lines: [Posted]) -> List<List<Posted>> {
   claim every parts in result {
-    every line in parts { @nearest(lines).has(line) }
+    every line in parts { lines.has(line) }
   }
+
+  claim every parts in result { has_all_but_one(@nearest(lines), parts) }
 
   // Each set is tried on every receipt, and may be drawn, so no receipt leads to many.
   claim result.size <= 40
 
   choices = @nearest(lines).sorted_by(line => line.charge.key())
   exact = @exact_orders(choices.filter(line => @paid(line) is not none))
-  if exact.is_empty() { @rough_orders(choices) } else { exact }
+  best = exact.first() else return @rough_orders(choices)
+  farther = lines.filter(line => @could_be_part(line) and not choices.has(line))
+  rivals = @with_stand_ins(best, farther)
+  prove every parts in exact {
+    every line in parts { @nearest(lines).has(line) }
+  }
+
+  prove every line in best { @nearest(lines).has(line) }
+  prove every parts in rivals { has_all_but_one(@nearest(lines), parts) }
+  exact + rivals
+}
+
+// The sets that have one of `others` in the place of a part for the same amount. The best two are
+// enough to show a tie.
+fn Sought.with_stand_ins(self, parts: [Posted], others: [Posted]) -> List<List<Posted>> {
+  claim result.size <= 2
+  claim every set in result {
+    has_all_but_one(parts, set) and set.all(line => parts.has(line) or others.has(line))
+  }
+
+  var sets = List<List<Posted>>()
+  for other in others {
+    for part in parts {
+      if @paid(part) == @paid(other) { sets.push(parts.filter(line => line != part) + [other]) }
+    }
+  }
+
+  sets.sort_by(set => -(@split_fit(set)?.score() else 0))
+  sets.first_items(2).map(set => set.sorted_by(line => line.charge.key()))
 }
 
 fn Sought.paid(self, line: Posted) -> Amount? { in_receipt_currency(@receipt, line.charge) }
 
 fn Sought.exact_orders(self, choices: [Posted]) -> List<List<Posted>> {
   claim every parts in result { parts.all(line => choices.has(line)) }
-  claim result.size <= max(40, 2 + choices.size)
+  claim result.size <= max(36, 2 + choices.size)
 
   sets = find_parts(choices.filter_map(line => @paid(line)), @receipt.amount)
   shortlist(@best_first(sets, choices), choices.size).map(set => set.map(at => choices[at]))
