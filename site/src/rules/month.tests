@@ -170,3 +170,13 @@ test "the alphabet doesn't choose between a merchant's 14th and 15th nearest cha
   expect month.advice().questions[0].options.map(fit => fit.made.charges[1].cardholder)
     == ["Al", "Bo"]
 }
+
+test "a receipt isn't proposed for a colleague whose name is a little like its own" {
+  (named, owner, other) = each(
+    ("Dana", "Dana", "Dan"),
+    ("Dan", "Dan Lee", "Dana Smith"),
+    ("S. Smith", "Sam Smith", "Dana Smith"),
+  )
+  month = month_of("Dec 2 LYFT 18.00 {other}\nDec 9 NOPA 5.00 {owner}", "Dec 1 Lyft 18.00 {named}")
+  expect month.proposed().is_empty()
+}
