@@ -34,7 +34,7 @@ Undo takes back any decision, until the page is reloaded or another tab makes a 
 | Every cardholder gets a complete missing list. | Each cardholder on the statement has exactly one list. It has just their purchases that are neither matched nor waived, each once (`month.stet`, `tally.stet`). | Reading who a charge belongs to. |
 | Each charge is in exactly one place. | Each charge that was read is in one match, on one missing list or under "No receipt needed", and those have nothing else. The last has just the unmatched charges that are waived, or are for zero or less (`month.stet`). | That the report's totals and the downloads agree with those places. |
 
-`terms.stet` and `fitting.stet` say what "fits" means in those claims, with their own copies of the limits. Besides keeping the limits, a fit needs a name that's recognized, or else a prompt, exact charge for an uneven amount. A receipt doesn't fit the charge of a cardholder other than the one that it names, or what you've turned down for it, or anything at all while its currency has no rate.
+`terms.stet` and `fitting.stet` say what "fits" means in those claims, with their own copies of the limits. Besides keeping the limits, a fit needs a name that's recognized, or else a prompt, exact charge for an uneven amount. A receipt that names a cardholder on the statement doesn't fit another's charge. No receipt fits what you've turned down for it, or anything at all while its currency has no rate.
 
 **Checked at run time:** a saved month is only loaded if its lines are all different, and its matches balance, share no line and use only listed lines. **Only tested:** reading the lists, comparing names, saving, the downloads and all that's drawn. The proofs are about calls that return, and don't rule out a panic.
 
@@ -44,6 +44,7 @@ Undo takes back any decision, until the page is reloaded or another tab makes a 
 - **What's proposed.** A tip may be up to 30%, or 2.00 on a small bill, in the receipt's currency, and never more than the bill. A conversion may be 10% off, unless the statement quotes the foreign amount. A charge may post from two days before its receipt to 7 days after, or 14 if it's exact, or 21 if it's a part. An order may have up to six parts, with no tip, which are sought among the merchant's 14 nearest charges that have no exact receipt. You can go further by hand.
 - **Parts that are found for one receipt are tried on every other,** even one that has an exact charge, so a second receipt for the same parts is never missed. A charge beyond the nearest 14 is only tried in the place of a part for the same amount, in a receipt's best set. Any other set that needs it isn't a rival. Unless the statement quotes their foreign amounts, converted parts are only found if they're all of the merchant's charges within reach of some receipt. If the receipt could do without one of them, that's a close call, and dragging them together waits for you to press **Match**.
 - **If more than 36 sets of parts add up to a receipt,** as with many equal charges, only the best two are kept, and the best that has each charge. If none of those is right, turn them down and match by hand.
+- **A receipt names a cardholder** by any of their names or initials. A name that's cut short, such as "Chris", only counts if it's nobody's whole name. A receipt that names nobody on the statement may be for anyone's charge.
 - **A ticket gets no tip.** No proposal or close call has a tip if the charge's description has a ticket number, which is a run of exactly 13 digits. Nor does it if either name has one of a few words, such as "airlines" or "Staples". A name can't settle who takes tips, so a grocer, or an airfare with no such number, may still be proposed with one. By hand you can tip anyone.
 - **A tip is never accepted in bulk.** A proposal with a tip is under **Check the tip**, or under **Worth a second look** if its names are in doubt too, and is accepted on its own. A tip abroad that the statement doesn't show counts as an exchange difference, which can be accepted in bulk.
 - **There's no "other difference".** If a gift card paid for part of a receipt, change that receipt's line to what the card paid.

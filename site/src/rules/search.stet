@@ -191,17 +191,36 @@ fn Sought.of(receipt: Receipt, known: Knowledge) -> Sought? {
     receipt,
     rate: try known.rates.for_receipt(receipt),
     stems: stems_for(name, known.nicknames),
-    holders: known.cardholders.filter(holder => could_be_one_person(holder, receipt.cardholder)),
+    holders: named_by(receipt.cardholder, known.cardholders),
     name,
   }
 }
 
-// "Dana" and "D. Whitfield" could both be "Dana Whitfield".
-fn could_be_one_person(a: Str, b: Str) -> Bool { is_short_for(a, b) or is_short_for(b, a) }
+// "Dana" and "D. Whitfield" could both be "Dana Whitfield". So could "Dan", unless there's a Dan.
+fn named_by(written: Str, cardholders: [Text]) -> List<Text> {
+  named = cardholders.filter(holder => could_be_one_person(holder, written, :to_an_initial))
+  if not named.is_empty() { return named }
+  cardholders.filter(holder => could_be_one_person(holder, written, :anywhere))
+}
 
-fn is_short_for(short: Str, full: Str) -> Bool {
-  (starts, words) = (name_words(short), name_words(full))
-  not starts.is_empty() and starts.all(start => words.any(word => word.starts_with(start)))
+// Where a word of a name may have been cut short.
+type Cut = to_an_initial | anywhere
+
+fn could_be_one_person(a: Str, b: Str, cut: Cut) -> Bool {
+  is_short_for(a, b, cut) or is_short_for(b, a, cut)
+}
+
+// Each word has to stand for a different one, so the longest choose first.
+fn is_short_for(short: Str, full: Str, cut: Cut) -> Bool {
+  starts = name_words(short).sorted_by(start => -start.size)
+  var words = name_words(full)
+  for start in starts {
+    may_be_cut = cut == :anywhere or start.char_count() == 1
+    at = words.find_where(word => word == start or (may_be_cut and word.starts_with(start)))
+    words.remove(at else return false)
+  }
+
+  not starts.is_empty()
 }
 
 fn name_words(name: Str) -> List<Text> {
