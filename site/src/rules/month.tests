@@ -180,3 +180,12 @@ test "a receipt isn't proposed for a colleague whose name is a little like its o
   month = month_of("Dec 2 LYFT 18.00 {other}\nDec 9 NOPA 5.00 {owner}", "Dec 1 Lyft 18.00 {named}")
   expect month.proposed().is_empty()
 }
+
+test "a bank's own wording isn't learned as a merchant's nickname" {
+  var month = month_of(
+    "Dec 4 PURCHASE AUTHORIZED ON 12/03 JKL 54.00\nDec 18 PURCHASE AUTHORIZED ON 12/17 SHELL 50.00",
+    "Dec 3 Tartine 54.00\nDec 17 Tartine 50.00",
+  )
+  month.accept(Match(month.book.receipts[0], month.book.charges[..1]))
+  expect month.proposed().is_empty()
+}
