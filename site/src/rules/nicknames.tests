@@ -13,3 +13,22 @@ test "a match teaches each unguessable name once" {
   expect stems_for(Name("tartine"), known) == ["jkl hospitality"]
   expect stems_for(Name("Souvla"), known).is_empty()
 }
+
+test "a nickname stands for its shop's other charges and no other shop's, however lines begin" {
+  start = each(
+    "",
+    "SQ *",
+    "POS DEBIT ",
+    "CHECKCARD 1204 ",
+    "PURCHASE AUTHORIZED ON 12/03 ",
+    "RECURRING PAYMENT AUTHORIZED ON 12/03 ",
+    "DEBIT CARD PURCHASE XXXX0042 ",
+    "CARD PAYMENT TO ",
+    "VISA CONTACTLESS ",
+    "APPLE PAY SQ *",
+  )
+  made = Match(receipt(1, "Tartine", 5.00), [charge(2, "{start}JKL HOSPITALITY 01 RENO", 5.00)])
+  stems = stems_for(Name("Tartine"), lessons(made, []))
+  expect stems.has(Name("{start}JKL HOSPITALITY 02 OAKLAND").stem())
+  expect not stems.has(Name("{start}SHELL OIL 01 RENO").stem())
+}
