@@ -45,6 +45,7 @@ Undo takes back any decision, until the page is reloaded or another tab makes a 
 - **Parts that are found for one receipt are tried on every other,** even one that has an exact charge, so a second receipt for the same parts is never missed. A charge beyond the nearest 14 is only tried in the place of a part for the same amount, in a receipt's best set. Any other set that needs it isn't a rival. Unless the statement quotes their foreign amounts, converted parts are only found if they're all of the merchant's charges within reach of some receipt. If the receipt could do without one of them, that's a close call, and dragging them together waits for you to press **Match**.
 - **If more than 36 sets of parts add up to a receipt,** as with many equal charges, only the best two are kept, and the best that has each charge. If none of those is right, turn them down and match by hand.
 - **A receipt names a cardholder** by any of their names or initials. A name that's cut short, such as "Chris", only counts if it's nobody's whole name. A receipt that names nobody on the statement may be for anyone's charge.
+- **A nickname is the first two telling words of a charge,** or more if those are a bank's usual wording, such as "Purchase authorized on". If the page doesn't know your bank's wording, it may learn that as a nickname, which you can forget under **Nicknames & rates**.
 - **A ticket gets no tip.** No proposal or close call has a tip if the charge's description has a ticket number, which is a run of exactly 13 digits. Nor does it if either name has one of a few words, such as "airlines" or "Staples". A name can't settle who takes tips, so a grocer, or an airfare with no such number, may still be proposed with one. By hand you can tip anyone.
 - **A tip is never accepted in bulk.** A proposal with a tip is under **Check the tip**, or under **Worth a second look** if its names are in doubt too, and is accepted on its own. A tip abroad that the statement doesn't show counts as an exchange difference, which can be accepted in bulk.
 - **There's no "other difference".** If a gift card paid for part of a receipt, change that receipt's line to what the card paid.

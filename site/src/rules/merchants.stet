@@ -20,6 +20,12 @@ const generic = word_set("""
   airport breakfast client dinner lunch ride team trip
   """)
 
+// Some banks begin every line with a few of these.
+const bank_wording = word_set("""
+  apple authorised authorized card check checkcard contactless credit debit google mastercard on
+  online pay payment recurring transaction visa xxxx
+  """)
+
 // A larger charge from one of these is another purchase, and not a tip.
 const never_tipped = word_set("""
   adobe air airlines airways amazon apple buy costco depot dropbox fedex figma github google
@@ -49,8 +55,12 @@ fn without_reference(word: Str) -> Text? {
   if letters.size >= 4 { letters } else { none }
 }
 
-// The start of a statement's name, which stays the same while the branch and the town change.
-pub fn Name.stem(self) -> Text { @words.first_items(2).join(" ") }
+// The start of a statement's name, which stays the same while the branch and the town change. It
+// reaches past the bank's own wording, which other merchants' lines have too.
+pub fn Name.stem(self) -> Text {
+  first_own = @words.find_where(word => not bank_wording.has(word)) else @words.size
+  @words.first_items(max(2, first_own + 1)).join(" ")
+}
 
 pub fn Name.takes_tips(self) -> Bool { not @words.any(word => never_tipped.has(word)) }
 
