@@ -189,3 +189,14 @@ test "a bank's own wording isn't learned as a merchant's nickname" {
   month.accept(Match(month.book.receipts[0], month.book.charges[..1]))
   expect month.proposed().is_empty()
 }
+
+test "undoing one match keeps a nickname that another match shows too" {
+  var month =
+    month_of("Dec 4 JKL 54.00\nDec 18 JKL 60.00", "Dec 3 Tartine 54.00\nDec 17 Tartine 60.00")
+  for at in 0..2 {
+    month.accept(Match(month.book.receipts[at], [month.book.charges[at]]))
+  }
+
+  month.unmatch(copy month.book.receipts[0])
+  expect month.nicknames.map(nickname => nickname.stem) == ["jkl"]
+}
