@@ -200,3 +200,23 @@ test "undoing one match keeps a nickname that another match shows too" {
   month.unmatch(copy month.book.receipts[0])
   expect month.nicknames.map(nickname => nickname.stem) == ["jkl"]
 }
+
+type Pair = Int where 0 <= it <= 4
+type Toggles = List<Pair> where it.size <= 12
+
+test "in whatever order lines are matched and unmatched, the nicknames are those of the matches" (
+  toggles: Toggles,
+) {
+  var month = month_of(
+    "Dec 1 JKL 1.00\nDec 2 JKL 2.00\nDec 3 JKL 3.00\nDec 4 JKL 4.00\nDec 5 MLKN 5.00",
+    "Dec 1 Nopa 1.00\nDec 2 Nopa 2.00\nDec 3 Nopa 3.00\nDec 4 Zuni 4.00\nDec 5 Zuni 5.00",
+  )
+  for at in toggles {
+    made = Match(month.book.receipts[at], [month.book.charges[at]])
+    if month.book.matches.has(made) { month.unmatch(made.receipt) } else { month.accept(made) }
+
+    known = month.nicknames.map(one => (one.printed(), one.taught_by.merchant))
+    shown = month.book.matches.map(one => (one.charges[0].merchant, one.receipt.merchant))
+    expect known.sorted() == Set.of(shown).keys().sorted()
+  }
+}
