@@ -57,10 +57,16 @@ pub fn Month.accept(edit self, made: Match) {
   @nicknames.append(lessons(made, @nicknames))
 }
 
-// A match that was a mistake shouldn't leave its nicknames behind.
+// A match that was a mistake shouldn't leave its nicknames behind, unless another shows them too.
 pub fn Month.unmatch(edit self, receipt: Receipt) {
   @book.remove(receipt)
+  lost = @nicknames.filter(nickname => nickname.taught_by == receipt).map(nickname => nickname.stem)
+  if lost.is_empty() { return }
+
   @nicknames.retain(nickname => nickname.taught_by != receipt)
+  for made in @book.matches {
+    @nicknames.append(lessons(made, @nicknames).filter(nickname => lost.has(nickname.stem)))
+  }
 }
 
 pub fn Month.set_waived(edit self, charge: Charge, is_waived: Bool) {
