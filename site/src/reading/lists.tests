@@ -141,3 +141,26 @@ test "every line that isn't blank or a heading is read or pointed out, once" (
     expect named == owed.filter(line => named.has(line))
   }
 }
+
+test "a second bank's purchases aren't credits because the first bank writes them the other way" {
+  lists = read("""
+    Date,Description,Amount
+    12/03/2026,NOPA,48.00
+    12/04/2026,ZUNI,30.00
+    Transaction Date,Description,Type,Amount
+    12/13/2026,APPLE,Sale,-999.00
+    12/14/2026,LYFT,Sale,-9.00
+    12/15/2026,PAYMENT,Payment,500.00
+    """)
+  expect lists.charges.map(charge => charge.amount) == [48.00, 30.00, 999.00, 9.00, -500.00]
+}
+
+test "what's under Credit is a credit, and what's under Debit is a purchase" {
+  lists = read("""
+    Date,Description,Debit,Credit
+    12/03/2026,NOPA,{each("48.00", "-48.00")},
+    12/04/2026,REFUND,,30.00
+    12/15/2026,PAYMENT,,500.00
+    """)
+  expect lists.charges.map(charge => charge.amount) == [48.00, -30.00, -500.00]
+}
