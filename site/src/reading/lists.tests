@@ -164,3 +164,41 @@ test "what's under Credit is a credit, and what's under Debit is a purchase" {
     """)
   expect lists.charges.map(charge => charge.amount) == [48.00, -30.00, -500.00]
 }
+
+// How a bank writes a purchase of 5.00, and a refund of 2.00.
+table Bank        | headings: Str                    | purchase: Str | refund: Str {
+  positive        | "Date,Merchant,Amount"           | "5.00"        | "-2.00"
+  negative        | "Posted,Payee,Amount"            | "-5.00"       | "2.00"
+  two_columns     | "Date,Payee,Debit,Credit"        | "5.00,"       | ",2.00"
+  negative_debit  | "Date,Vendor,Debit,Credit"       | "-5.00,"      | ",2.00"
+  negative_credit | "Date,Vendor,Money out,Money in" | "5.00,0.00"   | "0.00,-2.00"
+}
+
+type Few = Int where 0 <= it <= 3
+type Export { bank: Bank, refunds: Few, more_purchases: Few }
+
+test "purchases and refunds keep their sense, whichever banks' exports are pasted together" (
+  exports: List<Export>,
+) {
+  var text = "Dec 3 NOPA {each("5.00", "-5.00")}\n", count = 1
+  for one in exports {
+    purchases = one.refunds + 1 + one.more_purchases
+    text.add("{one.bank.headings}\n")
+    text.add("Dec 3,NOPA,{one.bank.purchase}\n".repeat(purchases))
+    text.add("Dec 4,REFUND,{one.bank.refund}\n".repeat(one.refunds))
+    count += purchases + one.refunds
+  }
+
+  charges = read(text).charges
+  expect charges.size == count
+  for charge in charges {
+    expect charge.amount == if charge.merchant == "NOPA" { 5.00 } else { -2.00 }
+  }
+}
+
+test "a card that only had a refund is read as the bank's other cards are" {
+  bank = each(Bank.all)
+  first = "{bank.headings}\n" + "Dec 3,NOPA,{bank.purchase}\n".repeat(2)
+  charges = read("{first}{bank.headings}\nDec 4,REFUND,{bank.refund}").charges
+  expect charges.map(charge => charge.amount) == [5.00, 5.00, -2.00]
+}
