@@ -51,7 +51,7 @@ Undo takes back any decision, until the page is reloaded or another tab makes a 
 - **There's no "other difference".** If a gift card paid for part of a receipt, change that receipt's line to what the card paid.
 - **A match has one receipt.** If one charge covers several, enter them as one line.
 - **The built-in exchange rates are rough,** since the page fetches nothing. Enter your own under **Nicknames & rates** before accepting, since a match keeps its rate. A tip abroad is only recognized if the statement quotes the foreign amount. Otherwise you can enter it when matching by hand.
-- **Refunds and payments need no receipt.** If most of a statement's amounts are negative, those are read as its purchases.
+- **Refunds and payments need no receipt.** If most of a statement's amounts are negative, those are read as its purchases. Tables that have different headings are different statements, and so are the lines above the first table. A line that's typed under a table goes by that table. What's in a Credit column is always a credit.
 - **Editing a matched line undoes its match.** Adding other lines doesn't, unless they change how it's read: the order of day and month, a missing year, or whether the statement is mostly negative. The page says how many matches were undone.
 
 ## How the lists are read

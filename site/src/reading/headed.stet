@@ -119,13 +119,19 @@ fn Columns.read_section(self, lines: [Text], lines_above: Int, edit sheet: Sheet
 
     // A late receipt is often just typed under the table.
     is_typed = cells.size < min_cells
-    sheet.rows.push(
-      if is_typed { read_line(lines[start], line, @kind, @card) } else { @read_row(cells, line) }
-    ) catch fault {
+    row = (if is_typed {
+      read_line(lines[start], line, @kind, @card)
+    } else {
+      @read_row(cells, line)
+    }) catch fault {
       for below, text in lines[start..next] {
         if not text.is_blank() { sheet.problems.push(Problem { line: line + below, fault }) }
       }
+
+      continue
     }
+
+    sheet.rows.push(Row { ..row, headings: @names })
   }
 }
 
@@ -177,6 +183,7 @@ fn Columns.read_row(self, cells: [Text], line: Int) -> Row {
     price,
     cardholder: @cell(cells, :cardholder),
     original: @original(cells),
+    is_in_credit_column: @is_credit(cells),
   }
 }
 
@@ -191,10 +198,12 @@ fn Columns.is_amount_split(self, cells: [Text]) -> Bool {
     and next.to_float() is not none
 }
 
+fn Columns.is_credit(self, cells: [Text]) -> Bool {
+  not @cell(cells, :credit).is_empty() and not @cell(cells, :amount).bytes.any(c => c is '1'..='9')
+}
+
 fn Columns.price(self, cells: [Text]) -> Price? {
-  (debit, credit) = (@cell(cells, :amount), @cell(cells, :credit))
-  is_credit = not credit.is_empty() and not debit.bytes.any(c => c is '1'..='9')
-  written = if is_credit { "-{credit}" } else { debit }
+  written = if @is_credit(cells) { "-{@cell(cells, :credit)}" } else { @cell(cells, :amount) }
   mark = if @currency_is_of_original() { "" } else { @cell(cells, :currency) }
   price = try read_price("{written} {mark}", @card)
   Price { ..price, currency: price.currency else @currency }

@@ -39,6 +39,7 @@ pub fn read_lists(pasted: Pasted, today: Date) -> Lists {
 
   var statement = read_sheet(pasted.charges.text, :statement, pasted.card)
   refuse_other_currencies(edit statement, pasted.card)
+  is_negated = make_purchases_positive(edit statement)
   pile = read_sheet(pasted.receipts.text, :receipts, pasted.card)
 
   near = likely_period(statement.rows + pile.rows, today)
@@ -46,10 +47,8 @@ pub fn read_lists(pasted: Pasted, today: Date) -> Lists {
   (charge_rows, charge_notes) = with_dates(statement, charge_order, near)
   (receipt_rows, receipt_notes) = with_dates(pile, receipt_order, near)
 
-  // Some banks write purchases as negative, and a statement is mostly purchases.
-  is_negated = statement.rows.count(row => row.price.amount < 0) * 2 > statement.rows.size
   Lists {
-    charges: to_charges(charge_rows, pasted.card, is_negated),
+    charges: to_charges(charge_rows, pasted.card),
     receipts: to_receipts(receipt_rows, pasted.card),
     charge_notes: Notes { ..charge_notes, is_negated },
     receipt_notes,
@@ -64,6 +63,25 @@ fn refuse_other_currencies(edit sheet: Sheet, card: Str) {
   refused = sheet.rows.filter(row => (row.price.currency else card) != card).map(row => row.line)
   sheet.rows.retain(row => not refused.has(row.line))
   sheet.problems.append(refused.map(line => Problem { line, fault: :wrong_currency }))
+}
+
+// Some banks write purchases as negative, and a statement is mostly purchases. Each bank's rows are
+// known by their headings. Returns whether any were turned round.
+fn make_purchases_positive(edit statement: Sheet) -> Bool {
+  var negative_lead = Map<List<Text>, Int>()
+  for row in statement.rows {
+    if row.is_in_credit_column { continue }
+    negative_lead.get_or_insert(row.headings, 0) += if row.price.amount < 0 { 1 } else { -1 }
+  }
+
+  negative_lead.retain((_, lead) => lead > 0)
+  for edit row in statement.rows {
+    if negative_lead.has(row.headings) and not row.is_in_credit_column {
+      row.price.amount = -row.price.amount
+    }
+  }
+
+  not negative_lead.is_empty()
 }
 
 // Dates with no year are taken to be near those that have one, or else in the past eleven months.
@@ -114,29 +132,26 @@ fn with_dates(sheet: Sheet, order: Order, near: Date) -> (List<(Date, Row)>, Not
   (dated, Notes { problems, headings: sheet.headings, order: if has_order { order } else { none } })
 }
 
-fn to_charges(rows: [(Date, Row)], card: Str, is_negated: Bool) -> List<Charge> {
-  charges = rows.map(((date, row)) => {
-    amount = if is_negated { -row.price.amount } else { row.price.amount }
-    Charge {
-      date,
-      merchant: row.merchant,
-      amount,
-      cardholder: capitalized(row.cardholder),
-      quote: quote_of(row, card, amount < 0),
-    }
+fn to_charges(rows: [(Date, Row)], card: Str) -> List<Charge> {
+  charges = rows.map(((date, row)) => Charge {
+    date,
+    merchant: row.merchant,
+    amount: row.price.amount,
+    cardholder: capitalized(row.cardholder),
+    quote: quote_of(row, card),
   })
 
   number_charges(charges)
 }
 
-fn quote_of(row: Row, card: Str, is_credit: Bool) -> Quote? {
+fn quote_of(row: Row, card: Str) -> Quote? {
   price = try (row.original else quoted_price(row.merchant, card))
   currency = try price.currency
   size = max(price.amount, -price.amount)
   if currency == card {
     none
   } else {
-    Quote { amount: if is_credit { -size } else { size }, currency }
+    Quote { amount: if row.price.amount < 0 { -size } else { size }, currency }
   }
 }
 

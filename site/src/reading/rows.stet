@@ -5,7 +5,8 @@ import ./prices { Price }
 
 pub type ListKind = statement | receipts
 
-// `original` is the foreign amount, from a statement that has a column for it.
+// `original` is the foreign amount, from a statement that has a column for it. `headings` are those
+// that the row is under, if any.
 pub data Row {
   line: Int,
   date: WrittenDate,
@@ -13,6 +14,8 @@ pub data Row {
   price: Price,
   cardholder: Text = "",
   original: Price? = none,
+  headings: List<Text> = [],
+  is_in_credit_column: Bool = false,
 }
 
 pub table Fault  | wording: Str {

@@ -138,7 +138,7 @@ view ReadingNotes(notes: Notes, text: Str) {
 
   if notes.is_negated {
     <p class="muted">
-      "Most amounts are negative, so those were read as purchases, and the rest as credits."
+      "Where most of a bank's amounts are negative, those were read as purchases, and the rest as credits."
     </p>
   }
   if not notes.problems.is_empty() {
