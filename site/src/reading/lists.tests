@@ -202,3 +202,9 @@ test "a card that only had a refund is read as the bank's other cards are" {
   charges = read("{first}{bank.headings}\nDec 4,REFUND,{bank.refund}").charges
   expect charges.map(charge => charge.amount) == [5.00, 5.00, -2.00]
 }
+
+test "a receipt that's been carried over since June doesn't put December in last year" {
+  carried = "Date,Merchant,Amount,Cardholder\n2026-06-10,Lyft,9.00,"
+  expect read("Dec 5 NOPA 48.00\nDec 11 ZUNI 30.00", receipts: carried).dates()
+    == ["2026-12-05", "2026-12-11", "2026-06-10"]
+}
