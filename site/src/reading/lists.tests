@@ -208,3 +208,16 @@ test "a receipt that's been carried over since June doesn't put December in last
   expect read("Dec 5 NOPA 48.00\nDec 11 ZUNI 30.00", receipts: carried).dates()
     == ["2026-12-05", "2026-12-11", "2026-06-10"]
 }
+
+// A receipt of about a year ago can't be told from one that says which year the statement is for.
+type Age = Int where 0 <= it <= 300
+
+test "last month's dates get their year, however old the receipts that were carried over" (
+  ages: List<Age>,
+) {
+  start = Date.of(2026, 12, 1) else panic("that's a date")
+  carried =
+    ages.map(age => "{start.plus_days(-age) else panic("it's recent")} Lyft 9.00\n").join("")
+  lists = read("Dec 1 A 1.00\nDec 31 A 1.00\nJan 2 A 1.00", receipts: carried)
+  expect lists.dates()[..3] == ["2026-12-01", "2026-12-31", "2027-01-02"]
+}
