@@ -57,6 +57,7 @@ Undo takes back any decision, until the page is reloaded or another tab makes a 
 ## How the lists are read
 
 - **Every line that isn't blank or a heading is read or pointed out.** Under headings, a row of empty cells counts as blank, and a quoted cell may run over several lines, which are read as one row. If two of those lines look like rows of their own, the quotation mark is pointed out as a stray.
+- **A date with no year** is put near the statement's most recent date that has one. Failing that, it goes by the most recent receipt that has one, if that's within a month of some date that has none. Otherwise it's in the past eleven months or the next one.
 - **A receipt is for its Total,** where the receipts have both an Amount and a Total column. If that cell can't be read, the line is pointed out. The Total is in the Amount's currency, unless its heading names another. Only those two headings count, so "Grand Total" doesn't, and a Tax column is never added on. In a statement, Amount comes before Total.
 - **The cardholder's column** is the first of these that a list has: Cardholder, Card Holder, Cardholder Name, Card Member, Employee, Person, Paid By, Submitted By, Who, Name (unless that's the merchant), Member Name, Card Member Name, Card Holder Name, Employee Name, User, and then a card's number. No other heading is guessed at.
 - **The page says which columns it took** for the date, merchant, amount and cardholder, under each list that has headings. It warns if a statement's headings have no cardholder, and heading a column "Cardholder" mends that. A line only counts as headings if it names a date, a merchant and an amount.

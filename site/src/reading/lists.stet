@@ -42,8 +42,8 @@ pub fn read_lists(pasted: Pasted, today: Date) -> Lists {
   is_negated = make_purchases_positive(edit statement)
   pile = read_sheet(pasted.receipts.text, :receipts, pasted.card)
 
-  near = likely_period(statement.rows + pile.rows, today)
-  (charge_order, receipt_order) = likely_orders(pasted, statement, pile, near)
+  (charge_order, receipt_order) = likely_orders(pasted, statement, pile, today)
+  near = likely_period(statement, pile, (charge_order, receipt_order), today)
   (charge_rows, charge_notes) = with_dates(statement, charge_order, near)
   (receipt_rows, receipt_notes) = with_dates(pile, receipt_order, near)
 
@@ -84,20 +84,36 @@ fn make_purchases_positive(edit statement: Sheet) -> Bool {
   not negative_lead.is_empty()
 }
 
-// Dates with no year are taken to be near those that have one, or else in the past eleven months.
-fn likely_period(rows: [Row], today: Date) -> Date {
-  for row in rows {
-    if row.date.year is none { continue }
-    return row.date.resolve(:month_first, today)
-      else row.date.resolve(:day_first, today)
-      else continue
-  }
+// Dates with no year are taken to be near the most recent one that has a year, or else in the past
+// eleven months. A receipt may have been carried over for months, so it only counts if one of those
+// dates could be within a month of it.
+fn likely_period(statement: Sheet, pile: Sheet, orders: (Order, Order), today: Date) -> Date {
+  if most_recent_with_year(statement, orders.0, today) is some(date) { return date }
 
-  today.plus_months(-5) else today
+  lately = today.plus_months(-5) else today
+  recent = most_recent_with_year(pile, orders.1, today) else return lately
+  is_of_the_month =
+    has_yearless_near(statement, orders.0, recent) or has_yearless_near(pile, orders.1, recent)
+  if is_of_the_month { recent } else { lately }
+}
+
+fn most_recent_with_year(sheet: Sheet, order: Order, today: Date) -> Date? {
+  sheet.rows
+    .filter(row => row.date.year is not none)
+    .filter_map(row => row.date.resolve(order, today))
+    .min_by(date => time.days_between(today, date).abs())
+}
+
+fn has_yearless_near(sheet: Sheet, order: Order, near: Date) -> Bool {
+  sheet.rows.any(
+    row => row.date.year is none
+      and row.date.resolve(order, near) is some(date)
+      and time.days_between(near, date).abs() <= 31
+  )
 }
 
 // The lists cover about a month, so the right reading is the one that packs their dates closest.
-fn likely_orders(pasted: Pasted, statement: Sheet, pile: Sheet, near: Date) -> (Order, Order) {
+fn likely_orders(pasted: Pasted, statement: Sheet, pile: Sheet, today: Date) -> (Order, Order) {
   guesses: List<(Order, Order)> = [
     (:month_first, :month_first), (:day_first, :day_first), (:month_first, :day_first),
     (:day_first, :month_first),
@@ -106,6 +122,7 @@ fn likely_orders(pasted: Pasted, statement: Sheet, pile: Sheet, near: Date) -> (
     ((first, second)) => (pasted.charges.order else first, pasted.receipts.order else second)
   )
   best = allowed.min_by(((first, second)) => {
+    near = likely_period(statement, pile, (first, second), today)
     days = day_numbers(statement, first, near) + day_numbers(pile, second, near)
     (-days.size, (days.max() else 0) - (days.min() else 0))
   })

@@ -218,6 +218,7 @@ test "last month's dates get their year, however old the receipts that were carr
   start = Date.of(2026, 12, 1) else panic("that's a date")
   carried =
     ages.map(age => "{start.plus_days(-age) else panic("it's recent")} Lyft 9.00\n").join("")
-  lists = read("Dec 1 A 1.00\nDec 31 A 1.00\nJan 2 A 1.00", receipts: carried)
+  days = each(["Dec 1", "Dec 31", "Jan 2"], ["12/01", "12/31", "01/02"], ["1/12", "31/12", "2/1"])
+  lists = read(days.map(day => "{day} A 1.00").join("\n"), receipts: carried)
   expect lists.dates()[..3] == ["2026-12-01", "2026-12-31", "2027-01-02"]
 }
