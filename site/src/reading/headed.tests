@@ -113,3 +113,8 @@ test "nothing under the headings makes it panic" (lines: List<Text>) {
 
 expect summary("Date,Merchant,Amount\rDec 1,Zuni,1\r\nDec 2 Nopa 2")
   == ["1|Zuni|1.00||", "2|Nopa|2.00||"]
+
+test "an amount's cents aren't taken for the cardholder" {
+  sheet = read("Date,Merchant,Amount,Cardholder\nDec 3,Flore,€42,50", kind: :receipts)
+  expect sheet.rows.is_empty() and sheet.problems == [Problem { line: 2, fault: :extra_cells }]
+}

@@ -104,3 +104,14 @@ test "no merchant or cardholder is made of marks alone" (before: List<Pick>, aft
     expect name.is_empty() or name.contains("é") or name.bytes.any(c => c is 'A'..='Z' | '0'..='9')
   }
 }
+
+test "an amount or a name isn't taken for a posting date" {
+  expect summary("12/03/2026\tAPPLE\t1,012.05\tDana") == "3|APPLE|1012.05||Dana"
+  expect summary("Dec 3 UPS: 12.00 Dana") == "3|UPS:|12.00||Dana"
+}
+
+test "a store's number isn't taken for the amount" {
+  expect summary("12/03/2026,PURCHASE ON 12/02 STAPLES 00114 RENO,20.10")
+    == "3|PURCHASE ON 12/02 STAPLES 00114 RENO|20.10||"
+  expect summary("Dec 3 Pier 39 $48.00.") fails :no_amount
+}
