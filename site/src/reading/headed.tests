@@ -118,3 +118,15 @@ test "an amount's cents aren't taken for the cardholder" {
   sheet = read("Date,Merchant,Amount,Cardholder\nDec 3,Flore,€42,50", kind: :receipts)
   expect sheet.rows.is_empty() and sheet.problems == [Problem { line: 2, fault: :extra_cells }]
 }
+
+test "an amount that a bare comma splits is pointed out, if half of it lands under other words" {
+  amount = each("1,299.00", "1,299", "42,50", "1.299,50", "42,50 €", "1,299.00 EUR", "(1,299.00)")
+  sheet = read("Date,Merchant,Amount,{each("Who", "Currency")}\nDec 3,Flore,{amount}")
+  expect sheet.problems == [Problem { line: 2, fault: :extra_cells }]
+}
+
+test "a card's number after an amount isn't half of it" {
+  (gap, amount, card) = each((",", "42", "0042"), (",", "42.00", "17"), ("\t", "42", "17"))
+  expect summary("Date~Merchant~Amount~Card\nDec 3~Nopa~{amount}~{card}".replace("~", gap))
+    == ["3|Nopa|42.00||{card}"]
+}

@@ -115,3 +115,38 @@ test "a store's number isn't taken for the amount" {
     == "3|PURCHASE ON 12/02 STAPLES 00114 RENO|20.10||"
   expect summary("Dec 3 Pier 39 $48.00.") fails :no_amount
 }
+
+type Thousands = Int where 0 <= it <= 31
+type TwoDigits = Int where 0 <= it <= 99
+
+const numbered_merchants = [
+  "NOPA",
+  "AWS:",
+  "PIER 39",
+  "SHELL 24/7 STORE 114 RENO",
+  "ON 12/02 CVS 7",
+]
+
+test "a line is read with its own amount, whatever numbers its merchant has" (
+  thousands: Thousands,
+  units: TwoDigits,
+  cents: TwoDigits,
+) {
+  amount = "{thousands * 1000 + units}.{cents.zero_pad(2)}"
+  merchant = each(numbered_merchants)
+  (gap, written) = each(
+    (" ", amount.with_commas()),
+    ("\t", amount.with_commas()),
+    (";", amount.with_commas().replace(".", "~").replace(",", ".").replace("~", ",")),
+    (",", amount),
+  )
+  expect summary("12/03/2026{gap}{merchant}{gap}{written}{gap}Dana")
+    == "3|{merchant}|{amount}||Dana"
+}
+
+test "a line whose amount can't be read is pointed out, whatever other numbers it has" {
+  amount = each("$48.00.", "48.0O", "€1.250", "–5.00", "HK$50.00", "42,50zł")
+  (merchant, holder) = (each(numbered_merchants), each("Dana", "0042"))
+  line = "12/03/2026~{merchant}~{amount}~{holder}".replace("~", each(" ", "\t", ";"))
+  expect summary(line) fails :no_amount
+}
