@@ -63,6 +63,7 @@ Undo takes back any decision, until the page is reloaded or another tab makes a 
 - **The page says which columns it took** for the date, merchant, amount and cardholder, under each list that has headings. It warns if a statement's headings have no cardholder, and heading a column "Cardholder" mends that. A line only counts as headings if it names a date, a merchant and an amount.
 - **In a statement, a lone dash just before the amount is a minus sign,** as in `Dec 8 PAYMENT - $500.00`. If a lone dash comes straight after the date or the posting date, the line's dashes are separators, even where that's its only one. The rule for a mostly negative statement applies after that. So a purchase that's typed as `Dec 3 NOPA - 48.00` is a credit, and a credit between separators needs its own sign, as in `Dec 8 - REFUND - -5.00`. In a line of cells, a lone dash is one that has its own cell. In receipts, a dash between words is never a minus sign.
 - **Without headings, a cell that has no letter or digit is skipped,** in any alphabet, unless it's a sign or a currency symbol next to the amount. So a hyphen that stands for an empty cell is a minus sign there, on either side. The first cell that's left is the merchant and the second is the cardholder, so an export with other columns of text needs headings.
+- **Without headings, a bare whole number is only the amount** if no other word on the line has decimals. So `Dec 3 Pier 39 48.0O` is pointed out.
 - **A saved month opens as it was saved,** with all its matches, even a tip that wouldn't be proposed today. If its lists would now be read differently, the page says so. **Find matches** then reads them again, and undoes the match or waiver of each line that changes.
 
 ## The code

@@ -21,8 +21,8 @@ pub fn read_date(text: Str) -> WrittenDate? {
   written = try match lower.split_in(separators).filter(part => not part.is_empty()) {
     [year, month, day] if year.size == 4 and number(year) is some(full_year) => some(WrittenDate {
       year: full_year,
-      month: try (month_named(month) else number(month)),
-      day: try number(day),
+      month: try (month_named(month) else short_number(month)),
+      day: try short_number(day),
     })
     [first, second, year] => month_and_day(first, second, try read_year(year), lower.has('.'))
 
@@ -47,10 +47,15 @@ fn month_and_day(first: Str, second: Str, year: Int?, has_dots: Bool) -> Written
   }
 
   if has_dots {
-    return WrittenDate { year, month: try number(second), day: try number(first) }
+    return WrittenDate { year, month: try short_number(second), day: try short_number(first) }
   }
 
-  WrittenDate { year, month: try number(first), day: try number(second), is_swappable: true }
+  WrittenDate {
+    year,
+    month: try short_number(first),
+    day: try short_number(second),
+    is_swappable: true,
+  }
 }
 
 // A date with no year gets the one that puts it closest to `near`.
@@ -65,7 +70,8 @@ pub fn WrittenDate.resolve(self, order: Order, near: Date) -> Date? {
 fn without_time(text: Str) -> Str {
   (before, some(_)) = text.cut(':') else return text
   start = before.bytes.find_last_where(c => c is ' ' | 'T') else return text
-  before.first_bytes(start)
+  has_hour = before.bytes[start + 1..].all(c => c.is_digit())
+  if has_hour { before.first_bytes(start) } else { text }
 }
 
 fn has_month_name(first: Str, second: Str) -> Bool {
@@ -82,7 +88,12 @@ fn read_year(text: Str) -> Int? {
 }
 
 fn ordinal(text: Str) -> Int? {
-  number(text.trim_suffix("st").trim_suffix("nd").trim_suffix("rd").trim_suffix("th"))
+  short_number(text.trim_suffix("st").trim_suffix("nd").trim_suffix("rd").trim_suffix("th"))
+}
+
+// A day or a month has two digits at most, so "1,012.05" isn't a date.
+fn short_number(text: Str) -> Int? {
+  if text.size <= 2 { number(text) } else { none }
 }
 
 fn number(text: Str) -> Int? {

@@ -187,15 +187,16 @@ fn Columns.read_row(self, cells: [Text], line: Int) -> Row {
   }
 }
 
-// An unquoted 1,299.00 becomes "1" and "299.00", which fit under the headings if the row is short.
+// An unquoted 1,299.00 or 42,50 becomes two cells, which fit under the headings if the row is
+// short.
 fn Columns.is_amount_split(self, cells: [Text]) -> Bool {
   at = @positions.get(:amount) else return false
   next = cells.get(at + 1) else return false
   has_text_role = @positions.get(:cardholder) == at + 1 or @positions.get(:currency) == at + 1
   has_text_role
-    and not cells[at].has('.')
-    and next.cut('.').0.size == 3
-    and next.to_float() is not none
+    and @separator == ','
+    and next.get(0) is some('0'..='9')
+    and read_price("{cells[at]},{next}", @card) is not none
 }
 
 fn Columns.is_credit(self, cells: [Text]) -> Bool {

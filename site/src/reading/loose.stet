@@ -26,14 +26,22 @@ pub fn read_line(text: Str, line: Int, kind: ListKind, card: Str) -> Row {
   if text.has('\t') { return read_cells(cells_of(text, '\t'), line, kind, card) }
   if text.count(";") >= 2 { return read_cells(cells_of(text, ';'), line, kind, card) }
   if text.count("|") >= 2 { return read_cells(cells_of(text, '|'), line, kind, card) }
-  if text.contains(`","`) { return read_cells(cells_of(text, ','), line, kind, card) }
+  if text.contains(`","`) or begins_as_csv(text) {
+    return read_cells(cells_of(text, ','), line, kind, card)
+  }
 
-  // Bare commas come last, since they're also found inside dates and amounts.
+  // Other commas come last, since they're also found inside dates and amounts.
   unmarked = without_marks(text.split(',').list().map(cell => Text(cell)), card).join(",")
   read_words(words_of(unmarked), line, kind, card) catch fault {
     if text.count(",") < 2 { fail fault }
     read_cells(cells_of(text, ','), line, kind, card)
   }
+}
+
+// As in "12/03/2026,NOPA,48.00", a comma joins a date to the next cell.
+fn begins_as_csv(text: Str) -> Bool {
+  (first, some(next)) = text.trim().cut(' ').0.cut(',') else return false
+  not next.is_empty() and read_date(first) is not none and text.count(",") >= 2
 }
 
 fn read_cells(cells: [Text], line: Int, kind: ListKind, card: Str) -> Row {
@@ -44,6 +52,7 @@ fn read_cells(cells: [Text], line: Int, kind: ListKind, card: Str) -> Row {
 
   found = find_prices(rest, card)
   last = found.last() else fail Fault.no_amount
+  if not last.is_sure and has_unread_amount(rest, found) { fail Fault.no_amount }
   if found.size > 1 { fail Fault.two_amounts }
 
   names = (rest[..last.start] + rest[last.end..]).filter(cell => has_letter_or_digit(cell))
@@ -88,6 +97,7 @@ fn read_words(take pieces: List<Piece>, line: Int, kind: ListKind, card: Str) ->
   words = texts(pieces)
   found = find_prices(words, card)
   chosen = found.last_where(one => one.is_sure) else found.last() else fail Fault.no_amount
+  if not chosen.is_sure and has_unread_amount(words, found) { fail Fault.no_amount }
 
   // A second amount may be a running balance, unless it's the foreign one that was converted.
   if found.any(one => one != chosen and one.is_sure and not is_foreign(one.price, card)) {
@@ -216,6 +226,20 @@ fn price_in(words: [Text], start: Int, end: Int, card: Str) -> Found? {
     number,
     end,
     is_sure: price.currency is not none or text.has('.') or text.has(','),
+  }
+}
+
+// Whether a word has decimals but wasn't found to be a price, as with "48.0O". A bare number is
+// then likelier to be a store's or a card's than the amount.
+fn has_unread_amount(words: [Text], found: [Found]) -> Bool {
+  any at, word in words {
+    not word.has(' ') and has_decimals(word) and not found.any(one => one.number == at)
+  }
+}
+
+fn has_decimals(word: Str) -> Bool {
+  any at in 2..word.size {
+    word[at - 2].is_digit() and word[at - 1] is '.' | ',' and word[at].is_digit()
   }
 }
 
