@@ -222,3 +222,37 @@ test "last month's dates get their year, however old the receipts that were carr
   lists = read(days.map(day => "{day} A 1.00").join("\n"), receipts: carried)
   expect lists.dates()[..3] == ["2026-12-01", "2026-12-31", "2027-01-02"]
 }
+
+// The ways that a table can say that the column with this heading has 48 euros.
+fn euro_columns(heading: Str) -> List<(Text, Text)> {
+  mark = each("EUR", "eur", "€")
+  match each(0..4) {
+    0 => [(heading, "48.00 {mark}")]
+    1 => [("{heading} ({mark})", "48.00")]
+    2 => [("{heading} (in {mark})", "48.00")]
+    else => [(heading, "48.00"), (each("Currency", "CCY", "Currency Code"), mark)]
+  }
+}
+
+test "a receipt keeps its currency, wherever its table states it" (places: [u8; 4]) {
+  text = table_of(euro_columns("Total") + [("Date", "Dec 3"), ("Vendor", "Flore")], places)
+  expect read("", receipts: text).receipts.map(one => (one.amount, one.currency else ""))
+    == [(48.00, "EUR")]
+}
+
+test "a charge keeps its foreign amount, wherever its table states the currency" (places: [u8; 5]) {
+  columns =
+    euro_columns("Foreign amount") + [("Date", "Dec 3"), ("Payee", "FLORE"), ("Amount", "55.20")]
+  expect read(table_of(columns, places)).charges.map(one => (one.amount, one.quote))
+    == [(55.20, Quote { amount: 48.00, currency: "EUR" })]
+}
+
+test "a description's foreign amount counts if the column's says too little" {
+  text = "Date,Payee,Amount,Foreign amount\nDec 3,FLORE EUR 48.00,55.20,{each("", "48.00", "€0")}"
+  expect read(text).charges[0].quote == Quote { amount: 48.00, currency: "EUR" }
+}
+
+test "a note in a heading isn't a currency" {
+  text = "Date,Vendor,Total ({each("net", "inc tax", "incl. VAT")})\nDec 3,Nopa,48.00"
+  expect read("", receipts: text).receipts[0].currency is none
+}
