@@ -1,5 +1,6 @@
 // Reads a list that has column headings, such as a bank's export or cells from a spreadsheet.
 import csv
+import ../rules/rates { known_currencies }
 import ./dates { read_date }
 import ./loose { read_line, read_loose }
 import ./prices { Price, currency_of, read_price }
@@ -14,7 +15,7 @@ table Role          | headings: Str {
   cardholder        | "cardholder,card holder,cardholder name,card member,employee,person,paid by,submitted by,who,name,member name,card member name,card holder name,employee name,user,card,card no,card number"
   original          | "foreign amount,original amount,local amount"
   original_currency | "foreign currency,original currency,local currency"
-  currency          | "currency,ccy"
+  currency          | "currency,ccy,currency code"
 }
 
 const separators: List<csv.Separator> = ['\t', ';', ',', '|']
@@ -75,7 +76,7 @@ fn Columns.find(names: [Text], separator: csv.Separator, kind: ListKind, card: S
   if not is_complete { return none }
 
   var columns = Columns { names, positions, separator, kind, card }
-  columns.currency = columns.heading_currency()
+  columns.currency = columns.heading_currency(:amount)
   if kind == :receipts and plain.has("amount") and plain.find("total") is some(at) {
     columns.use_total(at)
   }
@@ -88,7 +89,7 @@ fn Columns.find(names: [Text], separator: csv.Separator, kind: ListKind, card: S
 fn Columns.use_total(edit self, at: Int) {
   @positions[:amount] = at
   _ = @positions.swap_remove(:credit)
-  if @heading_currency() is some(code) {
+  if @heading_currency(:amount) is some(code) {
     @currency = code
     _ = @positions.swap_remove(:currency)
   }
@@ -212,7 +213,9 @@ fn Columns.price(self, cells: [Text]) -> Price? {
 
 fn Columns.original(self, cells: [Text]) -> Price? {
   role = if @currency_is_of_original() { Role.currency } else { :original_currency }
-  read_price("{@cell(cells, :original)} {@cell(cells, role)}", @card)
+  price = try read_price("{@cell(cells, :original)} {@cell(cells, role)}", @card)
+  if price.amount == 0 { return none }
+  Price { ..price, currency: try (price.currency else @heading_currency(:original)) }
 }
 
 fn Columns.currency_is_of_original(self) -> Bool {
@@ -220,9 +223,14 @@ fn Columns.currency_is_of_original(self) -> Bool {
 }
 
 // A heading such as "Amount (EUR)" gives the currency of its whole column.
-fn Columns.heading_currency(self) -> Text? {
-  heading = @cell(@names, :amount)
-  currency_of((try heading.cut('(').1).trim_suffix(")"), @card)
+fn Columns.heading_currency(self, role: Role) -> Text? {
+  heading = @cell(@names, role)
+  note = (try heading.cut('(').1).trim_suffix(")").trim_prefix("in ")
+  if known_currencies.has(note.upper_ascii()) {
+    note.upper_ascii()
+  } else {
+    currency_of(note, @card)
+  }
 }
 
 fn Columns.cell(self, cells: [Text], role: Role) -> Text {
