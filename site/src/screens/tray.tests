@@ -79,3 +79,14 @@ test "two identical charges can be picked as an order's parts" {
   tab.click("Match")
   expect tab.texts(css(".line strong")) == ["$50.00", "$100.00"]
 }
+
+test "a rate that's entered while lines are picked is used for them, and their tip stays" {
+  tab = open_with("Dec 5 JKL 118.50", "Dec 3 Flore €100")
+  tab.click(card_for("$118.50"))
+  tab.click(card_for("€100.00"))
+  tab.type("Tip in USD", "5")
+  tab.click("Nicknames & rates")
+  tab.type(css("dialog input"), "1.1")
+  tab.click("Done")
+  expect tab.texts(css(".sum dd")) == ["$110.00", "+$5.00", "+$3.50", "$118.50"]
+}
