@@ -1,4 +1,4 @@
-import test_tabs { css }
+import test_tabs { css, open_tab }
 import ../helpers { card_for, open_with }
 
 with test_tabs
@@ -89,4 +89,32 @@ test "a rate that's entered while lines are picked is used for them, and their t
   tab.type(css("dialog input"), "1.1")
   tab.click("Done")
   expect tab.texts(css(".sum dd")) == ["$110.00", "+$5.00", "+$3.50", "$118.50"]
+}
+
+test "the picked lines follow the month's rate, however that changes" {
+  tab = open_with("Dec 5 JKL 113.50", "Dec 3 Flore €100")
+  other = open_tab("/")
+  tab.click("Nicknames & rates")
+  tab.type("USD per EUR", "1.1")
+  tab.click("Done")
+  tab.click(card_for("$113.50"))
+  tab.click(card_for("€100.00"))
+  tab.click("Undo")
+  expect tab.texts(css(".sum dd"))[0] == "$115.00"
+  tab.click("Redo")
+  expect tab.texts(css(".sum dd"))[0] == "$110.00"
+
+  other.click("Nicknames & rates")
+  other.type("USD per EUR", "1.2")
+  other.click("Done")
+  expect tab.texts(css(".sum dd"))[0] == "$120.00"
+}
+
+test "a rate that's typed in the tray stays as more parts are picked" {
+  tab = open_with("Dec 5 JKL 60.00\nDec 6 JKL 53.50", "Dec 3 Flore €100")
+  tab.click(card_for("€100.00"))
+  tab.type("USD per EUR", "1.1")
+  tab.click(card_for("$60.00"))
+  tab.click(card_for("$53.50"))
+  expect tab.texts(css(".sum dd")) == ["$110.00", "+$3.50", "$113.50"]
 }
