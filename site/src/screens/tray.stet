@@ -12,14 +12,21 @@ import ../wording { money_text }
 type Verdict = balanced(Match) | not_yet(Text)
 
 pub view Tray(pick: Pick, on.done) {
-  var rate = if pick.receipt is some(receipt) {
+  live months_rate = if pick.receipt is some(receipt) {
     desk.month.rates.for_receipt(receipt)
   } else {
     none
   }
 
+  var rate = @months_rate
   var tip: Amount? = none
   live verdict = weigh(pick, @rate, @tip, desk.card)
+
+  task follow_months_rate {
+    restart on @months_rate
+
+    @rate = @months_rate
+  }
 
   fn make_match() {
     :balanced(made) = @verdict else return

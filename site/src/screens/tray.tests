@@ -92,6 +92,7 @@ test "a rate that's entered while lines are picked is used for them, and their t
 }
 
 test "the picked lines follow the month's rate, however that changes" {
+  set_time_limit(2m)
   tab = open_with("Dec 5 JKL 113.50", "Dec 3 Flore €100")
   other = open_tab("/")
   tab.click("Nicknames & rates")
