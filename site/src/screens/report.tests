@@ -1,4 +1,4 @@
-import test_tabs { BrowserTab, css, open_tab }
+import test_tabs { BrowserTab, css, open_tab, wait }
 import ../helpers { go_to, open_report, open_with }
 
 with test_tabs
@@ -54,4 +54,14 @@ test "an empty report says how to fill it" {
   tab = open_tab("/")
   go_to(tab, "Report")
   expect tab.is_visible("Matches appear here once you accept them.")
+}
+
+test "a printout says that a search has left matches out" {
+  set_time_limit(2m)
+  tab = open_report()
+  tab.type(css("input[type=search]"), "Nopa")
+  wait(1s)
+  tab.set_printing(true)
+  expect figures(tab, "td .merchant") == "Nopa"
+  expect tab.is_visible("A search or a filter hides 2 of the 3 matches in these totals.")
 }
