@@ -65,3 +65,26 @@ test "a printout says that a search has left matches out" {
   expect figures(tab, "td .merchant") == "Nopa"
   expect tab.is_visible("A search or a filter hides 2 of the 3 matches in these totals.")
 }
+
+test "each match is printed or counted as hidden, whatever is searched for or filtered" {
+  set_time_limit(2m)
+  (search, is_filtered) = each(("", false), ("", true), ("Lutetia", true), ("nothing", false))
+  tab = open_report()
+  if is_filtered {
+    tab.click("Filter by Cardholder")
+    tab.click("Sam")
+    tab.press("escape")
+  }
+
+  tab.type("Search", search)
+  wait(1s)
+  tab.set_printing(true)
+  hidden = 3 - tab.count(css("td .merchant"))
+  expect (hidden > 0) == (is_filtered or search != "")
+  expect tab.texts(css(".alert")).join("")
+    == if hidden == 0 {
+      Text()
+    } else {
+      "A search or a filter hides {hidden} of the 3 matches in these totals."
+    }
+}
