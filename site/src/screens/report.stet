@@ -101,8 +101,14 @@ view Stat(label: Str, charges: [Charge]) {
 view MatchTable(matches: [Match]) {
   live rows = List.filled_by(matches.size, at => Entry.of(matches[at], at))
   live table = data_table.table(@rows, entry => "{entry.position}", columns, is_paged: false)
+  live hidden = matches.size - @table.matching_rows().size
 
   <div class="no-print"><data_table.Toolbar table={@table}/></div>
+  if @hidden > 0 {
+    <p class="alert warning">
+      "A search or a filter hides {@hidden} of the {matches.size.with_noun("match", "matches")} in these totals."
+    </p>
+  }
   <data_table.GroupedTable
     table={@table}
     label="Matches"
