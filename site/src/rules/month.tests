@@ -1,5 +1,6 @@
 import ./entries { total }
 import ./examples { charge, december, receipt, sample_month }
+import ./money { Amount }
 import ./sheets { matches_sheet, missing_sheet }
 import ./tally { add_up }
 
@@ -237,4 +238,19 @@ test "a tip that the statement's foreign amount shows isn't an exchange differen
   )
   proposals = month_of(charges, "Dec 2 Flore €100").advice().proposals
   expect proposals.map(fit => (fit.made.tip, fit.made.exchange)) == [(11.50, -0.50)]
+}
+
+// A quoted cell, which can have any text.
+fn cell(text: Str) -> Text { "\"{text.replace("\"", "\"\"")}\"" }
+
+test "a receipt that was read is carried over unchanged, whatever it says" (
+  merchant: Text,
+  who: Text,
+  amount: Amount,
+) {
+  row = "Dec 3\t{cell(merchant)}\t{amount} {each("", "EUR", "KES")}\t{cell(who)}"
+  var month = month_of("", "Date\tVendor\tTotal\tWho\n{row}")
+  before = copy month.book.receipts
+  month.start_next(december(31))
+  expect month.book.receipts == before
 }

@@ -9,6 +9,9 @@ pub data Totals { value: Money = 0, tip: Money = 0, exchange: Money = 0, charged
 
 pub fn add_up(matches: [Match]) -> Totals {
   claim result.charged == result.value + result.tip + result.exchange
+  claim result.charged == matches.sum(made => made.charges.sum(charge => charge.amount))
+  claim result.tip == matches.sum(made => made.tip)
+  claim result.exchange == matches.sum(made => made.exchange)
 
   var totals = Totals {}
   for made in matches {
