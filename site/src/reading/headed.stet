@@ -118,13 +118,7 @@ fn Columns.read_section(self, lines: [Text], lines_above: Int, edit sheet: Sheet
     next += size
     if cells.all(cell => cell.is_empty()) { continue }
 
-    // A late receipt is often just typed under the table.
-    is_typed = cells.size < min_cells
-    row = (if is_typed {
-      read_line(lines[start], line, @kind, @card)
-    } else {
-      @read_row(cells, line)
-    }) catch fault {
+    row = @read_row_or_line(cells, lines[start], line) catch fault {
       for below, text in lines[start..next] {
         if not text.is_blank() { sheet.problems.push(Problem { line: line + below, fault }) }
       }
@@ -134,6 +128,11 @@ fn Columns.read_section(self, lines: [Text], lines_above: Int, edit sheet: Sheet
 
     sheet.rows.push(Row { ..row, headings: @names })
   }
+}
+
+// A late receipt is often just typed under the table.
+fn Columns.read_row_or_line(self, cells: [Text], text: Str, line: Int) -> Row {
+  if cells.size < min_cells { read_line(text, line, @kind, @card) } else { @read_row(cells, line) }
 }
 
 // The first row's cells, and how many lines it takes, since a quoted cell may have line breaks.
@@ -206,16 +205,22 @@ fn Columns.is_credit(self, cells: [Text]) -> Bool {
 
 fn Columns.price(self, cells: [Text]) -> Price? {
   written = if @is_credit(cells) { "-{@cell(cells, :credit)}" } else { @cell(cells, :amount) }
-  mark = if @currency_is_of_original() { "" } else { @cell(cells, :currency) }
+  mark = if @currency_is_of_original() { "" } else { @currency_cell(cells, :currency) }
   price = try read_price("{written} {mark}", @card)
   Price { ..price, currency: price.currency else @currency }
 }
 
 fn Columns.original(self, cells: [Text]) -> Price? {
   role = if @currency_is_of_original() { Role.currency } else { :original_currency }
-  price = try read_price("{@cell(cells, :original)} {@cell(cells, role)}", @card)
+  price = try read_price("{@cell(cells, :original)} {@currency_cell(cells, role)}", @card)
   if price.amount == 0 { return none }
   Price { ..price, currency: try (price.currency else @heading_currency(:original)) }
+}
+
+// Some exports number their currencies, and those digits aren't part of the amount.
+fn Columns.currency_cell(self, cells: [Text], role: Role) -> Text {
+  cell = @cell(cells, role)
+  if cell.to_int() is none { cell } else { "" }
 }
 
 fn Columns.currency_is_of_original(self) -> Bool {

@@ -130,3 +130,8 @@ test "a card's number after an amount isn't half of it" {
   expect summary("Date~Merchant~Amount~Card\nDec 3~Nopa~{amount}~{card}".replace("~", gap))
     == ["3|Nopa|42.00||{card}"]
 }
+
+test "a currency's number doesn't join the amount" {
+  text = "Date;Payee;Amount;Currency Code\nDec 3;NOPA;{each("48", "48.00")};840"
+  expect summary(text) == ["3|NOPA|48.00||"]
+}
