@@ -93,3 +93,12 @@ test "a month of identical fares is all left to the user" {
   tab.click(css("article:first-child .option:first-child button"))
   expect tab.is_visible("1 of 120 settled")
 }
+
+test "a month of equal charges and weekly invoices is left to the user" {
+  set_time_limit(3m)
+  daily = List.filled_by(28, n => "Dec {n + 1} FACEBK ADS 25.00").join("\n")
+  weekly = List.filled_by(4, n => "Dec {1 + 7 * n} Facebook 150.00").join("\n")
+  tab = open_with(daily, weekly)
+  tab.click(css("article:first-child .option:first-child button"))
+  expect tab.is_visible("6 of 28 settled")
+}
