@@ -6,6 +6,17 @@ Paperclip pairs a month of company card charges with their receipts. It sees thr
     stet test           # needs Chromium for some tests
     stet prove
 
+## Questions for the owner
+
+Each of the first four lets a charge that has no receipt leave the missing lists.
+
+1. **Should a rough conversion be accepted in bulk?** A receipt for €100 is proposed under the bulk button for a charge of 126.00 that has no foreign amount, with an exchange difference of 11.00. That may be a tip, or another purchase. The same goes if the statement quotes some other currency. They could be accepted one at a time, as tips are.
+2. **Should Sam's receipt fit Dana's charge, if Sam isn't on the statement?** It does, even in bulk, since he may have borrowed her card. It could go under **Worth a second look**.
+3. **Should a typed charge ever be a credit by accident?** `Dec 3 NOPA - 48.00` is one, and so is `Dec 3 NOPA 48.00` under a table whose purchases are negative, or a line whose cell beside the amount is a hyphen. The page could list each credit for a check.
+4. **Should parts be proposed when the search was cut short?** A rival set is missed if it needs a charge beyond the nearest 14, or one that has an exact receipt of its own. Such proposals could be kept out of the bulk button.
+5. **Should unmatched receipts be carried over for ever?** An old one can sway the guess at the order of day and month. One that's about a year old can lend its year to dates that have none. They could be dropped after a month or two.
+6. **Should Find matches ask before it undoes matches?** It says so afterward, and Undo brings them back only until a reload.
+
 ## Using it
 
 Press **Try a sample month**, or go through the tabs with your own.
@@ -15,7 +26,7 @@ Press **Try a sample month**, or go through the tabs with your own.
 3. **Close calls.** Choose where several fit equally well.
 4. **Leftovers.** Drag a receipt and its charges together, or click them. That teaches the merchant's nickname, for this month and later ones.
 5. **Missing.** Copy a reminder for each cardholder, and waive what needs no receipt.
-6. **Report.** Print the matches, or download them as CSV.
+6. **Report.** Print the matches, or download them as CSV. A printout says if a search or a filter hides some, and the download has them all.
 
 Undo takes back any decision, until the page is reloaded or another tab makes a change. **Start a new month** keeps the nicknames, the rates and the unmatched receipts.
 
@@ -25,10 +36,10 @@ Undo takes back any decision, until the page is reloaded or another tab makes a 
 |-|-|-|
 | No receipt or charge belongs to two matches. | No two accepted matches share a line, and a match of free, listed lines is never refused (`book.stet`). | Two tabs that act at once. |
 | Identical lines are separate lines. | No two lines of a month's list are equal. Each is numbered by the identical ones above it, and the numbering drops no line and changes nothing else (`repeats.stet`, `book.stet`). | That each pasted line gets as far as the numbering. Telling their cards apart on the screen. |
-| Every match balances to the cent. | Its charges add up to the receipt's value, the tip and the exchange difference, and no charge counts twice. The value is the receipt at the match's rate, to the nearest cent. Only a foreign receipt has an exchange difference. A tip is at most the value, and an exchange difference at most a fifth of it (`balance.stet`, `money.stet`). | Choosing the rate, and how much of a foreign charge is the tip. |
-| When two receipts fit a charge equally well, you choose. | Among the unmatched lines, a proposal has better evidence than every other receipt that fits its charges, or any one of them alone, and than every other single charge that fits its receipt. So one of two identical receipts is never proposed, unless you've turned down a match for the other. A receipt that fits a single charge is proposed, is in a close call, or loses to a better fit (`month.stet`, `ties.stet`). Of the fits that are found, one is proposed just if it scores higher than every other that wants its receipt or one of its charges. Each that's tied for the lead is in a close call, and a close call has every other receipt that ties with its first option (`advice.stet`, `contest.stet`). | Which sets of charges are tried as an order's parts. Comparing merchants' and people's names. That the search gets the month's rates, nicknames, cardholders and refusals. |
+| Every match balances to the cent. | Its charges add up to the receipt's value, the tip and the exchange difference, and no charge counts twice. The value is the receipt at the match's rate, to the nearest cent. Only a foreign receipt has an exchange difference. A tip is at most the value, and an exchange difference at most a fifth of it. A total is the sum of the matches that it's given (`balance.stet`, `money.stet`, `tally.stet`). | Choosing the rate, and how much of a foreign charge is the tip. |
+| When two receipts fit a charge equally well, you choose. | Among the unmatched lines, a proposal has better evidence than every other receipt that fits its charges, or any one of them alone, and than every other single charge that fits its receipt. So one of two identical receipts is never proposed, unless you've turned down a match for the other. A receipt that fits a single charge is proposed, is in a close call, or loses to a better fit (`month.stet`, `ties.stet`). Of the fits that are found, one is proposed just if it scores higher than every other that wants its receipt or one of its charges. Each that's tied for the lead is in a close call, and a close call has every other receipt that ties with its first option (`advice.stet`, `contest.stet`). | Which sets of charges are tried as an order's parts, and that keeping only some of many sets hides no tie. Comparing merchants' and people's names. That the search gets the month's rates, nicknames, cardholders and refusals. |
 | "Equally well" means the four ways below. | Two fits score the same just when they're alike in all four, and otherwise the first that differs decides. Each fit that's found has the evidence of its own lines (`fit.stet`, `search.stet`). | Comparing names, as above. |
-| What's offered keeps the limits below. | Every proposal, and every option of a close call, keeps the limits on tips, conversions, days and the number of parts (`month.stet`, `terms.stet`). Parts are sought among at most 14 charges for each receipt, none of which has an exact receipt (`search.stet`). | That those 14 are the nearest by date. Which rate a conversion is judged by. |
+| What's offered keeps the limits below. | Every proposal, and every option of a close call, keeps the limits on tips, conversions, days and the number of parts (`month.stet`, `terms.stet`). A receipt leads to at most 40 sets of parts. All but one part of each are among at most 14 charges, and no part has an exact receipt (`search.stet`). | That those 14 are the nearest by date. That a converted bill isn't proposed with a part that it could do without. Which rate a conversion is judged by. |
 | A tip only enters the report if you accept its match on its own. | There's one way to make a match, and no screen gives it several at once if any has a tip (`app.stet`, `desk.stet`). | That a press uses it just once, for the match that's shown. What Undo and Redo bring back. |
 | No tip is suggested for a ticket. | No fit that's found has a tip on a charge with a ticket number (`search.stet`). | Recognizing the number. |
 | Every cardholder gets a complete missing list. | Each cardholder on the statement has exactly one list. It has just their purchases that are neither matched nor waived, each once (`month.stet`, `tally.stet`). | Reading who a charge belongs to. |
@@ -42,10 +53,10 @@ Undo takes back any decision, until the page is reloaded or another tab makes a 
 
 - **Equally well** means alike in four ways, weightiest first: whether the name is recognized, even in part; whether the amount is exact, exact in parts, or needs a tip or a rough conversion; whether the charge posted within four days after the receipt; and whether the receipt names the cardholder. Being a day nearer within those four doesn't win. Two charges that fit one receipt are a question too.
 - **What's proposed.** A tip may be up to 30%, or 2.00 on a small bill, in the receipt's currency, and never more than the bill. A conversion may be 10% off, unless the statement quotes the foreign amount. A charge may post from two days before its receipt to 7 days after, or 14 if it's exact, or 21 if it's a part. An order may have up to six parts, with no tip, which are sought among the merchant's 14 nearest charges that have no exact receipt. You can go further by hand.
-- **Parts that are found for one receipt are tried on every other,** even one that has an exact charge, so a second receipt for the same parts is never missed. A charge beyond the nearest 14 is only tried in the place of a part for the same amount, in a receipt's best set. Any other set that needs it isn't a rival. Unless the statement quotes their foreign amounts, converted parts are only found if they're all of the merchant's charges within reach of some receipt. If the receipt could do without one of them, that's a close call, and dragging them together waits for you to press **Match**.
+- **Parts that are found for one receipt are tried on every other,** even one that has an exact charge, so a second receipt for the same parts is never missed. A charge beyond the nearest 14 is only tried in the place of a part for the same amount, in a receipt's best set. Any other set that needs it isn't a rival. Unless the statement quotes their foreign amounts, converted parts are only found if they're all of the merchant's charges within reach of some receipt. If the receipt could do without one of them, they aren't proposed, and dragging them together waits for you to press **Match**.
 - **If more than 36 sets of parts add up to a receipt,** as with many equal charges, only the best two are kept, and the best that has each charge. If none of those is right, turn them down and match by hand.
 - **A receipt names a cardholder** by any of their names or initials. A name that's cut short, such as "Chris", only counts if it's nobody's whole name. A receipt that names nobody on the statement may be for anyone's charge.
-- **A nickname is the first two telling words of a charge,** or more if those are a bank's usual wording, such as "Purchase authorized on". If the page doesn't know your bank's wording, it may learn that as a nickname, which you can forget under **Nicknames & rates**.
+- **A nickname is the first two telling words of a charge,** or more if those are a bank's usual wording, such as "Purchase authorized on". If the page doesn't know your bank's wording, it may learn that as a nickname, which you can forget under **Nicknames & rates**. Unmatching forgets what a match taught, unless another match shows it too.
 - **A ticket gets no tip.** No proposal or close call has a tip if the charge's description has a ticket number, which is a run of exactly 13 digits. Nor does it if either name has one of a few words, such as "airlines" or "Staples". A name can't settle who takes tips, so a grocer, or an airfare with no such number, may still be proposed with one. By hand you can tip anyone.
 - **A tip is never accepted in bulk.** A proposal with a tip is under **Check the tip**, or under **Worth a second look** if its names are in doubt too, and is accepted on its own. A tip abroad that the statement doesn't show counts as an exchange difference, which can be accepted in bulk.
 - **There's no "other difference".** If a gift card paid for part of a receipt, change that receipt's line to what the card paid.
@@ -65,6 +76,7 @@ Undo takes back any decision, until the page is reloaded or another tab makes a 
 - **In a statement, a lone dash just before the amount is a minus sign,** as in `Dec 8 PAYMENT - $500.00`. If a lone dash comes straight after the date or the posting date, the line's dashes are separators, even where that's its only one. The rule for a mostly negative statement applies after that. So a purchase that's typed as `Dec 3 NOPA - 48.00` is a credit, and a credit between separators needs its own sign, as in `Dec 8 - REFUND - -5.00`. In a line of cells, a lone dash is one that has its own cell. In receipts, a dash between words is never a minus sign.
 - **Without headings, a cell that has no letter or digit is skipped,** in any alphabet, unless it's a sign or a currency symbol next to the amount. So a hyphen that stands for an empty cell is a minus sign there, on either side. The first cell that's left is the merchant and the second is the cardholder, so an export with other columns of text needs headings.
 - **Without headings, a bare whole number is only the amount** if no other word on the line has decimals. So `Dec 3 Pier 39 48.0O` is pointed out.
+- **A comma in an amount needs quotes in a CSV.** The line is pointed out if the second half lands under the cardholder or the currency, or past the last heading. Under any other column, it goes unnoticed.
 - **A saved month opens as it was saved,** with all its matches, even a tip that wouldn't be proposed today. If its lists would now be read differently, the page says so. **Find matches** then reads them again, and undoes the match or waiver of each line that changes.
 
 ## The code
