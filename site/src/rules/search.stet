@@ -11,7 +11,8 @@ import ./rates { Rates }
 import ./repeats { are_told_apart }
 import ./terms {
   Evidence, agree_exactly, agreement, amounts_fit, are_stated, extra_cents, is_stated,
-  keeps_day_limits, keeps_limits, post_within, stated_cents, tip_cents,
+  keeps_conversion_limit, keeps_day_limits, keeps_limits, keeps_tip_limit, post_within,
+  stated_cents, tip_cents,
 }
 
 part fitting
@@ -378,6 +379,7 @@ fn Sought.split_fit(self, parts: [Posted]) -> Fit? {
   prove is_rough == not are_stated(@receipt, charges_of(parts))
   prove every part in charges_of(parts) { @is_likely_part(part) and @is_their_card(part) }
   prove keeps_day_limits(@receipt, charges_of(parts))
+  prove if is_rough or is_exact(fit.made) { fit.made.tip == 0 }
   if is_rough or is_exact(fit.made) { fit } else { none }
 }
 
@@ -397,6 +399,9 @@ fn Sought.fit(self, lines: [Posted]) -> Fit? {
 
   claim if result is some(fit) { fit.evidence() == @evidence(fit.made.charges) }
   claim if result is some(fit) { not tips_a_ticket(fit) }
+  claim if result is some(fit) {
+    keeps_tip_limit(fit.made) and keeps_conversion_limit(fit.made)
+  }
 
   made = try usual_match(@receipt, lines.map(line => line.charge), @rate)
   takes_tips = @name.takes_tips() and lines.all(line => line.name.takes_tips())
