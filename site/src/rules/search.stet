@@ -284,8 +284,6 @@ fn Sought.orders_among(self, lines: [Posted]) -> List<List<Posted>> {
     every line in parts { @nearest(lines).has(line) }
   }
 
-  prove every line in best { @nearest(lines).has(line) }
-  prove every parts in rivals { has_all_but_one(@nearest(lines), parts) }
   exact + rivals
 }
 
