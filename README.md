@@ -6,23 +6,12 @@ Paperclip pairs a month of company card charges with their receipts. It sees thr
     stet test           # needs Chromium for some tests
     stet prove
 
-## Questions for the owner
-
-Each of the first four lets a charge that has no receipt leave the missing lists.
-
-1. **Should a rough conversion be accepted in bulk?** A receipt for €100 is proposed under the bulk button for a charge of 126.00 that has no foreign amount, with an exchange difference of 11.00. That may be a tip, or another purchase. The same goes if the statement quotes some other currency. They could be accepted one at a time, as tips are.
-2. **Should Sam's receipt fit Dana's charge, if Sam isn't on the statement?** It does, even in bulk, since he may have borrowed her card. It could go under **Worth a second look**.
-3. **Should a typed charge ever be a credit by accident?** `Dec 3 NOPA - 48.00` is one, and so is `Dec 3 NOPA 48.00` under a table whose purchases are negative, or a line whose cell beside the amount is a hyphen. The page could list each credit for a check.
-4. **Should parts be proposed when the search was cut short?** A rival set is missed if it needs a charge beyond the nearest 14, or one that has an exact receipt of its own. Such proposals could be kept out of the bulk button.
-5. **Should unmatched receipts be carried over for ever?** An old one can sway the guess at the order of day and month. One that's about a year old can lend its year to dates that have none. They could be dropped after a month or two.
-6. **Should Find matches ask before it undoes matches?** It says so afterward, and Undo brings them back only until a reload.
-
 ## Using it
 
 Press **Try a sample month**, or go through the tabs with your own.
 
-1. **Lists.** Paste the statement and the receipts: a bank's CSV, cells from a spreadsheet, or lines such as `Dec 10 Hôtel Lutetia €824.00 Priya`. Lines that can't be read are pointed out.
-2. **Proposals.** Accept or turn down each match that the page proposes. Those with a tip are accepted one at a time.
+1. **Lists.** Paste the statement and the receipts: a bank's CSV, cells from a spreadsheet, or lines such as `Dec 10 Hôtel Lutetia €824.00 Priya`. Lines that can't be read are pointed out, and credits are listed for a check.
+2. **Proposals.** Accept or turn down each match that the page proposes. Those that rest on a guess are accepted one at a time.
 3. **Close calls.** Choose where several fit equally well.
 4. **Leftovers.** Drag a receipt and its charges together, or click them. That teaches the merchant's nickname, for this month and later ones.
 5. **Missing.** Copy a reminder for each cardholder, and waive what needs no receipt.
@@ -49,6 +38,19 @@ Undo takes back any decision, until the page is reloaded or another tab makes a 
 
 **Checked at run time:** a saved month is only loaded if its lines are all different, and its matches balance, share no line and use only listed lines. **Only tested:** reading the lists, comparing names, saving, the downloads and all that's drawn. The proofs are about calls that return, and don't rule out a panic.
 
+## The owner's rules
+
+- **No guess is accepted in bulk.** Each proposal is shown once, under the first of these headings that applies, and is then accepted on its own. Only those under none go with **Accept these**. The headings don't affect ranking, close calls or matching by hand.
+  1. **Worth a second look** says what's in doubt about each:
+     - The merchant's name is only partly recognized, or not at all.
+     - The receipt names someone who isn't on the statement, and one of its charges names a person. Both names are given. A cardholder with a digit in it is a card's number, and one with no letter is nobody, in either list. So Sam's receipt still goes in bulk with a charge on card 4421.
+     - It's in parts, and the limit of 14 left out a charge that could be one of that receipt's parts, so other charges might add up too. A charge that has an exact receipt of its own isn't counted, so a rival set that needs one can still be missed.
+  2. **Check the tip** has any proposal with a tip.
+  3. **Check the conversion** has any foreign receipt, unless every one of its charges quotes an amount in the receipt's currency. The difference might be a tip or another purchase. Once it's accepted, all of it is reported as an exchange difference.
+- **Credits are listed for a check.** Under the statement, Lists says how many lines were read as credits and for how much, and shows each, since they need no receipt. Those beyond five are behind a button. A line for 0.00 isn't a credit. Nothing makes you look, so a purchase that's typed as a credit is excused until you mend its line.
+- **Carried-over receipts never expire.** Delete their lines yourself. An old one can sway the guess at the order of day and month, and one that's about a year old can lend its year to dates that have none.
+- **Find matches asks first** if it would undo any match or waiver, and says how many. Cancelling leaves the month as it was, and your edits in the boxes. A charge that was waived and then matched counts as a match. If another tab adds to what would be undone while you're being asked, you're asked again. A waiver that's undone doesn't come back with its line.
+
 ## Decisions that the brief left open
 
 - **Equally well** means alike in four ways, weightiest first: whether the name is recognized, even in part; whether the amount is exact, exact in parts, or needs a tip or a rough conversion; whether the charge posted within four days after the receipt; and whether the receipt names the cardholder. Being a day nearer within those four doesn't win. Two charges that fit one receipt are a question too.
@@ -58,12 +60,11 @@ Undo takes back any decision, until the page is reloaded or another tab makes a 
 - **A receipt names a cardholder** by any of their names or initials. A name that's cut short, such as "Chris", only counts if it's nobody's whole name. A receipt that names nobody on the statement may be for anyone's charge.
 - **A nickname is the first two telling words of a charge,** or more if those are a bank's usual wording, such as "Purchase authorized on". If the page doesn't know your bank's wording, it may learn that as a nickname, which you can forget under **Nicknames & rates**. Unmatching forgets what a match taught, unless another match shows it too.
 - **A ticket gets no tip.** No proposal or close call has a tip if the charge's description has a ticket number, which is a run of exactly 13 digits. Nor does it if either name has one of a few words, such as "airlines" or "Staples". A name can't settle who takes tips, so a grocer, or an airfare with no such number, may still be proposed with one. By hand you can tip anyone.
-- **A tip is never accepted in bulk.** A proposal with a tip is under **Check the tip**, or under **Worth a second look** if its names are in doubt too, and is accepted on its own. A tip abroad that the statement doesn't show counts as an exchange difference, which can be accepted in bulk.
 - **There's no "other difference".** If a gift card paid for part of a receipt, change that receipt's line to what the card paid.
 - **A match has one receipt.** If one charge covers several, enter them as one line.
 - **The built-in exchange rates are rough,** since the page fetches nothing. Enter your own under **Nicknames & rates** before accepting, since a match keeps its rate. A tip abroad is only recognized if the statement quotes the foreign amount. Otherwise you can enter it when matching by hand.
 - **Refunds and payments need no receipt.** If most of a statement's amounts are negative, those are read as its purchases. Tables that have different headings are different statements, and so are the lines above the first table. A line that's typed under a table goes by that table. What's in a Credit column is always a credit.
-- **Editing a matched line undoes its match.** Adding other lines doesn't, unless they change how it's read: the order of day and month, a missing year, or whether the statement is mostly negative. The page says how many matches were undone.
+- **Editing a line undoes its match or waiver,** if you agree. Adding other lines doesn't, unless they change how it's read: the order of day and month, a missing year, or whether the statement is mostly negative. Changing the card's currency undoes every match.
 
 ## How the lists are read
 
@@ -77,7 +78,7 @@ Undo takes back any decision, until the page is reloaded or another tab makes a 
 - **Without headings, a cell that has no letter or digit is skipped,** in any alphabet, unless it's a sign or a currency symbol next to the amount. So a hyphen that stands for an empty cell is a minus sign there, on either side. The first cell that's left is the merchant and the second is the cardholder, so an export with other columns of text needs headings.
 - **Without headings, a bare whole number is only the amount** if no other word on the line has decimals. So `Dec 3 Pier 39 48.0O` is pointed out.
 - **A comma in an amount needs quotes in a CSV.** The line is pointed out if the second half lands under the cardholder or the currency, or past the last heading. Under any other column, it goes unnoticed.
-- **A saved month opens as it was saved,** with all its matches, even a tip that wouldn't be proposed today. If its lists would now be read differently, the page says so. **Find matches** then reads them again, and undoes the match or waiver of each line that changes.
+- **A saved month opens as it was saved,** with all its matches, even a tip that wouldn't be proposed today. If its lists would now be read differently, the page says so. **Find matches** then reads them again, and asks before it undoes the match or waiver of a line that changes.
 
 ## The code
 
