@@ -256,3 +256,19 @@ test "a note in a heading isn't a currency" {
   text = "Date,Vendor,Total ({each("net", "inc tax", "incl. VAT")})\nDec 3,Nopa,48.00"
   expect read("", receipts: text).receipts[0].currency is none
 }
+
+fn Receipt.summary(self) -> Text { "{@merchant}|{@amount}|{@currency else ""}|{@cardholder}" }
+
+test "a currency after a receipt's amount isn't its cardholder" {
+  lists = read("", receipts: """
+    Dec 2 Cafe de Flore 45 euros
+    Dec 4 Taxi Lima 100.00 PEN Dana
+    Dec 5 Tube 20 Pounds Dana
+    Dec 6 Staples 20.10 Bob
+    Dec 6 Shell 30.00 SAM
+    """)
+  expect lists.receipts.map(one => one.summary()) == [
+    "Cafe de Flore|45.00|EUR|", "Taxi Lima|100.00|PEN|Dana", "Tube|20.00|GBP|Dana",
+    "Staples|20.10||Bob", "Shell|30.00||Sam",
+  ]
+}
