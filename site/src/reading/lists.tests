@@ -272,3 +272,60 @@ test "a currency after a receipt's amount isn't its cardholder" {
     "Staples|20.10||Bob", "Shell|30.00||Sam",
   ]
 }
+
+// The ways to write a line without headings. The currency may be in the amount's cell or the next.
+fn receipt_with(currency: Str) -> Text {
+  amount = each("45", "45.00", "45,00", "-45", "$45", "$ 45")
+  line = each(
+    "Dec 2~Pier 39~{amount} {currency}",
+    "Dec 2~Pier 39~{amount}~{currency}~Dana",
+    "Dec 2~Flore~{amount} {currency}~Card 4421",
+    "Dec 2~{amount} {currency}~Flore",
+  )
+  above = each("", "Date,Vendor,Total\n")
+  gap = if above.is_empty() { each(" ", ", ", "\t", ";") } else { " " }
+  "{above}{line.replace("~", gap)}"
+}
+
+fn receipts_in(text: Str, card: Str) -> List<Text> {
+  today = Date.of(2027, 1, 8) else panic("that's a date")
+  read_lists(Pasted { receipts: Source { text }, card }, today).receipts.map(one => one.summary())
+}
+
+test "a currency's name after a receipt's amount means what its symbol does" {
+  (name, symbol) = each(
+    ("euro", "€"),
+    ("EUROS", "€"),
+    ("Pound", "£"),
+    ("pounds.", "£"),
+    ("yen", "¥"),
+    ("Yens", "¥"),
+    ("dollar", "$"),
+    ("(Dollars)", "$"),
+  )
+  (text, card) = (receipt_with("@"), each("USD", "CAD", "CNY"))
+  expected = receipts_in(text.replace("@", symbol).replace("$ 45", "$45"), card)
+  expect expected.size == 1 and receipts_in(text.replace("@", name), card) == expected
+}
+
+test "a code in capitals after a receipt's amount is its currency, however rare" {
+  code = each("AFN", "BOB", "PEN", "RON", "XCG", "XOF", "ZWG")
+  receipts = read("", receipts: receipt_with(code)).receipts
+  expect receipts.map(one => (one.amount.abs(), one.currency else "")) == [(45.00, code)]
+  expect receipts[0].cardholder is "" | "Dana" | "Card 4421"
+}
+
+test "such a word is part of a name anywhere else, and in a statement" {
+  word = each("Dollar", "Euros", "Yen", "PEN", "TOP")
+  merchant = each("{word} Shop", "Shop {word}", "5 {word} Pizza")
+  line = "Dec 2~{merchant}~12.00~Al {word}".replace("~", each(" ", "\t"))
+  expect receipts_in(line, "USD") == ["{merchant}|12.00||{capitalized("Al {word}")}"]
+
+  charges = read("Dec 2~Shop~12.00~{word}".replace("~", each(" ", "\t"))).charges
+  expect charges.map(one => (one.amount, one.cardholder)) == [(12.00, capitalized(word))]
+}
+
+test "any other word after a receipt's amount is its cardholder" {
+  who = each("Pen", "Ron", "SAM", "DEM", "Europa", "Yenni")
+  expect receipts_in("Dec 2 Shop 12.00 {who}", "USD") == ["Shop|12.00||{capitalized(who)}"]
+}
