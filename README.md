@@ -71,7 +71,8 @@ Undo takes back any decision, until the page is reloaded or another tab makes a 
 - **Every line that isn't blank or a heading is read or pointed out.** Under headings, a row of empty cells counts as blank, and a quoted cell may run over several lines, which are read as one row. If two of those lines look like rows of their own, the quotation mark is pointed out as a stray.
 - **A date with no year** is put near the statement's most recent date that has one. Failing that, it goes by the most recent receipt that has one, if that's within a month of some date that has none. Otherwise it's in the past eleven months or the next one.
 - **A receipt is for its Total,** where the receipts have both an Amount and a Total column. If that cell can't be read, the line is pointed out. The Total is in the Amount's currency, unless its heading names another. Only those two headings count, so "Grand Total" doesn't, and a Tax column is never added on. In a statement, Amount comes before Total.
-- **A currency is a code or a common symbol,** beside the amount, in brackets in its heading, or under Currency, CCY or Currency Code. Without headings, only about 40 codes are known, and any other word after the amount, such as "euros", is the cardholder.
+- **A currency is a code or a common symbol,** beside the amount, in brackets in its heading, or under Currency, CCY or Currency Code. Without headings, about 40 codes are known on either side of the amount.
+- **In receipts without headings, a word straight after the amount can be its currency:** euro, pound, yen or dollar, singular or plural and in any case, which mean what €, £, ¥ and $ do, or any current ISO code in capitals. So `20.10 BOB` is in bolivianos and `20.10 Bob` is Bob's, and `12.00 Dollar Tree` needs its merchant first. Any other word there, such as "pesos", is the cardholder, and so are these in a statement, apart from those 40 codes.
 - **The cardholder's column** is the first of these that a list has: Cardholder, Card Holder, Cardholder Name, Card Member, Employee, Person, Paid By, Submitted By, Who, Name (unless that's the merchant), Member Name, Card Member Name, Card Holder Name, Employee Name, User, and then a card's number. No other heading is guessed at.
 - **The page says which columns it took** for the date, merchant, amount and cardholder, under each list that has headings. It warns if a statement's headings have no cardholder, and heading a column "Cardholder" mends that. A line only counts as headings if it names a date, a merchant and an amount.
 - **In a statement, a lone dash just before the amount is a minus sign,** as in `Dec 8 PAYMENT - $500.00`. If a lone dash comes straight after the date or the posting date, the line's dashes are separators, even where that's its only one. The rule for a mostly negative statement applies after that. So a purchase that's typed as `Dec 3 NOPA - 48.00` is a credit, and a credit between separators needs its own sign, as in `Dec 8 - REFUND - -5.00`. In a line of cells, a lone dash is one that has its own cell. In receipts, a dash between words is never a minus sign.

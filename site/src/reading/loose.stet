@@ -2,6 +2,7 @@
 // date, a merchant and an amount, and may end with the cardholder.
 import unicode
 import ../rules/rates { known_currencies }
+import ./currency_words { currency_mark }
 import ./dates { WrittenDate, read_date }
 import ./prices { Price, read_price }
 import ./rows { Fault, ListKind, Problem, Row, Sheet, cells_of }
@@ -50,7 +51,7 @@ fn read_cells(cells: [Text], line: Int, kind: ListKind, card: Str) -> Row {
     without_marks(cells.filter(cell => not cell.is_empty() and read_date(cell) is none), card)
   if kind == :statement and has_dash_after_date(cells) { rest.retain(cell => not is_dash(cell)) }
 
-  found = find_prices(rest, card)
+  found = find_prices(rest, kind, card)
   last = found.last() else fail Fault.no_amount
   if not last.is_sure and has_unread_amount(rest, found) { fail Fault.no_amount }
   if found.size > 1 { fail Fault.two_amounts }
@@ -95,8 +96,11 @@ fn has_dash_after_date(cells: [Text]) -> Bool {
 fn read_words(take pieces: List<Piece>, line: Int, kind: ListKind, card: Str) -> Row {
   (date, has_separators) = take_date(edit pieces) else fail Fault.no_date
   words = texts(pieces)
-  found = find_prices(words, card)
-  chosen = found.last_where(one => one.is_sure) else found.last() else fail Fault.no_amount
+  found = find_prices(words, kind, card)
+  chosen = found.last_where(one => one.is_sure)
+    else found.last_where(one => one.price.currency is not none)
+    else found.last()
+    else fail Fault.no_amount
   if not chosen.is_sure and has_unread_amount(words, found) { fail Fault.no_amount }
 
   // A second amount may be a running balance, unless it's the foreign one that was converted.
@@ -120,7 +124,7 @@ fn name_in(words: [Text]) -> Text {
 
 // The foreign amount in a description such as "HOTEL LUTETIA EUR 412.00".
 pub fn quoted_price(description: Str, card: Str) -> Price? {
-  found = find_prices(texts(words_of(description)), card)
+  found = find_prices(texts(words_of(description)), :statement, card)
   (try found.last_where(one => is_foreign(one.price, card))).price
 }
 
@@ -179,27 +183,32 @@ fn date_at(words: [Text], start: Int) -> (WrittenDate, Int)? {
 }
 
 // A price, the words that it takes up, and which of them is its number. One that isn't sure could
-// be a store's number.
+// be a store's number, or part of a name such as "5 Dollar Pizza".
 type Found { price: Price, start: Int, number: Int, end: Int, is_sure: Bool }
 
-fn find_prices(words: [Text], card: Str) -> List<Found> {
+fn find_prices(words: [Text], kind: ListKind, card: Str) -> List<Found> {
   var found = List<Found>()
   for at in 0..words.size {
-    alone = price_in(words, at, at + 1, card) else continue
+    alone = price_in(words, at, at + 1, kind, card) else continue
     is_previous_free = at > (found.last()?.end else 0)
-    with_previous = if is_previous_free { price_in(words, at - 1, at + 1, card) } else { none }
+    with_previous = if is_previous_free {
+      price_in(words, at - 1, at + 1, kind, card)
+    } else {
+      none
+    }
 
     // In "PARIS 06 EUR 412.00", the code goes with the amount after it. But yen and won have no
     // cents.
-    is_next_free = alone.is_sure
-      or (words.get(at + 1) else "") is "JPY" | "KRW"
-      or price_in(words, at + 1, at + 3, card) is none
-    with_next = if is_next_free { price_in(words, at, at + 2, card) } else { none }
+    next = words.get(at + 1) else ""
+    is_next_wanted = price_in(words, at + 1, at + 3, kind, card) is not none
+    is_next_free = alone.is_sure or next is "JPY" | "KRW" or not is_next_wanted
+    with_next = if is_next_free { price_in(words, at, at + 2, kind, card) } else { none }
 
-    // As in "− 5.00 €", the sign may be on one side and the currency on the other.
+    // As in "− 5.00 €" or "$ 5.00 CAD", there may be a part of the amount on each side.
     is_signed = with_previous is some(signed) and signed.price.currency is none
-    with_both = if is_signed and is_next_free {
-      price_in(words, at - 1, at + 2, card)
+    is_named_next = kind == :receipts and not is_next_wanted and currency_mark(next) is not none
+    with_both = if with_previous is not none and is_next_free and (is_signed or is_named_next) {
+      price_in(words, at - 1, at + 2, kind, card)
     } else {
       none
     }
@@ -210,23 +219,30 @@ fn find_prices(words: [Text], card: Str) -> List<Found> {
   found
 }
 
-fn price_in(words: [Text], start: Int, end: Int, card: Str) -> Found? {
+fn price_in(words: [Text], start: Int, end: Int, kind: ListKind, card: Str) -> Found? {
   run = try words.slice(start, end)
   if run.count(has_digit) != 1 { return none }
   number = start + (try run.find_where(has_digit))
 
   text = run.join(" ")
+  if plain_price(text, card) is some((price, is_sure)) {
+    return Found { price, start, number, end, is_sure }
+  }
+
+  if kind == :statement { return none }
+  figure = text.first_bytes((try text.bytes.find_last_where(c => c.is_digit())) + 1)
+  mark = try currency_mark(text.trim_prefix(figure))
+  (_, is_sure) = try plain_price(figure, card)
+  Found { price: try read_price("{figure} {mark}", card), start, number, end, is_sure }
+}
+
+// A price that has nothing but signs, symbols and well-known codes, and whether it's sure.
+fn plain_price(text: Str, card: Str) -> (Price, Bool)? {
   price = try read_price(text, card)
 
   // Any three letters could be a code, and "Sam" isn't one.
   if price.currency is some(code) and not is_currency(code, text) { return none }
-  Found {
-    price,
-    start,
-    number,
-    end,
-    is_sure: price.currency is not none or text.has('.') or text.has(','),
-  }
+  (price, price.currency is not none or text.has('.') or text.has(','))
 }
 
 // Whether a word has decimals but wasn't found to be a price, as with "48.0O". A bare number is
