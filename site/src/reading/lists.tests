@@ -329,3 +329,14 @@ test "any other word after a receipt's amount is its cardholder" {
   who = each("Pen", "Ron", "SAM", "DEM", "Europa", "Yenni")
   expect receipts_in("Dec 2 Shop 12.00 {who}", "USD") == ["Shop|12.00||{capitalized(who)}"]
 }
+
+test "a laptop whose comma has no quotes doesn't cost 1.00" {
+  lists = read("""
+    Date,Description,Amount,Notes
+    12/03/2026,APPLE STORE,1,299.00
+    12/04/2026,DELL,"1,299.00",laptop
+    12/05/2026,PARKING,5,client visit
+    """)
+  expect lists.charges.map(charge => charge.amount) == [1299.00, 5.00]
+  expect lists.charge_notes.problems.map(problem => problem.line) == [2]
+}
