@@ -135,3 +135,54 @@ test "a currency's number doesn't join the amount" {
   text = "Date;Payee;Amount;Currency Code\nDec 3;NOPA;{each("48", "48.00")};840"
   expect summary(text) == ["3|NOPA|48.00||"]
 }
+
+type Thousands = Int where 1 <= it <= 999
+type Cents = Int where 0 <= it <= 99_999
+
+test "an amount in the thousands is read whole or pointed out, whatever column comes next" (
+  thousands: Thousands,
+  cents: Cents,
+) {
+  amount = "{thousands * 1000 + cents / 100}.{(cents % 100).zero_pad(2)}"
+  (columns, cells, sign) = each(
+    ("Amount,Notes", "~", ""),
+    ("Amount,Balance,Notes", "$~,5000.00", ""),
+    ("Total,Who", "~", ""),
+    ("Amount,Notes", "-~", "-"),
+    ("Debit,Credit", "~,", ""),
+    ("Debit,Credit,Notes", ",~", "-"),
+  )
+  kind = each(ListKind.statement, :receipts)
+  above = "Date,Payee,{columns}\nDec 3,APPLE,"
+  whole = read(above + cells.replace("~", amount), kind: kind)
+  expect whole.rows.map(row => "{row.price.amount}") == ["{sign}{amount}"]
+
+  split = read(above + cells.replace("~", amount.with_commas()), kind: kind)
+  expect split.rows.is_empty() and split.problems.map(problem => problem.line) == [2]
+}
+
+test "a number in the next column is left alone if it can't be the rest of the amount" {
+  (gap, cells, amount) = each(
+    (",", "5.00~299.00", "5.00"),
+    (",", "1000~299.00", "1000.00"),
+    (",", `"1,000"~299.00`, "1000.00"),
+    (",", "5~29.00", "5.00"),
+    (",", "5~1299.00", "5.00"),
+    (",", "5~299", "5.00"),
+    (",", "5~299.00 due", "5.00"),
+    ("\t", "5~299.00", "5.00"),
+    (";", "5~299.00", "5.00"),
+  )
+  text = "Date~Payee~Amount~Notes\nDec 3~APPLE~{cells}".replace("~", gap)
+  expect summary(text) == ["3|APPLE|{amount}||"]
+}
+
+test "a credit beside a debit of 0 isn't half of an amount" {
+  expect summary("Date,Payee,Debit,Credit\nDec 3,PAYMENT,0,500.00") == ["3|PAYMENT|-500.00||"]
+}
+
+test "a stray quotation mark doesn't swallow a row whose amount has a comma" {
+  sheet = read("Date,Payee,Amount,Notes\nDec 3,\"Nopa,40.00\nDec 4,Dell 27\",\"1,299.00\"")
+  expect sheet.rows.map(row => row.line) == [3]
+  expect sheet.problems == [Problem { line: 2, fault: :bad_quote }]
+}
