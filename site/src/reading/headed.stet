@@ -3,7 +3,7 @@ import csv
 import ../rules/rates { known_currencies }
 import ./dates { read_date }
 import ./loose { read_line, read_loose }
-import ./prices { Price, currency_of, read_price }
+import ./prices { Price, could_be_thousands, currency_of, digit_pattern, read_price }
 import ./rows { Fault, Headings, ListKind, Problem, Row, Sheet, cells_of, lines_of, tidy }
 
 // Each role goes to the column with the earliest of its headings, unless a role above has it.
@@ -132,7 +132,11 @@ fn Columns.read_section(self, lines: [Text], lines_above: Int, edit sheet: Sheet
 
 // A late receipt is often just typed under the table.
 fn Columns.read_row_or_line(self, cells: [Text], text: Str, line: Int) -> Row {
-  if cells.size < min_cells { read_line(text, line, @kind, @card) } else { @read_row(cells, line) }
+  if cells.size < min_cells { return read_line(text, line, @kind, @card) }
+
+  row = @read_row(cells, line)
+  if @may_have_lost_hundreds(cells) { fail Fault.split_amount }
+  row
 }
 
 // The first row's cells, and how many lines it takes, since a quoted cell may have line breaks.
@@ -197,6 +201,17 @@ fn Columns.is_amount_split(self, cells: [Text]) -> Bool {
     and @separator == ','
     and next.get(0) is some('0'..='9')
     and read_price("{cells[at]},{next}", @card) is not none
+}
+
+// Under any other heading, the next cell may be a number of its own. It's only in doubt if it looks
+// just like the end of 1,299.00.
+fn Columns.may_have_lost_hundreds(self, cells: [Text]) -> Bool {
+  at = @positions.get(if @is_credit(cells) { :credit } else { :amount }) else return false
+  next = cells.get(at + 1) else return false
+  @separator == ','
+    and could_be_thousands(cells[at])
+    and next.size == 6
+    and digit_pattern(next) == "999.99"
 }
 
 fn Columns.is_credit(self, cells: [Text]) -> Bool {

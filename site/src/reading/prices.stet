@@ -56,6 +56,19 @@ pub fn currency_of(mark: Str, card: Str) -> Currency? {
   }
 }
 
+// Whether an amount is a whole number of one to three digits, as the thousands of a larger one are.
+pub fn could_be_thousands(written: Str) -> Bool { digit_pattern(written) is "9" | "99" | "999" }
+
+// An amount's digits, as nines, with its points and commas. That of "€1,299.00" is "9,999.99".
+pub fn digit_pattern(written: Str) -> Text {
+  var pattern = ""
+  for c in written.bytes {
+    if c.is_digit() { pattern.push('9') } else if c is '.' | ',' { pattern.push(c) }
+  }
+
+  pattern
+}
+
 fn is_code(mark: Str) -> Bool { mark.size == 3 and mark.bytes.all(c => letters.has(c)) }
 
 fn read_number(text: Str) -> Money? {

@@ -24,6 +24,7 @@ pub table Fault  | wording: Str {
   no_merchant    | "has no merchant"
   two_amounts    | "has more than one amount, so the list needs column headings"
   extra_cells    | "has more cells than there are headings, perhaps from a comma that needs quotes"
+  split_amount   | "may have an amount that's split in two, so write it with cents and no thousands mark"
   bad_quote      | "has a stray quotation mark"
   wrong_currency | "isn't in the card's currency"
 }
