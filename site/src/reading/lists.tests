@@ -340,3 +340,13 @@ test "a laptop whose comma has no quotes doesn't cost 1.00" {
   expect lists.charges.map(charge => charge.amount) == [1299.00, 5.00]
   expect lists.charge_notes.problems.map(problem => problem.line) == [2]
 }
+
+test "a hotel doesn't lose a thousand euros to a space" {
+  lists = read("", receipts: """
+    Dec 2 Hotel Lutetia 1 234,50 €
+    Dec 2 Hotel Lutetia €1 234,50
+    Dec 3 Pier 39 234.50
+    """)
+  expect lists.receipts.map(one => one.summary()) == ["Pier 39|234.50||"]
+  expect lists.receipt_notes.problems.map(problem => problem.line) == [1, 2]
+}
