@@ -150,3 +150,37 @@ test "a line whose amount can't be read is pointed out, whatever other numbers i
   line = "12/03/2026~{merchant}~{amount}~{holder}".replace("~", each(" ", "\t", ";"))
   expect summary(line) fails :no_amount
 }
+
+type Group = Int where 0 <= it <= 999
+
+test "an amount with a space after its thousands is read whole or pointed out" (
+  thousands: Group,
+  units: Group,
+  cents: TwoDigits,
+) {
+  (high, low) = (max(thousands, 1), "{units.zero_pad(3)},{cents.zero_pad(2)}")
+  written = each("~", "~ €", "~€", "€~", "€ ~", "$~", "-~", "~ EUR").replace("~", "{high} {low}")
+  kind = each(ListKind.statement, :receipts)
+  line = each("Dec 2 Hotel ~", "Dec 2, Hotel ~", "Dec 2, 2026, Hotel, ~, Dana", "Dec 2 ~ Hotel")
+  expect summary(line.replace("~", written), kind: kind) fails :split_amount
+
+  in_a_cell = read_line("Dec 2\tHotel\t{written}", 1, kind, "USD")
+  expect "{in_a_cell.price.amount.abs()}" == "{high}{low.replace(",", ".")}"
+}
+
+test "a number before an amount is left alone if it can't be its thousands" {
+  (line, merchant, amount) = each(
+    ("Dec 2 Pier 39 234.50", "Pier 39", "234.50"),
+    ("Dec 2 Pier 39 34,50", "Pier 39", "34.50"),
+    ("Dec 2 Pier 39 1234,50", "Pier 39", "1234.50"),
+    ("Dec 2 Pier 39 €234,50", "Pier 39", "234.50"),
+    ("Dec 2 Pier 39 - 234,50", "Pier 39", "234.50"),
+    ("Dec 2, Pier 39, 234,50", "Pier 39", "234.50"),
+    ("Pier 39 Dec 2 234,50", "Pier 39", "234.50"),
+    ("Dec 2 234,50 Pier 39", "Pier 39", "234.50"),
+    ("Dec 2 Store 1039 234,50", "Store 1039", "234.50"),
+    ("Dec 2 Gate B39 234,50", "Gate B39", "234.50"),
+  )
+  row = read_line(line, 1, :receipts, "USD")
+  expect row.merchant == merchant and "{row.price.amount}" == amount
+}
