@@ -4,8 +4,8 @@ import unicode
 import ../rules/rates { known_currencies }
 import ./currency_words { currency_mark }
 import ./dates { WrittenDate, read_date }
-import ./prices { Price, read_price }
-import ./rows { Fault, ListKind, Problem, Row, Sheet, cells_of }
+import ./prices { Price, could_be_thousands, digit_pattern, read_price }
+import ./rows { Fault, ListKind, Problem, Row, Sheet, cells_of, tidy }
 
 // These have no built-in rate. Some are words too, so they only count in capitals.
 const other_codes = "ARS CLP COP EGP IDR ILS ISK KES MAD MYR NGN PHP QAR SAR TRY TWD UAH VND"
@@ -33,8 +33,8 @@ pub fn read_line(text: Str, line: Int, kind: ListKind, card: Str) -> Row {
 
   // Other commas come last, since they're also found inside dates and amounts.
   unmarked = without_marks(text.split(',').list().map(cell => Text(cell)), card).join(",")
-  read_words(words_of(unmarked), line, kind, card) catch fault {
-    if text.count(",") < 2 { fail fault }
+  read_words(unmarked, line, kind, card) catch fault {
+    if fault == :split_amount or text.count(",") < 2 { fail fault }
     read_cells(cells_of(text, ','), line, kind, card)
   }
 }
@@ -93,7 +93,8 @@ fn has_dash_after_date(cells: [Text]) -> Bool {
   }
 }
 
-fn read_words(take pieces: List<Piece>, line: Int, kind: ListKind, card: Str) -> Row {
+fn read_words(text: Str, line: Int, kind: ListKind, card: Str) -> Row {
+  var pieces = words_of(text)
   (date, has_separators) = take_date(edit pieces) else fail Fault.no_date
   words = texts(pieces)
   found = find_prices(words, kind, card)
@@ -102,6 +103,7 @@ fn read_words(take pieces: List<Piece>, line: Int, kind: ListKind, card: Str) ->
     else found.last()
     else fail Fault.no_amount
   if not chosen.is_sure and has_unread_amount(words, found) { fail Fault.no_amount }
+  if may_have_lost_thousands(words, chosen.number, text, card) { fail Fault.split_amount }
 
   // A second amount may be a running balance, unless it's the foreign one that was converted.
   if found.any(one => one != chosen and one.is_sure and not is_foreign(one.price, card)) {
@@ -116,6 +118,17 @@ fn read_words(take pieces: List<Piece>, line: Int, kind: ListKind, card: Str) ->
   has_minus = kind == :statement and has_dash and not has_separators
   price = if has_minus { chosen.price.as_credit() } else { chosen.price }
   Row { line, date, merchant, price, cardholder }
+}
+
+// In "Hotel 1 234,50", the 1 could be part of the name or of the amount. It isn't in doubt if a
+// date, a dash, a comma or a symbol comes between them in the line.
+fn may_have_lost_thousands(words: [Text], at: Int, line: Str, card: Str) -> Bool {
+  (number, before) = (words[at], words.get(at - 1) else return false)
+  digit_pattern(number) == "999,99"
+    and number[0].is_digit()
+    and could_be_thousands(before)
+    and plain_price(before, card) is not none
+    and " {tidy(line)}".contains(" {before} {number}")
 }
 
 fn name_in(words: [Text]) -> Text {
