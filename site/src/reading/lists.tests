@@ -350,3 +350,9 @@ test "a hotel doesn't lose a thousand euros to a space" {
   expect lists.receipts.map(one => one.summary()) == ["Pier 39|234.50||"]
   expect lists.receipt_notes.problems.map(problem => problem.line) == [1, 2]
 }
+
+test "a hyphen for an empty cell doesn't excuse a purchase" {
+  lists = read("12/03/2026,NOPA,48.00,-\n12/04/2026,STAPLES,20.10,Dana\n12/05/2026,SHELL,30.00,Sam")
+  expect lists.charges.map(charge => (charge.amount, charge.cardholder))
+    == [(48.00, ""), (20.10, "Dana"), (30.00, "Sam")]
+}
