@@ -356,3 +356,28 @@ test "a hyphen for an empty cell doesn't excuse a purchase" {
   expect lists.charges.map(charge => (charge.amount, charge.cardholder))
     == [(48.00, ""), (20.10, "Dana"), (30.00, "Sam")]
 }
+
+test "dashes in the cells after an amount are read as empty cells are" {
+  dash = each("-", "–", "—", "−", "--")
+  (headings, cells) = each(
+    ("", "48.00~@"),
+    ("", "48~@~Dana"),
+    ("", "-48.00~@"),
+    ("", "+~48.00~@"),
+    ("", "48.00~USD~@"),
+    ("", "48.00~@~-~Dana"),
+    ("", "48.00~*~@"),
+    ("Date~Payee~Amount~Notes", "48.00~@"),
+    ("Date~Payee~Amount~Currency", "48.00~@"),
+    ("Date~Payee~Debit~Credit", "48.00~@"),
+  )
+
+  // The purchases above it keep the statement from being mostly negative.
+  other = "12/02/2026~ZUNI~5.00\n"
+  text =
+    "{headings}\n{other}{other}12/03/2026~NOPA~{cells}".replace("~", each(",", ", ", "\t", ";"))
+  (dashed, empty) = (text.replace("@", dash), text.replace("@", ""))
+  (found, expected) = (read(dashed, receipts: dashed), read(empty, receipts: empty))
+  expect found.charges == expected.charges and found.receipts == expected.receipts
+  expect found.charges[2].amount == if cells.starts_with("-") { -48.00 } else { 48.00 }
+}
