@@ -76,7 +76,7 @@ Undo takes back any decision, until the page is reloaded or another tab makes a 
 - **The cardholder's column** is the first of these that a list has: Cardholder, Card Holder, Cardholder Name, Card Member, Employee, Person, Paid By, Submitted By, Who, Name (unless that's the merchant), Member Name, Card Member Name, Card Holder Name, Employee Name, User, and then a card's number. No other heading is guessed at.
 - **The page says which columns it took** for the date, merchant, amount and cardholder, under each list that has headings. It warns if a statement's headings have no cardholder, and heading a column "Cardholder" mends that. A line only counts as headings if it names a date, a merchant and an amount.
 - **In a statement, a lone dash just before the amount is a minus sign,** as in `Dec 8 PAYMENT - $500.00`. If a lone dash comes straight after the date or the posting date, the line's dashes are separators, even where that's its only one. The rule for a mostly negative statement applies after that. So a purchase that's typed as `Dec 3 NOPA - 48.00` is a credit, and a credit between separators needs its own sign, as in `Dec 8 - REFUND - -5.00`. In a line of cells, a lone dash is one that has its own cell. In receipts, a dash between words is never a minus sign.
-- **Without headings, a cell that has no letter or digit is skipped,** in any alphabet, unless it's a sign or a currency symbol next to the amount. So a hyphen that stands for an empty cell is a minus sign there, on either side. The first cell that's left is the merchant and the second is the cardholder, so an export with other columns of text needs headings.
+- **Without headings, a cell that has no letter or digit is skipped,** in any alphabet, unless it's a sign or a currency symbol next to the amount. So a hyphen that stands for an empty cell is a minus sign just before the amount. A dash in a cell of its own after the amount is never a sign, and nor is one under a Currency heading. The first cell that's left is the merchant and the second is the cardholder, so an export with other columns of text needs headings.
 - **Without headings, a bare whole number is only the amount** if no other word on the line has decimals. So `Dec 3 Pier 39 48.0O` is pointed out.
 - **In a line of words, `Hotel 1 234,50` is pointed out,** since the 1 could be part of the name. That's when the amount is three digits, a comma and two digits, and the word before is one to three digits, with or without a sign or a currency. Write `1234,50`, or `Pier 39 €234,50`. With a point, as in `Pier 39 234.50`, or in a foreign amount inside a description, the first number is taken for part of the name.
 - **A comma in an amount needs quotes in a CSV.** The line is pointed out if the second half lands under the cardholder or the currency, or past the last heading. Under any other column, it's pointed out if the amount is a whole number of one to three digits, and the next cell is just three digits, a point and two digits. So 48 before a balance of 952.00 has to be written 48.00, and a split `1,299`, `42,50` or `1,299.00 EUR` goes unnoticed there.

@@ -4,7 +4,9 @@ import ../rules/rates { known_currencies }
 import ./dates { read_date }
 import ./loose { read_line, read_loose }
 import ./prices { Price, could_be_thousands, currency_of, digit_pattern, read_price }
-import ./rows { Fault, Headings, ListKind, Problem, Row, Sheet, cells_of, lines_of, tidy }
+import ./rows {
+  Fault, Headings, ListKind, Problem, Row, Sheet, cells_of, is_dashed_out, lines_of, tidy,
+}
 
 // Each role goes to the column with the earliest of its headings, unless a role above has it.
 table Role          | headings: Str {
@@ -232,10 +234,10 @@ fn Columns.original(self, cells: [Text]) -> Price? {
   Price { ..price, currency: try (price.currency else @heading_currency(:original)) }
 }
 
-// Some exports number their currencies, and those digits aren't part of the amount.
+// Some exports number their currencies, or have a dash for none. Neither is part of the amount.
 fn Columns.currency_cell(self, cells: [Text], role: Role) -> Text {
   cell = @cell(cells, role)
-  if cell.to_int() is none { cell } else { "" }
+  if cell.to_int() is none and not is_dashed_out(cell) { cell } else { "" }
 }
 
 fn Columns.currency_is_of_original(self) -> Bool {

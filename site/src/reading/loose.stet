@@ -5,7 +5,7 @@ import ../rules/rates { known_currencies }
 import ./currency_words { currency_mark }
 import ./dates { WrittenDate, read_date }
 import ./prices { Price, could_be_thousands, digit_pattern, read_price }
-import ./rows { Fault, ListKind, Problem, Row, Sheet, cells_of, tidy }
+import ./rows { Fault, ListKind, Problem, Row, Sheet, cells_of, is_dashed_out, tidy }
 
 // These have no built-in rate. Some are words too, so they only count in capitals.
 const other_codes = "ARS CLP COP EGP IDR ILS ISK KES MAD MYR NGN PHP QAR SAR TRY TWD UAH VND"
@@ -70,7 +70,12 @@ fn without_marks(cells: [Text], card: Str) -> List<Text> {
   for at, cell in cells {
     is_mark = not has_letter_or_digit(cell) and not is_sign_or_symbol(cell.trim(), card)
     is_by_dash = [at - 1, at + 1].any(other => is_dash((cells.get(other) else "").trim()))
-    if is_by_dash or not is_mark { kept.push(cell) }
+    if is_mark and not is_by_dash { continue }
+
+    // A hyphen after an amount would be read as its sign, and a long dash never is.
+    is_trailing_dash =
+      is_dashed_out(cell.trim()) and plain_price((kept.last() else "").trim(), card) is not none
+    kept.push(if is_trailing_dash { cell.replace(cell.trim(), "—") } else { cell })
   }
 
   kept

@@ -59,7 +59,7 @@ test "a sign or a symbol in its own cell is still part of the amount" {
     ("+~5.00~€", "5.00|EUR"),
     ("-~5.00~€", "-5.00|EUR"),
     ("−~5.00", "-5.00|"),
-    ("5.00~-", "-5.00|"),
+    ("5.00~-", "5.00|"),
     ("(~5.00~)", "-5.00|"),
     ("5.00~*~-", "5.00|"),
     ("-~*~5.00", "5.00|"),
