@@ -155,3 +155,13 @@ test "every line that's left out can be seen, however many there are" {
     n => "Line {n + 1} has no amount that can be read: Dec 3 Nopa{"!".repeat(n)}",
   )
 }
+
+test "on a phone, the charges are above the receipts, and each takes the page's width" {
+  set_time_limit(2m)
+  tab = open_tab("/")
+  tab.resize(390, 800)
+  charges = tab.bounding_box(role(:group, "Card charges list"))
+  receipts = tab.bounding_box(role(:group, "Receipts list"))
+  expect charges.y + charges.height <= receipts.y
+  expect charges.width >= 350.0 and receipts.width >= 350.0
+}
