@@ -165,3 +165,21 @@ test "on a phone, the charges are above the receipts, and each takes the page's 
   expect charges.y + charges.height <= receipts.y
   expect charges.width >= 350.0 and receipts.width >= 350.0
 }
+
+test "at any width, the boxes are side by side just if there's room to read both" {
+  set_time_limit(2m)
+  tab = open_tab("/")
+  tab.paste("Card charges", "Dec 3 {"NOPA".repeat(40)} -48.00\nDec 4 A 1.00\nDec 5 B 1.00\n?")
+  for width in [320, 390, 600, 700, 768, 1280] {
+    tab.resize(width, 800)
+    charges = tab.bounding_box(role(:group, "Card charges list"))
+    receipts = tab.bounding_box(role(:group, "Receipts list"))
+    expect not tab.overflows_horizontally(css("html"))
+    if width >= 768 {
+      expect charges.y == receipts.y and charges.width == receipts.width
+    } else {
+      expect charges.y + charges.height <= receipts.y
+      expect charges.width == F64(width - 32) and receipts.width == F64(width - 32)
+    }
+  }
+}
