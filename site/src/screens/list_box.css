@@ -1,4 +1,4 @@
-.box { --gap: 0.6rem; min-width: 0; align-content: start; }
+.box { --gap: 0.6rem; align-content: start; }
 select { width: auto; }
 .found { min-height: 2rem; white-space: normal; }
 .taken { overflow-wrap: anywhere; }
