@@ -44,3 +44,11 @@ pub const members_statement = """
   Cleared,12/03/2026,NOPA,48.00,,DANA WHITFIELD
   Cleared,12/04/2026,STAPLES,20.10,,SAM LEE
   """
+
+pub const statement_with_credits = """
+  Dec 3 NOPA - 48.00
+  Dec 4 STAPLES 20.10
+  Dec 5 SHELL 30.00
+  Dec 6 LYFT 24.60
+  Dec 8 PAYMENT -500.00
+  """

@@ -20,6 +20,7 @@ pub view ListBox(
   found: Str,
   dates: [Date],
   on.change: Source,
+  children: view(),
 ) {
   // A file's text, while the user is asked what to do with the lines that are already there.
   var opened: Text? = none
@@ -86,6 +87,7 @@ pub view ListBox(
     }
     <ColumnsTaken tables={notes.headings} kind={kind}/>
     <ReadingNotes notes={notes} text={source.text}/>
+    children()
   </uploads.DropZone>
   if @opened is some(text) {
     <AddOrReplace

@@ -8,6 +8,7 @@ import ../rules/rates { known_currencies }
 import ../sample/sample { sample_lists }
 import ../steps
 import ../wording { money_text }
+import ./credits { Credits }
 import ./list_box { ListBox }
 import ./welcome { Welcome }
 
@@ -59,7 +60,9 @@ pub view PasteScreen() {
       found="{@lists.charges.size.with_noun("charge", "charges")} for {@charged}"
       dates={@lists.charges.map(charge => charge.date)}
       on.change={desk.edit_draft(Pasted { ..desk.draft, charges: value })}
-    />
+    >
+      <Credits charges={@lists.charges} card={desk.draft.card}/>
+    </ListBox>
     <ListBox
       title="Receipts"
       kind={:receipts}
