@@ -16,8 +16,8 @@ import ./screens/proposals { ProposalsScreen }
 import ./screens/report { ReportScreen }
 import ./steps { Step }
 
-// No screen can make a match behind the back of `desk.accept`, and its rule about tips.
-claim never uses Book.add except [desk.accept]
+// A screen can only make one match, or several that keep `accept_in_bulk`'s rule about guesses.
+claim never uses Book.add except [desk.accept, desk.accept_in_bulk]
 
 type Command = undo | redo
 

@@ -7,8 +7,8 @@ test "the sample month can be worked through to its report" {
   set_time_limit(3m)
   tab = open_sample()
   expect tab.texts(css(".steps .badge")) == ["12", "2", "4", "25"]
-  tab.click("Accept these 8")
-  for merchant in ["Blue Bottle Coffee", "Nopa", "Café de Flore", "Sketch"] {
+  tab.click("Accept these 7")
+  for merchant in ["Blue Bottle Coffee", "Nopa", "Café de Flore", "Heathrow Express", "Sketch"] {
     tab.press_in("Accept {merchant}", "enter")
   }
 

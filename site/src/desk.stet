@@ -8,10 +8,12 @@ import widgets/toasts
 import ./reading/lists { Pasted, read_lists }
 import ./rules/balance { Match }
 import ./rules/entries { Charge, Receipt }
+import ./rules/fit { Fit }
 import ./rules/leftovers { Leftovers }
 import ./rules/money { Rate }
 import ./rules/month { Month }
 import ./rules/nicknames { Nickname }
+import ./rules/review { has_no_guess }
 import ./wording { match_news }
 
 const max_undo_steps = 200
@@ -96,10 +98,16 @@ pub fn discard_month() {
   drop_draft()
 }
 
-pub fn accept(matches: [Match]) {
-  // A tip is only ever accepted on its own.
-  proved require matches.size == 1 or every made in matches { made.tip == 0 }
+pub fn accept(made: Match) { add_matches([made]) }
 
+pub fn accept_in_bulk(fits: [Fit]) {
+  // A guess is only ever accepted on its own.
+  proved require every fit in fits { has_no_guess(fit) }
+
+  add_matches(fits.map(fit => fit.made))
+}
+
+fn add_matches(matches: [Match]) {
   known = copy @month.nicknames
   change(it => for made in matches { it.accept(made) }) catch _ {
     toasts.show("Another tab has just changed those lines, so nothing was matched.", kind: :error)

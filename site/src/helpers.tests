@@ -33,8 +33,7 @@ pub fn open_report() -> BrowserTab {
     2026-12-08 STAPLES -5.00 Dana
     """
   tab = open_with(charges, "Dec 3 Nopa 40.00\nDec 8 Lutetia €100\nDec 2 Amazon 30.01")
-  tab.click("Accept these 2")
-  tab.click("Accept Nopa")
+  for merchant in ["Amazon", "Lutetia", "Nopa"] { tab.press_in("Accept {merchant}", "enter") }
   go_to(tab, "Report")
   tab
 }

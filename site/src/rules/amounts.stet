@@ -56,6 +56,13 @@ pub fn is_exact(made: Match) -> Bool {
   paid_in_receipt_currency(made.receipt, made.charges) == made.receipt.amount
 }
 
+// Whether the receipt is foreign, and some charge doesn't quote an amount in its currency.
+pub fn is_rough(made: Match) -> Bool {
+  claim result == not are_stated(made.receipt, made.charges)
+
+  paid_in_receipt_currency(made.receipt, made.charges) is none
+}
+
 // The match of these lines, if their amounts differ by no more than an everyday tip or exchange
 // difference. Anything beyond that is for a person to judge.
 pub fn usual_match(receipt: Receipt, charges: [Charge], rate: Rate) -> Match? {

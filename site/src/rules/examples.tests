@@ -1,5 +1,6 @@
 // Short ways to write the lines that tests use, which are all from December 2026.
 import time { Date }
+import ../reading/lists { Pasted, Source }
 import ./entries { Charge, Quote, Receipt }
 import ./money { Amount }
 import ./month { Month }
@@ -29,5 +30,14 @@ pub fn euro_receipt(day: Int, merchant: Str, amount: Amount) -> Receipt {
 pub fn sample_month() -> Month {
   var month = Month {}
   month.paste(sample_lists, december(31))
+  month
+}
+
+pub fn month_of(charges: Str, receipts: Str) -> Month {
+  var month = Month {}
+  month.paste(
+    Pasted { charges: Source { text: charges }, receipts: Source { text: receipts } },
+    december(31),
+  )
   month
 }

@@ -1,5 +1,5 @@
 import ./entries { total }
-import ./examples { charge, december, receipt, sample_month }
+import ./examples { charge, december, month_of, receipt, sample_month }
 import ./money { Amount }
 import ./sheets { matches_sheet, missing_sheet }
 import ./tally { add_up }
@@ -42,15 +42,6 @@ test "pasting again keeps the matches, unless the card's currency changes" {
 }
 
 expect json.try_decode<Month>(json.encode(sample_month())) == sample_month()
-
-fn month_of(charges: Str, receipts: Str) -> Month {
-  var month = Month {}
-  month.paste(
-    Pasted { charges: Source { text: charges }, receipts: Source { text: receipts } },
-    december(31),
-  )
-  month
-}
 
 test "a receipt stays with its cardholder, even once all their charges are matched" {
   var month =

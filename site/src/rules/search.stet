@@ -1,6 +1,6 @@
 // Finds every way that the open receipts could fit the open charges. It doesn't choose among them.
 import text_search
-import ./amounts { in_receipt_currency, is_exact, usual_match }
+import ./amounts { in_receipt_currency, is_exact, is_rough, usual_match }
 import ./entries { Charge, Pairing, Receipt }
 import ./fit { Fit, Naming, delay, usual_delay_days }
 import ./merchants { Name, has_ticket_number, likeness }
@@ -373,12 +373,10 @@ fn Sought.split_fit(self, parts: [Posted]) -> Fit? {
 
   // A tip on several parts may well be a wrong part, so only a conversion can be inexact.
   fit = try @fit(parts)
-  is_rough = fit.made.charges.any(charge => in_receipt_currency(@receipt, charge) is none)
-  prove is_rough == not are_stated(@receipt, charges_of(parts))
   prove every part in charges_of(parts) { @is_likely_part(part) and @is_their_card(part) }
   prove keeps_day_limits(@receipt, charges_of(parts))
-  prove if is_rough or is_exact(fit.made) { fit.made.tip == 0 }
-  if is_rough or is_exact(fit.made) { fit } else { none }
+  prove if is_rough(fit.made) or is_exact(fit.made) { fit.made.tip == 0 }
+  if is_rough(fit.made) or is_exact(fit.made) { fit } else { none }
 }
 
 fn Sought.could_be_part(self, line: Posted) -> Bool {

@@ -54,7 +54,7 @@ view CloseCall(question: Question) {
           if not shares_charges { <ChargeSlips charges={fit.made.charges}/> }
           <Sum made={fit.made}/>
           <Reasons fit={fit}/>
-          <button on.click={desk.accept([fit.made])}>"Choose this one"</button>
+          <button on.click={desk.accept(fit.made)}>"Choose this one"</button>
         </div>
       }
     </div>

@@ -23,7 +23,7 @@ pub fn after_drop(held: Line, target: Line) -> Pick? {
 pub fn drop(held: Line, target: Line) {
   @picked = after_drop(held, target) else return
   made = @pick.plain_match(desk.month.rates) else return
-  desk.accept([made])
+  desk.accept(made)
   clear()
 }
 

@@ -4,46 +4,46 @@ import ../desk
 import ../parts/reasons { Reasons }
 import ../parts/slips { ChargeSlips, ReceiptSlip, Sum }
 import ../rules/fit { Fit }
+import ../rules/review { Review }
 import ../steps { AllDone }
+
+const rough_conversion = "The statement doesn't give the amount in the receipt's currency, so the difference might be a tip or another purchase."
 
 pub view ProposalsScreen() {
   live proposals = desk.advice.proposals.sorted_by(fit => fit.made.receipt.date)
-  live plain = @proposals.filter(fit => fit.is_confident() and fit.made.tip == 0)
-  live tipped = @proposals.filter(fit => fit.is_confident() and fit.made.tip != 0)
-  live doubtful = @proposals.filter(fit => not fit.is_confident())
+  live review = Review.of(@proposals)
 
   <header>
     <hgroup>
       <h1>"Proposed matches"</h1>
       <p>"Each one balances to the cent. None counts until you accept it."</p>
     </hgroup>
-    if @plain.size > 1 {
-      <button class="primary" on.click={desk.accept(@plain.map(fit => fit.made))}>
+    if @review.bulk.size > 1 {
+      <button class="primary" on.click={desk.accept_in_bulk(@review.bulk)}>
         <Icon name={icons.check_check}/>
-        "Accept these {@plain.size}"
+        "Accept these {@review.bulk.size}"
       </button>
     }
   </header>
   if @proposals.is_empty() { <AllDone>"There are no proposals to review."</AllDone> }
-  if not @plain.is_empty() { <ProposalList fits={@plain}/> }
-  if not @tipped.is_empty() {
-    <hgroup>
-      <h2>"Check the tip"</h2>
-      <p class="muted">
-        "The charge is more than the receipt. That could be a tip, or the charge might be another purchase."
-      </p>
-    </hgroup>
-    <ProposalList fits={@tipped}/>
-  }
-  if not @doubtful.is_empty() {
-    <hgroup>
-      <h2>"Worth a second look"</h2>
-      <p class="muted">
-        "The figures fit, but the names don't. Accepting one teaches its nickname."
-      </p>
-    </hgroup>
-    <ProposalList fits={@doubtful}/>
-  }
+  if not @review.bulk.is_empty() { <ProposalList fits={@review.bulk}/> }
+  <Section title="Check the tip" fits={@review.tipped}>
+    "The charge is more than the receipt. That could be a tip, or the charge might be another purchase."
+  </Section>
+  <Section title="Check the conversion" fits={@review.converted}>{rough_conversion}</Section>
+  <Section title="Worth a second look" fits={@review.doubtful}>
+    "The figures fit, but the names don't. Accepting one teaches its nickname."
+  </Section>
+}
+
+view Section(title: Str, fits: [Fit], children: view()) {
+  if fits.is_empty() { return }
+
+  <hgroup>
+    <h2>{title}</h2>
+    <p class="muted">children()</p>
+  </hgroup>
+  <ProposalList fits={fits}/>
 }
 
 view ProposalList(fits: [Fit]) {
@@ -64,7 +64,7 @@ view Proposal(fit: Fit) {
     </div>
     <Sum made={fit.made}/>
     <div class="verdict">
-      <button aria-label="Accept {merchant}" on.click={desk.accept([fit.made])}>
+      <button aria-label="Accept {merchant}" on.click={desk.accept(fit.made)}>
         <Icon name={icons.check}/>
         "Accept"
       </button>

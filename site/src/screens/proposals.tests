@@ -21,13 +21,13 @@ test "an order shows each of its parts" {
     == ["Billed in 2 parts", "Same merchant", "Last part posted 7 days later"]
 }
 
-test "accepting in bulk leaves the tips and the doubtful ones, and lasts through a reload" {
+test "accepting in bulk leaves each guess, and lasts through a reload" {
   set_time_limit(2m)
   tab = open_sample()
-  tab.click("Accept these 8")
+  tab.click("Accept these 7")
   tab.reload()
   expect tab.texts(css(".receipt .merchant"))
-    == ["Blue Bottle Coffee", "Nopa", "Café de Flore", "Sketch"]
+    == ["Blue Bottle Coffee", "Nopa", "Café de Flore", "Heathrow Express", "Sketch"]
   expect tab.is_visible("Same amount, different name")
 }
 
@@ -117,6 +117,20 @@ test "each proposal is under one heading, whether its tip is foreign or its name
     "Dec 2 UBER *TRIP 23.00\nDec 3 FLORE EUR 52.00 60.71\nDec 4 LUTETIA 117.00",
     "Dec 1 Uber Eats 20.00\nDec 2 Flore €47.50\nDec 3 Lutetia €100",
   )
-  expect tab.texts(css("main h2, .receipt .merchant"))
-    == ["Lutetia", "Check the tip", "Flore", "Worth a second look", "Uber Eats"]
+  expect tab.texts(css("main h2, .receipt .merchant")) == [
+    "Check the tip",
+    "Flore",
+    "Check the conversion",
+    "Lutetia",
+    "Worth a second look",
+    "Uber Eats",
+  ]
+}
+
+test "a receipt in euros, spelled out, is a conversion to check and has no tip" {
+  tab = open_with("12/03/2026 CAFE DE FLORE 51.75 Dana", "Dec 2 Cafe de Flore 45 euros")
+  expect tab.texts(css("main h2, .receipt .merchant")) == ["Check the conversion", "Cafe de Flore"]
+  expect tab.has_text(css("h2 + p"), "might be a tip or another purchase")
+  expect tab.texts(css(".sum dt")) == ["€45.00 at 1.15", "Exchange difference", "Charged"]
+  expect tab.texts(css(".sum dd")) == ["$51.75", "+$0.00", "$51.75"]
 }

@@ -30,7 +30,7 @@ pub view Tray(pick: Pick, on.done) {
 
   fn make_match() {
     :balanced(made) = @verdict else return
-    desk.accept([made])
+    desk.accept(made)
     on.done()
   }
 
