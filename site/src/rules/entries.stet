@@ -3,6 +3,7 @@
 // first of them, 1 for the second, and so on.
 import json { Json }
 import time { Date }
+import unicode
 import ./money { Amount, Currency, Money }
 
 pub data Charge is Json {
@@ -28,6 +29,12 @@ pub data Receipt is Json {
 }
 
 pub fn total(charges: [Charge]) -> Money { charges.sum(charge => charge.amount) }
+
+// A cardholder that has a digit is a card's number, and one with no letter is an empty cell.
+pub fn is_person(cardholder: Str) -> Bool {
+  cardholder.chars.any(c => unicode.is_letter(c))
+    and not cardholder.chars.any(c => unicode.is_digit(c))
+}
 
 // A receipt and some charges that are put forward together, whether or not they balance.
 pub data Pairing is Json { receipt: Receipt, charges: List<Charge> }

@@ -12,7 +12,13 @@ pub const usual_delay_days = 4
 pub type Naming = unlike | similar | nickname | same
 
 // A match that might be right, and the evidence for it.
-pub data Fit { made: Match, naming: Naming, is_same_person: Bool = false }
+pub data Fit {
+  made: Match,
+  naming: Naming,
+  is_same_person: Bool = false,
+  // The receipt names someone who isn't on the statement, and a charge names a person.
+  is_someone_elses: Bool = false,
+}
 
 // A higher score is a better fit. Each kind of evidence outweighs all of those after it.
 pub fn Fit.score(self) -> Int {
@@ -40,6 +46,8 @@ pub proof fn scores_follow_the_evidence(a: Fit, b: Fit) {
 
 // Whether the whole name was recognized, and not just a part of it.
 pub fn Fit.is_confident(self) -> Bool { @naming is :same | :nickname }
+
+pub fn Fit.needs_second_look(self) -> Bool { not @is_confident() or @is_someone_elses }
 
 fn points(is_so: Bool) -> Int {
   if is_so { 1 } else { 0 }

@@ -16,10 +16,16 @@ pub spec fn evidence_for(receipt: Receipt, charges: [Charge], known: Knowledge) 
   one.evidence(charges)
 }
 
-// Whether its lines do fit, and it has their evidence.
+// Whether a person's receipt is put with a charge of a person whom it doesn't name.
+pub spec fn crosses_people(receipt: Receipt, charges: [Charge], known: Knowledge) -> Bool {
+  Sought.of(receipt, known) is some(one) and one.crosses_people(charges)
+}
+
+// Whether its lines do fit, and it has their evidence and says if they're different people's.
 pub spec fn is_true_to_its_lines(fit: Fit, known: Knowledge) -> Bool {
   is_a_fit(fit.made.receipt, fit.made.charges, known)
     and evidence_for(fit.made.receipt, fit.made.charges, known) == fit.evidence()
+    and crosses_people(fit.made.receipt, fit.made.charges, known) == fit.is_someone_elses
 }
 
 pub spec fn is_among(fits: [Fit], receipt: Receipt, charges: [Charge]) -> Bool {
@@ -72,6 +78,12 @@ spec fn Sought.is_their_card(self, charge: Charge) -> Bool {
   @holders.size == 0 or charge.cardholder == "" or @holders.has(charge.cardholder)
 }
 
+spec fn Sought.crosses_people(self, charges: [Charge]) -> Bool {
+  is_person(@receipt.cardholder) and any charge in charges {
+    is_person(charge.cardholder) and not @holders.has(charge.cardholder)
+  }
+}
+
 spec fn Sought.is_likely_whole(self, charges: [Charge]) -> Bool {
   shown = @evidence(charges)
   shown.is_named
@@ -110,6 +122,7 @@ spec fn Sought.vouches_for(self, fit: Fit) -> Bool {
   fit.made.receipt == @receipt
     and @is_paid_by(fit.made.charges)
     and fit.evidence() == @evidence(fit.made.charges)
+    and fit.is_someone_elses == @crosses_people(fit.made.charges)
 }
 
 spec fn comes_from(groups: [List<Posted>], fit: Fit, declined: [Pairing]) -> Bool {

@@ -34,7 +34,7 @@ pub fn Review.of(proposals: [Fit]) -> Review {
 }
 
 fn heading_for(fit: Fit) -> Heading {
-  if not fit.is_confident() { return :second_look }
+  if fit.needs_second_look() { return :second_look }
   if fit.made.tip != 0 { return :tip }
   if is_rough(fit.made) { :conversion } else { :bulk }
 }
@@ -43,4 +43,4 @@ pub spec fn has_no_guess(fit: Fit) -> Bool {
   fit.made.tip == 0 and are_stated(fit.made.receipt, fit.made.charges) and not is_in_doubt(fit)
 }
 
-spec fn is_in_doubt(fit: Fit) -> Bool { fit.naming is :unlike | :similar }
+spec fn is_in_doubt(fit: Fit) -> Bool { fit.naming is :unlike | :similar or fit.is_someone_elses }

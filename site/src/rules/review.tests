@@ -16,3 +16,23 @@ test "a conversion is rough unless every charge quotes the receipt's currency" {
   )
   expect headings(charges, "Dec 2 Lutetia €100") == [heading]
 }
+
+test "a receipt is somebody else's if it names a stranger, and a charge names a person" {
+  (payer, named, heading) = each(
+    ("Dana", "Sam", Heading.second_look),
+    ("Dana Smith", "Sam Smith", :second_look),
+    ("Дана", "Иван", :second_look),
+    ("Dana Smith", "D. Smith", :bulk),
+    ("Dana", "", :bulk),
+    ("Dana", "-", :bulk),
+    ("Dana", "4421", :bulk),
+    ("Dana", "Visa 4421", :bulk),
+    ("", "Sam", :bulk),
+    ("-", "Sam", :bulk),
+    ("4421", "Sam", :bulk),
+    ("Card x4421", "Sam", :bulk),
+  )
+  above = "Date,Merchant,Amount,Cardholder\n"
+  charges = each("Dec 3,LYFT,24.60,{payer}", "Dec 3,LYFT,4.60,\nDec 3,LYFT,20.00,{payer}")
+  expect headings("{above}{charges}", "{above}Dec 2,Lyft,24.60,{named}") == [heading]
+}

@@ -1,7 +1,7 @@
 // Finds every way that the open receipts could fit the open charges. It doesn't choose among them.
 import text_search
 import ./amounts { in_receipt_currency, is_exact, is_rough, usual_match }
-import ./entries { Charge, Pairing, Receipt }
+import ./entries { Charge, Pairing, Receipt, is_person }
 import ./fit { Fit, Naming, delay, usual_delay_days }
 import ./merchants { Name, has_ticket_number, likeness }
 import ./money { Amount, Rate }
@@ -394,6 +394,10 @@ fn Sought.fit(self, lines: [Posted]) -> Fit? {
   }
 
   claim if result is some(fit) { fit.evidence() == @evidence(fit.made.charges) }
+  claim if result is some(fit) and fit.made.charges.all(charge => @is_their_card(charge)) {
+    fit.is_someone_elses == @crosses_people(fit.made.charges)
+  }
+
   claim if result is some(fit) { not tips_a_ticket(fit) }
   claim if result is some(fit) {
     keeps_tip_limit(fit.made) and keeps_conversion_limit(fit.made)
@@ -407,6 +411,9 @@ fn Sought.fit(self, lines: [Posted]) -> Fit? {
   Fit {
     naming: try lines.map(line => @naming(line)).min_by(naming => Int(naming)),
     is_same_person: made.charges.all(charge => @holders.has(charge.cardholder)),
+    is_someone_elses: is_person(@receipt.cardholder)
+      and @holders.is_empty()
+      and made.charges.any(charge => is_person(charge.cardholder)),
     made,
   }
 }

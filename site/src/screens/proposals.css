@@ -19,6 +19,7 @@ ul.panel { padding: 0; list-style: none; overflow: clip; outline: none; }
 }
 
 .why { grid-column: 1 / -1; margin-top: 0.5rem; }
+.doubt { margin: 0.4rem 0 0; color: var(--tip); font-size: 0.9rem; }
 .verdict { display: grid; gap: 0.25rem; }
 
 .clip {

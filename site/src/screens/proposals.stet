@@ -3,6 +3,8 @@ import icons { Icon }
 import ../desk
 import ../parts/reasons { Reasons }
 import ../parts/slips { ChargeSlips, ReceiptSlip, Sum }
+import ../rules/amounts { is_rough }
+import ../rules/entries { is_person }
 import ../rules/fit { Fit }
 import ../rules/review { Review }
 import ../steps { AllDone }
@@ -32,7 +34,7 @@ pub view ProposalsScreen() {
   </Section>
   <Section title="Check the conversion" fits={@review.converted}>{rough_conversion}</Section>
   <Section title="Worth a second look" fits={@review.doubtful}>
-    "The figures fit, but the names don't. Accepting one teaches its nickname."
+    "The figures fit, but something else is in doubt."
   </Section>
 }
 
@@ -60,7 +62,10 @@ view Proposal(fit: Fit) {
       <ChargeSlips charges={fit.made.charges}/>
       <span class="clip"><Icon name={icons.paperclip}/></span>
       <ReceiptSlip receipt={fit.made.receipt}/>
-      <div class="why"><Reasons fit={fit}/></div>
+      <div class="why">
+        <Reasons fit={fit}/>
+        if fit.needs_second_look() { <Doubts fit={fit}/> }
+      </div>
     </div>
     <Sum made={fit.made}/>
     <div class="verdict">
@@ -77,4 +82,19 @@ view Proposal(fit: Fit) {
       </button>
     </div>
   </li>
+}
+
+view Doubts(fit: Fit) {
+  people = fit.made.charges.map(charge => charge.cardholder).filter(name => is_person(name))
+  payers = Set.of(people).keys().sorted().join(" and ")
+
+  if not fit.is_confident() {
+    <p class="doubt">"The merchant's names don't agree. Accepting this teaches its nickname."</p>
+  }
+  if fit.is_someone_elses {
+    <p class="doubt">
+      "The receipt names {fit.made.receipt.cardholder}, who isn't on the statement, but it was charged to {payers}."
+    </p>
+  }
+  if is_rough(fit.made) { <p class="doubt">{rough_conversion}</p> }
 }

@@ -134,3 +134,56 @@ test "a receipt in euros, spelled out, is a conversion to check and has no tip" 
   expect tab.texts(css(".sum dt")) == ["€45.00 at 1.15", "Exchange difference", "Charged"]
   expect tab.texts(css(".sum dd")) == ["$51.75", "+$0.00", "$51.75"]
 }
+
+const mixed_charges = """
+  Date,Description,Amount,Cardholder,Foreign amount,Foreign currency
+  12/03/2026,CAFE DE FLORE,126.00,Dana,,
+  12/04/2026,SNCF,58.50,Dana,50.00,EUR
+  12/05/2026,LYFT,24.60,Dana,,
+  12/06/2026,STAPLES,20.10,4421,,
+  """
+
+const mixed_receipts = """
+  Dec 2 Cafe de Flore €100.00 Dana
+  Dec 3 SNCF €50.00 Dana
+  Dec 4 Lyft 24.60 Sam
+  Dec 5 Staples 20.10 Sam
+  """
+
+test "a rough conversion and somebody else's receipt stay missing until each is accepted" {
+  set_time_limit(2m)
+  tab = open_with(mixed_charges, mixed_receipts)
+  expect tab.texts(css("main h2, .receipt .merchant, .sum .exchange dd")) == [
+    "SNCF", "+$1.00", "Staples", "Check the conversion", "Cafe de Flore", "+$11.00",
+    "Worth a second look", "Lyft",
+  ]
+  expect tab.texts(css(".doubt"))
+    == ["The receipt names Sam, who isn't on the statement, but it was charged to Dana."]
+
+  tab.click("Accept these 2")
+  go_to(tab, "Report")
+  expect tab.texts(css(".equation"))
+    == ["$77.60 of receipts, $0.00 of tips and $1.00 of exchange differences make $78.60."]
+  go_to(tab, "Missing")
+  expect tab.texts(css("article h2, .owed"))
+    == ["4421", "Nothing missing", "Dana", "2 missing, for $150.60"]
+
+  go_to(tab, "Proposals")
+  for merchant in ["Cafe de Flore", "Lyft"] { tab.press_in("Accept {merchant}", "enter") }
+  expect tab.is_visible("4 of 4 settled")
+}
+
+test "a proposal with several doubts is shown once, and gives them all" {
+  tab = open_with(
+    "Dec 2 UBER *TRIP 23.00 Dana\nDec 3 NOPA 48.00 Dana",
+    "Dec 1 Uber Eats €20 Sam\nDec 2 Nopa 40.00 Lee",
+  )
+  expect tab.texts(css("main h2, .receipt .merchant"))
+    == ["Worth a second look", "Uber Eats", "Nopa"]
+  expect tab.texts(css(".doubt")) == [
+    "The merchant's names don't agree. Accepting this teaches its nickname.",
+    "The receipt names Sam, who isn't on the statement, but it was charged to Dana.",
+    rough_conversion,
+    "The receipt names Lee, who isn't on the statement, but it was charged to Dana.",
+  ]
+}
