@@ -18,6 +18,8 @@ pub data Fit {
   is_same_person: Bool = false,
   // The receipt names someone who isn't on the statement, and a charge names a person.
   is_someone_elses: Bool = false,
+  // It's in parts, and the receipt could have more parts than the search looked at.
+  is_cut_short: Bool = false,
 }
 
 // A higher score is a better fit. Each kind of evidence outweighs all of those after it.
@@ -47,7 +49,9 @@ pub proof fn scores_follow_the_evidence(a: Fit, b: Fit) {
 // Whether the whole name was recognized, and not just a part of it.
 pub fn Fit.is_confident(self) -> Bool { @naming is :same | :nickname }
 
-pub fn Fit.needs_second_look(self) -> Bool { not @is_confident() or @is_someone_elses }
+pub fn Fit.needs_second_look(self) -> Bool {
+  not @is_confident() or @is_someone_elses or @is_cut_short
+}
 
 fn points(is_so: Bool) -> Int {
   if is_so { 1 } else { 0 }

@@ -28,6 +28,29 @@ pub spec fn is_true_to_its_lines(fit: Fit, known: Knowledge) -> Bool {
     and crosses_people(fit.made.receipt, fit.made.charges, known) == fit.is_someone_elses
 }
 
+// Whether a match is in parts, and more than 14 charges could be parts of its receipt.
+pub spec fn has_parts_left_out(
+  made: Match,
+  charges: [Charge],
+  receipts: [Receipt],
+  known: Knowledge,
+) -> Bool {
+  one = Sought.of(made.receipt, known) else return false
+  made.charges.size > 1
+    and charges.count(charge => one.may_have_part(charge) and is_loose(charge, receipts, known))
+      > 14
+}
+
+// Whether no receipt is for just this charge's merchant and amount.
+spec fn is_loose(charge: Charge, receipts: [Receipt], known: Knowledge) -> Bool {
+  every receipt in receipts {
+    not (is_a_fit(receipt, [charge], known)
+      and evidence_for(receipt, [charge], known) is some(shown)
+      and shown.is_named
+      and shown.agreement == :exact)
+  }
+}
+
 pub spec fn is_among(fits: [Fit], receipt: Receipt, charges: [Charge]) -> Bool {
   any fit in fits { fit.made.receipt == receipt and fit.made.charges == charges }
 }
@@ -100,6 +123,10 @@ spec fn Sought.is_likely_part(self, part: Charge) -> Bool {
   part.amount > 0
     and @recognizes(part)
     and (not is_stated(@receipt, part) or stated_cents(@receipt, part) < @receipt.amount.units)
+}
+
+spec fn Sought.may_have_part(self, charge: Charge) -> Bool {
+  @is_likely_part(charge) and @is_their_card(charge) and post_within(@receipt, [charge], -2, 21)
 }
 
 spec fn Sought.recognizes(self, charge: Charge) -> Bool {

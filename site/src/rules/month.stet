@@ -11,7 +11,9 @@ import ./fit { Fit }
 import ./nicknames { Nickname, lessons }
 import ./rates { Rates }
 import ./repeats { are_told_apart }
-import ./search { Knowledge, find_fits, is_a_fit, may_be_offered }
+import ./search {
+  Knowledge, crosses_people, find_fits, has_parts_left_out, is_a_fit, may_be_offered,
+}
 import ./sheets { receipts_sheet }
 import ./tally { missing_for, needs_receipt }
 import ./ties { found_is_considered, is_considered, is_unrivaled, leader_is_unrivaled }
@@ -91,6 +93,13 @@ pub fn Month.advice(self) -> Advice {
   claim every fit in result.proposals { may_be_offered(fit) }
   claim every question in result.questions {
     every fit in question.options { may_be_offered(fit) }
+  }
+
+  // Each proposal says if it's somebody else's receipt, or comes from a search that was cut short.
+  claim every fit in result.proposals {
+    fit.is_someone_elses == crosses_people(fit.made.receipt, fit.made.charges, @knowledge())
+      and fit.is_cut_short
+        == has_parts_left_out(fit.made, @book.open_charges(), @book.open_receipts(), @knowledge())
   }
 
   // No receipt is proposed if another fits its charges as well, or if another charge fits it as

@@ -43,4 +43,6 @@ pub spec fn has_no_guess(fit: Fit) -> Bool {
   fit.made.tip == 0 and are_stated(fit.made.receipt, fit.made.charges) and not is_in_doubt(fit)
 }
 
-spec fn is_in_doubt(fit: Fit) -> Bool { fit.naming is :unlike | :similar or fit.is_someone_elses }
+spec fn is_in_doubt(fit: Fit) -> Bool {
+  fit.naming is :unlike | :similar or fit.is_someone_elses or fit.is_cut_short
+}

@@ -36,3 +36,38 @@ test "a receipt is somebody else's if it names a stranger, and a charge names a 
   charges = each("Dec 3,LYFT,24.60,{payer}", "Dec 3,LYFT,4.60,\nDec 3,LYFT,20.00,{payer}")
   expect headings("{above}{charges}", "{above}Dec 2,Lyft,24.60,{named}") == [heading]
 }
+
+test "parts need a second look just if a 15th charge could be one of them" {
+  (last, receipts, heading) = each(
+    ("", "", Heading.bulk),
+    ("Dec 23 AMAZON 60.00 Dana", "", :second_look),
+    ("Dec 24 AMAZON 60.00 Dana", "", :bulk),
+    ("Dec 5 AMAZON 183.18 Dana", "", :bulk),
+    ("Dec 5 AMAZON -60.00 Dana", "", :bulk),
+    ("Dec 5 STAPLES 60.00 Dana", "", :bulk),
+    ("Dec 5 AMAZON 60.00 Sam", "", :bulk),
+    ("Dec 5 AMAZON 61.00 Dana", "Dec 5 Amazon 61.00", :bulk),
+  )
+  others = "Dec 3 AMAZON 60.00 Dana\n".repeat(12)
+  month = month_of(
+    "{others}Dec 2 AMAZON 31.07 Dana\nDec 2 AMAZON 52.11 Dana\n{last}",
+    "Dec 2 Amazon 83.18 Dana\n{receipts}",
+  )
+  in_parts = month.advice().proposals.filter(fit => fit.made.charges.size > 1)
+  expect in_parts.map(heading_for) == [heading]
+}
+
+test "a whole charge isn't in doubt, however many smaller ones its merchant has" {
+  charges = "Dec 3 AMAZON 60.00\n".repeat(20) + "Dec 3 AMAZON 83.18"
+  expect headings(charges, "Dec 2 Amazon 83.18") == [:bulk]
+}
+
+test "parts are in doubt by their own receipt's search, whichever receipt led to them" {
+  // Only the later receipt finds the parts, and the earlier one fits them better.
+  month = month_of(
+    "Dec 23 AMAZON 31.07\nDec 23 AMAZON 52.11\n" + "Dec 21 AMAZON 60.00\n".repeat(14),
+    "Dec 21 Amazon 83.18\nDec 25 Amazon 83.18",
+  )
+  proposals = month.advice().proposals
+  expect proposals.map(fit => (fit.made.receipt.date.day, heading_for(fit))) == [(21, :second_look)]
+}

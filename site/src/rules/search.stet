@@ -1,6 +1,7 @@
 // Finds every way that the open receipts could fit the open charges. It doesn't choose among them.
 import text_search
 import ./amounts { in_receipt_currency, is_exact, is_rough, usual_match }
+import ./balance { Match }
 import ./entries { Charge, Pairing, Receipt, is_person }
 import ./fit { Fit, Naming, delay, usual_delay_days }
 import ./merchants { Name, has_ticket_number, likeness }
@@ -45,6 +46,12 @@ pub fn find_fits(charges: [Charge], receipts: [Receipt], known: Knowledge) -> Li
   claim every fit in result { may_be_offered(fit) }
   claim every fit in result { is_true_to_its_lines(fit, known) }
 
+  // Parts are marked just if the limit of 14 left out a charge that could be one of their
+  // receipt's.
+  claim every fit in result {
+    fit.is_cut_short == has_parts_left_out(fit.made, charges, receipts, known)
+  }
+
   // It uses only the lines that it's given.
   claim every fit in result { receipts.has(fit.made.receipt) }
   claim every fit in result {
@@ -71,8 +78,9 @@ pub fn find_fits(charges: [Charge], receipts: [Receipt], known: Knowledge) -> Li
   wholes = try_all(sought, singles, known.declined)
 
   // Whichever receipt led to some parts, every receipt is tried on them, since it may fit as well.
-  orders = find_orders(posted, sought, wholes)
-  splits = try_all(sought, orders, known.declined)
+  loose = loose_lines(posted, wholes)
+  orders = find_orders(loose, sought, wholes)
+  splits = mark_cut_short(try_all(sought, orders, known.declined), sought, loose)
 
   prove every lines in singles + orders {
     every charge in charges_of(lines) { charges.has(charge) }
@@ -140,31 +148,26 @@ fn Sought.try_on(self, groups: [List<Posted>], declined: [Pairing]) -> List<Fit>
   fits
 }
 
-// Each set of charges that may be one order's parts, once. They're only looked for among the lines
-// that have no exact partner.
-fn find_orders(posted: [Posted], sought: [Sought], wholes: [Fit]) -> List<List<Posted>> {
+fn exact_matches(wholes: [Fit]) -> List<Match> {
+  wholes.filter(fit => is_exact(fit.made) and fit.naming != :unlike).map(fit => fit.made)
+}
+
+// The charges that have no exact receipt, among which parts are looked for.
+fn loose_lines(posted: [Posted], wholes: [Fit]) -> List<Posted> {
+  claim result == posted.filter(line => not has_exact_receipt(line.charge, wholes))
+
+  paired = Set.of(exact_matches(wholes).flat_map(made => made.charges))
+  posted.filter(line => not paired.has(line.charge))
+}
+
+// Each set of charges that may be one order's parts, once. A receipt that has an exact charge isn't
+// a reason to look for any.
+fn find_orders(loose: [Posted], sought: [Sought], wholes: [Fit]) -> List<List<Posted>> {
   claim every parts in result {
-    every line in parts {
-      posted.has(line) and not has_exact_receipt(line.charge, wholes)
-    }
+    every line in parts { loose.has(line) }
   }
 
-  exact = wholes.filter(fit => is_exact(fit.made) and fit.naming != :unlike).map(fit => fit.made)
-  paired_charges = Set.of(exact.flat_map(made => made.charges))
-  paired_receipts = Set.of(exact.map(made => made.receipt))
-  loose = posted.filter(line => not paired_charges.has(line.charge))
-  prove every fit in wholes {
-    if fit.evidence().is_named and fit.evidence().agreement == :exact { exact.has(fit.made) }
-  }
-
-  prove every made in exact {
-    every charge in made.charges { paired_charges.has(charge) }
-  }
-
-  prove every line in loose {
-    posted.has(line) and not has_exact_receipt(line.charge, wholes)
-  }
-
+  paired_receipts = Set.of(exact_matches(wholes).map(made => made.receipt))
   var orders = Set<List<Posted>>()
   for one in sought {
     invariant every parts in orders {
@@ -175,6 +178,15 @@ fn find_orders(posted: [Posted], sought: [Sought], wholes: [Fit]) -> List<List<P
   }
 
   orders.keys()
+}
+
+// Marks the parts of each receipt that could have more of them than were looked at.
+fn mark_cut_short(splits: [Fit], sought: [Sought], loose: [Posted]) -> List<Fit> {
+  in_parts = Set.of(splits.map(fit => fit.made.receipt))
+  crowded = sought
+    .filter(one => in_parts.has(one.receipt) and one.has_too_many_choices(loose))
+    .map(one => one.receipt)
+  splits.map(fit => Fit { ..fit, is_cut_short: crowded.has(fit.made.receipt) })
 }
 
 fn Posted.new(charge: Charge) -> Posted {
@@ -357,6 +369,10 @@ fn Sought.nearest(self, lines: [Posted]) -> List<Posted> {
   choices.sort_by(line => (@distance(line), line.charge.key()))
   choices.truncate(max_part_choices)
   choices
+}
+
+fn Sought.has_too_many_choices(self, lines: [Posted]) -> Bool {
+  lines.count(line => @could_be_part(line)) > max_part_choices
 }
 
 fn Sought.distance(self, line: Posted) -> Int { delay(@receipt, line.charge).abs() }

@@ -96,5 +96,10 @@ view Doubts(fit: Fit) {
       "The receipt names {fit.made.receipt.cardholder}, who isn't on the statement, but it was charged to {payers}."
     </p>
   }
+  if fit.is_cut_short {
+    <p class="doubt">
+      "This merchant has too many charges to try them all, so other charges might add up too."
+    </p>
+  }
   if is_rough(fit.made) { <p class="doubt">{rough_conversion}</p> }
 }

@@ -187,3 +187,18 @@ test "a proposal with several doubts is shown once, and gives them all" {
     "The receipt names Lee, who isn't on the statement, but it was charged to Dana.",
   ]
 }
+
+test "parts from a search that was cut short say that other charges might add up too" {
+  twelve = "12/03/2026 AMAZON 60.00\n".repeat(12)
+  near = "12/02/2026 AMAZON 31.07\n12/02/2026 AMAZON 52.11\n"
+  far = "12/05/2026 AMAZON 40.00\n12/05/2026 AMAZON 43.18\n"
+  (charges, shown) = each(
+    (twelve + near + far, "Proposed matches|Worth a second look|$31.07|$52.11"),
+    (twelve + near, "Proposed matches|$31.07|$52.11"),
+    (near + far, "Too close to call|Which charge paid this?|$31.07|$52.11|$40.00|$43.18"),
+  )
+  tab = open_with(charges, "Dec 2 Amazon 83.18")
+  expect tab.texts(css("main h1, main h2, .charge strong")).join("|") == shown
+  expect tab.has_text(css("main"), "other charges might add up too")
+    == shown.contains("second look")
+}
