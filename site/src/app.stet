@@ -7,6 +7,7 @@ import widgets/toasts
 import widgets/tooltips
 import ./desk
 import ./rules/book { Book }
+import ./rules/month { Month }
 import ./screens/close_calls { CloseCallsScreen }
 import ./screens/leftovers { LeftoversScreen }
 import ./screens/memory { Memory }
@@ -18,6 +19,13 @@ import ./steps { Step }
 
 // A screen can only make one match, or several that keep `accept_in_bulk`'s rule about guesses.
 claim never uses Book.add except [desk.accept, desk.accept_in_bulk]
+
+// The lists only change through `revise`, which needs the user's leave to undo anything, or when
+// the whole month is cleared.
+claim never uses Book.relist except [Month.revise, Month.start_next, Month.discard]
+claim before desk.use_draft(agreed) {
+  (agreed.matches.is_empty() and agreed.waivers.is_empty()) or last dialog.confirm returned true
+}
 
 type Command = undo | redo
 
@@ -124,7 +132,7 @@ view Warnings() {
   }
   if desk.is_read_differently {
     <p class="alert warning">
-      "Some lines are now read differently than when this month was saved. “Find matches” under Lists reads them again, and undoes the match of any that changes."
+      "Some lines are now read differently than when this month was saved. “Find matches” under Lists reads them again, and asks before it undoes any match or waiver."
     </p>
   }
   if steps.current == :lists { return }

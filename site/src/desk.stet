@@ -11,7 +11,7 @@ import ./rules/entries { Charge, Receipt }
 import ./rules/fit { Fit }
 import ./rules/leftovers { Leftovers }
 import ./rules/money { Rate }
-import ./rules/month { Month }
+import ./rules/month { Month, Undone }
 import ./rules/nicknames { Nickname }
 import ./rules/review { has_no_guess }
 import ./wording { match_news }
@@ -75,9 +75,10 @@ pub fn edit_draft(lists: Pasted) { @saved_draft.set(Draft { lists }) }
 
 pub fn drop_draft() { @saved_draft.set(Draft {}) }
 
-pub fn use_draft() {
+// Fails with all that the draft would undo, if that's more than was agreed.
+pub fn use_draft(agreed: Undone) {
   (lists, day, matched) = (copy @draft, @today, @month.book.matches.size)
-  change(it => it.paste(lists, day))
+  change(it => it.revise(lists, day, agreed))
   drop_draft()
 
   undone = matched - @month.book.matches.size

@@ -3,7 +3,7 @@ import locale
 import time { Date }
 import ./rules/balance { Match }
 import ./rules/money { Money, Rate }
-import ./rules/month { Owing }
+import ./rules/month { Owing, Undone }
 import ./rules/nicknames { Nickname }
 
 // Yen are shown whole, unless that would hide a part of one that a sum depends on.
@@ -41,6 +41,15 @@ fn describe_match(made: Match, card: Str) -> Text {
 
   if extras.is_empty() { return made.receipt.merchant }
   "{made.receipt.merchant}, with {extras.join(" and ")}"
+}
+
+// As in "2 matches and 1 waiver".
+pub fn undone_text(undone: Undone) -> Text {
+  (matches, waivers) = (undone.matches.size, undone.waivers.size)
+  var counts = List<Text>()
+  if matches > 0 { counts.push(matches.with_noun("match", "matches")) }
+  if waivers > 0 { counts.push(waivers.with_noun("waiver", "waivers")) }
+  counts.join(" and ")
 }
 
 pub fn person(cardholder: Str) -> Text {

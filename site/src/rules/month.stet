@@ -33,7 +33,46 @@ pub fn Month.paste(edit self, pasted: Pasted, today: Date) {
 
   lists = read_lists(pasted, today)
   @book.relist(lists.charges, lists.receipts)
+  @waived.retain(charge => lists.charges.has(charge))
   @pasted = pasted
+}
+
+// The decisions that new lists would undo.
+pub data Undone { matches: List<Match> = [], waivers: List<Charge> = [] }
+
+// Pastes the lists, unless that would undo more than was agreed. It then fails with all that it
+// would undo.
+pub fn Month.revise(edit self, pasted: Pasted, today: Date, agreed: Undone) {
+  // Nothing is undone without the user's leave.
+  claim every made in old @book.matches { @book.matches.has(made) or agreed.matches.has(made) }
+  claim every charge in old @waived {
+    if old @is_open(charge) {
+      (@waived.has(charge) and @book.charges.has(charge)) or agreed.waivers.has(charge)
+    }
+  }
+
+  claim if fails { identical(self, old self) } else { @pasted == pasted }
+
+  // The user is only asked about decisions that stand, and not if there's nothing new to ask.
+  claim if fails undone {
+    undone.matches.all(made => @book.matches.has(made))
+      and undone.waivers.all(charge => @waived.has(charge) and @is_open(charge))
+      and (undone.matches.any(made => not agreed.matches.has(made))
+        or undone.waivers.any(charge => not agreed.waivers.has(charge)))
+  }
+
+  var revised = copy self
+  revised.paste(pasted, today)
+  undone = Undone {
+    matches: @book.matches.filter(made => not revised.book.matches.has(made)),
+    waivers: @book.open_charges()
+      .filter(charge => @waived.has(charge) and not revised.waived.has(charge)),
+  }
+
+  is_agreed = undone.matches.all(made => agreed.matches.has(made))
+    and undone.waivers.all(charge => agreed.waivers.has(charge))
+  if not is_agreed { fail undone }
+  self = revised
 }
 
 // A receipt with no match is carried over, since its charge may only post on the next statement.

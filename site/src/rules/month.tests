@@ -245,3 +245,44 @@ test "a receipt that was read is carried over unchanged, whatever it says" (
   month.start_next(december(31))
   expect month.book.receipts == before
 }
+
+// The waivers that stand, which are those under "No receipt needed".
+fn Month.waivers(self) -> List<Charge> { @excused().filter(charge => @waived.has(charge)) }
+
+test "new lists are refused just if they'd undo something, and the refusal says exactly what" (
+  moves: Moves,
+  charges: [Typed; 3],
+  receipts: [Typed; 3],
+) {
+  var month = month_of("Dec 5 BART 2.90 Sam\nDec 5 BART 5.80\n", "Dec 5 BART 2.90 Sam\n")
+  for move in moves { month.make(move) }
+
+  pasted = Pasted {
+    charges: Source { text: charges.map(line => line.text).join("\n") },
+    receipts: Source { text: receipts.map(line => line.text).join("\n") },
+    card: each("USD", "CAD"),
+  }
+
+  before = copy month
+  var asked: Undone? = none
+  month.revise(pasted, december(31), Undone {}) catch undone { asked = undone }
+  if asked is some(undone) {
+    expect month == before and undone != Undone {}
+    month.revise(pasted, december(31), undone)
+  }
+
+  expect month.pasted == pasted
+  expect (asked else Undone {}) == Undone {
+    matches: before.book.matches.filter(made => not month.book.matches.has(made)),
+    waivers: before.waivers().filter(charge => not month.waivers().has(charge)),
+  }
+}
+
+test "a waiver that was undone doesn't come back with its line" {
+  var month = month_of("Dec 6 LYFT 24.60", "")
+  original = copy month.pasted
+  month.set_waived(copy month.book.charges[0], true)
+  month.paste(Pasted { charges: Source { text: "Dec 6 LYFT 25.60" } }, december(31))
+  month.paste(original, december(31))
+  expect month.waivers().is_empty()
+}

@@ -4,10 +4,11 @@ import widgets/dialog
 import ../desk
 import ../reading/lists { Notes, Pasted, Source, read_lists }
 import ../rules/entries { total }
+import ../rules/month { Undone }
 import ../rules/rates { known_currencies }
 import ../sample/sample { sample_lists }
 import ../steps
-import ../wording { money_text }
+import ../wording { money_text, undone_text }
 import ./credits { Credits }
 import ./list_box { ListBox }
 import ./welcome { Welcome }
@@ -34,11 +35,6 @@ pub view PasteScreen() {
   fn try_sample() {
     desk.edit_draft(sample_lists)
     Window.focus("find")
-  }
-
-  fn find_matches() {
-    desk.use_draft()
-    steps.go_to(steps.next_with_work())
   }
 
   if desk.month.book.charges.is_empty() {
@@ -88,7 +84,7 @@ pub view PasteScreen() {
       id="find"
       class="primary end"
       disabled={@lists.charges.is_empty()}
-      on.click={find_matches()}
+      on.click={await find_matches()}
     >
       "Find matches"
       <Icon name={icons.arrow_right}/>
@@ -112,6 +108,29 @@ view Heading() {
       </button>
     }
   </header>
+}
+
+// Another tab may add to what would be undone while the question is open, so it can come again.
+fn find_matches() {
+  var agreed = Undone {}
+  loop {
+    desk.use_draft(agreed) catch undone {
+      if not await may_undo(undone) { return }
+      agreed = undone
+      continue
+    }
+
+    return steps.go_to(steps.next_with_work())
+  }
+}
+
+fn may_undo(undone: Undone) -> Bool {
+  await dialog.confirm(
+    "Undo {undone_text(undone)}?",
+    detail: "A match or a waiver only lasts while its lines are read as they were. If you cancel, your edits stay in the boxes.",
+    accept: "Undo and go on",
+    is_destructive: true,
+  )
 }
 
 fn discard_edits() {
