@@ -23,8 +23,9 @@ claim never uses Book.add except [desk.accept, desk.accept_in_bulk]
 // The lists only change through `revise`, which needs the user's leave to undo anything, or when
 // the whole month is cleared.
 claim never uses Book.relist except [Month.revise, Month.start_next, Month.discard]
+
 claim before desk.use_draft(agreed) {
-  (agreed.matches.is_empty() and agreed.waivers.is_empty()) or last dialog.confirm returned true
+  (agreed.matches.is_empty() and agreed.waivers.is_empty()) or dialog.confirm returned true
 }
 
 type Command = undo | redo

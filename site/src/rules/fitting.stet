@@ -35,14 +35,28 @@ pub spec fn has_parts_left_out(
   receipts: [Receipt],
   known: Knowledge,
 ) -> Bool {
-  one = Sought.of(made.receipt, known) else return false
+  opaque
+
   made.charges.size > 1
-    and charges.count(charge => one.may_have_part(charge) and is_loose(charge, receipts, known))
-      > 14
+    and Sought.of(made.receipt, known) is some(one)
+    and one.possible_parts(charges, receipts, known) > 14
+}
+
+spec fn Sought.possible_parts(
+  self,
+  charges: [Charge],
+  receipts: [Receipt],
+  known: Knowledge,
+) -> Int {
+  opaque
+
+  charges.count(charge => @may_have_part(charge) and is_loose(charge, receipts, known))
 }
 
 // Whether no receipt is for just this charge's merchant and amount.
 spec fn is_loose(charge: Charge, receipts: [Receipt], known: Knowledge) -> Bool {
+  opaque
+
   every receipt in receipts {
     not (is_a_fit(receipt, [charge], known)
       and evidence_for(receipt, [charge], known) is some(shown)
@@ -66,6 +80,8 @@ spec fn tips_a_ticket(fit: Fit) -> Bool {
 }
 
 spec fn has_exact_receipt(charge: Charge, fits: [Fit]) -> Bool {
+  opaque
+
   any fit in fits {
     fit.made.charges.has(charge) and fit.evidence().is_named and fit.evidence().agreement == :exact
   }
@@ -152,6 +168,16 @@ spec fn Sought.vouches_for(self, fit: Fit) -> Bool {
     and fit.is_someone_elses == @crosses_people(fit.made.charges)
 }
 
+// Whether this is a fit of the receipt's, and says if its parts were sought among too many.
+spec fn Sought.marks(self, fit: Fit, pool: [Posted]) -> Bool {
+  fit.made.receipt == @receipt
+    and fit.is_cut_short == (fit.made.charges.size > 1 and @parts_among(pool) > 14)
+}
+
+spec fn Sought.parts_among(self, pool: [Posted]) -> Int {
+  pool.count(line => @may_have_part(line.charge))
+}
+
 spec fn comes_from(groups: [List<Posted>], fit: Fit, declined: [Pairing]) -> Bool {
   not is_declined(fit.made.receipt, fit.made.charges, declined)
     and any lines in groups { fit.made.charges == charges_of(lines) }
@@ -185,6 +211,78 @@ proof fn vouched_is_true(fit: Fit, sought: [Sought], known: Knowledge) {
   require any one in sought { one.vouches_for(fit) }
   require not is_declined(fit.made.receipt, fit.made.charges, known.declined)
   claim is_true_to_its_lines(fit, known)
+}
+
+proof fn exact_receipts_are_found(
+  charge: Charge,
+  wholes: [Fit],
+  receipts: [Receipt],
+  known: Knowledge,
+) {
+  require every fit in wholes {
+    fit.made.charges.size == 1
+      and receipts.has(fit.made.receipt)
+      and is_true_to_its_lines(fit, known)
+  }
+
+  require every receipt in receipts {
+    if is_a_fit(receipt, [charge], known) { is_among(wholes, receipt, [charge]) }
+  }
+
+  claim is_loose(charge, receipts, known) == not has_exact_receipt(charge, wholes)
+
+  prove every fit in wholes {
+    fit.made.charges.has(charge) == (fit.made.charges == [charge])
+  }
+}
+
+// The search counts a receipt's possible parts among its own lines, and gets the same number.
+proof fn choices_are_counted(
+  one: Sought,
+  posted: [Posted],
+  wholes: [Fit],
+  receipts: [Receipt],
+  known: Knowledge,
+) {
+  require every line in posted {
+    is_loose(line.charge, receipts, known) == not has_exact_receipt(line.charge, wholes)
+  }
+
+  claim posted
+      .filter(line => not has_exact_receipt(line.charge, wholes))
+      .count(line => one.may_have_part(line.charge))
+    == one.possible_parts(charges_of(posted), receipts, known)
+
+  if posted.size > 0 {
+    choices_are_counted(one, posted[..posted.size - 1], wholes, receipts, known)
+  }
+}
+
+proof fn mark_changes_nothing_else(one: Sought, fit: Fit, is_cut_short: Bool) {
+  require one.vouches_for(fit) and may_be_offered(fit)
+  claim one.vouches_for(Fit { ..fit, is_cut_short }) and may_be_offered(Fit { ..fit, is_cut_short })
+}
+
+proof fn mark_is_true(
+  fit: Fit,
+  sought: [Sought],
+  loose: [Posted],
+  charges: [Charge],
+  receipts: [Receipt],
+  known: Knowledge,
+) {
+  require every one in sought { identical(Sought.of(one.receipt, known), some(one)) }
+  require every one in sought {
+    one.parts_among(loose) == one.possible_parts(charges, receipts, known)
+  }
+
+  require if fit.made.charges.size == 1 {
+    not fit.is_cut_short
+  } else {
+    any one in sought { one.marks(fit, loose) }
+  }
+
+  claim fit.is_cut_short == has_parts_left_out(fit.made, charges, receipts, known)
 }
 
 pub proof fn twins_fit_alike(receipt: Receipt, twin: Receipt, charges: [Charge], known: Knowledge) {

@@ -75,12 +75,12 @@ pub fn find_fits(charges: [Charge], receipts: [Receipt], known: Knowledge) -> Li
   posted = charges.map(charge => Posted(charge))
   sought = receipts.filter_map(receipt => Sought.of(receipt, known))
   singles: List<List<Posted>> = posted.map(line => [line])
-  wholes = try_all(sought, singles, known.declined)
+  wholes = try_all(sought, singles, [], known.declined)
 
   // Whichever receipt led to some parts, every receipt is tried on them, since it may fit as well.
   loose = loose_lines(posted, wholes)
   orders = find_orders(loose, sought, wholes)
-  splits = mark_cut_short(try_all(sought, orders, known.declined), sought, loose)
+  splits = try_all(sought, orders, loose, known.declined)
 
   prove every lines in singles + orders {
     every charge in charges_of(lines) { charges.has(charge) }
@@ -115,34 +115,77 @@ pub fn find_fits(charges: [Charge], receipts: [Receipt], known: Knowledge) -> Li
     vouched_is_true(fit, sought, known)
   }
 
+  prove every fit in wholes { fit.made.charges.size == 1 and not fit.is_cut_short }
+  prove every fit in wholes {
+    receipts.has(fit.made.receipt) and is_true_to_its_lines(fit, known)
+  }
+
+  prove every line in posted {
+    every receipt in receipts {
+      if is_a_fit(receipt, [line.charge], known) { is_among(wholes, receipt, [line.charge]) }
+    }
+  }
+
+  prove every line in posted {
+    is_loose(line.charge, receipts, known) == not has_exact_receipt(line.charge, wholes)
+  } by {
+    exact_receipts_are_found(line.charge, wholes, receipts, known)
+  }
+
+  prove charges_of(posted) == charges
+  prove every one in sought {
+    one.parts_among(loose) == one.possible_parts(charges, receipts, known)
+  } by {
+    choices_are_counted(one, posted, wholes, receipts, known)
+  }
+
+  prove every fit in wholes + splits {
+    fit.is_cut_short == has_parts_left_out(fit.made, charges, receipts, known)
+  } by {
+    mark_is_true(fit, sought, loose, charges, receipts, known)
+  }
+
   wholes + splits
 }
 
-// Tries every receipt on every group of charges.
-fn try_all(sought: [Sought], groups: [List<Posted>], declined: [Pairing]) -> List<Fit> {
+// Tries every receipt on every group of charges. If the groups are parts, `pool` has the charges
+// that they were sought among.
+fn try_all(
+  sought: [Sought],
+  groups: [List<Posted>],
+  pool: [Posted],
+  declined: [Pairing],
+) -> List<Fit> {
   claim every lines in groups { are_all_tried(result, sought, charges_of(lines), declined) }
   claim every fit in result { comes_from(groups, fit, declined) and may_be_offered(fit) }
   claim every fit in result {
-    any one in sought { one.vouches_for(fit) }
+    any one in sought { one.vouches_for(fit) and one.marks(fit, pool) }
   }
 
   var fits = List<Fit>()
-  for one in sought { fits.append(one.try_on(groups, declined)) }
+  for one in sought { fits.append(one.try_on(groups, pool, declined)) }
 
   fits
 }
 
-fn Sought.try_on(self, groups: [List<Posted>], declined: [Pairing]) -> List<Fit> {
+fn Sought.try_on(self, groups: [List<Posted>], pool: [Posted], declined: [Pairing]) -> List<Fit> {
   claim every lines in groups { @is_tried(result, charges_of(lines), declined) }
   claim every fit in result { comes_from(groups, fit, declined) and may_be_offered(fit) }
-  claim every fit in result { @vouches_for(fit) }
+  claim every fit in result { @vouches_for(fit) and @marks(fit, pool) }
 
-  var fits = List<Fit>()
+  var fits = List<Fit>(), is_crowded = false
   for done, lines in groups {
     invariant every tried in groups[..done] { @is_tried(fits, charges_of(tried), declined) }
+    invariant fits.is_empty() or is_crowded == (@parts_among(pool) > 14)
 
     found = if lines is [line] { @whole_fit(line) } else { @split_fit(lines) }
-    if found is some(fit) and not declined.has(fit.made.pairing()) { fits.push(fit) }
+    if found is some(fit) and not declined.has(fit.made.pairing()) {
+      // Most receipts have no parts, so the pool is only counted once some are found.
+      if fits.is_empty() { is_crowded = @has_too_many_choices(pool) }
+      is_cut_short = is_crowded and fit.made.charges.size > 1
+      proof mark_changes_nothing_else(self, fit, is_cut_short)
+      fits.push(Fit { ..fit, is_cut_short })
+    }
   }
 
   fits
@@ -154,17 +197,32 @@ fn exact_matches(wholes: [Fit]) -> List<Match> {
 
 // The charges that have no exact receipt, among which parts are looked for.
 fn loose_lines(posted: [Posted], wholes: [Fit]) -> List<Posted> {
+  proved require every fit in wholes { fit.made.charges.size == 1 }
   claim result == posted.filter(line => not has_exact_receipt(line.charge, wholes))
 
-  paired = Set.of(exact_matches(wholes).flat_map(made => made.charges))
+  exact = exact_matches(wholes)
+  paired = Set.of(exact.flat_map(made => made.charges))
+  prove every fit in wholes {
+    if fit.evidence().is_named and fit.evidence().agreement == :exact { exact.has(fit.made) }
+  }
+
+  prove every made in exact {
+    every charge in made.charges { paired.has(charge) and has_exact_receipt(charge, wholes) }
+  }
+
+  prove every line in posted {
+    paired.has(line.charge) == has_exact_receipt(line.charge, wholes)
+  }
+
   posted.filter(line => not paired.has(line.charge))
 }
 
 // Each set of charges that may be one order's parts, once. A receipt that has an exact charge isn't
 // a reason to look for any.
 fn find_orders(loose: [Posted], sought: [Sought], wholes: [Fit]) -> List<List<Posted>> {
+  proved require every line in loose { not has_exact_receipt(line.charge, wholes) }
   claim every parts in result {
-    every line in parts { loose.has(line) }
+    every line in parts { loose.has(line) and not has_exact_receipt(line.charge, wholes) }
   }
 
   paired_receipts = Set.of(exact_matches(wholes).map(made => made.receipt))
@@ -178,15 +236,6 @@ fn find_orders(loose: [Posted], sought: [Sought], wholes: [Fit]) -> List<List<Po
   }
 
   orders.keys()
-}
-
-// Marks the parts of each receipt that could have more of them than were looked at.
-fn mark_cut_short(splits: [Fit], sought: [Sought], loose: [Posted]) -> List<Fit> {
-  in_parts = Set.of(splits.map(fit => fit.made.receipt))
-  crowded = sought
-    .filter(one => in_parts.has(one.receipt) and one.has_too_many_choices(loose))
-    .map(one => one.receipt)
-  splits.map(fit => Fit { ..fit, is_cut_short: crowded.has(fit.made.receipt) })
 }
 
 fn Posted.new(charge: Charge) -> Posted {
@@ -372,6 +421,8 @@ fn Sought.nearest(self, lines: [Posted]) -> List<Posted> {
 }
 
 fn Sought.has_too_many_choices(self, lines: [Posted]) -> Bool {
+  claim result == (@parts_among(lines) > 14)
+
   lines.count(line => @could_be_part(line)) > max_part_choices
 }
 
@@ -396,6 +447,8 @@ fn Sought.split_fit(self, parts: [Posted]) -> Fit? {
 }
 
 fn Sought.could_be_part(self, line: Posted) -> Bool {
+  claim result == @may_have_part(line.charge)
+
   is_too_large = @paid(line) is some(paid) and paid >= @receipt.amount
   line.charge.amount > 0
     and not is_too_large

@@ -195,7 +195,7 @@ test "leaving out some of many sets of parts changes no proposal" (
     }
   }
 
-  all_fits = try_all(bills.filter_map(bill => Sought.of(bill, known)), groups, [])
+  all_fits = try_all(bills.filter_map(bill => Sought.of(bill, known)), groups, [], [])
   expect Set.of(advise(find_fits(charges, bills, known)).proposals)
     == Set.of(advise(all_fits).proposals)
 }
