@@ -24,6 +24,6 @@ pub fn currency_mark(written: Str) -> Text? {
     "pound" => "£"
     "yen" => "¥"
     "dollar" => "$"
-    else => if word.size == 3 and iso_codes.has(word) { word } else { none }
+    else => if iso_codes.has(word) { word } else { none }
   }
 }

@@ -110,6 +110,9 @@ fn read_words(text: Str, line: Int, kind: ListKind, card: Str) -> Row {
   if not chosen.is_sure and has_unread_amount(words, found) { fail Fault.no_amount }
   if may_have_lost_thousands(words, chosen.number, text, card) { fail Fault.split_amount }
 
+  // In "5 Dollar Pizza 12" and "45 euros Pier 39", either number could be part of the name.
+  if not chosen.is_sure and chosen.start == 0 and found.size > 1 { fail Fault.two_amounts }
+
   // A second amount may be a running balance, unless it's the foreign one that was converted.
   if found.any(one => one != chosen and one.is_sure and not is_foreign(one.price, card)) {
     fail Fault.two_amounts

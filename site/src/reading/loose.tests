@@ -184,3 +184,9 @@ test "a number before an amount is left alone if it can't be its thousands" {
   row = read_line(line, 1, :receipts, "USD")
   expect row.merchant == merchant and "{row.price.amount}" == amount
 }
+
+test "a line that begins with a number and a currency's name is in doubt if a bare number follows" {
+  line = each("Dec 3 5 Dollar Pizza 12", "Dec 3 45 euros Pier 39")
+  expect summary(line, kind: :receipts) fails :two_amounts
+  expect summary("Dec 3 5 Dollar Pizza 12") == "3|5 Dollar Pizza|12.00||"
+}
