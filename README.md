@@ -29,14 +29,16 @@ Undo takes back any decision, until the page is reloaded or another tab makes a 
 | When two receipts fit a charge equally well, you choose. | Among the unmatched lines, a proposal has better evidence than every other receipt that fits its charges, or any one of them alone, and than every other single charge that fits its receipt. So one of two identical receipts is never proposed, unless you've turned down a match for the other. A receipt that fits a single charge is proposed, is in a close call, or loses to a better fit (`month.stet`, `ties.stet`). Of the fits that are found, one is proposed just if it scores higher than every other that wants its receipt or one of its charges. Each that's tied for the lead is in a close call, and a close call has every other receipt that ties with its first option (`advice.stet`, `contest.stet`). | Which sets of charges are tried as an order's parts, and that keeping only some of many sets hides no tie. Comparing merchants' and people's names. That the search gets the month's rates, nicknames, cardholders and refusals. |
 | "Equally well" means the four ways below. | Two fits score the same just when they're alike in all four, and otherwise the first that differs decides. Each fit that's found has the evidence of its own lines (`fit.stet`, `search.stet`). | Comparing names, as above. |
 | What's offered keeps the limits below. | Every proposal, and every option of a close call, keeps the limits on tips, conversions, days and the number of parts (`month.stet`, `terms.stet`). A receipt leads to at most 40 sets of parts. All but one part of each are among at most 14 charges, and no part has an exact receipt (`search.stet`). | That those 14 are the nearest by date. That a converted bill isn't proposed with a part that it could do without. Which rate a conversion is judged by. |
-| A tip only enters the report if you accept its match on its own. | There's one way to make a match, and no screen gives it several at once if any has a tip (`app.stet`, `desk.stet`). | That a press uses it just once, for the match that's shown. What Undo and Redo bring back. |
+| Nothing accepted in bulk has a tip, a rough conversion, somebody else's receipt, or parts from a search that was cut short. | A screen can only make one match at a time, or several that have no tip, no rough conversion, no doubtful name and neither of two marks (`app.stet`, `desk.stet`, `review.stet`). A proposal is marked as somebody else's just if its receipt names a person, and a charge is that of a person whom it doesn't name. It's marked as cut short just if it's in parts, and more than 14 unmatched charges that have no exact receipt could be its receipt's parts (`month.stet`). | Telling a person from a card's number, and comparing names. That the screen sorts the month's own proposals, and that a press accepts just what's shown. What Undo and Redo bring back. |
+| Every proposal is shown exactly once. | The four groups together have each proposal once. It's in the first that applies, and in the bulk if none does (`review.stet`). | Drawing each group under its heading, with its reasons. |
+| Find matches undoes no match or waiver unless you agree. | New lists keep every match, and every waiver of an unmatched charge, except those that were agreed to. If they're refused, nothing changes (`month.stet`). The page only passes on an agreement after a question was answered yes, and has no other way to change the lists but clearing the month, Undo and Redo (`app.stet`). | That the question counts just what's then undone, and isn't asked if nothing would be. That Cancel keeps your edits. Two tabs that act at once. |
 | No tip is suggested for a ticket. | No fit that's found has a tip on a charge with a ticket number (`search.stet`). | Recognizing the number. |
 | Every cardholder gets a complete missing list. | Each cardholder on the statement has exactly one list. It has just their purchases that are neither matched nor waived, each once (`month.stet`, `tally.stet`). | Reading who a charge belongs to. |
 | Each charge is in exactly one place. | Each charge that was read is in one match, on one missing list or under "No receipt needed", and those have nothing else. The last has just the unmatched charges that are waived, or are for zero or less (`month.stet`). | That the report's totals and the downloads agree with those places. |
 
 `terms.stet` and `fitting.stet` say what "fits" means in those claims, with their own copies of the limits. Besides keeping the limits, a fit needs a name that's recognized, or else a prompt, exact charge for an uneven amount. A receipt that names a cardholder on the statement doesn't fit another's charge. No receipt fits what you've turned down for it, or anything at all while its currency has no rate.
 
-**Checked at run time:** a saved month is only loaded if its lines are all different, and its matches balance, share no line and use only listed lines. **Only tested:** reading the lists, comparing names, saving, the downloads and all that's drawn. The proofs are about calls that return, and don't rule out a panic.
+**Checked at run time:** a saved month is only loaded if its lines are all different, and its matches balance, share no line and use only listed lines. **Only tested:** reading the lists, listing the credits, comparing names, saving, the downloads and all that's drawn. The proofs are about calls that return, and don't rule out a panic.
 
 ## The owner's rules
 
@@ -72,7 +74,7 @@ Undo takes back any decision, until the page is reloaded or another tab makes a 
 - **A date with no year** is put near the statement's most recent date that has one. Failing that, it goes by the most recent receipt that has one, if that's within a month of some date that has none. Otherwise it's in the past eleven months or the next one.
 - **A receipt is for its Total,** where the receipts have both an Amount and a Total column. If that cell can't be read, the line is pointed out. The Total is in the Amount's currency, unless its heading names another. Only those two headings count, so "Grand Total" doesn't, and a Tax column is never added on. In a statement, Amount comes before Total.
 - **A currency is a code or a common symbol,** beside the amount, in brackets in its heading, or under Currency, CCY or Currency Code. Without headings, about 40 codes are known on either side of the amount.
-- **In receipts without headings, a word straight after the amount can be its currency:** euro, pound, yen or dollar, singular or plural and in any case, which mean what €, £, ¥ and $ do, or any current ISO code in capitals. So `20.10 BOB` is in bolivianos and `20.10 Bob` is Bob's, and `12.00 Dollar Tree` needs its merchant first. Any other word there, such as "pesos", is the cardholder, and so are these in a statement, apart from those 40 codes.
+- **In receipts without headings, a word straight after the amount can be its currency:** euro, pound, yen or dollar, singular or plural and in any case, which mean what €, £, ¥ and $ do, or any current ISO code in capitals. So `20.10 BOB` is in bolivianos and `20.10 Bob` is Bob's, and `12.00 Dollar Tree` needs its merchant first. `5 Dollar Pizza 12` is pointed out, but is read if the 12 has its cents. ANG, BGN and CUC, which were only just withdrawn, count too. Any other word there, such as "pesos", is the cardholder, and so are these in a statement, apart from those 40 codes. One of those 40 between two bare numbers goes with the second, so `45 EUR 4421` needs its cents.
 - **The cardholder's column** is the first of these that a list has: Cardholder, Card Holder, Cardholder Name, Card Member, Employee, Person, Paid By, Submitted By, Who, Name (unless that's the merchant), Member Name, Card Member Name, Card Holder Name, Employee Name, User, and then a card's number. No other heading is guessed at.
 - **The page says which columns it took** for the date, merchant, amount and cardholder, under each list that has headings. It warns if a statement's headings have no cardholder, and heading a column "Cardholder" mends that. A line only counts as headings if it names a date, a merchant and an amount.
 - **In a statement, a lone dash just before the amount is a minus sign,** as in `Dec 8 PAYMENT - $500.00`. If a lone dash comes straight after the date or the posting date, the line's dashes are separators, even where that's its only one. The rule for a mostly negative statement applies after that. So a purchase that's typed as `Dec 3 NOPA - 48.00` is a credit, and a credit between separators needs its own sign, as in `Dec 8 - REFUND - -5.00`. In a line of cells, a lone dash is one that has its own cell. In receipts, a dash between words is never a minus sign.

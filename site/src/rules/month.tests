@@ -286,3 +286,13 @@ test "a waiver that was undone doesn't come back with its line" {
   month.paste(original, december(31))
   expect month.waivers().is_empty()
 }
+
+test "a receipt is still carried over after three years" {
+  var month = month_of("", "2026-12-02 Taxi Lima 100.00 PEN Dana")
+  before = copy month.book.receipts
+  for later in 1..=36 {
+    month.start_next(december(31).plus_months(later) else panic("it's soon"))
+  }
+
+  expect before.size == 1 and month.book.receipts == before
+}

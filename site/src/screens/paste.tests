@@ -164,6 +164,11 @@ test "on a phone, the charges are above the receipts, and each takes the page's 
   receipts = tab.bounding_box(role(:group, "Receipts list"))
   expect charges.y + charges.height <= receipts.y
   expect charges.width >= 350.0 and receipts.width >= 350.0
+
+  tab.type("Card charges", "Dec 5 NOPA 48.00")
+  tab.type("Receipts", "Dec 3 Nopa 48.00")
+  tab.click("Find matches")
+  expect tab.is_visible("Accept Nopa")
 }
 
 test "at any width, the boxes are side by side just if there's room to read both" {
