@@ -222,7 +222,9 @@ fn loose_lines(posted: [Posted], wholes: [Fit]) -> List<Posted> {
 fn find_orders(loose: [Posted], sought: [Sought], wholes: [Fit]) -> List<List<Posted>> {
   proved require every line in loose { not has_exact_receipt(line.charge, wholes) }
   claim every parts in result {
-    every line in parts { loose.has(line) and not has_exact_receipt(line.charge, wholes) }
+    every line in parts {
+      loose.has(line) and not has_exact_receipt(line.charge, wholes)
+    }
   }
 
   paired_receipts = Set.of(exact_matches(wholes).map(made => made.receipt))
