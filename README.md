@@ -17,7 +17,7 @@ Press **Try a sample month**, or go through the tabs with your own.
 5. **Missing.** Copy a reminder for each cardholder, and waive what needs no receipt.
 6. **Report.** Print the matches, or download them as CSV. A printout says if a search or a filter hides some, and the download has them all.
 
-Undo takes back any decision, until the page is reloaded or another tab makes a change. **Start a new month** keeps the nicknames, the rates and the unmatched receipts.
+Undo takes back any decision, until the page is reloaded or another tab makes a change. **Start a new month** keeps the nicknames, the rates and the unmatched receipts, and offers to carry over the charges that you're still chasing.
 
 ## The rules that it keeps
 
@@ -52,6 +52,21 @@ Undo takes back any decision, until the page is reloaded or another tab makes a 
 - **Credits are listed for a check.** Under the statement, Lists says how many lines were read as credits and for how much, and shows each, since they need no receipt. Those beyond five are behind a button. A line for 0.00 isn't a credit. Nothing makes you look, so a purchase that's typed as a credit is excused until you mend its line.
 - **Carried-over receipts never expire.** Delete their lines yourself. An old one can sway the guess at the order of day and month, and one that's about a year old can lend its year to dates that have none.
 - **Find matches asks first** if it would undo any match or waiver, and says how many. Cancelling leaves the month as it was, and your edits in the boxes. A charge that was waived and then matched counts as a match. If another tab adds to what would be undone while you're being asked, you're asked again. A waiver that's undone doesn't come back with its line.
+
+## From one month to the next
+
+- **A new month carries over every charge on a missing list,** even one with an undecided proposal, and no match, waived charge or credit. The question has a tick box for this, with their number and total. Unticked, it carries and remembers no charges, and nor does clearing the sample. If another tab changes the month's charges while you're being asked, no new month is started.
+- **Carried charges are listed under the statement's box,** so no edit to the lists removes one. Each keeps all that its line said, counts the months that it's been carried, and is marked wherever it's shown. They don't affect how either list is read.
+- **They're matched like any other charge,** may share a match with new ones, and keep their cardholders on the statement. What you turned down stays turned down while its receipt and all its charges are carried.
+- **A statement line that the month just closed already had is left out,** and Lists shows it. It has to have the same date, description, amount and cardholder as one of that month's charges, whether that was carried, matched, waived or a credit. The limits are:
+  - Each of those charges leaves out one line, the first. So a real second purchase is left out too if the statement doesn't also have the first, and you have to type it again.
+  - Earlier months aren't remembered, apart from the charges that were carried into the month just closed. Nor is a line that was itself left out.
+  - A line that the bank has reworded or redated counts as a new charge. The foreign amount isn't compared.
+  - Nothing is left out while the card's currency differs from that month's, since the amounts then aren't the same.
+- **Carried charges come first** on their cardholder's missing list, with the longest carried at the top. The reminder asks for them in a paragraph that says they're overdue.
+- **Waiving a carried charge takes a reason,** which can't be blank, and is shown and printed under "No receipt needed". Restoring the charge drops the reason and keeps its months.
+- **The report has "Carried over"** beside "On the statement", if anything is carried. "On the statement" and the report's dates cover just the new lines that count. Both downloads end with "Months carried", which is 0 for a new charge.
+- **While a month has carried charges,** even matched or waived ones, the card's currency can't be changed, and the sample isn't offered.
 
 ## Decisions that the brief left open
 
