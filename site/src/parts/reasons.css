@@ -1,1 +1,1 @@
-.reasons { --gap: 0.3rem; }
+.reasons { --gap: 0.3rem; flex-wrap: wrap; }

@@ -202,3 +202,14 @@ test "parts from a search that was cut short say that other charges might add up
   expect tab.has_text(css("main"), "other charges might add up too")
     == shown.contains("second look")
 }
+
+test "on a narrow screen, a proposal's badges wrap" {
+  set_time_limit(2m)
+  tab = open_with("Dec 9 CAFE DE FLORE EUR 52.00 60.71", "Dec 8 Café de Flore €47.50")
+  for width in [320, 390, 600, 1000] {
+    tab.resize(width, 800)
+    pair = tab.bounding_box(css(".pair"))
+    badges = tab.bounding_boxes(css(".reasons .badge"))
+    expect badges.size == 4 and badges.all(box => box.x + box.width <= pair.x + pair.width)
+  }
+}
