@@ -89,7 +89,7 @@ pub fn use_draft(agreed: Undone) {
 
 pub fn start_next_month() {
   day = @today
-  change(it => it.start_next(day))
+  change(it => it.start_next(day, carries_missing: false))
   drop_draft()
 }
 

@@ -163,3 +163,17 @@ test "a saved month that would now be read differently says so, until it's read 
   tab.click("Undo")
   expect tab.is_visible("2 of 3 settled")
 }
+
+// This was saved before charges could be carried. Staples is matched, and PARKING is waived.
+const december_month: Str = embed "december_month.json"
+
+test "a month from before charges were carried opens with its match and its waiver" {
+  tab = open_tab("/")
+  tab.store(:local, "month", december_month)
+  tab.reload()
+  expect tab.is_visible("3 of 7 settled") and tab.count(css(".alert")) == 0
+  go_to(tab, "Missing")
+  expect tab.texts(css("article .printed")) == ["NOPA", "AMAZON", "SNCF", "LYFT"]
+  expect tab.texts(css("aside .printed")) == ["PARKING", "PAYMENT"]
+  expect not tab.has_text(css("main"), "Carried")
+}

@@ -36,6 +36,7 @@ pub data Notes {
 
 pub fn read_lists(pasted: Pasted, today: Date) -> Lists {
   claim are_told_apart(result.charges) and are_told_apart(result.receipts)
+  claim every charge in result.charges { charge.months_carried == 0 }
 
   var statement = read_sheet(pasted.charges.text, :statement, pasted.card)
   refuse_other_currencies(edit statement, pasted.card)

@@ -6,13 +6,24 @@ import time { Date }
 import unicode
 import ./money { Amount, Currency, Money }
 
+// `months_carried` is 0 for a line of this month's statement. So a charge that was carried over is
+// never equal to a new one, even if they say the same.
 pub data Charge is Json {
   date: Date,
   merchant: Text,
   amount: Amount,
   cardholder: Text = "",
   quote: Quote? = none,
+  months_carried: Months = 0,
   repeat: Int = 0,
+}
+
+pub type Months = Int where it >= 0
+
+pub fn Charge.is_carried(self) -> Bool {
+  claim result == (@months_carried != 0)
+
+  @months_carried > 0
 }
 
 // The foreign amount that a statement says a charge was converted from.

@@ -35,9 +35,14 @@ pub fn sample_month() -> Month {
 
 pub fn month_of(charges: Str, receipts: Str) -> Month {
   var month = Month {}
+  retype(edit month, charges, receipts)
+  month
+}
+
+// Replaces the text of both lists.
+pub fn retype(edit month: Month, charges: Str, receipts: Str) {
   month.paste(
     Pasted { charges: Source { text: charges }, receipts: Source { text: receipts } },
     december(31),
   )
-  month
 }

@@ -5,6 +5,7 @@ import ../reading/lists { Pasted, Source, read_lists }
 import ./advice { Advice, advise }
 import ./balance { Match }
 import ./book { Book }
+import ./carrying { carry, carry_refusals }
 import ./contest { is_ahead }
 import ./entries { Charge, Pairing, Receipt }
 import ./fit { Fit }
@@ -27,13 +28,35 @@ pub data Month is Json {
   waived: List<Charge> = [],
 }
 
-pub fn Month.paste(edit self, pasted: Pasted, today: Date) {
+// The charges that came from earlier months, and those of this month's statement.
+pub fn Month.carried(self) -> List<Charge> { @book.charges.filter(charge => charge.is_carried()) }
+
+pub fn Month.new_charges(self) -> List<Charge> {
+  @book.charges.filter(charge => not charge.is_carried())
+}
+
+pub fn Month.has_carried(self) -> Bool { @book.charges.any(charge => charge.is_carried()) }
+
+// The lists as this month would take them. Carried charges are in the card's currency, so that
+// can't be changed while there are any.
+pub fn Month.as_allowed(self, pasted: Pasted) -> Pasted {
+  if @has_carried() { Pasted { ..pasted, card: @rates.card } } else { pasted }
+}
+
+pub fn Month.paste(edit self, typed: Pasted, today: Date) {
+  // No edit to the lists removes, adds or changes a carried charge, or the currency that it's in.
+  claim @carried() == old @carried()
+  claim if not (old @carried()).is_empty() { @rates.card == old @rates.card }
+
+  pasted = @as_allowed(typed)
+
   // Matches and rates are in the card's currency, so they mean nothing in another.
   if pasted.card != @rates.card { (@book, @rates) = (Book(), Rates { card: pasted.card }) }
 
   lists = read_lists(pasted, today)
-  @book.relist(lists.charges, lists.receipts)
-  @waived.retain(charge => lists.charges.has(charge))
+  charges = @carried() + lists.charges
+  @book.relist(charges, lists.receipts)
+  @waived.retain(charge => charges.has(charge))
   @pasted = pasted
 }
 
@@ -51,7 +74,8 @@ pub fn Month.revise(edit self, pasted: Pasted, today: Date, agreed: Undone) {
     }
   }
 
-  claim if fails { identical(self, old self) } else { @pasted == pasted }
+  claim if fails { identical(self, old self) } else { @pasted == old @as_allowed(pasted) }
+  claim @carried() == old @carried()
 
   // The user is only asked about decisions that stand, and not if there's nothing new to ask.
   claim if fails undone {
@@ -76,19 +100,51 @@ pub fn Month.revise(edit self, pasted: Pasted, today: Date, agreed: Undone) {
 }
 
 // A receipt with no match is carried over, since its charge may only post on the next statement.
-pub fn Month.start_next(edit self, today: Date) {
+pub fn Month.start_next(edit self, today: Date, carries_missing: Bool = true) {
+  // The new month has every charge that was missing, with just its months changed, and no other.
+  // A book has no charge twice.
+  claim every charge in old @book.charges {
+    if carries_missing and old @is_missing(charge) {
+      any kept in @book.charges { is_a_month_on(kept, charge) }
+    }
+  }
+
+  claim every kept in @book.charges {
+    carries_missing and any charge in old @book.charges {
+      old @is_missing(charge) and is_a_month_on(kept, charge)
+    }
+  }
+
+  // So nobody stops being chased because a month has ended.
+  claim every kept in @book.charges { @is_missing(kept) }
+
   unmatched = @book.open_receipts()
-  @start_over(if unmatched.is_empty() { Text() } else { receipts_sheet(unmatched) }, today)
+  missing = if carries_missing { @missing() } else { List<Charge>() }
+  declined = carry_refusals(@declined, missing, unmatched)
+  receipts = if unmatched.is_empty() { Text() } else { receipts_sheet(unmatched) }
+  @start_over(carry(missing), receipts, today)
+  @declined = declined
+}
+
+spec fn is_a_month_on(kept: Charge, charge: Charge) -> Bool {
+  kept.months_carried == charge.months_carried + 1
+    and Charge { ..kept, months_carried: charge.months_carried } == charge
 }
 
 // Clears the month, along with the nicknames that it taught.
 pub fn Month.discard(edit self, today: Date) {
+  claim @book.charges.is_empty()
+
   for receipt in copy @book.receipts { @unmatch(receipt) }
-  @start_over("", today)
+  @start_over([], "", today)
 }
 
-fn Month.start_over(edit self, receipts: Str, today: Date) {
-  @paste(Pasted { receipts: Source { text: receipts }, card: @rates.card }, today)
+fn Month.start_over(edit self, carried: [Charge], receipts: Str, today: Date) {
+  proved require are_told_apart(carried)
+
+  @pasted = Pasted { receipts: Source { text: receipts }, card: @rates.card }
+  @book = Book()
+  @book.relist(carried, read_lists(@pasted, today).receipts)
   @declined.clear()
   @waived.clear()
 }
@@ -223,6 +279,14 @@ pub fn Month.owing(self) -> List<Owing> {
     .map(cardholder => Owing { cardholder, charges: missing_for(cardholder, @book, @waived) })
 }
 
+// The charges on all of the missing lists.
+pub fn Month.missing(self) -> List<Charge> {
+  claim every charge: Charge { result.has(charge) == @is_missing(charge) }
+  claim are_told_apart(result)
+
+  @book.open_charges().filter(charge => needs_receipt(charge, @waived))
+}
+
 // The charges that have no match, and don't need one.
 pub fn Month.excused(self) -> List<Charge> {
   claim every charge: Charge {
@@ -238,7 +302,11 @@ spec fn Month.is_open(self, charge: Charge) -> Bool {
   @book.charges.has(charge) and not @book.matches.any(made => made.charges.has(charge))
 }
 
-// Each charge of the statement is in exactly one place: a match, a missing list or "No receipt
+spec fn Month.is_missing(self, charge: Charge) -> Bool {
+  @is_open(charge) and charge.amount > 0 and not @waived.has(charge)
+}
+
+// Each charge, carried or new, is in exactly one place: a match, a missing list or "No receipt
 // needed". Those places have nothing else.
 pub proof fn each_charge_has_one_place(month: Month, charge: Charge) {
   claim month.book.matches.count(made => made.charges.has(charge))

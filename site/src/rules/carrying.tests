@@ -1,0 +1,79 @@
+import ../reading/lists { Pasted }
+import ./balance { Match }
+import ./examples { charge, december, month_of, retype }
+import ./month { Month }
+
+fn offered(month: Month) -> List<Match> {
+  advice = month.advice()
+  (advice.proposals + advice.questions.flat_map(question => question.options)).map(fit => fit.made)
+}
+
+fn decline_all(edit month: Month) {
+  month.declined.append(offered(month).map(made => made.pairing()))
+}
+
+test "just the missing charges are carried, with all that they say, and count their months" {
+  var month = month_of(
+    "Dec 3 SNCF EUR 50.00 58.50 Priya\nDec 5 STAPLES 20.10\nDec 6 FEE 6.00\nDec 7 REFUND -5.00\nDec 8 TRIAL 0.00",
+    "Dec 4 Staples 20.10",
+  )
+  month.accept(offered(month)[0])
+  month.set_waived(charge(6, "FEE", 6.00), true)
+  fare = charge(3, "SNCF EUR 50.00", 58.50, who: "Priya", euros: 50.00)
+  for months in 1..=3 {
+    month.start_next(december(31))
+    expect month.book.charges == [Charge { ..fare, months_carried: months }]
+  }
+
+  month.start_next(december(31), carries_missing: false)
+  expect month == Month {}
+}
+
+test "no edit to the lists removes a carried charge or its match, or changes its currency" {
+  var month = month_of("Dec 5 BART 2.90\n".repeat(2), "Dec 5 Bart 2.90")
+  month.start_next(december(31))
+  month.accept(offered(month)[1])
+  before = copy month
+  retype(edit month, "Dec 9 NOPA 48.00", before.pasted.receipts.text)
+  expect month.book.charges.map(one => one.months_carried) == [1, 1, 0]
+  month.paste(Pasted { ..before.pasted, card: "CAD" }, december(31))
+  expect month == before
+}
+
+test "carried charges don't lend a list their year, their order of dates or their sign" {
+  (charges, receipts) = ("03/04 PRET -8.00", "04/03 Pret 8.00")
+  var month = month_of("13/02/2019 TESCO 9.00\n14/02/2019 BOOTS 4.00", "")
+  month.start_next(december(31))
+  retype(edit month, charges, receipts)
+  alone = month_of(charges, receipts)
+  expect month.new_charges() == alone.book.charges and month.book.receipts == alone.book.receipts
+}
+
+test "a refusal follows its own receipt, when an identical one was matched" {
+  var month = month_of("Dec 5 BART 2.90 Al\nDec 5 BART 2.90 Bo", "Dec 5 Bart 2.90\n".repeat(3))
+  (fares, tickets) = (copy month.book.charges, copy month.book.receipts)
+  month.accept(Match(tickets[0], [fares[0]]))
+  month.declined.push(Match(tickets[1], [fares[1]]).pairing())
+  month.start_next(december(31))
+  expect offered(month).map(made => made.receipt.repeat) == [1]
+}
+
+test "a refusal is dropped unless all of its lines are carried" {
+  var month = month_of("Dec 3 AMZN 60.00\nDec 4 AMZN 40.00", "Dec 2 Amazon 100.00")
+  decline_all(edit month)
+  month.set_waived(copy month.book.charges[1], true)
+  month.start_next(december(31))
+  expect month.declined.is_empty()
+}
+
+test "equal parts from two months stay turned down for a year" {
+  var month = month_of("2026-12-03 AMZN 50.00", "2026-12-02 Amazon 100.00")
+  month.start_next(december(31))
+  retype(edit month, "2026-12-03 AMZN 50.00\n".repeat(2), "2026-12-02 Amazon 100.00")
+  expect not offered(month).is_empty()
+  decline_all(edit month)
+  for _ in 0..12 {
+    month.start_next(december(31))
+    expect offered(month).is_empty()
+  }
+}
