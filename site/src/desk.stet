@@ -34,6 +34,7 @@ pub live month = @saved.value
 pub live card = @month.rates.card
 pub live advice = @month.advice()
 pub live leftovers = Leftovers.of(@month.book, @advice)
+pub live carried = @month.carried()
 pub live owing = @month.owing()
 pub live excused = @month.excused()
 live pasted = @month.pasted
@@ -42,10 +43,10 @@ pub live unread_lines = @reread.problem_count()
 
 // A saved month keeps its lines as they were read then, since its matches depend on them.
 pub live is_read_differently =
-  @reread.charges != @month.book.charges or @reread.receipts != @month.book.receipts
+  @reread.charges != @month.new_charges() or @reread.receipts != @month.book.receipts
 
 pub live is_unreadable = @saved.is_unreadable
-pub live draft = @saved_draft.value.lists else @month.pasted
+pub live draft = @month.as_allowed(@saved_draft.value.lists else @month.pasted)
 pub live has_unused_draft = @draft != @month.pasted
 pub live can_undo = @history.can_undo()
 pub live can_redo = @history.can_redo()
@@ -87,9 +88,20 @@ pub fn use_draft(agreed: Undone) {
   }
 }
 
-pub fn start_next_month() {
+data ChangedMeanwhile {}
+
+// `closing` has the charges of the month that the user was asked about. Without that test, two tabs
+// could both close it, and the second would close the new month unseen.
+pub fn start_next_month(closing: [Charge], carries_missing: Bool) {
   day = @today
-  change(it => it.start_next(day, carries_missing: false))
+  change(it => {
+    if it.book.charges != closing { fail ChangedMeanwhile {} }
+    it.start_next(day, carries_missing: carries_missing)
+  }) catch _ {
+    toasts.show("The charges have just changed, so no new month was started.", kind: :error)
+    return
+  }
+
   drop_draft()
 }
 

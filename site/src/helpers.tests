@@ -51,3 +51,59 @@ pub const statement_with_credits = """
   Dec 6 LYFT 24.60
   Dec 8 PAYMENT -500.00
   """
+
+pub const december_statement = """
+  Date,Description,Amount,Cardholder,Foreign amount,Foreign currency
+  2026-12-03,NOPA,48.00,Dana,,
+  2026-12-05,STAPLES,20.10,Dana,,
+  2026-12-09,SNCF,58.50,Priya,50.00,EUR
+  2026-12-15,PARKING,6.00,Sam,,
+  2026-12-20,PAYMENT,-500.00,Dana,,
+  2026-12-29,AMAZON,31.07,Dana,,
+  2026-12-30,LYFT,24.60,Sam,,
+  """
+
+const december_receipts = """
+  Date,Merchant,Amount,Cardholder
+  2026-12-04,Staples,20.10,Dana
+  2026-12-28,Amazon,83.18,Dana
+  """
+
+// Opens the lists of a December in which Staples is matched and PARKING is waived.
+pub fn open_december() -> BrowserTab {
+  tab = open_with(december_statement, december_receipts)
+  tab.click("Accept Staples")
+  go_to(tab, "Missing")
+  tab.click("Waive PARKING")
+  go_to(tab, "Lists")
+  tab
+}
+
+pub fn start_new_month(tab: BrowserTab) {
+  go_to(tab, "Lists")
+  tab.click("Start a new month")
+  tab.click("Clear this month")
+}
+
+// NOPA, SNCF, AMAZON and LYFT are carried into this month, and so is the Amazon receipt.
+pub fn open_january() -> BrowserTab {
+  tab = open_december()
+  start_new_month(tab)
+  tab
+}
+
+pub fn type_statement(tab: BrowserTab, lines: [Str]) {
+  go_to(tab, "Lists")
+  tab.type("Card charges", "Date,Description,Amount,Cardholder\n{lines.join("\n")}")
+}
+
+pub fn add_receipt(tab: BrowserTab, line: Str) {
+  go_to(tab, "Lists")
+  tab.type("Receipts", "{tab.value("Receipts").trim_end()}\n{line}")
+}
+
+// Each cardholder, and what they're missing.
+pub fn owed(tab: BrowserTab) -> List<Text> {
+  go_to(tab, "Missing")
+  tab.texts(css("article h2, .owed"))
+}

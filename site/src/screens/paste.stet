@@ -10,7 +10,9 @@ import ../sample/sample { sample_lists }
 import ../steps
 import ../wording { money_text, undone_text }
 import ./credits { Credits }
+import ./earlier { CarriedOver }
 import ./list_box { ListBox }
+import ./new_month { NewMonthQuestion }
 import ./welcome { Welcome }
 
 const charges_example = """
@@ -58,6 +60,7 @@ pub view PasteScreen() {
       on.change={desk.edit_draft(Pasted { ..desk.draft, charges: value })}
     >
       <Credits charges={@lists.charges} card={desk.draft.card}/>
+      <CarriedOver charges={desk.carried} card={desk.card}/>
     </ListBox>
     <ListBox
       title="Receipts"
@@ -75,15 +78,19 @@ pub view PasteScreen() {
       "The card is billed in"
       <select
         value={desk.draft.card}
+        disabled={desk.month.has_carried()}
         on.change={desk.edit_draft(Pasted { ..desk.draft, card: value })}
       >
         for code in known_currencies { <option value={code}>{code}</option> }
       </select>
     </label>
+    if desk.month.has_carried() {
+      <p class="muted">"That can't be changed, since the carried charges are in {desk.card}."</p>
+    }
     <button
       id="find"
       class="primary end"
-      disabled={@lists.charges.is_empty()}
+      disabled={@lists.charges.is_empty() and not desk.month.has_carried()}
       on.click={await find_matches()}
     >
       "Find matches"
@@ -93,6 +100,8 @@ pub view PasteScreen() {
 }
 
 view Heading() {
+  var is_asking = false
+
   <header>
     <hgroup>
       <h1>"The month's two lists"</h1>
@@ -100,14 +109,15 @@ view Heading() {
     </hgroup>
     if desk.has_unused_draft {
       <button on.click={await discard_edits()}>"Discard my edits"</button>
-    } else if desk.month.pasted == sample_lists {
+    } else if desk.month.pasted == sample_lists and not desk.month.has_carried() {
       <button on.click={desk.discard_month()}>"Clear the sample"</button>
     } else {
-      <button on.click={await start_next_month()}>
+      <button on.click={@is_asking = true}>
         <Icon name={icons.calendar_plus}/>"Start a new month"
       </button>
     }
   </header>
+  if @is_asking { <NewMonthQuestion on.close={@is_asking = false}/> }
 }
 
 // Another tab may add to what would be undone while the question is open, so it can come again.
@@ -140,17 +150,5 @@ fn discard_edits() {
     is_destructive: true,
   ) {
     desk.drop_draft()
-  }
-}
-
-fn start_next_month() {
-  detail = "This month's charges and matches will be cleared, so download the report first. Nicknames, rates and unmatched receipts are kept."
-  if await dialog.confirm(
-    "Start a new month?",
-    detail: detail,
-    accept: "Clear this month",
-    is_destructive: true,
-  ) {
-    desk.start_next_month()
   }
 }
