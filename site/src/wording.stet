@@ -2,6 +2,7 @@
 import locale
 import time { Date }
 import ./rules/balance { Match }
+import ./rules/entries { Charge }
 import ./rules/money { Money, Rate }
 import ./rules/month { Owing, Undone }
 import ./rules/nicknames { Nickname }
@@ -59,16 +60,31 @@ pub fn person(cardholder: Str) -> Text {
 // A message that asks a cardholder for their missing receipts.
 pub fn reminder(owing: Owing, card: Str) -> Text {
   greeting = if owing.cardholder.is_empty() { "Hello," } else { "Hello {owing.cardholder}," }
-  wanted = if owing.charges.size == 1 {
-    "receipt for this charge"
-  } else {
-    "receipts for these charges"
+  overdue = owing.charges.filter(charge => charge.is_carried())
+  recent = owing.charges.filter(charge => not charge.is_carried())
+
+  var paragraphs: List<Text> = [greeting]
+  if not overdue.is_empty() {
+    request = if overdue.size == 1 { "is overdue. Could you send it" } else { "are overdue. Could you send them" }
+    paragraphs.push("The {wanted(overdue)} {request} to me?\n\n{listed(overdue, card)}")
   }
 
-  lines = owing.charges.map(
-    charge => "- {day(charge.date)}: {charge.merchant}, {money_text(charge.amount, card)}"
-  )
-  "{greeting}\n\nCould you send me the {wanted}?\n\n{lines.join("\n")}\n\nThank you!"
+  if not recent.is_empty() {
+    request = if overdue.is_empty() { "Could you send" } else { "Could you also send" }
+    paragraphs.push("{request} me the {wanted(recent)}?\n\n{listed(recent, card)}")
+  }
+
+  "{paragraphs.join("\n\n")}\n\nThank you!"
+}
+
+fn wanted(charges: [Charge]) -> Str {
+  if charges.size == 1 { "receipt for this charge" } else { "receipts for these charges" }
+}
+
+fn listed(charges: [Charge], card: Str) -> Text {
+  charges
+    .map(charge => "- {day(charge.date)}: {charge.merchant}, {money_text(charge.amount, card)}")
+    .join("\n")
 }
 
 // A bill may have been split between two people's cards.

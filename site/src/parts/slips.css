@@ -28,6 +28,7 @@
 }
 
 .receipt .merchant { font-weight: 600; }
+.slip .months { grid-column: 1 / -1; justify-self: start; }
 .pile { display: grid; gap: 3px; }
 
 .sum { display: block; margin: 0; font-size: 0.85rem; }

@@ -10,7 +10,16 @@ pub view ChargeSlip(charge: Charge) {
     <strong class="figure">{money_text(charge.amount, desk.card)}</strong>
     <small>"Charged {day(charge.date)}"</small>
     <small class="who">{charge.cardholder}</small>
+    <CarriedMark charge={charge}/>
   </span>
+}
+
+pub view CarriedMark(charge: Charge) {
+  if charge.is_carried() {
+    <span class="badge warning months">
+      "Carried {charge.months_carried.with_noun("month", "months")}"
+    </span>
+  }
 }
 
 pub view ReceiptSlip(receipt: Receipt) {

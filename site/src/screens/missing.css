@@ -24,3 +24,4 @@ li {
 }
 
 .action { justify-self: end; }
+.about { display: flex; flex-wrap: wrap; align-items: center; gap: 0.15rem 0.5rem; }

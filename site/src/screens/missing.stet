@@ -3,6 +3,7 @@ import avatar { Avatar }
 import icons { Icon }
 import widgets/toasts
 import ../desk
+import ../parts/slips { CarriedMark }
 import ../parts/takeaway { Takeaway }
 import ../rules/entries { Charge, total }
 import ../rules/month { Owing }
@@ -104,7 +105,10 @@ view Excused(charges: [Charge]) {
 view ChargeItem(charge: Charge, children: view()) {
   <li>
     <span class="muted figure">{day(charge.date)}</span>
-    <span class="printed">{charge.merchant}</span>
+    <span class="about">
+      <span class="printed">{charge.merchant}</span>
+      <CarriedMark charge={charge}/>
+    </span>
     <strong class="figure">{money_text(charge.amount, desk.card)}</strong>
     <span class="action no-print">children()</span>
   </li>

@@ -1,5 +1,7 @@
 import test_tabs { BrowserTab, css, open_tab }
-import ../helpers { go_to, members_statement, open_with }
+import ../helpers {
+  go_to, members_statement, open_january, open_with, start_new_month, type_statement,
+}
 
 with test_tabs
 
@@ -122,4 +124,45 @@ test "a receipt or a waiver settles just one of several identical charges" {
   tab.reload()
   expect tab.texts(css(".owed, article li strong")) == ["2 missing, for $5.80", "$2.90", "$2.90"]
   expect tab.texts(css("aside li strong")) == ["$2.90"]
+}
+
+test "carried charges head their list with their months, and are asked for first" {
+  set_time_limit(2m)
+  tab = open_january()
+  type_statement(tab, ["2026-12-01,SHELL,30.00,Dana"])
+  tab.click("Find matches")
+  go_to(tab, "Missing")
+  expect tab.texts(css("article:first-child .about span"))
+    == ["NOPA", "Carried 1 month", "AMAZON", "Carried 1 month", "SHELL"]
+  tab.click("Copy reminder for Dana")
+  expect tab.copied() == """
+    Hello Dana,
+
+    The receipts for these charges are overdue. Could you send them to me?
+
+    - Dec 3: NOPA, $48.00
+    - Dec 29: AMAZON, $31.07
+
+    Could you also send me the receipt for this charge?
+
+    - Dec 1: SHELL, $30.00
+
+    Thank you!
+    """
+
+  tab.click("Copy reminder for Priya")
+  expect tab.copied() == """
+    Hello Priya,
+
+    The receipt for this charge is overdue. Could you send it to me?
+
+    - Dec 9: SNCF, $58.50
+
+    Thank you!
+    """
+
+  start_new_month(tab)
+  go_to(tab, "Missing")
+  expect tab.texts(css("article:first-child .months"))
+    == ["Carried 2 months", "Carried 2 months", "Carried 1 month"]
 }

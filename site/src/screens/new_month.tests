@@ -135,3 +135,16 @@ test "two tabs that both close December start just one new month" {
   expect second.has_text(css(".toast[data-kind=error]"), "no new month was started")
   expect second.stored(:local, "month") == january and carried(second).size == 4
 }
+
+test "a carried charge is marked under Lists, in a proposal and among the leftovers" {
+  set_time_limit(2m)
+  marks = css(".charge strong, .charge .months")
+  mark = "Carried 1 month"
+  tab = open_january()
+  expect tab.texts(marks) == ["$48.00", mark, "$58.50", mark, "$31.07", mark, "$24.60", mark]
+  type_statement(tab, ["2027-01-02,AMAZON,52.11,Dana", "2027-01-04,SHELL,30.00,Dana"])
+  tab.click("Find matches")
+  expect tab.texts(marks) == ["$31.07", mark, "$52.11"]
+  go_to(tab, "Leftovers")
+  expect tab.texts(marks) == ["$48.00", mark, "$58.50", mark, "$24.60", mark, "$30.00"]
+}
