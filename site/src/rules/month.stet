@@ -10,6 +10,7 @@ import ./contest { is_ahead }
 import ./entries { Charge, Pairing, Receipt }
 import ./fit { Fit }
 import ./nicknames { Nickname, lessons }
+import ./overlap { Closed }
 import ./rates { Rates }
 import ./repeats { are_told_apart }
 import ./search {
@@ -26,6 +27,7 @@ pub data Month is Json {
   nicknames: List<Nickname> = [],
   declined: List<Pairing> = [],
   waived: List<Charge> = [],
+  closed: Closed = Closed {},
 }
 
 // The charges that came from earlier months, and those of this month's statement.
@@ -48,13 +50,17 @@ pub fn Month.paste(edit self, typed: Pasted, today: Date) {
   claim @carried() == old @carried()
   claim if not (old @carried()).is_empty() { @rates.card == old @rates.card }
 
+  // The new charges are the statement's lines, but for those that the month just closed had.
+  claim identical(@closed, old @closed)
+  claim @new_charges() == @closed.sift(read_lists(@pasted, today).charges, @rates.card).counted
+
   pasted = @as_allowed(typed)
 
   // Matches and rates are in the card's currency, so they mean nothing in another.
   if pasted.card != @rates.card { (@book, @rates) = (Book(), Rates { card: pasted.card }) }
 
   lists = read_lists(pasted, today)
-  charges = @carried() + lists.charges
+  charges = @carried() + @closed.sift(lists.charges, pasted.card).counted
   @book.relist(charges, lists.receipts)
   @waived.retain(charge => charges.has(charge))
   @pasted = pasted
@@ -118,12 +124,20 @@ pub fn Month.start_next(edit self, today: Date, carries_missing: Bool = true) {
   // So nobody stops being chased because a month has ended.
   claim every kept in @book.charges { @is_missing(kept) }
 
+  // It remembers just the charges of the month that it follows.
+  claim if carries_missing {
+    @closed.charges == old @book.charges and @closed.card == old @rates.card
+  } else {
+    @closed.charges.is_empty()
+  }
+
+  closed = if carries_missing { Closed { charges: @book.charges, card: @rates.card } } else { Closed {} }
   unmatched = @book.open_receipts()
   missing = if carries_missing { @missing() } else { List<Charge>() }
   declined = carry_refusals(@declined, missing, unmatched)
   receipts = if unmatched.is_empty() { Text() } else { receipts_sheet(unmatched) }
   @start_over(carry(missing), receipts, today)
-  @declined = declined
+  (@declined, @closed) = (declined, closed)
 }
 
 spec fn is_a_month_on(kept: Charge, charge: Charge) -> Bool {
@@ -133,7 +147,7 @@ spec fn is_a_month_on(kept: Charge, charge: Charge) -> Bool {
 
 // Clears the month, along with the nicknames that it taught.
 pub fn Month.discard(edit self, today: Date) {
-  claim @book.charges.is_empty()
+  claim @book.charges.is_empty() and @closed.charges.is_empty()
 
   for receipt in copy @book.receipts { @unmatch(receipt) }
   @start_over([], "", today)
@@ -147,6 +161,7 @@ fn Month.start_over(edit self, carried: [Charge], receipts: Str, today: Date) {
   @book.relist(carried, read_lists(@pasted, today).receipts)
   @declined.clear()
   @waived.clear()
+  @closed = Closed {}
 }
 
 pub fn Month.accept(edit self, made: Match) {

@@ -24,6 +24,13 @@ pub view NewMonthQuestion(on.close) {
         <input type="checkbox" checked={edit @carries_missing}/>
         "Carry over {@missing.size.with_noun("missing charge", "missing charges")}, for {money_text(total(@missing), desk.card)}"
       </label>
+      <p class="muted">
+        if @carries_missing {
+          "If the next statement repeats any of this month's lines, they'll be left out."
+        } else {
+          "All of this month's charges will be forgotten."
+        }
+      </p>
       <div class="row">
         <button class="end" autofocus on.click={on.close()}>"Cancel"</button>
         <button class="danger" on.click={start()}>"Clear this month"</button>

@@ -10,7 +10,7 @@ import ../sample/sample { sample_lists }
 import ../steps
 import ../wording { money_text, undone_text }
 import ./credits { Credits }
-import ./earlier { CarriedOver }
+import ./earlier { CarriedOver, LeftOut }
 import ./list_box { ListBox }
 import ./new_month { NewMonthQuestion }
 import ./welcome { Welcome }
@@ -31,8 +31,10 @@ const receipts_example = """
 
 pub view PasteScreen() {
   live lists = read_lists(desk.draft, desk.today)
+  live sifted = desk.month.closed.sift(@lists.charges, desk.draft.card)
+  live charges = @sifted.counted
   live is_blank = desk.draft.charges.text.is_blank() and desk.draft.receipts.text.is_blank()
-  live charged = money_text(total(@lists.charges), desk.draft.card)
+  live charged = money_text(total(@charges), desk.draft.card)
 
   fn try_sample() {
     desk.edit_draft(sample_lists)
@@ -55,11 +57,12 @@ pub view PasteScreen() {
       example={charges_example}
       source={desk.draft.charges}
       notes={@lists.charge_notes}
-      found="{@lists.charges.size.with_noun("charge", "charges")} for {@charged}"
-      dates={@lists.charges.map(charge => charge.date)}
+      found="{@charges.size.with_noun("charge", "charges")} for {@charged}"
+      dates={@charges.map(charge => charge.date)}
       on.change={desk.edit_draft(Pasted { ..desk.draft, charges: value })}
     >
-      <Credits charges={@lists.charges} card={desk.draft.card}/>
+      <LeftOut lines={@sifted.left_out}/>
+      <Credits charges={@charges} card={desk.draft.card}/>
       <CarriedOver charges={desk.carried} card={desk.card}/>
     </ListBox>
     <ListBox
@@ -90,7 +93,7 @@ pub view PasteScreen() {
     <button
       id="find"
       class="primary end"
-      disabled={@lists.charges.is_empty() and not desk.month.has_carried()}
+      disabled={@charges.is_empty() and not desk.month.has_carried()}
       on.click={await find_matches()}
     >
       "Find matches"
