@@ -135,8 +135,9 @@ pub fn decline(matches: [Match]) {
   change(it => it.declined.append(matches.map(made => made.pairing())))
 }
 
-pub fn set_waived(charge: Charge, is_waived: Bool) {
-  change(it => it.set_waived(charge, is_waived))
+// Fails if a carried charge is to be waived, and the reason is blank.
+pub fn set_waived(charge: Charge, is_waived: Bool, reason: Str = "") {
+  change(it => it.set_waived(charge, is_waived, reason: reason))
 }
 
 pub fn unmatch(receipt: Receipt) {

@@ -77,3 +77,14 @@ test "equal parts from two months stay turned down for a year" {
     expect offered(month).is_empty()
   }
 }
+
+test "a carried charge's reason outlasts edits to the lists, and goes with its month" {
+  var month = month_of("Dec 6 LYFT 24.60", "")
+  month.start_next(december(31))
+  fare = copy month.book.charges[0]
+  month.set_waived(fare, true, reason: "Lost")
+  retype(edit month, "Dec 9 NOPA 48.00", "")
+  expect month.excused() == [fare] and month.reasons.get(fare) == "Lost"
+  month.start_next(december(31))
+  expect month.reasons.is_empty()
+}

@@ -27,6 +27,8 @@ pub data Month is Json {
   nicknames: List<Nickname> = [],
   declined: List<Pairing> = [],
   waived: List<Charge> = [],
+  // Why each carried charge among those was waived.
+  reasons: Map<Charge, Text> = Map(),
   closed: Closed = Closed {},
 }
 
@@ -161,6 +163,7 @@ fn Month.start_over(edit self, carried: [Charge], receipts: Str, today: Date) {
   @book.relist(carried, read_lists(@pasted, today).receipts)
   @declined.clear()
   @waived.clear()
+  @reasons.clear()
   @closed = Closed {}
 }
 
@@ -181,7 +184,24 @@ pub fn Month.unmatch(edit self, receipt: Receipt) {
   }
 }
 
-pub fn Month.set_waived(edit self, charge: Charge, is_waived: Bool) {
+pub data NoReason {}
+
+pub fn Month.set_waived(edit self, charge: Charge, is_waived: Bool, reason: Str = "") {
+  // A carried charge is only waived with a reason, which it keeps until it's restored.
+  spec takes_reason = is_waived and charge.months_carried > 0
+  claim fails == (takes_reason and reason.is_blank())
+  claim if fails { identical(self, old self) } else { @waived.has(charge) == is_waived }
+  claim if succeeds and takes_reason { @reasons.get(charge) == reason }
+  claim if not takes_reason { not @reasons.has(charge) }
+  claim identical(@book, old @book)
+
+  if is_waived and charge.is_carried() {
+    if reason.is_blank() { fail NoReason {} }
+    @reasons[charge] = reason
+  } else {
+    _ = @reasons.swap_remove(charge)
+  }
+
   @waived.retain(other => other != charge)
   if is_waived { @waived.push(charge) }
 }

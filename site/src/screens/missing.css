@@ -25,3 +25,4 @@ li {
 
 .action { justify-self: end; }
 .about { display: flex; flex-wrap: wrap; align-items: center; gap: 0.15rem 0.5rem; }
+.reason { grid-column: 2 / -1; margin-top: -0.4rem; font-style: italic; }

@@ -1,9 +1,10 @@
 // The screen with each cardholder's list of missing receipts.
 import avatar { Avatar }
 import icons { Icon }
+import widgets/dialog
 import widgets/toasts
 import ../desk
-import ../parts/slips { CarriedMark }
+import ../parts/slips { CarriedMark, ChargeSlip }
 import ../parts/takeaway { Takeaway }
 import ../rules/entries { Charge, total }
 import ../rules/month { Owing }
@@ -30,7 +31,13 @@ pub view MissingScreen() {
 }
 
 view Cardholder(owing: Owing) {
+  // The carried charge that a reason is being asked for.
+  var waiving: Charge? = none
   live name = person(owing.cardholder)
+
+  fn waive(charge: Charge) {
+    desk.set_waived(charge, true) catch _ { @waiving = charge }
+  }
 
   action copy_reminder() {
     skip if running
@@ -68,7 +75,7 @@ view Cardholder(owing: Owing) {
             class="ghost small"
             aria-label="Waive {charge.merchant}"
             data-tip="It needs no receipt"
-            on.click={desk.set_waived(charge, true)}
+            on.click={waive(charge)}
           >
             "Waive"
           </button>
@@ -76,6 +83,38 @@ view Cardholder(owing: Owing) {
       }
     </ul>
   </article>
+  if @waiving is some(charge) {
+    <ReasonQuestion charge={charge} on.close={@waiving = none}/>
+  }
+}
+
+view ReasonQuestion(charge: Charge, on.close) {
+  var reason = ""
+  var is_refused = false
+
+  fn waive() {
+    desk.set_waived(charge, true, reason: @reason.trim()) catch _ {
+      @is_refused = true
+      return
+    }
+
+    on.close()
+  }
+
+  <dialog.Dialog aria-label="Waive a carried charge" on.close={on.close()}>
+    <form on.submit={waive()}>
+      <h2>"Why does this need no receipt?"</h2>
+      <ChargeSlip charge={charge}/>
+      <label>"Reason" <input autofocus value={edit @reason}/></label>
+      if @is_refused and @reason.is_blank() {
+        <p class="danger" role="alert">"A carried charge can't be waived without a reason."</p>
+      }
+      <footer>
+        <button type="button" on.click={on.close()}>"Cancel"</button>
+        <button class="primary">"Waive it"</button>
+      </footer>
+    </form>
+  </dialog.Dialog>
 }
 
 view Excused(charges: [Charge]) {
@@ -111,5 +150,6 @@ view ChargeItem(charge: Charge, children: view()) {
     </span>
     <strong class="figure">{money_text(charge.amount, desk.card)}</strong>
     <span class="action no-print">children()</span>
+    if desk.month.reasons.get(charge) is some(reason) { <span class="reason">{reason}</span> }
   </li>
 }

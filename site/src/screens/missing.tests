@@ -166,3 +166,35 @@ test "carried charges head their list with their months, and are asked for first
   expect tab.texts(css("article:first-child .months"))
     == ["Carried 2 months", "Carried 2 months", "Carried 1 month"]
 }
+
+test "a carried charge is only waived with a reason, which is shown until it's restored" {
+  set_time_limit(2m)
+  reason = "Lost, approved by finance"
+  tab = open_january()
+  go_to(tab, "Missing")
+  tab.click("Waive LYFT")
+  for blank in ["", "   ", "\u{a0}\u{3000}"] {
+    tab.type("Reason", blank)
+    tab.press_in("Reason", "enter")
+    expect tab.is_visible("A carried charge can't be waived without a reason.")
+  }
+
+  tab.click("Cancel")
+  expect tab.count(css("aside")) == 0
+
+  tab.click("Waive LYFT")
+  tab.type("Reason", " {reason} ")
+  tab.click("Waive it")
+  expect tab.count(css("dialog")) == 0
+  tab.reload()
+  go_to(tab, "Missing")
+  tab.set_printing(true)
+  expect tab.texts(css("aside .about span, aside .reason")) == ["LYFT", "Carried 1 month", reason]
+
+  tab.set_printing(false)
+  tab.click("Restore LYFT")
+  expect tab.count(css(".reason, dialog")) == 0
+  expect tab.texts(css("article:last-child .about span")) == ["LYFT", "Carried 1 month"]
+  tab.click("Waive LYFT")
+  expect tab.value("Reason") == ""
+}
