@@ -23,6 +23,7 @@ pub fn matches_sheet(month: Month) -> Text {
     "Value ({card})",
     "Tip ({card})",
     "Exchange difference ({card})",
+    "Months carried",
   ])
 
   for index, made in month.book.matches.sorted_by(
@@ -38,9 +39,8 @@ pub fn matches_sheet(month: Month) -> Text {
         "{made.receipt.date}",
         made.receipt.merchant,
       ]
-      sheet.write_row(
-        names + figures(made, card).map(cell => if part == 0 { cell } else { Text() })
-      )
+      shown = figures(made, card).map(cell => if part == 0 { cell } else { Text() })
+      sheet.write_row(names + shown + ["{charge.months_carried}"])
     }
   }
 
@@ -60,9 +60,9 @@ fn figures(made: Match, card: Str) -> List<Text> {
 
 pub fn missing_sheet(month: Month) -> Text {
   var sheet = csv.Writer.for_people(',')
-  sheet.write_row(["Cardholder", "Date", "Description", "Amount ({month.rates.card})"])
+  sheet.write_row(["Cardholder", "Date", "Description", "Amount ({month.rates.card})", "Months carried"])
   for charge in month.owing().flat_map(owing => owing.charges) {
-    sheet.write_row([charge.cardholder, "{charge.date}", charge.merchant, "{charge.amount}"])
+    sheet.write_row([charge.cardholder, "{charge.date}", charge.merchant, "{charge.amount}", "{charge.months_carried}"])
   }
 
   sheet.take_text()

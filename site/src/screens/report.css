@@ -1,4 +1,5 @@
 .line { display: block; overflow-wrap: anywhere; }
+.line :global(.months) { margin-inline-start: 0.4rem; }
 .stats > div { padding-top: 0; border-top: 0; }
 .stack { --gap: 0.75rem; }
 
@@ -21,6 +22,6 @@
 
 @media print {
   .panel.stack, .panel.stats { padding: 0; border: 0; }
-  .stats { grid-template-columns: repeat(4, 1fr); }
+  .stats { grid-template-columns: none; grid-auto-flow: column; grid-auto-columns: 1fr; }
   .stack :global(td) { font-size: 0.75rem; }
 }

@@ -5,6 +5,7 @@ import locale
 import time { Date }
 import extra/data_table
 import ../desk
+import ../parts/slips { CarriedMark }
 import ../parts/takeaway { Takeaway }
 import ../rules/balance { Match }
 import ../rules/entries { Charge, total }
@@ -75,7 +76,8 @@ pub view ReportScreen() {
   </header>
   <WaitingNotice/>
   <dl class="stats panel">
-    <Stat label="On the statement" charges={desk.month.book.charges}/>
+    <Stat label="On the statement" charges={desk.month.new_charges()}/>
+    if not desk.carried.is_empty() { <Stat label="Carried over" charges={desk.carried}/> }
     <Stat label="Matched" charges={@matches.flat_map(made => made.charges)}/>
     <Stat label="Missing a receipt" charges={desk.owing.flat_map(owing => owing.charges)}/>
     <Stat label="No receipt needed" charges={desk.excused}/>
@@ -84,8 +86,9 @@ pub view ReportScreen() {
 }
 
 view Period() {
-  first = desk.month.book.charges.first() else return
-  last = desk.month.book.charges.last() else return
+  charges = desk.month.new_charges()
+  first = charges.first() else return
+  last = charges.last() else return
 
   <p>"Charges from {locale.date(first.date)} to {locale.date(last.date)}"</p>
 }
@@ -139,6 +142,7 @@ view Cell(made: Match, field: Str) {
         <span class="line">
           <span class="printed">"{charge.merchant} "</span>
           <small class="muted figure">"{day(charge.date)}{part}"</small>
+          <CarriedMark charge={charge}/>
         </span>
       }
     </div>

@@ -1,5 +1,5 @@
 import test_tabs { BrowserTab, css, open_tab, wait }
-import ../helpers { go_to, open_report, open_with }
+import ../helpers { add_receipt, go_to, open_january, open_report, open_with, owed, type_statement }
 
 with test_tabs
 
@@ -87,4 +87,89 @@ test "each match is printed or counted as hidden, whatever is searched for or fi
     } else {
       "A search or a filter hides {hidden} of the 3 matches in these totals."
     }
+}
+
+// Amazon is matched with a carried part and a new one, and Nopa with a carried charge.
+fn open_januarys_report() -> BrowserTab {
+  tab = open_january()
+  add_receipt(tab, "2026-12-02,Nopa,40.00,Dana")
+  type_statement(tab, ["2027-01-02,AMAZON,-52.11,Dana", "2027-01-04,SHELL,-30.00,Dana"])
+  tab.click("Find matches")
+  expect figures(tab, "main h2, .charge strong, .sum .tip dd")
+    == "$31.07 $52.11 Check the tip $48.00 +$8.00"
+  for merchant in ["Amazon", "Nopa"] { tab.press_in("Accept {merchant}", "enter") }
+  go_to(tab, "Report")
+  tab
+}
+
+fn download(tab: BrowserTab) -> List<Text> {
+  tab.click("Download CSV")
+  file = tab.downloads().last() else panic("it was downloaded")
+  file.text().trim_prefix("\u{feff}").lines().map(line => Text(line))
+}
+
+test "carried charges have their own figure, and their months are in the download" {
+  set_time_limit(3m)
+  tab = open_januarys_report()
+  expect tab.texts(css(".stats dt"))
+    == ["On the statement", "Carried over", "Matched", "Missing a receipt", "No receipt needed"]
+  expect figures(tab, ".stats dd")
+    == "$82.11 2 charges $162.17 4 charges $131.18 3 charges $113.10 3 charges $0.00 0 charges"
+  expect tab.is_visible("Charges from Jan 2, 2027 to Jan 4, 2027")
+  expect figures(tab, "td .printed, td .months")
+    == "NOPA Carried 1 month AMAZON Carried 1 month AMAZON"
+  expect download(tab)[1..] == [
+    "1,Dana,2026-12-03,NOPA,48.00,2026-12-02,Nopa,40.00,USD,1,40.00,8.00,0.00,1",
+    "2,Dana,2026-12-29,AMAZON,31.07,2026-12-28,Amazon,83.18,USD,1,83.18,0.00,0.00,1",
+    "2,Dana,2027-01-02,AMAZON,52.11,2026-12-28,Amazon,,,,,,,0",
+  ]
+}
+
+test "a second new month carries what's still missing, and reports it with no statement" {
+  set_time_limit(3m)
+  tab = open_januarys_report()
+  go_to(tab, "Missing")
+  tab.click("Waive LYFT")
+  tab.type("Reason", "Lost, approved by finance")
+  tab.click("Waive it")
+  go_to(tab, "Lists")
+  tab.click("Start a new month")
+  expect tab.is_checked("Carry over 2 missing charges, for $88.50")
+  tab.click("Clear this month")
+
+  expect owed(tab) == ["Dana", "1 missing, for $30.00", "Priya", "1 missing, for $58.50"]
+  expect download(tab) == [
+    "Cardholder,Date,Description,Amount (USD),Months carried",
+    "Dana,2027-01-04,SHELL,30.00,1",
+    "Priya,2026-12-09,SNCF,58.50,2",
+  ]
+  go_to(tab, "Report")
+  expect figures(tab, ".stats dd")
+    == "$0.00 0 charges $88.50 2 charges $0.00 0 charges $88.50 2 charges $0.00 0 charges"
+  expect not tab.has_text(css("main"), "Charges from")
+}
+
+// Whether there are this many, and each is whole and within the window.
+fn all_fit(tab: BrowserTab, selector: Str, count: Int, width: F64) -> Bool {
+  boxes = tab.bounding_boxes(css(selector))
+  boxes.size == count
+    and boxes.all(box => box.x >= 0.0 and box.x + box.width <= width)
+    and not tab.overflows_horizontally(css("html"))
+}
+
+test "the five figures fit a phone or a sheet of paper, as do the carried charges and badges" {
+  set_time_limit(3m)
+  tab = open_januarys_report()
+  tab.resize(720, 1000)
+  tab.set_printing(true)
+  expect all_fit(tab, ".stats dt + dd", 5, 720.0)
+
+  tab.set_printing(false)
+  tab.resize(390, 800)
+  expect all_fit(tab, ".stats dt + dd", 5, 390.0) and all_fit(tab, "td .months", 2, 390.0)
+  add_receipt(tab, "2026-12-08,SNCF,50.00 EUR,Priya")
+  expect all_fit(tab, ".carried-over .charge", 4, 390.0)
+  expect not tab.overflows_horizontally(css(".carried-over .slips"))
+  tab.click("Find matches")
+  expect all_fit(tab, ".proposal .badge", 4, 374.0)
 }
