@@ -28,7 +28,7 @@
 }
 
 .receipt .merchant { font-weight: 600; }
-.slip .months { grid-column: 1 / -1; justify-self: start; }
+.slip .months { grid-column: 1 / -1; justify-self: start; height: auto; white-space: normal; }
 .pile { display: grid; gap: 3px; }
 
 .sum { display: block; margin: 0; font-size: 0.85rem; }

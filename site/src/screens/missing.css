@@ -24,5 +24,13 @@ li {
 }
 
 .action { justify-self: end; }
-.about { display: flex; flex-wrap: wrap; align-items: center; gap: 0.15rem 0.5rem; }
-.reason { grid-column: 2 / -1; margin-top: -0.4rem; font-style: italic; }
+
+/* A carried charge's mark and reason have a row of their own, since a phone has no room beside it. */
+.about {
+  grid-column: 2 / -1;
+  display: flex;
+  flex-wrap: wrap;
+  align-items: center;
+  gap: 0.15rem 0.5rem;
+  margin-block: -0.5rem 0.25rem;
+}

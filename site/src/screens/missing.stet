@@ -144,12 +144,14 @@ view Excused(charges: [Charge]) {
 view ChargeItem(charge: Charge, children: view()) {
   <li>
     <span class="muted figure">{day(charge.date)}</span>
-    <span class="about">
-      <span class="printed">{charge.merchant}</span>
-      <CarriedMark charge={charge}/>
-    </span>
+    <span class="printed">{charge.merchant}</span>
     <strong class="figure">{money_text(charge.amount, desk.card)}</strong>
     <span class="action no-print">children()</span>
-    if desk.month.reasons.get(charge) is some(reason) { <span class="reason">{reason}</span> }
+    if charge.is_carried() {
+      <span class="about">
+        <CarriedMark charge={charge}/>
+        if desk.month.reasons.get(charge) is some(reason) { <em class="reason">{reason}</em> }
+      </span>
+    }
   </li>
 }

@@ -132,7 +132,7 @@ test "carried charges head their list with their months, and are asked for first
   type_statement(tab, ["2026-12-01,SHELL,30.00,Dana"])
   tab.click("Find matches")
   go_to(tab, "Missing")
-  expect tab.texts(css("article:first-child .about span"))
+  expect tab.texts(css("article:first-child :is(.printed, .months)"))
     == ["NOPA", "Carried 1 month", "AMAZON", "Carried 1 month", "SHELL"]
   tab.click("Copy reminder for Dana")
   expect tab.copied() == """
@@ -189,12 +189,22 @@ test "a carried charge is only waived with a reason, which is shown until it's r
   tab.reload()
   go_to(tab, "Missing")
   tab.set_printing(true)
-  expect tab.texts(css("aside .about span, aside .reason")) == ["LYFT", "Carried 1 month", reason]
+  expect tab.texts(css("aside :is(.printed, .months, .reason)"))
+    == ["LYFT", "Carried 1 month", reason]
 
   tab.set_printing(false)
   tab.click("Restore LYFT")
   expect tab.count(css(".reason, dialog")) == 0
-  expect tab.texts(css("article:last-child .about span")) == ["LYFT", "Carried 1 month"]
+  expect tab.texts(css("article:last-child :is(.printed, .months)")) == ["LYFT", "Carried 1 month"]
   tab.click("Waive LYFT")
   expect tab.value("Reason") == ""
+}
+
+test "on a phone, a carried charge's mark doesn't cover a large amount" {
+  set_time_limit(2m)
+  tab = open_with("Dec 3 UNITED 12345.00 Dana", "")
+  start_new_month(tab)
+  go_to(tab, "Missing")
+  tab.resize(320, 800)
+  expect not tab.bounding_box(css(".months")).overlaps(tab.bounding_box(css("li strong")))
 }

@@ -1,5 +1,4 @@
 .line { display: block; overflow-wrap: anywhere; }
-.line :global(.months) { margin-inline-start: 0.4rem; }
 .stats > div { padding-top: 0; border-top: 0; }
 .stack { --gap: 0.75rem; }
 
@@ -22,6 +21,7 @@
 
 @media print {
   .panel.stack, .panel.stats { padding: 0; border: 0; }
-  .stats { grid-template-columns: none; grid-auto-flow: column; grid-auto-columns: 1fr; }
+  .stats { grid-template-columns: none; grid-auto-flow: column; grid-auto-columns: 1fr; column-gap: 0.5rem; }
+  .stats dt + dd { font-size: 1.35rem; }
   .stack :global(td) { font-size: 0.75rem; }
 }
