@@ -1,5 +1,5 @@
 import test_tabs { css, open_tab }
-import ./helpers { card_for, go_to, open_sample, open_with }
+import ./helpers { card_for, go_to, open_january, open_sample, open_with, start_new_month }
 
 with test_tabs
 
@@ -66,7 +66,12 @@ test "random use doesn't break the page" {
   open_sample().run_random_steps(80)
 }
 
-test "a month of 600 charges is matched" {
+test "random use doesn't break a month that has carried charges" {
+  set_time_limit(3m)
+  open_january().run_random_steps(60)
+}
+
+test "a month of 600 charges is matched, and the rest are carried" {
   set_time_limit(3m)
   merchants = ["Amazon", "Staples", "United Airlines", "Google Cloud", "Target", "Nopa"]
   var charges = "", receipts = ""
@@ -82,6 +87,12 @@ test "a month of 600 charges is matched" {
   tab = open_with(charges, receipts)
   tab.click("Accept these 514")
   expect tab.is_visible("514 of 600 settled")
+
+  start_new_month(tab)
+  tab.paste("Card charges", "{charges}Dec 31 SHELL 30.00 Al")
+  expect tab.count(css(".left-out .charge")) == 600
+  tab.click("Find matches")
+  expect tab.is_visible("0 of 87 settled")
 }
 
 test "a month of identical fares is all left to the user" {

@@ -133,7 +133,12 @@ pub fn Month.start_next(edit self, today: Date, carries_missing: Bool = true) {
     @closed.charges.is_empty()
   }
 
-  closed = if carries_missing { Closed { charges: @book.charges, card: @rates.card } } else { Closed {} }
+  closed = if carries_missing {
+    Closed { charges: @book.charges, card: @rates.card }
+  } else {
+    Closed {}
+  }
+
   unmatched = @book.open_receipts()
   missing = if carries_missing { @missing() } else { List<Charge>() }
   declined = carry_refusals(@declined, missing, unmatched)

@@ -108,7 +108,7 @@ fn Month.make(edit self, move: Move) {
     }
     :unmatch(at) => if one_of(@book.matches, at) is some(made) { @unmatch(made.receipt) }
     :waive(at, is_waived) => if one_of(@book.charges, at) is some(one) {
-      @set_waived(one, is_waived)
+      @set_waived(one, is_waived, reason: "Lost")
     }
     :reload => self = json.decode<Month>(json.encode(self))
     else => @paste(pasted, december(31))
@@ -295,4 +295,46 @@ test "a receipt is still carried over after three years" {
   }
 
   expect before.size == 1 and month.book.receipts == before
+}
+
+type Months = List<(Moves, Bool)> where it.size <= 4
+
+fn says(charge: Charge) -> Text {
+  "{charge.date} {charge.merchant} {charge.amount} {charge.cardholder}"
+}
+
+// The statement's lines, read by themselves, with one crossed off for each closed charge.
+fn lines_that_count(month: Month, closed: [Charge]) -> List<Text> {
+  var lines = month_of(month.pasted.charges.text, month.pasted.receipts.text).book.charges.map(says)
+  for one in closed {
+    if lines.find(says(one)) is some(at) { lines.remove(at) }
+  }
+
+  lines
+}
+
+test "month after month, each charge that counts is kept, and is in the totals and the downloads" (
+  months: Months,
+) {
+  var month = Month {}, carried = List<Charge>(), closed = List<Charge>()
+  for (moves, is_ticked) in months {
+    for move in moves {
+      month.make(move)
+      expect month.carried() == carried
+      expect month.new_charges().map(says) == lines_that_count(month, closed)
+      expect total(month.new_charges()) + total(carried)
+        == add_up(month.book.matches).charged + total(month.missing()) + total(month.excused())
+
+      rows = [matches_sheet(month), missing_sheet(month)].sum(sheet => sheet.lines().size - 1)
+      expect rows + month.excused().size == month.new_charges().size + carried.size
+    }
+
+    chased = month.owing().flat_map(list => list.charges)
+    closed = month.book.charges.filter(_ => is_ticked)
+    carried = closed
+      .filter(one => chased.has(one))
+      .map(one => Charge { ..one, months_carried: one.months_carried + 1 })
+    month.start_next(december(31), carries_missing: is_ticked)
+    expect month.book.charges == carried and month.missing() == carried
+  }
 }
