@@ -42,8 +42,9 @@ live reread = read_lists(@pasted, @today)
 pub live unread_lines = @reread.problem_count()
 
 // A saved month keeps its lines as they were read then, since its matches depend on them.
-pub live is_read_differently =
-  @month.closed.sift(@reread.charges, @card).counted != @month.new_charges() or @reread.receipts != @month.book.receipts
+pub live is_read_differently = @month.closed.sift(@reread.charges, @card).counted
+    != @month.new_charges()
+  or @reread.receipts != @month.book.receipts
 
 pub live is_unreadable = @saved.is_unreadable
 pub live draft = @month.as_allowed(@saved_draft.value.lists else @month.pasted)

@@ -65,7 +65,12 @@ pub fn reminder(owing: Owing, card: Str) -> Text {
 
   var paragraphs: List<Text> = [greeting]
   if not overdue.is_empty() {
-    request = if overdue.size == 1 { "is overdue. Could you send it" } else { "are overdue. Could you send them" }
+    request = if overdue.size == 1 {
+      "is overdue. Could you send it"
+    } else {
+      "are overdue. Could you send them"
+    }
+
     paragraphs.push("The {wanted(overdue)} {request} to me?\n\n{listed(overdue, card)}")
   }
 

@@ -9,6 +9,17 @@ pub fn carry(charges: [Charge]) -> List<Charge> {
   charges.map(charge => Charge { ..charge, months_carried: charge.months_carried + 1 })
 }
 
+// A month's charges, in the order that every screen shows them.
+pub fn carried_first(carried: [Charge], counted: [Charge]) -> List<Charge> {
+  proved require are_told_apart(carried) and carried.all(charge => charge.is_carried())
+  proved require are_told_apart(counted) and counted.all(charge => not charge.is_carried())
+  claim are_told_apart(result)
+  claim identical(result.filter(charge => charge.is_carried()), carried)
+  claim identical(result.filter(charge => not charge.is_carried()), counted)
+
+  carried + counted
+}
+
 // The refusals whose lines are all among those that are carried, as the next month has them.
 pub fn carry_refusals(
   declined: [Pairing],

@@ -39,7 +39,11 @@ pub data Receipt is Json {
   repeat: Int = 0,
 }
 
-pub fn total(charges: [Charge]) -> Money { charges.sum(charge => charge.amount) }
+pub fn total(charges: [Charge]) -> Money {
+  claim result.units == charges.sum(charge => charge.amount.units)
+
+  charges.sum(charge => charge.amount)
+}
 
 // A cardholder that has a digit is a card's number, and one with no letter is an empty cell.
 pub fn is_person(cardholder: Str) -> Bool {

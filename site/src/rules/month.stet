@@ -5,7 +5,7 @@ import ../reading/lists { Pasted, Source, read_lists }
 import ./advice { Advice, advise }
 import ./balance { Match }
 import ./book { Book }
-import ./carrying { carry, carry_refusals }
+import ./carrying { carried_first, carry, carry_refusals }
 import ./contest { is_ahead }
 import ./entries { Charge, Pairing, Receipt }
 import ./fit { Fit }
@@ -56,13 +56,16 @@ pub fn Month.paste(edit self, typed: Pasted, today: Date) {
   claim identical(@closed, old @closed)
   claim @new_charges() == @closed.sift(read_lists(@pasted, today).charges, @rates.card).counted
 
+  // A waiver never outlives its charge.
+  claim every charge in @waived { @book.charges.has(charge) }
+
   pasted = @as_allowed(typed)
 
   // Matches and rates are in the card's currency, so they mean nothing in another.
   if pasted.card != @rates.card { (@book, @rates) = (Book(), Rates { card: pasted.card }) }
 
   lists = read_lists(pasted, today)
-  charges = @carried() + @closed.sift(lists.charges, pasted.card).counted
+  charges = carried_first(@carried(), @closed.sift(lists.charges, pasted.card).counted)
   @book.relist(charges, lists.receipts)
   @waived.retain(charge => charges.has(charge))
   @pasted = pasted
@@ -319,6 +322,16 @@ pub fn Month.owing(self) -> List<Owing> {
     .map(cardholder => Owing { cardholder, charges: missing_for(cardholder, @book, @waived) })
 }
 
+pub fn Month.matched(self) -> List<Charge> {
+  claim every charge: Charge {
+    result.has(charge) == @book.matches.any(made => made.charges.has(charge))
+  }
+
+  claim are_told_apart(result)
+
+  @book.matches.flat_map(made => made.charges)
+}
+
 // The charges on all of the missing lists.
 pub fn Month.missing(self) -> List<Charge> {
   claim every charge: Charge { result.has(charge) == @is_missing(charge) }
@@ -357,3 +370,28 @@ pub proof fn each_charge_has_one_place(month: Month, charge: Charge) {
   prove month.book.matches.count(made => made.charges.has(charge)) <= 1
   prove month.owing().count(list => list.charges.has(charge)) <= 1
 }
+
+// The report's "On the statement" and "Carried over" add up to its other three figures.
+pub proof fn figures_add_up(month: Month) {
+  claim cents(month.new_charges()) + cents(month.carried())
+    == cents(month.matched()) + cents(month.missing()) + cents(month.excused())
+
+  spec in_a_match =
+    month.book.charges.filter(charge => month.book.matches.any(made => made.charges.has(charge)))
+  same_lines_same_cents(month.matched(), in_a_match)
+  prove cents(month.matched()) + cents(month.book.open_charges()) == cents(month.book.charges)
+  prove cents(month.missing()) + cents(month.excused()) == cents(month.book.open_charges())
+  prove cents(month.new_charges()) + cents(month.carried()) == cents(month.book.charges)
+}
+
+proof fn same_lines_same_cents(a: [Charge], b: [Charge]) {
+  require are_told_apart(a) and are_told_apart(b)
+  require every charge: Charge { a.has(charge) == b.has(charge) }
+  claim cents(a) == cents(b)
+
+  prove every charge in a + b { a.count_of(charge) == 1 and b.count_of(charge) == 1 }
+
+  permutation_sum(a, b, charge => charge.amount.units)
+}
+
+spec fn cents(charges: [Charge]) -> Int { charges.sum(charge => charge.amount.units) }

@@ -31,8 +31,33 @@ pub fn Closed.sift(self, lines: [Charge], card: Str) -> Sifted {
   if card != @card { return Sifted { counted: lines } }
 
   var unused = Map<Particulars, Int>(), sifted = Sifted {}
-  for charge in @charges { unused.get_or_insert(Particulars.of(charge), 0) += 1 }
-  for line in lines {
+  for at, charge in @charges {
+    invariant every one: Charge {
+      (unused.get(Particulars.of(one)) else 0) == count_like(one, @charges[..at])
+    }
+
+    unused.get_or_insert(Particulars.of(charge), 0) += 1
+  }
+
+  for at, line in lines {
+    invariant every one: Charge {
+      count_like(one, sifted.left_out)
+        == min(count_like(one, lines[..at]), count_like(one, @charges))
+    }
+
+    invariant every one: Charge {
+      (unused.get(Particulars.of(one)) else 0)
+        == count_like(one, @charges) - count_like(one, sifted.left_out)
+    }
+
+    prove every one: Charge {
+      if Particulars.of(one) == Particulars.of(line) {
+        count_like(one, lines[..at + 1]) == count_like(one, lines[..at]) + 1
+      } else {
+        count_like(one, lines[..at + 1]) == count_like(one, lines[..at])
+      }
+    }
+
     particulars = Particulars.of(line)
     left = unused.get(particulars) else 0
     if left > 0 {

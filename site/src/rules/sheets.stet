@@ -60,9 +60,21 @@ fn figures(made: Match, card: Str) -> List<Text> {
 
 pub fn missing_sheet(month: Month) -> Text {
   var sheet = csv.Writer.for_people(',')
-  sheet.write_row(["Cardholder", "Date", "Description", "Amount ({month.rates.card})", "Months carried"])
+  sheet.write_row([
+    "Cardholder",
+    "Date",
+    "Description",
+    "Amount ({month.rates.card})",
+    "Months carried",
+  ])
   for charge in month.owing().flat_map(owing => owing.charges) {
-    sheet.write_row([charge.cardholder, "{charge.date}", charge.merchant, "{charge.amount}", "{charge.months_carried}"])
+    sheet.write_row([
+      charge.cardholder,
+      "{charge.date}",
+      charge.merchant,
+      "{charge.amount}",
+      "{charge.months_carried}",
+    ])
   }
 
   sheet.take_text()

@@ -78,8 +78,8 @@ pub view ReportScreen() {
   <dl class="stats panel">
     <Stat label="On the statement" charges={desk.month.new_charges()}/>
     if not desk.carried.is_empty() { <Stat label="Carried over" charges={desk.carried}/> }
-    <Stat label="Matched" charges={@matches.flat_map(made => made.charges)}/>
-    <Stat label="Missing a receipt" charges={desk.owing.flat_map(owing => owing.charges)}/>
+    <Stat label="Matched" charges={desk.month.matched()}/>
+    <Stat label="Missing a receipt" charges={desk.month.missing()}/>
     <Stat label="No receipt needed" charges={desk.excused}/>
   </dl>
   <div class="panel stack"><MatchTable matches={@matches}/></div>
