@@ -134,6 +134,7 @@ pub proof fn leader_is_unrivaled(
   prove every other in charges {
     if made.charges != [other] { beats(fits[at], made.receipt, [other], known) }
   } by {
+    // The prover can find this by itself, but it's the reason why.
     leader_beats(fits, at, made.receipt, [other], known)
   }
 }
