@@ -39,12 +39,12 @@ pub live owing = @month.owing()
 pub live excused = @month.excused()
 live pasted = @month.pasted
 live reread = read_lists(@pasted, @today)
+live recounted = @month.closed.sift(@reread.charges, @card).counted
 pub live unread_lines = @reread.problem_count()
 
 // A saved month keeps its lines as they were read then, since its matches depend on them.
-pub live is_read_differently = @month.closed.sift(@reread.charges, @card).counted
-    != @month.new_charges()
-  or @reread.receipts != @month.book.receipts
+pub live is_read_differently =
+  @recounted != @month.new_charges() or @reread.receipts != @month.book.receipts
 
 pub live is_unreadable = @saved.is_unreadable
 pub live draft = @month.as_allowed(@saved_draft.value.lists else @month.pasted)

@@ -50,7 +50,8 @@ pub fn Month.as_allowed(self, pasted: Pasted) -> Pasted {
 pub fn Month.paste(edit self, typed: Pasted, today: Date) {
   // No edit to the lists removes, adds or changes a carried charge, or the currency that it's in.
   claim @carried() == old @carried()
-  claim if not (old @carried()).is_empty() { @rates.card == old @rates.card }
+  claim @rates.card == if (old @carried()).is_empty() { typed.card } else { old @rates.card }
+  claim @pasted == Pasted { ..typed, card: @rates.card }
 
   // The new charges are the statement's lines, but for those that the month just closed had.
   claim identical(@closed, old @closed)
@@ -85,7 +86,10 @@ pub fn Month.revise(edit self, pasted: Pasted, today: Date, agreed: Undone) {
     }
   }
 
-  claim if fails { identical(self, old self) } else { @pasted == old @as_allowed(pasted) }
+  // The lists are taken as they're given, but carried charges stay, and so does their currency.
+  spec card = if (old @carried()).is_empty() { pasted.card } else { old @rates.card }
+  claim if fails { identical(self, old self) } else { @pasted == Pasted { ..pasted, card } }
+  claim if succeeds { @rates.card == card }
   claim @carried() == old @carried()
 
   // The user is only asked about decisions that stand, and not if there's nothing new to ask.
