@@ -10,7 +10,7 @@ Paperclip pairs a month of company card charges with their receipts. It sees thr
 
 Press **Try a sample month**, or go through the tabs with your own.
 
-1. **Lists.** Paste the statement and the receipts: a bank's CSV, cells from a spreadsheet, or lines such as `Dec 10 Hôtel Lutetia €824.00 Priya`. Lines that can't be read are pointed out, and credits are listed for a check.
+1. **Lists.** Paste the statement and the receipts: a bank's CSV, cells from a spreadsheet, or lines such as `Dec 10 Hôtel Lutetia €824.00 Priya`. Lines that can't be read are pointed out. Credits are listed for a check, and so are carried charges and lines that last month had.
 2. **Proposals.** Accept or turn down each match that the page proposes. Those that rest on a guess are accepted one at a time.
 3. **Close calls.** Choose where several fit equally well.
 4. **Leftovers.** Drag a receipt and its charges together, or click them. That teaches the merchant's nickname, for this month and later ones.
@@ -33,8 +33,12 @@ Undo takes back any decision, until the page is reloaded or another tab makes a 
 | Every proposal is shown exactly once. | The four groups together have each proposal once. It's in the first that applies, and in the bulk if none does (`review.stet`). | Drawing each group under its heading, with its reasons. |
 | Find matches undoes no match or waiver unless you agree. | New lists keep every match, and every waiver of an unmatched charge, except those that were agreed to. If they're refused, nothing changes (`month.stet`). The page only passes on an agreement after a question was answered yes, and has no other way to change the lists but clearing the month, Undo and Redo (`app.stet`). | That the question counts just what's then undone, and isn't asked if nothing would be. That Cancel keeps your edits. Two tabs that act at once. |
 | No tip is suggested for a ticket. | No fit that's found has a tip on a charge with a ticket number (`search.stet`). | Recognizing the number. |
-| Every cardholder gets a complete missing list. | Each cardholder on the statement has exactly one list. It has just their purchases that are neither matched nor waived, each once (`month.stet`, `tally.stet`). | Reading who a charge belongs to. |
-| Each charge is in exactly one place. | Each charge that was read is in one match, on one missing list or under "No receipt needed", and those have nothing else. The last has just the unmatched charges that are waived, or are for zero or less (`month.stet`). | That the report's totals and the downloads agree with those places. |
+| Every cardholder gets a complete missing list. | Each cardholder who has a charge, carried or new, has exactly one list. It has just their purchases that are neither matched nor waived, each once (`month.stet`, `tally.stet`). | Reading who a charge belongs to. |
+| Each charge is in exactly one place. | Each charge that counts, carried or new, is in one match, on one missing list or under "No receipt needed", and those have nothing else. The last has just the unmatched charges that are waived, or are for zero or less. The new and the carried charges add up, to the cent, to those in the three places (`month.stet`, `entries.stet`). | That the report draws each of those five sums under its own name, and that the downloads agree with them. |
+| A new month carries every missing charge exactly once, unchanged, and no other. | With the box ticked, its charges are just those that were missing, each once, with one more month and nothing else changed. All are still missing. Unticked, or once the sample is cleared, it has none (`month.stet`, `book.stet`). | That the page passes on the tick, and that the question's figures are right. What stays turned down. Undo, and two tabs that act at once. |
+| No edit to the lists removes a carried charge. | New lists leave the carried charges as they were, and the card's currency too if there are any (`month.stet`). | That "Clear the sample" isn't offered while any is carried. Marking them, and putting them first. |
+| A statement line is only left out for a charge of its own in the month just closed. | Of the lines that have one date, description, amount and cardholder, as many are left out as that month had such charges, or all if there are fewer. None is if the currency differs. The rest are the month's new charges. What's remembered is just the charges of the month before, or nothing if the box was unticked or the sample cleared (`overlap.stet`, `month.stet`). | Reading the lines, and that Lists shows those that are left out. |
+| Waiving a carried charge takes a reason. | A waiver is refused just if the charge is carried and the reason is blank. Otherwise the reason is saved with it, and restoring the charge drops the reason and changes no charge (`month.stet`). | Asking for the reason, keeping it through other changes, and showing it. |
 
 `terms.stet` and `fitting.stet` say what "fits" means in those claims, with their own copies of the limits. Besides keeping the limits, a fit needs a name that's recognized, or else a prompt, exact charge for an uneven amount. A receipt that names a cardholder on the statement doesn't fit another's charge. No receipt fits what you've turned down for it, or anything at all while its currency has no rate.
 
@@ -81,7 +85,7 @@ Undo takes back any decision, until the page is reloaded or another tab makes a 
 - **A match has one receipt.** If one charge covers several, enter them as one line.
 - **The built-in exchange rates are rough,** since the page fetches nothing. Enter your own under **Nicknames & rates** before accepting, since a match keeps its rate. A tip abroad is only recognized if the statement quotes the foreign amount. Otherwise you can enter it when matching by hand.
 - **Refunds and payments need no receipt.** If most of a statement's amounts are negative, those are read as its purchases. Tables that have different headings are different statements, and so are the lines above the first table. A line that's typed under a table goes by that table. What's in a Credit column is always a credit.
-- **Editing a line undoes its match or waiver,** if you agree. Adding other lines doesn't, unless they change how it's read: the order of day and month, a missing year, or whether the statement is mostly negative. Changing the card's currency undoes every match.
+- **Editing a line undoes its match or waiver,** if you agree. Adding other lines doesn't, unless they change how it's read: the order of day and month, a missing year, or whether the statement is mostly negative. Changing the card's currency undoes every match. Of identical lines, the first are the ones that are left out for last month's, so deleting one can undo the match or waiver of the last.
 
 ## How the lists are read
 
@@ -103,4 +107,4 @@ Undo takes back any decision, until the page is reloaded or another tab makes a 
 
 In site/src, `rules/` has the matching and its claims, and `reading/` turns pasted text into lines. Neither has vars or views. `desk.stet` has the saved state, and `screens/` and `parts/` draw it.
 
-The page uses Stet's look, data table, tabs, dialogs, toasts, tooltips, shortcuts, uploads, avatars, icons and undo. It leaves out extra/sortable's lists, since a drag here pairs two cards and doesn't reorder them, and uses that package's `dragging` instead. It leaves out extra/panes, since the two columns of leftovers gain nothing from resizing. The missing receipts are plain lists and not data tables, since each is a few lines with nothing to sort.
+The page uses Stet's look, data table, tabs, dialogs, toasts, tooltips, shortcuts, uploads, avatars, icons and undo. It leaves out extra/sortable's lists, since a drag here pairs two cards and doesn't reorder them, and uses that package's `dragging` instead. It leaves out extra/panes, since the two columns of leftovers gain nothing from resizing. The missing receipts are plain lists and not data tables, since each is a few lines with nothing to sort. Carried charges and left-out lines are drawn as the slips that the other screens use, for the same reason.
