@@ -14,7 +14,7 @@ Press **Try a sample month**, or go through the tabs with your own.
 2. **Proposals.** Accept or turn down each match that the page proposes. Those that rest on a guess are accepted one at a time.
 3. **Close calls.** Choose where several fit equally well.
 4. **Leftovers.** Drag a receipt and its charges together, or click them. That teaches the merchant's nickname, for this month and later ones.
-5. **Missing.** Copy a reminder for each cardholder, and waive what needs no receipt.
+5. **Missing.** Copy a reminder for each cardholder, waive what needs no receipt, and add a tip that was charged on its own to its match.
 6. **Report.** Print the matches, or download them as CSV. A printout says if a search or a filter hides some, and the download has them all.
 
 Undo takes back any decision, until the page is reloaded or another tab makes a change. **Start a new month** keeps the nicknames, the rates and the unmatched receipts, and offers to carry over the charges that you're still chasing.
@@ -71,6 +71,19 @@ Undo takes back any decision, until the page is reloaded or another tab makes a 
 - **Waiving a carried charge takes a reason,** which can't be blank, and is shown and printed under "No receipt needed". Restoring the charge drops the reason and keeps its months.
 - **The report has "Carried over"** beside "On the statement", if anything is carried. "On the statement" and the report's dates cover just the new lines that count. Both downloads end with "Months carried", which is 0 for a new charge.
 - **While a month has carried charges,** even matched or waived ones, the card's currency can't be changed, and the sample isn't offered.
+
+## A tip that was charged on its own
+
+- **A missing charge, carried or new, gets an Add as tip button,** beside the merchant, date and amount of the receipt that it would join, when all of these hold:
+  - The match is one of this month's, with one charge and no tip, and its receipt is in the card's currency.
+  - The two charges have the same cardholder, or both have none. The missing one's merchant is recognized as the receipt's, as it is for proposals, so part of the name or a nickname will do.
+  - It posted on the receipt's date, or up to 7 days after.
+  - It's within the limits for a proposed tip, which are under "What's proposed" and "A ticket gets no tip". A ticket number or one of those words rules it out on either charge.
+  - It isn't in a proposal or a close call.
+- **One press adds one charge to one match, as its tip.** Until then it's missing, in reminders and downloads too. The offer isn't printed. If another tab has just changed things so that the offer no longer stands, nothing is added, and the page says so.
+- **If it could join several matches, you choose.** Each has its own button, with the latest receipt first. Those beyond three are behind a button.
+- **The result is the match that you'd make by hand,** with its charges in date order, but it teaches no nickname. Undo takes back just the tip. Unmatch frees both charges, and so does editing either one's line, if you agree.
+- **A tip can't join a match of a month that's been closed.** If the fare was matched in December and its tip is carried, or only posts in January, waive the tip.
 
 ## Decisions that the brief left open
 
