@@ -84,6 +84,6 @@ pub fn usual_match(receipt: Receipt, charges: [Charge], rate: Rate) -> Match? {
   }
 }
 
-fn is_usual_tip(tip: Money, bill: Money) -> Bool {
+pub fn is_usual_tip(tip: Money, bill: Money) -> Bool {
   tip == 0 or (0 < tip <= bill and (tip <= small_tip or tip * 100 <= bill * usual_tip_percent))
 }

@@ -1,6 +1,6 @@
 // Finds every way that the open receipts could fit the open charges. It doesn't choose among them.
 import text_search
-import ./amounts { in_receipt_currency, is_exact, is_rough, usual_match }
+import ./amounts { in_receipt_currency, is_exact, is_rough, is_usual_tip, usual_match }
 import ./balance { Match }
 import ./entries { Charge, Pairing, Receipt, is_person }
 import ./fit { Fit, Naming, delay, usual_delay_days }
@@ -17,6 +17,7 @@ import ./terms {
 }
 
 part fitting
+part tipping
 
 // How long after its receipt a charge may post. It can come first, as when an invoice is sent
 // later, and the last parcel of an order can take weeks.
@@ -243,6 +244,10 @@ fn find_orders(loose: [Posted], sought: [Sought], wholes: [Fit]) -> List<List<Po
 fn Posted.new(charge: Charge) -> Posted {
   name = Name(charge.merchant)
   Posted { charge, stem: name.stem(), name }
+}
+
+fn Posted.takes_tips(self) -> Bool {
+  @name.takes_tips() and not has_ticket_number(@charge.merchant)
 }
 
 // Returns none for a receipt in a currency that has no rate yet.
@@ -475,9 +480,9 @@ fn Sought.fit(self, lines: [Posted]) -> Fit? {
   }
 
   made = try usual_match(@receipt, lines.map(line => line.charge), @rate)
-  takes_tips = @name.takes_tips() and lines.all(line => line.name.takes_tips())
-  if made.tip > 0 and not takes_tips { return none }
-  if made.tip > 0 and made.charges.any(charge => has_ticket_number(charge.merchant)) { return none }
+  if made.tip > 0 and not (@name.takes_tips() and lines.all(line => line.takes_tips())) {
+    return none
+  }
 
   Fit {
     naming: try lines.map(line => @naming(line)).min_by(naming => Int(naming)),
