@@ -51,6 +51,17 @@ pub fn Book.add(edit self, made: Match) {
   @matches.push(made)
 }
 
+// Adds a free charge to a match, as its tip. The match keeps its place in the book, and has its
+// charges in date order, as one that's made by hand does.
+pub fn Book.add_tip(edit self, made: Match, tip: Charge) {
+  at = @matches.find(made) else fail Refusal.not_listed
+  if not @charges.has(tip) { fail Refusal.not_listed }
+  if @matches.any(other => other.charges.has(tip)) { fail Refusal.already_matched }
+
+  charges = (made.charges + [tip]).sorted_by(charge => charge.date)
+  @matches[at] = Match(made.receipt, charges, tip: tip.amount)
+}
+
 // Undoes this receipt's match, if it has one.
 pub fn Book.remove(edit self, receipt: Receipt) {
   claim @matches == (old @matches).filter(made => made.receipt != receipt)

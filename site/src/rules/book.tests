@@ -49,3 +49,19 @@ test "a saved book that has the same line twice isn't loaded" {
   expect json.try_decode<Book>(saved.replace(start, "{start}{twin},")) is not none
   expect json.try_decode<Book>(saved.replace(start, "{start}{line},")) is none
 }
+
+test "a tip has to be a free, listed charge, and its match has to stand" {
+  tip = charge(3, "LYFT", 2.00)
+  var book = one_ride_matched()
+  first = copy book.matches[0]
+  expect book.add_tip(first, tip) fails Refusal.not_listed
+
+  book.relist(fares + [tip], rides)
+  second = Match(rides[1], [fares[1]])
+  expect book.add_tip(second, tip) fails Refusal.not_listed
+
+  book.add(second)
+  book.add_tip(first, tip)
+  expect book.add_tip(second, tip) fails Refusal.already_matched
+  expect book.matches == [Match(rides[0], [fares[0], tip], tip: 2.00), second]
+}

@@ -9,12 +9,13 @@ import ./carrying { carried_first, carry, carry_refusals }
 import ./contest { is_ahead }
 import ./entries { Charge, Pairing, Receipt }
 import ./fit { Fit }
+import ./leftovers { Leftovers }
 import ./nicknames { Nickname, lessons }
 import ./overlap { Closed }
 import ./rates { Rates }
 import ./repeats { are_told_apart }
 import ./search {
-  Knowledge, crosses_people, find_fits, has_parts_left_out, is_a_fit, may_be_offered,
+  Knowledge, crosses_people, find_fits, find_tips, has_parts_left_out, is_a_fit, may_be_offered,
 }
 import ./sheets { receipts_sheet }
 import ./tally { missing_for, needs_receipt }
@@ -182,6 +183,21 @@ fn Month.start_over(edit self, carried: [Charge], receipts: Str, today: Date) {
 pub fn Month.accept(edit self, made: Match) {
   @book.add(made)
   @nicknames.append(lessons(made, @nicknames))
+}
+
+// The matches that each missing charge could join as its tip. `advice` is the month's own, which
+// takes long enough to be worth passing in.
+pub fn Month.tip_offers(self, advice: Advice) -> Map<Charge, List<Match>> {
+  unadvised = Leftovers.of(@book, advice).charges
+  find_tips(unadvised.filter(charge => needs_receipt(charge, @waived)), @book.matches, @knowledge())
+}
+
+pub data NotOffered {}
+
+pub fn Month.add_tip(edit self, made: Match, tip: Charge) {
+  is_offered = @tip_offers(@advice()).get(tip) is some(joinable) and joinable.has(made)
+  if not is_offered { fail NotOffered {} }
+  @book.add_tip(made, tip)
 }
 
 // A match that was a mistake shouldn't leave its nicknames behind, unless another shows them too.

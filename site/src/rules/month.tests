@@ -1,5 +1,6 @@
 import ./entries { total }
 import ./examples { charge, december, month_of, receipt, sample_month }
+import ./leftovers { Pick }
 import ./money { Amount }
 import ./sheets { matches_sheet, missing_sheet }
 import ./tally { add_up }
@@ -337,4 +338,88 @@ test "month after month, each charge that counts is kept, and is in the totals a
     month.start_next(december(31), carries_missing: is_ticked)
     expect month.book.charges == carried and month.missing() == carried
   }
+}
+
+fn Month.accept_proposals(edit self) {
+  for fit in @advice().proposals { @accept(fit.made) }
+}
+
+// The amounts of the charges that could be added as tips.
+fn Month.offered_tips(self) -> List<Amount> { @tip_offers(@advice()).keys().map(tip => tip.amount) }
+
+fn Month.charge_for(self, amount: Amount) -> Charge {
+  @book.charges.first_where(one => one.amount == amount) else panic("it's on the statement")
+}
+
+fn one_ride(others: Str, receipts: Str = "") -> Month {
+  var month = month_of("Dec 4 UBER 24.00\n{others}", "Dec 3 Uber 24.00\n{receipts}")
+  month.accept(Match(receipt(3, "Uber", 24.00), [charge(4, "UBER", 24.00)]))
+  month
+}
+
+test "adding a tip gives the match that's made by hand, even if it posted before the fare" {
+  var month = one_ride("Dec {each(3, 4, 5)} UBER 3.00")
+  (made, tip) = (copy month.book.matches[0], month.charge_for(3.00))
+  picked = Pick { receipt: made.receipt, charges: made.charges }.plus(:charge(tip))
+  var by_hand = copy month
+  by_hand.unmatch(made.receipt)
+  by_hand.accept(Match(made.receipt, picked.charges, tip: 3.00))
+
+  month.add_tip(made, tip)
+  expect month == by_hand and month.missing().is_empty()
+  expect json.try_decode<Month>(json.encode(month)) == month
+}
+
+test "a match takes one tip, and the other charge stays missing" {
+  var month = one_ride("Dec 5 UBER 3.00\nDec 5 UBER 2.00")
+  expect month.offered_tips().sorted() == [2.00, 3.00]
+  made = copy month.book.matches[0]
+  month.add_tip(made, month.charge_for(3.00))
+  expect month.offered_tips().is_empty() and month.missing() == [month.charge_for(2.00)]
+
+  stale = each(made, copy month.book.matches[0])
+  expect month.add_tip(stale, month.charge_for(2.00)) fails NotOffered {}
+}
+
+test "a charge isn't a tip while it's in a proposal or a close call" {
+  copies = each(1, 2)
+  var month = one_ride("Dec 5 UBER 3.00", receipts: "Dec 5 Uber 3.00\n".repeat(copies))
+  advice = month.advice()
+  expect (advice.proposals.size, advice.questions.size) == (2 - copies, copies - 1)
+  expect month.offered_tips().is_empty()
+  expect month.add_tip(copy month.book.matches[0], month.charge_for(3.00)) fails NotOffered {}
+
+  fits = advice.proposals + advice.questions.flat_map(question => question.options)
+  month.declined.append(fits.map(fit => fit.made.pairing()))
+  expect month.offered_tips() == [3.00]
+}
+
+test "a charge isn't a tip while it's proposed as a part" {
+  month = one_ride("Dec 5 UBER 3.00\nDec 6 UBER 50.00", receipts: "Dec 5 Uber 53.00")
+  expect month.proposed() == ["Uber"] and month.offered_tips().is_empty()
+}
+
+test "a waived charge isn't a tip" {
+  var month = one_ride("Dec 5 UBER 3.00")
+  month.set_waived(month.charge_for(3.00), true)
+  expect month.offered_tips().is_empty()
+  expect month.add_tip(copy month.book.matches[0], month.charge_for(3.00)) fails NotOffered {}
+}
+
+test "a carried tip can join a fare that only posted in the new month" {
+  var month = month_of("Dec 3 UBER 3.00", "Dec 3 Uber 24.00")
+  month.start_next(december(31))
+  month.paste(Pasted { ..month.pasted, charges: Source { text: "Dec 6 UBER 24.00" } }, december(31))
+  month.accept_proposals()
+  month.add_tip(copy month.book.matches[0], month.charge_for(3.00))
+  expect month.matched().map(one => (one.amount, one.months_carried)) == [(3.00, 1), (24.00, 0)]
+}
+
+test "adding a tip teaches no nickname, and brings back none that was forgotten" {
+  var month = month_of("Dec 4 JKL 24.00\nDec 5 UBER TIP 3.00", "Dec 3 Uber Eats 24.00")
+  month.accept(Match(month.book.receipts[0], [month.charge_for(24.00)]))
+  if each(false, true) { month.nicknames.clear() }
+  known = copy month.nicknames
+  month.add_tip(copy month.book.matches[0], month.charge_for(3.00))
+  expect month.nicknames == known
 }
