@@ -14,7 +14,7 @@ import ./rules/money { Rate }
 import ./rules/month { Month, Undone }
 import ./rules/nicknames { Nickname }
 import ./rules/review { has_no_guess }
-import ./wording { match_news }
+import ./wording { match_news, money_text }
 
 const max_undo_steps = 200
 
@@ -36,6 +36,7 @@ pub live advice = @month.advice()
 pub live leftovers = Leftovers.of(@month.book, @advice)
 pub live carried = @month.carried()
 pub live owing = @month.owing()
+pub live tip_offers = @month.tip_offers(@advice)
 pub live excused = @month.excused()
 live pasted = @month.pasted
 live reread = read_lists(@pasted, @today)
@@ -130,6 +131,16 @@ fn add_matches(matches: [Match]) {
 
   learned = @month.nicknames.filter(nickname => not known.has(nickname))
   toasts.show(match_news(matches, learned, @card), kind: :success)
+}
+
+pub fn add_tip(made: Match, tip: Charge) {
+  change(it => it.add_tip(made, tip)) catch _ {
+    toasts.show("Another tab has just changed those lines, so no tip was added.", kind: :error)
+    return
+  }
+
+  amount = money_text(tip.amount, @card)
+  toasts.show("Added a tip of {amount} to {made.receipt.merchant}.", kind: :success)
 }
 
 pub fn decline(matches: [Match]) {

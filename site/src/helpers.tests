@@ -107,3 +107,10 @@ pub fn owed(tab: BrowserTab) -> List<Text> {
   go_to(tab, "Missing")
   tab.texts(css("article h2, .owed"))
 }
+
+// The lines of the screen's download.
+pub fn download(tab: BrowserTab) -> List<Text> {
+  tab.click("Download CSV")
+  file = tab.downloads().last() else panic("it was downloaded")
+  file.text().trim_prefix("\u{feff}").lines().map(line => Text(line))
+}

@@ -11,6 +11,7 @@ import ../rules/month { Owing }
 import ../rules/sheets { missing_sheet }
 import ../steps { WaitingNotice }
 import ../wording { day, money_text, person, reminder }
+import ./tip_offers { TipOffers }
 
 pub view MissingScreen() {
   <header>
@@ -152,6 +153,9 @@ view ChargeItem(charge: Charge, children: view()) {
         <CarriedMark charge={charge}/>
         if desk.month.reasons.get(charge) is some(reason) { <em class="reason">{reason}</em> }
       </span>
+    }
+    if desk.tip_offers.get(charge) is some(matches) {
+      <TipOffers charge={charge} matches={matches}/>
     }
   </li>
 }

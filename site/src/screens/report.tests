@@ -1,5 +1,7 @@
 import test_tabs { BrowserTab, css, open_tab, wait }
-import ../helpers { add_receipt, go_to, open_january, open_report, open_with, owed, type_statement }
+import ../helpers {
+  add_receipt, download, go_to, open_january, open_report, open_with, owed, type_statement,
+}
 
 with test_tabs
 
@@ -100,12 +102,6 @@ fn open_januarys_report() -> BrowserTab {
   for merchant in ["Amazon", "Nopa"] { tab.press_in("Accept {merchant}", "enter") }
   go_to(tab, "Report")
   tab
-}
-
-fn download(tab: BrowserTab) -> List<Text> {
-  tab.click("Download CSV")
-  file = tab.downloads().last() else panic("it was downloaded")
-  file.text().trim_prefix("\u{feff}").lines().map(line => Text(line))
 }
 
 test "carried charges have their own figure, and their months are in the download" {
