@@ -73,6 +73,7 @@ table Typed  | text: Str {
   other_fare | "Dec 5 BART 2.90 DANA"
   bare_fare  | "Dec 5 BART 2.90"
   two_fares  | "Dec 5 BART 5.80"
+  tip        | "Dec 6 BART 0.50 Sam"
   refund     | "Dec 6 BART -2.90 Sam"
   free       | "Dec 6 TRIAL 0.00 Lee"
 }
@@ -83,6 +84,7 @@ type Move =
   | add_both(Typed)
   | drop_charge
   | accept(u8)
+  | add_tip(u8, u8)
   | unmatch(u8)
   | waive(u8, Bool)
   | reload
@@ -106,6 +108,11 @@ fn Month.make(edit self, move: Move) {
       advice = @advice()
       offered = advice.proposals + advice.questions.flat_map(question => question.options)
       if one_of(offered, at) is some(fit) { @accept(fit.made) }
+    }
+    :add_tip(at, choice) => {
+      offers = @tip_offers(@advice())
+      tip = one_of(offers.keys(), at) else return
+      if one_of(offers[tip], choice) is some(made) { @add_tip(made, tip) }
     }
     :unmatch(at) => if one_of(@book.matches, at) is some(made) { @unmatch(made.receipt) }
     :waive(at, is_waived) => if one_of(@book.charges, at) is some(one) {
@@ -422,4 +429,54 @@ test "adding a tip teaches no nickname, and brings back none that was forgotten"
   known = copy month.nicknames
   month.add_tip(copy month.book.matches[0], month.charge_for(3.00))
   expect month.nicknames == known
+}
+
+// The ticket's five conditions, for lines that are all from one merchant that takes tips.
+fn plain_offers(month: Month) -> List<(Charge, Match)> {
+  advice = month.advice()
+  advised = advice.proposals + advice.questions.flat_map(question => question.options)
+  var offers = List<(Charge, Match)>()
+  for tip in month.owing().flat_map(list => list.charges) {
+    for made in month.book.matches {
+      (cents, bill) = (tip.amount.units, made.receipt.amount.units)
+      is_offered = made.charges.size == 1
+        and made.tip == 0
+        and tip.cardholder == made.charges[0].cardholder
+        and 0 <= tip.date.day - made.receipt.date.day <= 7
+        and cents <= max(bill * 30 / 100, min(200, bill))
+        and advised.all(fit => not fit.made.charges.has(tip))
+      if is_offered { offers.push((tip, made)) }
+    }
+  }
+
+  offers
+}
+
+test "whatever the user does, just the offered tips can be added, and each moves one charge" (
+  moves: Moves,
+) {
+  var month = month_of(
+    "Dec 5 BART 2.90 Sam\nDec 5 BART 5.80\nDec 6 BART 0.50 Sam\nDec 6 BART 1.00\n",
+    "Dec 5 BART 2.90 Sam\nDec 5 BART 5.80\n",
+  )
+  month.accept_proposals()
+  expect plain_offers(month).size == 2
+
+  for move in moves {
+    month.make(move)
+    (offers, shown) = (plain_offers(month), month.tip_offers(month.advice()))
+    for tip in month.book.charges {
+      for made in month.book.matches {
+        var after = copy month
+        after.add_tip(made, tip) catch _ {}
+        expect (after != month) == offers.has((tip, made))
+        expect (after != month) == (shown.get(tip) is some(joinable) and joinable.has(made))
+        if after == month { continue }
+
+        expect after.missing() == month.missing().filter(other => other != tip)
+        expect add_up(after.book.matches).tip == add_up(month.book.matches).tip + tip.amount
+        expect add_up(after.book.matches).value == add_up(month.book.matches).value
+      }
+    }
+  }
 }

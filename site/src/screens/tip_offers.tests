@@ -1,5 +1,5 @@
-import test_tabs { BrowserTab, css }
-import ../helpers { download, go_to, open_with, owed, start_new_month, type_statement }
+import test_tabs { BrowserTab, css, open_tab, wait }
+import ../helpers { add_receipt, download, go_to, open_with, owed, start_new_month, type_statement }
 
 with test_tabs
 
@@ -200,4 +200,81 @@ test "a tip that several matches could take is left to the user, who can reach t
     "2,Dana,2026-12-02,UBER,21.00,2026-12-02,Uber,21.00,USD,1,21.00,3.00,0.00,0",
     "2,Dana,2026-12-06,UBER,3.00,2026-12-02,Uber,,,,,,,0",
   ]
+}
+
+const two_rides = "Dec 3 Uber 24.00 Dana\nDec 20 Uber 30.00 Dana"
+
+// Each of two rides has a tip, so the second's button takes the place of the first's.
+fn open_two_tips() -> BrowserTab {
+  tab = open_with("{two_rides}\nDec 4 UBER 3.00 Dana\nDec 21 UBER 5.00 Dana", two_rides)
+  tab.click("Accept these 2")
+  go_to(tab, "Missing")
+  tab
+}
+
+test "a double click adds one tip, though the next button moves under the pointer" {
+  set_time_limit(2m)
+  tab = open_two_tips()
+  tab.resize(1280, 800)
+  expect offered(tab) == ["$3.00", "$5.00"]
+  place = tab.bounding_box(add_tip)
+  tab.double_click(add_tip)
+  expect offered(tab) == ["$5.00"] and tab.bounding_box(css(".offer button")) == place
+
+  wait(1s)
+  tab.click(css(".offer button"))
+  expect owed(tab) == ["Dana", "Nothing missing"]
+}
+
+test "Enter, pressed twice, adds one tip" {
+  tab = open_two_tips()
+  tab.press_in(add_tip, "enter")
+  tab.press("enter")
+  expect offered(tab) == ["$5.00"]
+  tab.press("ctrl+z")
+  expect offered(tab) == ["$3.00", "$5.00"]
+}
+
+test "two tabs each add a tip, and both are kept" {
+  first = open_two_tips()
+  second = open_tab("/")
+  first.click(add_tip)
+  expect offered(second) == ["$5.00"]
+  second.click(css(".offer button"))
+  expect owed(first) == ["Dana", "Nothing missing"]
+}
+
+type Meanwhile = same_tip | other_tip | waiver | unmatch | own_receipt | new_month
+
+test "no tip is added if another tab has just ended its offer" {
+  set_time_limit(3m)
+  tab = open_matched(charges: "{statement}\n2026-12-06,UBER *TRIP,2.00,Dana")
+  match each(Meanwhile.all) {
+    :same_tip => tab.click(add_tip)
+    :other_tip => tab.click(add_tip.replace("$3.00", "$2.00"))
+    :waiver => tab.click(css("article:first-child li:first-child .action button"))
+    :unmatch => {
+      go_to(tab, "Report")
+      tab.click("Unmatch Uber")
+    }
+    :own_receipt => {
+      add_receipt(tab, "2026-12-05,Uber,3.00,Dana")
+      tab.click("Find matches")
+    }
+    :new_month => start_new_month(tab)
+  }
+
+  // That becomes another tab's change, which this one hasn't heard of.
+  theirs = tab.stored(:local, "month") else panic("it was saved")
+  tab.click("Undo")
+  go_to(tab, "Missing")
+  tab.store(:local, "month", theirs, is_heard: false)
+  tab.click(add_tip)
+  expect tab.has_text(css(".toast[data-kind=error]"), "no tip was added")
+  expect tab.stored(:local, "month") == theirs
+}
+
+test "random use doesn't break a month that has tips to add" {
+  set_time_limit(3m)
+  open_five_rides("2026-12-06 UBER 3.00 Dana\n2026-12-04 UBER 2.00 Dana").run_random_steps(40)
 }
