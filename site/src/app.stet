@@ -20,6 +20,10 @@ import ./steps { Step }
 // A screen can only make one match, or several that keep `accept_in_bulk`'s rule about guesses.
 claim never uses Book.add except [desk.accept, desk.accept_in_bulk]
 
+// A charge only joins a match if it's on offer as that match's tip.
+claim never uses Book.add_tip except [Month.add_tip]
+claim never uses Month.add_tip except [desk.add_tip]
+
 // The lists only change through `revise`, which needs the user's leave to undo anything, or when
 // the whole month is cleared.
 claim never uses Book.relist except [Month.revise, Month.start_next, Month.discard]

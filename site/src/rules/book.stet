@@ -54,12 +54,36 @@ pub fn Book.add(edit self, made: Match) {
 // Adds a free charge to a match, as its tip. The match keeps its place in the book, and has its
 // charges in date order, as one that's made by hand does.
 pub fn Book.add_tip(edit self, made: Match, tip: Charge) {
+  spec is_free = (old @charges).has(tip) and not (old @matches).any(other => other.charges.has(tip))
+  spec has_room = made.charges.size == 1 and made.tip == 0 and made.receipt.currency is none
+  claim if is_free and has_room and 0 < tip.amount <= made.value and (old @matches).has(made) {
+    never fails
+  }
+
+  claim if fails { identical(self, old self) } else { is_free and (old @matches).has(made) }
+  claim @charges == old @charges and @receipts == old @receipts
+  claim if succeeds { has_gained_tip(@matches, old @matches, made, tip) }
+
   at = @matches.find(made) else fail Refusal.not_listed
   if not @charges.has(tip) { fail Refusal.not_listed }
   if @matches.any(other => other.charges.has(tip)) { fail Refusal.already_matched }
 
   charges = (made.charges + [tip]).sorted_by(charge => charge.date)
   @matches[at] = Match(made.receipt, charges, tip: tip.amount)
+}
+
+// Whether this match has kept its receipt and its charges, and gained one that's exactly its tip,
+// while every other match is as it was.
+pub spec fn has_gained_tip(after: [Match], before: [Match], made: Match, tip: Charge) -> Bool {
+  after.size == before.size and every at, earlier in before {
+    if earlier == made {
+      after[at].receipt == made.receipt and after[at].tip == tip.amount and every charge: Charge {
+        after[at].charges.has(charge) == (made.charges.has(charge) or charge == tip)
+      }
+    } else {
+      after[at] == earlier
+    }
+  }
 }
 
 // Undoes this receipt's match, if it has one.

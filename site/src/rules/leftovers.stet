@@ -21,6 +21,11 @@ pub fn Line.key(self) -> Text {
 pub data Leftovers { charges: List<Charge>, receipts: List<Receipt> }
 
 pub fn Leftovers.of(book: Book, advice: Advice) -> Leftovers {
+  claim every charge: Charge {
+    result.charges.has(charge)
+      == (book.open_charges().has(charge) and not is_advised(charge, advice))
+  }
+
   fits = advice.proposals + advice.questions.flat_map(question => question.options)
   advised_charges = Set.of(fits.flat_map(fit => fit.made.charges))
   advised_receipts = Set.of(fits.map(fit => fit.made.receipt))
@@ -28,6 +33,14 @@ pub fn Leftovers.of(book: Book, advice: Advice) -> Leftovers {
     charges: book.open_charges().filter(charge => not advised_charges.has(charge)),
     receipts: book.open_receipts().filter(receipt => not advised_receipts.has(receipt)),
   }
+}
+
+// Whether a charge is in a proposal or a close call.
+pub spec fn is_advised(charge: Charge, advice: Advice) -> Bool {
+  (any fit in advice.proposals { fit.made.charges.has(charge) })
+    or any question in advice.questions {
+      any fit in question.options { fit.made.charges.has(charge) }
+    }
 }
 
 // The lines that the user has picked so far.

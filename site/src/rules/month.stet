@@ -4,18 +4,19 @@ import time { Date }
 import ../reading/lists { Pasted, Source, read_lists }
 import ./advice { Advice, advise }
 import ./balance { Match }
-import ./book { Book }
+import ./book { Book, has_gained_tip }
 import ./carrying { carried_first, carry, carry_refusals }
 import ./contest { is_ahead }
 import ./entries { Charge, Pairing, Receipt }
 import ./fit { Fit }
-import ./leftovers { Leftovers }
+import ./leftovers { Leftovers, is_advised }
 import ./nicknames { Nickname, lessons }
 import ./overlap { Closed }
 import ./rates { Rates }
 import ./repeats { are_told_apart }
 import ./search {
-  Knowledge, crosses_people, find_fits, find_tips, has_parts_left_out, is_a_fit, may_be_offered,
+  Knowledge, could_be_tip, crosses_people, find_fits, find_tips, has_offer, has_parts_left_out,
+  is_a_fit, may_be_offered,
 }
 import ./sheets { receipts_sheet }
 import ./tally { missing_for, needs_receipt }
@@ -188,13 +189,53 @@ pub fn Month.accept(edit self, made: Match) {
 // The matches that each missing charge could join as its tip. `advice` is the month's own, which
 // takes long enough to be worth passing in.
 pub fn Month.tip_offers(self, advice: Advice) -> Map<Charge, List<Match>> {
+  claim every tip: Charge {
+    every made: Match { has_offer(result, tip, made) == @may_join(tip, made, advice) }
+  }
+
   unadvised = Leftovers.of(@book, advice).charges
-  find_tips(unadvised.filter(charge => needs_receipt(charge, @waived)), @book.matches, @knowledge())
+  unexplained = unadvised.filter(charge => needs_receipt(charge, @waived))
+  prove every tip: Charge {
+    unexplained.has(tip) == (@is_missing(tip) and not is_advised(tip, advice))
+  }
+
+  find_tips(unexplained, @book.matches, @knowledge())
+}
+
+spec fn Month.may_join(self, tip: Charge, made: Match, advice: Advice) -> Bool {
+  @is_missing(tip)
+    and @book.matches.has(made)
+    and could_be_tip(tip, made, @knowledge())
+    and not is_advised(tip, advice)
 }
 
 pub data NotOffered {}
 
 pub fn Month.add_tip(edit self, made: Match, tip: Charge) {
+  // Just what's on offer can be added.
+  claim succeeds == old @may_join(tip, made, @advice())
+  claim if fails { identical(self, old self) }
+
+  // The match keeps its receipt and its first charge, and its tip is exactly the added amount.
+  claim if succeeds { has_gained_tip(@book.matches, old @book.matches, made, tip) }
+
+  // That charge moves from missing to matched, and nothing else changes.
+  claim if succeeds { old @is_missing(tip) and not @is_open(tip) }
+  claim every charge: Charge {
+    if charge != tip {
+      @is_missing(charge) == old @is_missing(charge) and @is_open(charge) == old @is_open(charge)
+    }
+  }
+
+  claim @book.charges == old @book.charges and @book.receipts == old @book.receipts
+  claim identical(self, Month { ..old self, book: @book })
+
+  // Nobody stops being chased for a charge because of a colleague's receipt, or a smaller one.
+  claim if succeeds {
+    tip.amount <= made.receipt.amount
+      and every fare in made.charges { fare.cardholder == tip.cardholder }
+  }
+
   is_offered = @tip_offers(@advice()).get(tip) is some(joinable) and joinable.has(made)
   if not is_offered { fail NotOffered {} }
   @book.add_tip(made, tip)

@@ -11,8 +11,8 @@ import ./parts { find_parts, max_parts, shortlist }
 import ./rates { Rates }
 import ./repeats { are_told_apart }
 import ./terms {
-  Evidence, agree_exactly, agreement, amounts_fit, are_stated, extra_cents, is_stated,
-  keeps_conversion_limit, keeps_day_limits, keeps_limits, keeps_tip_limit, post_within,
+  Evidence, agree_exactly, agreement, amounts_fit, are_stated, extra_cents, is_everyday_tip,
+  is_stated, keeps_conversion_limit, keeps_day_limits, keeps_limits, keeps_tip_limit, post_within,
   stated_cents, tip_cents,
 }
 
