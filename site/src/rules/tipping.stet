@@ -23,6 +23,7 @@ pub fn find_tips(
   untipped = untipped_among(matches, known)
   var offers = Map<Charge, List<Match>>()
   for at, charge in charges {
+    // The charges so far have all of their offers, and no other charge has any.
     invariant every tip: Charge {
       every made: Match {
         has_offer(offers, tip, made)
