@@ -278,3 +278,15 @@ test "random use doesn't break a month that has tips to add" {
   set_time_limit(3m)
   open_five_rides("2026-12-06 UBER 3.00 Dana\n2026-12-04 UBER 2.00 Dana").run_random_steps(40)
 }
+
+test "a month of 200 rides, each with a tip of its own, draws three offers for each tip" {
+  set_time_limit(3m)
+  rides = List.filled_by(200, n => "Dec {1 + n % 28} Uber {100 + n}.00").join("\n")
+  tips = List.filled_by(200, n => "Dec {2 + n % 28} UBER {1 + n / 100}.{(n % 100).zero_pad(2)}")
+  tab = open_with("{rides}\n{tips.join("\n")}", rides)
+  tab.click("Accept these 200")
+  go_to(tab, "Missing")
+  expect tab.count(css(".offer")) == 600
+  tab.click(css("li:first-child .offer:first-of-type button"))
+  expect tab.is_visible("201 of 400 settled")
+}
