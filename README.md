@@ -39,8 +39,11 @@ Undo takes back any decision, until the page is reloaded or another tab makes a 
 | No edit to the lists removes a carried charge. | New lists leave the carried charges as they were, and the card's currency too if there are any (`month.stet`). | That "Clear the sample" isn't offered while any is carried. Marking them, and putting them first. |
 | A statement line is only left out for a charge of its own in the month just closed. | Of the lines that have one date, description, amount and cardholder, as many are left out as that month had such charges, or all if there are fewer. None is if the currency differs. The rest are the month's new charges. What's remembered is just the charges of the month before, or nothing if the box was unticked or the sample cleared (`overlap.stet`, `month.stet`). | Reading the lines, and that Lists shows those that are left out. |
 | Waiving a carried charge takes a reason. | A waiver is refused just if the charge is carried and the reason is blank. Otherwise the reason is saved with it, and restoring the charge drops the reason and changes no charge (`month.stet`). | Asking for the reason, keeping it through other changes, and showing it. |
+| A tip is offered just where the rules below allow it. | A charge is offered a match just if it's missing, is in none of the proposals or close calls, and the two meet the other conditions for **Add as tip** (`month.stet`, `tipping.stet`). | Comparing names, and recognizing who takes tips. That the screen passes in the month's own proposals and close calls, and that the search gets its nicknames. Drawing the offers in order, and leaving them off a printout. |
+| Adding a tip moves just that charge from missing to matched. | A tip is added just if it's on offer, and otherwise nothing changes. The match keeps its receipt and its first charge, gains just that charge, and has exactly its amount as the tip. No other match, line, waiver or nickname changes. The tip is never more than the receipt, or on another card than the first charge (`month.stet`, `book.stet`). | The order of the two charges. The report and its download. Undo, and two tabs that act at once. |
+| No tip is added without a press of its own. | The page has just one way to add a charge to a match, which adds one offered tip (`app.stet`). | That only the button uses it, for the charge and the receipt that it shows, and that a double click or a second Enter adds no other. |
 
-`terms.stet` and `fitting.stet` say what "fits" means in those claims, with their own copies of the limits. Besides keeping the limits, a fit needs a name that's recognized, or else a prompt, exact charge for an uneven amount. A receipt that names a cardholder on the statement doesn't fit another's charge. No receipt fits what you've turned down for it, or anything at all while its currency has no rate.
+`terms.stet` and `fitting.stet` say what "fits" means in those claims, with their own copies of the limits, and `tipping.stet` does that for a tip that was charged on its own. Besides keeping the limits, a fit needs a name that's recognized, or else a prompt, exact charge for an uneven amount. A receipt that names a cardholder on the statement doesn't fit another's charge. No receipt fits what you've turned down for it, or anything at all while its currency has no rate.
 
 **Checked at run time:** a saved month is only loaded if its lines are all different, and its matches balance, share no line and use only listed lines. **Only tested:** reading the lists, listing the credits, comparing names, saving, the downloads and all that's drawn. The proofs are about calls that return, and don't rule out a panic.
 
@@ -120,4 +123,4 @@ Undo takes back any decision, until the page is reloaded or another tab makes a 
 
 In site/src, `rules/` has the matching and its claims, and `reading/` turns pasted text into lines. Neither has vars or views. `desk.stet` has the saved state, and `screens/` and `parts/` draw it.
 
-The page uses Stet's look, data table, tabs, dialogs, toasts, tooltips, shortcuts, uploads, avatars, icons and undo. It leaves out extra/sortable's lists, since a drag here pairs two cards and doesn't reorder them, and uses that package's `dragging` instead. It leaves out extra/panes, since the two columns of leftovers gain nothing from resizing. The missing receipts are plain lists and not data tables, since each is a few lines with nothing to sort. Carried charges and left-out lines are drawn as the slips that the other screens use, for the same reason.
+The page uses Stet's look, data table, tabs, dialogs, toasts, tooltips, shortcuts, uploads, avatars, icons and undo. It leaves out extra/sortable's lists, since a drag here pairs two cards and doesn't reorder them, and uses that package's `dragging` instead. It leaves out extra/panes, since the two columns of leftovers gain nothing from resizing. The missing receipts are plain lists and not data tables, since each is a few lines with nothing to sort. Carried charges, left-out lines and the receipts that a tip could join are drawn as the slips that the other screens use, for the same reason.
