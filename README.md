@@ -21,31 +21,39 @@ Undo takes back any decision, until the page is reloaded or another tab makes a 
 
 ## The rules that it keeps
 
-| Rule | Proved | Only tested |
+The proofs are about one month's lines, as they were read. A line that's misread still balances, and can land on the wrong person's list. These are only tested, for every rule below:
+
+- **Reading the lists:** each line's date, merchant, amount, currency and cardholder, and listing the credits.
+- **Recognizing names:** whether two merchants or two people are the same, whether a cardholder is a person or a card's number, who takes tips, and what's a ticket number.
+- **What the search is told:** that it gets the month's own rates, nicknames, cardholders and refusals.
+- **The screens:** all that's drawn, printed, copied or downloaded, and that a button acts on just the lines that it shows.
+- **Saving, Undo, Redo, and two tabs that act at once.**
+
+| Rule | Proved | Also only tested |
 |-|-|-|
-| No receipt or charge belongs to two matches. | No two accepted matches share a line, and a match of free, listed lines is never refused (`book.stet`). | Two tabs that act at once. |
-| Identical lines are separate lines. | No two lines of a month's list are equal. Each is numbered by the identical ones above it, and the numbering drops no line and changes nothing else (`repeats.stet`, `book.stet`). | That each pasted line gets as far as the numbering. Telling their cards apart on the screen. |
-| Every match balances to the cent. | Its charges add up to the receipt's value, the tip and the exchange difference, and no charge counts twice. The value is the receipt at the match's rate, to the nearest cent. Only a foreign receipt has an exchange difference. A tip is at most the value, and an exchange difference at most a fifth of it. A total is the sum of the matches that it's given (`balance.stet`, `money.stet`, `tally.stet`). | Choosing the rate, and how much of a foreign charge is the tip. |
-| When two receipts fit a charge equally well, you choose. | Among the unmatched lines, a proposal has better evidence than every other receipt that fits its charges, or any one of them alone, and than every other single charge that fits its receipt. So one of two identical receipts is never proposed, unless you've turned down a match for the other. A receipt that fits a single charge is proposed, is in a close call, or loses to a better fit (`month.stet`, `ties.stet`). Of the fits that are found, one is proposed just if it scores higher than every other that wants its receipt or one of its charges. Each that's tied for the lead is in a close call, and a close call has every other receipt that ties with its first option (`advice.stet`, `contest.stet`). | Which sets of charges are tried as an order's parts, and that keeping only some of many sets hides no tie. Comparing merchants' and people's names. That the search gets the month's rates, nicknames, cardholders and refusals. |
-| "Equally well" means the four ways below. | Two fits score the same just when they're alike in all four, and otherwise the first that differs decides. Each fit that's found has the evidence of its own lines (`fit.stet`, `search.stet`). | Comparing names, as above. |
-| What's offered keeps the limits below. | Every proposal, and every option of a close call, keeps the limits on tips, conversions, days and the number of parts (`month.stet`, `terms.stet`). A receipt leads to at most 40 sets of parts. All but one part of each are among at most 14 charges, and no part has an exact receipt (`search.stet`). | That those 14 are the nearest by date. That a converted bill isn't proposed with a part that it could do without. Which rate a conversion is judged by. |
-| Nothing accepted in bulk has a tip, a rough conversion, somebody else's receipt, or parts from a search that was cut short. | A screen can only make one match at a time, or several that have no tip, no rough conversion, no doubtful name and neither of two marks (`app.stet`, `desk.stet`, `review.stet`). A proposal is marked as somebody else's just if its receipt names a person, and a charge is that of a person whom it doesn't name. It's marked as cut short just if it's in parts, and more than 14 unmatched charges that have no exact receipt could be its receipt's parts (`month.stet`). | Telling a person from a card's number, and comparing names. That the screen sorts the month's own proposals, and that a press accepts just what's shown. What Undo and Redo bring back. |
-| Every proposal is shown exactly once. | The four groups together have each proposal once. It's in the first that applies, and in the bulk if none does (`review.stet`). | Drawing each group under its heading, with its reasons. |
-| Find matches undoes no match or waiver unless you agree. | New lists keep every match, and every waiver of an unmatched charge, except those that were agreed to. If they're refused, nothing changes (`month.stet`). The page only passes on an agreement after a question was answered yes, and has no other way to change the lists but clearing the month, Undo and Redo (`app.stet`). | That the question counts just what's then undone, and isn't asked if nothing would be. That Cancel keeps your edits. Two tabs that act at once. |
-| No tip is suggested for a ticket. | No fit that's found has a tip on a charge with a ticket number (`search.stet`). | Recognizing the number. |
-| Every cardholder gets a complete missing list. | Each cardholder who has a charge, carried or new, has exactly one list. It has just their purchases that are neither matched nor waived, each once (`month.stet`, `tally.stet`). | Reading who a charge belongs to. |
-| Each charge is in exactly one place. | Each charge that counts, carried or new, is in one match, on one missing list or under "No receipt needed", and those have nothing else. The last has just the unmatched charges that are waived, or are for zero or less. The new and the carried charges add up, to the cent, to those in the three places (`month.stet`, `entries.stet`). | That the report draws each of those five sums under its own name, and that the downloads agree with them. |
-| A new month carries every missing charge exactly once, unchanged, and no other. | With the box ticked, its charges are just those that were missing, each once, with one more month and nothing else changed. All are still missing. Unticked, or once the sample is cleared, it has none (`month.stet`, `book.stet`). | That the page passes on the tick, and that the question's figures are right. What stays turned down. Undo, and two tabs that act at once. |
-| No edit to the lists removes a carried charge. | New lists leave the carried charges as they were, and the card's currency too if there are any (`month.stet`). | That "Clear the sample" isn't offered while any is carried. Marking them, and putting them first. |
-| A statement line is only left out for a charge of its own in the month just closed. | Of the lines that have one date, description, amount and cardholder, as many are left out as that month had such charges, or all if there are fewer. None is if the currency differs. The rest are the month's new charges. What's remembered is just the charges of the month before, or nothing if the box was unticked or the sample cleared (`overlap.stet`, `month.stet`). | Reading the lines, and that Lists shows those that are left out. |
-| Waiving a carried charge takes a reason. | A waiver is refused just if the charge is carried and the reason is blank. Otherwise the reason is saved with it, and restoring the charge drops the reason and changes no charge (`month.stet`). | Asking for the reason, keeping it through other changes, and showing it. |
-| A tip is offered just where the rules below allow it. | A charge is offered a match just if it's missing, is in none of the proposals or close calls, and the two meet the other conditions for **Add as tip** (`month.stet`, `tipping.stet`). | Comparing names, and recognizing who takes tips. That the screen passes in the month's own proposals and close calls, and that the search gets its nicknames. Drawing the offers in order, and leaving them off a printout. |
-| Adding a tip moves just that charge from missing to matched. | A tip is added just if it's on offer, and otherwise nothing changes. The match keeps its receipt and its first charge, gains just that charge, and has exactly its amount as the tip. No other match, line, waiver or nickname changes. The tip is never more than the receipt, or on another card than the first charge (`month.stet`, `book.stet`). | The order of the two charges. The report and its download. Undo, and two tabs that act at once. |
-| No tip is added without a press of its own. | The page has just one way to add a charge to a match, which adds one offered tip (`app.stet`). | That only the button uses it, for the charge and the receipt that it shows, and that a double click or a second Enter adds no other. |
+| No receipt or charge belongs to two matches. | No two of a month's matches share a line, and a match of listed lines that are still free is never refused (`book.stet`). Closed months aren't covered, so a receipt that you paste again next month can be matched again. | |
+| Identical lines are separate lines. | Identical lines are numbered, so a match or a waiver is for just one of them. Numbering drops no line and changes nothing else (`repeats.stet`, `book.stet`). | |
+| Every match balances to the cent. | Its charges, each counted once, add up to the receipt's value, the tip and the exchange difference. The value is the receipt at the match's rate, to the nearest cent. A tip is at most the value. Only a foreign receipt has an exchange difference, which is at most a fifth of the value. Totals of matches are added up correctly (`balance.stet`, `money.stet`, `tally.stet`). | Choosing the rate, and how much of a foreign charge is the tip. |
+| When two receipts fit a charge equally well, you choose. | A proposal beats every other unmatched receipt that fits its charges, or any one of them, and every other single unmatched charge that fits its receipt. So one of two identical receipts is never proposed, unless you've turned down a match for the other. A receipt that fits a single charge is proposed, is in a close call, or loses to a better fit (`month.stet`, `ties.stet`). Among the fits that the search finds, each clear winner is proposed, and each tie for the lead is in a close call, which has every receipt that ties with its first option (`advice.stet`, `contest.stet`). | Finding an order's parts. A set of parts that isn't found is no rival, so a tie with it can be missed. |
+| "Equally well" means the four ways under "Decisions that the brief left open". | Two fits tie just when their lines are alike in all four. Otherwise the first that differs decides (`fit.stet`, `search.stet`). | |
+| What's offered keeps the limits under "What's proposed". | Every proposal, and every option of a close call, keeps the limits on tips, conversions, days and the number of parts (`month.stet`, `terms.stet`). A receipt leads to at most 40 sets of parts. They come from at most 14 charges, apart from one stand-in for each set, and no part has an exact receipt of its own (`search.stet`). | That those 14 are the nearest by date. That a converted bill isn't proposed with a part that it could do without. Which rate a conversion is judged by. |
+| Nothing accepted in bulk has a tip, a rough conversion, somebody else's receipt, or parts from a search that was cut short. | A bulk accept takes only proposals that have none of those, and whose merchant is fully recognized (`app.stet`, `desk.stet`, `review.stet`). A proposal counts as somebody else's just if the receipt names one person and a charge is another's, so never for a charge that has only a card's number. It counts as cut short just if it's in parts, and more than 14 unmatched charges with no exact receipt could be its parts (`month.stet`). | That the other buttons accept one match for each press. |
+| Every proposal is shown exactly once. | Each is in just one group: under the first heading that applies, or in the bulk if none does (`review.stet`). | |
+| Find matches undoes no match or waiver unless you agree. | New lists keep every match, and every waiver of an unmatched charge, except those that were agreed to. Without that agreement nothing changes (`month.stet`). The page only agrees after you've answered yes to a question. The only other ways to change the lists are clearing the month, Undo and Redo (`app.stet`). | That the question counts just what's then undone, and isn't asked if nothing would be. That Cancel keeps your edits. |
+| No tip is suggested for a ticket. | No proposal, close call or **Add as tip** puts a tip on a charge with a ticket number (`search.stet`, `tipping.stet`). | |
+| Every cardholder gets a complete missing list. | Each cardholder who has a charge, carried or new, has exactly one list. It has just their purchases that are neither matched nor waived, each once (`month.stet`, `tally.stet`). | |
+| Each charge is in exactly one place. | Each of the month's charges, carried or new, is in one match, on one missing list or under "No receipt needed", and those have nothing else. The last has just the unmatched charges that are waived, or are for zero or less. The three places add up, to the cent, to the new and the carried charges (`month.stet`, `entries.stet`). | |
+| A new month carries every missing charge exactly once, unchanged, and no other. | With the box ticked, it has just the charges that were missing, each once. They're one month older, otherwise unchanged, and still missing. Unticked, or once the sample is cleared, it has none (`month.stet`, `book.stet`). | Carrying the unmatched receipts, the nicknames, the rates and what was turned down. |
+| No edit to the lists removes a carried charge. | New lists leave the carried charges as they were, and the card's currency too if there are any (`month.stet`). | That "Clear the sample" isn't offered while any is carried. |
+| A statement line is only left out for a charge of its own in the month just closed. | Each of that month's charges leaves out one line with the same date, description, amount and cardholder, if there is one, and every other line counts. None is left out if the card's currency has changed, the box was unticked or the sample was cleared (`overlap.stet`, `month.stet`). | |
+| Waiving a carried charge takes a reason. | A waiver is refused just if the charge is carried and the reason is blank. A carried charge's reason is saved with its waiver. Restoring the charge drops the reason and changes no charge (`month.stet`). | Keeping the reason through other changes. |
+| A tip is offered just where the rules below allow it. | A charge is offered a match just if it's missing, and the two meet the conditions under "A tip that was charged on its own" (`month.stet`, `tipping.stet`). | That the offers are checked against the month's current proposals and close calls, and their order. |
+| Adding a tip moves just that charge from missing to matched. | A tip is added just if it's on offer, and otherwise nothing changes. The match keeps its receipt and its first charge, gains just that charge, and has exactly its amount as the tip. No other match, line, waiver or nickname changes. The tip is never more than the receipt, and has the first charge's cardholder (`month.stet`, `book.stet`). | The order of the two charges. |
+| No tip is added without a press of its own. | Only that the page has one way to add a charge to a match, which adds one offered tip (`app.stet`). | That it takes a press, and that a double click or a second Enter adds no other. |
 
-`terms.stet` and `fitting.stet` say what "fits" means in those claims, with their own copies of the limits, and `tipping.stet` does that for a tip that was charged on its own. Besides keeping the limits, a fit needs a name that's recognized, or else a prompt, exact charge for an uneven amount. A receipt that names a cardholder on the statement doesn't fit another's charge. No receipt fits what you've turned down for it, or anything at all while its currency has no rate.
+A receipt **fits** some charges if they keep the limits under "What's proposed", and the merchant's name is recognized. With no name to go by, it takes one exact charge within four days, for an amount that doesn't end in .00 or .50. A receipt that names a cardholder on the statement doesn't fit another's charge. No receipt fits what you've turned down for it, or anything at all while its currency has no rate. The claims have their own copies of the limits, in `terms.stet`, `fitting.stet` and `tipping.stet`.
 
-**Checked at run time:** a saved month is only loaded if its lines are all different, and its matches balance, share no line and use only listed lines. **Only tested:** reading the lists, listing the credits, comparing names, saving, the downloads and all that's drawn. The proofs are about calls that return, and don't rule out a panic.
+**Checked at run time:** a saved month is only loaded if its lines are all different, and its matches balance, share no line and use only listed lines. The proofs don't rule out a panic, which stops an action with an error.
 
 ## The owner's rules
 
