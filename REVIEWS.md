@@ -51,3 +51,58 @@ I saw each of these. README.md didn't mention the first three.
   - A 30.00 order goes with charges of 10.00 and 20.00, though 12.00 and 18.00 fit too, if a 12-day-old receipt is for 12.00.
 - **Some amounts are misread with no warning.** An unquoted `1,299` before a Category or Notes column is 1.00, and `42,50` is 42.00. `Hotel 1 234.50` is 234.50. `Dec 7 Taxi 45 Dana 4421` is 4,421.00. A refund that's only marked by "Credit" in a Type column is a purchase.
 - **Tax or a conversion can be proposed as a tip.** An Amount of 100.00 with a "Grand Total" of 108.00 has an 8% tip. Against a charge of 46.00, `2026-12-03,Bistro Paul,40.00,Dana,EUR` is $40.00 with a 15% tip. So is `2027-01-03,Bistro,40.00,EUR` under the headings that a new month writes for its carried receipts.
+
+## 2027-01-08, a second review, of e834787
+
+I worked the release build in Chromium, where the review above didn't look. I tried files (dropped, with a byte order mark, in other encodings, cut short), other layouts of a typed line, names that share a word, initials, the sample after a real month, bad rates and tips, Ctrl+Z in a box and in a dialog, dragging by touch, sorting and searching the report, printing 600 matches, and the years 0 and 9999. In 264 random presses over 12 months with many ties, no line was in two matches and every match balanced, and each month then carried just what it should. The slowest presses were 5.5 seconds to accept 1,500 proposals, and 4 to answer a close call among 400 Amazon charges. The code hasn't changed since the review above, so its bugs aren't repeated here.
+
+### Bugs, worst first
+
+1. **A town's name makes other merchants the "Same merchant", and their charges are accepted in bulk.**
+   - Input: the charges `Dec 3 STARBUCKS CHICAGO IL 12.00 Dana`, `Dec 4 WALGREENS CHICAGO IL 18.00 Dana`, `Dec 4 CHICAGO TAXI 36.00 Dana` and `Dec 4 NOPA 48.00 Dana`, and the receipts `Dec 3 Chicago Taxi 30.00` and `Dec 3 Nopa 48.00`. Press "Accept these 2".
+   - Right: the taxi's receipt goes with CHICAGO TAXI, with a tip of 6.00. At the least, Starbucks and Walgreens need a second look, since README.md keeps a partly recognized name out of the bulk.
+   - Seen: the receipt is matched with Starbucks and Walgreens, as "Billed in 2 parts" and "Same merchant". Nobody is chased for those two, and Dana is chased for the taxi. Likewise, the receipt `Dec 3 Apple 29.00` is proposed under no heading for `APPLE PAY LYFT` 9.00 and `APPLE PAY SHELL` 20.00. And once a `Hilton Chicago` receipt is matched, a 6.00 charge at `STARBUCKS 0412 CHICAGO IL` is offered as its tip.
+
+2. **Of two files that are dropped together, the second is ignored with no warning.**
+   - Input: two files headed `Date,Description,Amount,Cardholder`, one with `2026-12-04,NOPA,48.00,Dana` and the other with `2026-12-05,ZUNI,20.00,Sam`. Drop both on Card charges at once, and press Find matches.
+   - Right: both are read, or the page says that it took only one. SPEC.md asks for each cardholder's missing receipts.
+   - Seen: "1 charge for $48.00", with no question or toast. Sam has no missing list.
+
+3. **A refund that's marked CR is a purchase if its currency stands apart from the number.**
+   - Input: the statement `Dec 4 NOPA $ 48.00 Dana`, `Dec 4 ZUNI $ 20.00 Dana` and `Dec 5 STAPLES $ 24.99 CR Dana`.
+   - Right: Staples is a credit, as it is with `$24.99 CR` or `24.99 CR`, or the line is pointed out.
+   - Seen: no warning. It's a purchase on the missing list of a cardholder called "Cr Dana", so the statement's total is 49.98 too high. `USD 24.99 CR` and `24.99 USD CR` are purchases too.
+
+4. **A receipt in baht, lira or shekels is read as dollars if a space comes between the symbol and the number.**
+   - Input: the charge `Dec 4 SOM TAM 13.50 Priya` and the receipt `Dec 3 Som Tam 450 ฿`.
+   - Right: it's proposed as a conversion, as `450 THB` is, or the line is pointed out, as `฿450` is.
+   - Seen: no warning, and the receipt is for $450.00. Nothing is proposed, and matching by hand is refused as "$436.50 short". `450,00 ₺` and `₪ 45.00` are dollars too. So is 40.00 under the heading `Amount (euros)`, which is then proposed for a charge of 46.00 with a 15% tip.
+
+5. **Trying the sample loses the card's currency and your rates.**
+   - Input: set the card to GBP, with the charge `Dec 4 BISTRO 90.00` and the receipt `Dec 3 Bistro €100.00`. Enter 0.9 for EUR, accept, and start a new month. Press Try a sample month, Find matches and Clear the sample.
+   - Right: the card is in GBP again, with its rate, or the page asks first. A new month promises to keep the rates.
+   - Seen: with no question or notice, the card is left in USD and the rate is gone. `Jan 4 BISTRO 90.00` is then $90.00, and isn't proposed for a receipt of €100.00. Choosing GBP again doesn't bring the rate back, and only Undo does.
+
+6. **A number that ends a merchant's name is taken for the day, if the merchant comes first.**
+   - Input: the charges `Dec 23 MOTEL 6 89.00 Sam` and `Dec 6 FOREVER 21 35.00 Sam`, and the receipts `Motel 6 Dec 22 89.00` and `Forever 21 Dec 5 35.00`.
+   - Right: both are proposed, as `Nopa Dec 3 48.00` is for its charge, or the lines are pointed out.
+   - Seen: no warning. They're receipts from "Motel 22" on December 6 and "Forever 5" on December 21, and neither is proposed.
+
+7. **Initials without points name nobody.**
+   - Input: on December 4, `NOPA` 48.00 for `DANA WHITFIELD` and `ZUNI` 20.00 for `SAM LEE`, and the receipts `Dec 3 Nopa 48.00 DW` and `Dec 3 Zuni 20.00 DW`.
+   - Right: Nopa is proposed under no heading, and Zuni not at all, as with `D.W.` README.md says that a receipt names a cardholder "by any of their names or initials".
+   - Seen: both are under "Worth a second look", each with "The receipt names Dw, who isn't on the statement".
+
+### For the owner to decide
+
+I saw each of these, and the review above doesn't list them.
+
+- **Exports that overlap within a month count twice,** with no warning. With the same `NOPA` line in both, Dana is still chased for it once its receipt is matched.
+- **A declined charge is chased,** since a Status column isn't read.
+- **A PDF's summary lines become charges,** as `Statement closing date 12/31/2026 New balance 1,204.00` does.
+- **A statement line with the card's amount first can be read backwards.** `Dec 11 HOTEL LUTETIA 961.94 EUR 824.00 Priya` is a charge of $824.00, with no warning. A line that ends `51.75 €45.00` is pointed out.
+- **A purchase can be excused as a credit,** though Lists shows it. That happens to `Dec 9 SHELL 30.00` typed under an export whose purchases are negative. On a statement of just a purchase of -48.00 and a payment of 500.00, the payment is chased instead.
+- **An old receipt can put the whole report in the wrong year.** With a receipt of `2025-12-20` still listed, the charge `Dec 4 NOPA 48.00` and its receipt are downloaded as December 2025.
+- **Some good receipts aren't proposed.** Sam's doesn't fit a charge on card 4421 if another table names Sam. `APPLE PAY NOPA` gets no tip.
+- **A wrong nickname outlives its match** if you undo the match by deleting the receipt's line, and is then trusted for the bulk.
+- **A cardholder's matches are left off the printout if their group is folded.** Their count and subtotals are printed, but there's no warning, as there is for a search.
