@@ -71,3 +71,24 @@ test "parts are in doubt by their own receipt's search, whichever receipt led to
   proposals = month.advice().proposals
   expect proposals.map(fit => (fit.made.receipt.date.day, heading_for(fit))) == [(21, :second_look)]
 }
+
+test "part of a name only goes in bulk if the description begins with it" {
+  (merchant, printed, heading) = each(
+    ("Nopa Restaurant", "TST* NOPA SAN FRANCISCO CA", Heading.bulk),
+    ("Amazon", "AMZN Mktp US", :bulk),
+    ("Hilton Chicago", "HILTON HOTELS CHICAGO IL", :bulk),
+    ("DoorDash", "DD *DOORDASH THAIHOUSE", :bulk),
+    ("Lyft", "APPLE PAY LYFT", :bulk),
+    ("Apple", "APPLE.COM/BILL", :bulk),
+    ("Chicago Taxi", "WALGREENS CHICAGO IL", :second_look),
+    ("San Francisco Parking", "WALGREENS SAN FRANCISCO CA", :second_look),
+    ("Marriott Hotel", "COURTYARD BY MARRIOTT", :second_look),
+    ("Apple", "APPLE PAY LYFT", :second_look),
+  )
+  expect headings("Dec 4 {printed} 21.37", "Dec 3 {merchant} 21.37") == [heading]
+}
+
+test "what was paid with Apple Pay isn't an order from Apple" {
+  charges = "Dec 4 APPLE PAY LYFT 9.00\nDec 4 APPLE PAY SHELL 20.00"
+  expect headings(charges, "Dec 3 Apple 29.00").is_empty()
+}

@@ -1,5 +1,5 @@
 import test_tabs { css }
-import ../helpers { card_for, go_to, open_sample, open_with }
+import ../helpers { card_for, go_to, open_sample, open_with, owed }
 
 with test_tabs
 
@@ -212,4 +212,26 @@ test "on a narrow screen, a proposal's badges wrap" {
     badges = tab.bounding_boxes(css(".reasons .badge"))
     expect badges.size == 4 and badges.all(box => box.x + box.width <= pair.x + pair.width)
   }
+}
+
+const chicago_charges = """
+  Dec 3 STARBUCKS CHICAGO IL 12.00 Dana
+  Dec 4 WALGREENS CHICAGO IL 18.00 Dana
+  Dec 4 CHICAGO TAXI 36.00 Dana
+  Dec 4 NOPA 48.00 Dana
+  """
+
+test "other shops in a taxi's town aren't the same merchant" {
+  set_time_limit(2m)
+  tab = open_with(chicago_charges, "Dec 3 Chicago Taxi 30.00\nDec 3 Nopa 48.00")
+  shown = css("main h2, .receipt .merchant, .charge strong, .sum .tip dd")
+  expect tab.texts(shown)
+    == ["$48.00", "Nopa", "Worth a second look", "$12.00", "$18.00", "Chicago Taxi"]
+  expect tab.count(css(".badge", text: "Same merchant")) == 1
+  expect tab.texts(css(".reasons .warning")) == ["Names only partly alike"]
+
+  tab.click("Not a match: Chicago Taxi")
+  expect tab.texts(shown) == ["$48.00", "Nopa", "Check the tip", "$36.00", "Chicago Taxi", "+$6.00"]
+  for merchant in ["Chicago Taxi", "Nopa"] { tab.press_in("Accept {merchant}", "enter") }
+  expect owed(tab) == ["Dana", "2 missing, for $30.00"]
 }
