@@ -32,3 +32,19 @@ test "a nickname stands for its shop's other charges and no other shop's, howeve
   expect stems.has(Name("{start}JKL HOSPITALITY 02 OAKLAND").stem())
   expect not stems.has(Name("{start}SHELL OIL 01 RENO").stem())
 }
+
+test "a nickname is for its own merchant, whatever the note, and for no other in its town" {
+  (first, second, is_shared) = each(
+    ("Hilton Chicago", "Hilton", true),
+    ("Team lunch at Tartine", "Client dinner at Tartine", true),
+    ("Cafe Tartine", "Tartine Bakery", true),
+    ("Hilton Chicago", "Chicago Taxi", false),
+    ("Souvla San Francisco", "San Francisco Parking", false),
+  )
+  (teacher, other) = each((first, second), (second, first))
+  known = lessons(Match(receipt(1, teacher, 5.00), [charge(2, "JKL 01", 5.00)]), [])
+  expect stems_for(Name(other), known).has("jkl") == is_shared
+}
+
+// Saved nicknames begin this way.
+expect Name("APPLE PAY SQ *JKL HOSPITALITY").stem() == "apple pay jkl"
