@@ -68,6 +68,15 @@ A receipt **fits** some charges if they keep the limits under "What's proposed",
 - **Carried-over receipts never expire.** Delete their lines yourself. An old one can sway the guess at the order of day and month, and one that's about a year old can lend its year to dates that have none.
 - **Find matches asks first** if it would undo any match or waiver, and says how many. Cancelling leaves the month as it was, and your edits in the boxes. A charge that was waived and then matched counts as a match. If another tab adds to what would be undone while you're being asked, you're asked again. A waiver that's undone doesn't come back with its line.
 
+## When a name is fully recognized
+
+- **A description that lacks a word of the receipt's name has to begin with the words that it does have,** in any order, after any processor's or bank's wording. Otherwise it's only partly recognized, and needs a second look. Every word of the name counts, even "Taxi", "The" or "39", and a garbled word is still there. So Nopa Restaurant goes in bulk with `TST* NOPA SAN FRANCISCO`, but Chicago Taxi doesn't with `WALGREENS CHICAGO IL`, and nor does Marriott Hotel with `COURTYARD BY MARRIOTT` until you've taught that nickname. The limits are:
+  - The page knows no towns. Chicago Taxi is still the same merchant as `CHICAGO PIZZA`, which begins with its town, and as `YELLOW TAXI CHICAGO`, which has all its words. A receipt that says only "Chicago" is the same as any shop there.
+  - The wording that's skipped is a fixed list, such as `SQ *`, `PAYPAL *` and `POS DEBIT`, and any date or number of four digits or more. After wording that the page doesn't know, such as `DD *`, it takes the whole name.
+  - A partly recognized name ranks as high as a whole one. So another shop in town can be proposed ahead of the right charge until you turn it down, and can be offered as a tip.
+- **`APPLE PAY` never stands for Apple,** nor `GOOGLE PAY` for Google. `APPLE PAY LYFT` is recognized, and may be tipped, just as `LYFT` is.
+- **Two receipts share a nickname** if either name is fully recognized in the other, leaving out a note such as "Team lunch at". So what Hilton Chicago taught isn't used for Chicago Taxi.
+
 ## From one month to the next
 
 - **A new month carries over every charge on a missing list,** even one with an undecided proposal, and no match, waived charge or credit. The question has a tick box for this, with their number and total. Unticked, it carries and remembers no charges, and nor does clearing the sample. If another tab changes the month's charges while you're being asked, no new month is started.

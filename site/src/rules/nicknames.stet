@@ -2,7 +2,7 @@
 import json { Json }
 import ./balance { Match }
 import ./entries { Receipt }
-import ./merchants { Name, likeness }
+import ./merchants { Name, is_one_merchant, likeness }
 
 // Statement lines that begin with `stem` can be from the merchant of the receipt that taught this.
 pub data Nickname is Json { stem: Text, taught_by: Receipt }
@@ -15,9 +15,6 @@ pub fn stems_for(merchant: Name, known: [Nickname]) -> List<Text> {
     .filter(nickname => is_one_merchant(Name(nickname.taught_by.merchant), merchant))
     .map(nickname => nickname.stem)
 }
-
-// People write "Tartine" on one receipt and "Tartine Manufactory" on the next.
-fn is_one_merchant(a: Name, b: Name) -> Bool { likeness(a, b) == :same or likeness(b, a) == :same }
 
 // The nicknames that a match shows, apart from those that are known or plain to see.
 pub fn lessons(made: Match, known: [Nickname]) -> List<Nickname> {
