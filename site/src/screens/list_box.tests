@@ -1,0 +1,51 @@
+import test_tabs { BrowserTab, css, open_tab, role }
+import ../helpers { owed }
+
+with test_tabs
+
+const headings = "Date,Description,Amount,Cardholder"
+
+fn open_with_files() -> BrowserTab {
+  tab = open_tab("/")
+  tab.add_file("dana.csv", "text/csv", "{headings}\n2026-12-04,NOPA,48.00,Dana".bytes)
+  tab.add_file("sam.csv", "text/csv", "{headings}\n2026-12-05,ZUNI,20.00,Sam".bytes)
+  tab.add_file("card.xlsx", "application/zip", [0x50, 0x4b, 0x03, 0x04, 0xff])
+  tab
+}
+
+fn charges_found(tab: BrowserTab) -> List<Text> {
+  tab.texts(css(".found")).map(found => Text(found.cut(',').0))
+}
+
+test "two cardholders' files that are dropped together are both read" {
+  set_time_limit(2m)
+  has_spreadsheet = each(false, true)
+  tab = open_with_files()
+  files: List<Str> = if has_spreadsheet {
+    ["card.xlsx", "dana.csv", "sam.csv"]
+  } else {
+    ["dana.csv", "sam.csv"]
+  }
+
+  tab.drop_files(role(:group, "Card charges list"), files)
+  expect charges_found(tab) == ["2 charges for $68.00"]
+  expect tab.count(css("dialog, .problems")) == 0
+  expect tab.has_text(css("body"), "card.xlsx isn't plain text") == has_spreadsheet
+
+  tab.click("Find matches")
+  expect owed(tab) == ["Dana", "1 missing, for $48.00", "Sam", "1 missing, for $20.00"]
+}
+
+test "one question settles all the files that are dropped on a list that has lines" {
+  set_time_limit(2m)
+  (answer, found) = each(
+    ("Add to them", "3 charges for $98.00"),
+    ("Replace them", "2 charges for $68.00"),
+    ("Cancel", "1 charge for $30.00"),
+  )
+  tab = open_with_files()
+  tab.type("Card charges", "{headings}\n2026-12-02,SHELL,30.00,Priya")
+  tab.drop_files(role(:group, "Card charges list"), ["dana.csv", "sam.csv"])
+  tab.click(answer)
+  expect charges_found(tab) == [found] and tab.count(css("dialog")) == 0
+}
