@@ -49,3 +49,60 @@ test "one question settles all the files that are dropped on a list that has lin
   tab.click(answer)
   expect charges_found(tab) == [found] and tab.count(css("dialog")) == 0
 }
+
+// What a file holds, with ~ for its number, and what the page should say of it.
+table Contents | text: Str           | fault: Str {
+  one_line     | "file ~"            | ""
+  two_lines    | "file ~\r\nend ~\n" | ""
+  blank        | " \n"               | "is empty"
+  wide_text    | "f\u{0}~\u{0}"      | "isn't plain text"
+  spreadsheet  | "PK"                | "isn't plain text"
+}
+
+// Each kind of file by itself, and then all of them with that one first.
+fn mixes() -> List<List<Contents>> {
+  all = Contents.all
+  List.filled_by(all.size, at => all[at..=at].list())
+    + List.filled_by(all.size, at => all[at..] + all[..at])
+}
+
+test "every dropped file is taken or named, unless the user cancels" {
+  set_time_limit(3m)
+  box = each("Card charges", "Receipts")
+
+  // There's nothing to answer if the box starts empty.
+  answer = each("", "Add to them", "Replace them", "Cancel")
+  typed: List<Text> = if answer.is_empty() { [] } else { ["typed"] }
+  tab = open_tab("/")
+  for round, mix in mixes() {
+    var names = List<Text>(), lines = List<Text>(), faults = List<Text>()
+    for at, contents in mix {
+      (name, text) = ("{round}-{at}.csv", contents.text.replace("~", "{at}"))
+      ending: List<u8> = if contents == :spreadsheet { [0xff] } else { [] }
+      tab.add_file(name, "text/csv", concat([text, ending]))
+      if contents.fault.is_empty() {
+        lines.append(lines_of(text))
+      } else {
+        faults.push("{name} {contents.fault}.")
+      }
+
+      names.push(name)
+    }
+
+    tab.type(box, typed.join(""))
+    tab.drop_files(role(:group, "{box} list"), names.map(name => name[..]))
+    said = tab.texts(css(".toast")).join(" ")
+    expect said.count(".csv") == faults.size and faults.all(fault => said.contains(fault))
+
+    if not answer.is_empty() and not lines.is_empty() { tab.click(answer) }
+    expected = match answer {
+      _ if lines.is_empty() => typed
+      "Add to them" => typed + lines
+      "Cancel" => typed
+      else => lines
+    }
+
+    expect lines_of(tab.value(box)) == expected and tab.count(css("dialog")) == 0
+    if not faults.is_empty() { tab.click("Dismiss") }
+  }
+}
