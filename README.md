@@ -122,6 +122,9 @@ A receipt **fits** some charges if they keep the limits under "What's proposed",
 
 ## How the lists are read
 
+- **Every file that's dropped on a box is taken or named,** unless you cancel. Each starts on a new line under the one before. If the box already has lines, you're asked once, for all of them, whether to add or replace. A file that's empty, or isn't plain text in UTF-8, is named in a notice that soon fades, and the others are taken. With nothing to take, the box is left alone. The limits are:
+  - The files become one list. So a file with no headings is read by those of the file above it, and a line that's in two files counts twice.
+  - **Open a file** takes one at a time.
 - **Every line that isn't blank or a heading is read or pointed out.** Under headings, a row of empty cells counts as blank, and a quoted cell may run over several lines, which are read as one row. If two of those lines look like rows of their own, the quotation mark is pointed out as a stray.
 - **A date with no year** is put near the statement's most recent date that has one. Failing that, it goes by the most recent receipt that has one, if that's within a month of some date that has none. Otherwise it's in the past eleven months or the next one.
 - **A receipt is for its Total,** where the receipts have both an Amount and a Total column. If that cell can't be read, the line is pointed out. The Total is in the Amount's currency, unless its heading names another. Only those two headings count, so "Grand Total" doesn't, and a Tax column is never added on. In a statement, Amount comes before Total.

@@ -22,24 +22,23 @@ pub view ListBox(
   on.change: Source,
   children: view(),
 ) {
-  // A file's text, while the user is asked what to do with the lines that are already there.
-  var opened: Text? = none
+  // The files' texts, while the user is asked what to do with the lines that are already there.
+  var opened = List<Text>()
 
   fn settle(lines: Source) {
-    @opened = none
+    @opened.clear()
     on.change(lines)
   }
 
-  action open(file: File) {
+  action open(files: List<File>) {
     queue if running
 
-    match await Files.read_text(file) {
-      some(text) if source.text.is_blank() => await on.change(Source { text })
-      some(text) => @opened = text
-      none => toasts.show(
-        "That file isn't plain text. Save it as CSV in UTF-8, or paste its cells.",
-        kind: :error,
-      )
+    texts = await read_or_name(files)
+    if texts.is_empty() { return }
+    if source.text.is_blank() {
+      await on.change(Source { text: stacked(texts) })
+    } else {
+      @opened.append(texts)
     }
   }
 
@@ -47,7 +46,7 @@ pub view ListBox(
     class="panel stack box"
     role="group"
     aria-label="{title} list"
-    on.files={if value.first() is some(file) { open(file) }}
+    on.files={open(value)}
   >
     <div class="row">
       <h2>{title}</h2>
@@ -56,7 +55,7 @@ pub view ListBox(
         accept=".csv,.tsv,.txt"
         multiple={false}
         aria-label="Open a file of {title.lower_ascii()}"
-        on.files={for file in value { open(file) }}
+        on.files={open(value)}
       >
         <Icon name={icons.folder_open}/>
         "Open a file"
@@ -89,20 +88,53 @@ pub view ListBox(
     <ReadingNotes notes={notes} text={source.text}/>
     children()
   </uploads.DropZone>
-  if @opened is some(text) {
+  if not @opened.is_empty() {
     <AddOrReplace
-      on.add={settle(Source { ..source, text: "{source.text.trim_end()}\n{text}" })}
-      on.replace={settle(Source { text })}
-      on.close={@opened = none}
+      files={@opened.size}
+      on.add={settle(Source { ..source, text: stacked([source.text] + @opened) })}
+      on.replace={settle(Source { text: stacked(@opened) })}
+      on.close={@opened.clear()}
     />
   }
 }
 
-view AddOrReplace(on.add, on.replace, on.close) {
+// Returns the text of each file that has some, and names the others.
+fn read_or_name(files: [File]) -> List<Text> {
+  var texts = List<Text>(), faults = List<Text>()
+  for file in files {
+    match await Files.read_text(file) {
+      some(text) if text.is_blank() => faults.push("{Files.name(file)} is empty.")
+      // Some files of other kinds happen to be valid UTF-8.
+      some(text) if not text.has(0) => texts.push(text)
+      else => faults.push("{Files.name(file)} isn't plain text.")
+    }
+  }
+
+  if not faults.is_empty() {
+    advice = "Save a list as CSV in UTF-8, or paste its cells."
+    toasts.show("{faults.join(" ")} {advice}", kind: :error, duration: 5s + 3s * faults.size)
+  }
+
+  texts
+}
+
+// Starts each text on a new line, under the one before.
+fn stacked(texts: [Text]) -> Text {
+  var all = ""
+  for text in texts {
+    all = if all.is_empty() { text } else { "{all.trim_end()}\n{text}" }
+  }
+
+  all
+}
+
+view AddOrReplace(files: Int, on.add, on.replace, on.close) {
+  subject = if files == 1 { Text("the file") } else { "the {files} files" }
+
   <dialog.Dialog aria-label="Add or replace" on.close={on.close()}>
     <div class="stack">
       <h2>"This list already has lines"</h2>
-      <p>"Should the file go under them, or take their place?"</p>
+      <p>"Should {subject} go under them, or take their place?"</p>
       <div class="row">
         <button class="ghost end" on.click={on.close()}>"Cancel"</button>
         <button on.click={on.replace()}>"Replace them"</button>
