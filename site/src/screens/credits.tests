@@ -1,5 +1,5 @@
 import test_tabs { css, open_tab }
-import ../helpers { statement_with_credits }
+import ../helpers { owed, statement_with_credits }
 
 with test_tabs
 
@@ -35,4 +35,36 @@ test "every credit is counted and can be seen, however many there are" {
   expect tab.count(css(".credits li")) == 5
   tab.click("Show 2 more credits")
   expect tab.count(css(".credits li")) == 7
+}
+
+const typed_refund = """
+  Dec 4 NOPA $ 48.00 Dana
+  Dec 4 ZUNI $ 20.00 Dana
+  Dec 5 STAPLES $ 24.99 CR Dana
+  """
+
+const exported_refund = """
+  Date,Description,Amount,Type,Cardholder
+  2026-12-04,NOPA,48.00,Debit,Dana
+  2026-12-04,ZUNI,20.00,Debit,Dana
+  2026-12-05,STAPLES,24.99,Credit,Dana
+  """
+
+test "nobody is chased for a refund that's marked CR or Credit" {
+  set_time_limit(2m)
+  tab = open_tab("/")
+  tab.paste(
+    "Card charges",
+    each(
+      Text(typed_refund),
+      typed_refund.replace("$ 24.99", "USD 24.99"),
+      typed_refund.replace("$ 24.99", "24.99 USD"),
+      Text(exported_refund),
+      exported_refund.replace("48.00", "-48.00").replace("20.00", "-20.00"),
+    ),
+  )
+  expect tab.texts(css(".found")) == ["3 charges for $43.01, Dec 4, 2026 to Dec 5, 2026"]
+  expect tab.texts(css(".credits li span")) == ["Dec 5", "STAPLES", "$24.99"]
+  tab.click("Find matches")
+  expect owed(tab) == ["Dana", "2 missing, for $68.00"]
 }
