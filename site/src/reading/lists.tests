@@ -381,3 +381,68 @@ test "dashes in the cells after an amount are read as empty cells are" {
   expect found.charges == expected.charges and found.receipts == expected.receipts
   expect found.charges[2].amount == if cells.starts_with("-") { -48.00 } else { 48.00 }
 }
+
+test "an amount that's marked CR is a credit, however it's spaced and the others are signed" {
+  amount = each("~", "$~", "$ ~", "USD ~", "~ USD", "~ $", "$ ~ USD", "USD $~")
+  (gap, holder) = (each(" ", ", ", "\t", ";"), each("", "Dana"))
+  (purchase, refunds) = each(("48.00", 1), ("48.00", 2), ("-48.00", 1), ("48.00 DR", 1))
+  marked = "{amount.replace("~", each("24.99", "24"))} {each("CR", "cr")}"
+  refund = "Dec 5{gap}STAPLES{gap}{marked.replace(" ", each(" ", gap))}{gap}{holder}\n"
+  charges = read("Dec 4 NOPA {purchase} {holder}\n{refund.repeat(refunds)}").charges
+
+  expected: Amount = if marked.contains(".99") { -24.99 } else { -24.00 }
+  expect charges.map(charge => charge.amount) == [48.00] + [expected].repeat(refunds)
+  expect charges.all(charge => charge.cardholder == holder)
+}
+
+test "CR and DR after an amount are no part of the cardholder, in either list" {
+  (mark, sign) = each(("CR", "-"), ("DR", ""))
+  line = "Dec 5 Staples {each("$ 24.99", "USD 24.99", "24.99 USD")} {mark} Dana"
+  lists = read(line, receipts: line)
+  expect lists.charges.map(one => "{one.amount}|{one.cardholder}") == ["{sign}24.99|Dana"]
+  expect lists.receipts.map(one => one.summary()) == ["Staples|{sign}24.99||Dana"]
+  expect receipts_in("Dec 5 Flore 45 euros {mark} Dana", "USD") == ["Flore|{sign}45.00|EUR|Dana"]
+}
+
+test "a name after an amount stays a name, if it only looks like a mark" {
+  (written, holder) =
+    each(("$ 48.00 Dr Lee", "Dr Lee"), ("$ 48.00 Cris", "Cris"), ("$48.00 DR CR", "Cr"))
+  expect read("Dec 4 NOPA {written}").charges.map(one => (one.amount, one.cardholder[..]))
+    == [(48.00, holder)]
+}
+
+table Typed   | cell: Str     | is_credit: Bool {
+  credit      | "Credit"      | true
+  capitals    | "CREDIT"      | true
+  short       | "cr"          | true
+  debit       | "Debit"       | false
+  credit_card | "Credit card" | false
+  blank       | ""            | false
+}
+
+test "a statement's row is a credit if its Type says just that, whatever its sign" (
+  rows: List<(Typed, Bool)>,
+  is_bank_negative: Bool,
+) {
+  (headings, cells) = each(
+    ("Type", "~"),
+    ("TRANSACTION_TYPE", "~"),
+    ("Type,Transaction Type", "Card,~"),
+    ("Type,Transaction Type", "~,Card"),
+  )
+  var text = "Date,Description,Amount,{headings}\n"
+  for (typed, has_minus) in rows {
+    is_negative = if typed.is_credit { has_minus } else { is_bank_negative }
+    text.add(
+      "Dec 3,SHOP,{if is_negative { "-" } else { "" }}5.00,{cells.replace("~", typed.cell)}\n"
+    )
+  }
+
+  expect read(text).charges.map(charge => charge.amount < 0) == rows.map(row => row.0.is_credit)
+}
+
+test "Credit under any other heading, or on a receipt, only says how it was paid" {
+  table_with = "Date,Description,Amount,~\nDec 3,SHOP,5.00,Credit"
+  lists = read(table_with.replace("~", "Card Type"), receipts: table_with.replace("~", "Type"))
+  expect lists.charges[0].amount == 5.00 and lists.receipts[0].amount == 5.00
+}
