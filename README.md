@@ -117,7 +117,7 @@ A receipt **fits** some charges if they keep the limits under "What's proposed",
 - **There's no "other difference".** If a gift card paid for part of a receipt, change that receipt's line to what the card paid.
 - **A match has one receipt.** If one charge covers several, enter them as one line.
 - **The built-in exchange rates are rough,** since the page fetches nothing. Enter your own under **Nicknames & rates** before accepting, since a match keeps its rate. A tip abroad is only recognized if the statement quotes the foreign amount. Otherwise you can enter it when matching by hand.
-- **Refunds and payments need no receipt.** If most of a statement's amounts are negative, those are read as its purchases. Tables that have different headings are different statements, and so are the lines above the first table. A line that's typed under a table goes by that table. What's in a Credit column is always a credit.
+- **Refunds and payments need no receipt.** If most of a statement's amounts are negative, those are read as its purchases. Tables that have different headings are different statements, and so are the lines above the first table. A line that's typed under a table goes by that table. What's in a Credit column, or is marked CR or Credit, is always a credit, and isn't counted toward that.
 - **Editing a line undoes its match or waiver,** if you agree. Adding other lines doesn't, unless they change how it's read: the order of day and month, a missing year, or whether the statement is mostly negative. Changing the card's currency undoes every match. Of identical lines, the first are the ones that are left out for last month's, so deleting one can undo the match or waiver of the last.
 
 ## How the lists are read
@@ -132,6 +132,8 @@ A receipt **fits** some charges if they keep the limits under "What's proposed",
 - **In receipts without headings, a word straight after the amount can be its currency:** euro, pound, yen or dollar, singular or plural and in any case, which mean what €, £, ¥ and $ do, or any current ISO code in capitals. So `20.10 BOB` is in bolivianos and `20.10 Bob` is Bob's, and `12.00 Dollar Tree` needs its merchant first. `5 Dollar Pizza 12` is pointed out, but is read if the 12 has its cents. ANG, BGN and CUC, which were only just withdrawn, count too. Any other word there, such as "pesos", is the cardholder, and so are these in a statement, apart from those 40 codes. One of those 40 between two bare numbers goes with the second, so `45 EUR 4421` needs its cents.
 - **The cardholder's column** is the first of these that a list has: Cardholder, Card Holder, Cardholder Name, Card Member, Employee, Person, Paid By, Submitted By, Who, Name (unless that's the merchant), Member Name, Card Member Name, Card Holder Name, Employee Name, User, and then a card's number. No other heading is guessed at.
 - **The page says which columns it took** for the date, merchant, amount and cardholder, under each list that has headings. It warns if a statement's headings have no cardholder, and heading a column "Cardholder" mends that. A line only counts as headings if it names a date, a merchant and an amount.
+- **An amount that's followed by CR is a credit,** in any case and however its currency is spaced: `$24.99 CR`, `$ 24.99 CR`, `USD 24.99 CR` and `24.99 USD CR` are alike. A DR in capitals there is skipped. So a cardholder whose initials are CR or DR needs points, or a heading.
+- **In a statement, a row that has just Credit or CR under Type or Transaction Type is a credit,** in any case and whatever its sign. No other word counts, such as Refund or Return, nor any other heading, and nor does "Credit" in a list with no headings. Those rows go by their signs.
 - **In a statement, a lone dash just before the amount is a minus sign,** as in `Dec 8 PAYMENT - $500.00`. If a lone dash comes straight after the date or the posting date, the line's dashes are separators, even where that's its only one. The rule for a mostly negative statement applies after that. So a purchase that's typed as `Dec 3 NOPA - 48.00` is a credit, and a credit between separators needs its own sign, as in `Dec 8 - REFUND - -5.00`. In a line of cells, a lone dash is one that has its own cell. In receipts, a dash between words is never a minus sign.
 - **Without headings, a cell that has no letter or digit is skipped,** in any alphabet, unless it's a sign or a currency symbol next to the amount. So a hyphen that stands for an empty cell is a minus sign just before the amount. A dash in a cell of its own after the amount is never a sign, and nor is one under a Currency heading. The first cell that's left is the merchant and the second is the cardholder, so an export with other columns of text needs headings.
 - **Without headings, a bare whole number is only the amount** if no other word on the line has decimals. So `Dec 3 Pier 39 48.0O` is pointed out.

@@ -25,7 +25,8 @@ const separators: List<csv.Separator> = ['\t', ';', ',', '|']
 // A table's row has at least a date, a merchant and an amount.
 const min_cells = 3
 
-// `currency` is that of the whole amount column, if the headings give it.
+// `currency` is that of the whole amount column, if the headings give it. `types` are the columns
+// in which a statement may say that a row is a credit.
 type Columns {
   names: List<Text>,
   positions: Map<Role, Int>,
@@ -33,6 +34,7 @@ type Columns {
   kind: ListKind,
   card: Text,
   currency: Text? = none,
+  types: List<Int> = [],
 }
 
 // A text may be several exports that were pasted one under another, so each line of headings
@@ -81,6 +83,10 @@ fn Columns.find(names: [Text], separator: csv.Separator, kind: ListKind, card: S
   columns.currency = columns.heading_currency(:amount)
   if kind == :receipts and plain.has("amount") and plain.find("total") is some(at) {
     columns.use_total(at)
+  }
+
+  for at, name in plain {
+    if kind == :statement and name is "type" | "transaction type" { columns.types.push(at) }
   }
 
   columns
@@ -189,7 +195,6 @@ fn Columns.read_row(self, cells: [Text], line: Int) -> Row {
     price,
     cardholder: @cell(cells, :cardholder),
     original: @original(cells),
-    is_in_credit_column: @is_credit(cells),
   }
 }
 
@@ -208,7 +213,7 @@ fn Columns.is_amount_split(self, cells: [Text]) -> Bool {
 // Under any other heading, the next cell may be a number of its own. It's only in doubt if it looks
 // just like the end of 1,299.00.
 fn Columns.may_have_lost_hundreds(self, cells: [Text]) -> Bool {
-  at = @positions.get(if @is_credit(cells) { :credit } else { :amount }) else return false
+  at = @positions.get(if @is_under_credit(cells) { :credit } else { :amount }) else return false
   next = cells.get(at + 1) else return false
   @separator == ','
     and could_be_thousands(cells[at])
@@ -216,15 +221,20 @@ fn Columns.may_have_lost_hundreds(self, cells: [Text]) -> Bool {
     and digit_pattern(next) == "999.99"
 }
 
-fn Columns.is_credit(self, cells: [Text]) -> Bool {
+fn Columns.is_under_credit(self, cells: [Text]) -> Bool {
   not @cell(cells, :credit).is_empty() and not @cell(cells, :amount).bytes.any(c => c is '1'..='9')
 }
 
 fn Columns.price(self, cells: [Text]) -> Price? {
-  written = if @is_credit(cells) { "-{@cell(cells, :credit)}" } else { @cell(cells, :amount) }
+  written = if @is_under_credit(cells) { "-{@cell(cells, :credit)}" } else { @cell(cells, :amount) }
   mark = if @currency_is_of_original() { "" } else { @currency_cell(cells, :currency) }
-  price = try read_price("{written} {mark}", @card)
-  Price { ..price, currency: price.currency else @currency }
+  read = try read_price("{written} {mark}", @card)
+  price = Price { ..read, currency: read.currency else @currency }
+  if @is_under_credit(cells) or @has_credit_type(cells) { price.as_marked_credit() } else { price }
+}
+
+fn Columns.has_credit_type(self, cells: [Text]) -> Bool {
+  @types.any(at => cells.get(at) is some(cell) and cell.lower_ascii() is "credit" | "cr")
 }
 
 fn Columns.original(self, cells: [Text]) -> Price? {

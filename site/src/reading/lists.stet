@@ -71,13 +71,13 @@ fn refuse_other_currencies(edit sheet: Sheet, card: Str) {
 fn make_purchases_positive(edit statement: Sheet) -> Bool {
   var negative_lead = Map<List<Text>, Int>()
   for row in statement.rows {
-    if row.is_in_credit_column { continue }
+    if row.price.is_marked_credit { continue }
     negative_lead.get_or_insert(row.headings, 0) += if row.price.amount < 0 { 1 } else { -1 }
   }
 
   negative_lead.retain((_, lead) => lead > 0)
   for edit row in statement.rows {
-    if negative_lead.has(row.headings) and not row.is_in_credit_column {
+    if negative_lead.has(row.headings) and not row.price.is_marked_credit {
       row.price.amount = -row.price.amount
     }
   }

@@ -234,10 +234,25 @@ fn find_prices(words: [Text], kind: ListKind, card: Str) -> List<Found> {
       none
     }
 
-    found.push(with_both else with_previous else with_next else alone)
+    priced = with_both else with_previous else with_next else alone
+    found.push(with_cr_or_dr(priced, words, kind, card))
   }
 
   found
+}
+
+// Takes in the CR or DR that follows a price, even past a code, as in "$ 24.99 USD CR".
+fn with_cr_or_dr(found: Found, words: [Text], kind: ListKind, card: Str) -> Found {
+  // In "Dr Lee", it's a title.
+  at = words[found.number..].first_items(3)
+      .find_where(word => word == "DR" or word.upper_ascii() == "CR")
+      .map(offset => found.number + offset)
+    else return found
+  if words[found.number..at].any(word => is_dashed_out(word)) { return found }
+
+  before = price_in(words, found.start, at, kind, card) else return found
+  price = if words[at] == "DR" { before.price } else { before.price.as_marked_credit() }
+  Found { ..before, price, end: at + 1 }
 }
 
 fn price_in(words: [Text], start: Int, end: Int, kind: ListKind, card: Str) -> Found? {

@@ -1,11 +1,14 @@
 // Reads an amount as people and banks write it, such as "$1,299.00", "42,50 €" or "(8.00)".
 import ../rules/money { Amount, Currency, Money }
 
-// `currency` is none if the text doesn't say.
-pub data Price { amount: Amount, currency: Currency? = none }
+// `currency` is none if the text doesn't say. A marked credit is one that says so in words, and not
+// just by its sign, which some banks write the other way round.
+pub data Price { amount: Amount, currency: Currency? = none, is_marked_credit: Bool = false }
 
 // It stays a credit if it was one already.
 pub fn Price.as_credit(self) -> Price { Price { ..self, amount: min(@amount, -@amount) } }
+
+pub fn Price.as_marked_credit(self) -> Price { Price { ..@as_credit(), is_marked_credit: true } }
 
 const signs = ascii_set("-+() ")
 const group_marks = ascii_set(".,' ")
@@ -34,7 +37,7 @@ pub fn read_price(written: Str, card: Str) -> Price? {
     if currency is none or is_code(mark) { currency = named }
   }
 
-  Price { amount, currency }
+  Price { amount, currency, is_marked_credit: marks.has("CR") }
 }
 
 // Reads a code or a symbol, in capitals.

@@ -15,7 +15,6 @@ pub data Row {
   cardholder: Text = "",
   original: Price? = none,
   headings: List<Text> = [],
-  is_in_credit_column: Bool = false,
 }
 
 pub table Fault  | wording: Str {
