@@ -1,6 +1,7 @@
 import test_tabs { BrowserTab, css, open_tab }
 import ../helpers {
-  go_to, members_statement, open_january, open_with, start_new_month, type_statement,
+  add_receipt, go_to, members_statement, open_january, open_with, owed, start_new_month,
+  type_statement,
 }
 
 with test_tabs
@@ -207,4 +208,24 @@ test "on a phone, a carried charge's mark doesn't cover a large amount" {
   go_to(tab, "Missing")
   tab.resize(320, 800)
   expect not tab.bounding_box(css(".months")).overlaps(tab.bounding_box(css("li strong")))
+}
+
+const numbered_shops = """
+  2026-12-03,7-11,12.00,Dana
+  Dec 5 7-11 9.00 Sam
+  Dec 6 24/7 PARKING 8.00 Sam
+  12/17 12/18 NOPA 5.00 Sam
+  Dec 19 Dec 20 ZUNI 6.00 Sam
+  """
+
+test "a charge at 7-11 is on its cardholder's list, and its receipt is proposed" {
+  set_time_limit(2m)
+  tab = open_with(numbered_shops, "")
+  expect owed(tab) == ["Dana", "1 missing, for $12.00", "Sam", "4 missing, for $28.00"]
+  expect tab.texts(css("article .printed")) == ["7-11", "7-11", "24/7 PARKING", "NOPA", "ZUNI"]
+
+  add_receipt(tab, "Dec 3 7-11 12.00")
+  tab.click("Find matches")
+  expect tab.texts(css("main h2, .charge strong, .who, .receipt .merchant"))
+    == ["$12.00", "Dana", "7-11"]
 }
