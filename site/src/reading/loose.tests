@@ -190,3 +190,48 @@ test "a line that begins with a number and a currency's name is in doubt if a ba
   expect summary(line, kind: :receipts) fails :two_amounts
   expect summary("Dec 3 5 Dollar Pizza 12") == "3|5 Dollar Pizza|12.00||"
 }
+
+// December 3, a posting date that goes with it, and the names below that are written like it.
+table Dated      | first: Str   | posted: Str  | alike: Str {
+  iso            | "2026-12-03" | "2026-12-04" | ""
+  slashed_year   | "12/03/2026" | "12/04"      | ""
+  dashed_year    | "12-03-26"   | "12-04"      | ""
+  dotted         | "03.12.2026" | "04.12.2026" | ""
+  slashed        | "12/3"       | "12/10"      | "24/7"
+  dashed         | "12-03"      | "12-04"      | "7-11"
+  month_first    | "Dec. 3rd"   | "December 4" | "May 5"
+  month_and_year | "Dec 3 2026" | "Dec 4"      | "May 5"
+  day_first      | "3 Dec"      | "04-DEC"     | "9 July"
+  posted_in_full | "Dec 3"      | "12/04/2026" | "May 5"
+}
+
+test "a name that looks like a date is kept whole, and a posting date is no part of it" {
+  (dated, is_posted) = (each(Dated.all), each(false, true))
+  name = each("7-11", "24/7", "May 5", "9 July", "NOPA")
+  if name == dated.alike and not is_posted { return }
+
+  (merchant, holder) = (each("~", "~ PARKING").replace("~", name), each("", "Dana"))
+  dates = if is_posted { "{dated.first}~{dated.posted}" } else { dated.first }
+  line = "{dates}~{merchant}~12.00~{holder}".replace("~", each(" ", ", ", ",", "\t", ";"))
+  expect summary(line, kind: each(ListKind.statement, :receipts)) == "3|{merchant}|12.00||{holder}"
+}
+
+test "a cell that looks like a date is never the cardholder, and pushes no merchant there" {
+  (cells, merchant) = each(
+    ("7-11,Dana,12.00", "7-11"),
+    ("12.00,7-11,Dana", "7-11"),
+    ("24/7,PARKING,12.00,Dana", "24/7 PARKING"),
+    ("PARKING,24/7,12.00,Dana", "PARKING 24/7"),
+    ("PARKING,12.00,24/7,Dana", "PARKING 24/7"),
+  )
+  expect summary("2026-12-03,{cells}") == "3|{merchant}|12.00||Dana"
+}
+
+test "a dash after such a name is a minus, as after any other" {
+  expect summary("Dec 3~7-11~-~12.00".replace("~", each(" ", "\t"))) == "3|7-11|-12.00||"
+}
+
+test "such a name isn't swapped with a date that comes after it" {
+  line = "{each("7-11", "24/7")}~{each("Dec 3", "3 Dec")}~12.00~{each("", "Dana")}"
+  expect summary(line.replace("~", each(" ", "\t")), kind: :receipts) fails :no_merchant
+}
