@@ -127,6 +127,9 @@ A receipt **fits** some charges if they keep the limits under "What's proposed",
   - **Open a file** takes one at a time.
 - **Every line that isn't blank or a heading is read or pointed out.** Under headings, a row of empty cells counts as blank, and a quoted cell may run over several lines, which are read as one row. If two of those lines look like rows of their own, the quotation mark is pointed out as a stray.
 - **A date with no year** is put near the statement's most recent date that has one. Failing that, it goes by the most recent receipt that has one, if that's within a month of some date that has none. Otherwise it's in the past eleven months or the next one.
+- **Without headings, a second date that has no year is only a posting date if it's written like the first,** as in `12/07 12/08` or `Dec 7 Dec 8`. Otherwise it belongs to the merchant's name, as `7-11` and `24/7` do after `Dec 5` or `2026-12-05`. Two dates are alike if both have slashes, both have dashes, or both spell the month on the same side of the day. After a date that ends with its year, the numbers also need two digits each, as in `12/07/2026 12/08`. The limits are:
+  - A name that is written like the date is lost, as in `12/06 24/7 PARKING` or `12-03,7-11,12.00,Dana`. Spell the month, or use headings.
+  - The line's first date is always its own, so such a name can't come before it. `7-11 Dec 3 12.00` is pointed out, like any merchant that's just a spelled date after a date such as `12/03`, but `24/7 Parking Dec 3 8.00` and `7-11,2026-12-03,12.00,Dana` are misread.
 - **A receipt is for its Total,** where the receipts have both an Amount and a Total column. If that cell can't be read, the line is pointed out. The Total is in the Amount's currency, unless its heading names another. Only those two headings count, so "Grand Total" doesn't, and a Tax column is never added on. In a statement, Amount comes before Total.
 - **A currency is a code or a common symbol,** beside the amount, in brackets in its heading, or under Currency, CCY or Currency Code. Without headings, about 40 codes are known on either side of the amount.
 - **In receipts without headings, a word straight after the amount can be its currency:** euro, pound, yen or dollar, singular or plural and in any case, which mean what €, £, ¥ and $ do, or any current ISO code in capitals. So `20.10 BOB` is in bolivianos and `20.10 Bob` is Bob's, and `12.00 Dollar Tree` needs its merchant first. `5 Dollar Pizza 12` is pointed out, but is read if the 12 has its cents. ANG, BGN and CUC, which were only just withdrawn, count too. Any other word there, such as "pesos", is the cardholder, and so are these in a statement, apart from those 40 codes. One of those 40 between two bare numbers goes with the second, so `45 EUR 4421` needs its cents.

@@ -58,6 +58,29 @@ fn month_and_day(first: Str, second: Str, year: Int?, has_dots: Bool) -> Written
   }
 }
 
+// Whether what follows a line's date is its posting date, and not a name such as "7-11".
+pub fn is_posting_date(second: Str, first: Str) -> Bool {
+  posted = read_date(second) else return false
+  if posted.year is not none { return true }
+
+  // "12/04" is written like the start of "12/03/2026", but "24/7" isn't.
+  is_too_short = posted.is_swappable and read_date(first)?.year is not none and second.size < 5
+  style_of(second) == style_of(first) and not is_too_short
+}
+
+type Style = month_then_day | day_then_month | slashes | dashes | other
+
+fn style_of(date: Str) -> Style {
+  match date.lower_ascii().split_in(separators).filter(part => not part.is_empty()) {
+    [month, ..] if month_named(month) is not none => :month_then_day
+    [_, month, ..] if month_named(month) is not none => :day_then_month
+    [year, ..] if year.size == 4 => :other
+    _ if date.has('/') => :slashes
+    _ if date.has('-') => :dashes
+    else => :other
+  }
+}
+
 // A date with no year gets the one that puts it closest to `near`.
 pub fn WrittenDate.resolve(self, order: Order, near: Date) -> Date? {
   (month, day) = if @is_swappable and order == :day_first { (@day, @month) } else { (@month, @day) }

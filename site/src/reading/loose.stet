@@ -3,7 +3,7 @@
 import unicode
 import ../rules/rates { known_currencies }
 import ./currency_words { currency_mark }
-import ./dates { WrittenDate, read_date }
+import ./dates { WrittenDate, is_posting_date, read_date }
 import ./prices { Price, could_be_thousands, digit_pattern, read_price }
 import ./rows { Fault, ListKind, Problem, Row, Sheet, cells_of, is_dashed_out, tidy }
 
@@ -39,28 +39,62 @@ pub fn read_line(text: Str, line: Int, kind: ListKind, card: Str) -> Row {
   }
 }
 
-// As in "12/03/2026,NOPA,48.00", a comma joins a date to the next cell.
+// As in "12/03/2026,NOPA,48.00" or "Dec 3,76 GAS,9.00", a comma joins a date to the next cell.
 fn begins_as_csv(text: Str) -> Bool {
-  (first, some(next)) = text.trim().cut(' ').0.cut(',') else return false
+  (first, some(rest)) = text.trim().cut(',') else return false
+  next = rest.cut(' ').0
+
+  // After a spelled date, the comma may come before its year, or be in the words that follow a
+  // time.
+  is_cut_short = first.has(':') or (next.size == 4 and read_date("{first} {next}") is not none)
+  if first.has(' ') and is_cut_short { return false }
   not next.is_empty() and read_date(first) is not none and text.count(",") >= 2
 }
 
 fn read_cells(cells: [Text], line: Int, kind: ListKind, card: Str) -> Row {
-  date = cells.filter_map(cell => read_date(cell)).first() else fail Fault.no_date
-  var rest =
-    without_marks(cells.filter(cell => not cell.is_empty() and read_date(cell) is none), card)
-  if kind == :statement and has_dash_after_date(cells) { rest.retain(cell => not is_dash(cell)) }
+  (date, dates) = dates_among(cells) else fail Fault.no_date
+  var rest = without_marks(cells.filter(cell => not cell.is_empty() and not dates.has(cell)), card)
+  if kind == :statement and has_dash_after(dates, cells) { rest.retain(cell => not is_dash(cell)) }
 
   found = find_prices(rest, kind, card)
   last = found.last() else fail Fault.no_amount
   if not last.is_sure and has_unread_amount(rest, found) { fail Fault.no_amount }
   if found.size > 1 { fail Fault.two_amounts }
 
-  names = (rest[..last.start] + rest[last.end..]).filter(cell => has_letter_or_digit(cell))
-  merchant = names.first() else fail Fault.no_merchant
+  (merchant, cardholder) = names_among(rest[..last.start], rest[last.end..])
+  if not is_merchant(merchant, date) { fail Fault.no_merchant }
+
   has_minus = kind == :statement and is_dash(rest.get(last.start - 1) else "")
   price = if has_minus { last.price.as_credit() } else { last.price }
-  Row { line, date, merchant, price, cardholder: names.get(1) else "" }
+  Row { line, date, merchant, price, cardholder }
+}
+
+// The line's date, and the cells that aren't names: that one, a posting date, and any with a year.
+fn dates_among(cells: [Text]) -> (WrittenDate, List<Text>)? {
+  all = cells.filter(cell => read_date(cell) is not none)
+  first = try all.first()
+  posted = all[1..].first_where(cell => is_posting_date(cell, first))
+  dates = all.filter(cell => cell == first or cell == posted or read_date(cell)?.year is not none)
+  (try read_date(first), dates)
+}
+
+// The merchant and the cardholder, from the cells on each side of the amount. One that looks like a
+// date is part of the merchant's name.
+fn names_among(before: [Text], after: [Text]) -> (Text, Text) {
+  names = (before + after).filter(cell => has_letter_or_digit(cell))
+  first = names.first() else return ("", "")
+
+  // In "24/7,PARKING,8.00,Sam", the name goes on up to the amount.
+  leading = before.count(cell => has_letter_or_digit(cell))
+  size = if read_date(first) is not none and 1 < leading < names.size { 2 } else { 1 }
+  merchant = names[..size] + names[size..].filter(cell => read_date(cell) is not none)
+  (merchant.join(" "), names[size..].first_where(cell => read_date(cell) is none) else "")
+}
+
+// In "7-11 Dec 3 12.00", what was taken for the date is the merchant, and the other way round.
+fn is_merchant(name: Str, date: WrittenDate) -> Bool {
+  could_be_name = date.is_swappable and date.year is none
+  not name.is_empty() and not (could_be_name and read_date(name)?.is_swappable == false)
 }
 
 // Leaves out each cell, such as "*", that could be neither a name nor part of an amount. One that's
@@ -91,11 +125,9 @@ fn has_letter_or_digit(text: Str) -> Bool {
   text.chars.any(c => unicode.is_letter(c) or unicode.is_digit(c))
 }
 
-fn has_dash_after_date(cells: [Text]) -> Bool {
+fn has_dash_after(dates: [Text], cells: [Text]) -> Bool {
   pieces = pieces_of(cells)
-  any at in 1..pieces.size {
-    pieces[at].follows_dash and read_date(pieces[at - 1].text) is not none
-  }
+  any at in 1..pieces.size { pieces[at].follows_dash and dates.has(pieces[at - 1].text) }
 }
 
 fn read_words(text: Str, line: Int, kind: ListKind, card: Str) -> Row {
@@ -120,7 +152,7 @@ fn read_words(text: Str, line: Int, kind: ListKind, card: Str) -> Row {
 
   (before, after) = (name_in(words[..chosen.start]), name_in(words[chosen.end..]))
   (merchant, cardholder) = if before.is_empty() { (after, before) } else { (before, after) }
-  if merchant.is_empty() { fail Fault.no_merchant }
+  if not is_merchant(merchant, date) { fail Fault.no_merchant }
 
   has_dash = pieces[chosen.start..=chosen.number].any(piece => piece.follows_dash)
   has_minus = kind == :statement and has_dash and not has_separators
@@ -180,7 +212,9 @@ fn take_date(edit pieces: List<Piece>) -> (WrittenDate, Bool)? {
   words = texts(pieces)
   for start in 0..words.size {
     (date, end) = date_at(words, start) else continue
-    posted_end = date_at(words, end)?.1 else end
+    next_end = date_at(words, end)?.1 else end
+    is_posted = is_posting_date(words[end..next_end].join(" "), words[start..end].join(" "))
+    posted_end = if is_posted { next_end } else { end }
     has_dash = [end, posted_end].any(at => pieces.get(at) is some(next) and next.follows_dash)
     pieces.remove_range(start, posted_end)
     return (date, has_dash)

@@ -213,7 +213,13 @@ test "a name that looks like a date is kept whole, and a posting date is no part
   (merchant, holder) = (each("~", "~ PARKING").replace("~", name), each("", "Dana"))
   dates = if is_posted { "{dated.first}~{dated.posted}" } else { dated.first }
   line = "{dates}~{merchant}~12.00~{holder}".replace("~", each(" ", ", ", ",", "\t", ";"))
-  expect summary(line, kind: each(ListKind.statement, :receipts)) == "3|{merchant}|12.00||{holder}"
+  kind = each(ListKind.statement, :receipts)
+  if dated is :slashed | :dashed and merchant is "May 5" | "9 July" {
+    // This can't be told from "7-11 Dec 3 12.00".
+    expect summary(line, kind: kind) fails :no_merchant
+  } else {
+    expect summary(line, kind: kind) == "3|{merchant}|12.00||{holder}"
+  }
 }
 
 test "a cell that looks like a date is never the cardholder, and pushes no merchant there" {
@@ -234,4 +240,10 @@ test "a dash after such a name is a minus, as after any other" {
 test "such a name isn't swapped with a date that comes after it" {
   line = "{each("7-11", "24/7")}~{each("Dec 3", "3 Dec")}~12.00~{each("", "Dana")}"
   expect summary(line.replace("~", each(" ", "\t")), kind: :receipts) fails :no_merchant
+}
+
+test "the end of a date and a name's number aren't an amount" {
+  expect summary("{each("Dec 3,Dec 4", "3 Dec 2026")},76 GAS,12.00,Dana") == "3|76 GAS|12.00||Dana"
+  expect summary("Dec 3,2026 Apple 1,299.00") == "3|Apple|1299.00||"
+  expect summary("Dec 3 10:30 Apple 1,299.00, Dana") == "3|10:30 Apple|1299.00||Dana"
 }

@@ -226,6 +226,6 @@ test "a charge at 7-11 is on its cardholder's list, and its receipt is proposed"
 
   add_receipt(tab, "Dec 3 7-11 12.00")
   tab.click("Find matches")
-  expect tab.texts(css("main h2, .charge strong, .who, .receipt .merchant"))
+  expect tab.texts(css("main h2, .charge strong, .charge .who, .receipt .merchant"))
     == ["$12.00", "Dana", "7-11"]
 }
