@@ -446,3 +446,21 @@ test "Credit under any other heading, or on a receipt, only says how it was paid
   lists = read(table_with.replace("~", "Card Type"), receipts: table_with.replace("~", "Type"))
   expect lists.charges[0].amount == 5.00 and lists.receipts[0].amount == 5.00
 }
+
+test "a receipt with one amount is read, whatever other numbers it has" {
+  line = each(
+    "Dec 10 Bistro Paul €45.00",
+    "Dec 7 Pier 39 €45.00",
+    "Dec 7 Pier 39 EUR 45.00",
+    "Dec 7 Taxi 45 EUR",
+    "Dec 7 Taxi 45.00 EUR 4421",
+  )
+  expect read("", receipts: line).receipts.map(one => (one.amount, one.currency else ""))
+    == [(45.00, "EUR")]
+}
+
+test "a statement's line may quote its foreign amount" {
+  charges = read("Dec 11 HOTEL LUTETIA 824.00 EUR 961.94 Priya").charges
+  expect charges.map(one => (one.amount, one.quote))
+    == [(961.94, Quote { amount: 824.00, currency: "EUR" })]
+}

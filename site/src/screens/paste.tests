@@ -188,3 +188,21 @@ test "at any width, the boxes are side by side just if there's room to read both
     }
   }
 }
+
+const doubtful_receipts = """
+  Dec 10 Bistro Paul €45.00 (VAT €4.09)
+  Dec 10 Bistro Paul €45.00 (VAT 4.09)
+  Dec 10 Bistro Paul €40.00 tip €5.00
+  Dec 10 Bistro Paul €45.00 $51.75
+  Dec 11 Dinner £120 (£20 tip)
+  Dec 7 Taxi 45 EUR 4421
+  """
+
+test "a receipt with two amounts is pointed out, and isn't counted" {
+  tab = open_tab("/")
+  tab.paste("Receipts", doubtful_receipts)
+  expect tab.count(css(".found")) == 0
+  tab.click("Show 1 more")
+  expect tab.texts(css(".problems .printed")).join("\n") == doubtful_receipts
+  expect tab.texts(css(".problems li")).all(said => said.contains("has more than one amount"))
+}
