@@ -247,3 +247,44 @@ test "the end of a date and a name's number aren't an amount" {
   expect summary("Dec 3,2026 Apple 1,299.00") == "3|Apple|1299.00||"
   expect summary("Dec 3 10:30 Apple 1,299.00, Dana") == "3|10:30 Apple|1299.00||Dana"
 }
+
+// Ways to write an amount, with ~ for its whole part.
+const written_amounts = [
+  "~.00", "$~", "€~.00", "€~,50", "£ ~", "~ EUR", "CHF ~.00", "~ pounds", "~.00 PEN", "¥~",
+]
+
+test "a receipt with two amounts is pointed out, whatever their currencies and what's between" {
+  (first, second) =
+    (each(written_amounts).replace("~", "45"), each(written_amounts).replace("~", "4"))
+  both = each("1 2", "1 (VAT 2)", "1 (2 tip)", "1~tip 2", "1; tip 2", "1 VAT:2.", "1/2", "1 net~2")
+    .replace("2", "@")
+    .replace("1", first)
+    .replace("@", second)
+  gap = each(" ", ", ", "\t")
+  line = "{each("Dec 10", "Dec 10, 2026")}~Bistro Paul~{both}~{each("", "Priya")}".replace("~", gap)
+  expect read_loose([line], :receipts, each("USD", "EUR")).problems.size == 1
+}
+
+test "an amount that can't be read still makes another doubtful" {
+  line = "Dec 10 Hotel {each("€1.250", "HK$450")} ($57.60)"
+  expect summary(line, kind: :receipts) fails :two_amounts
+}
+
+test "a currency between two bare numbers is pointed out, and cents say which is the amount" {
+  (mark, code) = each(("EUR", "EUR"), ("eur", "EUR"), ("KES", "KES"), ("€", "EUR"))
+  holder = each("", " Dana")
+  expect summary(
+    "Dec 7 Taxi 45 {each(mark, "JPY", "PEN")} 4421{holder}",
+    kind: :receipts,
+  ) fails :two_amounts
+  expect summary("Dec 7 Taxi 45.00 {mark} 4421", kind: :receipts) == "7|Taxi|45.00|{code}|4421"
+  expect summary("Dec 7 Pier 39 {mark} 45.00", kind: :receipts) == "7|Pier 39|45.00|{code}|"
+}
+
+test "a receipt's other numbers aren't amounts" {
+  merchant =
+    each("PIER 39", "SHELL 24/7 STORE 114", "5 Dollar Pizza", "Lyft 855.865.9553", "AWS: 8.25%")
+  (amount, holder) = (each("€45.00", "45 EUR", "EUR 45.00"), each("", "Dana", "Card 4421"))
+  line = "Dec 7~{merchant}~{amount}~{holder}".replace("~", each(" ", "\t"))
+  expect summary(line, kind: :receipts) == "7|{merchant}|45.00|EUR|{holder}"
+}
