@@ -132,7 +132,11 @@ A receipt **fits** some charges if they keep the limits under "What's proposed",
   - The line's first date is always its own, so such a name can't come before it. `7-11 Dec 3 12.00` is pointed out, like any merchant that's just a spelled date after a date such as `12/03`, but `24/7 Parking Dec 3 8.00` and `7-11,2026-12-03,12.00,Dana` are misread.
 - **A receipt is for its Total,** where the receipts have both an Amount and a Total column. If that cell can't be read, the line is pointed out. The Total is in the Amount's currency, unless its heading names another. Only those two headings count, so "Grand Total" doesn't, and a Tax column is never added on. In a statement, Amount comes before Total.
 - **A currency is a code or a common symbol,** beside the amount, in brackets in its heading, or under Currency, CCY or Currency Code. Without headings, about 40 codes are known on either side of the amount.
-- **In receipts without headings, a word straight after the amount can be its currency:** euro, pound, yen or dollar, singular or plural and in any case, which mean what €, £, ¥ and $ do, or any current ISO code in capitals. So `20.10 BOB` is in bolivianos and `20.10 Bob` is Bob's, and `12.00 Dollar Tree` needs its merchant first. `5 Dollar Pizza 12` is pointed out, but is read if the 12 has its cents. ANG, BGN and CUC, which were only just withdrawn, count too. Any other word there, such as "pesos", is the cardholder, and so are these in a statement, apart from those 40 codes. One of those 40 between two bare numbers goes with the second, so `45 EUR 4421` needs its cents.
+- **In receipts without headings, a word straight after the amount can be its currency:** euro, pound, yen or dollar, singular or plural and in any case, which mean what €, £, ¥ and $ do, or any current ISO code in capitals. So `20.10 BOB` is in bolivianos and `20.10 Bob` is Bob's, and `12.00 Dollar Tree` needs its merchant first. `5 Dollar Pizza 12` is pointed out, but is read if the 12 has its cents. ANG, BGN and CUC, which were only just withdrawn, count too. Any other word there, such as "pesos", is the cardholder, and so are these in a statement, apart from those 40 codes.
+- **Without headings, a receipt that has more than one amount is pointed out,** whatever their currencies, as `€45.00 (VAT €4.09)` and `£120 (£20 tip)` are. So is one whose amount could be either of two bare whole numbers, with a currency's code or symbol between them. `Taxi 45 EUR 4421` and `Pier 39 EUR 45` both need their cents, unless the name has a cell of its own. The limits are:
+  - A second number only counts if it has cents or a currency. So `Dinner £120 tip 20` is for £120, but `Dinner 120 tip £20` is for £20, and `Taxi 45 Dana 4421` is for 4,421.00.
+  - A whole number and a currency's name that begin the merchant's name don't count, as in `5 Dollar Pizza 12.00`. Later in the name they do, so `Joe's 5 Dollar Pizza` needs headings.
+  - A statement's line may still quote its foreign amount, as in `824.00 EUR 961.94`. The card's amount has to come last, so `961.94 EUR 824.00` is a charge of 824.00, with no warning.
 - **The cardholder's column** is the first of these that a list has: Cardholder, Card Holder, Cardholder Name, Card Member, Employee, Person, Paid By, Submitted By, Who, Name (unless that's the merchant), Member Name, Card Member Name, Card Holder Name, Employee Name, User, and then a card's number. No other heading is guessed at.
 - **The page says which columns it took** for the date, merchant, amount and cardholder, under each list that has headings. It warns if a statement's headings have no cardholder, and heading a column "Cardholder" mends that. A line only counts as headings if it names a date, a merchant and an amount.
 - **An amount that's followed by CR is a credit,** in any case and however its currency is spaced: `$24.99 CR`, `$ 24.99 CR`, `USD 24.99 CR` and `24.99 USD CR` are alike. A DR in capitals there is skipped. So a cardholder whose initials are CR or DR needs points, or a heading.

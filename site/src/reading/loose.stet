@@ -10,6 +10,10 @@ import ./rows { Fault, ListKind, Problem, Row, Sheet, cells_of, is_dashed_out, t
 // These have no built-in rate. Some are words too, so they only count in capitals.
 const other_codes = "ARS CLP COP EGP IDR ILS ISK KES MAD MYR NGN PHP QAR SAR TRY TWD UAH VND"
 
+// These may come between an amount and the next word, as in "VAT:4.09".
+const joiners = ascii_set(" :;/+=*!?[]")
+const stops = ascii_set(".,")
+
 pub fn read_loose(lines: [Text], kind: ListKind, card: Str) -> Sheet {
   var sheet = Sheet {}
   for index, written in lines {
@@ -35,6 +39,11 @@ pub fn read_line(text: Str, line: Int, kind: ListKind, card: Str) -> Row {
   unmarked = without_marks(text.split(',').list().map(cell => Text(cell)), card).join(",")
   read_words(unmarked, line, kind, card) catch fault {
     if fault == :split_amount or text.count(",") < 2 { fail fault }
+
+    // As cells, "Bistro 45,00 (VAT 4,09)" would be a receipt for 9.00.
+    cuts_amount =
+      unpunctuated(text).any(word => word.has(',') and plain_price(word, card) is not none)
+    if kind == :receipts and fault != :no_date and cuts_amount { fail fault }
     read_cells(cells_of(text, ','), line, kind, card)
   }
 }
@@ -63,6 +72,9 @@ fn read_cells(cells: [Text], line: Int, kind: ListKind, card: Str) -> Row {
 
   (merchant, cardholder) = names_among(rest[..last.start], rest[last.end..])
   if not is_merchant(merchant, date) { fail Fault.no_merchant }
+
+  others = rest[..last.start] + rest[last.end..]
+  if kind == :receipts and has_other_amount(others, merchant, card) { fail Fault.two_amounts }
 
   has_minus = kind == :statement and is_dash(rest.get(last.start - 1) else "")
   price = if has_minus { last.price.as_credit() } else { last.price }
@@ -154,11 +166,61 @@ fn read_words(text: Str, line: Int, kind: ListKind, card: Str) -> Row {
   (merchant, cardholder) = if before.is_empty() { (after, before) } else { (before, after) }
   if not is_merchant(merchant, date) { fail Fault.no_merchant }
 
+  // A receipt quotes no foreign amount, so a second one may be its tax or its tip.
+  if kind == :receipts {
+    if has_other_amount([before, after], merchant, card) or shares_currency(chosen, words, card) {
+      fail Fault.two_amounts
+    }
+  }
+
   has_dash = pieces[chosen.start..=chosen.number].any(piece => piece.follows_dash)
   has_minus = kind == :statement and has_dash and not has_separators
   price = if has_minus { chosen.price.as_credit() } else { chosen.price }
   Row { line, date, merchant, price, cardholder }
 }
+
+// Whether the rest of a receipt has a number with cents or a currency, even one that can't be read.
+fn has_other_amount(others: [Text], merchant: Str, card: Str) -> Bool {
+  for text in others {
+    words = unpunctuated(text)
+    if words.any(word => has_digit(word) and has_symbol(word)) { return true }
+
+    for one in find_prices(words, :receipts, card) {
+      // A name may begin as "5 Dollar Pizza" does.
+      is_name = text == merchant and one.start == 0 and not one.is_sure
+      has_currency = one.price.currency is not none and not is_name
+      if has_currency or has_cents(words[one.number]) { return true }
+    }
+  }
+
+  false
+}
+
+fn unpunctuated(text: Str) -> List<Text> {
+  parts = text.split_in(joiners).map(part => Text(part.trim_end_chars(stops)))
+  parts.filter(word => not word.is_empty())
+}
+
+fn has_symbol(word: Str) -> Bool { word.chars.any(c => c is '$' | '€' | '£' | '¥' | '₹' | '₩') }
+
+fn has_cents(word: Str) -> Bool { digit_pattern(word).last_bytes(3) is ".99" | ",99" }
+
+// In "Taxi 45 EUR 4421" and "Pier 39 EUR 45", the currency could be either number's.
+fn shares_currency(found: Found, words: [Text], card: Str) -> Bool {
+  if found.price.currency is none or found.end - found.start != 2 { return false }
+
+  (mark, other) = if found.start < found.number {
+    (words[found.start], found.start - 1)
+  } else {
+    (words[found.number + 1], found.end)
+  }
+
+  // A currency's name, such as "euros", only ever follows its number.
+  is_name = currency_mark(mark) is some(meant) and meant != mark
+  not is_name and [found.number, other].all(at => is_bare(words.get(at) else "", card))
+}
+
+fn is_bare(word: Str, card: Str) -> Bool { plain_price(word, card) is some((_, false)) }
 
 // In "Hotel 1 234,50", the 1 could be part of the name or of the amount. It isn't in doubt if a
 // date, a dash, a comma or a symbol comes between them in the line.
@@ -256,7 +318,9 @@ fn find_prices(words: [Text], kind: ListKind, card: Str) -> List<Found> {
     // cents.
     next = words.get(at + 1) else ""
     is_next_wanted = price_in(words, at + 1, at + 3, kind, card) is not none
-    is_next_free = alone.is_sure or next is "JPY" | "KRW" or not is_next_wanted
+    is_next_free = not is_next_wanted
+      or next is "JPY" | "KRW"
+      or if kind == :receipts { keeps_currency(alone, words, card) } else { alone.is_sure }
     with_next = if is_next_free { price_in(words, at, at + 2, kind, card) } else { none }
 
     // As in "− 5.00 €" or "$ 5.00 CAD", there may be a part of the amount on each side.
@@ -273,6 +337,26 @@ fn find_prices(words: [Text], kind: ListKind, card: Str) -> List<Found> {
   }
 
   found
+}
+
+// Whether a currency that's between two of a receipt's numbers is the first one's, as it is in
+// "45.00 EUR 4421" and isn't in "Pier 39 EUR 45.00".
+fn keeps_currency(first: Found, words: [Text], card: Str) -> Bool {
+  (mark, second) = (words[first.end], words[first.end + 1])
+
+  // The second stands by itself in "45 EUR (4.09" and "45 EUR 52 USD", but not in "39 $ 45 CAD".
+  end = first.end + if mark == "$" { 2 } else { 3 }
+  has_own = any stop in first.end + 2..=end {
+    price_in(words, first.end + 1, stop, :receipts, card)?.price.currency is not none
+  }
+
+  if has_own or second.starts_with("(") { return true }
+
+  // The first can't have it in "45.00 (EUR 39" or "€45.00 USD 52", but can in "$45.00 CAD 4421".
+  code = mark.upper_ascii()
+  opens_aside = mark.starts_with("(") and not mark.ends_with(")")
+  has_another = read_price(words[first.number], code)?.currency is some(own) and own != code
+  first.is_sure and not opens_aside and not has_another
 }
 
 // Takes in the CR or DR that follows a price, even past a code, as in "$ 24.99 USD CR".

@@ -250,7 +250,7 @@ test "the end of a date and a name's number aren't an amount" {
 
 // Ways to write an amount, with ~ for its whole part.
 const written_amounts = [
-  "~.00", "$~", "€~.00", "€~,50", "£ ~", "~ EUR", "CHF ~.00", "~ pounds", "~.00 PEN", "¥~",
+  "~.00", "~,50", "$~", "€~.00", "€~,50", "£ ~", "~ EUR", "CHF ~.00", "~ pounds", "~.00 PEN", "¥~",
 ]
 
 test "a receipt with two amounts is pointed out, whatever their currencies and what's between" {
@@ -260,6 +260,10 @@ test "a receipt with two amounts is pointed out, whatever their currencies and w
     .replace("2", "@")
     .replace("1", first)
     .replace("@", second)
+
+  // These are written just like "45.00 EUR 4421" and "Pier 39 EUR 45.00", which have one amount.
+  if both is "45.00 £ 4" | "45,50 £ 4" | "45 EUR 4.00" | "45 EUR 4,50" { return }
+
   gap = each(" ", ", ", "\t")
   line = "{each("Dec 10", "Dec 10, 2026")}~Bistro Paul~{both}~{each("", "Priya")}".replace("~", gap)
   expect read_loose([line], :receipts, each("USD", "EUR")).problems.size == 1
@@ -274,7 +278,7 @@ test "a currency between two bare numbers is pointed out, and cents say which is
   (mark, code) = each(("EUR", "EUR"), ("eur", "EUR"), ("KES", "KES"), ("€", "EUR"))
   holder = each("", " Dana")
   expect summary(
-    "Dec 7 Taxi 45 {each(mark, "JPY", "PEN")} 4421{holder}",
+    "Dec 7 Taxi {each("45", "-45")} {each(mark, "JPY", "PEN")} 4421{holder}",
     kind: :receipts,
   ) fails :two_amounts
   expect summary("Dec 7 Taxi 45.00 {mark} 4421", kind: :receipts) == "7|Taxi|45.00|{code}|4421"
@@ -287,4 +291,8 @@ test "a receipt's other numbers aren't amounts" {
   (amount, holder) = (each("€45.00", "45 EUR", "EUR 45.00"), each("", "Dana", "Card 4421"))
   line = "Dec 7~{merchant}~{amount}~{holder}".replace("~", each(" ", "\t"))
   expect summary(line, kind: :receipts) == "7|{merchant}|45.00|EUR|{holder}"
+}
+
+test "a dollar's code stays with its amount, even if a card's number follows" {
+  expect summary("Dec 7 Taxi $45.00 CAD 4421", kind: :receipts) == "7|Taxi|45.00|CAD|4421"
 }
