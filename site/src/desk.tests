@@ -1,5 +1,5 @@
 import test_tabs { BrowserTab, css, open_tab }
-import ./helpers { go_to, open_with, statement_with_credits }
+import ./helpers { go_to, open_with, owed, statement_with_credits }
 
 with test_tabs
 
@@ -176,4 +176,43 @@ test "a month from before charges were carried opens with its match and its waiv
   expect tab.texts(css("article .printed")) == ["NOPA", "AMAZON", "SNCF", "LYFT"]
   expect tab.texts(css("aside .printed")) == ["PARKING", "PAYMENT"]
   expect not tab.has_text(css("main"), "Carried")
+}
+
+// This was saved when a town's name was enough for the bulk. Chicago Taxi is matched with Starbucks
+// and Walgreens.
+const taxi_month: Str = embed "taxi_month.json"
+
+test "a match that would now need a second look is kept, even by Find matches" {
+  set_time_limit(2m)
+  tab = open_tab("/")
+  tab.store(:local, "month", taxi_month)
+  tab.reload()
+  expect tab.is_visible("3 of 4 settled") and tab.count(css(".alert")) == 0
+  go_to(tab, "Lists")
+  tab.click("Find matches")
+  expect question(tab).is_empty() and owed(tab) == ["Dana", "1 missing, for $36.00"]
+  expect tab.texts(css("article .printed")) == ["CHICAGO TAXI"]
+}
+
+// This was saved when 7-11 was taken for a date. Its one charge, at "Dana", is waived.
+const seven_eleven_month: Str = embed "seven_eleven_month.json"
+
+test "the waiver of a line that's now read differently lasts until the user agrees" {
+  set_time_limit(2m)
+  tab = open_tab("/")
+  tab.store(:local, "month", seven_eleven_month)
+  tab.reload()
+  expect owed(tab) == ["Company card", "Nothing missing"]
+  expect tab.texts(css("aside .printed")) == ["Dana"]
+  expect tab.has_text(css(".alert"), "now read differently")
+
+  go_to(tab, "Lists")
+  tab.click("Find matches")
+  expect question(tab) == ["Undo 1 waiver?"]
+  tab.click("Cancel")
+  expect tab.stored(:local, "month") == seven_eleven_month
+
+  tab.click("Find matches")
+  tab.click("Undo and go on")
+  expect owed(tab) == ["Dana", "1 missing, for $12.00"] and tab.count(css(".alert")) == 0
 }
