@@ -108,9 +108,13 @@ spec fn Sought.balances(self, charges: [Charge]) -> Bool {
 }
 
 spec fn Sought.may_be_tipped(self, charges: [Charge]) -> Bool {
-  @name.takes_tips() and every charge in charges {
-    Name(charge.merchant).takes_tips() and not has_ticket_number(charge.merchant)
-  }
+  @name.takes_tips() and every charge in charges { may_have_tip(charge) }
+}
+
+spec fn may_have_tip(charge: Charge) -> Bool {
+  opaque
+
+  Name(charge.merchant).takes_tips() and not has_ticket_number(charge.merchant)
 }
 
 spec fn Sought.is_their_card(self, charge: Charge) -> Bool {

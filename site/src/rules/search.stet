@@ -96,6 +96,14 @@ pub fn find_fits(charges: [Charge], receipts: [Receipt], known: Knowledge) -> Li
     are_all_tried(wholes + splits, sought, [charge], known.declined)
   }
 
+  prove every fit in wholes {
+    are_all_tried(wholes, sought, fit.made.charges, known.declined)
+  }
+
+  prove every fit in splits {
+    are_all_tried(splits, sought, fit.made.charges, known.declined)
+  }
+
   prove every fit in wholes + splits {
     are_all_tried(wholes + splits, sought, fit.made.charges, known.declined)
   }
@@ -121,6 +129,7 @@ pub fn find_fits(charges: [Charge], receipts: [Receipt], known: Knowledge) -> Li
     receipts.has(fit.made.receipt) and is_true_to_its_lines(fit, known)
   }
 
+  prove every line in posted { are_all_tried(wholes, sought, [line.charge], known.declined) }
   prove every line in posted {
     every receipt in receipts {
       if is_a_fit(receipt, [line.charge], known) { is_among(wholes, receipt, [line.charge]) }
@@ -247,6 +256,8 @@ fn Posted.new(charge: Charge) -> Posted {
 }
 
 fn Posted.takes_tips(self) -> Bool {
+  claim result == may_have_tip(@charge)
+
   @name.takes_tips() and not has_ticket_number(@charge.merchant)
 }
 
