@@ -10,21 +10,21 @@ Paperclip pairs a month of company card charges with their receipts. It sees thr
 
 Press **Try a sample month**, or go through the tabs with your own.
 
-1. **Lists.** Paste the statement and the receipts: a bank's CSV, cells from a spreadsheet, or lines such as `Dec 10 Hôtel Lutetia €824.00 Priya`. Lines that can't be read are pointed out. Credits are listed for a check, and so are carried charges and lines that last month had.
+1. **Lists.** Paste the statement and the receipts, or drop their files: a bank's CSV, cells from a spreadsheet, or lines such as `Dec 10 Hôtel Lutetia €824.00 Priya`. Lines that can't be read are pointed out. Credits are listed for a check, and so are carried charges and lines that last month had.
 2. **Proposals.** Accept or turn down each match that the page proposes. Those that rest on a guess are accepted one at a time.
 3. **Close calls.** Choose where several fit equally well.
 4. **Leftovers.** Drag a receipt and its charges together, or click them. That teaches the merchant's nickname, for this month and later ones.
 5. **Missing.** Copy a reminder for each cardholder, waive what needs no receipt, and add a tip that was charged on its own to its match.
-6. **Report.** Print the matches, or download them as CSV. A printout says if a search or a filter hides some, and the download has them all.
+6. **Report.** Print the matches, or download them as CSV. A printout says if a search or a filter hides some, but not if a cardholder's group is folded, which hides them too. The download has them all.
 
-Undo takes back any decision, until the page is reloaded or another tab makes a change. **Start a new month** keeps the nicknames, the rates and the unmatched receipts, and offers to carry over the charges that you're still chasing.
+Undo takes back any decision, until the page is reloaded or another tab makes a change. A double click on **Unmatch** or **Forget** can act on the next row too, which takes a second Undo. **Start a new month** keeps the nicknames, the rates and the unmatched receipts, and offers to carry over the charges that you're still chasing. It drops any line that couldn't be read, without saying so. Trying the sample on a card that isn't in USD leaves it in USD and drops your rates, unless you Undo.
 
 ## The rules that it keeps
 
 The proofs are about one month's lines, as they were read. A line that's misread still balances, and can land on the wrong person's list. These are only tested, for every rule below:
 
-- **Reading the lists:** each line's date, merchant, amount, currency and cardholder, and listing the credits.
-- **Recognizing names:** whether two merchants or two people are the same, whether a cardholder is a person or a card's number, who takes tips, and what's a ticket number.
+- **Reading the lists:** taking each dropped file, each line's date, merchant, amount, currency and cardholder, and listing the credits.
+- **Recognizing names:** whether two merchants or two people are the same, whether a name is fully or partly recognized, whether a cardholder is a person or a card's number, who takes tips, and what's a ticket number.
 - **What the search is told:** that it gets the month's own rates, nicknames, cardholders and refusals.
 - **The screens:** all that's drawn, printed, copied or downloaded, and that a button acts on just the lines that it shows.
 - **Saving, Undo, Redo, and two tabs that act at once.**
@@ -57,15 +57,15 @@ A receipt **fits** some charges if they keep the limits under "What's proposed",
 
 ## The owner's rules
 
-- **No guess is accepted in bulk.** Each proposal is shown once, under the first of these headings that applies, and is then accepted on its own. Only those under none go with **Accept these**. The headings don't affect ranking, close calls or matching by hand.
+- **No guess that the page knows of is accepted in bulk.** Each proposal is shown once, under the first of these headings that applies, and is then accepted on its own. Only those under none go with **Accept these**. The headings don't affect ranking, close calls or matching by hand.
   1. **Worth a second look** says what's in doubt about each:
      - The merchant's name is only partly recognized, or not at all.
-     - The receipt names someone who isn't on the statement, and one of its charges names a person. Both names are given. A cardholder with a digit in it is a card's number, and one with no letter is nobody, in either list. So Sam's receipt still goes in bulk with a charge on card 4421.
+     - The receipt names someone who isn't on the statement, and one of its charges names a person. Both names are given. For this, a cardholder with a digit in it is a card's number, and one with no letter is nobody, in either list. So Sam's receipt still goes in bulk with a charge on card 4421. But if Sam is on the statement too, the receipt doesn't fit that charge at all, nor one that has a dash under Cardholder, which gets a missing list called "-".
      - It's in parts, and the limit of 14 left out a charge that could be one of that receipt's parts, so other charges might add up too. A charge that has an exact receipt of its own isn't counted, so a rival set that needs one can still be missed.
   2. **Check the tip** has any proposal with a tip.
   3. **Check the conversion** has any foreign receipt, unless every one of its charges quotes an amount in the receipt's currency. The difference might be a tip or another purchase. Once it's accepted, all of it is reported as an exchange difference.
 - **Credits are listed for a check.** Under the statement, Lists says how many lines were read as credits and for how much, and shows each, since they need no receipt. Those beyond five are behind a button. A line for 0.00 isn't a credit. Nothing makes you look, so a purchase that's typed as a credit is excused until you mend its line.
-- **Carried-over receipts never expire.** Delete their lines yourself. An old one can sway the guess at the order of day and month, and one that's about a year old can lend its year to dates that have none.
+- **Carried-over receipts never expire.** Delete their lines yourself. They're only lines in the box, so pasting over it drops them without a question, and one in the card's currency changes currency if the card does. An old one can sway the guess at the order of day and month, and one that's about a year old can lend its year to dates that have none.
 - **Find matches asks first** if it would undo any match or waiver, and says how many. Cancelling leaves the month as it was, and your edits in the boxes. A charge that was waived and then matched counts as a match. If another tab adds to what would be undone while you're being asked, you're asked again. A waiver that's undone doesn't come back with its line.
 
 ## When a name is fully recognized
@@ -85,7 +85,7 @@ A receipt **fits** some charges if they keep the limits under "What's proposed",
 - **A statement line that the month just closed already had is left out,** and Lists shows it. It has to have the same date, description, amount and cardholder as one of that month's charges, whether that was carried, matched, waived or a credit. The limits are:
   - Each of those charges leaves out one line, the first. So a real second purchase is left out too if the statement doesn't also have the first, and you have to type it again.
   - Earlier months aren't remembered, apart from the charges that were carried into the month just closed. Nor is a line that was itself left out.
-  - A line that the bank has reworded or redated counts as a new charge. The foreign amount isn't compared.
+  - A line that the bank has reworded or redated, or that the page now reads differently, counts as a new charge. The foreign amount isn't compared.
   - Nothing is left out while the card's currency differs from that month's, since the amounts then aren't the same.
 - **Carried charges come first** on their cardholder's missing list, with the longest carried at the top. The reminder asks for them in a paragraph that says they're overdue.
 - **Waiving a carried charge takes a reason,** which can't be blank, and is shown and printed under "No receipt needed". Restoring the charge drops the reason and keeps its months.
@@ -111,13 +111,13 @@ A receipt **fits** some charges if they keep the limits under "What's proposed",
 - **What's proposed.** A tip may be up to 30%, or 2.00 on a small bill, in the receipt's currency, and never more than the bill. A conversion may be 10% off, unless the statement quotes the foreign amount. A charge may post from two days before its receipt to 7 days after, or 14 if it's exact, or 21 if it's a part. An order may have up to six parts, with no tip, which are sought among the merchant's 14 nearest charges that have no exact receipt. You can go further by hand.
 - **Parts that are found for one receipt are tried on every other,** even one that has an exact charge, so a second receipt for the same parts is never missed. A charge beyond the nearest 14 is only tried in the place of a part for the same amount, in a receipt's best set. Any other set that needs it isn't a rival. Unless the statement quotes their foreign amounts, converted parts are only found if they're all of the merchant's charges within reach of some receipt. If the receipt could do without one of them, they aren't proposed, and dragging them together waits for you to press **Match**.
 - **If more than 36 sets of parts add up to a receipt,** as with many equal charges, only the best two are kept, and the best that has each charge. If none of those is right, turn them down and match by hand.
-- **A receipt names a cardholder** by any of their names or initials. A name that's cut short, such as "Chris", only counts if it's nobody's whole name. A receipt that names nobody on the statement may be for anyone's charge.
-- **A nickname is the first two telling words of a charge,** or more if those are a bank's usual wording, such as "Purchase authorized on". If the page doesn't know your bank's wording, it may learn that as a nickname, which you can forget under **Nicknames & rates**. Unmatching forgets what a match taught, unless another match shows it too.
+- **A receipt names a cardholder** by any of their names, or by initials with points or spaces, such as "D.W." but not "DW". A name that's cut short, such as "Chris", only counts if it's nobody's whole name. So Dan's receipt goes in bulk with Dana's charge, if Dan isn't on the statement. A receipt that names nobody on the statement may be for anyone's charge.
+- **A nickname is the first two telling words of a charge,** or more if those are a bank's usual wording, such as "Purchase authorized on". If the page doesn't know your bank's wording, it may learn that as a nickname, which you can forget under **Nicknames & rates**. Unmatching forgets what a match taught, unless another match shows it too. Undoing a match by editing or deleting its line doesn't.
 - **A ticket gets no tip.** No proposal or close call has a tip if the charge's description has a ticket number, which is a run of exactly 13 digits. Nor does it if either name has one of a few words, such as "airlines" or "Staples". A name can't settle who takes tips, so a grocer, or an airfare with no such number, may still be proposed with one. By hand you can tip anyone.
 - **There's no "other difference".** If a gift card paid for part of a receipt, change that receipt's line to what the card paid.
 - **A match has one receipt.** If one charge covers several, enter them as one line.
 - **The built-in exchange rates are rough,** since the page fetches nothing. Enter your own under **Nicknames & rates** before accepting, since a match keeps its rate. A tip abroad is only recognized if the statement quotes the foreign amount. Otherwise you can enter it when matching by hand.
-- **Refunds and payments need no receipt.** If most of a statement's amounts are negative, those are read as its purchases. Tables that have different headings are different statements, and so are the lines above the first table. A line that's typed under a table goes by that table. What's in a Credit column, or is marked CR or Credit, is always a credit, and isn't counted toward that.
+- **Refunds and payments need no receipt.** If most of a statement's amounts are negative, those are read as its purchases. Tables that have different headings are different statements, and so are the lines above the first table. A line that's typed under a table goes by that table. What's in a Credit column, or is marked CR or Credit, is always a credit, and isn't counted toward that. If a statement has no more purchases than other credits, its signs can be read the wrong way round.
 - **Editing a line undoes its match or waiver,** if you agree. Adding other lines doesn't, unless they change how it's read: the order of day and month, a missing year, or whether the statement is mostly negative. Changing the card's currency undoes every match. Of identical lines, the first are the ones that are left out for last month's, so deleting one can undo the match or waiver of the last.
 
 ## How the lists are read
@@ -126,12 +126,17 @@ A receipt **fits** some charges if they keep the limits under "What's proposed",
   - The files become one list. So a file with no headings is read by those of the file above it, and a line that's in two files counts twice.
   - **Open a file** takes one at a time.
 - **Every line that isn't blank or a heading is read or pointed out.** Under headings, a row of empty cells counts as blank, and a quoted cell may run over several lines, which are read as one row. If two of those lines look like rows of their own, the quotation mark is pointed out as a stray.
+- **Any line with a date, a merchant and an amount is a charge or a receipt,** even a PDF's closing balance, or a charge that a Status column says was declined.
+- **If the merchant comes before the date, a number that ends its name can be taken for the day,** with no warning. `Motel 6 Dec 22 89.00` is "Motel 22" on December 6, so put the date first.
 - **A date with no year** is put near the statement's most recent date that has one. Failing that, it goes by the most recent receipt that has one, if that's within a month of some date that has none. Otherwise it's in the past eleven months or the next one.
 - **Without headings, a second date that has no year is only a posting date if it's written like the first,** as in `12/07 12/08` or `Dec 7 Dec 8`. Otherwise it belongs to the merchant's name, as `7-11` and `24/7` do after `Dec 5` or `2026-12-05`. Two dates are alike if both have slashes, both have dashes, or both spell the month on the same side of the day. After a date that ends with its year, the numbers also need two digits each, as in `12/07/2026 12/08`. The limits are:
   - A name that is written like the date is lost, as in `12/06 24/7 PARKING` or `12-03,7-11,12.00,Dana`. Spell the month, or use headings.
   - The line's first date is always its own, so such a name can't come before it. `7-11 Dec 3 12.00` is pointed out, like any merchant that's just a spelled date after a date such as `12/03`, but `24/7 Parking Dec 3 8.00` and `7-11,2026-12-03,12.00,Dana` are misread.
 - **A receipt is for its Total,** where the receipts have both an Amount and a Total column. If that cell can't be read, the line is pointed out. The Total is in the Amount's currency, unless its heading names another. Only those two headings count, so "Grand Total" doesn't, and a Tax column is never added on. In a statement, Amount comes before Total.
-- **A currency is a code or a common symbol,** beside the amount, in brackets in its heading, or under Currency, CCY or Currency Code. Without headings, about 40 codes are known on either side of the amount.
+- **A currency is a code or a common symbol,** beside the amount, in brackets in its heading, or under Currency, CCY or Currency Code. Without headings, about 40 codes are known on either side of the amount. The limits are:
+  - The symbols are $, €, £, ¥, ₹, ₩ and a few such as C$. Any other is ignored if a space parts it from the number, so `450 ฿` is in the card's currency, with no warning. Write `450 THB`.
+  - In a heading's brackets, any three capitals are taken for a code, even `Total (TTC)`, and a name is ignored, as in `Amount (euros)`.
+  - Under headings, a currency in the Cardholder column or under any other heading isn't read.
 - **In receipts without headings, a word straight after the amount can be its currency:** euro, pound, yen or dollar, singular or plural and in any case, which mean what €, £, ¥ and $ do, or any current ISO code in capitals. So `20.10 BOB` is in bolivianos and `20.10 Bob` is Bob's, and `12.00 Dollar Tree` needs its merchant first. `5 Dollar Pizza 12` is pointed out, but is read if the 12 has its cents. ANG, BGN and CUC, which were only just withdrawn, count too. Any other word there, such as "pesos", is the cardholder, and so are these in a statement, apart from those 40 codes.
 - **Without headings, a receipt that has more than one amount is pointed out,** whatever their currencies, as `€45.00 (VAT €4.09)` and `£120 (£20 tip)` are. So is one whose amount could be either of two bare whole numbers, with a currency's code or symbol between them. `Taxi 45 EUR 4421` and `Pier 39 EUR 45` both need their cents, unless the name has a cell of its own. The limits are:
   - A second number only counts if it has cents or a currency. So `Dinner £120 tip 20` is for £120, but `Dinner 120 tip £20` is for £20, and `Taxi 45 Dana 4421` is for 4,421.00.

@@ -1,5 +1,7 @@
 # Reviews
 
+Each review tells what was seen at its commit. Since then, bugs 1 and 2 of the first and 1 to 3 of the second have been fixed, and so have the Type column's credits and the tip on `APPLE PAY NOPA`. README.md gives the limits that the rest leave.
+
 ## 2027-01-08, of 8ccbf01
 
 I built the release, and worked it in Chromium with real clicks, drags and keys. I tried adding tips (the 30% limit, several matches, a double click, a second Enter, Undo, two tabs, a reload, a phone), three months of carrying with statements that overlap, odd lines with and without headings, Japanese and Russian names, full storage, the downloads, the printed report, and the gaps that are listed last. Adding a tip and carrying charges kept their rules, and I saw no proved rule broken. With 600 tipped rides, 300 equal fares or 200 orders in parts, no press took over 1.3 seconds.
