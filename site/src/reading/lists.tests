@@ -464,3 +464,45 @@ test "a statement's line may quote its foreign amount" {
   expect charges.map(one => (one.amount, one.quote))
     == [(961.94, Quote { amount: 824.00, currency: "EUR" })]
 }
+
+test "where a code counts depends on how well it's known, on its case and on the list" {
+  lists = read("Dec 3 TALISMAN 5000.00 KES\nDec 3 LIMA 100.00 PEN", receipts: """
+    Dec 3 Talisman KES 5000.00
+    Dec 3 Lima 100.00 PEN
+    Dec 3 Flore 45.00 eur
+    Dec 3 Talisman 5000.00 kes
+    Dec 3 Lima PEN 100.00
+    """)
+  expect lists.receipts.map(one => one.summary()) == [
+    "Talisman|5000.00|KES|", "Lima|100.00|PEN|", "Flore|45.00|EUR|", "Talisman|5000.00||Kes",
+    "Lima PEN|100.00||",
+  ]
+  expect lists.charge_notes.problems == [Problem { line: 1, fault: :wrong_currency }]
+  expect lists.charges.map(one => (one.amount, one.cardholder)) == [(100.00, "Pen")]
+}
+
+test "a symbol that gives a receipt its currency also shows up a second amount" {
+  lists = read("", receipts: """
+    Dec 3 Chai ₹450
+    Dec 3 Kimbap ₩4500
+    Dec 3 Tims C$4.50
+    Dec 3 Chai ₹450 (GST ₹20)
+    Dec 3 Kimbap ₩4500 tip ₩500
+    Dec 3 Som Tam ฿450
+    """)
+  expect lists.receipts.map(one => one.summary())
+    == ["Chai|450.00|INR|", "Kimbap|4500.00|KRW|", "Tims|4.50|CAD|"]
+  expect lists.receipt_notes.problems.map(problem => (problem.line, problem.fault))
+    == [(4, :two_amounts), (5, :two_amounts), (6, :no_amount)]
+}
+
+test "a description may have a store's number or a foreign amount, but not in a cell of its own" {
+  text = "Dec 3~STAPLES_114~20.10~Dana\nDec 11~LUTETIA_824.00 EUR~961.94~Priya"
+  charges = read(text.replace("~", each(" ", ";")).replace("_", " ")).charges
+  expect charges.map(one => (one.merchant, one.amount, one.cardholder))
+    == [("STAPLES 114", 20.10, "Dana"), ("LUTETIA 824.00 EUR", 961.94, "Priya")]
+  expect charges.map(one => one.quote) == [none, Quote { amount: 824.00, currency: "EUR" }]
+
+  apart = read(text.replace("~", ";").replace("_", ";"))
+  expect apart.charge_notes.problems.map(problem => problem.fault) == [:two_amounts, :two_amounts]
+}

@@ -106,3 +106,17 @@ test "every dropped file is taken or named, unless the user cancels" {
     if not faults.is_empty() { tab.click("Dismiss") }
   }
 }
+
+test "a dropped file that has no headings is read by those of the file above it" {
+  set_time_limit(2m)
+  tab = open_tab("/")
+  headed = "Cardholder,Date,Description,Amount\nDana,2026-12-04,NOPA,48.00"
+  tab.add_file("dana.csv", "text/csv", headed.bytes)
+  tab.add_file("sam.csv", "text/csv", "Sam,2026-12-05,ZUNI,20.00".bytes)
+  tab.drop_files(role(:group, "Card charges list"), ["dana.csv", "sam.csv"])
+  expect charges_found(tab) == ["2 charges for $68.00"] and tab.count(css(".problems")) == 0
+
+  tab.click("Find matches")
+  expect owed(tab) == ["Dana", "1 missing, for $48.00", "Sam", "1 missing, for $20.00"]
+  expect tab.texts(css("article .printed")) == ["NOPA", "ZUNI"]
+}

@@ -235,3 +235,22 @@ test "other shops in a taxi's town aren't the same merchant" {
   for merchant in ["Chicago Taxi", "Nopa"] { tab.press_in("Accept {merchant}", "enter") }
   expect owed(tab) == ["Dana", "2 missing, for $30.00"]
 }
+
+test "a name needs a second look unless it's all there, or comes first after known wording" {
+  set_time_limit(2m)
+  (merchant, printed, heading, naming) = each(
+    ("Chicago Taxi", "YELLOW TAXI CHICAGO", "", "Same merchant"),
+    ("Nopa Restaurant", "POS DEBIT 1204 NOPA", "", "Same merchant"),
+    ("Nopa Restaurant", "DD *NOPA", "Worth a second look", "Names only partly alike"),
+    ("7-11", "7-11 CHICAGO IL", "Worth a second look", "Same amount, different name"),
+  )
+  tab = open_with("Dec 4 {printed} 21.37", "Dec 3 {merchant} 21.37")
+  expect tab.texts(css("main h2")).join("") == heading
+  expect tab.texts(css(".reasons .badge")) == [naming, "Posted 1 day later"]
+}
+
+test "7-11 isn't recognized beside its town, so a round amount is left over" {
+  tab = open_with("Dec 4 7-11 CHICAGO IL 12.00", "Dec 3 7-11 12.00")
+  go_to(tab, "Proposals")
+  expect tab.is_visible("There are no proposals to review.")
+}

@@ -119,3 +119,18 @@ test "a rate that's typed in the tray stays as more parts are picked" {
   tab.click(card_for("$53.50"))
   expect tab.texts(css(".sum dd")) == ["$110.00", "+$3.50", "$113.50"]
 }
+
+test "a notice moves to the top of the window while lines are picked" {
+  set_time_limit(2m)
+  tab = open_with("Dec 4 AAAA 11.00\nDec 5 BBBB 12.00", "Dec 4 Nopa 11.00\nDec 5 Shell 12.00")
+  tab.resize(1280, 800)
+  tab.drag(css(".line .merchant", text: "Nopa"), css(".line .merchant", text: "AAAA"))
+  expect tab.bounding_box(css(".toast")).y > 650.0
+
+  tab.click(css(".line .merchant", text: "Shell"))
+  notice = tab.bounding_box(css(".toast"))
+  expect notice.y < 150.0 and not notice.overlaps(tab.bounding_box(css(".tray")))
+
+  tab.click("Clear")
+  expect tab.bounding_box(css(".toast")).y > 650.0
+}
