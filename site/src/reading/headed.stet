@@ -1,9 +1,9 @@
 // Reads a list that has column headings, such as a bank's export or cells from a spreadsheet.
 import csv
-import ../rules/rates { known_currencies }
+import ./currencies { currency_in_heading }
 import ./dates { read_date }
 import ./loose { read_line, read_loose }
-import ./prices { Price, could_be_thousands, currency_of, digit_pattern, read_price }
+import ./prices { Price, could_be_thousands, digit_pattern, read_price }
 import ./rows {
   Fault, Headings, ListKind, Problem, Row, Sheet, cells_of, is_dashed_out, lines_of, tidy,
 }
@@ -258,11 +258,7 @@ fn Columns.currency_is_of_original(self) -> Bool {
 fn Columns.heading_currency(self, role: Role) -> Text? {
   heading = @cell(@names, role)
   note = (try heading.cut('(').1).trim_suffix(")").trim_prefix("in ")
-  if known_currencies.has(note.upper_ascii()) {
-    note.upper_ascii()
-  } else {
-    currency_of(note, @card)
-  }
+  currency_in_heading(note, @card)
 }
 
 fn Columns.cell(self, cells: [Text], role: Role) -> Text {

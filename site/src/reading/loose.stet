@@ -1,14 +1,10 @@
 // Reads a list with no headings, such as lines that were typed or copied from a PDF. A line has a
 // date, a merchant and an amount, and may end with the cardholder.
 import unicode
-import ../rules/rates { known_currencies }
-import ./currency_words { currency_mark }
+import ./currencies { counts_on_either_side, has_symbol, mark_after_amount }
 import ./dates { WrittenDate, is_posting_date, read_date }
 import ./prices { Price, could_be_thousands, digit_pattern, read_price }
 import ./rows { Fault, ListKind, Problem, Row, Sheet, cells_of, is_dashed_out, tidy }
-
-// These have no built-in rate. Some are words too, so they only count in capitals.
-const other_codes = "ARS CLP COP EGP IDR ILS ISK KES MAD MYR NGN PHP QAR SAR TRY TWD UAH VND"
 
 // These may come between an amount and the next word, as in "VAT:4.09".
 const joiners = ascii_set(" :;/+=*!?[]")
@@ -201,8 +197,6 @@ fn unpunctuated(text: Str) -> List<Text> {
   parts.filter(word => not word.is_empty())
 }
 
-fn has_symbol(word: Str) -> Bool { word.chars.any(c => c is '$' | '€' | '£' | '¥' | '₹' | '₩') }
-
 fn has_cents(word: Str) -> Bool { digit_pattern(word).last_bytes(3) is ".99" | ",99" }
 
 // In "Taxi 45 EUR 4421" and "Pier 39 EUR 45", the currency could be either number's.
@@ -216,7 +210,7 @@ fn shares_currency(found: Found, words: [Text], card: Str) -> Bool {
   }
 
   // A currency's name, such as "euros", only ever follows its number.
-  is_name = currency_mark(mark) is some(meant) and meant != mark
+  is_name = mark_after_amount(mark) is some(meant) and meant != mark
   not is_name and [found.number, other].all(at => is_bare(words.get(at) else "", card))
 }
 
@@ -325,7 +319,7 @@ fn find_prices(words: [Text], kind: ListKind, card: Str) -> List<Found> {
 
     // As in "− 5.00 €" or "$ 5.00 CAD", there may be a part of the amount on each side.
     is_signed = with_previous is some(signed) and signed.price.currency is none
-    is_named_next = kind == :receipts and not is_next_wanted and currency_mark(next) is not none
+    is_named_next = kind == :receipts and not is_next_wanted and mark_after_amount(next) is not none
     with_both = if with_previous is not none and is_next_free and (is_signed or is_named_next) {
       price_in(words, at - 1, at + 2, kind, card)
     } else {
@@ -385,7 +379,7 @@ fn price_in(words: [Text], start: Int, end: Int, kind: ListKind, card: Str) -> F
 
   if kind == :statement { return none }
   figure = text.first_bytes((try text.bytes.find_last_where(c => c.is_digit())) + 1)
-  mark = try currency_mark(text.trim_prefix(figure))
+  mark = try mark_after_amount(text.trim_prefix(figure))
   (_, is_sure) = try plain_price(figure, card)
   Found { price: try read_price("{figure} {mark}", card), start, number, end, is_sure }
 }
@@ -395,7 +389,7 @@ fn plain_price(text: Str, card: Str) -> (Price, Bool)? {
   price = try read_price(text, card)
 
   // Any three letters could be a code, and "Sam" isn't one.
-  if price.currency is some(code) and not is_currency(code, text) { return none }
+  if price.currency is some(code) and not counts_on_either_side(code, text) { return none }
   (price, price.currency is not none or text.has('.') or text.has(','))
 }
 
@@ -414,7 +408,3 @@ fn has_decimals(word: Str) -> Bool {
 }
 
 fn has_digit(word: Text) -> Bool { word.bytes.any(c => c.is_digit()) }
-
-fn is_currency(code: Str, written: Str) -> Bool {
-  known_currencies.has(code) or (other_codes.contains(code) and written.contains(code))
-}

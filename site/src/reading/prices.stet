@@ -1,5 +1,6 @@
 // Reads an amount as people and banks write it, such as "$1,299.00", "42,50 €" or "(8.00)".
 import ../rules/money { Amount, Currency, Money }
+import ./currencies { currency_of, is_code }
 
 // `currency` is none if the text doesn't say. A marked credit is one that says so in words, and not
 // just by its sign, which some banks write the other way round.
@@ -12,7 +13,6 @@ pub fn Price.as_marked_credit(self) -> Price { Price { ..@as_credit(), is_marked
 
 const signs = ascii_set("-+() ")
 const group_marks = ascii_set(".,' ")
-const letters = ascii_set_where(c => c is 'A'..='Z')
 
 // `card` is the card's currency, which settles what a shared symbol such as "$" means.
 pub fn read_price(written: Str, card: Str) -> Price? {
@@ -40,25 +40,6 @@ pub fn read_price(written: Str, card: Str) -> Price? {
   Price { amount, currency, is_marked_credit: marks.has("CR") }
 }
 
-// Reads a code or a symbol, in capitals.
-pub fn currency_of(mark: Str, card: Str) -> Currency? {
-  match mark {
-    "$" => if card is "CAD" | "AUD" | "NZD" | "SGD" | "HKD" | "MXN" { card } else { "USD" }
-    "¥" => if card == "CNY" { card } else { "JPY" }
-    "KR" if card is "SEK" | "NOK" | "DKK" => card
-    "€" => "EUR"
-    "£" => "GBP"
-    "₹" => "INR"
-    "₩" => "KRW"
-    "US$" => "USD"
-    "C$" | "CA$" => "CAD"
-    "A$" | "AU$" => "AUD"
-    "MX$" => "MXN"
-    "R$" => "BRL"
-    else => if is_code(mark) { mark } else { none }
-  }
-}
-
 // Whether an amount is a whole number of one to three digits, as the thousands of a larger one are.
 pub fn could_be_thousands(written: Str) -> Bool { digit_pattern(written) is "9" | "99" | "999" }
 
@@ -71,8 +52,6 @@ pub fn digit_pattern(written: Str) -> Text {
 
   pattern
 }
-
-fn is_code(mark: Str) -> Bool { mark.size == 3 and mark.bytes.all(c => letters.has(c)) }
 
 fn read_number(text: Str) -> Money? {
   point = text.bytes.find_last_where(c => c is '.' | ',')
