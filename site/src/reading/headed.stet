@@ -1,12 +1,11 @@
 // Reads a list that has column headings, such as a bank's export or cells from a spreadsheet.
 import csv
 import ./currencies { currency_in_heading }
+import ./dashes { is_dashed_out }
 import ./dates { read_date }
 import ./loose { read_line, read_loose }
 import ./prices { Price, could_be_thousands, digit_pattern, read_price }
-import ./rows {
-  Fault, Headings, ListKind, Problem, Row, Sheet, cells_of, is_dashed_out, lines_of, tidy,
-}
+import ./rows { Fault, Headings, ListKind, Problem, Row, Sheet, cells_of, lines_of, tidy }
 
 // Each role goes to the column with the earliest of its headings, unless a role above has it.
 table Role          | headings: Str {

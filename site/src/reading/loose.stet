@@ -2,9 +2,10 @@
 // date, a merchant and an amount, and may end with the cardholder.
 import unicode
 import ./currencies { counts_on_either_side, has_symbol, mark_after_amount }
+import ./dashes { is_dash, is_dash_or_minus, is_dashed_out, long_dash }
 import ./dates { WrittenDate, is_posting_date, read_date }
 import ./prices { Price, could_be_thousands, digit_pattern, read_price }
-import ./rows { Fault, ListKind, Problem, Row, Sheet, cells_of, is_dashed_out, tidy }
+import ./rows { Fault, ListKind, Problem, Row, Sheet, cells_of, tidy }
 
 // These may come between an amount and the next word, as in "VAT:4.09".
 const joiners = ascii_set(" :;/+=*!?[]")
@@ -117,15 +118,15 @@ fn without_marks(cells: [Text], card: Str) -> List<Text> {
     // A hyphen after an amount would be read as its sign, and a long dash never is.
     is_trailing_dash =
       is_dashed_out(cell.trim()) and plain_price((kept.last() else "").trim(), card) is not none
-    kept.push(if is_trailing_dash { cell.replace(cell.trim(), "—") } else { cell })
+    kept.push(if is_trailing_dash { cell.replace(cell.trim(), long_dash) } else { cell })
   }
 
   kept
 }
 
 fn is_sign_or_symbol(text: Str, card: Str) -> Bool {
-  is_dash(text)
-    or text is "+" | "−" | "(" | ")"
+  is_dash_or_minus(text)
+    or text is "+" | "(" | ")"
     or read_price("{text} 1", card)?.currency is not none
 }
 
@@ -259,8 +260,6 @@ fn pieces_of(written: [Text]) -> List<Piece> {
 }
 
 fn texts(pieces: [Piece]) -> List<Text> { pieces.map(piece => piece.text) }
-
-fn is_dash(text: Str) -> Bool { text is "-" | "–" | "—" }
 
 // Removes the first date from the words, along with a posting date that comes straight after it.
 // Also says whether a dash followed either.

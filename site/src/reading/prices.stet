@@ -1,6 +1,7 @@
 // Reads an amount as people and banks write it, such as "$1,299.00", "42,50 €" or "(8.00)".
 import ../rules/money { Amount, Currency, Money }
 import ./currencies { currency_of, is_code }
+import ./dashes { minus_sign }
 
 // `currency` is none if the text doesn't say. A marked credit is one that says so in words, and not
 // just by its sign, which some banks write the other way round.
@@ -16,7 +17,8 @@ const group_marks = ascii_set(".,' ")
 
 // `card` is the card's currency, which settles what a shared symbol such as "$" means.
 pub fn read_price(written: Str, card: Str) -> Price? {
-  text = written.replace("−", "-").replace("\u{a0}", " ").replace("\u{202f}", " ").upper_ascii()
+  text =
+    written.replace(minus_sign, "-").replace("\u{a0}", " ").replace("\u{202f}", " ").upper_ascii()
   first_digit = try text.bytes.find_where(c => c.is_digit())
   start = if text.get(first_digit - 1) == '.' { first_digit - 1 } else { first_digit }
   end = (try text.bytes.find_last_where(c => c.is_digit())) + 1

@@ -43,11 +43,6 @@ pub fn lines_of(text: Str) -> List<Text> {
 // Puts text on one line, with single spaces.
 pub fn tidy(text: Str) -> Text { text.words().list().map(word => Text(word)).join(" ") }
 
-// Whether a cell has nothing but dashes of any kind, as an empty one often does.
-pub fn is_dashed_out(cell: Str) -> Bool {
-  not cell.is_empty() and cell.chars.all(c => c is '-' | '–' | '—' | '−')
-}
-
 const leniency = csv.Leniency { quotes: :allow_stray, trim_around_quotes: true }
 
 // Returns no cells if the line's quotation marks don't pair up.
