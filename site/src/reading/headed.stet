@@ -139,11 +139,7 @@ fn Columns.read_section(self, lines: [Text], lines_above: Int, edit sheet: Sheet
 
 // A late receipt is often just typed under the table.
 fn Columns.read_row_or_line(self, cells: [Text], text: Str, line: Int) -> Row {
-  if cells.size < min_cells { return read_line(text, line, @kind, @card) }
-
-  row = @read_row(cells, line)
-  if @may_have_lost_hundreds(cells) { fail Fault.split_amount }
-  row
+  if cells.size < min_cells { read_line(text, line, @kind, @card) } else { @read_row(cells, line) }
 }
 
 // The first row's cells, and how many lines it takes, since a quoted cell may have line breaks.
@@ -167,7 +163,8 @@ fn Columns.first_row(self, lines: [Text]) -> (List<Text>, Int)? {
 }
 
 fn Columns.is_row_by_itself(self, text: Str) -> Bool {
-  _ = @read_row(@unquoted_cells(text), 1) catch _ { return false }
+  // Taking out the quotation marks is enough to split "1,299.00".
+  _ = @read_row(@unquoted_cells(text), 1) catch fault { return fault == :split_amount }
   true
 }
 
@@ -180,13 +177,16 @@ fn Columns.read_row(self, cells: [Text], line: Int) -> Row {
     fail Fault.extra_cells
   }
 
-  if @is_amount_split(cells) { fail Fault.extra_cells }
+  split = @comma_split(cells)
+  if split == :certain { fail Fault.extra_cells }
 
   date = read_date(@cell(cells, :date)) else fail Fault.no_date
   merchant = @cell(cells, :merchant)
   if merchant.is_empty() { fail Fault.no_merchant }
 
   price = @price(cells) else fail Fault.no_amount
+  if split == :possible { fail Fault.split_amount }
+
   Row {
     line,
     date,
@@ -197,27 +197,32 @@ fn Columns.read_row(self, cells: [Text], line: Int) -> Row {
   }
 }
 
-// An unquoted 1,299.00 or 42,50 becomes two cells, which fit under the headings if the row is
-// short.
-fn Columns.is_amount_split(self, cells: [Text]) -> Bool {
-  at = @positions.get(:amount) else return false
-  next = cells.get(at + 1) else return false
-  has_text_role = @positions.get(:cardholder) == at + 1 or @positions.get(:currency) == at + 1
-  has_text_role
-    and @separator == ','
-    and next.get(0) is some('0'..='9')
-    and read_price("{cells[at]},{next}", @card) is not none
-}
+// Whether a comma has split a row's amount. An unquoted 1,299.00 or 42,50 becomes two cells, which
+// still fit under the headings if the row is short.
+type Split = unlikely | possible | certain
 
-// Under any other heading, the next cell may be a number of its own. It's only in doubt if it looks
-// just like the end of 1,299.00.
-fn Columns.may_have_lost_hundreds(self, cells: [Text]) -> Bool {
-  at = @positions.get(if @is_under_credit(cells) { :credit } else { :amount }) else return false
-  next = cells.get(at + 1) else return false
-  @separator == ','
-    and could_be_thousands(cells[at])
-    and next.size == 6
-    and digit_pattern(next) == "999.99"
+fn Columns.comma_split(self, cells: [Text]) -> Split {
+  if @separator != ',' { return :unlikely }
+
+  // The end of an amount is no cardholder or currency, so there the row has a cell too many.
+  if @positions.get(:amount) is some(at) and cells.get(at + 1) is some(next) {
+    is_under_text = @positions.get(:cardholder) == at + 1 or @positions.get(:currency) == at + 1
+    if is_under_text
+        and next.get(0) is some('0'..='9')
+        and read_price("{cells[at]},{next}", @card) is not none {
+      return :certain
+    }
+  }
+
+  // Under any other heading, the next cell may be a number of its own. It's only in doubt if it
+  // looks just like the end of 1,299.00.
+  at = @positions.get(if @is_under_credit(cells) { :credit } else { :amount }) else return :unlikely
+  next = cells.get(at + 1) else return :unlikely
+  if could_be_thousands(cells[at]) and next.size == 6 and digit_pattern(next) == "999.99" {
+    :possible
+  } else {
+    :unlikely
+  }
 }
 
 fn Columns.is_under_credit(self, cells: [Text]) -> Bool {
