@@ -1,9 +1,10 @@
 // Reads a list with no headings, such as lines that were typed or copied from a PDF. A line has a
 // date, a merchant and an amount, and may end with the cardholder.
 import unicode
-import ./currencies { counts_on_either_side, has_symbol, mark_after_amount }
+import ./currencies { has_symbol }
 import ./dashes { is_dash, is_dash_or_minus, is_dashed_out, long_dash }
 import ./dates { WrittenDate, is_posting_date, read_date }
+import ./loose/amounts { Found, find_prices, has_digit, plain_price }
 import ./prices { Price, could_be_thousands, digit_pattern, read_price }
 import ./rows { Fault, ListKind, Problem, Row, Sheet, cells_of, tidy }
 
@@ -165,7 +166,7 @@ fn read_words(text: Str, line: Int, kind: ListKind, card: Str) -> Row {
 
   // A receipt quotes no foreign amount, so a second one may be its tax or its tip.
   if kind == :receipts {
-    if has_other_amount([before, after], merchant, card) or shares_currency(chosen, words, card) {
+    if has_other_amount([before, after], merchant, card) or chosen.is_owner_in_doubt(words, card) {
       fail Fault.two_amounts
     }
   }
@@ -199,23 +200,6 @@ fn unpunctuated(text: Str) -> List<Text> {
 }
 
 fn has_cents(word: Str) -> Bool { digit_pattern(word).last_bytes(3) is ".99" | ",99" }
-
-// In "Taxi 45 EUR 4421" and "Pier 39 EUR 45", the currency could be either number's.
-fn shares_currency(found: Found, words: [Text], card: Str) -> Bool {
-  if found.price.currency is none or found.end - found.start != 2 { return false }
-
-  (mark, other) = if found.start < found.number {
-    (words[found.start], found.start - 1)
-  } else {
-    (words[found.number + 1], found.end)
-  }
-
-  // A currency's name, such as "euros", only ever follows its number.
-  is_name = mark_after_amount(mark) is some(meant) and meant != mark
-  not is_name and [found.number, other].all(at => is_bare(words.get(at) else "", card))
-}
-
-fn is_bare(word: Str, card: Str) -> Bool { plain_price(word, card) is some((_, false)) }
 
 // In "Hotel 1 234,50", the 1 could be part of the name or of the amount. It isn't in doubt if a
 // date, a dash, a comma or a symbol comes between them in the line.
@@ -292,106 +276,6 @@ fn date_at(words: [Text], start: Int) -> (WrittenDate, Int)? {
   none
 }
 
-// A price, the words that it takes up, and which of them is its number. One that isn't sure could
-// be a store's number, or part of a name such as "5 Dollar Pizza".
-type Found { price: Price, start: Int, number: Int, end: Int, is_sure: Bool }
-
-fn find_prices(words: [Text], kind: ListKind, card: Str) -> List<Found> {
-  var found = List<Found>()
-  for at in 0..words.size {
-    alone = price_in(words, at, at + 1, kind, card) else continue
-    is_previous_free = at > (found.last()?.end else 0)
-    with_previous = if is_previous_free {
-      price_in(words, at - 1, at + 1, kind, card)
-    } else {
-      none
-    }
-
-    // In "PARIS 06 EUR 412.00", the code goes with the amount after it. But yen and won have no
-    // cents.
-    next = words.get(at + 1) else ""
-    is_next_wanted = price_in(words, at + 1, at + 3, kind, card) is not none
-    is_next_free = not is_next_wanted
-      or next is "JPY" | "KRW"
-      or if kind == :receipts { keeps_currency(alone, words, card) } else { alone.is_sure }
-    with_next = if is_next_free { price_in(words, at, at + 2, kind, card) } else { none }
-
-    // As in "− 5.00 €" or "$ 5.00 CAD", there may be a part of the amount on each side.
-    is_signed = with_previous is some(signed) and signed.price.currency is none
-    is_named_next = kind == :receipts and not is_next_wanted and mark_after_amount(next) is not none
-    with_both = if with_previous is not none and is_next_free and (is_signed or is_named_next) {
-      price_in(words, at - 1, at + 2, kind, card)
-    } else {
-      none
-    }
-
-    priced = with_both else with_previous else with_next else alone
-    found.push(with_cr_or_dr(priced, words, kind, card))
-  }
-
-  found
-}
-
-// Whether a currency that's between two of a receipt's numbers is the first one's, as it is in
-// "45.00 EUR 4421" and isn't in "Pier 39 EUR 45.00".
-fn keeps_currency(first: Found, words: [Text], card: Str) -> Bool {
-  (mark, second) = (words[first.end], words[first.end + 1])
-
-  // The second stands by itself in "45 EUR (4.09" and "45 EUR 52 USD", but not in "39 $ 45 CAD".
-  end = first.end + if mark == "$" { 2 } else { 3 }
-  has_own = any stop in first.end + 2..=end {
-    price_in(words, first.end + 1, stop, :receipts, card)?.price.currency is not none
-  }
-
-  if has_own or second.starts_with("(") { return true }
-
-  // The first can't have it in "45.00 (EUR 39" or "€45.00 USD 52", but can in "$45.00 CAD 4421".
-  code = mark.upper_ascii()
-  opens_aside = mark.starts_with("(") and not mark.ends_with(")")
-  has_another = read_price(words[first.number], code)?.currency is some(own) and own != code
-  first.is_sure and not opens_aside and not has_another
-}
-
-// Takes in the CR or DR that follows a price, even past a code, as in "$ 24.99 USD CR".
-fn with_cr_or_dr(found: Found, words: [Text], kind: ListKind, card: Str) -> Found {
-  // In "Dr Lee", it's a title.
-  at = words[found.number..].first_items(3)
-      .find_where(word => word == "DR" or word.upper_ascii() == "CR")
-      .map(offset => found.number + offset)
-    else return found
-  if words[found.number..at].any(word => is_dashed_out(word)) { return found }
-
-  before = price_in(words, found.start, at, kind, card) else return found
-  price = if words[at] == "DR" { before.price } else { before.price.as_marked_credit() }
-  Found { ..before, price, end: at + 1 }
-}
-
-fn price_in(words: [Text], start: Int, end: Int, kind: ListKind, card: Str) -> Found? {
-  run = try words.slice(start, end)
-  if run.count(has_digit) != 1 { return none }
-  number = start + (try run.find_where(has_digit))
-
-  text = run.join(" ")
-  if plain_price(text, card) is some((price, is_sure)) {
-    return Found { price, start, number, end, is_sure }
-  }
-
-  if kind == :statement { return none }
-  figure = text.first_bytes((try text.bytes.find_last_where(c => c.is_digit())) + 1)
-  mark = try mark_after_amount(text.trim_prefix(figure))
-  (_, is_sure) = try plain_price(figure, card)
-  Found { price: try read_price("{figure} {mark}", card), start, number, end, is_sure }
-}
-
-// A price that has nothing but signs, symbols and well-known codes, and whether it's sure.
-fn plain_price(text: Str, card: Str) -> (Price, Bool)? {
-  price = try read_price(text, card)
-
-  // Any three letters could be a code, and "Sam" isn't one.
-  if price.currency is some(code) and not counts_on_either_side(code, text) { return none }
-  (price, price.currency is not none or text.has('.') or text.has(','))
-}
-
 // Whether a word has decimals but wasn't found to be a price, as with "48.0O". A bare number is
 // then likelier to be a store's or a card's than the amount.
 fn has_unread_amount(words: [Text], found: [Found]) -> Bool {
@@ -405,5 +289,3 @@ fn has_decimals(word: Str) -> Bool {
     word[at - 2].is_digit() and word[at - 1] is '.' | ',' and word[at].is_digit()
   }
 }
-
-fn has_digit(word: Text) -> Bool { word.bytes.any(c => c.is_digit()) }
