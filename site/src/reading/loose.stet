@@ -1,16 +1,13 @@
 // Reads a list with no headings, such as lines that were typed or copied from a PDF. A line has a
 // date, a merchant and an amount, and may end with the cardholder.
+import csv
 import unicode
-import ./currencies { has_symbol }
 import ./dashes { is_dash, is_dash_or_minus, is_dashed_out, long_dash }
 import ./dates { WrittenDate, is_posting_date, read_date }
-import ./loose/amounts { Found, find_prices, has_digit, plain_price }
+import ./loose/amounts { Found, find_prices, plain_price }
+import ./loose/checks { Unchecked, unpunctuated }
 import ./prices { Price, could_be_thousands, digit_pattern, read_price }
 import ./rows { Fault, ListKind, Problem, Row, Sheet, cells_of, tidy }
-
-// These may come between an amount and the next word, as in "VAT:4.09".
-const joiners = ascii_set(" :;/+=*!?[]")
-const stops = ascii_set(".,")
 
 pub fn read_loose(lines: [Text], kind: ListKind, card: Str) -> Sheet {
   var sheet = Sheet {}
@@ -26,24 +23,29 @@ pub fn read_loose(lines: [Text], kind: ListKind, card: Str) -> Sheet {
 }
 
 pub fn read_line(text: Str, line: Int, kind: ListKind, card: Str) -> Row {
-  if text.has('\t') { return read_cells(cells_of(text, '\t'), line, kind, card) }
-  if text.count(";") >= 2 { return read_cells(cells_of(text, ';'), line, kind, card) }
-  if text.count("|") >= 2 { return read_cells(cells_of(text, '|'), line, kind, card) }
-  if text.contains(`","`) or begins_as_csv(text) {
-    return read_cells(cells_of(text, ','), line, kind, card)
+  if separator_of(text) is some(separator) {
+    return read_cells(cells_of(text, separator), kind, card).to_row(line, kind, card)
   }
 
   // Other commas come last, since they're also found inside dates and amounts.
   unmarked = without_marks(text.split(',').list().map(cell => Text(cell)), card).join(",")
-  read_words(unmarked, line, kind, card) catch fault {
+  read_words(unmarked, kind, card).to_row(line, kind, card) catch fault {
     if fault == :split_amount or text.count(",") < 2 { fail fault }
 
     // As cells, "Bistro 45,00 (VAT 4,09)" would be a receipt for 9.00.
     cuts_amount =
       unpunctuated(text).any(word => word.has(',') and plain_price(word, card) is not none)
     if kind == :receipts and fault != :no_date and cuts_amount { fail fault }
-    read_cells(cells_of(text, ','), line, kind, card)
+    read_cells(cells_of(text, ','), kind, card).to_row(line, kind, card)
   }
+}
+
+// What's between a line's cells, if it plainly has cells.
+fn separator_of(text: Str) -> csv.Separator? {
+  if text.has('\t') { return '\t' }
+  if text.count(";") >= 2 { return ';' }
+  if text.count("|") >= 2 { return '|' }
+  if text.contains(`","`) or begins_as_csv(text) { ',' } else { none }
 }
 
 // As in "12/03/2026,NOPA,48.00" or "Dec 3,76 GAS,9.00", a comma joins a date to the next cell.
@@ -58,25 +60,27 @@ fn begins_as_csv(text: Str) -> Bool {
   not next.is_empty() and read_date(first) is not none and text.count(",") >= 2
 }
 
-fn read_cells(cells: [Text], line: Int, kind: ListKind, card: Str) -> Row {
+fn read_cells(cells: [Text], kind: ListKind, card: Str) -> Unchecked {
   (date, dates) = dates_among(cells) else fail Fault.no_date
   var rest = without_marks(cells.filter(cell => not cell.is_empty() and not dates.has(cell)), card)
   if kind == :statement and has_dash_after(dates, cells) { rest.retain(cell => not is_dash(cell)) }
 
-  found = find_prices(rest, kind, card)
-  last = found.last() else fail Fault.no_amount
-  if not last.is_sure and has_unread_amount(rest, found) { fail Fault.no_amount }
-  if found.size > 1 { fail Fault.two_amounts }
-
-  (merchant, cardholder) = names_among(rest[..last.start], rest[last.end..])
-  if not is_merchant(merchant, date) { fail Fault.no_merchant }
-
-  others = rest[..last.start] + rest[last.end..]
-  if kind == :receipts and has_other_amount(others, merchant, card) { fail Fault.two_amounts }
-
-  has_minus = kind == :statement and is_dash(rest.get(last.start - 1) else "")
-  price = if has_minus { last.price.as_credit() } else { last.price }
-  Row { line, date, merchant, price, cardholder }
+  prices = find_prices(rest, kind, card)
+  amount = prices.last() else fail Fault.no_amount
+  (before, after) = (rest[..amount.start], rest[amount.end..])
+  (merchant, cardholder) = names_among(before, after)
+  Unchecked {
+    date,
+    words: rest,
+    prices,
+    amount,
+    merchant,
+    cardholder,
+    rest: before + after,
+    // A number that has a cell to itself is no part of a name, so any other could be the amount.
+    has_rival: prices.size > 1,
+    follows_dash: is_dash(before.last() else ""),
+  }
 }
 
 // The line's date, and the cells that aren't names: that one, a posting date, and any with a year.
@@ -99,12 +103,6 @@ fn names_among(before: [Text], after: [Text]) -> (Text, Text) {
   size = if read_date(first) is not none and 1 < leading < names.size { 2 } else { 1 }
   merchant = names[..size] + names[size..].filter(cell => read_date(cell) is not none)
   (merchant.join(" "), names[size..].first_where(cell => read_date(cell) is none) else "")
-}
-
-// In "7-11 Dec 3 12.00", what was taken for the date is the merchant, and the other way round.
-fn is_merchant(name: Str, date: WrittenDate) -> Bool {
-  could_be_name = date.is_swappable and date.year is none
-  not name.is_empty() and not (could_be_name and read_date(name)?.is_swappable == false)
 }
 
 // Leaves out each cell, such as "*", that could be neither a name nor part of an amount. One that's
@@ -140,66 +138,41 @@ fn has_dash_after(dates: [Text], cells: [Text]) -> Bool {
   any at in 1..pieces.size { pieces[at].follows_dash and dates.has(pieces[at - 1].text) }
 }
 
-fn read_words(text: Str, line: Int, kind: ListKind, card: Str) -> Row {
+fn read_words(text: Str, kind: ListKind, card: Str) -> Unchecked {
   var pieces = words_of(text)
   (date, has_separators) = take_date(edit pieces) else fail Fault.no_date
   words = texts(pieces)
-  found = find_prices(words, kind, card)
-  chosen = found.last_where(one => one.is_sure)
-    else found.last_where(one => one.price.currency is not none)
-    else found.last()
-    else fail Fault.no_amount
-  if not chosen.is_sure and has_unread_amount(words, found) { fail Fault.no_amount }
-  if may_have_lost_thousands(words, chosen.number, text, card) { fail Fault.split_amount }
+  prices = find_prices(words, kind, card)
 
+  // A name's numbers are among the words too, so the last that looks most like an amount is taken.
+  amount = prices.last_where(one => one.is_sure)
+    else prices.last_where(one => one.price.currency is not none)
+    else prices.last()
+    else fail Fault.no_amount
+  (before, after) = (name_in(words[..amount.start]), name_in(words[amount.end..]))
+  (merchant, cardholder) = if before.is_empty() { (after, before) } else { (before, after) }
+  has_dash = pieces[amount.start..=amount.number].any(piece => piece.follows_dash)
+  Unchecked {
+    date,
+    words,
+    prices,
+    amount,
+    merchant,
+    cardholder,
+    rest: [before, after],
+    has_rival: has_rival(amount, prices, card),
+    may_be_split: may_have_lost_thousands(words, amount.number, text, card),
+    follows_dash: has_dash and not has_separators,
+  }
+}
+
+fn has_rival(amount: Found, prices: [Found], card: Str) -> Bool {
   // In "5 Dollar Pizza 12" and "45 euros Pier 39", either number could be part of the name.
-  if not chosen.is_sure and chosen.start == 0 and found.size > 1 { fail Fault.two_amounts }
+  if not amount.is_sure and amount.start == 0 and prices.size > 1 { return true }
 
   // A second amount may be a running balance, unless it's the foreign one that was converted.
-  if found.any(one => one != chosen and one.is_sure and not is_foreign(one.price, card)) {
-    fail Fault.two_amounts
-  }
-
-  (before, after) = (name_in(words[..chosen.start]), name_in(words[chosen.end..]))
-  (merchant, cardholder) = if before.is_empty() { (after, before) } else { (before, after) }
-  if not is_merchant(merchant, date) { fail Fault.no_merchant }
-
-  // A receipt quotes no foreign amount, so a second one may be its tax or its tip.
-  if kind == :receipts {
-    if has_other_amount([before, after], merchant, card) or chosen.is_owner_in_doubt(words, card) {
-      fail Fault.two_amounts
-    }
-  }
-
-  has_dash = pieces[chosen.start..=chosen.number].any(piece => piece.follows_dash)
-  has_minus = kind == :statement and has_dash and not has_separators
-  price = if has_minus { chosen.price.as_credit() } else { chosen.price }
-  Row { line, date, merchant, price, cardholder }
+  prices.any(one => one != amount and one.is_sure and not is_foreign(one.price, card))
 }
-
-// Whether the rest of a receipt has a number with cents or a currency, even one that can't be read.
-fn has_other_amount(others: [Text], merchant: Str, card: Str) -> Bool {
-  for text in others {
-    words = unpunctuated(text)
-    if words.any(word => has_digit(word) and has_symbol(word)) { return true }
-
-    for one in find_prices(words, :receipts, card) {
-      // A name may begin as "5 Dollar Pizza" does.
-      is_name = text == merchant and one.start == 0 and not one.is_sure
-      has_currency = one.price.currency is not none and not is_name
-      if has_currency or has_cents(words[one.number]) { return true }
-    }
-  }
-
-  false
-}
-
-fn unpunctuated(text: Str) -> List<Text> {
-  parts = text.split_in(joiners).map(part => Text(part.trim_end_chars(stops)))
-  parts.filter(word => not word.is_empty())
-}
-
-fn has_cents(word: Str) -> Bool { digit_pattern(word).last_bytes(3) is ".99" | ",99" }
 
 // In "Hotel 1 234,50", the 1 could be part of the name or of the amount. It isn't in doubt if a
 // date, a dash, a comma or a symbol comes between them in the line.
@@ -274,18 +247,4 @@ fn date_at(words: [Text], start: Int) -> (WrittenDate, Int)? {
   }
 
   none
-}
-
-// Whether a word has decimals but wasn't found to be a price, as with "48.0O". A bare number is
-// then likelier to be a store's or a card's than the amount.
-fn has_unread_amount(words: [Text], found: [Found]) -> Bool {
-  any at, word in words {
-    not word.has(' ') and has_decimals(word) and not found.any(one => one.number == at)
-  }
-}
-
-fn has_decimals(word: Str) -> Bool {
-  any at in 2..word.size {
-    word[at - 2].is_digit() and word[at - 1] is '.' | ',' and word[at].is_digit()
-  }
 }
