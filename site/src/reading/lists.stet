@@ -7,7 +7,7 @@ import ../rules/money { Currency }
 import ../rules/repeats { are_told_apart, number_charges, number_receipts }
 import ./dates { Order }
 import ./headed { read_sheet }
-import ./loose { quoted_price }
+import ./loose/words { quoted_price }
 import ./rows { Headings, Problem, Row, Sheet }
 
 pub data Pasted is Json {

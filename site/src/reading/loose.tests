@@ -1,3 +1,6 @@
+import ./loose/words { quoted_price }
+import ./prices { Price }
+
 fn summary(text: Str, kind: ListKind = :statement) -> Text {
   row = read_line(text, 1, kind, "USD")
   "{row.date.day}|{row.merchant}|{row.price.amount}|{row.price.currency else ""}|{row.cardholder}"
