@@ -71,6 +71,12 @@ test "a sign or a symbol in its own cell is still part of the amount" {
   expect summary(line, kind: each(ListKind.statement, :receipts)) == "3|Flore|{expected}|"
 }
 
+test "a dash that fills a cell among words is no sign, and is spelled as saved months have it" {
+  dash = each("-", "–", "−")
+  expect summary("Dec 3, Nopa, 48.00, {dash}, Dana") == "3|Nopa|48.00||Dana"
+  expect summary("Dec 3, Pier, 39,{dash}, 48.00") == "3|Pier 39,—|48.00||"
+}
+
 test "a date and a store's number in a quoted description aren't the line's own" {
   expect summary(`"12/05/2026","-20.10","*","","PURCHASE ON 12/04 STAPLES 00114 OAKLAND CA"`)
     == "5|PURCHASE ON 12/04 STAPLES 00114 OAKLAND CA|-20.10||"

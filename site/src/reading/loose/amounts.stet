@@ -9,8 +9,9 @@ import ../rows { ListKind }
 // of a name such as "5 Dollar Pizza".
 pub data Found { price: Price, start: Int, number: Int, end: Int, is_sure: Bool }
 
-pub fn find_prices(words: [Text], kind: ListKind, card: Str) -> List<Found> {
-  search = Search { words, kind, card }
+// No price takes in a word whose position is among the `fillers`.
+pub fn find_prices(words: [Text], kind: ListKind, card: Str, fillers: [Int] = []) -> List<Found> {
+  search = Search { words, fillers, kind, card }
   var found = List<Found>()
   for at in 0..words.size {
     alone = search.price_in(at, at + 1) else continue
@@ -21,7 +22,7 @@ pub fn find_prices(words: [Text], kind: ListKind, card: Str) -> List<Found> {
   found
 }
 
-type Search { words: [Text], kind: ListKind, card: Str }
+type Search { words: [Text], fillers: [Int], kind: ListKind, card: Str }
 
 // Takes in the word before a number or the one after it, if that's its sign or its currency.
 fn Search.with_neighbors(self, alone: Found, is_previous_free: Bool) -> Found {
@@ -113,7 +114,7 @@ fn Search.with_cr_or_dr(self, found: Found) -> Found {
 // The price that just these words make, if they do.
 fn Search.price_in(self, start: Int, end: Int) -> Found? {
   run = try @words.slice(start, end)
-  if run.count(has_digit) != 1 { return none }
+  if run.count(has_digit) != 1 or @fillers.any(at => start <= at < end) { return none }
   number = start + (try run.find_where(has_digit))
 
   text = run.join(" ")

@@ -9,16 +9,22 @@ import ./marks { has_letter_or_digit, pieces_of, without_marks }
 
 pub fn read_cells(cells: [Text], kind: ListKind, card: Str) -> Unchecked {
   (date, dates) = dates_among(cells) else fail Fault.no_date
-  var rest = without_marks(cells.filter(cell => not cell.is_empty() and not dates.has(cell)), card)
-  if kind == :statement and has_dash_after(dates, cells) { rest.retain(cell => not is_dash(cell)) }
+  var kept = without_marks(cells.filter(cell => not cell.is_empty() and not dates.has(cell)), card)
 
-  prices = find_prices(rest, kind, card)
+  // A dash after the date shows that a statement's dashes are separators, and not minus signs.
+  if kind == :statement and has_dash_after(dates, cells) {
+    kept.retain(cell => not cell.is_filler and not is_dash(cell.text))
+  }
+
+  words = kept.map(cell => cell.text)
+  fillers = List.filled_by(kept.size, at => Int(at)).filter(at => kept[at].is_filler)
+  prices = find_prices(words, kind, card, fillers: fillers)
   amount = prices.last() else fail Fault.no_amount
-  (before, after) = (rest[..amount.start], rest[amount.end..])
+  (before, after) = (words[..amount.start], words[amount.end..])
   (merchant, cardholder) = names_among(before, after)
   Unchecked {
     date,
-    words: rest,
+    words,
     prices,
     amount,
     merchant,

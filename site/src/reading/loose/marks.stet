@@ -1,22 +1,26 @@
 // Sets aside the marks and dashes in a line that are no part of a name or an amount.
 import unicode
-import ../dashes { is_dash, is_dash_or_minus, is_dashed_out, long_dash }
+import ../dashes { is_dash, is_dash_or_minus, is_dashed_out }
 import ../prices { read_price }
 import ./amounts { plain_price }
 
+// A filler is a cell of dashes straight after an amount. It stands for an empty cell, so it's never
+// that amount's sign.
+pub data Cell { text: Text, is_filler: Bool }
+
 // Leaves out each cell, such as "*", that could be neither a name nor part of an amount. One that's
 // beside a dash stays for now, so that the dash doesn't move up to the amount and become its sign.
-pub fn without_marks(cells: [Text], card: Str) -> List<Text> {
-  var kept = List<Text>()
+pub fn without_marks(cells: [Text], card: Str) -> List<Cell> {
+  var kept = List<Cell>()
   for at, cell in cells {
     is_mark = not has_letter_or_digit(cell) and not is_sign_or_symbol(cell.trim(), card)
     is_by_dash = [at - 1, at + 1].any(other => is_dash((cells.get(other) else "").trim()))
     if is_mark and not is_by_dash { continue }
 
-    // A hyphen after an amount would be read as its sign, and a long dash never is.
-    is_trailing_dash =
-      is_dashed_out(cell.trim()) and plain_price((kept.last() else "").trim(), card) is not none
-    kept.push(if is_trailing_dash { cell.replace(cell.trim(), long_dash) } else { cell })
+    is_filler = is_dashed_out(cell.trim())
+      and kept.last() is some(previous)
+      and plain_price(previous.text.trim(), card) is not none
+    kept.push(Cell { text: cell, is_filler })
   }
 
   kept

@@ -1,5 +1,6 @@
 // Reads a line of words, such as "Dec 3 Pier 39 48.00 Dana". Nothing shows where the merchant's
 // name ends, and it may have numbers of its own.
+import ../dashes { long_dash }
 import ../dates { WrittenDate, is_posting_date, read_date }
 import ../prices { Price, could_be_thousands, digit_pattern }
 import ../rows { Fault, ListKind, tidy }
@@ -8,7 +9,7 @@ import ./checks { Unchecked }
 import ./marks { Piece, has_letter_or_digit, pieces_of, without_marks }
 
 pub fn read_words(line: Str, kind: ListKind, card: Str) -> Unchecked {
-  text = without_marks(line.split(',').list().map(cell => Text(cell)), card).join(",")
+  text = unmarked(line, card)
   var pieces = words_of(text)
   (date, has_separators) = take_date(edit pieces) else fail Fault.no_date
   words = texts(pieces)
@@ -34,6 +35,19 @@ pub fn read_words(line: Str, kind: ListKind, card: Str) -> Unchecked {
     may_be_split: may_have_lost_thousands(words, amount.number, text, card),
     follows_dash: has_dash and not has_separators,
   }
+}
+
+// The line without the marks that stand alone between its commas. A filler becomes a lone dash,
+// however it was typed. One that has no spaces round it may end up in a name, and saved months have
+// a long dash there, so any other would make them read differently.
+fn unmarked(line: Str, card: Str) -> Text {
+  without_marks(line.split(',').list().map(cell => Text(cell)), card)
+    .map(cell => if cell.is_filler {
+      cell.text.replace(cell.text.trim(), long_dash)
+    } else {
+      cell.text
+    })
+    .join(",")
 }
 
 fn has_rival(amount: Found, prices: [Found], card: Str) -> Bool {
