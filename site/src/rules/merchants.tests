@@ -1,5 +1,11 @@
 fn compare(printed: Str, merchant: Str) -> Likeness { likeness(Name(printed), Name(merchant)) }
 
+test "a name's three lists of words" {
+  name = Name("POS DEBIT 1204 7-11 THE LOOP")
+  expect name.all_words.join(" ") == "pos debit 1204 7 11 the loop"
+  expect name.telling_words == ["debit", "loop"] and name.after_wording == ["7", "loop"]
+}
+
 test "garbled names are recognized" {
   expect compare("SQ *BLUE BTL COFFEE 0412 OAKLAND CA", "Blue Bottle Coffee") == :same
   expect compare("AMZN Mktp US*2K4LL90Q1", "Amazon.com") == :same
@@ -34,7 +40,7 @@ test "a shared trade, processor or number isn't a likeness" {
 }
 
 test "a name that has any word is the same as itself" (text: Text) {
-  if not Name(text).words.is_empty() { expect compare(text, text) == :same }
+  if not Name(text).telling_words.is_empty() { expect compare(text, text) == :same }
 }
 
 expect Name("SQ *JKL HOSPITALITY 0412 OAKLAND").stem() == Name("JKL Hospitality #77 Reno").stem()
