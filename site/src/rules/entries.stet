@@ -3,7 +3,6 @@
 // first of them, 1 for the second, and so on.
 import json { Json }
 import time { Date }
-import unicode
 import ./money { Amount, Currency, Money }
 
 // `months_carried` is 0 for a line of this month's statement. So a charge that was carried over is
@@ -43,12 +42,6 @@ pub fn total(charges: [Charge]) -> Money {
   claim result.units == charges.sum(charge => charge.amount.units)
 
   charges.sum(charge => charge.amount)
-}
-
-// A cardholder that has a digit is a card's number, and one with no letter is an empty cell.
-pub fn is_person(cardholder: Str) -> Bool {
-  cardholder.chars.any(c => unicode.is_letter(c))
-    and not cardholder.chars.any(c => unicode.is_digit(c))
 }
 
 // A receipt and some charges that are put forward together, whether or not they balance.

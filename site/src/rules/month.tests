@@ -171,16 +171,6 @@ test "the alphabet doesn't choose between a merchant's 14th and 15th nearest cha
     == ["Al", "Bo"]
 }
 
-test "a receipt isn't proposed for a colleague whose name is a little like its own" {
-  (named, owner, other) = each(
-    ("Dana", "Dana", "Dan"),
-    ("Dan", "Dan Lee", "Dana Smith"),
-    ("S. Smith", "Sam Smith", "Dana Smith"),
-  )
-  month = month_of("Dec 2 LYFT 18.00 {other}\nDec 9 NOPA 5.00 {owner}", "Dec 1 Lyft 18.00 {named}")
-  expect month.proposed().is_empty()
-}
-
 test "a bank's own wording isn't learned as a merchant's nickname" {
   var month = month_of(
     "Dec 4 PURCHASE AUTHORIZED ON 12/03 JKL 54.00\nDec 18 PURCHASE AUTHORIZED ON 12/17 SHELL 50.00",

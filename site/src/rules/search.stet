@@ -1,13 +1,13 @@
 // Finds every way that the open receipts could fit the open charges. It doesn't choose among them.
-import text_search
 import ./amounts { in_receipt_currency, is_exact, is_rough, is_usual_tip, usual_match }
 import ./balance { Match }
-import ./entries { Charge, Pairing, Receipt, is_person }
+import ./entries { Charge, Pairing, Receipt }
 import ./fit { Fit, Naming, delay, usual_delay_days }
 import ./merchants { Name, has_ticket_number, likeness }
 import ./money { Amount, Rate }
 import ./nicknames { Nickname, stems_for }
 import ./parts { find_parts, max_parts, shortlist }
+import ./people { is_person, named_by }
 import ./rates { Rates }
 import ./repeats { are_told_apart }
 import ./terms {
@@ -274,37 +274,6 @@ fn Sought.of(receipt: Receipt, known: Knowledge) -> Sought? {
     holders: named_by(receipt.cardholder, known.cardholders),
     name,
   }
-}
-
-// "Dana" and "D. Whitfield" could both be "Dana Whitfield". So could "Dan", unless there's a Dan.
-fn named_by(written: Str, cardholders: [Text]) -> List<Text> {
-  named = cardholders.filter(holder => could_be_one_person(holder, written, :to_an_initial))
-  if not named.is_empty() { return named }
-  cardholders.filter(holder => could_be_one_person(holder, written, :anywhere))
-}
-
-// Where a word of a name may have been cut short.
-type Cut = to_an_initial | anywhere
-
-fn could_be_one_person(a: Str, b: Str, cut: Cut) -> Bool {
-  is_short_for(a, b, cut) or is_short_for(b, a, cut)
-}
-
-// Each word has to stand for a different one, so the longest choose first.
-fn is_short_for(short: Str, full: Str, cut: Cut) -> Bool {
-  starts = name_words(short).sorted_by(start => -start.size)
-  var words = name_words(full)
-  for start in starts {
-    may_be_cut = cut == :anywhere or start.char_count() == 1
-    at = words.find_where(word => word == start or (may_be_cut and word.starts_with(start)))
-    words.remove(at else return false)
-  }
-
-  not starts.is_empty()
-}
-
-fn name_words(name: Str) -> List<Text> {
-  text_search.fold(name).replace(".", " ").replace(",", " ").words().list().map(word => Text(word))
 }
 
 // A receipt that names one cardholder isn't offered for another's charge.

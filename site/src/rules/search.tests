@@ -226,30 +226,3 @@ test "no part is proposed if an equal charge would do as well in its place" (
     expect grades.count(grade => grade >= grades[chosen]) == 1
   }
 }
-
-// These begin with each other, or with the same letter.
-const given_names = ["Dan", "Dana", "Al", "Alice", "Sam", "Li"]
-const surnames = ["Smith", "Allen", "Daniels", "Lin", "Samson", "Smithson"]
-
-type Person { given: Draw, surname: Draw }
-
-test "a receipt names just those who have its names and its initial" (people: [Person; 4]) {
-  full_names = people.map(one => "{given_names[one.given]} {surnames[one.surname]}")
-  (given, surname) = (given_names[people[0].given], surnames[people[0].surname])
-  initial = given.first_bytes(1)
-  (written, start, end) = each(
-    ("{given}", "{given} ", Text()),
-    ("{surname}", Text(), " {surname}"),
-    ("{surname}, {given}", "{given} ", " {surname}"),
-    ("{initial}. {surname}", "{initial}", " {surname}"),
-  )
-  sought = Sought.of(receipt(1, "Lyft", 18.00, who: written), Knowledge { cardholders: full_names })
-  expect sought?.holders
-    == full_names.filter(name => name.starts_with(start) and name.ends_with(end))
-}
-
-test "a name that's cut short still names a cardholder, if it's nobody's whole name" {
-  known = Knowledge { cardholders: ["Christopher Lee", "Sam Lee"] }
-  expect Sought.of(receipt(1, "Lyft", 18.00, who: "Chris"), known)?.holders
-    == known.cardholders[..1]
-}

@@ -4,8 +4,8 @@ import ../desk
 import ../parts/reasons { Reasons }
 import ../parts/slips { ChargeSlips, ReceiptSlip, Sum }
 import ../rules/amounts { is_rough }
-import ../rules/entries { is_person }
 import ../rules/fit { Fit }
+import ../rules/people { is_person }
 import ../rules/review { Review }
 import ../steps { AllDone }
 
