@@ -16,7 +16,8 @@ import ./terms {
   stated_cents, tip_cents,
 }
 
-part fitting
+part search_lemmas
+part search_spec
 part tipping
 
 // How long after its receipt a charge may post. It can come first, as when an invoice is sent
