@@ -44,34 +44,37 @@ pub data Knowledge {
 }
 
 pub fn find_fits(charges: [Charge], receipts: [Receipt], known: Knowledge) -> List<Fit> {
-  // Each fit is within the limits, and doesn't suggest that a ticket was tipped, whoever sold it.
+  // 1. Each fit is within the limits, and doesn't suggest that a ticket was tipped, whoever sold
+  //    it.
   claim every fit in result { may_be_offered(fit) }
-  claim every fit in result { is_true_to_its_lines(fit, known) }
 
-  // Parts are marked just if the limit of 14 left out a charge that could be one of their
-  // receipt's.
-  claim every fit in result {
-    fit.is_cut_short == has_parts_left_out(fit.made, charges, receipts, known)
-  }
-
-  // It uses only the lines that it's given.
+  // 2. It uses only the lines that it's given.
   claim every fit in result { receipts.has(fit.made.receipt) }
   claim every fit in result {
     every charge in fit.made.charges { charges.has(charge) }
   }
 
-  // Every receipt that fits a single charge is found.
+  // 3. Every receipt that fits a single charge is found.
   claim every receipt in receipts {
     every charge in charges {
       if is_a_fit(receipt, [charge], known) { is_among(result, receipt, [charge]) }
     }
   }
 
-  // So is every receipt that fits the charges, or the parts, that were found for another.
+  // 4. So is every receipt that fits the charges, or the parts, that were found for another.
   claim every fit in result {
     every receipt in receipts {
       if is_a_fit(receipt, fit.made.charges, known) { is_among(result, receipt, fit.made.charges) }
     }
+  }
+
+  // 5. Each fit's lines do fit, and it has their evidence.
+  claim every fit in result { is_true_to_its_lines(fit, known) }
+
+  // 6. Parts are marked just if the limit of 14 left out a charge that could be one of their
+  // receipt's.
+  claim every fit in result {
+    fit.is_cut_short == has_parts_left_out(fit.made, charges, receipts, known)
   }
 
   posted = charges.map(charge => Posted(charge))
@@ -84,10 +87,22 @@ pub fn find_fits(charges: [Charge], receipts: [Receipt], known: Knowledge) -> Li
   orders = find_orders(loose, sought, wholes)
   splits = try_all(sought, orders, loose, known.declined)
 
+  // The work is done, and the rest is proof. Claim 1 is try_all's own, and the others all use this:
+  // `sought` has just the receipts that have a rate.
+  prove every receipt in receipts {
+    if Sought.of(receipt, known) is some(one) { sought.has(one) }
+  }
+
+  prove every one in sought {
+    receipts.has(one.receipt) and identical(Sought.of(one.receipt, known), some(one))
+  }
+
+  // For claim 2: no group has a charge from anywhere else.
   prove every lines in singles + orders {
     every charge in charges_of(lines) { charges.has(charge) }
   }
 
+  // For claim 3: each charge is a group by itself, so every receipt was tried on it.
   prove every at, charge in charges { charges_of(singles[at]) == [charge] }
   prove every at in 0..charges.size {
     are_all_tried(wholes, sought, charges_of(singles[at]), known.declined)
@@ -97,6 +112,7 @@ pub fn find_fits(charges: [Charge], receipts: [Receipt], known: Knowledge) -> Li
     are_all_tried(wholes + splits, sought, [charge], known.declined)
   }
 
+  // For claim 4: each fit comes from a group, and every receipt was tried on that group.
   prove every fit in wholes {
     are_all_tried(wholes, sought, fit.made.charges, known.declined)
   }
@@ -109,14 +125,7 @@ pub fn find_fits(charges: [Charge], receipts: [Receipt], known: Knowledge) -> Li
     are_all_tried(wholes + splits, sought, fit.made.charges, known.declined)
   }
 
-  prove every receipt in receipts {
-    if Sought.of(receipt, known) is some(one) { sought.has(one) }
-  }
-
-  prove every one in sought {
-    receipts.has(one.receipt) and identical(Sought.of(one.receipt, known), some(one))
-  }
-
+  // For claim 5: each fit was made by its own receipt.
   prove every fit in wholes + splits {
     any one in sought { one.vouches_for(fit) }
   }
@@ -125,6 +134,7 @@ pub fn find_fits(charges: [Charge], receipts: [Receipt], known: Knowledge) -> Li
     vouched_is_true(fit, sought, known)
   }
 
+  // For claim 6: `wholes` has every exact receipt, so `loose` has just the charges that have none.
   prove every fit in wholes { fit.made.charges.size == 1 and not fit.is_cut_short }
   prove every fit in wholes {
     receipts.has(fit.made.receipt) and is_true_to_its_lines(fit, known)
@@ -143,6 +153,7 @@ pub fn find_fits(charges: [Charge], receipts: [Receipt], known: Knowledge) -> Li
     exact_receipts_are_found(line.charge, wholes, receipts, known)
   }
 
+  // For claim 6 too: the parts that were counted in `loose` are then all that a receipt could have.
   prove charges_of(posted) == charges
   prove every one in sought {
     one.parts_among(loose) == one.possible_parts(charges, receipts, known)
