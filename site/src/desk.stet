@@ -143,9 +143,7 @@ pub fn add_tip(made: Match, tip: Charge) {
   toasts.show("Added a tip of {amount} to {made.receipt.merchant}.", kind: :success)
 }
 
-pub fn decline(matches: [Match]) {
-  change(it => it.declined.append(matches.map(made => made.pairing())))
-}
+pub fn decline(matches: [Match]) { change(it => it.decline(matches)) }
 
 // Fails if a carried charge is to be waived, and the reason is blank.
 pub fn set_waived(charge: Charge, is_waived: Bool, reason: Str = "") {
@@ -157,10 +155,8 @@ pub fn unmatch(receipt: Receipt) {
   toasts.show("Unmatched {receipt.merchant}.")
 }
 
-pub fn forget(nickname: Nickname) {
-  change(it => it.nicknames.retain(other => other != nickname))
-}
+pub fn forget(nickname: Nickname) { change(it => it.forget(nickname)) }
 
-pub fn set_rate(currency: Str, rate: Rate) { change(it => it.rates.entered[currency] = rate) }
+pub fn set_rate(currency: Str, rate: Rate) { change(it => it.set_rate(currency, rate)) }
 
-pub fn reconsider() { change(it => it.declined.clear()) }
+pub fn reconsider() { change(it => it.reconsider()) }

@@ -8,9 +8,7 @@ fn offered(month: Month) -> List<Match> {
   (advice.proposals + advice.questions.flat_map(question => question.options)).map(fit => fit.made)
 }
 
-fn decline_all(edit month: Month) {
-  month.declined.append(offered(month).map(made => made.pairing()))
-}
+fn decline_all(edit month: Month) { month.decline(offered(month)) }
 
 test "just the missing charges are carried, with all that they say, and count their months" {
   var month = month_of(
@@ -53,7 +51,7 @@ test "a refusal follows its own receipt, when an identical one was matched" {
   var month = month_of("Dec 5 BART 2.90 Al\nDec 5 BART 2.90 Bo", "Dec 5 Bart 2.90\n".repeat(3))
   (fares, tickets) = (copy month.book.charges, copy month.book.receipts)
   month.accept(Match(tickets[0], [fares[0]]))
-  month.declined.push(Match(tickets[1], [fares[1]]).pairing())
+  month.decline([Match(tickets[1], [fares[1]])])
   month.start_next(december(31))
   expect offered(month).map(made => made.receipt.repeat) == [1]
 }

@@ -10,6 +10,7 @@ import ./contest { is_ahead }
 import ./entries { Charge, Pairing, Receipt }
 import ./fit { Fit }
 import ./leftovers { Leftovers, is_advised }
+import ./money { Rate }
 import ./nicknames { Nickname, lessons }
 import ./overlap { Closed }
 import ./rates { Rates }
@@ -185,6 +186,17 @@ pub fn Month.accept(edit self, made: Match) {
   @book.add(made)
   @nicknames.append(lessons(made, @nicknames))
 }
+
+// What's been turned down isn't offered again, until the user asks to reconsider.
+pub fn Month.decline(edit self, matches: [Match]) {
+  @declined.append(matches.map(made => made.pairing()))
+}
+
+pub fn Month.reconsider(edit self) { @declined.clear() }
+
+pub fn Month.forget(edit self, nickname: Nickname) { @nicknames.retain(other => other != nickname) }
+
+pub fn Month.set_rate(edit self, currency: Str, rate: Rate) { @rates.entered[currency] = rate }
 
 // The matches that each missing charge could join as its tip. `advice` is the month's own, which
 // takes long enough to be worth passing in.

@@ -56,7 +56,7 @@ test "a receipt stays with its cardholder, even once all their charges are match
 test "a conversion is judged by the rate that was entered" {
   var month = month_of("Dec 2 FLORE 133.00", "Dec 1 Flore €100")
   expect month.proposed().is_empty()
-  month.rates.entered["EUR"] = 1.3
+  month.set_rate("EUR", 1.3)
   expect month.advice().proposals.map(fit => (fit.made.rate, fit.made.exchange)) == [(1.3, 3.00)]
 }
 
@@ -387,7 +387,7 @@ test "a charge isn't a tip while it's in a proposal or a close call" {
   expect month.add_tip(copy month.book.matches[0], month.charge_for(3.00)) fails NotOffered {}
 
   fits = advice.proposals + advice.questions.flat_map(question => question.options)
-  month.declined.append(fits.map(fit => fit.made.pairing()))
+  month.decline(fits.map(fit => fit.made))
   expect month.offered_tips() == [3.00]
 }
 
