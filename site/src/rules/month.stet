@@ -1,4 +1,5 @@
-// Everything that the page saves, and each change that the user can make to it.
+// Everything that the page saves, and each change that the user can make to it. What follows from a
+// month, and changes nothing, is in its two parts.
 import json { Json }
 import time { Date }
 import ../reading/lists { Pasted, Source, read_lists }
@@ -23,6 +24,9 @@ import ./sheets { receipts_sheet }
 import ./tally { missing_for, needs_receipt }
 import ./ties { found_is_considered, is_considered, is_unrivaled, leader_is_unrivaled }
 
+part month_advice
+part month_report
+
 pub data Month is Json {
   pasted: Pasted = Pasted {},
   book: Book = Book(),
@@ -43,6 +47,18 @@ pub fn Month.new_charges(self) -> List<Charge> {
 }
 
 pub fn Month.has_carried(self) -> Bool { @book.charges.any(charge => charge.is_carried()) }
+
+pub fn Month.cardholders(self) -> List<Text> {
+  claim every charge in @book.charges { result.has(charge.cardholder) }
+  claim every name in result { @book.charges.any(charge => charge.cardholder == name) }
+  claim result.all_distinct(name => name)
+
+  @book.charges.group_by(charge => charge.cardholder).keys().sorted()
+}
+
+pub fn Month.foreign_currencies(self) -> List<Text> {
+  @book.receipts.group_by(receipt => receipt.currency).keys().filter_map(code => code).sorted()
+}
 
 // The lists as this month would take them. Carried charges are in the card's currency, so that
 // can't be changed while there are any.
@@ -198,29 +214,6 @@ pub fn Month.forget(edit self, nickname: Nickname) { @nicknames.retain(other => 
 
 pub fn Month.set_rate(edit self, currency: Str, rate: Rate) { @rates.entered[currency] = rate }
 
-// The matches that each missing charge could join as its tip. `advice` is the month's own, which
-// takes long enough to be worth passing in.
-pub fn Month.tip_offers(self, advice: Advice) -> Map<Charge, List<Match>> {
-  claim every tip: Charge {
-    every made: Match { has_offer(result, tip, made) == @may_join(tip, made, advice) }
-  }
-
-  unadvised = Leftovers.of(@book, advice).charges
-  unexplained = unadvised.filter(charge => needs_receipt(charge, @waived))
-  prove every tip: Charge {
-    unexplained.has(tip) == (@is_missing(tip) and not is_advised(tip, advice))
-  }
-
-  find_tips(unexplained, @book.matches, @knowledge())
-}
-
-spec fn Month.may_join(self, tip: Charge, made: Match, advice: Advice) -> Bool {
-  @is_missing(tip)
-    and @book.matches.has(made)
-    and could_be_tip(tip, made, @knowledge())
-    and not is_advised(tip, advice)
-}
-
 pub data NotOffered {}
 
 pub fn Month.add_tip(edit self, made: Match, tip: Charge) {
@@ -286,185 +279,3 @@ pub fn Month.set_waived(edit self, charge: Charge, is_waived: Bool, reason: Str 
   @waived.retain(other => other != charge)
   if is_waived { @waived.push(charge) }
 }
-
-pub fn Month.cardholders(self) -> List<Text> {
-  claim every charge in @book.charges { result.has(charge.cardholder) }
-  claim every name in result { @book.charges.any(charge => charge.cardholder == name) }
-  claim result.all_distinct(name => name)
-
-  @book.charges.group_by(charge => charge.cardholder).keys().sorted()
-}
-
-pub fn Month.foreign_currencies(self) -> List<Text> {
-  @book.receipts.group_by(receipt => receipt.currency).keys().filter_map(code => code).sorted()
-}
-
-pub fn Month.advice(self) -> Advice {
-  // Each proposal, and each option of a close call, is within the limits and tips no ticket.
-  claim every fit in result.proposals { may_be_offered(fit) }
-  claim every question in result.questions {
-    every fit in question.options { may_be_offered(fit) }
-  }
-
-  // Each proposal says if it's somebody else's receipt, or comes from a search that was cut short.
-  claim every fit in result.proposals {
-    fit.is_someone_elses == crosses_people(fit.made.receipt, fit.made.charges, @knowledge())
-      and fit.is_cut_short
-        == has_parts_left_out(fit.made, @book.open_charges(), @book.open_receipts(), @knowledge())
-  }
-
-  // No receipt is proposed if another fits its charges as well, or if another charge fits it as
-  // well.
-  claim every fit in result.proposals {
-    is_unrivaled(fit, @book.open_charges(), @book.open_receipts(), @knowledge())
-  }
-
-  // A receipt that fits a charge is only passed over for a better fit.
-  claim every receipt in @book.open_receipts() {
-    every charge in @book.open_charges() {
-      if is_a_fit(receipt, [charge], @knowledge()) {
-        is_considered(
-          receipt,
-          charge,
-          result,
-          @book.open_charges(),
-          @book.open_receipts(),
-          @knowledge(),
-        )
-      }
-    }
-  }
-
-  (charges, receipts, known) = (@book.open_charges(), @book.open_receipts(), @knowledge())
-  fits = find_fits(charges, receipts, known)
-  advice = advise(fits)
-  prove every at in 0..fits.size {
-    if is_ahead(fits, at) { is_unrivaled(fits[at], charges, receipts, known) }
-  } by {
-    leader_is_unrivaled(fits, at, charges, receipts, known)
-  }
-
-  prove every receipt in receipts {
-    every charge in charges {
-      if is_a_fit(receipt, [charge], known) {
-        is_considered(receipt, charge, advice, charges, receipts, known)
-      }
-    }
-  } by {
-    found_is_considered(fits, receipt, charge, advice, charges, receipts, known)
-  }
-
-  advice
-}
-
-fn Month.knowledge(self) -> Knowledge {
-  Knowledge {
-    rates: @rates,
-    nicknames: @nicknames,
-    cardholders: @cardholders(),
-    declined: @declined,
-  }
-}
-
-// A cardholder, and the charges that they owe a receipt for.
-pub data Owing { cardholder: Text, charges: List<Charge> }
-
-pub fn Month.owing(self) -> List<Owing> {
-  // Each cardholder on the statement has one list, even if it's empty, and nobody else has any.
-  claim every charge in @book.charges { result.any(list => list.cardholder == charge.cardholder) }
-  claim every list in result {
-    @book.charges.any(charge => charge.cardholder == list.cardholder)
-  }
-
-  claim result.all_distinct(list => list.cardholder)
-
-  // A list has just that person's purchases that are neither matched nor waived, each once.
-  claim every list in result {
-    every charge: Charge {
-      list.charges.has(charge)
-        == (charge.cardholder == list.cardholder
-          and @is_open(charge)
-          and charge.amount > 0
-          and not @waived.has(charge))
-    }
-  }
-
-  claim every list in result { are_told_apart(list.charges) }
-
-  @cardholders()
-    .map(cardholder => Owing { cardholder, charges: missing_for(cardholder, @book, @waived) })
-}
-
-pub fn Month.matched(self) -> List<Charge> {
-  claim every charge: Charge {
-    result.has(charge) == @book.matches.any(made => made.charges.has(charge))
-  }
-
-  claim are_told_apart(result)
-
-  @book.matches.flat_map(made => made.charges)
-}
-
-// The charges on all of the missing lists.
-pub fn Month.missing(self) -> List<Charge> {
-  claim every charge: Charge { result.has(charge) == @is_missing(charge) }
-  claim are_told_apart(result)
-
-  @book.open_charges().filter(charge => needs_receipt(charge, @waived))
-}
-
-// The charges that have no match, and don't need one.
-pub fn Month.excused(self) -> List<Charge> {
-  claim every charge: Charge {
-    result.has(charge) == (@is_open(charge) and (charge.amount <= 0 or @waived.has(charge)))
-  }
-
-  claim are_told_apart(result)
-
-  @book.open_charges().filter(charge => not needs_receipt(charge, @waived))
-}
-
-spec fn Month.is_open(self, charge: Charge) -> Bool {
-  @book.charges.has(charge) and not @book.matches.any(made => made.charges.has(charge))
-}
-
-spec fn Month.is_missing(self, charge: Charge) -> Bool {
-  @is_open(charge) and charge.amount > 0 and not @waived.has(charge)
-}
-
-// Each charge, carried or new, is in exactly one place: a match, a missing list or "No receipt
-// needed". Those places have nothing else.
-pub proof fn each_charge_has_one_place(month: Month, charge: Charge) {
-  claim month.book.matches.count(made => made.charges.has(charge))
-      + month.owing().count(list => list.charges.has(charge))
-      + Int(month.excused().has(charge))
-    == Int(month.book.charges.has(charge))
-
-  prove month.book.matches.count(made => made.charges.has(charge)) <= 1
-  prove month.owing().count(list => list.charges.has(charge)) <= 1
-}
-
-// The report's "On the statement" and "Carried over" add up to its other three figures.
-pub proof fn figures_add_up(month: Month) {
-  claim cents(month.new_charges()) + cents(month.carried())
-    == cents(month.matched()) + cents(month.missing()) + cents(month.excused())
-
-  spec in_a_match =
-    month.book.charges.filter(charge => month.book.matches.any(made => made.charges.has(charge)))
-  same_lines_same_cents(month.matched(), in_a_match)
-  prove cents(month.matched()) + cents(month.book.open_charges()) == cents(month.book.charges)
-  prove cents(month.missing()) + cents(month.excused()) == cents(month.book.open_charges())
-  prove cents(month.new_charges()) + cents(month.carried()) == cents(month.book.charges)
-}
-
-proof fn same_lines_same_cents(a: [Charge], b: [Charge]) {
-  require are_told_apart(a) and are_told_apart(b)
-  require every charge: Charge { a.has(charge) == b.has(charge) }
-  claim cents(a) == cents(b)
-
-  prove every charge in a + b { a.count_of(charge) == 1 and b.count_of(charge) == 1 }
-
-  permutation_sum(a, b, charge => charge.amount.units)
-}
-
-spec fn cents(charges: [Charge]) -> Int { charges.sum(charge => charge.amount.units) }
