@@ -5,6 +5,11 @@ import ./fit { Fit }
 
 pub data Advice { proposals: List<Fit>, questions: List<Question> }
 
+// The proposals, and every close call's options.
+pub fn Advice.offered(self) -> List<Fit> {
+  @proposals + @questions.flat_map(question => question.options)
+}
+
 // Rivals that fit equally well.
 pub data Question { asks_for: Side, options: List<Fit> }
 pub type Side = receipt | charge

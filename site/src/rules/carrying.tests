@@ -3,10 +3,7 @@ import ./balance { Match }
 import ./examples { charge, december, month_of, retype }
 import ./month { Month }
 
-fn offered(month: Month) -> List<Match> {
-  advice = month.advice()
-  (advice.proposals + advice.questions.flat_map(question => question.options)).map(fit => fit.made)
-}
+fn offered(month: Month) -> List<Match> { month.advice().offered().map(fit => fit.made) }
 
 fn decline_all(edit month: Month) { month.decline(offered(month)) }
 

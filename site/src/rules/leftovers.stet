@@ -26,7 +26,7 @@ pub fn Leftovers.of(book: Book, advice: Advice) -> Leftovers {
       == (book.open_charges().has(charge) and not is_advised(charge, advice))
   }
 
-  fits = advice.proposals + advice.questions.flat_map(question => question.options)
+  fits = advice.offered()
   advised_charges = Set.of(fits.flat_map(fit => fit.made.charges))
   advised_receipts = Set.of(fits.map(fit => fit.made.receipt))
   Leftovers {

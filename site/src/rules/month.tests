@@ -104,11 +104,7 @@ fn Month.make(edit self, move: Move) {
   }
 
   match move {
-    :accept(at) => {
-      advice = @advice()
-      offered = advice.proposals + advice.questions.flat_map(question => question.options)
-      if one_of(offered, at) is some(fit) { @accept(fit.made) }
-    }
+    :accept(at) => if one_of(@advice().offered(), at) is some(fit) { @accept(fit.made) }
     :add_tip(at, choice) => {
       offers = @tip_offers(@advice())
       tip = one_of(offers.keys(), at) else return
@@ -386,8 +382,7 @@ test "a charge isn't a tip while it's in a proposal or a close call" {
   expect month.offered_tips().is_empty()
   expect month.add_tip(copy month.book.matches[0], month.charge_for(3.00)) fails NotOffered {}
 
-  fits = advice.proposals + advice.questions.flat_map(question => question.options)
-  month.decline(fits.map(fit => fit.made))
+  month.decline(advice.offered().map(fit => fit.made))
   expect month.offered_tips() == [3.00]
 }
 
@@ -421,7 +416,9 @@ test "adding a tip teaches no nickname, and brings back none that was forgotten"
   expect month.nicknames == known
 }
 
-// The ticket's five conditions, for lines that are all from one merchant that takes tips.
+// A plain model of README.md's conditions under "A tip that was charged on its own", for lines that
+// are all from one merchant that takes tips. It doesn't call `Advice.offered`, since the code that
+// it checks does.
 fn plain_offers(month: Month) -> List<(Charge, Match)> {
   advice = month.advice()
   advised = advice.proposals + advice.questions.flat_map(question => question.options)
