@@ -1,7 +1,12 @@
 import ../reading/lists { Pasted }
 import ./balance { Match }
+import ./entries { Charge, total }
 import ./examples { charge, december, month_of, retype }
+import ./money { Amount }
 import ./month { Month }
+import ./moves { Moves, make_move }
+import ./sheets { matches_sheet, missing_sheet }
+import ./tally { add_up }
 
 fn offered(month: Month) -> List<Match> { month.advice().offered().map(fit => fit.made) }
 
@@ -82,4 +87,78 @@ test "a carried charge's reason outlasts edits to the lists, and goes with its m
   expect month.excused() == [fare] and month.reasons.get(fare) == "Lost"
   month.start_next(december(31))
   expect month.reasons.is_empty()
+}
+
+test "identical receipts are matched one at a time, and the rest are all carried over" {
+  var month = month_of("Dec 5 BART 2.90", "Dec 5 Bart 2.90\n".repeat(3))
+  month.accept(Match(month.book.receipts[each(0..3)], month.book.charges))
+  month.start_next(december(31))
+  expect month.book.receipts.map(one => (one.amount, one.repeat)) == [(2.90, 0), (2.90, 1)]
+}
+
+// A quoted cell, which can have any text.
+fn cell(text: Str) -> Text { "\"{text.replace("\"", "\"\"")}\"" }
+
+test "a receipt that was read is carried over unchanged, whatever it says" (
+  merchant: Text,
+  who: Text,
+  amount: Amount,
+) {
+  row = "Dec 3\t{cell(merchant)}\t{amount} {each("", "EUR", "KES")}\t{cell(who)}"
+  var month = month_of("", "Date\tVendor\tTotal\tWho\n{row}")
+  before = copy month.book.receipts
+  month.start_next(december(31))
+  expect month.book.receipts == before
+}
+
+test "a receipt is still carried over after three years" {
+  var month = month_of("", "2026-12-02 Taxi Lima 100.00 PEN Dana")
+  before = copy month.book.receipts
+  for later in 1..=36 {
+    month.start_next(december(31).plus_months(later) else panic("it's soon"))
+  }
+
+  expect before.size == 1 and month.book.receipts == before
+}
+
+type Months = List<(Moves, Bool)> where it.size <= 4
+
+fn says(charge: Charge) -> Text {
+  "{charge.date} {charge.merchant} {charge.amount} {charge.cardholder}"
+}
+
+// The statement's lines, read by themselves, with one crossed off for each closed charge.
+fn lines_that_count(month: Month, closed: [Charge]) -> List<Text> {
+  var lines = month_of(month.pasted.charges.text, month.pasted.receipts.text).book.charges.map(says)
+  for one in closed {
+    if lines.find(says(one)) is some(at) { lines.remove(at) }
+  }
+
+  lines
+}
+
+test "month after month, each charge that counts is kept, and is in the totals and the downloads" (
+  months: Months,
+) {
+  var month = Month {}, carried = List<Charge>(), closed = List<Charge>()
+  for (moves, is_ticked) in months {
+    for move in moves {
+      make_move(edit month, move)
+      expect month.carried() == carried
+      expect month.new_charges().map(says) == lines_that_count(month, closed)
+      expect total(month.new_charges()) + total(carried)
+        == add_up(month.book.matches).charged + total(month.missing()) + total(month.excused())
+
+      rows = [matches_sheet(month), missing_sheet(month)].sum(sheet => sheet.lines().size - 1)
+      expect rows + month.excused().size == month.new_charges().size + carried.size
+    }
+
+    chased = month.owing().flat_map(list => list.charges)
+    closed = month.book.charges.filter(_ => is_ticked)
+    carried = closed
+      .filter(one => chased.has(one))
+      .map(one => Charge { ..one, months_carried: one.months_carried + 1 })
+    month.start_next(december(31), carries_missing: is_ticked)
+    expect month.book.charges == carried and month.missing() == carried
+  }
 }

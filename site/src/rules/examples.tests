@@ -46,3 +46,8 @@ pub fn retype(edit month: Month, charges: Str, receipts: Str) {
     december(31),
   )
 }
+
+// The merchants of the receipts that are proposed.
+pub fn proposed_merchants(month: Month) -> List<Text> {
+  month.advice().proposals.map(fit => fit.made.receipt.merchant)
+}
