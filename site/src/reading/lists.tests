@@ -1,3 +1,4 @@
+import ../rules/examples { month_of }
 import ../rules/money { Amount }
 
 fn read(charges: Str, receipts: Str = "", order: Order? = none) -> Lists {
@@ -505,4 +506,22 @@ test "a description may have a store's number or a foreign amount, but not in a 
 
   apart = read(text.replace("~", ";").replace("_", ";"))
   expect apart.charge_notes.problems.map(problem => problem.fault) == [:two_amounts, :two_amounts]
+}
+
+test "euros aren't proposed as dollars with a tip" {
+  receipts = each(
+    "Date,Vendor,Amount,Currency Code\nDec 2,Flore,100.00,EUR",
+    "date,vendor,amount (eur)\nDec 2,Flore,100.00",
+  )
+  proposals = month_of("Dec 3 FLORE 116.00", receipts).advice().proposals
+  expect proposals.map(fit => (fit.made.tip, fit.made.exchange)) == [(0.00, 1.00)]
+}
+
+test "a tip that the statement's foreign amount shows isn't an exchange difference" {
+  charges = each(
+    "Date,Description,Amount,Foreign amount (EUR)\nDec 3,FLORE,126.00,110.00",
+    "Date,Description,Amount,Foreign amount\nDec 3,FLORE EUR 110.00,126.00,110.00",
+  )
+  proposals = month_of(charges, "Dec 2 Flore €100").advice().proposals
+  expect proposals.map(fit => (fit.made.tip, fit.made.exchange)) == [(11.50, -0.50)]
 }

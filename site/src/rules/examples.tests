@@ -1,6 +1,7 @@
 // Short ways to write the lines that tests use, which are all from December 2026.
 import time { Date }
 import ../reading/lists { Pasted, Source }
+import ./balance { Match }
 import ./entries { Charge, Quote, Receipt }
 import ./money { Amount }
 import ./month { Month }
@@ -31,6 +32,12 @@ pub fn sample_month() -> Month {
   var month = Month {}
   month.paste(sample_lists, december(31))
   month
+}
+
+// A match of the sample month's whose names are nothing alike.
+pub fn breakfast() -> Match {
+  charged = charge(4, "SQ *JKL HOSPITALITY 0098", 54.00, who: "Dana Whitfield")
+  Match(receipt(3, "Tartine", 46.00, who: "Dana"), [charged], tip: 8.00)
 }
 
 pub fn month_of(charges: Str, receipts: Str) -> Month {
