@@ -1,9 +1,9 @@
+import ./summaries
+
 fn read(text: Str, kind: ListKind = :statement) -> Sheet { read_sheet(text, kind, "USD") }
 
-fn summary(text: Str, kind: ListKind = :statement) -> List<Text> {
-  read(text, kind: kind).rows.map(
-    row => "{row.date.day}|{row.merchant}|{row.price.amount}|{row.price.currency else ""}|{row.cardholder}"
-  )
+fn rows_in(text: Str, kind: ListKind = :statement) -> List<Text> {
+  read(text, kind: kind).rows.map(summaries.of_row)
 }
 
 test "a bank's export is read by its headings" {
@@ -15,18 +15,18 @@ test "a bank's export is read by its headings" {
     CUPERTINO","1,299.00",,DANA
     12/06/2026,12/04/2026,STAPLES,,12.50,SAM
     """
-  expect summary(text) == ["3|APPLE, INC. CUPERTINO|1299.00||DANA", "4|STAPLES|-12.50||SAM"]
+  expect rows_in(text) == ["3|APPLE, INC. CUPERTINO|1299.00||DANA", "4|STAPLES|-12.50||SAM"]
   expect read(text).rows.map(row => row.line) == [4, 6]
 }
 
 test "Name is the merchant unless another column is" {
-  expect summary("Date\tName\tTotal\nDec 3\tNopa\t40") == ["3|Nopa|40.00||"]
-  expect summary("Date\tName\tVendor\tTotal\nDec 3\tSam\tNopa\t40") == ["3|Nopa|40.00||Sam"]
+  expect rows_in("Date\tName\tTotal\nDec 3\tNopa\t40") == ["3|Nopa|40.00||"]
+  expect rows_in("Date\tName\tVendor\tTotal\nDec 3\tSam\tNopa\t40") == ["3|Nopa|40.00||Sam"]
 }
 
 test "the currency can be in a column or a heading" {
-  expect summary("Date;Vendor;Total;Currency\n3.12.2026;Flore;42,50;eur") == ["3|Flore|42.50|EUR|"]
-  expect summary("Date,Vendor,Amount (EUR)\nDec 3,Flore,42.50") == ["3|Flore|42.50|EUR|"]
+  expect rows_in("Date;Vendor;Total;Currency\n3.12.2026;Flore;42,50;eur") == ["3|Flore|42.50|EUR|"]
+  expect rows_in("Date,Vendor,Amount (EUR)\nDec 3,Flore,42.50") == ["3|Flore|42.50|EUR|"]
 }
 
 test "a receipt's Total is in its Amount's currency, unless its heading names another" {
@@ -36,7 +36,7 @@ test "a receipt's Total is in its Amount's currency, unless its heading names an
     ("Date,Vendor,Amount (EUR),Total (USD)\nDec 3,Flore,40,48", "USD"),
     ("Date,Vendor,Amount,Currency,Total (USD)\nDec 3,Flore,40,EUR,48", "USD"),
   )
-  expect summary(text, kind: :receipts) == ["3|Flore|48.00|{currency}|"]
+  expect rows_in(text, kind: :receipts) == ["3|Flore|48.00|{currency}|"]
 }
 
 test "no other column stands in for a receipt's Total" {
@@ -85,13 +85,13 @@ test "thousands of stray quotation marks are all pointed out" {
 
 test "a row may run over several lines, which are all pointed out if it can't be read" {
   text = "Vendor,Date,Total\n\"Apple\n\n\"\"Park\"\"\nCupertino\",Dec 3,5.00"
-  expect summary(text) == [`3|Apple "Park" Cupertino|5.00||`]
+  expect rows_in(text) == [`3|Apple "Park" Cupertino|5.00||`]
   expect read(text.replace("5.00", "five")).problems.map(problem => problem.line) == [2, 4, 5]
 }
 
 test "a date inside a cell that has line breaks doesn't begin a new row" {
   text = "Date,Description,Amount,Details,Town,State\nDec 3,HILTON,500.00,\"Arrival\n12/01/26\",\"Reno\nWest\",NV"
-  expect summary(text) == ["3|HILTON|500.00||"] and read(text).problems.is_empty()
+  expect rows_in(text) == ["3|HILTON|500.00||"] and read(text).problems.is_empty()
 }
 
 test "typed lines and different exports can be mixed" {
@@ -103,7 +103,7 @@ test "typed lines and different exports can be mixed" {
     Vendor;Total;Currency;Date
     Flore;40,00;EUR;Dec 4
     """
-  expect summary(text)
+  expect rows_in(text)
     == ["1|Zuni|10.00||", "2|Nopa|20.00||Sam", "3|Shell|1030.00||", "4|Flore|40.00|EUR|"]
 }
 
@@ -111,7 +111,7 @@ test "nothing under the headings makes it panic" (lines: List<Text>) {
   _ = read("Date,Merchant,Amount\n{lines.join(each("\n", "\r", ","))}")
 }
 
-expect summary("Date,Merchant,Amount\rDec 1,Zuni,1\r\nDec 2 Nopa 2")
+expect rows_in("Date,Merchant,Amount\rDec 1,Zuni,1\r\nDec 2 Nopa 2")
   == ["1|Zuni|1.00||", "2|Nopa|2.00||"]
 
 test "an amount's cents aren't taken for the cardholder" {
@@ -127,13 +127,13 @@ test "an amount that a bare comma splits is pointed out, if half of it lands und
 
 test "a card's number after an amount isn't half of it" {
   (gap, amount, card) = each((",", "42", "0042"), (",", "42.00", "17"), ("\t", "42", "17"))
-  expect summary("Date~Merchant~Amount~Card\nDec 3~Nopa~{amount}~{card}".replace("~", gap))
+  expect rows_in("Date~Merchant~Amount~Card\nDec 3~Nopa~{amount}~{card}".replace("~", gap))
     == ["3|Nopa|42.00||{card}"]
 }
 
 test "a currency's number doesn't join the amount" {
   text = "Date;Payee;Amount;Currency Code\nDec 3;NOPA;{each("48", "48.00")};840"
-  expect summary(text) == ["3|NOPA|48.00||"]
+  expect rows_in(text) == ["3|NOPA|48.00||"]
 }
 
 type Thousands = Int where 1 <= it <= 999
@@ -174,11 +174,11 @@ test "a number in the next column is left alone if it can't be the rest of the a
     (";", "5~299.00", "5.00"),
   )
   text = "Date~Payee~Amount~Notes\nDec 3~APPLE~{cells}".replace("~", gap)
-  expect summary(text) == ["3|APPLE|{amount}||"]
+  expect rows_in(text) == ["3|APPLE|{amount}||"]
 }
 
 test "a credit beside a debit of 0 isn't half of an amount" {
-  expect summary("Date,Payee,Debit,Credit\nDec 3,PAYMENT,0,500.00") == ["3|PAYMENT|-500.00||"]
+  expect rows_in("Date,Payee,Debit,Credit\nDec 3,PAYMENT,0,500.00") == ["3|PAYMENT|-500.00||"]
 }
 
 test "a stray quotation mark doesn't swallow a row whose amount has a comma" {

@@ -1,5 +1,6 @@
 import ../rules/examples { month_of }
 import ../rules/money { Amount }
+import ./summaries
 
 fn read(charges: Str, receipts: Str = "", order: Order? = none) -> Lists {
   today = Date.of(2027, 1, 8) else panic("that's a date")
@@ -258,8 +259,6 @@ test "a note in a heading isn't a currency" {
   expect read("", receipts: text).receipts[0].currency is none
 }
 
-fn Receipt.summary(self) -> Text { "{@merchant}|{@amount}|{@currency else ""}|{@cardholder}" }
-
 test "a currency after a receipt's amount isn't its cardholder" {
   lists = read("", receipts: """
     Dec 2 Cafe de Flore 45 euros
@@ -268,9 +267,9 @@ test "a currency after a receipt's amount isn't its cardholder" {
     Dec 6 Staples 20.10 Bob
     Dec 6 Shell 30.00 SAM
     """)
-  expect lists.receipts.map(one => one.summary()) == [
-    "Cafe de Flore|45.00|EUR|", "Taxi Lima|100.00|PEN|Dana", "Tube|20.00|GBP|Dana",
-    "Staples|20.10||Bob", "Shell|30.00||Sam",
+  expect lists.receipts.map(summaries.of_receipt) == [
+    "2|Cafe de Flore|45.00|EUR|", "4|Taxi Lima|100.00|PEN|Dana", "5|Tube|20.00|GBP|Dana",
+    "6|Staples|20.10||Bob", "6|Shell|30.00||Sam",
   ]
 }
 
@@ -290,7 +289,7 @@ fn receipt_with(currency: Str) -> Text {
 
 fn receipts_in(text: Str, card: Str) -> List<Text> {
   today = Date.of(2027, 1, 8) else panic("that's a date")
-  read_lists(Pasted { receipts: Source { text }, card }, today).receipts.map(one => one.summary())
+  read_lists(Pasted { receipts: Source { text }, card }, today).receipts.map(summaries.of_receipt)
 }
 
 test "a currency's name after a receipt's amount means what its symbol does" {
@@ -320,7 +319,7 @@ test "such a word is part of a name anywhere else, and in a statement" {
   word = each("Dollar", "Euros", "Yen", "PEN", "TOP")
   merchant = each("{word} Shop", "Shop {word}", "5 {word} Pizza")
   line = "Dec 2~{merchant}~12.00~Al {word}".replace("~", each(" ", "\t"))
-  expect receipts_in(line, "USD") == ["{merchant}|12.00||{capitalized("Al {word}")}"]
+  expect receipts_in(line, "USD") == ["2|{merchant}|12.00||{capitalized("Al {word}")}"]
 
   charges = read("Dec 2~Shop~12.00~{word}".replace("~", each(" ", "\t"))).charges
   expect charges.map(one => (one.amount, one.cardholder)) == [(12.00, capitalized(word))]
@@ -328,7 +327,7 @@ test "such a word is part of a name anywhere else, and in a statement" {
 
 test "any other word after a receipt's amount is its cardholder" {
   who = each("Pen", "Ron", "SAM", "DEM", "Europa", "Yenni")
-  expect receipts_in("Dec 2 Shop 12.00 {who}", "USD") == ["Shop|12.00||{capitalized(who)}"]
+  expect receipts_in("Dec 2 Shop 12.00 {who}", "USD") == ["2|Shop|12.00||{capitalized(who)}"]
 }
 
 test "a laptop whose comma has no quotes doesn't cost 1.00" {
@@ -348,7 +347,7 @@ test "a hotel doesn't lose a thousand euros to a space" {
     Dec 2 Hotel Lutetia €1 234,50
     Dec 3 Pier 39 234.50
     """)
-  expect lists.receipts.map(one => one.summary()) == ["Pier 39|234.50||"]
+  expect lists.receipts.map(summaries.of_receipt) == ["3|Pier 39|234.50||"]
   expect lists.receipt_notes.problems.map(problem => problem.line) == [1, 2]
 }
 
@@ -401,8 +400,8 @@ test "CR and DR after an amount are no part of the cardholder, in either list" {
   line = "Dec 5 Staples {each("$ 24.99", "USD 24.99", "24.99 USD")} {mark} Dana"
   lists = read(line, receipts: line)
   expect lists.charges.map(one => "{one.amount}|{one.cardholder}") == ["{sign}24.99|Dana"]
-  expect lists.receipts.map(one => one.summary()) == ["Staples|{sign}24.99||Dana"]
-  expect receipts_in("Dec 5 Flore 45 euros {mark} Dana", "USD") == ["Flore|{sign}45.00|EUR|Dana"]
+  expect lists.receipts.map(summaries.of_receipt) == ["5|Staples|{sign}24.99||Dana"]
+  expect receipts_in("Dec 5 Flore 45 euros {mark} Dana", "USD") == ["5|Flore|{sign}45.00|EUR|Dana"]
 }
 
 test "a name after an amount stays a name, if it only looks like a mark" {
@@ -474,9 +473,12 @@ test "where a code counts depends on how well it's known, on its case and on the
     Dec 3 Talisman 5000.00 kes
     Dec 3 Lima PEN 100.00
     """)
-  expect lists.receipts.map(one => one.summary()) == [
-    "Talisman|5000.00|KES|", "Lima|100.00|PEN|", "Flore|45.00|EUR|", "Talisman|5000.00||Kes",
-    "Lima PEN|100.00||",
+  expect lists.receipts.map(summaries.of_receipt) == [
+    "3|Talisman|5000.00|KES|",
+    "3|Lima|100.00|PEN|",
+    "3|Flore|45.00|EUR|",
+    "3|Talisman|5000.00||Kes",
+    "3|Lima PEN|100.00||",
   ]
   expect lists.charge_notes.problems == [Problem { line: 1, fault: :wrong_currency }]
   expect lists.charges.map(one => (one.amount, one.cardholder)) == [(100.00, "Pen")]
@@ -491,8 +493,8 @@ test "a symbol that gives a receipt its currency also shows up a second amount" 
     Dec 3 Kimbap ₩4500 tip ₩500
     Dec 3 Som Tam ฿450
     """)
-  expect lists.receipts.map(one => one.summary())
-    == ["Chai|450.00|INR|", "Kimbap|4500.00|KRW|", "Tims|4.50|CAD|"]
+  expect lists.receipts.map(summaries.of_receipt)
+    == ["3|Chai|450.00|INR|", "3|Kimbap|4500.00|KRW|", "3|Tims|4.50|CAD|"]
   expect lists.receipt_notes.problems.map(problem => (problem.line, problem.fault))
     == [(4, :two_amounts), (5, :two_amounts), (6, :no_amount)]
 }
