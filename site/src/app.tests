@@ -1,5 +1,5 @@
-import test_tabs { css, open_tab }
-import ./helpers { card_for, go_to, open_january, open_sample, open_with, start_new_month }
+import test_tabs { css }
+import ./helpers { card_for, go_to, open_january, open_sample, open_saved, open_with, start_new_month }
 
 with test_tabs
 
@@ -43,9 +43,7 @@ test "a line that couldn't be read is still mentioned on the later screens" {
 }
 
 test "damaged storage gives an empty month, and says so" {
-  tab = open_tab("/")
-  tab.store(:local, "month", `{"book":7}`)
-  tab.reload()
+  tab = open_saved(`{"book":7}`)
   expect tab.has_text(css(".alert"), "saved month couldn't be read")
   expect tab.is_visible("Try a sample month")
 }

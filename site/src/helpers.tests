@@ -16,7 +16,24 @@ pub fn open_sample() -> BrowserTab {
   tab
 }
 
+// Opens the page with this text as its saved month.
+pub fn open_saved(month: Str) -> BrowserTab {
+  tab = open_tab("/")
+  tab.store(:local, "month", month)
+  tab.reload()
+  tab
+}
+
 pub fn go_to(tab: BrowserTab, step: Str) { tab.click(css(".step-name", text: step)) }
+
+// The proposed receipts' merchants. That screen has to be showing, since any other has none.
+pub fn proposed(tab: BrowserTab) -> List<Text> {
+  expect tab.is_visible("Proposed matches")
+  tab.texts(css(".proposal .receipt .merchant"))
+}
+
+// The title of the dialog that's open, if one is.
+pub fn question(tab: BrowserTab) -> List<Text> { tab.texts(css("dialog h2")) }
 
 // The card on the leftovers screen that's for this amount.
 pub fn card_for(amount: Str) -> Text { css(".line strong", text: amount) }

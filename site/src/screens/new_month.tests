@@ -1,7 +1,7 @@
 import test_tabs { BrowserTab, css, open_tab }
 import ../helpers {
-  add_receipt, december_statement, go_to, open_december, open_january, owed, start_new_month,
-  type_statement,
+  add_receipt, december_statement, go_to, open_december, open_january, owed, proposed,
+  start_new_month, type_statement,
 }
 import ../sample/sample { sample_lists }
 
@@ -10,11 +10,6 @@ with test_tabs
 const offer = "Carry over 4 missing charges, for $162.17"
 
 fn carried(tab: BrowserTab) -> List<Text> { tab.texts(css(".carried-over .merchant")) }
-
-fn proposed(tab: BrowserTab) -> List<Text> {
-  go_to(tab, "Proposals")
-  tab.texts(css(".proposal .receipt .merchant"))
-}
 
 test "a new month carries the missing charges, and Undo takes it all back" {
   set_time_limit(2m)
@@ -68,6 +63,7 @@ test "a carried charge still quotes its euros, and is matched with an empty stat
   tab = open_january()
   add_receipt(tab, "2026-12-08,SNCF,50.00 EUR,Priya")
   tab.click("Find matches")
+  go_to(tab, "Proposals")
   expect proposed(tab) == ["SNCF"] and tab.texts(css(".sum .exchange dd")) == ["+$1.00"]
   expect tab.count(css("main h2")) == 0
 }
@@ -78,6 +74,7 @@ test "someone who only has carried charges is still a cardholder" {
   type_statement(tab, ["2027-01-04,SHELL,30.00,Dana"])
   add_receipt(tab, "2027-01-03,Shell,30.00,Priya")
   tab.click("Find matches")
+  go_to(tab, "Proposals")
   expect proposed(tab).is_empty() and owed(tab)[..2] == ["Dana", "3 missing, for $109.07"]
   expect tab.texts(css("article:first-child .printed")) == ["NOPA", "AMAZON", "SHELL"]
   tab.click("Waive SHELL")
@@ -94,6 +91,7 @@ test "an undecided proposal comes again, and one that was turned down doesn't" {
   if is_turned_down { tab.click("Not a match: Lyft") }
   start_new_month(tab)
   expect carried(tab) == ["NOPA", "SNCF", "AMAZON", "LYFT"]
+  go_to(tab, "Proposals")
   expect proposed(tab).join("") == if is_turned_down { "" } else { "Lyft" }
 }
 
