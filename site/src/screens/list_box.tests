@@ -17,6 +17,28 @@ fn charges_found(tab: BrowserTab) -> List<Text> {
   tab.texts(css(".found")).map(found => Text(found.cut(',').0))
 }
 
+test "a dropped file fills its list, unless it isn't text" {
+  set_time_limit(2m)
+  tab = open_tab("/")
+  tab.add_file("card.csv", "text/csv", "Dec 5,NOPA,48.00".bytes)
+  tab.add_file("card.xlsx", "application/zip", [0x50, 0x4b, 0xff])
+  tab.drop_files(role(:group, "Card charges list"), ["card.csv"])
+  tab.drop_files(role(:group, "Card charges list"), ["card.xlsx"])
+  expect tab.value("Card charges") == "Dec 5,NOPA,48.00"
+  expect tab.has_text(css(".toast"), "isn't plain text")
+}
+
+test "a file doesn't wipe out a list without asking" {
+  set_time_limit(2m)
+  (answer, expected) = each(("Cancel", "old"), ("Add to them", "old\nnew"), ("Replace them", "new"))
+  tab = open_tab("/")
+  tab.type("Receipts", "old")
+  tab.add_file("more.csv", "text/csv", "new".bytes)
+  tab.drop_files(role(:group, "Receipts list"), ["more.csv"])
+  tab.click(answer)
+  expect tab.value("Receipts") == expected
+}
+
 test "two cardholders' files that are dropped together are both read" {
   set_time_limit(2m)
   has_spreadsheet = each(false, true)

@@ -29,17 +29,6 @@ test "a list that's half typed is still there after a reload" {
   expect tab.value("Receipts") == "Dec 3 Nop"
 }
 
-test "a dropped file fills its list, unless it isn't text" {
-  set_time_limit(2m)
-  tab = open_tab("/")
-  tab.add_file("card.csv", "text/csv", "Dec 5,NOPA,48.00".bytes)
-  tab.add_file("card.xlsx", "application/zip", [0x50, 0x4b, 0xff])
-  tab.drop_files(role(:group, "Card charges list"), ["card.csv"])
-  tab.drop_files(role(:group, "Card charges list"), ["card.xlsx"])
-  expect tab.value("Card charges") == "Dec 5,NOPA,48.00"
-  expect tab.has_text(css(".toast"), "isn't plain text")
-}
-
 test "a new month asks first, and keeps nicknames and unmatched receipts" {
   tab = open_with("2026-11-04 JKL 54.17", "Nov 3 Tartine 54.17\nNov 30 Tartine €40 Dana")
   tab.click("Accept Tartine")
@@ -64,17 +53,6 @@ test "clearing the sample leaves nothing of it" {
   expect tab.value("Card charges") == "" and tab.value("Receipts") == ""
   tab.click("Nicknames & rates")
   expect tab.count(css(".nickname")) == 0
-}
-
-test "a file doesn't wipe out a list without asking" {
-  set_time_limit(2m)
-  (answer, expected) = each(("Cancel", "old"), ("Add to them", "old\nnew"), ("Replace them", "new"))
-  tab = open_tab("/")
-  tab.type("Receipts", "old")
-  tab.add_file("more.csv", "text/csv", "new".bytes)
-  tab.drop_files(role(:group, "Receipts list"), ["more.csv"])
-  tab.click(answer)
-  expect tab.value("Receipts") == expected
 }
 
 test "edits have to be used or discarded before a new month" {
