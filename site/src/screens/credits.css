@@ -7,7 +7,7 @@
 
 p { margin: 0; font-weight: 600; }
 ul { margin: 0.25rem 0 0; padding: 0; list-style: none; }
-button { margin-top: 0.4rem; }
+.more { margin-top: 0.4rem; }
 
 li {
   display: grid;

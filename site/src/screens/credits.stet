@@ -1,13 +1,11 @@
 // The statement's credits, which are listed since a stray dash can make one of a purchase.
+import ../parts/fold { Fold, ShowMore }
 import ../rules/entries { Charge, total }
 import ../wording { day, money_text }
 
-const shown_at_first = 5
-
 pub view Credits(charges: [Charge], card: Str) {
-  var shows_all = false
+  var fold = Fold { shown_at_first: 5 }
   live credits = charges.filter(charge => charge.amount < 0)
-  live shown = if @shows_all { @credits.size } else { shown_at_first }
 
   if @credits.is_empty() { return }
 
@@ -22,7 +20,7 @@ pub view Credits(charges: [Charge], card: Str) {
       }
     </p>
     <ul>
-      for credit in @credits.first_items(@shown) key credit.key() {
+      for credit in @credits.first_items(@fold.shown(@credits.size)) key credit.key() {
         <li>
           <span class="muted figure">{day(credit.date)}</span>
           <span class="printed">{credit.merchant}</span>
@@ -30,10 +28,6 @@ pub view Credits(charges: [Charge], card: Str) {
         </li>
       }
     </ul>
-    if @credits.size > @shown {
-      <button class="small" on.click={@shows_all = true}>
-        "Show {(@credits.size - @shown).with_noun("more credit", "more credits")}"
-      </button>
-    }
+    <ShowMore class="small more" fold={edit @fold} count={@credits.size} noun="credit"/>
   </div>
 }

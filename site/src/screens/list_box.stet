@@ -5,11 +5,10 @@ import time { Date }
 import uploads
 import widgets/dialog
 import widgets/toasts
+import ../parts/fold { Fold, ShowMore }
 import ../reading/dates { Order }
 import ../reading/lists { Notes, Source }
 import ../reading/rows { Headings, ListKind, lines_of }
-
-const problems_shown_at_first = 5
 
 pub view ListBox(
   title: Str,
@@ -166,9 +165,9 @@ view ColumnsTaken(tables: [Headings], kind: ListKind) {
 }
 
 view ReadingNotes(notes: Notes, text: Str) {
-  var shows_all = false
+  var fold = Fold { shown_at_first: 5 }
   live lines = lines_of(text)
-  live shown = if @shows_all { notes.problems.size } else { problems_shown_at_first }
+  live shown = @fold.shown(notes.problems.size)
 
   if notes.is_negated {
     <p class="muted">
@@ -186,11 +185,7 @@ view ReadingNotes(notes: Notes, text: Str) {
           </li>
         }
       </ul>
-      if notes.problems.size > @shown {
-        <button class="small" on.click={@shows_all = true}>
-          "Show {notes.problems.size - @shown} more"
-        </button>
-      }
+      <ShowMore class="small" fold={edit @fold} count={notes.problems.size}/>
     </div>
   }
 }

@@ -1,29 +1,23 @@
 // The receipts whose match a missing charge could join, as its tip.
 import ../desk
+import ../parts/fold { Fold, ShowMore }
 import ../parts/slips { ReceiptSlip }
 import ../rules/balance { Match }
 import ../rules/entries { Charge }
 import ../wording { day, money_text }
 
-// Someone who rides every day has many, for each of their tips.
-const shown_at_first = 3
-
 pub view TipOffers(charge: Charge, matches: [Match]) {
-  var shows_all = false
-  live shown = if @shows_all { matches.size } else { shown_at_first }
+  // Someone who rides every day has many, for each of their tips.
+  var fold = Fold { shown_at_first: 3 }
 
   <div class="offers no-print" tabindex="-1">
     if matches.size > 1 {
       <small class="muted">"It could be the tip for any of {matches.size} receipts."</small>
     }
-    for made in matches.first_items(@shown) key made.receipt.key() {
+    for made in matches.first_items(@fold.shown(matches.size)) key made.receipt.key() {
       <Offer charge={charge} made={made}/>
     }
-    if matches.size > @shown {
-      <button class="ghost small more" on.click={@shows_all = true}>
-        "Show {(matches.size - @shown).with_noun("more receipt", "more receipts")}"
-      </button>
-    }
+    <ShowMore class="ghost small more" fold={edit @fold} count={matches.size} noun="receipt"/>
   </div>
 }
 
