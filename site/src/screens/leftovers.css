@@ -49,7 +49,7 @@ h2 { padding-inline: 0.5rem; }
 .line.target { outline: 3px solid var(--primary-text); outline-offset: 1px; }
 
 /* The slip hangs below the pointer, so that the card under it can still be read. */
-.carried {
+.dragged {
   position: fixed;
   z-index: 10;
   width: min(18rem, 60vw);

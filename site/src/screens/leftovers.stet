@@ -97,7 +97,7 @@ pub view LeftoversScreen() {
     </div>
     if @held is some(held) {
       <div
-        class="carried"
+        class="dragged"
         aria-hidden="true"
         style.left="{@drag.pointer.x}px"
         style.top="{@drag.pointer.y}px"

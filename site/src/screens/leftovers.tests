@@ -41,10 +41,10 @@ test "Escape abandons a drag" {
   set_time_limit(2m)
   tab = open_leftovers()
   hold_over(tab, "$46.00", "$54.00")
-  expect tab.texts(css(".target.hinted strong")) == ["$54.00"] and tab.count(css(".carried")) == 1
+  expect tab.texts(css(".target.hinted strong")) == ["$54.00"] and tab.count(css(".dragged")) == 1
   tab.press("escape")
   tab.pointer_up()
-  expect left_over(tab).size == 5 and tab.count(css(".tray, .carried, .target")) == 0
+  expect left_over(tab).size == 5 and tab.count(css(".tray, .dragged, .target")) == 0
 }
 
 test "a drop on the same card or the same list does nothing" {
@@ -52,7 +52,7 @@ test "a drop on the same card or the same list does nothing" {
   tab = open_leftovers()
   hold_over(tab, "$46.00", each("$46.00", "$695.00"))
   tab.pointer_up()
-  expect left_over(tab).size == 5 and tab.count(css(".tray, .carried")) == 0
+  expect left_over(tab).size == 5 and tab.count(css(".tray, .dragged")) == 0
 }
 
 test "a finger drags a card after resting on it" {
