@@ -37,7 +37,7 @@ h2 { font: 700 1.3rem var(--font-heading); }
 
 /* Toasts keep clear of the rows' buttons, which are on the right, and of the tray. */
 .toasts { --toasts-inset: auto auto 1rem 1rem; }
-:root:has(.tray) .toasts { --toasts-inset: 4.5rem auto auto 1rem; }
+.toasts.above-tray { --toasts-inset: 4.5rem auto auto 1rem; }
 
 @media print {
   .no-print, .toasts { display: none !important; }

@@ -13,6 +13,7 @@ import ./screens/leftovers { LeftoversScreen }
 import ./screens/memory { Memory }
 import ./screens/missing { MissingScreen }
 import ./screens/paste { PasteScreen }
+import ./screens/picking
 import ./screens/proposals { ProposalsScreen }
 import ./screens/report { ReportScreen }
 import ./steps { Step }
@@ -41,6 +42,7 @@ const commands = [
 
 view Page() {
   var listener = shortcuts.Listener()
+  live shows_tray = steps.current == :leftovers and picking.has_pick
 
   fn press(key: KeyEvent) {
     command = @listener.press(key, commands) else return
@@ -66,7 +68,7 @@ view Page() {
       </main>
     </tabs.Panel>
     <dialog.ConfirmDialog/>
-    <toasts.ToastList/>
+    <toasts.ToastList class.above-tray={@shows_tray}/>
     <tooltips.Tooltips/>
   </div>
 }

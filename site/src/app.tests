@@ -1,5 +1,7 @@
 import test_tabs { css }
-import ./helpers { card_for, go_to, open_january, open_sample, open_saved, open_with, start_new_month }
+import ./helpers {
+  card_for, go_to, open_january, open_sample, open_saved, open_with, start_new_month,
+}
 
 with test_tabs
 

@@ -4,7 +4,7 @@ import markup
 import extra/sortable/dragging
 import ../desk
 import ../parts/slips { ChargeSlip, ReceiptSlip }
-import ../rules/leftovers { Line, Pick }
+import ../rules/leftovers { Line }
 import ../steps { Step, WaitingNotice }
 import ./picking
 import ./tray { Tray }
@@ -106,7 +106,7 @@ pub view LeftoversScreen() {
       </div>
     }
   </div>
-  if picking.pick != Pick {} {
+  if picking.has_pick {
     <Tray key={picking.pick.receipt?.key() else ""} pick={picking.pick} on.done={picking.clear()}/>
   } else {
     <p class="row">

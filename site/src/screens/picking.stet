@@ -5,6 +5,7 @@ import ../rules/leftovers { Line, Pick }
 var picked = Pick {}
 
 pub live pick = @picked.still_open(desk.month.book)
+pub live has_pick = @pick != Pick {}
 
 pub fn toggle(line: Line) { @picked = @pick.toggled(line) }
 

@@ -1,5 +1,5 @@
 import test_tabs { css, open_tab }
-import ../helpers { card_for, open_with }
+import ../helpers { card_for, go_to, open_with }
 
 with test_tabs
 
@@ -120,7 +120,7 @@ test "a rate that's typed in the tray stays as more parts are picked" {
   expect tab.texts(css(".sum dd")) == ["$110.00", "+$3.50", "$113.50"]
 }
 
-test "a notice moves to the top of the window while lines are picked" {
+test "a notice moves to the top of the window while the picked lines are showing" {
   set_time_limit(2m)
   tab = open_with("Dec 4 AAAA 11.00\nDec 5 BBBB 12.00", "Dec 4 Nopa 11.00\nDec 5 Shell 12.00")
   tab.resize(1280, 800)
@@ -131,6 +131,6 @@ test "a notice moves to the top of the window while lines are picked" {
   notice = tab.bounding_box(css(".toast"))
   expect notice.y < 150.0 and not notice.overlaps(tab.bounding_box(css(".tray")))
 
-  tab.click("Clear")
+  if each(true, false) { tab.click("Clear") } else { go_to(tab, "Missing") }
   expect tab.bounding_box(css(".toast")).y > 650.0
 }
