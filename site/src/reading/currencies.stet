@@ -48,7 +48,7 @@ pub fn currency_of(mark: Str, card: Str) -> Currency? {
   if is_code(mark) { return mark }
   for symbol in Symbol.all {
     if symbol.written != mark { continue }
-    return if symbol.shared_with.words().any(code => code == card) { card } else { symbol.currency }
+    return if symbol.shared_with.contains(card) { card } else { symbol.currency }
   }
 
   // These have letters to say which currency they are.
