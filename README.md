@@ -1,25 +1,80 @@
 # Paperclip
 
-Paperclip pairs a month of company card charges with their receipts. It sees through garbled merchant names, posting delays, tips, foreign currency and orders that were billed in parts. It's a web page with no server, and keeps its work in your browser. It's written in Stet, whose pages are experimental, and has only been tried in Chromium.
+Paperclip helps an office manager find a receipt for each charge on the company card. You paste the month's statement and your list of receipts, and it proposes which go together. It sees through garbled merchant names, posting delays, tips, foreign currency and orders that were billed in parts. You end up with a report of the matches, and a list for each cardholder of the receipts that are still missing.
 
-    stet run --watch    # serves the page
-    stet test           # needs Chromium for some tests
-    stet prove
+It's a web page with no server, so your work stays in your browser. To start it, run this in the project's folder, and open the address that it prints. It has only been tried in Chromium.
 
-## Using it
+    stet run --watch
 
-Press **Try a sample month**, or go through the tabs with your own.
+## Working a month
 
-1. **Lists.** Paste the statement and the receipts, or drop their files: a bank's CSV, cells from a spreadsheet, or lines such as `Dec 10 Hôtel Lutetia €824.00 Priya`. Lines that can't be read are pointed out. Credits are listed for a check, and so are carried charges and lines that last month had.
-2. **Proposals.** Accept or turn down each match that the page proposes. Those that rest on a guess are accepted one at a time.
-3. **Close calls.** Choose where several fit equally well.
-4. **Leftovers.** Drag a receipt and its charges together, or click them. That teaches the merchant's nickname, for this month and later ones.
-5. **Missing.** Copy a reminder for each cardholder, waive what needs no receipt, and add a tip that was charged on its own to its match.
-6. **Report.** Print the matches, or download them as CSV. A printout says if a search or a filter hides some, but not if a cardholder's group is folded, which hides them too. The download has them all.
+Go through the tabs from left to right. To look around first, press **Try a sample month**.
+
+1. Under **Lists**, paste the statement and the receipts, or drop their files. Each may be a bank's CSV, cells from a spreadsheet, or typed lines such as `Dec 10 Hôtel Lutetia €824.00 Priya`. The page points out any line that it can't read. It also lists the credits, the carried charges and the lines that last month had, for you to check. Then press **Find matches**.
+2. Under **Proposals**, accept or turn down each match. You can accept the plain ones together, but one that rests on a guess takes a press of its own.
+3. Under **Close calls**, choose wherever several fit equally well.
+4. Under **Leftovers**, drag a receipt and its charges together, or click them. That teaches the page the merchant's nickname, for this month and later ones.
+5. Under **Missing**, copy a reminder for each cardholder, and waive any charge that needs no receipt. If a tip was charged on its own, add it to its match here.
+6. Under **Report**, print the matches or download them as CSV.
+
+When the next statement comes, press **Start a new month** under Lists. **Undo** takes back a mistake at any step.
+
+## An example
+
+On an empty page, with the card billed in USD, paste this into **Card charges**:
+
+    Dec 3   STAPLES 00114            20.10  Dana
+    Dec 5   TST* NOPA SAN FRANCISCO  48.00  Dana
+    Dec 6   AMZN MKTP                24.99  Sam
+    Dec 8   AMZN MKTP                35.01  Sam
+    Dec 9   JKL HOSPITALITY          14.00  Sam
+    Dec 10  SHELL OIL                31.50  Sam
+    Dec 12  LYFT RIDE                18.40  Dana
+    Dec 15  STAPLES REFUND           -5.00  Dana
+
+Paste this into **Receipts**:
+
+    Dec 2   Staples  20.10
+    Dec 3   Nopa     40.00
+    Dec 5   Amazon   60.00
+    Dec 8   Tartine  14.00
+
+1. Press **Find matches**. The page proposes three matches.
+2. Press **Accept these 2**. That takes Staples, and the Amazon order, which was billed in two parts.
+3. Nopa is under "Check the tip", since its charge is $8.00 more than its receipt. Press its **Accept**.
+4. Press **Match the leftovers**, and drag Tartine onto JKL HOSPITALITY. The page learns that they're the same merchant.
+5. Open **Missing**. The refund is under "No receipt needed", and these two are still owed:
+
+| Cardholder | Date | Charge | Amount |
+|-|-|-|-|
+| Dana | Dec 12 | LYFT RIDE | $18.40 |
+| Sam | Dec 10 | SHELL OIL | $31.50 |
+
+**Report** then says "$134.10 of receipts, $8.00 of tips and $0.00 of exchange differences make $142.10", and has these totals:
+
+| On the statement | Matched | Missing a receipt | No receipt needed |
+|-|-|-|-|
+| $187.00 | $142.10 | $49.90 | -$5.00 |
+
+## What's proved, and what's only tested
+
+Paperclip is written in Stet, whose compiler proves rules for every input. These are proved of a month's lines, once they've been read:
+
+- No receipt or charge belongs to two of the month's matches.
+- Every match balances to the cent, with its tip and its exchange difference kept apart.
+- A receipt isn't proposed if another fits its charges equally well.
+- Nothing that's accepted in bulk has a tip, a rough conversion or a name that's marked as in doubt.
+- Each charge is in exactly one place: a match, its cardholder's missing list, or "No receipt needed".
+- A new month carries each missing charge exactly once, unless you untick the box.
+- **Find matches** undoes no match or waiver unless you agree.
+
+Reading the lists is only tested. So are recognizing merchants and people, finding an order's parts, saving, Undo, and all that's drawn, printed or downloaded. A line that's misread still balances, and can land on the wrong person's list. [The proofs in detail](#the-proofs-in-detail) says just what each one covers.
+
+A printout says if a search or a filter hides some matches, but not if a cardholder's group is folded, which hides them too. The download has them all.
 
 Undo takes back any decision, until the page is reloaded or another tab makes a change. A double click on **Unmatch** or **Forget** can act on the next row too, which takes a second Undo. **Start a new month** keeps the nicknames, the rates and the unmatched receipts, and offers to carry over the charges that you're still chasing. It drops any line that couldn't be read, without saying so. Trying the sample on a card that isn't in USD leaves it in USD and drops your rates, unless you Undo.
 
-## The rules that it keeps
+## The proofs in detail
 
 The proofs are about one month's lines, as they were read. A line that's misread still balances, and can land on the wrong person's list. These are only tested, for every rule below:
 

@@ -1,6 +1,6 @@
 import test_tabs { css }
 import ./helpers {
-  card_for, go_to, open_january, open_sample, open_saved, open_with, start_new_month,
+  card_for, go_to, open_january, open_sample, open_saved, open_with, proposed, start_new_month,
 }
 
 with test_tabs
@@ -37,6 +37,46 @@ test "the sample month can be worked through to its report" {
   go_to(tab, "Report")
   expect tab.texts(css(".stats dt + dd")) == ["$4,324.11", "$4,227.23", "$93.01", "$3.87"]
   expect tab.texts(css(".equation span")) == ["$72.96 of tips", "$14.95 of exchange differences"]
+}
+
+const example_charges = """
+  Dec 3   STAPLES 00114            20.10  Dana
+  Dec 5   TST* NOPA SAN FRANCISCO  48.00  Dana
+  Dec 6   AMZN MKTP                24.99  Sam
+  Dec 8   AMZN MKTP                35.01  Sam
+  Dec 9   JKL HOSPITALITY          14.00  Sam
+  Dec 10  SHELL OIL                31.50  Sam
+  Dec 12  LYFT RIDE                18.40  Dana
+  Dec 15  STAPLES REFUND           -5.00  Dana
+  """
+
+const example_receipts = """
+  Dec 2   Staples  20.10
+  Dec 3   Nopa     40.00
+  Dec 5   Amazon   60.00
+  Dec 8   Tartine  14.00
+  """
+
+test "README.md's example runs as it's shown" {
+  set_time_limit(2m)
+  tab = open_with(example_charges, example_receipts)
+  expect proposed(tab) == ["Staples", "Amazon", "Nopa"] and tab.is_visible("Billed in 2 parts")
+  tab.click("Accept these 2")
+  expect proposed(tab) == ["Nopa"] and tab.texts(css("main h2")) == ["Check the tip"]
+  tab.click("Accept Nopa")
+  tab.click("Match the leftovers")
+  tab.drag(css(".line .merchant", text: "Tartine"), css(".line .merchant", text: "JKL HOSPITALITY"))
+  expect tab.has_text(css("body"), "Learned that “JKL HOSPITALITY” is Tartine.")
+
+  go_to(tab, "Missing")
+  expect tab.texts(css("article h2, article .figure, article .printed"))
+    == ["Dana", "Dec 12", "LYFT RIDE", "$18.40", "Sam", "Dec 10", "SHELL OIL", "$31.50"]
+  expect tab.texts(css("aside .printed")) == ["STAPLES REFUND"]
+
+  go_to(tab, "Report")
+  expect tab.texts(css(".equation"))
+    == ["$134.10 of receipts, $8.00 of tips and $0.00 of exchange differences make $142.10."]
+  expect tab.texts(css(".stats dt + dd")) == ["$187.00", "$142.10", "$49.90", "-$5.00"]
 }
 
 test "a line that couldn't be read is still mentioned on the later screens" {
