@@ -38,7 +38,7 @@ pub spec fn post_within(receipt: Receipt, charges: [Charge], first: Int, last: I
   }
 }
 
-// The limits of "What's proposed".
+// The limits on what's proposed.
 pub spec fn keeps_limits(made: Match) -> Bool {
   keeps_tip_limit(made)
     and keeps_conversion_limit(made)
